@@ -1,0 +1,92 @@
+// Compares names the way that people write them, so that "First Avenue" is "1st Ave.".
+import unicode
+
+const street_types: Map<Text, Text> = Map.of_pairs([
+  ("alley", "aly"),
+  ("avenue", "ave"),
+  ("av", "ave"),
+  ("boulevard", "blvd"),
+  ("circle", "cir"),
+  ("court", "ct"),
+  ("crescent", "cres"),
+  ("drive", "dr"),
+  ("highway", "hwy"),
+  ("lane", "ln"),
+  ("loop", "loop"),
+  ("parkway", "pkwy"),
+  ("place", "pl"),
+  ("road", "rd"),
+  ("square", "sq"),
+  ("street", "st"),
+  ("terrace", "ter"),
+  ("trail", "trl"),
+  ("way", "way"),
+])
+
+const directions: Map<Text, Text> = Map.of_pairs([
+  ("north", "n"),
+  ("south", "s"),
+  ("east", "e"),
+  ("west", "w"),
+  ("northeast", "ne"),
+  ("northwest", "nw"),
+  ("southeast", "se"),
+  ("southwest", "sw"),
+])
+
+const ordinals: Map<Text, Text> = Map.of_pairs([
+  ("first", "1st"),
+  ("second", "2nd"),
+  ("third", "3rd"),
+  ("fourth", "4th"),
+  ("fifth", "5th"),
+  ("sixth", "6th"),
+  ("seventh", "7th"),
+  ("eighth", "8th"),
+  ("ninth", "9th"),
+  ("tenth", "10th"),
+  ("eleventh", "11th"),
+  ("twelfth", "12th"),
+  ("thirteenth", "13th"),
+  ("fourteenth", "14th"),
+  ("fifteenth", "15th"),
+  ("sixteenth", "16th"),
+  ("seventeenth", "17th"),
+  ("eighteenth", "18th"),
+  ("nineteenth", "19th"),
+  ("twentieth", "20th"),
+])
+
+const short_street_types: Set<Text> = Set.of(street_types.values())
+
+// The words of a phrase in lower case, without periods, commas or apostrophes.
+pub fn words(phrase: Str) -> List<Text> {
+  var plain = ""
+  for char in unicode.name_key(phrase).chars {
+    if char is '\'' | '’' { continue }
+    plain.push_char(if char is '.' | ',' or char.is_space() { ' ' } else { char })
+  }
+
+  plain.words().map(word => "{word}")
+}
+
+// Two names are the same if they have the same key.
+pub fn key(name: Str) -> Text {
+  var parts = words(name).map(word => street_types.get(word) else ordinals.get(word) else word)
+
+  // A direction that's the whole name is left alone, since E Street isn't East Street.
+  if parts.count(word => not short_street_types.has(word)) > 1 {
+    parts = parts.map(word => directions.get(word) else word)
+  }
+
+  parts.join(" ")
+}
+
+// The key that a street goes by for short, as "1st" for "1st ave", if it ends in a street type.
+pub fn short_key(street_key: Str) -> Str? {
+  (rest, some(last)) = street_key.cut_last(' ') else return none
+  if short_street_types.has(last) { rest } else { none }
+}
+
+// "The bridge" and "bridge" are the same landmark.
+pub fn landmark_key(name: Str) -> Text { key(name).trim_prefix("the ") }
