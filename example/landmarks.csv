@@ -1,0 +1,2 @@
+name,segment,offset_ft
+the bridge,E2,150
