@@ -1,0 +1,201 @@
+// Reads a schedule such as "2nd Tues 8-10am", and writes it in one standard form, so that two ways
+// of saying the same thing aren't a conflict. Every word has to be understood: otherwise a clause
+// such as "except the bridge" could pass for part of the schedule.
+import ./names
+
+type Day = monday | tuesday | wednesday | thursday | friday | saturday | sunday
+
+table Week | numeral: Str {
+  first    | "1st"
+  second   | "2nd"
+  third    | "3rd"
+  fourth   | "4th"
+  fifth    | "5th"
+  last     | "last"
+}
+
+const months: List<Text> =
+  "january february march april may june july august september october november december".words()
+    .map(word => "{word}")
+
+// The words that are still to be read.
+type Words { all: List<Text>, at: Size = 0 }
+
+// Schedules that differ in their hours or months are separated by semicolons.
+pub fn standard_form(text: Str) -> Text? {
+  var parts = List<Text>()
+  for part in text.split(';') { parts.push_unique(try read_part(part)) }
+  parts.sorted().join("; ")
+}
+
+fn read_part(text: Str) -> Text? {
+  spaced =
+    text.replace("-", " to ").replace("–", " to ").replace("&", " and ").replace("/", " and ")
+  plain = spaced.lower_ascii().replace("a.m", "am").replace("p.m", "pm")
+  var words = Words { all: names.words(plain.replace("am", " am").replace("pm", " pm")) }
+  var form = try words.days()
+  _ = words.skip("from")
+  if words.is_at_time() { form += ", {try words.hours()}" }
+  _ = words.skip("from")
+  if words.next() is not none { form += ", {try words.season()}" }
+  if words.next() is none { form } else { none }
+}
+
+fn Words.next(self) -> Str? { @all.get(@at) }
+
+fn Words.skip(edit self, phrase: Str) -> Bool {
+  expected = names.words(phrase)
+  if @all[@at..].first_items(expected.size) != expected { return false }
+  @at += expected.size
+  true
+}
+
+fn Words.skip_to(edit self) -> Bool { @skip("to") or @skip("through") or @skip("thru") }
+
+// Whether the word is this name, or at least its first three letters.
+fn abbreviates(word: Str, name: Str) -> Bool { word.size >= 3 and name.starts_with(word) }
+
+fn capitalized(name: Str) -> Text { "{name[..1].upper_ascii()}{name[1..]}" }
+
+// Joins phrases as in "a, b and c".
+fn listed(phrases: [Text]) -> Text {
+  require not phrases.is_empty()
+
+  last = phrases.size - 1
+  if last == 0 { phrases[0] } else { "{phrases[..last].join(", ")} and {phrases[last]}" }
+}
+
+fn Words.day(edit self) -> Day? {
+  word = try @next()
+  day = try Day.all.first_where(each => abbreviates(word, "{each.name}s"))
+  @at += 1
+  day
+}
+
+// Reads "Mondays", "Monday to Friday", "weekdays" or "daily".
+fn Words.run_of_days(edit self) -> List<Day>? {
+  if @skip("daily") or @skip("day") { return copy Day.all[..] }
+  if @skip("weekdays") or @skip("weekday") { return copy Day.all[..5] }
+  first = Int(try @day())
+  last = if @skip_to() { Int(try @day()) } else { first }
+  List.filled_by((last - first).floor_mod(7) + 1, i => Day.all[(first + i) % 7])
+}
+
+fn Words.weeks(edit self) -> List<Week> {
+  var weeks = List<Week>()
+  while Week.all.first_where(week => @next() == week.name or @next() == week.numeral)
+      is some(week) {
+    weeks.push(week)
+    @at += 1
+    _ = @skip("and")
+  }
+
+  weeks
+}
+
+// Two wordings are refused because people read them in two ways. "Every second Tuesday" may be
+// fortnightly, and in "first Mondays and Thursdays" the Thursdays may be weekly.
+fn Words.days(edit self) -> Text? {
+  var weekly = Set<Day>(), monthly = Set<(Day, Week)>(), follows_monthly = false
+  loop {
+    says_every = @skip("every")
+    weeks = @weeks()
+    if weeks.is_empty() {
+      if follows_monthly and not says_every { return none }
+      weekly.extend(try @run_of_days())
+    } else {
+      day = try @day()
+      says_monthly = @skip("of the month") or @skip("of each month") or @skip("of every month")
+      if says_every and not says_monthly { return none }
+      for week in weeks { monthly.add((day, week)) }
+    }
+
+    follows_monthly = not weeks.is_empty()
+    if not @skip("and") and @is_past_days() { return days_in_words(weekly, monthly) }
+  }
+}
+
+fn Words.is_past_days(self) -> Bool {
+  word = @next() else return true
+  word == "from" or @is_at_time() or months.any(month => abbreviates(word, month))
+}
+
+fn days_in_words(weekly: Set<Day>, monthly: Set<(Day, Week)>) -> Text {
+  var phrases = Day.all.filter(day => weekly.has(day)).map(day => "{capitalized(day.name)}s")
+  for day in Day.all {
+    weeks = Week.all.filter(week => monthly.has((day, week))).map(week => "{week.name}")
+    if weekly.has(day) or weeks.is_empty() { continue }
+    phrases.push("{listed(weeks)} {capitalized(day.name)}s")
+  }
+
+  listed(phrases)
+}
+
+fn Words.season(edit self) -> Text? {
+  first = try @month()
+  last = if @skip_to() { try @month() } else { first }
+  if first == last { first } else { "{first} to {last}" }
+}
+
+fn Words.month(edit self) -> Text? {
+  word = try @next()
+  month = try months.first_where(each => abbreviates(word, each))
+  @at += 1
+  capitalized(month)
+}
+
+type HalfDay = am | pm
+
+// A time as it's written. `may_be_24_hour` is true for 08:00, and false for 8 or 8:00.
+data Reading { hour: Int, minute: Int, half: HalfDay?, may_be_24_hour: Bool }
+
+fn Words.is_at_time(self) -> Bool {
+  word = @next() else return false
+  word == "noon" or word == "midnight" or word.bytes.all(byte => byte.is_digit() or byte == ':')
+}
+
+fn Words.reading(edit self) -> Reading? {
+  if @skip("noon") {
+    return Reading { hour: 12, minute: 0, half: :pm, may_be_24_hour: false }
+  }
+
+  if @skip("midnight") {
+    return Reading { hour: 12, minute: 0, half: :am, may_be_24_hour: false }
+  }
+
+  (hours, minutes) = (try @next()).cut(':')
+  if hours.size > 2 or (minutes is some(digits) and digits.size != 2) { return none }
+  hour = Int(try hours.parse_digits(10))
+  minute = Int(try (minutes else "00").parse_digits(10))
+  may_be_24_hour = hours.size == 2 and minutes is not none
+  if minute > 59 { return none }
+
+  @at += 1
+  half: HalfDay? = if @skip("am") { :am } else if @skip("pm") { :pm } else { none }
+  Reading { hour, minute, half, may_be_24_hour }
+}
+
+// Minutes since midnight.
+fn Reading.minutes(self, half: HalfDay?) -> Int? {
+  if half is none {
+    return if @may_be_24_hour and @hour < 24 { @hour * 60 + @minute } else { none }
+  }
+
+  if not (1 <= @hour <= 12) { return none }
+  (@hour % 12 + if half == :pm { 12 } else { 0 }) * 60 + @minute
+}
+
+fn Words.hours(edit self) -> Text? {
+  from = try @reading()
+  if not @skip_to() { return none }
+  to = try @reading()
+  if from.half is not none and to.half is none { return none }
+  start = try from.minutes(from.half else to.half)
+  end = try to.minutes(to.half)
+
+  // "8-10am" shares its "am", but "11-1pm" can't share its "pm".
+  if start == end or (from.half is none and to.half is not none and start > end) { return none }
+  "{clock(start)}-{clock(end)}"
+}
+
+fn clock(minutes: Int) -> Text { "{(minutes / 60).zero_pad(2)}:{(minutes % 60).zero_pad(2)}" }
