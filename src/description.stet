@@ -1,0 +1,84 @@
+// Reads one line of the list, such as "Elm Street, odd side, from First to the bridge, Tuesdays".
+import unicode
+import ./names
+import ./schedule
+import ./segment { HouseNumber, Parity }
+
+pub type Sides = both | only(Parity)
+
+// A name may be a cross street's, a landmark's or "the end". Only the network can say which.
+pub type Place = house(HouseNumber) | named(Text)
+
+pub type Extent =
+  | whole_street
+  | numbers(low: HouseNumber, high: HouseNumber)
+  | between(Place, Place)
+
+pub data Description { street: Text, sides: Sides, extent: Extent, schedule: Text }
+
+pub type Unreadable = missing_part | sides(Text) | extent(Text) | schedule(Text)
+
+pub fn read(line: Str) -> Description {
+  parts = line.split(',').map(part => unicode.trim(part))
+  if parts.size < 4 or parts[0].is_empty() { fail Unreadable.missing_part }
+  when = parts[3..].filter(part => not part.is_empty()).join(", ")
+  Description {
+    street: parts[0],
+    sides: read_sides(parts[1]) else fail Unreadable.sides(parts[1]),
+    extent: read_extent(parts[2]) else fail Unreadable.extent(parts[2]),
+    schedule: schedule.standard_form(when) else fail Unreadable.schedule(when),
+  }
+}
+
+fn read_sides(text: Str) -> Sides? {
+  match names.words(text).join(" ") {
+    "odd" | "odd side" => :only(:odd)
+    "even" | "even side" => :only(:even)
+    "both" | "both sides" => :both
+    else => none
+  }
+}
+
+fn read_extent(text: Str) -> Extent? {
+  words = text.words().list()
+  match text.lower_ascii().words().list() {
+    ["whole" | "entire", "street" | "length"] => :whole_street
+    [number, "block"] | ["the", number, "block"] => read_hundred_block(number)
+    ["between", ..] => read_ends(words[1..], "and")
+    ["from", ..] => read_number_range(words[1..].join(" ")) else read_ends(words[1..], "to")
+    else => read_number_range(text) else read_ends(words, "to")
+  }
+}
+
+fn read_house_number(text: Str) -> HouseNumber? {
+  HouseNumber.of(try text.trim().trim_prefix("#").parse_digits(10))
+}
+
+fn read_hundred_block(text: Str) -> Extent? {
+  low = try read_house_number(text)
+  if low % 100 != 0 { return none }
+  :numbers(low, high: try low.checked_add(99))
+}
+
+// Reads "101-149".
+fn read_number_range(text: Str) -> Extent? {
+  dashed = text.replace("–", "-")
+  (from, to) = dashed.cut('-')
+  extent_from(:house(try read_house_number(from)), :house(try read_house_number(try to)))
+}
+
+// If the separator is there twice, there's no telling which one is part of a name.
+fn read_ends(words: [Str], separator: Str) -> Extent? {
+  [from, to] = words.split_where(word => word.equals_no_case_ascii(separator)) else return none
+  extent_from(try read_place(from.join(" ")), try read_place(to.join(" ")))
+}
+
+fn read_place(text: Str) -> Place? {
+  if text.is_empty() { return none }
+  if read_house_number(text) is some(number) { :house(number) } else { :named(text) }
+}
+
+fn extent_from(from: Place, to: Place) -> Extent {
+  if from is :house(a) and to is :house(b) { return :numbers(low: min(a, b), high: max(a, b)) }
+  :between(from, to)
+}

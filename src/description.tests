@@ -1,0 +1,35 @@
+test "the spec's line is read" {
+  expect read("Elm Street, odd side, from First to the bridge, second Tuesdays") == Description {
+    street: "Elm Street",
+    sides: :only(:odd),
+    extent: :between(:named("First"), :named("the bridge")),
+    schedule: "second Tuesdays",
+  }
+}
+
+test "a schedule may have commas of its own" {
+  line = read("Elm,BOTH,whole street,Mon, Thu, 8-10am,")
+  expect line.sides == :both and line.schedule == "Mondays and Thursdays, 08:00-10:00"
+}
+
+fn extent(text: Str) -> Extent { read("Elm, even, {text}, Mondays").extent }
+
+test "each way to say where" {
+  expect extent("Entire Length") == :whole_street
+  expect extent("First To 149") == :between(:named("First"), :house(149))
+  expect extent("between Road to Ruin and #7") == :between(:named("Road to Ruin"), :house(7))
+  expect extent("from Route 9 to 5th") == :between(:named("Route 9"), :named("5th"))
+  numbers = each("100-199", "from 100 – 199", "199 to 100", "between 100 and 199", "the 100 block")
+  expect extent(numbers) == :numbers(low: 100, high: 199)
+}
+
+test "a stretch that's unclear is refused" {
+  text = each("", "First", "from First to", "from Road to Ruin to First", "150 block", "1-2-3")
+  expect extent(text) fails Unreadable.extent(_)
+}
+
+test "each part that can't be read is named" {
+  expect read("Elm, odd, Mondays") fails Unreadable.missing_part
+  expect read("Elm, north side, whole street, Mondays") fails Unreadable.sides("north side")
+  expect read("Elm, odd, 100 to 1,200, Mondays") fails Unreadable.schedule("200, Mondays")
+}
