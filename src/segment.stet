@@ -39,6 +39,22 @@ pub fn Addresses.parity(self) -> Parity? {
   if parity_of(@at_start) == parity_of(@at_end) { parity_of(@at_start) } else { none }
 }
 
+// The first and last odd or even numbers that this range has from `low` to `high`.
+pub fn Addresses.run(
+  self,
+  parity: Parity,
+  low: HouseNumber,
+  high: HouseNumber,
+) -> (HouseNumber, HouseNumber)? {
+  if @parity() is some(own) and own != parity { return none }
+  from = max(low, @low())
+  to = min(high, @high())
+  if from > to or (from == to and parity_of(from) != parity) { return none }
+  first = if parity_of(from) == parity { from } else { from + 1 }
+  last = if parity_of(to) == parity { to } else { to - 1 }
+  (first, last)
+}
+
 pub fn Segment.addresses(self, side: Side) -> Addresses? {
   if side is :left { @left } else { @right }
 }

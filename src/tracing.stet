@@ -1,0 +1,185 @@
+// Works out which curb a description means, or why there's no telling.
+import ./description { Description, Place, Sides }
+import ./names
+import ./network { Network, Point, SegmentIndex, StreetIndex }
+import ./paths { Span, StreetGraph }
+import ./segment { HouseNumber, Parity, Side }
+
+pub data CurbSpan { span: Span, side: Side }
+
+pub type Untraced =
+  | unknown_street(Text)
+  | several_streets(Text, List<StreetIndex>)
+  | unknown_place(StreetIndex, Place)
+  | no_path(StreetIndex)
+  | several_paths(List<Span>, List<Span>)
+  | no_length
+  | no_such_numbers(StreetIndex)
+  | repeated_number(HouseNumber, SegmentIndex, SegmentIndex)
+  | unknown_side(SegmentIndex, Parity)
+
+pub fn curbs_of(town: Network, line: Description) -> List<CurbSpan> {
+  street = only_street(town, line.street)
+  match line.extent {
+    :whole_street => on_sides(town, whole_street(town, street), line.sides)
+    :between(from, to) => on_sides(town, only_path(town, street, from, to), line.sides)
+    :numbers(low, high) => in_front_of_numbers(town, street, line.sides, low, high)
+  }
+}
+
+fn only_street(town: Network, name: Str) -> StreetIndex {
+  streets = town.streets_named(name)
+  if streets.size > 1 { fail Untraced.several_streets(name, streets) }
+  streets.first() else fail Untraced.unknown_street(name)
+}
+
+fn whole_street(town: Network, street: StreetIndex) -> List<Span> {
+  town.streets[street].segments.map(segment => {
+    Span { segment, start: 0, end: town.segments[segment].length }
+  })
+}
+
+fn sides_of(town: Network, segment: SegmentIndex, sides: Sides) -> List<Side> {
+  :only(parity) = sides else return [:left, :right]
+  [town.segments[segment].side_with(parity) else fail Untraced.unknown_side(segment, parity)]
+}
+
+fn on_sides(town: Network, spans: [Span], sides: Sides) -> List<CurbSpan> {
+  spans.flat_map(span => sides_of(town, span.segment, sides).map(side => CurbSpan { span, side }))
+}
+
+// Somewhere that a place may be. A house has one at each edge of its lot, and a path to either
+// takes in the whole lot.
+data Site { point: Point, lot: List<Span> = [] }
+
+// Tries every site of one place with every site of the other, and insists on a single stretch.
+fn only_path(town: Network, street: StreetIndex, from: Place, to: Place) -> List<Span> {
+  starts = sites_of(town, street, from)
+  goals = sites_of(town, street, to)
+  graph = StreetGraph.new(town, street, (starts + goals).map(site => site.point))
+  var found: List<Span>? = none, is_connected = false
+  for start in starts {
+    for goal in goals {
+      for path in graph.paths(start.point, goal.point) {
+        is_connected = true
+        stretch = paths.merged(path + start.lot + goal.lot)
+        if stretch.is_empty() { continue }
+        if found is some(other) and other != stretch { fail Untraced.several_paths(other, stretch) }
+        found = stretch
+      }
+    }
+  }
+
+  if not is_connected { fail Untraced.no_path(street) }
+  found else fail Untraced.no_length
+}
+
+fn sites_of(town: Network, street: StreetIndex, place: Place) -> List<Site> {
+  sites = match place {
+    :house(number) => house_sites(town, street, number)
+    :named(name) => points_named(town, street, name).map(point => Site { point })
+  }
+
+  if sites.is_empty() { fail Untraced.unknown_place(street, place) }
+  sites
+}
+
+fn house_sites(town: Network, street: StreetIndex, number: HouseNumber) -> List<Site> {
+  var sites = List<Site>()
+  for segment in town.streets[street].segments {
+    for side in Side.all {
+      lot = frontage(town, segment, side, number, number) else continue
+      sites.push(Site { point: town.point(segment, lot.start), lot: [lot] })
+      sites.push(Site { point: town.point(segment, lot.end), lot: [lot] })
+    }
+  }
+
+  sites
+}
+
+// Every point on the street that the name fits, whether as a cross street, an end or a landmark.
+fn points_named(town: Network, street: StreetIndex, name: Str) -> List<Point> {
+  crossing = town.streets_named(name).filter(other => other != street)
+  key = names.landmark_key(name)
+  nodes = town.nodes_of(street)
+  var points = List<Point>()
+  for node in nodes {
+    here = town.streets_at(node)
+    is_end = key == "end" and here.count(other => other == street) == 1
+    is_dead_end = key == "dead end" and here.size == 1
+    if is_end or is_dead_end or here.any(other => crossing.has(other)) { points.push(:node(node)) }
+  }
+
+  points + town.landmarks_named(name).filter(point => match point {
+    :node(node) => nodes.has(node)
+    :along(segment, _) => town.streets[street].segments.has(segment)
+  })
+}
+
+fn frontage(
+  town: Network,
+  segment: SegmentIndex,
+  side: Side,
+  low: HouseNumber,
+  high: HouseNumber,
+) -> Span? {
+  block = town.segments[segment]
+  stretch = try (try block.addresses(side)).frontage(block.length, low, high)
+  Span { segment, start: stretch.start, end: stretch.end }
+}
+
+// A range of numbers needs no path, so it also works round a loop, or across a break in the street.
+fn in_front_of_numbers(
+  town: Network,
+  street: StreetIndex,
+  sides: Sides,
+  low: HouseNumber,
+  high: HouseNumber,
+) -> List<CurbSpan> {
+  var segments = List<SegmentIndex>()
+  for parity in Parity.all {
+    if sides is :only(wanted) and wanted != parity { continue }
+    segments.extend(segments_with_numbers(town, street, parity, low, high))
+  }
+
+  if segments.is_empty() { fail Untraced.no_such_numbers(street) }
+  var curbs = List<CurbSpan>()
+  for segment in Set.of(segments) {
+    for side in sides_of(town, segment, sides) {
+      span = frontage(town, segment, side, low, high) else continue
+      if span.start < span.end { curbs.push(CurbSpan { span, side }) }
+    }
+  }
+
+  if curbs.is_empty() { fail Untraced.no_length }
+  curbs
+}
+
+data NumberRun { first: HouseNumber, last: HouseNumber, segment: SegmentIndex }
+
+// Fails if two curbs both have one of the numbers.
+fn segments_with_numbers(
+  town: Network,
+  street: StreetIndex,
+  parity: Parity,
+  low: HouseNumber,
+  high: HouseNumber,
+) -> List<SegmentIndex> {
+  var runs = List<NumberRun>()
+  for segment in town.streets[street].segments {
+    for side in Side.all {
+      range = town.segments[segment].addresses(side) else continue
+      (first, last) = range.run(parity, low, high) else continue
+      runs.push(NumberRun { first, last, segment })
+    }
+  }
+
+  runs.sort_by(run => run.first)
+  for i in 1..runs.size {
+    if runs[i].first <= runs[i - 1].last {
+      fail Untraced.repeated_number(runs[i].first, runs[i - 1].segment, runs[i].segment)
+    }
+  }
+
+  runs.map(run => run.segment)
+}

@@ -1,0 +1,105 @@
+import ./description
+import ./towns
+
+fn traced(town: Network, where_to_sweep: Str) -> List<Text> {
+  curbs_of(town, description.read("{where_to_sweep}, Mondays")).map(curb => {
+    "{town.segments[curb.span.segment].id} {curb.side.name} {curb.span.start}-{curb.span.end}"
+  })
+}
+
+test "the odd side is followed across a block that was drawn backward" {
+  stretch = each("from First to the bridge", "between the bridge and 1st Avenue")
+  expect traced(towns.example(), "Elm Street, odd side, {stretch}")
+    == ["E1 left 0-500", "E2 right 150-400"]
+}
+
+test "a whole street includes a curb with no houses" {
+  expect traced(towns.example(), "Elm, even, whole street")
+    == ["E1 right 0-500", "E2 left 0-400", "E3 right 0-300"]
+}
+
+test "a house at either end brings its whole lot" {
+  town = towns.example()
+  expect traced(town, "Elm, odd, First to 149") == ["E1 left 0-250"]
+  expect traced(town, "Elm, odd, 151 to Second") == ["E1 left 250-500"]
+  expect traced(town, "Elm, both, First to 101") == ["E1 left 0-10", "E1 right 0-10"]
+}
+
+test "a range covers the curb in front of its numbers" {
+  town = towns.example()
+  expect traced(town, "Elm, odd, 150 to 250") == ["E1 left 250-500", "E2 right 200-400"]
+  expect traced(town, "Elm, both, 300 block") == ["E3 left 0-300"]
+  expect traced(town, "Elm, even, 300 block") fails Untraced.no_such_numbers(_)
+}
+
+test "the end is used only if there's one that it can be" {
+  town = towns.example()
+  expect traced(town, "Elm, odd, Third to the dead end") == ["E3 left 0-300"]
+  expect traced(town, "Elm, odd, First to the end").size == 3
+  expect traced(town, "Elm, odd, Third to the end") fails Untraced.several_paths(_, _)
+}
+
+test "a loop has two ways round, but its numbers have one" {
+  town = towns.example()
+  expect traced(town, "Oak, odd, First to Second") fails Untraced.several_paths(_, _)
+  expect traced(town, "Oak, odd, First to 1") fails Untraced.several_paths(_, _)
+  expect traced(town, "Oak, odd, 1 to 49") == ["O1 left 0-500"]
+}
+
+test "a cross street that's met twice is ambiguous, unless it's both ends" {
+  town = towns.of([
+    "1,Elm St,a,b,40,1,3,2,4",
+    "2,Elm St,b,c,90,5,9,6,8",
+    "3,Main St,a,x,9,,,,",
+    "4,Main St,b,y,9,,,,",
+    "5,Ash St,c,z,9,,,,",
+  ])
+  expect traced(town, "Elm, odd, Main to Ash") fails Untraced.several_paths(_, _)
+  expect traced(town, "Elm, odd, Main to Main") == ["1 left 0-40"]
+  expect traced(town, "Elm, odd, Ash to Ash") fails Untraced.no_length
+}
+
+test "a name that fits two things is ambiguous" {
+  town = towns.of(
+    ["1,Elm St,a,b,90,1,9,2,8", "2,Elm Ct,a,x,9,,,,", "3,Park Ave,b,y,9,,,,"],
+    ["the park,1,30", "hydrant,1,10", "hydrant,1,20"],
+  )
+  expect traced(town, "Elm, odd, whole street") fails Untraced.several_streets(_, _)
+  expect traced(town, "Elm St, odd, Elm to Park") fails Untraced.several_paths(_, _)
+  expect traced(town, "Elm St, odd, Elm to hydrant") fails Untraced.several_paths(_, _)
+  expect traced(town, "Elm St, odd, Elm to the park") == ["1 left 0-30"]
+  expect traced(town, "Elm St, odd, Elm to Park Ave") == ["1 left 0-90"]
+}
+
+test "what isn't on the street isn't found" {
+  town = towns.example()
+  expect traced(town, "Ash, odd, whole street") fails Untraced.unknown_street("Ash")
+  place = each("Third", "the bridge", "101", "the dead end", "Oak")
+  expect traced(town, "Oak, odd, First to {place}") fails Untraced.unknown_place(_, _)
+}
+
+test "a path doesn't leave its street to cross a break" {
+  town =
+    towns.of(["1,Elm St,a,b,9,1,9,,", "2,Ash St,b,c,9,,,,", "3,Elm St,c,d,9,11,19,,"], ["gate,3,9"])
+  expect traced(town, "Elm, odd, 1 to the gate") fails Untraced.no_path(_)
+  expect traced(town, "Elm, odd, 1 to 19") == ["1 left 0-9", "3 left 0-9"]
+}
+
+test "a block with no odd side stops the whole line" {
+  town = towns.of(["1,Elm St,a,b,9,1,9,2,8", "2,Elm St,b,c,9,,,,", "3,Elm St,c,d,9,11,20,,"])
+  expect traced(town, "Elm, odd, whole street") fails Untraced.unknown_side(1, :odd)
+  expect traced(town, "Elm, odd, 1 to 19") fails Untraced.unknown_side(2, :odd)
+  expect traced(town, "Elm, both, whole street").size == 6
+}
+
+test "a number that's on two blocks is ambiguous" {
+  town = towns.of(["1,Elm St,a,b,50,1,9,2,8", "2,Elm St,b,c,50,9,17,10,18"])
+  expect traced(town, "Elm, odd, 1 to 11") fails Untraced.repeated_number(9, 0, 1)
+  expect traced(town, "Elm, odd, 1 to 7") == ["1 left 0-40"]
+  expect traced(town, "Elm, even, 1 to 18").size == 2
+}
+
+test "a lot that's less than a foot wide isn't passed off as assigned" {
+  town = towns.of(["1,Elm St,a,b,10,1,999,,"])
+  expect traced(town, "Elm, odd, 1 to 3") fails Untraced.no_length
+}
