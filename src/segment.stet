@@ -90,6 +90,10 @@ pub fn Segment.side_with(self, parity: Parity) -> Side? {
   }
 }
 
+pub fn Segment.parity_on(self, side: Side) -> Parity? {
+  Parity.all.first_where(parity => @side_with(parity) == side)
+}
+
 // Where the lot at this index begins, if a curb is shared evenly among `count` lots.
 fn lot_line(length: Length, index: i128, count: i128) -> Feet {
   require 0 <= index <= count and 1 <= count <= 1 << 63

@@ -50,7 +50,7 @@ fn on_sides(town: Network, spans: [Span], sides: Sides) -> List<CurbSpan> {
 
 // Somewhere that a place may be. A house has one at each edge of its lot, and a path to either
 // takes in the whole lot.
-data Site { point: Point, lot: List<Span> = [] }
+data Site { point: Point, lot: Span? = none }
 
 // Tries every site of one place with every site of the other, and insists on a single stretch.
 fn only_path(town: Network, street: StreetIndex, from: Place, to: Place) -> List<Span> {
@@ -62,7 +62,7 @@ fn only_path(town: Network, street: StreetIndex, from: Place, to: Place) -> List
     for goal in goals {
       for path in graph.paths(start.point, goal.point) {
         is_connected = true
-        stretch = paths.merged(path + start.lot + goal.lot)
+        stretch = paths.merged(path + [start.lot, goal.lot].filter_map(lot => lot))
         if stretch.is_empty() { continue }
         if found is some(other) and other != stretch { fail Untraced.several_paths(other, stretch) }
         found = stretch
@@ -89,8 +89,8 @@ fn house_sites(town: Network, street: StreetIndex, number: HouseNumber) -> List<
   for segment in town.streets[street].segments {
     for side in Side.all {
       lot = frontage(town, segment, side, number, number) else continue
-      sites.push(Site { point: town.point(segment, lot.start), lot: [lot] })
-      sites.push(Site { point: town.point(segment, lot.end), lot: [lot] })
+      sites.push(Site { point: town.point(segment, lot.start), lot })
+      sites.push(Site { point: town.point(segment, lot.end), lot })
     }
   }
 

@@ -1,0 +1,15 @@
+import ./towns
+
+test "a line that's refused changes nothing, and the rest go on" {
+  good = "Elm, odd, First to Second, Mondays"
+  sweeping =
+    make(towns.example(), "\u{feff}# Ward 1\r\n{good}\r\n\r\nOak, odd, First to Second, Fri\r\nElm")
+  expect sweeping.assigned_count == 1
+  expect sweeping.refusals.map(refusal => refusal.line) == [4, 5]
+  expect sweeping.curbs == make(towns.example(), "\n{good}").curbs
+}
+
+test "an empty network has no curbs" {
+  sweeping = make(towns.of([]), "Elm, odd, whole street, Mondays")
+  expect sweeping.curbs.is_empty() and sweeping.refusals.size == 1
+}
