@@ -22,6 +22,10 @@ fn curb_index(segment: SegmentIndex, side: Side) -> Int {
   2 * segment + if side is :left { 0 } else { 1 }
 }
 
+pub fn Plan.curbs_of(self, segment: SegmentIndex) -> [Curb] {
+  @curbs[curb_index(segment, :left)..=curb_index(segment, :right)]
+}
+
 pub fn make(town: Network, list: Str) -> Plan {
   // Both curbs of every segment are there once, and each is covered from end to end.
   claim result.curbs.size == 2 * town.segments.size
