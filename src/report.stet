@@ -34,10 +34,11 @@ fn section(title: Str, entries: [Text]) -> Text {
 
 fn summary(sweeping: Plan) -> Text {
   line_count = sweeping.assigned_count + sweeping.refusals.size
+  assigned = sweeping.assigned_count.with_commas()
   scheduled = total_feet(sweeping, status => status is :scheduled(_))
   unscheduled = total_feet(sweeping, status => status is :unscheduled)
   in_conflict = total_feet(sweeping, status => status is :conflict)
-  "Assigned {sweeping.assigned_count} of {line_count.with_noun("line", "lines")}. "
+  "Assigned {assigned} of {line_count.with_noun("line", "lines")}. "
     + "Curb: {scheduled} ft scheduled, {unscheduled} ft unscheduled, {in_conflict} ft in conflict."
 }
 
