@@ -19,3 +19,23 @@ SPEC.md doesn't settle these. Each has the cautious answer for now.
 4. A foot of curb has a schedule only if a line gives it that schedule and no line gives it another.
 5. Nothing goes missing quietly: every line is assigned or reported, and so is every foot of curb.
 6. A block is cut only where its schedule changes.
+
+## Other rules
+- A curb's house numbers share its length evenly. Lot lines round down, measured from the lowest
+  number. A range such as 1 to 10, with one odd end and one even, has every number in turn.
+- A curb with no numbers is the opposite of the one across the street. If both curbs are odd, both
+  are even, or either has both kinds of number, the block has no odd or even side.
+- A house at one end of a path brings its whole lot, and the far curb is cut straight across from it.
+- A range of numbers may run past those that exist. It's ambiguous if two curbs share one of them.
+- A path stays on its own street, and passes no point twice. Every place that a name fits is tried,
+  and a pair with no path or no length between them is left out. So "from Main to Main" is the whole
+  of a crescent, and "from First to the end" is clear if First is the other end.
+- "The end" is any place where the street stops. "The dead end" is one that no other street meets.
+- A landmark is a single point. A name that's listed twice on one street may be either point.
+- A street's full name beats another's short one: "Broadway" isn't Broadway Terrace if there's a
+  Broadway. A line's own street has to be the only one that its name fits.
+- Ordinals in names are understood as words up to "twentieth". A bare number is a house number.
+- "Every second Tuesday", "first Mondays and Thursdays" and "1:00-3:00" are refused as unclear.
+  "Second Tuesdays", "first Mondays and every Thursday" and "1-3pm" aren't.
+- Lines that overlap with the same schedule are assigned, and still reported.
+- Curb that only a refused line might cover stays unscheduled, and is reported as a gap.
