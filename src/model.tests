@@ -6,17 +6,17 @@ import ./plan
 import ./records
 import ./towns
 
-// A block of Elm Street. Its sides are 0 for left and 1 for right.
-data Block { from: Int, to: Int, length: Int, ranges: List<(Int, Int)?> }
+// Its sides are 0 for left and 1 for right.
+data Block { street: Text, from: Int, to: Int, length: Int, ranges: List<(Int, Int)?> }
 
-// Each cross street has the Elm Street nodes that it meets, and each gate a block and an offset.
-data Town { blocks: List<Block>, crossings: List<List<Int>>, gates: List<(Int, Int)> }
+data Landmark { name: Text, block: Int, offset: Int }
+data Town { blocks: List<Block>, landmarks: List<Landmark> }
 
-type End = crossing(Int) | gate | house(Int)
+type End = named(Text) | house(Int)
 type Reach = whole | numbers(Int, Int) | ends(End, End)
 
 // `remainder` is 1 for the odd side, 0 for the even side and none for both.
-data Line { remainder: Int?, reach: Reach, day: Text }
+data Line { street: Text, remainder: Int?, reach: Reach, day: Text }
 
 // A block, a side and a foot.
 type CurbFoot = (Int, Int, Int)
@@ -28,57 +28,78 @@ fn draw_range(edit rng: random.Rng, block: Int, remainder: Int) -> (Int, Int)? {
   if rng.chance(0.8) { (low, high) } else { (high, low) }
 }
 
-// Most blocks carry on from the last, and the rest make loops, forks and breaks.
+fn draw_name(edit rng: random.Rng, names: [Str]) -> Text { names[rng.below(names.size)] }
+
+// Every street draws its house numbers from the same few.
+fn draw_block(edit rng: random.Rng, street: Str, index: Int, from: Int, to: Int) -> Block {
+  left = rng.below(2)
+  right = if rng.chance(0.05) { left } else { 1 - left }
+  ranges = [draw_range(edit rng, index, left), draw_range(edit rng, index, right)]
+  Block { street, from, to, length: rng.between(1, 11), ranges }
+}
+
+// Most blocks of Elm Street carry on from the last, and the rest make loops, forks and breaks.
+// A cross street that meets it twice is a way round, which a path mustn't take.
 fn draw_town(edit rng: random.Rng) -> Town {
   count = rng.between(1, 5)
-  blocks = List.filled_by(count, i => {
-    left = rng.below(2)
-    right = if rng.chance(0.05) { left } else { 1 - left }
-    Block {
-      from: if rng.chance(0.85) { i } else { rng.below(count + 1) },
-      to: if rng.chance(0.85) { i + 1 } else { rng.below(count + 1) },
-      length: rng.between(1, 11),
-      ranges: [draw_range(edit rng, i, left), draw_range(edit rng, i, right)],
+  var blocks = List.filled_by(count, i => {
+    from = if rng.chance(0.85) { i } else { rng.below(count + 1) }
+    to = if rng.chance(0.85) { i + 1 } else { rng.below(count + 1) }
+    draw_block(edit rng, "Elm St", i, from, to)
+  })
+
+  cross_streets = [
+    ("Oak Ave", 1.0),
+    ("Ash Ave", 1.0),
+    ("Ash Ct", 0.5),
+    ("Elm Ct", 0.3),
+    ("Oak", 0.2),
+  ]
+  for n, (street, chance) in cross_streets {
+    if not rng.chance(chance) { continue }
+    for i in 0..if rng.chance(0.2) { 2 } else { 1 } {
+      node = rng.below(count + 1)
+      blocks.push(draw_block(edit rng, street, i, node, 100 + n))
     }
-  })
-
-  crossings = List.filled_by(3, _ => {
-    List.filled_by(if rng.chance(0.2) { 2 } else { 1 }, _ => rng.below(count + 1))
-  })
-
-  gates = List.filled_by(if rng.chance(0.2) { 2 } else { 1 }, _ => {
-    block = rng.below(count)
-    (block, rng.between(0, blocks[block].length))
-  })
-
-  Town { blocks, crossings, gates }
-}
-
-fn draw_end(edit rng: random.Rng, highest: Int) -> End {
-  match rng.below(4) {
-    0 => :gate
-    1 => :house(rng.below(highest))
-    else => :crossing(rng.below(3))
   }
+
+  landmarks = List.filled_by(rng.between(1, 3), i => {
+    name = if i == 0 { "gate" } else { draw_name(edit rng, ["gate", "gate", "Oak", "dead end"]) }
+    block = rng.below(if i == 0 and rng.chance(0.8) { count } else { blocks.size })
+    Landmark { name, block, offset: rng.between(0, blocks[block].length) }
+  })
+
+  Town { blocks, landmarks }
 }
+
+const place_names: List<Text> = [
+  "the gate", "the gate", "the end", "the dead end", "Oak Ave", "Oak", "Ash Ave", "Ash", "Elm",
+]
 
 fn draw_line(edit rng: random.Rng, town: Town) -> Line {
-  highest = 10 * town.blocks.size + 4
-  reach: Reach = match (draw_end(edit rng, highest), draw_end(edit rng, highest)) {
-    (:house(a), :house(b)) => :numbers(a, b)
-    (:gate, :gate) => :whole
-    (:gate, :house(a)) => :numbers(a, rng.below(highest))
-    (from, to) => :ends(from, to)
+  street = if rng.chance(0.7) {
+    "Elm St"
+  } else {
+    draw_name(edit rng, ["Elm", "Elm", "Ash", "Oak"])
+  }
+
+  highest = 10 * town.blocks_of(town.streets_named(street)).size + 4
+  named = End.named(place_names[rng.below(place_names.size)])
+  reach: Reach = match rng.below(10) {
+    0 => :whole
+    1 | 2 => :numbers(rng.below(highest), rng.below(highest))
+    3 => :ends(named, :house(rng.below(highest)))
+    4 => :ends(:house(rng.below(highest)), named)
+    else => :ends(named, :named(place_names[rng.below(place_names.size)]))
   }
 
   remainder: Int? = if rng.chance(0.3) { none } else { rng.below(2) }
-  Line { remainder, reach, day: if rng.chance(0.5) { "Mondays" } else { "Fridays" } }
+  Line { street, remainder, reach, day: draw_name(edit rng, ["Mondays", "Fridays"]) }
 }
 
 fn End.text(self) -> Text {
   match self {
-    :crossing(n) => "Cross{n}"
-    :gate => "the gate"
+    :named(name) => name
     :house(n) => "{n}"
   }
 }
@@ -96,28 +117,24 @@ fn Line.text(self) -> Text {
     :ends(from, to) => "from {from.text()} to {to.text()}"
   }
 
-  "Elm Street, {side}, {stretch}, {@day}"
+  "{@street}, {side}, {stretch}, {@day}"
 }
 
-// Runs the program. It returns what the records say of each foot of Elm Street, and the lines that
+// Runs the program. It returns what the records say of each foot of curb, and the lines that
 // were refused.
 fn run(town: Town, lines: [Line]) -> (Map<CurbFoot, Text>, List<Int>) {
   var rows = List<Text>()
   for i, block in town.blocks {
     ranges = block.ranges.map(range => range.map(((a, b)) => "{a},{b}") else ",").join(",")
-    rows.push("{i},Elm St,{block.from},{block.to},{block.length},{ranges}")
+    rows.push("{i},{block.street},{block.from},{block.to},{block.length},{ranges}")
   }
 
-  for n, nodes in town.crossings {
-    for i, node in nodes { rows.push("x{n}.{i},Cross{n} Ave,{node},far{n},1,,,,") }
-  }
-
-  gates = town.gates.map(((block, offset)) => "gate,{block},{offset}")
-  network = towns.of(rows.map(row => row[..]), gates.map(row => row[..]))
+  landmarks = town.landmarks.map(each => "{each.name},{each.block},{each.offset}")
+  network = towns.of(rows.map(row => row[..]), landmarks.map(row => row[..]))
   sweeping = plan.make(network, lines.map(line => line.text()).join("\n"))
   var feet = Map<CurbFoot, Text>()
   for row in csv.rows(records.to_csv(network, sweeping), ',')[1..] {
-    block = row[0].to_int() else continue
+    block = row[0].to_int() else panic("segment")
     for foot in (row[4].to_int() else panic("from_ft"))..(row[5].to_int() else panic("to_ft")) {
       key = (block, if row[2] == "left" { 0 } else { 1 }, foot)
       expect not feet.has(key)
@@ -157,18 +174,45 @@ fn Town.spot(self, block: Int, offset: Int) -> Text {
   if offset == @blocks[block].length { "node {@blocks[block].to}" } else { "{block}+{offset}" }
 }
 
-// Every spot that an end may be, with the feet of street that come with it.
-fn Town.spots(self, end: End) -> List<(Text, List<(Int, Int)>)> {
-  var found = List<(Text, List<(Int, Int)>)>()
-  match end {
-    :crossing(n) => for node in @crossings[n] {
-      if @blocks.any(block => block.from == node or block.to == node) {
-        found.push(("node {node}", []))
-      }
+// The street with this full name, or else all that it's short for.
+fn Town.streets_named(self, name: Str) -> List<Text> {
+  streets = Set.of(@blocks.map(block => block.street)).keys()
+  if streets.has(name) { [name] } else { streets.filter(street => street.starts_with("{name} ")) }
+}
+
+fn Town.blocks_of(self, streets: [Text]) -> List<Int> {
+  List.filled_by(@blocks.size, i => i).filter(i => streets.has(@blocks[i].street))
+}
+
+// Whether a spot on this street goes by this name.
+fn Town.is_named(self, street: Text, spot: Text, name: Str) -> Bool {
+  var arriving = List<Text>()
+  for block in @blocks {
+    for node in [block.from, block.to] {
+      if spot == "node {node}" { arriving.push(block.street) }
     }
-    :gate => for (block, offset) in @gates { found.push((@spot(block, offset), [])) }
-    :house(number) => for i, block in @blocks {
-      for (n, start, stop) in block.lots(0) + block.lots(1) {
+  }
+
+  (name == "the end" and arriving.count(other => other == street) == 1)
+    or (name == "the dead end" and arriving == [street])
+    or arriving.any(other => other != street and @streets_named(name).has(other))
+    or @landmarks.any(each => {
+      each.name == name.trim_prefix("the ") and @spot(each.block, each.offset) == spot
+    })
+}
+
+// Every spot that an end may be, with the feet of street that come with it.
+fn Town.spots(self, street: Text, end: End) -> List<(Text, List<(Int, Int)>)> {
+  var found = List<(Text, List<(Int, Int)>)>()
+  for i in @blocks_of([street]) {
+    block = @blocks[i]
+    match end {
+      :named(name) => for offset in 0..=block.length {
+        if @is_named(street, @spot(i, offset), name) {
+          _ = found.push_unique((@spot(i, offset), []))
+        }
+      }
+      :house(number) => for (n, start, stop) in block.lots(0) + block.lots(1) {
         if n != number { continue }
         lot = List.filled_by(stop - start, foot => (i, start + foot))
         for offset in start..=stop { found.push((@spot(i, offset), copy lot)) }
@@ -180,15 +224,16 @@ fn Town.spots(self, end: End) -> List<(Text, List<(Int, Int)>)> {
 }
 
 // Every walk from one spot to another, a foot at a time, that passes no spot twice.
-fn Town.walks(self, at: Text, goal: Text, passed: [Text]) -> List<List<(Int, Int)>> {
+fn Town.walks(self, street: Text, at: Text, goal: Text, passed: [Text]) -> List<List<(Int, Int)>> {
   if at == goal { return [[]] }
   var found = List<List<(Int, Int)>>()
   for i, block in @blocks {
+    if block.street != street { continue }
     for foot in 0..block.length {
       (a, b) = (@spot(i, foot), @spot(i, foot + 1))
       next = if a == at { b } else if b == at { a } else { continue }
       if next == at or passed.has(next) { continue }
-      for rest in @walks(next, goal, passed + [at]) { found.push(rest + [(i, foot)]) }
+      for rest in @walks(street, next, goal, passed + [at]) { found.push(rest + [(i, foot)]) }
     }
   }
 
@@ -197,15 +242,15 @@ fn Town.walks(self, at: Text, goal: Text, passed: [Text]) -> List<List<(Int, Int
 
 // The feet of curb that a line means, or none if there isn't exactly one answer.
 fn Town.meaning(self, line: Line) -> List<CurbFoot>? {
+  [street] = @streets_named(line.street) else return none
   var readings = Set<List<(Int, Int)>>()
   match line.reach {
-    :numbers(a, b) => return @in_front_of(min(a, b), max(a, b), line.remainder)
-    :whole => readings.add(List
-      .filled_by(@blocks.size, i => i)
+    :numbers(a, b) => return @in_front_of(street, min(a, b), max(a, b), line.remainder)
+    :whole => readings.add(@blocks_of([street])
       .flat_map(i => { List.filled_by(@blocks[i].length, foot => (i, foot)) }))
-    :ends(from, to) => for (start, first_lot) in @spots(from) {
-      for (goal, last_lot) in @spots(to) {
-        for walk in @walks(start, goal, []) {
+    :ends(from, to) => for (start, first_lot) in @spots(street, from) {
+      for (goal, last_lot) in @spots(street, to) {
+        for walk in @walks(street, start, goal, []) {
           feet = Set.of([walk, first_lot, last_lot].flat_map(part => part)).keys().sorted()
           if not feet.is_empty() { readings.add(feet) }
         }
@@ -222,9 +267,10 @@ fn Town.meaning(self, line: Line) -> List<CurbFoot>? {
   curb
 }
 
-fn Town.in_front_of(self, low: Int, high: Int, remainder: Int?) -> List<CurbFoot>? {
+fn Town.in_front_of(self, street: Text, low: Int, high: Int, remainder: Int?) -> List<CurbFoot>? {
   var curb = List<CurbFoot>(), seen = Set<Int>()
   for i, block in @blocks {
+    if block.street != street { continue }
     for side in 0..2 {
       for (n, start, stop) in block.lots(side) {
         if n < low or n > high or (remainder is some(wanted) and n % 2 != wanted) { continue }
@@ -237,8 +283,8 @@ fn Town.in_front_of(self, low: Int, high: Int, remainder: Int?) -> List<CurbFoot
   if curb.is_empty() { none } else { curb }
 }
 
-// Returns how many of the lines were assigned.
-fn check_against_model(seed: Int) -> Int {
+// Returns each line, and whether it was assigned.
+fn check_against_model(seed: Int) -> List<(Text, Bool)> {
   var rng = random.new(seed)
   town = draw_town(edit rng)
   lines = List.filled_by(4, _ => draw_line(edit rng, town))
@@ -260,20 +306,27 @@ fn check_against_model(seed: Int) -> Int {
   (feet, refused) = run(town, lines)
   expect refused == [1, 2, 3, 4].filter(line => meanings[line - 1] is none)
   expect feet == expected
-  lines.size - refused.size
+  List.filled_by(lines.size, i => (lines[i].text(), meanings[i] is not none))
 }
 
 test "the records agree with the model" (seed: Int) { _ = check_against_model(seed) }
 
 test "the model is tried on plenty of assigned lines, and plenty of refused ones" {
-  var assigned = 0
-  for seed in 0..300 { assigned += check_against_model(seed) }
-  expect 300 < assigned < 900
+  var tried = List<(Text, Bool)>()
+  for seed in 0..300 { tried.append(check_against_model(seed)) }
+  expect 300 < tried.count(line => line.1) < 900
+  for wording in [
+    "the end", "the dead end", "the gate", "Ash to", "Elm to", "Elm, ", "Ash, ", "-",
+  ] {
+    for is_assigned in [true, false] {
+      expect tried.count(line => line.0.contains(wording) and line.1 == is_assigned) >= 5
+    }
+  }
 }
 
 fn Block.reversed(self) -> Block {
   ranges = @ranges.reversed().map(range => range.map(((a, b)) => (b, a)))
-  Block { from: @to, to: @from, length: @length, ranges }
+  Block { ..self, from: @to, to: @from, ranges }
 }
 
 test "drawing any blocks backward sweeps the same feet of the same curbs" (seed: Int) {
@@ -285,9 +338,9 @@ test "drawing any blocks backward sweeps the same feet of the same curbs" (seed:
     blocks: List.filled_by(town.blocks.size, i => {
       if is_reversed[i] { town.blocks[i].reversed() } else { town.blocks[i] }
     }),
-    crossings: town.crossings,
-    gates: town.gates.map(((i, offset)) => {
-      (i, if is_reversed[i] { town.blocks[i].length - offset } else { offset })
+    landmarks: town.landmarks.map(each => {
+      length = town.blocks[each.block].length
+      if is_reversed[each.block] { Landmark { ..each, offset: length - each.offset } } else { each }
     }),
   }
 
