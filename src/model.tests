@@ -2,24 +2,36 @@
 // shares no code with the program, and against the same town with some streets drawn backward.
 import csv
 import random
+import ./network { Network }
 import ./plan
 import ./records
 import ./towns
 
 // Its sides are 0 for left and 1 for right.
-data Block { street: Text, from: Int, to: Int, length: Int, ranges: List<(Int, Int)?> }
+pub data Block { street: Text, from: Int, to: Int, length: Int, ranges: List<(Int, Int)?> }
 
-data Landmark { name: Text, block: Int, offset: Int }
-data Town { blocks: List<Block>, landmarks: List<Landmark> }
+pub data Landmark { name: Text, block: Int, offset: Int }
+pub data Town { blocks: List<Block>, landmarks: List<Landmark> }
 
-type End = named(Text) | house(Int)
-type Reach = whole | numbers(Int, Int) | ends(End, End)
+pub type End = named(Text) | house(Int)
+pub type Reach = whole | numbers(Int, Int) | ends(End, End)
 
 // `remainder` is 1 for the odd side, 0 for the even side and none for both.
-data Line { street: Text, remainder: Int?, reach: Reach, day: Text }
+pub data Line { street: Text, remainder: Int?, reach: Reach, day: Text, is_comment: Bool }
 
 // A block, a side and a foot.
-type CurbFoot = (Int, Int, Int)
+pub type CurbFoot = (Int, Int, Int)
+
+pub type Meaning = curb(List<CurbFoot>) | ambiguous | nothing | comment
+
+// A town and a list, with what the model makes of each line.
+pub data Trial { town: Town, lines: List<Line>, meanings: List<Meaning> }
+
+pub fn draw_trial(edit rng: random.Rng) -> Trial {
+  town = draw_town(edit rng)
+  lines = List.filled_by(5, _ => draw_line(edit rng, town))
+  Trial { town, lines, meanings: lines.map(line => town.meaning(line)) }
+}
 
 fn draw_range(edit rng: random.Rng, block: Int, remainder: Int) -> (Int, Int)? {
   if rng.chance(0.15) { return none }
@@ -94,7 +106,8 @@ fn draw_line(edit rng: random.Rng, town: Town) -> Line {
   }
 
   remainder: Int? = if rng.chance(0.3) { none } else { rng.below(2) }
-  Line { street, remainder, reach, day: draw_name(edit rng, ["Mondays", "Fridays"]) }
+  day = if rng.chance(0.05) { "often" } else { draw_name(edit rng, ["Mondays", "Fridays"]) }
+  Line { street, remainder, reach, day, is_comment: rng.chance(0.05) }
 }
 
 fn End.text(self) -> Text {
@@ -104,7 +117,7 @@ fn End.text(self) -> Text {
   }
 }
 
-fn Line.text(self) -> Text {
+pub fn Line.text(self) -> Text {
   side = match @remainder {
     none => "both"
     some(0) => "even"
@@ -117,20 +130,24 @@ fn Line.text(self) -> Text {
     :ends(from, to) => "from {from.text()} to {to.text()}"
   }
 
-  "{@street}, {side}, {stretch}, {@day}"
+  "{if @is_comment { "# " } else { "" }}{@street}, {side}, {stretch}, {@day}"
+}
+
+pub fn Town.network(self) -> Network {
+  var rows = List<Text>()
+  for i, block in @blocks {
+    ranges = block.ranges.map(range => range.map(((a, b)) => "{a},{b}") else ",").join(",")
+    rows.push("{i},{block.street},{block.from},{block.to},{block.length},{ranges}")
+  }
+
+  landmarks = @landmarks.map(each => "{each.name},{each.block},{each.offset}")
+  towns.of(rows.map(row => row[..]), landmarks.map(row => row[..]))
 }
 
 // Runs the program. It returns what the records say of each foot of curb, and the lines that
 // were refused.
 fn run(town: Town, lines: [Line]) -> (Map<CurbFoot, Text>, List<Int>) {
-  var rows = List<Text>()
-  for i, block in town.blocks {
-    ranges = block.ranges.map(range => range.map(((a, b)) => "{a},{b}") else ",").join(",")
-    rows.push("{i},{block.street},{block.from},{block.to},{block.length},{ranges}")
-  }
-
-  landmarks = town.landmarks.map(each => "{each.name},{each.block},{each.offset}")
-  network = towns.of(rows.map(row => row[..]), landmarks.map(row => row[..]))
+  network = town.network()
   sweeping = plan.make(network, lines.map(line => line.text()).join("\n"))
   var feet = Map<CurbFoot, Text>()
   for row in csv.rows(records.to_csv(network, sweeping), ',')[1..] {
@@ -138,7 +155,7 @@ fn run(town: Town, lines: [Line]) -> (Map<CurbFoot, Text>, List<Int>) {
     for foot in (row[4].to_int() else panic("from_ft"))..(row[5].to_int() else panic("to_ft")) {
       key = (block, if row[2] == "left" { 0 } else { 1 }, foot)
       expect not feet.has(key)
-      feet[key] = "{row[6]} {row[7]}"
+      feet[key] = "{row[1]}|{row[3]}|{row[6..].join("|")}"
     }
   }
 
@@ -169,6 +186,10 @@ fn Block.sides(self, remainder: Int?) -> List<Int>? {
   if fitting.size == 1 { fitting } else { none }
 }
 
+pub fn Block.parity(self, side: Int) -> Text? {
+  if @sides(1) == [side] { "odd" } else if @sides(0) == [side] { "even" } else { none }
+}
+
 fn Town.spot(self, block: Int, offset: Int) -> Text {
   if offset == 0 { return "node {@blocks[block].from}" }
   if offset == @blocks[block].length { "node {@blocks[block].to}" } else { "{block}+{offset}" }
@@ -180,7 +201,7 @@ fn Town.streets_named(self, name: Str) -> List<Text> {
   if streets.has(name) { [name] } else { streets.filter(street => street.starts_with("{name} ")) }
 }
 
-fn Town.blocks_of(self, streets: [Text]) -> List<Int> {
+pub fn Town.blocks_of(self, streets: [Text]) -> List<Int> {
   List.filled_by(@blocks.size, i => i).filter(i => streets.has(@blocks[i].street))
 }
 
@@ -240,9 +261,11 @@ fn Town.walks(self, street: Text, at: Text, goal: Text, passed: [Text]) -> List<
   found
 }
 
-// The feet of curb that a line means, or none if there isn't exactly one answer.
-fn Town.meaning(self, line: Line) -> List<CurbFoot>? {
-  [street] = @streets_named(line.street) else return none
+fn Town.meaning(self, line: Line) -> Meaning {
+  if line.is_comment { return :comment }
+  streets = @streets_named(line.street)
+  if line.day == "often" or streets.is_empty() { return :nothing }
+  [street] = streets else return :ambiguous
   var readings = Set<List<(Int, Int)>>()
   match line.reach {
     :numbers(a, b) => return @in_front_of(street, min(a, b), max(a, b), line.remainder)
@@ -258,55 +281,87 @@ fn Town.meaning(self, line: Line) -> List<CurbFoot>? {
     }
   }
 
-  if readings.size != 1 { return none }
+  if readings.is_empty() { return :nothing }
+  if readings.size > 1 { return :ambiguous }
   var curb = List<CurbFoot>()
   for (block, foot) in readings.keys()[0] {
-    for side in try @blocks[block].sides(line.remainder) { curb.push((block, side, foot)) }
+    sides = @blocks[block].sides(line.remainder) else return :ambiguous
+    for side in sides { curb.push((block, side, foot)) }
   }
 
-  curb
+  :curb(curb)
 }
 
-fn Town.in_front_of(self, street: Text, low: Int, high: Int, remainder: Int?) -> List<CurbFoot>? {
+fn Town.in_front_of(self, street: Text, low: Int, high: Int, remainder: Int?) -> Meaning {
   var curb = List<CurbFoot>(), seen = Set<Int>()
   for i, block in @blocks {
     if block.street != street { continue }
     for side in 0..2 {
       for (n, start, stop) in block.lots(side) {
         if n < low or n > high or (remainder is some(wanted) and n % 2 != wanted) { continue }
-        if not seen.add(n) or block.sides(remainder) is none { return none }
+        if not seen.add(n) or block.sides(remainder) is none { return :ambiguous }
         for foot in start..stop { curb.push((i, side, foot)) }
       }
     }
   }
 
-  if curb.is_empty() { none } else { curb }
+  if curb.is_empty() { :nothing } else { :curb(curb) }
+}
+
+// The numbers of the lines that have such a meaning, counting from 1.
+pub fn Trial.lines_where(self, is_wanted: fn(Meaning) -> Bool) -> List<Int> {
+  List.filled_by(@lines.size, i => i + 1).filter(line => is_wanted(@meanings[line - 1]))
+}
+
+// A stretch of one curb, from `start` to `end`, and the lines that cover any of it.
+pub data Run { start: Int, end: Int, lines: List<Int> }
+
+// Cuts a curb wherever the key of a foot's lines changes.
+pub fn Trial.runs(self, block: Int, side: Int, key: fn([Int]) -> Text) -> List<Run> {
+  var runs = List<Run>()
+  for foot in 0..@town.blocks[block].length {
+    lines = @lines_where(meaning => meaning is :curb(feet) and feet.has((block, side, foot)))
+    if runs.last() is some(last) and key(last.lines) == key(lines) {
+      joined = Set.of(last.lines + lines).keys().sorted()
+      runs[runs.size - 1] = Run { start: last.start, end: foot + 1, lines: joined }
+    } else {
+      runs.push(Run { start: foot, end: foot + 1, lines })
+    }
+  }
+
+  runs
+}
+
+// The status and the schedule of a foot that these lines cover.
+pub fn Trial.status(self, lines: [Int]) -> Text {
+  match Set.of(lines.map(line => @lines[line - 1].day)).keys() {
+    [] => "unscheduled|"
+    [day] => "scheduled|{day}"
+    else => "conflict|"
+  }
 }
 
 // Returns each line, and whether it was assigned.
 fn check_against_model(seed: Int) -> List<(Text, Bool)> {
   var rng = random.new(seed)
-  town = draw_town(edit rng)
-  lines = List.filled_by(4, _ => draw_line(edit rng, town))
-  meanings = lines.map(line => town.meaning(line))
+  trial = draw_trial(edit rng)
   var expected = Map<CurbFoot, Text>()
-  for i, block in town.blocks {
+  for i, block in trial.town.blocks {
     for side in 0..2 {
-      for foot in 0..block.length {
-        covering = [0, 1, 2, 3].filter(n => meanings[n] is some(curb) and curb.has((i, side, foot)))
-        expected[(i, side, foot)] = match Set.of(covering.map(n => lines[n].day)).keys() {
-          [] => "unscheduled "
-          [day] => "scheduled {day}"
-          else => "conflict "
+      for piece in trial.runs(i, side, lines => trial.status(lines)) {
+        lines = piece.lines.map(line => "{line}").join(" ")
+        for foot in piece.start..piece.end {
+          expected[(i, side, foot)] =
+            "{block.street}|{block.parity(side) else ""}|{trial.status(piece.lines)}|{lines}"
         }
       }
     }
   }
 
-  (feet, refused) = run(town, lines)
-  expect refused == [1, 2, 3, 4].filter(line => meanings[line - 1] is none)
+  (feet, refused) = run(trial.town, trial.lines)
+  expect refused == trial.lines_where(meaning => meaning is :ambiguous | :nothing)
   expect feet == expected
-  List.filled_by(lines.size, i => (lines[i].text(), meanings[i] is not none))
+  List.filled_by(trial.lines.size, i => (trial.lines[i].text(), trial.meanings[i] is :curb(_)))
 }
 
 test "the records agree with the model" (seed: Int) { _ = check_against_model(seed) }
@@ -331,8 +386,7 @@ fn Block.reversed(self) -> Block {
 
 test "drawing any blocks backward sweeps the same feet of the same curbs" (seed: Int) {
   var rng = random.new(seed)
-  town = draw_town(edit rng)
-  lines = List.filled_by(4, _ => draw_line(edit rng, town))
+  Trial { town, lines, .. } = draw_trial(edit rng)
   is_reversed = town.blocks.map(_ => rng.chance(0.5))
   redrawn = Town {
     blocks: List.filled_by(town.blocks.size, i => {
