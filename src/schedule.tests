@@ -1,3 +1,5 @@
+import random
+
 test "each wording has one standard form" {
   (written, standard) = each(
     ("second Tuesdays", "second Tuesdays"),
@@ -60,4 +62,170 @@ test "a standard form reads back as itself" (picks: List<u8>) {
     "Tuesdays " + picks.first_items(6).map(pick => vocabulary[pick % vocabulary.size]).join(" ")
   standard = standard_form(written) else return
   expect standard_form(standard) == standard
+}
+
+// The rest of this file draws a schedule, words it in any way that's allowed, and expects the
+// standard form to have just the days, hours and months that were drawn.
+
+const day_names: List<Text> = [
+  "Monday", "Tuesday", "Wednesday", "Thursday", "Friday", "Saturday", "Sunday",
+]
+
+const week_names: List<Text> = ["first", "second", "third", "fourth", "fifth", "last"]
+const numerals: List<Text> = ["1st", "2nd", "3rd", "4th", "5th", "last"]
+
+const month_names: List<Text> = [
+  "January", "February", "March", "April", "May", "June",
+  "July", "August", "September", "October", "November", "December",
+]
+
+data Worded { written: Text, standard: Text }
+
+fn one_of(edit rng: random.Rng, choices: [Text]) -> Text { choices[rng.below(choices.size)] }
+
+fn spelled(edit rng: random.Rng, name: Str) -> Text {
+  one_of(edit rng, [name, name[..3], "{name[..3]}.", name.upper_ascii(), name.lower_ascii()])
+}
+
+fn spelled_day(edit rng: random.Rng, day: Int) -> Text {
+  spelled(edit rng, day_names[day] + one_of(edit rng, ["", "s"]))
+}
+
+fn draw_to(edit rng: random.Rng) -> Text {
+  one_of(edit rng, ["-", " – ", " to ", " through ", " thru "])
+}
+
+fn draw_and(edit rng: random.Rng) -> Text { one_of(edit rng, [" and ", " & ", "/", ", "]) }
+
+fn in_english(items: [Text]) -> Text {
+  (most, some(last)) = items.join("|").cut_last('|') else return items[0]
+  "{most.replace("|", ", ")} and {last}"
+}
+
+// Words a run of days, which may wrap round the weekend, and adds them to `weekly`.
+fn draw_weekly(edit rng: random.Rng, edit weekly: Set<Int>) -> Text {
+  (first, count) = (rng.below(7), if rng.chance(0.5) { 1 } else { rng.between(2, 7) })
+  for i in 0..count { weekly.add((first + i) % 7) }
+  if count == 7 and rng.chance(0.5) { return one_of(edit rng, ["daily", "day"]) }
+  if first == 0 and count == 5 and rng.chance(0.5) { return "weekdays" }
+  if count == 1 { return spelled_day(edit rng, first) }
+  spelled_day(edit rng, first) + draw_to(edit rng) + spelled_day(edit rng, (first + count - 1) % 7)
+}
+
+// Words some weeks of one day, and adds each day and week to `monthly`.
+fn draw_monthly(edit rng: random.Rng, edit monthly: Set<(Int, Int)>) -> Text {
+  day = rng.below(7)
+  var written = ""
+  for i in 0..rng.between(1, 3) {
+    week = rng.below(6)
+    monthly.add((day, week))
+    if i > 0 { written += draw_and(edit rng) }
+    written += one_of(edit rng, [week_names[week], numerals[week]])
+  }
+
+  written += " {spelled_day(edit rng, day)}"
+  one_of(edit rng, [written, "{written} of each month", "every {written} of the month"])
+}
+
+fn draw_days(edit rng: random.Rng) -> Worded {
+  var written = "", weekly = Set<Int>(), monthly = Set<(Int, Int)>(), was_monthly = false
+  for i in 0..rng.between(1, 3) {
+    if i > 0 { written += draw_and(edit rng) }
+    is_monthly = rng.chance(0.5)
+    if not is_monthly and (was_monthly or rng.chance(0.2)) { written += "every " }
+    written += if is_monthly {
+      draw_monthly(edit rng, edit monthly)
+    } else {
+      draw_weekly(edit rng, edit weekly)
+    }
+
+    was_monthly = is_monthly
+  }
+
+  var phrases = weekly.keys().sorted().map(day => "{day_names[day]}s")
+  for day, name in day_names {
+    weeks = monthly.keys().sorted().filter(each => each.0 == day).map(each => week_names[each.1])
+    if weeks.size > 0 and not weekly.has(day) { phrases.push("{in_english(weeks)} {name}s") }
+  }
+
+  Worded { written, standard: in_english(phrases) }
+}
+
+fn on_24_hour_clock(minute: Int) -> Text {
+  "{(minute / 60).zero_pad(2)}:{(minute % 60).zero_pad(2)}"
+}
+
+fn on_12_hour_clock(minute: Int) -> Text {
+  hour = (minute / 60 + 11) % 12 + 1
+  if minute % 60 == 0 { "{hour}" } else { "{hour}:{(minute % 60).zero_pad(2)}" }
+}
+
+fn with_half_day(edit rng: random.Rng, minute: Int) -> Text {
+  if minute % 720 == 0 and rng.chance(0.5) {
+    return if minute == 0 { "midnight" } else { "noon" }
+  }
+
+  half = if minute < 720 { "a" } else { "p" }
+  on_12_hour_clock(minute) + one_of(edit rng, ["{half}m", " {half}.m.", " {half.upper_ascii()}M"])
+}
+
+fn draw_hours(edit rng: random.Rng) -> Worded {
+  step = if rng.chance(0.7) { 60 } else { 1 }
+  start = step * rng.below(1440 / step)
+  end = (start + step * rng.between(1, 1440 / step - 1)) % 1440
+  shares_half_day = start < end and start / 720 == end / 720
+  (from, to) = match rng.below(3) {
+    0 => (on_24_hour_clock(start), on_24_hour_clock(end))
+    1 if shares_half_day => (on_12_hour_clock(start), with_half_day(edit rng, end))
+    else => (with_half_day(edit rng, start), with_half_day(edit rng, end))
+  }
+
+  Worded {
+    written: from + draw_to(edit rng) + to,
+    standard: "{on_24_hour_clock(start)}-{on_24_hour_clock(end)}",
+  }
+}
+
+fn draw_months(edit rng: random.Rng) -> Worded {
+  (first, last) = (month_names[rng.below(12)], month_names[rng.below(12)])
+  if first == last {
+    return Worded { written: spelled(edit rng, first), standard: first }
+  }
+
+  Worded {
+    written: spelled(edit rng, first) + draw_to(edit rng) + spelled(edit rng, last),
+    standard: "{first} to {last}",
+  }
+}
+
+fn draw_part(edit rng: random.Rng) -> Worded {
+  var part = draw_days(edit rng)
+  for clause in [draw_hours(edit rng), draw_months(edit rng)] {
+    if rng.chance(0.4) { continue }
+    part.written += one_of(edit rng, [" ", ", ", " from "]) + clause.written
+    part.standard += ", {clause.standard}"
+  }
+
+  part
+}
+
+test "the standard form keeps the days, hours and months that were written" (seed: Int) {
+  var rng = random.new(seed)
+  for _ in 0..20 {
+    parts = List.filled_by(rng.between(1, 3), _ => draw_part(edit rng))
+    written = parts.map(part => part.written).join("; ")
+    standard = Set.of(parts.map(part => part.standard)).keys().sorted().join("; ")
+    expect (written, standard_form(written) else "refused") == (written, standard)
+    expect standard_form(standard) == standard
+  }
+}
+
+test "a start with no am or pm is taken only if it's earlier in the end's half of the day" {
+  for start in 0..12 * 60 by 30 {
+    for end in 0..24 * 60 by 30 {
+      written = "Mon {on_12_hour_clock(start)}-{on_12_hour_clock(end)}{["am", "pm"][end / 720]}"
+      hours = "{on_24_hour_clock(start + end / 720 * 720)}-{on_24_hour_clock(end)}"
+      expect standard_form(written) == if start < end % 720 { "Mondays, {hours}" } else { none }
+    }
+  }
 }
