@@ -35,7 +35,8 @@ SPEC.md doesn't settle these. Each has the cautious answer for now.
 - A street's full name beats another's short one: "Broadway" isn't Broadway Terrace if there's a
   Broadway. A line's own street has to be the only one that its name fits.
 - Ordinals in names are understood as words up to "twentieth". A bare number is a house number.
-- "Every second Tuesday", "first Mondays and Thursdays" and "1:00-3:00" are refused as unclear.
-  "Second Tuesdays", "first Mondays and every Thursday" and "1-3pm" aren't.
+- "Every second Tuesday", "first Mondays and Thursdays", "second last Friday" and "1:00-3:00" are
+  refused as unclear. "Second Tuesdays", "first Mondays and every Thursday", "second and last Friday"
+  and "1-3pm" aren't.
 - Lines that overlap with the same schedule are assigned, and still reported.
 - Curb that only a refused line might cover stays unscheduled, and is reported as a gap.

@@ -32,7 +32,10 @@ fn read_part(text: Str) -> Text? {
   spaced =
     text.replace("-", " to ").replace("–", " to ").replace("&", " and ").replace("/", " and ")
   plain = spaced.lower_ascii().replace("a.m", "am").replace("p.m", "pm")
-  var words = Words { all: names.words(plain.replace("am", " am").replace("pm", " pm")) }
+
+  // Commas are about to be dropped, but the one in "2nd, last" tells it from "2nd last".
+  joined = plain.replace(", last", " and last")
+  var words = Words { all: names.words(joined.replace("am", " am").replace("pm", " pm")) }
   var form = try words.days()
   _ = words.skip("from")
   if words.is_at_time() { form += ", {try words.hours()}" }
@@ -81,13 +84,15 @@ fn Words.run_of_days(edit self) -> List<Day>? {
   List.filled_by((last - first).floor_mod(7) + 1, i => Day.all[(first + i) % 7])
 }
 
-fn Words.weeks(edit self) -> List<Week> {
-  var weeks = List<Week>()
+// This is none for "second last", which may be the last but one.
+fn Words.weeks(edit self) -> List<Week>? {
+  var weeks = List<Week>(), is_run_on = false
   while Week.all.first_where(week => @next() == week.name or @next() == week.numeral)
       is some(week) {
+    if week is :last and is_run_on { return none }
     weeks.push(week)
     @at += 1
-    _ = @skip("and")
+    is_run_on = not @skip("and")
   }
 
   weeks
@@ -99,7 +104,7 @@ fn Words.days(edit self) -> Text? {
   var weekly = Set<Day>(), monthly = Set<(Day, Week)>(), follows_monthly = false
   loop {
     says_every = @skip("every")
-    weeks = @weeks()
+    weeks = try @weeks()
     if weeks.is_empty() {
       if follows_monthly and not says_every { return none }
       weekly.extend(try @run_of_days())

@@ -6,6 +6,7 @@ test "each wording has one standard form" {
     ("2ND Tues.", "second Tuesdays"),
     ("every second Tuesday of the month", "second Tuesdays"),
     ("3rd & 1st Mon", "first and third Mondays"),
+    ("1st, 3rd, Last Fri", "first, third and last Fridays"),
     ("Thu/Mon", "Mondays and Thursdays"),
     ("Sat-Mon", "Mondays, Saturdays and Sundays"),
     ("weekdays", "Mondays, Tuesdays, Wednesdays, Thursdays and Fridays"),
@@ -27,6 +28,9 @@ test "a schedule that could be read in two ways is refused" {
   written = each(
     "every second Tuesday",
     "first Mondays and Thursdays",
+    "second last Tuesday",
+    "2nd last Tue",
+    "first and third last Fridays",
     "Mondays 1:00-3:00",
     "Mondays 8-10",
     "Mondays 11-1pm",
