@@ -71,8 +71,10 @@ pub fn words(phrase: Str) -> List<Text> {
 }
 
 // Two names are the same if they have the same key.
-pub fn key(name: Str) -> Text {
-  var parts = words(name).map(word => street_types.get(word) else ordinals.get(word) else word)
+pub fn key(name: Str) -> Text { key_of_words(words(name)) }
+
+fn key_of_words(written: [Text]) -> Text {
+  var parts = written.map(word => street_types.get(word) else ordinals.get(word) else word)
 
   // A direction that's the whole name is left alone, since E Street isn't East Street.
   if parts.count(word => not short_street_types.has(word)) > 1 {
@@ -89,4 +91,7 @@ pub fn short_key(street_key: Str) -> Str? {
 }
 
 // "The bridge" and "bridge" are the same landmark.
-pub fn landmark_key(name: Str) -> Text { key(name).trim_prefix("the ") }
+pub fn landmark_key(name: Str) -> Text {
+  written = words(name)
+  key_of_words(if written is ["the", _, ..] { written[1..] } else { written })
+}

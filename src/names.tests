@@ -5,6 +5,7 @@ test "case, punctuation and abbreviations don't matter" {
   expect key("Martin Luther King, Jr. Blvd") == key("martin luther king jr boulevard")
   expect key("CAÑADA Way") == key("Cañada\u{a0}way")
   expect landmark_key("The Bridge") == landmark_key("bridge")
+  expect landmark_key("the West Circle") == landmark_key("West Circle")
 }
 
 test "different streets keep different keys" {
@@ -12,6 +13,7 @@ test "different streets keep different keys" {
   expect key("N Main St") != key("S Main St")
   expect key("E Street") != key("East Street")
   expect key("Avenue N") != key("Avenue North")
+  expect landmark_key("the E Loop") != landmark_key("the East Loop")
 }
 
 test "a street's type can be left off" {

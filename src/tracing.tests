@@ -71,6 +71,14 @@ test "a name that fits two things is ambiguous" {
   expect traced(town, "Elm St, odd, Elm to Park Ave") == ["1 left 0-90"]
 }
 
+test "a landmark that's listed with and without its article may be either point" {
+  town = towns.of(
+    ["1,Elm St,a,b,90,1,9,2,8", "2,Park Ave,a,y,9,,,,"],
+    ["the West Circle,1,30", "West Circle,1,60"],
+  )
+  expect traced(town, "Elm, odd, Park to West Circle") fails Untraced.several_paths(_, _)
+}
+
 test "what isn't on the street isn't found" {
   town = towns.example()
   expect traced(town, "Ash, odd, whole street") fails Untraced.unknown_street("Ash")
