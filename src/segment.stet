@@ -23,10 +23,6 @@ pub data Segment {
 
 pub data Stretch { start: Feet, end: Feet }
 
-pub fn Side.opposite(self) -> Side {
-  if self is :left { :right } else { :left }
-}
-
 pub fn parity_of(number: HouseNumber) -> Parity {
   if number % 2 == 1 { :odd } else { :even }
 }
@@ -39,6 +35,34 @@ pub fn Addresses.parity(self) -> Parity? {
   if parity_of(@at_start) == parity_of(@at_end) { parity_of(@at_start) } else { none }
 }
 
+pub spec fn is_parity_of(parity: Parity, number: Int) -> Bool {
+  (parity is :odd) == (number % 2 == 1)
+}
+
+// A range has every other number, unless it has an odd end and an even one.
+spec fn spacing(range: Addresses) -> Int {
+  if range.at_start % 2 == range.at_end % 2 { 2 } else { 1 }
+}
+
+pub spec fn Addresses.has(self, number: Int) -> Bool {
+  (@at_start <= number <= @at_end or @at_end <= number <= @at_start)
+    and (spacing(self) == 1 or number % 2 == @at_start % 2)
+}
+
+// Which of `count` even lots this foot is in. A foot that two lots would share goes to the later.
+spec fn lot_at(length: Length, count: Int, foot: Int) -> Int {
+  claim if 0 <= foot < length and count >= 1 { 0 <= result < count }
+
+  ((foot + 1) * count - 1) / length
+}
+
+// The house that this foot of curb is in front of. Lots are counted from the lowest number.
+pub spec fn Addresses.house_at(self, length: Length, foot: Int) -> Int {
+  count = (max(@at_start, @at_end) - min(@at_start, @at_end)) / spacing(self) + 1
+  from_lowest = if @at_start <= @at_end { foot } else { length - 1 - foot }
+  min(@at_start, @at_end) + spacing(self) * lot_at(length, count, from_lowest)
+}
+
 // The first and last odd or even numbers that this range has from `low` to `high`.
 pub fn Addresses.run(
   self,
@@ -46,6 +70,19 @@ pub fn Addresses.run(
   low: HouseNumber,
   high: HouseNumber,
 ) -> (HouseNumber, HouseNumber)? {
+  claim if result is some((first, last)) {
+    first <= last and is_parity_of(parity, first) and is_parity_of(parity, last)
+  }
+
+  claim every number: HouseNumber {
+    (@has(number) and is_parity_of(parity, number) and low <= number <= high)
+      == (result is some((first, last))
+        and first <= number <= last
+        and is_parity_of(parity, number))
+  }
+
+  claim if result is some((first, _)) { @has(first) and low <= first <= high }
+
   if @parity() is some(own) and own != parity { return none }
   from = max(low, @low())
   to = min(high, @high())
@@ -97,6 +134,7 @@ pub fn Segment.parity_on(self, side: Side) -> Parity? {
 // Where the lot at this index begins, if a curb is shared evenly among `count` lots.
 fn lot_line(length: Length, index: i128, count: i128) -> Feet {
   require 0 <= index <= count and 1 <= count <= 1 << 63
+  claim every foot in 0..length { (result <= foot) == (index <= lot_at(length, count, foot)) }
 
   Feet(length * index / count)
 }
@@ -108,6 +146,12 @@ fn lot_line(length: Length, index: i128, count: i128) -> Feet {
 // that they round to the same feet whichever way the segment was drawn.
 pub fn Addresses.frontage(self, length: Length, low: HouseNumber, high: HouseNumber) -> Stretch? {
   claim if result is some(stretch) { stretch.start <= stretch.end <= length }
+  claim every foot in 0..length {
+    (result is some(stretch) and stretch.start <= foot < stretch.end)
+      == (low <= @house_at(length, foot) <= high)
+  }
+
+  claim (result is none) == every number in low..=high { not @has(number) }
 
   if high < @low() or low > @high() { return none }
   step = if @parity() is none { 1 } else { 2 }
@@ -118,11 +162,28 @@ pub fn Addresses.frontage(self, length: Length, low: HouseNumber, high: HouseNum
   count = i128((@high() - @low()) / step) + 1
   near = lot_line(length, first, count)
   far = lot_line(length, i128(last) + 1, count)
+  prove @has(@low() + step * first) and low <= @low() + step * first <= high
+  prove every index in 0..count {
+    (first <= index <= last) == (low <= @low() + step * index <= high)
+  }
+
+  prove every foot in 0..length { 0 <= lot_at(length, count, foot) < count }
+  prove every foot in 0..length {
+    (near <= foot < far) == (first <= lot_at(length, count, foot) <= last)
+  }
+
   if @at_start <= @at_end {
     Stretch { start: near, end: far }
   } else {
     Stretch { start: length - far, end: length - near }
   }
+}
+
+// Every foot is in front of one of its curb's own numbers.
+pub proof fn each_foot_has_a_house(range: Addresses, length: Length, foot: Int) {
+  require 0 <= foot < length
+
+  claim range.has(range.house_at(length, foot))
 }
 
 spec fn flipped(range: Addresses) -> Addresses {
