@@ -23,6 +23,60 @@ pub type Network {
   streets_by_node: Map<Text, List<StreetIndex>> = Map(),
   landmarks: Map<Text, List<Point>> = Map(),
 }
+  // A street has just the segments with its name.
+  claim every street in @streets {
+    every index in street.segments {
+      index < @segments.size and names.key(@segments[index].street) == names.key(street.name)
+    }
+  }
+  claim every index, segment in @segments {
+    @street_by_key.get(names.key(segment.street)) is some(street)
+      and street < @streets.size
+      and @streets[street].segments.has(index)
+  }
+  // The indexes by name agree with the streets.
+  claim every index, street in @streets { @street_by_key.get(names.key(street.name)) == index }
+  claim every key, index in @street_by_key {
+    index < @streets.size and names.key(@streets[index].name) == key
+  }
+  claim every key, index in @street_by_key {
+    if names.short_key(key) is some(short) {
+      @streets_by_short_key.get(short) is some(listed) and listed.has(index)
+    }
+  }
+  claim every short, listed in @streets_by_short_key {
+    every index in listed {
+      index < @streets.size and names.short_key(names.key(@streets[index].name)) == short
+    }
+  }
+  // So does the index by node.
+  claim every node: Text {
+    listed_at(@streets_by_node, node).size == end_count(@segments, node)
+  }
+  claim every _, listed in @streets_by_node {
+    every street in listed { street < @streets.size }
+  }
+  claim every node: Text {
+    every index, street in @streets {
+      listed_at(@streets_by_node, node).count(each => each == index)
+        == end_count(street.segments.map(each => @segments[each]), node)
+    }
+  }
+
+spec fn listed_at(index: Map<Text, List<StreetIndex>>, node: Str) -> [StreetIndex] {
+  index.get(node) else []
+}
+
+// How many ends of these segments are at a node.
+pub spec fn end_count(segments: [Segment], node: Str) -> Int {
+  segments.count(each => each.start_node == node) + segments.count(each => each.end_node == node)
+}
+
+pub spec fn Network.segments_of(self, street: Int) -> [Segment] {
+  require 0 <= street < @streets.size
+
+  @streets[street].segments.map(each => @segments[each])
+}
 
 pub fn Network.new() -> Network { Network {} }
 
@@ -33,14 +87,44 @@ pub fn Network.add_segment(edit self, segment: Segment) {
 
   index = @segments.size
   street = @find_or_add_street(segment.street)
+  spec before = self
   @segments.push(segment)
   @segment_by_id[segment.id] = index
   @streets[street].segments.push(index)
   @streets_by_node.get_or_insert(segment.start_node, []).push(street)
   @streets_by_node.get_or_insert(segment.end_node, []).push(street)
+  prove every other, each in @streets {
+    each.segments.map(i => @segments[i])
+      == before.segments_of(other) + if other == street { [segment] } else { [] }
+  }
+
+  prove every node: Text {
+    listed_at(@streets_by_node, node)
+      == listed_at(before.streets_by_node, node)
+        + (if node == segment.start_node { [street] } else { [] })
+        + (if node == segment.end_node { [street] } else { [] })
+  }
+
+  prove every node: Text {
+    every other in 0..@streets.size {
+      listed_at(@streets_by_node, node).count(each => each == other)
+        == end_count(@streets[other].segments.map(i => @segments[i]), node)
+    }
+  } by {
+    added = if other == street { end_count([segment], node) } else { 0 }
+    prove listed_at(before.streets_by_node, node).count(each => each == other)
+      == end_count(before.segments_of(other), node)
+    prove listed_at(@streets_by_node, node).count(each => each == other)
+      == listed_at(before.streets_by_node, node).count(each => each == other) + added
+    prove end_count(@streets[other].segments.map(i => @segments[i]), node)
+      == end_count(before.segments_of(other), node) + added
+  }
 }
 
 fn Network.find_or_add_street(edit self, name: Str) -> StreetIndex {
+  claim result < @streets.size and @street_by_key.get(names.key(name)) == result
+  claim @segments == old @segments
+
   key = names.key(name)
   if @street_by_key.get(key) is some(known) { return known }
 
@@ -71,18 +155,39 @@ pub fn Network.landmarks_named(self, name: Str) -> List<Point> {
   @landmarks.get(names.landmark_key(name)) else []
 }
 
+// Whether this is a street's full name, or its short one and no other street's full one.
+pub spec fn Network.goes_by(self, street: Int, name: Str) -> Bool {
+  key = names.key(name)
+  0 <= street < @streets.size
+    and (names.key(@streets[street].name) == key
+      or (names.short_key(names.key(@streets[street].name)) == key
+        and every other in @streets { names.key(other.name) != key }))
+}
+
 // The street with exactly this name, or else all that go by it for short.
 pub fn Network.streets_named(self, name: Str) -> List<StreetIndex> {
+  claim every street: StreetIndex { result.has(street) == @goes_by(street, name) }
+
   key = names.key(name)
   if @street_by_key.get(key) is some(street) { return [street] }
   @streets_by_short_key.get(key) else []
 }
 
 pub fn Network.streets_at(self, node: Str) -> [StreetIndex] {
+  claim result.size == end_count(@segments, node)
+  claim every street in result { street < @streets.size }
+  claim every street in 0..@streets.size {
+    result.count(each => each == street) == end_count(@segments_of(street), node)
+  }
+
   @streets_by_node.get(node) else panic("every segment's nodes are listed")
 }
 
 pub fn Network.nodes_of(self, street: StreetIndex) -> Set<Text> {
+  claim every node: Text {
+    result.has(node) == (end_count(@segments_of(street), node) > 0)
+  }
+
   var nodes = Set<Text>()
   for index in @streets[street].segments {
     nodes.add(@segments[index].start_node)
