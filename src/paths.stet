@@ -2,6 +2,8 @@
 import ./network { Network, Point, SegmentIndex, StreetIndex }
 import ./pieces { Feet }
 
+part proofs/search
+
 // Part of one segment.
 pub data Span { segment: SegmentIndex, start: Feet, end: Feet }
 
@@ -9,6 +11,15 @@ data Link { span: Span, to: Size }
 
 // One street, with a vertex at each of its nodes and at each point where a path may stop.
 pub type StreetGraph { vertices: Map<Point, Size> = Map(), links: List<List<Link>> = [] }
+  claim every _, vertex in @vertices { vertex < @links.size }
+  claim every links in @links {
+    every link in links { link.to < @links.size }
+  }
+  claim every links in @links {
+    every j in 0..links.size {
+      every i in 0..j { links[i] != links[j] }
+    }
+  }
 
 pub fn StreetGraph.new(town: Network, street: StreetIndex, stops: [Point]) -> StreetGraph {
   var graph = StreetGraph {}
@@ -23,8 +34,8 @@ pub fn StreetGraph.new(town: Network, street: StreetIndex, stops: [Point]) -> St
       span = Span { segment, start: cuts[i - 1], end: cuts[i] }
       from = graph.add_vertex(town.point(segment, span.start))
       to = graph.add_vertex(town.point(segment, span.end))
-      graph.links[from].push(Link { span, to })
-      graph.links[to].push(Link { span, to: from })
+      _ = graph.links[from].push_unique(Link { span, to })
+      _ = graph.links[to].push_unique(Link { span, to: from })
     }
   }
 
@@ -46,34 +57,79 @@ fn StreetGraph.add_vertex(edit self, point: Point) -> Size {
 pub fn StreetGraph.paths(self, from: Point, to: Point) -> List<List<Span>> {
   start = @vertices.get(from) else panic("a path starts on its street")
   goal = @vertices.get(to) else panic("a path ends on its street")
-  first = @search(start, goal, is_reversed: false) else return []
-  last = @search(start, goal, is_reversed: true) else panic("the first search found a path")
-  if first == last { [first] } else { [first, last] }
+  @routes(start, goal).map(route => route.map(link => link.span))
 }
 
-data Visit { vertex: Size, tried: Size = 0, entered_by: Span? }
-
-fn StreetGraph.search(self, start: Size, goal: Size, is_reversed: Bool) -> List<Span>? {
-  var is_seen = List.filled(@links.size, false)
-  var trail: List<Visit> = [Visit { vertex: start, entered_by: none }]
-  is_seen[start] = true
-  while trail.last() is some(visit) {
-    if visit.vertex == goal { return trail.filter_map(step => step.entered_by) }
-    links = @links[visit.vertex]
-    if visit.tried == links.size {
-      _ = trail.pop()
-      continue
-    }
-
-    link = links[if is_reversed { links.size - 1 - visit.tried } else { visit.tried }]
-    trail[trail.size - 1].tried += 1
-    if not is_seen[link.to] {
-      is_seen[link.to] = true
-      trail.push(Visit { vertex: link.to, entered_by: link.span })
+fn StreetGraph.routes(self, start: Size, goal: Size) -> List<List<Link>> {
+  require start < @links.size
+  claim every route in result { @is_route(start, goal, route) }
+  claim result.size <= 2
+  claim if result.size == 2 { result[0] != result[1] }
+  claim if result.size < 2 {
+    every route: List<Link> {
+      if @is_route(start, goal, route) { result.has(route) }
     }
   }
 
-  none
+  first = @search(start, goal, is_reversed: false) else return []
+  last = @search(start, goal, is_reversed: true) else panic("the first search found a path")
+  if first != last { return [first, last] }
+  prove every route: List<Link> {
+    if @is_route(start, goal, route) { route == first }
+  } by {
+    first_and_last_is_alone(self, start, goal, first, route, 0)
+  }
+
+  [first]
+}
+
+fn StreetGraph.search(self, start: Size, goal: Size, is_reversed: Bool) -> List<Link>? {
+  require start < @links.size
+  claim match result {
+    some(route) => @is_route(start, goal, route) and @is_first(start, goal, route, is_reversed)
+    none => @is_ruled_out(start, goal, [])
+  }
+
+  var is_seen = List.filled(@links.size, false)
+
+  // The links that led here, and how many have been tried from each vertex along them.
+  var trail = List<Link>(), tried: List<Size> = [0]
+  is_seen[start] = true
+  loop {
+    invariant is_seen.size == @links.size and tried.size == trail.size + 1
+    invariant @is_trail(start, trail)
+    invariant every k in 0..=trail.size { is_seen[vertex_at(start, trail, k)] }
+    invariant @has_tried(start, trail, tried, is_reversed, is_seen)
+    invariant @is_hemmed_in(start, goal, trail, is_seen)
+    invariant @has_ruled_out(start, goal, trail, tried, is_reversed)
+
+    depth = trail.size
+    vertex = trail.last()?.to else start
+    if vertex == goal { return trail }
+    links = @links[vertex]
+    if tried[depth] == links.size {
+      prove every i in 0..links.size { is_seen[links[i].to] } by {
+        prove @nth_link(vertex, if is_reversed { links.size - 1 - i } else { i }, is_reversed)
+          == links[i]
+      }
+
+      proof all_links_ruled_out(self, start, goal, trail, is_reversed)
+      _ = tried.pop()
+      _ = try trail.pop()
+      continue
+    }
+
+    link = links[if is_reversed { links.size - 1 - tried[depth] } else { tried[depth] }]
+    tried[depth] += 1
+    if is_seen[link.to] {
+      proof seen_is_ruled_out(self, start, goal, trail, is_seen, link)
+      continue
+    }
+
+    is_seen[link.to] = true
+    trail.push(link)
+    tried.push(0)
+  }
 }
 
 // Sorts spans, joins those that touch and drops those with no length, so that two lists are equal
