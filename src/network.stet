@@ -138,8 +138,19 @@ fn Network.find_or_add_street(edit self, name: Str) -> StreetIndex {
   street
 }
 
+// Whether a point is this far along a segment.
+pub spec fn Network.is_at(self, point: Point, index: Int, offset: Int) -> Bool {
+  segment = @segments.get(index) else return false
+  match point {
+    :node(node) => (offset == 0 and node == segment.start_node)
+      or (offset == segment.length and node == segment.end_node)
+    :along(on, at) => on == index and at == offset and 0 < offset < segment.length
+  }
+}
+
 pub fn Network.point(self, index: SegmentIndex, offset: Feet) -> Point {
   require index < @segments.size and offset <= @segments[index].length
+  claim @is_at(result, index, offset)
 
   segment = @segments[index]
   if offset == 0 { return :node(segment.start_node) }
@@ -153,6 +164,10 @@ pub fn Network.add_landmark(edit self, name: Str, point: Point) {
 
 pub fn Network.landmarks_named(self, name: Str) -> List<Point> {
   @landmarks.get(names.landmark_key(name)) else []
+}
+
+pub spec fn Network.is_on(self, index: Int, street: Int) -> Bool {
+  0 <= street < @streets.size and any each in @streets[street].segments { each == index }
 }
 
 // Whether this is a street's full name, or its short one and no other street's full one.

@@ -1,8 +1,9 @@
 // Finds the ways from one point to another along a single street.
 import ./network { Network, Point, SegmentIndex, StreetIndex }
 import ./pieces { Feet }
+import ./road { Road, Step }
 
-part proofs/search
+part proofs/graph, proofs/search
 
 // Part of one segment.
 pub data Span { segment: SegmentIndex, start: Feet, end: Feet }
@@ -10,8 +11,15 @@ pub data Span { segment: SegmentIndex, start: Feet, end: Feet }
 data Link { span: Span, to: Size }
 
 // One street, with a vertex at each of its nodes and at each point where a path may stop.
-pub type StreetGraph { vertices: Map<Point, Size> = Map(), links: List<List<Link>> = [] }
-  claim every _, vertex in @vertices { vertex < @links.size }
+pub type StreetGraph {
+  pub readonly way: ProofOnly<Road>,
+  vertices: Map<Point, Size> = Map(),
+  links: List<List<Link>> = [],
+  points: ProofOnly<List<Point>> = proof_only([]),
+}
+  claim @points.size == @links.size
+  claim every point, vertex in @vertices { vertex < @points.size and @points[vertex] == point }
+  claim every vertex, point in @points { @vertices.get(point) == vertex }
   claim every links in @links {
     every link in links { link.to < @links.size }
   }
@@ -22,30 +30,116 @@ pub type StreetGraph { vertices: Map<Point, Size> = Map(), links: List<List<Link
   }
 
 pub fn StreetGraph.new(town: Network, street: StreetIndex, stops: [Point]) -> StreetGraph {
-  var graph = StreetGraph {}
-  for segment in town.streets[street].segments {
-    var cuts: List<Feet> = [0, town.segments[segment].length]
-    for stop in stops {
-      if stop is :along(on, offset) and on == segment { _ = cuts.push_unique(offset) }
+  claim identical(result.way, Road { town, street, stops }), result.is_graph_of(result.way)
+
+  var graph = StreetGraph { way: proof_only(Road { town, street, stops }) }
+  segments = town.streets[street].segments
+  for done, segment in segments {
+    invariant every step: Step {
+      graph.has_step(step)
+        == (segments[..done].has(step.span.segment)
+          and road.is_leg(town, stops, step.span)
+          and step.is_along(town))
     }
 
-    cuts.sort()
-    for i in 1..cuts.size {
-      span = Span { segment, start: cuts[i - 1], end: cuts[i] }
-      from = graph.add_vertex(town.point(segment, span.start))
-      to = graph.add_vertex(town.point(segment, span.end))
-      _ = graph.links[from].push_unique(Link { span, to })
-      _ = graph.links[to].push_unique(Link { span, to: from })
-    }
+    graph.add_segment(town, segment, stops)
   }
 
   graph
 }
 
+fn StreetGraph.add_segment(edit self, town: Network, segment: SegmentIndex, stops: [Point]) {
+  claim every step: Step {
+    @has_step(step)
+      == ((old self).has_step(step)
+        or (step.span.segment == segment
+          and road.is_leg(town, stops, step.span)
+          and step.is_along(town)))
+  }
+
+  cuts = cuts_of(town, segment, stops)
+  for i in 1..cuts.size {
+    invariant every step: Step {
+      @has_step(step)
+        == ((old self).has_step(step)
+          or (step.span.segment == segment
+            and step.span.start < cuts[i - 1]
+            and road.is_leg(town, stops, step.span)
+            and step.is_along(town)))
+    }
+
+    span = Span { segment, start: cuts[i - 1], end: cuts[i] }
+    proof next_leg(town, stops, cuts, i, span)
+    from = town.point(segment, span.start)
+    to = town.point(segment, span.end)
+    prove every step: Step {
+      if step.span == span { step.is_along(town) == step.joins(from, to) }
+    }
+
+    @add_leg(from, span, to)
+  }
+}
+
+fn cuts_of(town: Network, segment: SegmentIndex, stops: [Point]) -> List<Feet> {
+  claim are_cuts(town, stops, segment, result)
+
+  var cuts: List<Feet> = [0, town.segments[segment].length]
+  for done, stop in stops {
+    invariant every offset: Feet {
+      cuts.has(offset) == road.is_cut(town, stops[..done], segment, offset)
+    }
+
+    invariant every j in 0..cuts.size {
+      every i in 0..j { cuts[i] != cuts[j] }
+    }
+
+    if stop is :along(on, offset) and on == segment { _ = cuts.push_unique(offset) }
+  }
+
+  cuts.sort()
+  cuts
+}
+
+fn StreetGraph.add_leg(edit self, from: Point, span: Span, to: Point) {
+  claim every step: Step {
+    @has_step(step) == ((old self).has_step(step) or (step.span == span and step.joins(from, to)))
+  }
+
+  start = @add_vertex(from)
+  end = @add_vertex(to)
+  _ = @links[start].push_unique(Link { span, to: end })
+  _ = @links[end].push_unique(Link { span, to: start })
+}
+
 fn StreetGraph.add_vertex(edit self, point: Point) -> Size {
+  claim @vertices.get(point) == result
+  claim every known, vertex in old @vertices { @vertices.get(known) == vertex }
+  claim every step: Step { @has_step(step) == (old self).has_step(step) }
+
   vertex = @vertices.get_or_insert(point, @links.size)
-  if vertex == @links.size { @links.push([]) }
+  if vertex == @links.size {
+    @links.push([])
+    @points = proof_only(@points + [point])
+  }
+
   vertex
+}
+
+// Each is a path. Either they're two different ones, or there's no other.
+pub spec fn are_paths_of(found: [List<Span>], way: Road, from: Point, to: Point) -> Bool {
+  opaque
+  (every spans in found {
+    any steps: List<Step> {
+      way.is_path(from, to, steps) and road.spans_of(steps) == spans
+    }
+  })
+    and if found.size > 1 {
+      found.size == 2 and found[0] != found[1]
+    } else {
+      every steps: List<Step> {
+        if way.is_path(from, to, steps) { found.size == 1 and found[0] == road.spans_of(steps) }
+      }
+    }
 }
 
 // Returns no path, the only path, or two different paths if there are two or more. A path never
@@ -55,21 +149,20 @@ fn StreetGraph.add_vertex(edit self, point: Point) -> Size {
 // that order reversed it finds the last. They're the same only if there's no other, so there's no
 // need to list every path, and a divided road can have billions.
 pub fn StreetGraph.paths(self, from: Point, to: Point) -> List<List<Span>> {
+  proved require @is_graph_of(@way)
+  claim are_paths_of(result, @way, from, to)
+
   start = @vertices.get(from) else panic("a path starts on its street")
   goal = @vertices.get(to) else panic("a path ends on its street")
-  @routes(start, goal).map(route => route.map(link => link.span))
+  routes = @routes(start, goal)
+  found = routes.map(route => route.map(link => link.span))
+  proof routes_are_paths(self, @way, start, goal, routes, found)
+  found
 }
 
 fn StreetGraph.routes(self, start: Size, goal: Size) -> List<List<Link>> {
   require start < @links.size
-  claim every route in result { @is_route(start, goal, route) }
-  claim result.size <= 2
-  claim if result.size == 2 { result[0] != result[1] }
-  claim if result.size < 2 {
-    every route: List<Link> {
-      if @is_route(start, goal, route) { result.has(route) }
-    }
-  }
+  claim @are_routes(start, goal, result)
 
   first = @search(start, goal, is_reversed: false) else return []
   last = @search(start, goal, is_reversed: true) else panic("the first search found a path")

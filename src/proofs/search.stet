@@ -31,6 +31,18 @@ spec fn StreetGraph.is_route(self, start: Int, goal: Int, route: [Link]) -> Bool
   @is_trail(start, route) and vertex_at(start, route, route.size) == goal
 }
 
+// They're every route, or else two different ones.
+spec fn StreetGraph.are_routes(self, start: Int, goal: Int, routes: [List<Link>]) -> Bool {
+  (every route in routes { @is_route(start, goal, route) })
+    and if routes.size > 1 {
+      routes.size == 2 and routes[0] != routes[1]
+    } else {
+      every route: List<Link> {
+        if @is_route(start, goal, route) { routes.has(route) }
+      }
+    }
+}
+
 // No route to the goal begins this way.
 spec fn StreetGraph.is_ruled_out(self, start: Int, goal: Int, beginning: [Link]) -> Bool {
   opaque

@@ -1,0 +1,76 @@
+// Says what a path along a street is, for the claims on finding and tracing one. None of it runs.
+import ./network { Network, Point }
+import ./paths { Span }
+
+// One street, and the points along its segments where a path may stop.
+pub spec data Road { town: Network, street: Int, stops: List<Point> }
+
+pub spec data Step { from: Point, span: Span, to: Point }
+
+// A segment is divided at its ends, and at any stops along it.
+pub spec fn is_cut(town: Network, stops: [Point], segment: Int, offset: Int) -> Bool {
+  offset == 0
+    or (town.segments.get(segment) is some(block) and offset == block.length)
+    or any stop in stops { stop is :along(on, at) and on == segment and at == offset }
+}
+
+// A leg runs along one segment, from one cut to the next.
+pub spec fn is_leg(town: Network, stops: [Point], span: Span) -> Bool {
+  span.start < span.end
+    and is_cut(town, stops, span.segment, span.start)
+    and is_cut(town, stops, span.segment, span.end)
+    and every offset in span.start + 1..span.end { not is_cut(town, stops, span.segment, offset) }
+}
+
+pub spec fn Step.joins(self, a: Point, b: Point) -> Bool {
+  (@from == a and @to == b) or (@from == b and @to == a)
+}
+
+// A step goes from one end of its span to the other, either way.
+pub spec fn Step.is_along(self, town: Network) -> Bool {
+  Span { segment, start, end } = @span
+  (town.is_at(@from, segment, start) and town.is_at(@to, segment, end))
+    or (town.is_at(@to, segment, start) and town.is_at(@from, segment, end))
+}
+
+pub spec fn Road.has_step(self, step: Step) -> Bool {
+  @town.is_on(step.span.segment, @street)
+    and is_leg(@town, @stops, step.span)
+    and step.is_along(@town)
+}
+
+// Where a path has got to after this many steps.
+pub spec fn point_at(from: Point, steps: [Step], count: Int) -> Point {
+  if 0 < count <= steps.size { steps[count - 1].to } else { from }
+}
+
+// A path joins its two ends by legs of its own street, and passes no point twice.
+pub spec fn Road.is_path(self, from: Point, to: Point, steps: [Step]) -> Bool {
+  (every k, step in steps { @has_step(step) and step.from == point_at(from, steps, k) })
+    and point_at(from, steps, steps.size) == to
+    and every j in 0..=steps.size {
+      every i in 0..j { point_at(from, steps, i) != point_at(from, steps, j) }
+    }
+}
+
+pub spec fn spans_of(steps: [Step]) -> [Span] { steps.map(step => step.span) }
+
+pub proof fn spans_settle_a_path(
+  way: Road,
+  from: Point,
+  to: Point,
+  a: [Step],
+  b: [Step],
+  count: Int,
+) {
+  require way.is_path(from, to, a), way.is_path(from, to, b), spans_of(a) == spans_of(b)
+  require 0 <= count <= a.size
+  claim a[..count] == b[..count]
+
+  if count > 0 {
+    spans_settle_a_path(way, from, to, a, b, count - 1)
+    prove point_at(from, a, count - 1) == point_at(from, b, count - 1)
+    prove spans_of(a)[count - 1] == spans_of(b)[count - 1]
+    prove a[count - 1] == b[count - 1]
+  }
+}
