@@ -1,12 +1,12 @@
 // Finds the ways from one point to another along a single street.
 import ./network { Network, Point, SegmentIndex, StreetIndex }
 import ./pieces { Feet }
-import ./road { Road, Step }
+import ./road { Foot, Road, Step }
 
 part proofs/graph, proofs/search
 
 // Part of one segment.
-pub data Span { segment: SegmentIndex, start: Feet, end: Feet }
+pub data Span { segment: SegmentIndex, start: Feet, end: Feet } where start <= end
 
 data Link { span: Span, to: Size }
 
@@ -228,8 +228,25 @@ fn StreetGraph.search(self, start: Size, goal: Size, is_reversed: Bool) -> List<
 // Sorts spans, joins those that touch and drops those with no length, so that two lists are equal
 // just when they cover the same ground.
 pub fn merged(spans: [Span]) -> List<Span> {
+  claim road.is_tidy(result)
+  claim every foot: Foot { road.covers(result, foot) == road.covers(spans, foot) }
+
+  sorted = spans.sorted_by(each => (each.segment, each.start))
+  prove every foot: Foot { road.covers(sorted, foot) == road.covers(spans, foot) }
   var joined = List<Span>()
-  for span in spans.sorted_by(each => (each.segment, each.start)) {
+  for done, span in sorted {
+    invariant road.is_tidy(joined)
+    invariant every foot: Foot {
+      road.covers(joined, foot) == road.covers(sorted[..done], foot)
+    }
+
+    invariant if joined.last() is some(last) {
+      every later in sorted[done..] {
+        last.segment < later.segment
+          or (last.segment == later.segment and last.start <= later.start)
+      }
+    }
+
     if span.start == span.end { continue }
     if joined.last() is some(last) and last.segment == span.segment and span.start <= last.end {
       joined[joined.size - 1].end = max(last.end, span.end)

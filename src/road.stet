@@ -2,6 +2,29 @@
 import ./network { Network, Point }
 import ./paths { Span }
 
+part proofs/ground
+
+// The foot of a segment that runs from `offset` to `offset + 1`.
+pub spec data Foot { segment: Int, offset: Int }
+
+pub spec fn is_in(foot: Foot, span: Span) -> Bool {
+  foot.segment == span.segment and span.start <= foot.offset < span.end
+}
+
+pub spec fn covers(spans: [Span], foot: Foot) -> Bool {
+  any span in spans { is_in(foot, span) }
+}
+
+// The spans are in order, each has some length, and none touches another.
+pub spec fn is_tidy(spans: [Span]) -> Bool {
+  (every span in spans { span.start < span.end }) and every j in 0..spans.size {
+    every i in 0..j {
+      spans[i].segment < spans[j].segment
+        or (spans[i].segment == spans[j].segment and spans[i].end < spans[j].start)
+    }
+  }
+}
+
 // One street, and the points along its segments where a path may stop.
 pub spec data Road { town: Network, street: Int, stops: List<Point> }
 
@@ -54,23 +77,3 @@ pub spec fn Road.is_path(self, from: Point, to: Point, steps: [Step]) -> Bool {
 }
 
 pub spec fn spans_of(steps: [Step]) -> [Span] { steps.map(step => step.span) }
-
-pub proof fn spans_settle_a_path(
-  way: Road,
-  from: Point,
-  to: Point,
-  a: [Step],
-  b: [Step],
-  count: Int,
-) {
-  require way.is_path(from, to, a), way.is_path(from, to, b), spans_of(a) == spans_of(b)
-  require 0 <= count <= a.size
-  claim a[..count] == b[..count]
-
-  if count > 0 {
-    spans_settle_a_path(way, from, to, a, b, count - 1)
-    prove point_at(from, a, count - 1) == point_at(from, b, count - 1)
-    prove spans_of(a)[count - 1] == spans_of(b)[count - 1]
-    prove a[count - 1] == b[count - 1]
-  }
-}
