@@ -28,7 +28,7 @@ pub spec fn is_tidy(spans: [Span]) -> Bool {
 // One street, and the points along its segments where a path may stop.
 pub spec data Road { town: Network, street: Int, stops: List<Point> }
 
-pub spec data Step { from: Point, span: Span, to: Point }
+pub data Step { from: Point, span: Span, to: Point }
 
 // A segment is divided at its ends, and at any stops along it.
 pub spec fn is_cut(town: Network, stops: [Point], segment: Int, offset: Int) -> Bool {

@@ -1,9 +1,13 @@
 // Works out which curb a description means, or why there's no telling.
 import ./description { Description, Place, Sides }
+import ./meaning { Reading, Search }
 import ./names
 import ./network { Network, Point, SegmentIndex, StreetIndex }
 import ./paths { Span, StreetGraph }
+import ./road { Foot, Road, Step }
 import ./segment { HouseNumber, Parity, Side }
+
+part proofs/stretches
 
 pub data CurbSpan { span: Span, side: Side }
 
@@ -50,28 +54,64 @@ fn on_sides(town: Network, spans: [Span], sides: Sides) -> List<CurbSpan> {
 
 // Somewhere that a place may be. A house has one at each edge of its lot, and a path to either
 // takes in the whole lot.
-data Site { point: Point, lot: Span? = none }
+pub data Site { point: Point, lot: Span? = none }
+
+fn only_path(town: Network, street: StreetIndex, from: Place, to: Place) -> List<Span> {
+  only_stretch(town, street, sites_of(town, street, from), sites_of(town, street, to))
+}
 
 // Tries every site of one place with every site of the other, and insists on a single stretch.
-fn only_path(town: Network, street: StreetIndex, from: Place, to: Place) -> List<Span> {
-  starts = sites_of(town, street, from)
-  goals = sites_of(town, street, to)
+fn only_stretch(town: Network, street: StreetIndex, starts: [Site], goals: [Site]) -> List<Span> {
+  spec search = Search { town, street, starts, goals }
+  claim if succeeds { search.settles_on(result) }
+  claim if fails { search.has_no_answer() or search.has_two_answers() }
+
   graph = StreetGraph.new(town, street, (starts + goals).map(site => site.point))
+  prove identical(graph.way, search.way())
   var found: List<Span>? = none, is_connected = false
-  for start in starts {
-    for goal in goals {
-      for path in graph.paths(start.point, goal.point) {
+  for i, start in starts {
+    invariant allows_so_far(search, i, 0, found), is_connected or found is none
+
+    for j, goal in goals {
+      invariant allows_so_far(search, i, j, found), is_connected or found is none
+
+      stretches = stretches_between(graph, start, goal)
+      for k, stretch in stretches {
+        invariant allows_so_far(search, i, j, found), is_connected or found is none
+        invariant every other in stretches[..k] { other.is_empty() or found == other }
+
         is_connected = true
-        stretch = paths.merged(path + [start.lot, goal.lot].filter_map(lot => lot))
         if stretch.is_empty() { continue }
-        if found is some(other) and other != stretch { fail Untraced.several_paths(other, stretch) }
+        proof stretch_is_an_answer(search, start, goal, stretches, stretch)
+        if found is some(other) and other != stretch {
+          proof answers_differ(search, other, stretch)
+          fail Untraced.several_paths(other, stretch)
+        }
+
         found = stretch
       }
     }
   }
 
+  proof no_other_answer(search, found)
   if not is_connected { fail Untraced.no_path(street) }
   found else fail Untraced.no_length
+}
+
+fn stretches_between(graph: StreetGraph, start: Site, goal: Site) -> List<List<Span>> {
+  proved require graph.is_graph_of(graph.way)
+  claim are_stretches(result, graph.way, start, goal)
+
+  lots = [start.lot, goal.lot].filter_map(lot => lot)
+  found = graph.paths(start.point, goal.point)
+  stretches = found.map(path => paths.merged(path + copy lots))
+  prove every foot: Foot {
+    road.covers(lots, foot) == (meaning.is_in_lot(start, foot) or meaning.is_in_lot(goal, foot))
+  }
+
+  prove every i in 0..found.size { is_stretch_of(stretches[i], found[i], start, goal) }
+  proof paths_give_stretches(graph.way, start, goal, found, stretches)
+  stretches
 }
 
 fn sites_of(town: Network, street: StreetIndex, place: Place) -> List<Site> {
