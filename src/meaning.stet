@@ -1,8 +1,61 @@
 // Says what a line of the list means on the ground, for the claims on tracing. None of it runs.
-import ./network { Network }
+import ./description { Place }
+import ./names
+import ./network { Network, Point, end_count }
 import ./paths { Span }
 import ./road { Foot, Road, Step }
+import ./segment { HouseNumber, Side }
 import ./tracing { Site }
+
+// Whether a node of this street is an end, a dead end or a crossing that goes by this name.
+pub spec fn is_named_node(town: Network, street: Int, name: Str, node: Str) -> Bool {
+  require 0 <= street < town.streets.size
+
+  (names.landmark_key(name) == "end" and end_count(town.segments_of(street), node) == 1)
+    or (names.landmark_key(name) == "dead end" and end_count(town.segments, node) == 1)
+    or any other in 0..town.streets.size {
+      other != street and town.goes_by(other, name) and end_count(town.segments_of(other), node) > 0
+    }
+}
+
+// Whether a point is on this street, and goes by this name.
+pub spec fn is_named(town: Network, street: Int, name: Str, point: Point) -> Bool {
+  0 <= street < town.streets.size and match point {
+    :node(node) => end_count(town.segments_of(street), node) > 0
+      and (town.landmarks_named(name).has(point) or is_named_node(town, street, name, node))
+    :along(segment, _) => town.is_on(segment, street) and town.landmarks_named(name).has(point)
+  }
+}
+
+pub spec fn is_lot_of(town: Network, lot: Span, side: Side, number: HouseNumber) -> Bool {
+  town.segments.get(lot.segment) is some(block)
+    and block.addresses(side) is some(range)
+    and range.frontage(block.length, number, number) is some(stretch)
+    and stretch.start == lot.start
+    and stretch.end == lot.end
+}
+
+pub spec fn is_house(town: Network, site: Site, side: Side, number: HouseNumber) -> Bool {
+  site.lot is some(lot)
+    and is_lot_of(town, lot, side, number)
+    and (town.is_at(site.point, lot.segment, lot.start)
+      or town.is_at(site.point, lot.segment, lot.end))
+}
+
+pub spec fn is_site(town: Network, street: Int, place: Place, site: Site) -> Bool {
+  match place {
+    :named(name) => site.lot is none and is_named(town, street, name, site.point)
+    :house(number) => site.lot is some(lot)
+      and town.is_on(lot.segment, street)
+      and (is_house(town, site, :left, number) or is_house(town, site, :right, number))
+  }
+}
+
+// They're every site that the place may be, and no others.
+pub spec fn are_sites(town: Network, street: Int, place: Place, sites: [Site]) -> Bool {
+  opaque
+  every site: Site { sites.has(site) == is_site(town, street, place, site) }
+}
 
 // Everywhere on one street that each end of a line may be.
 pub spec data Search { town: Network, street: Int, starts: List<Site>, goals: List<Site> }
@@ -69,6 +122,22 @@ pub spec fn Search.has_two_answers(self) -> Bool {
   any a: Reading {
     any b: Reading {
       @allows(a) and @allows(b) and any foot: Foot { a.covers(foot) != b.covers(foot) }
+    }
+  }
+}
+
+pub spec fn is_between(
+  town: Network,
+  street: Int,
+  from: Place,
+  to: Place,
+  stretch: [Span],
+) -> Bool {
+  any starts: List<Site> {
+    any goals: List<Site> {
+      are_sites(town, street, from, starts)
+        and are_sites(town, street, to, goals)
+        and Search { town, street, starts, goals }.settles_on(stretch)
     }
   }
 }

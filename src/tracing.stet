@@ -57,6 +57,8 @@ fn on_sides(town: Network, spans: [Span], sides: Sides) -> List<CurbSpan> {
 pub data Site { point: Point, lot: Span? = none }
 
 fn only_path(town: Network, street: StreetIndex, from: Place, to: Place) -> List<Span> {
+  claim if succeeds { meaning.is_between(town, street, from, to, result) }
+
   only_stretch(town, street, sites_of(town, street, from), sites_of(town, street, to))
 }
 
@@ -115,6 +117,9 @@ fn stretches_between(graph: StreetGraph, start: Site, goal: Site) -> List<List<S
 }
 
 fn sites_of(town: Network, street: StreetIndex, place: Place) -> List<Site> {
+  claim if succeeds { meaning.are_sites(town, street, place, result) }
+  claim if fails { meaning.are_sites(town, street, place, []) }
+
   sites = match place {
     :house(number) => house_sites(town, street, number)
     :named(name) => points_named(town, street, name).map(point => Site { point })
@@ -125,28 +130,76 @@ fn sites_of(town: Network, street: StreetIndex, place: Place) -> List<Site> {
 }
 
 fn house_sites(town: Network, street: StreetIndex, number: HouseNumber) -> List<Site> {
+  claim every site: Site {
+    result.has(site) == meaning.is_site(town, street, :house(number), site)
+  }
+
   var sites = List<Site>()
-  for segment in town.streets[street].segments {
-    for side in Side.all {
-      lot = frontage(town, segment, side, number, number) else continue
-      sites.push(Site { point: town.point(segment, lot.start), lot })
-      sites.push(Site { point: town.point(segment, lot.end), lot })
+  segments = town.streets[street].segments
+  for done, segment in segments {
+    invariant every site: Site {
+      sites.has(site)
+        == (site.lot is some(lot)
+          and segments[..done].has(lot.segment)
+          and (meaning.is_house(town, site, :left, number)
+            or meaning.is_house(town, site, :right, number)))
     }
+
+    add_lot(edit sites, town, segment, :left, number)
+    add_lot(edit sites, town, segment, :right, number)
   }
 
   sites
 }
 
+fn add_lot(
+  edit sites: List<Site>,
+  town: Network,
+  segment: SegmentIndex,
+  side: Side,
+  number: HouseNumber,
+) {
+  claim every site: Site {
+    sites.has(site)
+      == ((old sites).has(site)
+        or (site.lot is some(lot)
+          and lot.segment == segment
+          and meaning.is_house(town, site, side, number)))
+  }
+
+  lot = frontage(town, segment, side, number, number) else return
+  sites.push(Site { point: town.point(segment, lot.start), lot })
+  sites.push(Site { point: town.point(segment, lot.end), lot })
+}
+
 // Every point on the street that the name fits, whether as a cross street, an end or a landmark.
 fn points_named(town: Network, street: StreetIndex, name: Str) -> List<Point> {
+  claim every point: Point {
+    result.has(point) == meaning.is_named(town, street, name, point)
+  }
+
   crossing = town.streets_named(name).filter(other => other != street)
   key = names.landmark_key(name)
   nodes = town.nodes_of(street)
   var points = List<Point>()
   for node in nodes {
+    invariant every point: Point {
+      points.has(point)
+        == (point is :node(done)
+          and nodes.has(done)
+          and not _rest.has(done)
+          and meaning.is_named_node(town, street, name, done))
+    }
+
     here = town.streets_at(node)
     is_end = key == "end" and here.count(other => other == street) == 1
     is_dead_end = key == "dead end" and here.size == 1
+    prove every other in 0..town.streets.size {
+      here.has(other) == (network.end_count(town.segments_of(other), node) > 0)
+    }
+
+    prove (is_end or is_dead_end or here.any(other => crossing.has(other)))
+      == meaning.is_named_node(town, street, name, node)
     if is_end or is_dead_end or here.any(other => crossing.has(other)) { points.push(:node(node)) }
   }
 
