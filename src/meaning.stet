@@ -1,11 +1,134 @@
 // Says what a line of the list means on the ground, for the claims on tracing. None of it runs.
-import ./description { Place }
+import ./description { Description, Place, Sides }
 import ./names
 import ./network { Network, Point, end_count }
 import ./paths { Span }
 import ./road { Foot, Road, Step }
-import ./segment { HouseNumber, Side }
-import ./tracing { Site }
+import ./segment { HouseNumber, Side, is_parity_of }
+import ./tracing { CurbSpan, Site }
+
+// Whether these curbs are the one thing that the line can mean.
+pub spec fn is_meant_by(town: Network, line: Description, curbs: [CurbSpan]) -> Bool {
+  opaque
+  any street in 0..town.streets.size {
+    is_only_street(town, street, line.street) and match line.extent {
+      :whole_street => any stretch: List<Span> {
+        is_whole(town, street, stretch) and are_on_sides(town, stretch, line.sides, curbs)
+      }
+      :between(from, to) => any stretch: List<Span> {
+        is_between(town, street, from, to, stretch)
+          and are_on_sides(town, stretch, line.sides, curbs)
+      }
+      :numbers(low, high) => are_in_front(town, street, line.sides, low, high, curbs)
+        and has_each_number_once(town, street, line.sides, low, high)
+    }
+  }
+}
+
+pub spec fn is_only_street(town: Network, street: Int, name: Str) -> Bool {
+  town.goes_by(street, name)
+    and every other in 0..town.streets.size { other == street or not town.goes_by(other, name) }
+}
+
+pub spec fn sweeps(curbs: [CurbSpan], foot: Foot, side: Side) -> Bool {
+  any curb in curbs { curb.side == side and road.is_in(foot, curb.span) }
+}
+
+pub spec fn is_on_street(town: Network, street: Int, foot: Foot) -> Bool {
+  town.is_on(foot.segment, street)
+    and town.segments.get(foot.segment) is some(block)
+    and 0 <= foot.offset < block.length
+}
+
+pub spec fn is_whole(town: Network, street: Int, stretch: [Span]) -> Bool {
+  every foot: Foot {
+    road.covers(stretch, foot) == is_on_street(town, street, foot)
+  }
+}
+
+pub spec fn is_wanted_side(town: Network, index: Int, sides: Sides, side: Side) -> Bool {
+  match sides {
+    :both => true
+    :only(parity) => town.segments.get(index) is some(block) and block.side_with(parity) == side
+  }
+}
+
+// Every foot of the stretch has a wanted side, and the curbs are just those sides.
+pub spec fn are_on_sides(town: Network, stretch: [Span], sides: Sides, curbs: [CurbSpan]) -> Bool {
+  every foot: Foot {
+    road.covers(stretch, foot) == (sweeps(curbs, foot, :left) or sweeps(curbs, foot, :right))
+      and every side: Side {
+        sweeps(curbs, foot, side)
+          == (road.covers(stretch, foot) and is_wanted_side(town, foot.segment, sides, side))
+      }
+  }
+}
+
+pub spec fn is_wanted_number(number: Int, sides: Sides, low: Int, high: Int) -> Bool {
+  low <= number <= high and match sides {
+    :both => true
+    :only(parity) => is_parity_of(parity, number)
+  }
+}
+
+pub spec fn is_in_front(
+  town: Network,
+  foot: Foot,
+  side: Side,
+  sides: Sides,
+  low: Int,
+  high: Int,
+) -> Bool {
+  town.segments.get(foot.segment) is some(block)
+    and 0 <= foot.offset < block.length
+    and block.addresses(side) is some(range)
+    and is_wanted_number(range.house_at(block.length, foot.offset), sides, low, high)
+}
+
+// The curbs are just the feet of this street that are in front of a wanted number.
+pub spec fn are_in_front(
+  town: Network,
+  street: Int,
+  sides: Sides,
+  low: Int,
+  high: Int,
+  curbs: [CurbSpan],
+) -> Bool {
+  every foot: Foot {
+    every side: Side {
+      sweeps(curbs, foot, side)
+        == (town.is_on(foot.segment, street) and is_in_front(town, foot, side, sides, low, high))
+    }
+  }
+}
+
+pub data House { segment: Int, side: Side, number: HouseNumber }
+
+pub spec fn House.is_on(self, town: Network, street: Int) -> Bool {
+  town.is_on(@segment, street)
+    and town.segments.get(@segment) is some(block)
+    and block.addresses(@side) is some(range)
+    and range.has(@number)
+}
+
+pub spec fn has_each_number_once(
+  town: Network,
+  street: Int,
+  sides: Sides,
+  low: Int,
+  high: Int,
+) -> Bool {
+  every a: House {
+    every b: House {
+      if a.is_on(town, street)
+          and b.is_on(town, street)
+          and a.number == b.number
+          and is_wanted_number(a.number, sides, low, high) {
+        a == b
+      }
+    }
+  }
+}
 
 // Whether a node of this street is an end, a dead end or a crossing that goes by this name.
 pub spec fn is_named_node(town: Network, street: Int, name: Str, node: Str) -> Bool {

@@ -1,13 +1,13 @@
 // Works out which curb a description means, or why there's no telling.
 import ./description { Description, Place, Sides }
-import ./meaning { Reading, Search }
+import ./meaning { House, Reading, Search }
 import ./names
 import ./network { Network, Point, SegmentIndex, StreetIndex }
 import ./paths { Span, StreetGraph }
 import ./road { Foot, Road, Step }
 import ./segment { HouseNumber, Parity, Side }
 
-part proofs/stretches
+part proofs/numbers, proofs/stretches
 
 pub data CurbSpan { span: Span, side: Side }
 
@@ -23,6 +23,8 @@ pub type Untraced =
   | unknown_side(SegmentIndex, Parity)
 
 pub fn curbs_of(town: Network, line: Description) -> List<CurbSpan> {
+  claim if succeeds { meaning.is_meant_by(town, line, result) }
+
   street = only_street(town, line.street)
   match line.extent {
     :whole_street => on_sides(town, whole_street(town, street), line.sides)
@@ -32,23 +34,39 @@ pub fn curbs_of(town: Network, line: Description) -> List<CurbSpan> {
 }
 
 fn only_street(town: Network, name: Str) -> StreetIndex {
+  claim if succeeds { meaning.is_only_street(town, result, name) }
+
   streets = town.streets_named(name)
   if streets.size > 1 { fail Untraced.several_streets(name, streets) }
   streets.first() else fail Untraced.unknown_street(name)
 }
 
 fn whole_street(town: Network, street: StreetIndex) -> List<Span> {
+  claim meaning.is_whole(town, street, result)
+
   town.streets[street].segments.map(segment => {
     Span { segment, start: 0, end: town.segments[segment].length }
   })
 }
 
 fn sides_of(town: Network, segment: SegmentIndex, sides: Sides) -> List<Side> {
+  claim if succeeds {
+    every side: Side {
+      result.has(side) == meaning.is_wanted_side(town, segment, sides, side)
+    }
+  }
+
+  claim succeeds
+    == (meaning.is_wanted_side(town, segment, sides, :left)
+      or meaning.is_wanted_side(town, segment, sides, :right))
+
   :only(parity) = sides else return [:left, :right]
   [town.segments[segment].side_with(parity) else fail Untraced.unknown_side(segment, parity)]
 }
 
 fn on_sides(town: Network, spans: [Span], sides: Sides) -> List<CurbSpan> {
+  claim if succeeds { meaning.are_on_sides(town, spans, sides, result) }
+
   spans.flat_map(span => sides_of(town, span.segment, sides).map(side => CurbSpan { span, side }))
 }
 
@@ -216,6 +234,11 @@ fn frontage(
   low: HouseNumber,
   high: HouseNumber,
 ) -> Span? {
+  claim every foot: Foot {
+    (result is some(span) and road.is_in(foot, span))
+      == (foot.segment == segment and meaning.is_in_front(town, foot, side, :both, low, high))
+  }
+
   block = town.segments[segment]
   stretch = try (try block.addresses(side)).frontage(block.length, low, high)
   Span { segment, start: stretch.start, end: stretch.end }
@@ -229,26 +252,98 @@ fn in_front_of_numbers(
   low: HouseNumber,
   high: HouseNumber,
 ) -> List<CurbSpan> {
+  claim if succeeds { meaning.are_in_front(town, street, sides, low, high, result) }
+  claim if succeeds { meaning.has_each_number_once(town, street, sides, low, high) }
+
   var segments = List<SegmentIndex>()
-  for parity in Parity.all {
-    if sides is :only(wanted) and wanted != parity { continue }
-    segments.extend(segments_with_numbers(town, street, parity, low, high))
+  if sides != :only(:even) {
+    segments.extend(segments_with_numbers(town, street, :odd, low, high))
   }
 
+  if sides != :only(:odd) {
+    segments.extend(segments_with_numbers(town, street, :even, low, high))
+  }
+
+  prove are_segments_with(town, street, sides, low, high, segments)
   if segments.is_empty() { fail Untraced.no_such_numbers(street) }
+
   var curbs = List<CurbSpan>()
-  for segment in Set.of(segments) {
-    for side in sides_of(town, segment, sides) {
-      span = frontage(town, segment, side, low, high) else continue
-      if span.start < span.end { curbs.push(CurbSpan { span, side }) }
+  distinct = Set.of(segments).keys()
+  for done, segment in distinct {
+    invariant every foot: Foot {
+      every side: Side {
+        meaning.sweeps(curbs, foot, side)
+          == ((any each in distinct[..done] { each == foot.segment })
+            and meaning.is_in_front(town, foot, side, sides, low, high))
+      }
     }
+
+    add_frontages(edit curbs, town, segment, sides, low, high)
+  }
+
+  prove every foot: Foot {
+    every side: Side {
+      if town.is_on(foot.segment, street)
+          and meaning.is_in_front(town, foot, side, sides, low, high) {
+        any each in distinct { each == foot.segment }
+      }
+    }
+  } by {
+    foot_is_listed(town, street, sides, low, high, segments, foot, side)
   }
 
   if curbs.is_empty() { fail Untraced.no_length }
   curbs
 }
 
-data NumberRun { first: HouseNumber, last: HouseNumber, segment: SegmentIndex }
+fn add_frontages(
+  edit curbs: List<CurbSpan>,
+  town: Network,
+  segment: SegmentIndex,
+  sides: Sides,
+  low: HouseNumber,
+  high: HouseNumber,
+) {
+  claim if succeeds {
+    every foot: Foot {
+      every side: Side {
+        meaning.sweeps(curbs, foot, side)
+          == (meaning.sweeps(old curbs, foot, side)
+            or (foot.segment == segment
+              and meaning.is_in_front(town, foot, side, sides, low, high)))
+      }
+    }
+  }
+
+  wanted = sides_of(town, segment, sides)
+  prove every foot: Foot {
+    every side: Side {
+      if foot.segment == segment {
+        meaning.is_in_front(town, foot, side, sides, low, high)
+          == (wanted.has(side) and meaning.is_in_front(town, foot, side, :both, low, high))
+      }
+    }
+  } by {
+    side_has_the_parity(town, foot, side, sides, low, high)
+  }
+
+  for done, side in wanted {
+    invariant every foot: Foot {
+      every each: Side {
+        meaning.sweeps(curbs, foot, each)
+          == (meaning.sweeps(old curbs, foot, each)
+            or (foot.segment == segment
+              and wanted[..done].has(each)
+              and meaning.is_in_front(town, foot, each, :both, low, high)))
+      }
+    }
+
+    span = frontage(town, segment, side, low, high) else continue
+    if span.start < span.end { curbs.push(CurbSpan { span, side }) }
+  }
+}
+
+data NumberRun { first: HouseNumber, last: HouseNumber, segment: SegmentIndex, side: Side }
 
 // Fails if two curbs both have one of the numbers.
 fn segments_with_numbers(
@@ -258,17 +353,53 @@ fn segments_with_numbers(
   low: HouseNumber,
   high: HouseNumber,
 ) -> List<SegmentIndex> {
+  claim if succeeds {
+    are_segments_with(town, street, :only(parity), low, high, result)
+  }
+
+  claim if succeeds {
+    meaning.has_each_number_once(town, street, :only(parity), low, high)
+  }
+
   var runs = List<NumberRun>()
-  for segment in town.streets[street].segments {
-    for side in Side.all {
+  segments = town.streets[street].segments
+  for done, segment in segments {
+    invariant every run in runs { run.first <= run.last and town.is_on(run.segment, street) }
+    invariant every house: House {
+      if (any each in segments[..done] { each == house.segment })
+          and is_wanted(town, street, :only(parity), low, high, house) {
+        any run in runs { run.has(house) }
+      }
+    }
+
+    for n, side in Side.all {
+      invariant every run in runs { run.first <= run.last and town.is_on(run.segment, street) }
+      invariant every house: House {
+        if ((any each in segments[..done] { each == house.segment })
+              or (house.segment == segment and Side.all[..n].has(house.side)))
+            and is_wanted(town, street, :only(parity), low, high, house) {
+          any run in runs { run.has(house) }
+        }
+      }
+
       range = town.segments[segment].addresses(side) else continue
       (first, last) = range.run(parity, low, high) else continue
-      runs.push(NumberRun { first, last, segment })
+      runs.push(NumberRun { first, last, segment, side })
     }
   }
 
   runs.sort_by(run => run.first)
+  prove every house: House {
+    if is_wanted(town, street, :only(parity), low, high, house) {
+      any run in runs { run.has(house) }
+    }
+  }
+
   for i in 1..runs.size {
+    invariant every b in 0..min(i, runs.size) {
+      every a in 0..b { runs[a].last < runs[b].first }
+    }
+
     if runs[i].first <= runs[i - 1].last {
       fail Untraced.repeated_number(runs[i].first, runs[i - 1].segment, runs[i].segment)
     }

@@ -1,0 +1,77 @@
+// Why a range of numbers gets the feet in front of its own houses, and no others.
+part of tracing
+
+spec fn is_wanted(
+  town: Network,
+  street: Int,
+  sides: Sides,
+  low: Int,
+  high: Int,
+  house: House,
+) -> Bool {
+  house.is_on(town, street) and meaning.is_wanted_number(house.number, sides, low, high)
+}
+
+spec fn NumberRun.has(self, house: House) -> Bool {
+  house.segment == @segment and house.side == @side and @first <= house.number <= @last
+}
+
+// They're on the street, and every wanted house is on one of them.
+spec fn are_segments_with(
+  town: Network,
+  street: Int,
+  sides: Sides,
+  low: Int,
+  high: Int,
+  segments: [SegmentIndex],
+) -> Bool {
+  (every each in segments { town.is_on(each, street) }) and every house: House {
+    if is_wanted(town, street, sides, low, high, house) {
+      any each in segments { each == house.segment }
+    }
+  }
+}
+
+proof fn foot_is_listed(
+  town: Network,
+  street: Int,
+  sides: Sides,
+  low: HouseNumber,
+  high: HouseNumber,
+  segments: [SegmentIndex],
+  foot: Foot,
+  side: Side,
+) {
+  require are_segments_with(town, street, sides, low, high, segments)
+  require town.is_on(foot.segment, street), meaning.is_in_front(town, foot, side, sides, low, high)
+  claim any each in segments { each == foot.segment }
+
+  block = town.segments[foot.segment]
+  if block.addresses(side) is some(range) {
+    segment.each_foot_has_a_house(range, block.length, foot.offset)
+    house = House { segment: foot.segment, side, number: range.house_at(block.length, foot.offset) }
+    prove is_wanted(town, street, sides, low, high, house)
+  }
+}
+
+// Where a block has an odd side, its odd numbers are all on that side, and that side has no others.
+proof fn side_has_the_parity(
+  town: Network,
+  foot: Foot,
+  side: Side,
+  sides: Sides,
+  low: Int,
+  high: Int,
+) {
+  require meaning.is_wanted_side(town, foot.segment, sides, :left)
+    or meaning.is_wanted_side(town, foot.segment, sides, :right)
+  claim meaning.is_in_front(town, foot, side, sides, low, high)
+    == (meaning.is_wanted_side(town, foot.segment, sides, side)
+      and meaning.is_in_front(town, foot, side, :both, low, high))
+
+  if town.segments.get(foot.segment) is some(block)
+      and block.addresses(side) is some(range)
+      and 0 <= foot.offset < block.length {
+    segment.each_foot_has_a_house(range, block.length, foot.offset)
+  }
+}
