@@ -19,6 +19,8 @@ pub data Description { street: Text, sides: Sides, extent: Extent, schedule: Tex
 pub type Unreadable = missing_part | sides(Text) | extent(Text) | schedule(Text)
 
 pub fn read(line: Str) -> Description {
+  claim if succeeds { result.extent is not :between(:house(_), :house(_)) }
+
   parts = line.split(',').map(part => unicode.trim(part))
   if parts.size < 4 or parts[0].is_empty() { fail Unreadable.missing_part }
   when = parts[3..].filter(part => not part.is_empty()).join(", ")

@@ -9,19 +9,22 @@ import ./tracing { CurbSpan, Site }
 
 // Whether these curbs are the one thing that the line can mean.
 pub spec fn is_meant_by(town: Network, line: Description, curbs: [CurbSpan]) -> Bool {
-  opaque
   any street in 0..town.streets.size {
-    is_only_street(town, street, line.street) and match line.extent {
-      :whole_street => any stretch: List<Span> {
-        is_whole(town, street, stretch) and are_on_sides(town, stretch, line.sides, curbs)
-      }
-      :between(from, to) => any stretch: List<Span> {
-        is_between(town, street, from, to, stretch)
-          and are_on_sides(town, stretch, line.sides, curbs)
-      }
-      :numbers(low, high) => are_in_front(town, street, line.sides, low, high, curbs)
-        and has_each_number_once(town, street, line.sides, low, high)
+    is_only_street(town, street, line.street) and is_meant_on(town, street, line, curbs)
+  }
+}
+
+pub spec fn is_meant_on(town: Network, street: Int, line: Description, curbs: [CurbSpan]) -> Bool {
+  opaque
+  match line.extent {
+    :whole_street => any stretch: List<Span> {
+      is_whole(town, street, stretch) and are_on_sides(town, stretch, line.sides, curbs)
     }
+    :between(from, to) => any stretch: List<Span> {
+      is_between(town, street, from, to, stretch) and are_on_sides(town, stretch, line.sides, curbs)
+    }
+    :numbers(low, high) => are_in_front(town, street, line.sides, low, high, curbs)
+      and has_each_number_once(town, street, line.sides, low, high)
   }
 }
 
@@ -32,6 +35,10 @@ pub spec fn is_only_street(town: Network, street: Int, name: Str) -> Bool {
 
 pub spec fn sweeps(curbs: [CurbSpan], foot: Foot, side: Side) -> Bool {
   any curb in curbs { curb.side == side and road.is_in(foot, curb.span) }
+}
+
+pub spec fn sweeps_something(curbs: [CurbSpan]) -> Bool {
+  any foot: Foot { sweeps(curbs, foot, :left) or sweeps(curbs, foot, :right) }
 }
 
 pub spec fn is_on_street(town: Network, street: Int, foot: Foot) -> Bool {

@@ -23,7 +23,8 @@ pub type Network {
   streets_by_node: Map<Text, List<StreetIndex>> = Map(),
   landmarks: Map<Text, List<Point>> = Map(),
 }
-  // A street has just the segments with its name.
+  // A street has just the segments with its name, and at least one.
+  claim every street in @streets { street.segments.size > 0 }
   claim every street in @streets {
     every index in street.segments {
       index < @segments.size and names.key(@segments[index].street) == names.key(street.name)
@@ -86,16 +87,25 @@ pub fn Network.add_segment(edit self, segment: Segment) {
   require @find_segment(segment.id) is none
 
   index = @segments.size
-  street = @find_or_add_street(segment.street)
-  spec before = self
+  key = names.key(segment.street)
+  street = @street_by_key.get_or_insert(key, @streets.size)
+  if street == @streets.size {
+    @streets.push(Street { name: segment.street, segments: [] })
+    if names.short_key(key) is some(short) {
+      @streets_by_short_key.get_or_insert(short, []).push(street)
+    }
+  }
+
   @segments.push(segment)
   @segment_by_id[segment.id] = index
   @streets[street].segments.push(index)
   @streets_by_node.get_or_insert(segment.start_node, []).push(street)
   @streets_by_node.get_or_insert(segment.end_node, []).push(street)
+  spec before = old self
   prove every other, each in @streets {
     each.segments.map(i => @segments[i])
-      == before.segments_of(other) + if other == street { [segment] } else { [] }
+      == (if other < before.streets.size { before.segments_of(other) } else { [] })
+        + if other == street { [segment] } else { [] }
   }
 
   prove every node: Text {
@@ -111,31 +121,12 @@ pub fn Network.add_segment(edit self, segment: Segment) {
         == end_count(@streets[other].segments.map(i => @segments[i]), node)
     }
   } by {
+    had = if other < before.streets.size { end_count(before.segments_of(other), node) } else { 0 }
     added = if other == street { end_count([segment], node) } else { 0 }
-    prove listed_at(before.streets_by_node, node).count(each => each == other)
-      == end_count(before.segments_of(other), node)
-    prove listed_at(@streets_by_node, node).count(each => each == other)
-      == listed_at(before.streets_by_node, node).count(each => each == other) + added
-    prove end_count(@streets[other].segments.map(i => @segments[i]), node)
-      == end_count(before.segments_of(other), node) + added
+    prove listed_at(before.streets_by_node, node).count(each => each == other) == had
+    prove listed_at(@streets_by_node, node).count(each => each == other) == had + added
+    prove end_count(@streets[other].segments.map(i => @segments[i]), node) == had + added
   }
-}
-
-fn Network.find_or_add_street(edit self, name: Str) -> StreetIndex {
-  claim result < @streets.size and @street_by_key.get(names.key(name)) == result
-  claim @segments == old @segments
-
-  key = names.key(name)
-  if @street_by_key.get(key) is some(known) { return known }
-
-  street = @streets.size
-  @streets.push(Street { name, segments: [] })
-  @street_by_key[key] = street
-  if names.short_key(key) is some(short) {
-    @streets_by_short_key.get_or_insert(short, []).push(street)
-  }
-
-  street
 }
 
 // Whether a point is this far along a segment.

@@ -7,7 +7,7 @@ import ./paths { Span, StreetGraph }
 import ./road { Foot, Road, Step }
 import ./segment { HouseNumber, Parity, Side }
 
-part proofs/numbers, proofs/stretches
+part proofs/harms, proofs/numbers, proofs/stretches
 
 pub data CurbSpan { span: Span, side: Side }
 
@@ -24,6 +24,7 @@ pub type Untraced =
 
 pub fn curbs_of(town: Network, line: Description) -> List<CurbSpan> {
   claim if succeeds { meaning.is_meant_by(town, line, result) }
+  claim if succeeds { meaning.sweeps_something(result) }
 
   street = only_street(town, line.street)
   match line.extent {
@@ -43,6 +44,7 @@ fn only_street(town: Network, name: Str) -> StreetIndex {
 
 fn whole_street(town: Network, street: StreetIndex) -> List<Span> {
   claim meaning.is_whole(town, street, result)
+  claim road.covers(result, Foot { segment: town.streets[street].segments[0], offset: 0 })
 
   town.streets[street].segments.map(segment => {
     Span { segment, start: 0, end: town.segments[segment].length }
@@ -76,6 +78,9 @@ pub data Site { point: Point, lot: Span? = none }
 
 fn only_path(town: Network, street: StreetIndex, from: Place, to: Place) -> List<Span> {
   claim if succeeds { meaning.is_between(town, street, from, to, result) }
+  claim if succeeds {
+    any foot: Foot { road.covers(result, foot) }
+  }
 
   only_stretch(town, street, sites_of(town, street, from), sites_of(town, street, to))
 }
@@ -254,6 +259,7 @@ fn in_front_of_numbers(
 ) -> List<CurbSpan> {
   claim if succeeds { meaning.are_in_front(town, street, sides, low, high, result) }
   claim if succeeds { meaning.has_each_number_once(town, street, sides, low, high) }
+  claim if succeeds { meaning.sweeps_something(result) }
 
   var segments = List<SegmentIndex>()
   if sides != :only(:even) {
@@ -270,6 +276,7 @@ fn in_front_of_numbers(
   var curbs = List<CurbSpan>()
   distinct = Set.of(segments).keys()
   for done, segment in distinct {
+    invariant every curb in curbs { curb.span.start < curb.span.end }
     invariant every foot: Foot {
       every side: Side {
         meaning.sweeps(curbs, foot, side)
@@ -293,6 +300,11 @@ fn in_front_of_numbers(
   }
 
   if curbs.is_empty() { fail Untraced.no_length }
+  prove meaning.sweeps(
+    curbs,
+    Foot { segment: curbs[0].span.segment, offset: curbs[0].span.start },
+    curbs[0].side,
+  )
   curbs
 }
 
@@ -314,6 +326,9 @@ fn add_frontages(
       }
     }
   }
+
+  claim every i in (old curbs).size..curbs.size { curbs[i].span.start < curbs[i].span.end }
+  claim (old curbs).is_prefix_of(curbs)
 
   wanted = sides_of(town, segment, sides)
   prove every foot: Foot {
