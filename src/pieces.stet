@@ -35,6 +35,13 @@ pub spec fn is_status_of(status: Status, covers: [Cover], foot: Int) -> Bool {
   }
 }
 
+// Each foot has the status that the covers give it, and neighboring pieces differ.
+pub spec fn follow(pieces: [Piece], covers: [Cover]) -> Bool {
+  (every piece in pieces {
+    every foot in piece.start..piece.end { is_status_of(piece.status, covers, foot) }
+  }) and every i in 1..pieces.size { pieces[i - 1].status != pieces[i].status }
+}
+
 fn Cover.includes(self, foot: Feet) -> Bool { @start <= foot < @end }
 
 fn status_at(covers: [Cover], foot: Feet) -> Status {
@@ -64,11 +71,7 @@ fn next_boundary(covers: [Cover], foot: Feet, length: Feet) -> Feet {
 
 pub fn cut(length: Feet, covers: [Cover]) -> List<Piece> {
   claim is_tiling(result, length)
-  claim every piece in result {
-    every foot in piece.start..piece.end { is_status_of(piece.status, covers, foot) }
-  }
-
-  claim every i in 1..result.size { result[i - 1].status != result[i].status }
+  claim follow(result, covers)
 
   var pieces = List<Piece>(), start: Feet = 0
   while start < length {
