@@ -92,7 +92,23 @@ pub fn cut(length: Feet, covers: [Cover]) -> List<Piece> {
 // A stretch of curb that's covered by the same two or more lines throughout.
 pub data Overlap { start: Feet, end: Feet, covers: List<Cover>, is_conflict: Bool }
 
+// Each of its feet has just its covers, and is in conflict if it says so.
+spec fn Overlap.is_true_of(self, covers: [Cover]) -> Bool {
+  @start < @end and @covers.size > 1 and every foot in @start..@end {
+    @is_conflict == is_status_of(:conflict, covers, foot) and every cover: Cover {
+      @covers.has(cover) == (covers.has(cover) and cover.start <= foot < cover.end)
+    }
+  }
+}
+
 pub fn overlaps(length: Feet, covers: [Cover]) -> List<Overlap> {
+  claim every overlap in result { overlap.is_true_of(covers) }
+  claim every foot in 0..length {
+    if covers.count(cover => cover.start <= foot < cover.end) > 1 {
+      any overlap in result { overlap.start <= foot < overlap.end }
+    }
+  }
+
   var found = List<Overlap>(), start: Feet = 0
   while start < length {
     end = next_boundary(covers, start, length)
