@@ -141,8 +141,8 @@ pub spec fn has_each_number_once(
 pub spec fn is_named_node(town: Network, street: Int, name: Str, node: Str) -> Bool {
   require 0 <= street < town.streets.size
 
-  (names.landmark_key(name) == "end" and end_count(town.segments_of(street), node) == 1)
-    or (names.landmark_key(name) == "dead end" and end_count(town.segments, node) == 1)
+  (names.landmark_key_of(name) == "end" and end_count(town.segments_of(street), node) == 1)
+    or (names.landmark_key_of(name) == "dead end" and end_count(town.segments, node) == 1)
     or any other in 0..town.streets.size {
       other != street and town.goes_by(other, name) and end_count(town.segments_of(other), node) > 0
     }
@@ -152,8 +152,8 @@ pub spec fn is_named_node(town: Network, street: Int, name: Str, node: Str) -> B
 pub spec fn is_named(town: Network, street: Int, name: Str, point: Point) -> Bool {
   0 <= street < town.streets.size and match point {
     :node(node) => end_count(town.segments_of(street), node) > 0
-      and (town.landmarks_named(name).has(point) or is_named_node(town, street, name, node))
-    :along(segment, _) => town.is_on(segment, street) and town.landmarks_named(name).has(point)
+      and (town.has_landmark(name, point) or is_named_node(town, street, name, node))
+    :along(segment, _) => town.is_on(segment, street) and town.has_landmark(name, point)
   }
 }
 
@@ -265,9 +265,13 @@ pub spec fn is_between(
 ) -> Bool {
   any starts: List<Site> {
     any goals: List<Site> {
-      are_sites(town, street, from, starts)
-        and are_sites(town, street, to, goals)
-        and Search { town, street, starts, goals }.settles_on(stretch)
+      Search { town, street, starts, goals }.finds(from, to, stretch)
     }
   }
+}
+
+pub spec fn Search.finds(self, from: Place, to: Place, stretch: [Span]) -> Bool {
+  are_sites(@town, @street, from, @starts)
+    and are_sites(@town, @street, to, @goals)
+    and @settles_on(stretch)
 }

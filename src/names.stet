@@ -71,7 +71,11 @@ pub fn words(phrase: Str) -> List<Text> {
 }
 
 // Two names are the same if they have the same key.
-pub fn key(name: Str) -> Text { key_of_words(words(name)) }
+pub fn key(name: Str) -> Text {
+  claim result == key_of(name)
+
+  key_of_words(words(name))
+}
 
 fn key_of_words(written: [Text]) -> Text {
   var parts = written.map(word => street_types.get(word) else ordinals.get(word) else word)
@@ -92,6 +96,26 @@ pub fn short_key(street_key: Str) -> Str? {
 
 // "The bridge" and "bridge" are the same landmark.
 pub fn landmark_key(name: Str) -> Text {
-  written = words(name)
-  key_of_words(if written is ["the", _, ..] { written[1..] } else { written })
+  claim result == landmark_key_of(name)
+
+  key_of_words(without_the(words(name)))
 }
+
+fn without_the(written: [Text]) -> [Text] {
+  if written is ["the", _, ..] { written[1..] } else { written }
+}
+
+// Claims use these two in place of `key` and `landmark_key`, since a proof knows nothing about a
+// call that could run out of memory. To a proof, an optional result is just none then.
+pub spec fn key_of(name: Str) -> Text {
+  opaque
+  key_if_any(name) else ""
+}
+
+pub spec fn landmark_key_of(name: Str) -> Text {
+  opaque
+  landmark_key_if_any(name) else ""
+}
+
+fn key_if_any(name: Str) -> Text? { key_of_words(words(name)) }
+fn landmark_key_if_any(name: Str) -> Text? { key_of_words(without_the(words(name))) }

@@ -27,18 +27,18 @@ pub type Network {
   claim every street in @streets { street.segments.size > 0 }
   claim every street in @streets {
     every index in street.segments {
-      index < @segments.size and names.key(@segments[index].street) == names.key(street.name)
+      index < @segments.size and names.key_of(@segments[index].street) == names.key_of(street.name)
     }
   }
   claim every index, segment in @segments {
-    @street_by_key.get(names.key(segment.street)) is some(street)
+    @street_by_key.get(names.key_of(segment.street)) is some(street)
       and street < @streets.size
       and @streets[street].segments.has(index)
   }
   // The indexes by name agree with the streets.
-  claim every index, street in @streets { @street_by_key.get(names.key(street.name)) == index }
+  claim every index, street in @streets { @street_by_key.get(names.key_of(street.name)) == index }
   claim every key, index in @street_by_key {
-    index < @streets.size and names.key(@streets[index].name) == key
+    index < @streets.size and names.key_of(@streets[index].name) == key
   }
   claim every key, index in @street_by_key {
     if names.short_key(key) is some(short) {
@@ -47,7 +47,7 @@ pub type Network {
   }
   claim every short, listed in @streets_by_short_key {
     every index in listed {
-      index < @streets.size and names.short_key(names.key(@streets[index].name)) == short
+      index < @streets.size and names.short_key(names.key_of(@streets[index].name)) == short
     }
   }
   // So does the index by node.
@@ -153,7 +153,13 @@ pub fn Network.add_landmark(edit self, name: Str, point: Point) {
   _ = @landmarks.get_or_insert(names.landmark_key(name), []).push_unique(point)
 }
 
+pub spec fn Network.has_landmark(self, name: Str, point: Point) -> Bool {
+  @landmarks.get(names.landmark_key_of(name)) is some(points) and points.has(point)
+}
+
 pub fn Network.landmarks_named(self, name: Str) -> List<Point> {
+  claim every point: Point { result.has(point) == @has_landmark(name, point) }
+
   @landmarks.get(names.landmark_key(name)) else []
 }
 
@@ -163,11 +169,11 @@ pub spec fn Network.is_on(self, index: Int, street: Int) -> Bool {
 
 // Whether this is a street's full name, or its short one and no other street's full one.
 pub spec fn Network.goes_by(self, street: Int, name: Str) -> Bool {
-  key = names.key(name)
+  key = names.key_of(name)
   0 <= street < @streets.size
-    and (names.key(@streets[street].name) == key
-      or (names.short_key(names.key(@streets[street].name)) == key
-        and every other in @streets { names.key(other.name) != key }))
+    and (names.key_of(@streets[street].name) == key
+      or (names.short_key(names.key_of(@streets[street].name)) == key
+        and every other in @streets { names.key_of(other.name) != key }))
 }
 
 // The street with exactly this name, or else all that go by it for short.

@@ -186,7 +186,7 @@ pub proof fn each_foot_has_a_house(range: Addresses, length: Length, foot: Int) 
   claim range.has(range.house_at(length, foot))
 }
 
-spec fn flipped(range: Addresses) -> Addresses {
+pub spec fn flipped(range: Addresses) -> Addresses {
   Addresses { at_start: range.at_end, at_end: range.at_start }
 }
 

@@ -11,8 +11,9 @@ pub proof fn stays_on_its_street(
 ) {
   require meaning.is_meant_by(town, line, curbs), meaning.sweeps(curbs, foot, side)
   claim town.segments.get(foot.segment) is some(block) and 0 <= foot.offset < block.length
-  claim names.key(town.segments[foot.segment].street) == names.key(line.street)
-    or names.short_key(names.key(town.segments[foot.segment].street)) == names.key(line.street)
+  claim names.key_of(town.segments[foot.segment].street) == names.key_of(line.street)
+    or names.short_key(names.key_of(town.segments[foot.segment].street))
+      == names.key_of(line.street)
 
   prove every street in 0..town.streets.size {
     if meaning.is_meant_on(town, street, line, curbs) { meaning.is_on_street(town, street, foot) }

@@ -1,0 +1,436 @@
+// Carries each site, path and reading over from one drawing to the other.
+part of reversal
+
+spec fn Flip.offset(self, index: Int, offset: Int) -> Int {
+  if @length(index) is some(length) and 0 <= offset <= length { length - offset } else { offset }
+}
+
+spec fn Flip.span(self, span: Span) -> Span {
+  if @length(span.segment) is some(length) and span.end <= length {
+    Span { segment: span.segment, start: length - span.end, end: length - span.start }
+  } else {
+    span
+  }
+}
+
+spec fn Flip.site(self, site: Site) -> Site {
+  Site { point: @point(site.point), lot: site.lot.map(lot => @span(lot)) }
+}
+
+spec fn Flip.step(self, step: Step) -> Step {
+  Step { from: @point(step.from), span: @span(step.span), to: @point(step.to) }
+}
+
+proof fn flips_back(flip: Flip, drawn: Network, redrawn: Network) {
+  require flip.turns(drawn, redrawn)
+  claim flip.turns(redrawn, drawn)
+}
+
+proof fn keeps_back(flip: Flip, drawn: Network, redrawn: Network, place: Place) {
+  require flip.keeps(drawn, redrawn, place)
+  claim flip.keeps(redrawn, drawn, place)
+
+  if place is :named(name) {
+    prove every point: Point {
+      drawn.has_landmark(name, flip.point(point)) == redrawn.has_landmark(name, point)
+    } by {
+      prove flip.point(flip.point(point)) == point
+    }
+  }
+}
+
+proof fn ends_agree(a: [Segment], b: [Segment], node: Str) {
+  require a.size == b.size, every i in 0..a.size { a[i] == b[i] or is_backward(a[i], b[i]) }
+  decreases a.size
+  claim end_count(a, node) == end_count(b, node)
+
+  if a.size > 0 { ends_agree(a[..a.size - 1], b[..a.size - 1], node) }
+}
+
+proof fn names_agree(
+  flip: Flip,
+  drawn: Network,
+  redrawn: Network,
+  street: Int,
+  name: Text,
+  point: Point,
+) {
+  require flip.turns(drawn, redrawn), flip.keeps(drawn, redrawn, :named(name))
+  require meaning.is_named(drawn, street, name, point)
+  claim meaning.is_named(redrawn, street, name, flip.point(point))
+
+  if point is :node(node) {
+    ends_agree(drawn.segments, redrawn.segments, node)
+    prove every other in 0..drawn.streets.size {
+      end_count(drawn.segments_of(other), node) == end_count(redrawn.segments_of(other), node)
+    } by {
+      ends_agree(drawn.segments_of(other), redrawn.segments_of(other), node)
+    }
+
+    prove every other in 0..drawn.streets.size {
+      drawn.goes_by(other, name) == redrawn.goes_by(other, name)
+    }
+  }
+}
+
+proof fn houses_agree(
+  flip: Flip,
+  drawn: Network,
+  redrawn: Network,
+  site: Site,
+  side: Side,
+  number: HouseNumber,
+) {
+  require flip.turns(drawn, redrawn), meaning.is_house(drawn, site, side, number)
+  claim site.lot is some(lot)
+    and lot.end <= drawn.segments[lot.segment].length
+    and meaning.is_house(redrawn, flip.site(site), flip.side(lot.segment, side), number)
+
+  if site.lot is some(lot) and drawn.segments[lot.segment].addresses(side) is some(range) {
+    segment.reversing_keeps_the_feet(range, drawn.segments[lot.segment].length, number, number)
+    prove meaning.is_lot_of(redrawn, flip.span(lot), flip.side(lot.segment, side), number)
+  }
+}
+
+proof fn sites_agree(
+  flip: Flip,
+  drawn: Network,
+  redrawn: Network,
+  street: Int,
+  place: Place,
+  site: Site,
+) {
+  require flip.turns(drawn, redrawn),
+    flip.keeps(drawn, redrawn, place),
+    meaning.is_site(drawn, street, place, site)
+  claim meaning.is_site(redrawn, street, place, flip.site(site))
+  claim if site.lot is some(lot) {
+    lot.segment < drawn.segments.size and lot.end <= drawn.segments[lot.segment].length
+  }
+
+  if place is :named(name) { names_agree(flip, drawn, redrawn, street, name, site.point) }
+  if place is :house(number) {
+    houses_agree(
+      flip,
+      drawn,
+      redrawn,
+      site,
+      if meaning.is_house(drawn, site, :left, number) { :left } else { :right },
+      number,
+    )
+  }
+}
+
+// Each site of one search is a site of the other, and any lot is within its segment.
+spec fn Flip.carries(self, town: Network, sites: [Site], others: [Site]) -> Bool {
+  every site in sites {
+    others.has(@site(site))
+      and if site.lot is some(lot) {
+        lot.segment < town.segments.size and lot.end <= town.segments[lot.segment].length
+      }
+  }
+}
+
+proof fn is_listed(town: Network, street: Int, place: Place, sites: [Site], site: Site) {
+  require meaning.are_sites(town, street, place, sites), meaning.is_site(town, street, place, site)
+  claim sites.has(site)
+}
+
+proof fn all_sites_agree(
+  flip: Flip,
+  drawn: Network,
+  redrawn: Network,
+  street: Int,
+  place: Place,
+  sites: [Site],
+  others: [Site],
+) {
+  require flip.turns(drawn, redrawn), flip.keeps(drawn, redrawn, place)
+  require meaning.are_sites(drawn, street, place, sites),
+    meaning.are_sites(redrawn, street, place, others)
+  claim flip.carries(drawn, sites, others)
+
+  unfold meaning.are_sites(drawn, street, place, sites)
+  unfold meaning.are_sites(redrawn, street, place, others)
+  prove every site in sites {
+    others.has(flip.site(site))
+      and if site.lot is some(lot) {
+        lot.segment < drawn.segments.size and lot.end <= drawn.segments[lot.segment].length
+      }
+  } by {
+    prove meaning.is_site(drawn, street, place, site) by {
+      unfold meaning.are_sites(drawn, street, place, sites)
+    }
+
+    sites_agree(flip, drawn, redrawn, street, place, site)
+    is_listed(redrawn, street, place, others, flip.site(site))
+  }
+}
+
+spec fn Flip.turns_search(self, a: Search, b: Search) -> Bool {
+  @turns(a.town, b.town)
+    and @turns(b.town, a.town)
+    and a.street == b.street
+    and @carries(a.town, a.starts, b.starts)
+    and @carries(a.town, a.goals, b.goals)
+    and @carries(b.town, b.starts, a.starts)
+    and @carries(b.town, b.goals, a.goals)
+}
+
+proof fn cuts_agree(flip: Flip, a: Search, b: Search, index: Int, offset: Int) {
+  require flip.turns_search(a, b), road.is_cut(a.town, a.way().stops, index, offset)
+  claim road.is_cut(b.town, b.way().stops, index, flip.offset(index, offset))
+
+  prove every site in a.starts + a.goals { (b.starts + b.goals).has(flip.site(site)) }
+  prove every stop in a.way().stops { b.way().stops.has(flip.point(stop)) }
+}
+
+proof fn steps_agree(flip: Flip, a: Search, b: Search, step: Step) {
+  require flip.turns_search(a, b), a.way().has_step(step)
+  claim b.way().has_step(flip.step(step))
+
+  index = step.span.segment
+  span = flip.span(step.span)
+  prove index < a.town.segments.size and step.span.end <= a.town.segments[index].length
+  cuts_agree(flip, a, b, index, step.span.start)
+  cuts_agree(flip, a, b, index, step.span.end)
+  prove every offset in span.start + 1..span.end {
+    not road.is_cut(b.town, b.way().stops, index, offset)
+  } by {
+    cuts_agree(flip, b, a, index, offset)
+  }
+
+  prove flip.step(step).is_along(b.town)
+}
+
+proof fn paths_agree(flip: Flip, a: Search, b: Search, from: Point, to: Point, steps: [Step]) {
+  spec others = steps.map(step => flip.step(step))
+
+  require flip.turns_search(a, b), a.way().is_path(from, to, steps)
+
+  claim b.way().is_path(flip.point(from), flip.point(to), others)
+  claim every foot: Foot {
+    road.covers(road.spans_of(others), flip.foot(foot)) == road.covers(road.spans_of(steps), foot)
+  }
+
+  prove every k in 0..steps.size { b.way().has_step(others[k]) } by {
+    steps_agree(flip, a, b, steps[k])
+  }
+
+  prove every k in 0..=steps.size {
+    road.point_at(flip.point(from), others, k) == flip.point(road.point_at(from, steps, k))
+      and flip.point(road.point_at(flip.point(from), others, k)) == road.point_at(from, steps, k)
+  }
+
+  prove every foot: Foot {
+    every k in 0..steps.size {
+      road.is_in(flip.foot(foot), road.spans_of(others)[k])
+        == road.is_in(foot, road.spans_of(steps)[k])
+    }
+  }
+}
+
+proof fn reading_is_swept(
+  flip: Flip,
+  a: Search,
+  b: Search,
+  reading: Reading,
+  other: [Span],
+  foot: Foot,
+) {
+  require flip.turns_search(a, b), a.allows(reading), b.settles_on(other)
+  require not meaning.could_hide_a_path(a.town, reading.start, reading.goal)
+  claim reading.covers(foot) == road.covers(other, flip.foot(foot))
+
+  mirrored = Reading {
+    start: flip.site(reading.start),
+    goal: flip.site(reading.goal),
+    steps: reading.steps.map(step => flip.step(step)),
+  }
+
+  paths_agree(flip, a, b, reading.start.point, reading.goal.point, reading.steps)
+  prove every each: Foot {
+    meaning.is_in_lot(mirrored.start, flip.foot(each)) == meaning.is_in_lot(reading.start, each)
+  }
+
+  prove every each: Foot {
+    meaning.is_in_lot(mirrored.goal, flip.foot(each)) == meaning.is_in_lot(reading.goal, each)
+  }
+
+  prove every each: Foot { mirrored.covers(flip.foot(each)) == reading.covers(each) }
+  prove b.allows(mirrored)
+  prove not meaning.could_hide_a_path(b.town, mirrored.start, mirrored.goal)
+  prove mirrored.is_just(other) by { unfold b.settles_on(other) }
+}
+
+proof fn searches_agree(
+  flip: Flip,
+  a: Search,
+  b: Search,
+  from: Place,
+  to: Place,
+  stretch: [Span],
+  other: [Span],
+  foot: Foot,
+) {
+  require flip.turns(a.town, b.town),
+    flip.keeps(a.town, b.town, from),
+    flip.keeps(a.town, b.town, to)
+  require a.street == b.street,
+    a.settles_on(stretch),
+    b.settles_on(other),
+    not could_hide_between(a.town, a.street, from, to)
+  require meaning.are_sites(a.town, a.street, from, a.starts),
+    meaning.are_sites(a.town, a.street, to, a.goals)
+  require meaning.are_sites(b.town, b.street, from, b.starts),
+    meaning.are_sites(b.town, b.street, to, b.goals)
+  claim road.covers(stretch, foot) == road.covers(other, flip.foot(foot))
+
+  flips_back(flip, a.town, b.town)
+  keeps_back(flip, a.town, b.town, from)
+  keeps_back(flip, a.town, b.town, to)
+  all_sites_agree(flip, a.town, b.town, a.street, from, a.starts, b.starts)
+  all_sites_agree(flip, a.town, b.town, a.street, to, a.goals, b.goals)
+  all_sites_agree(flip, b.town, a.town, a.street, from, b.starts, a.starts)
+  all_sites_agree(flip, b.town, a.town, a.street, to, b.goals, a.goals)
+  prove every reading: Reading {
+    if a.allows(reading) { reading.covers(foot) == road.covers(other, flip.foot(foot)) }
+  } by {
+    prove not meaning.could_hide_a_path(a.town, reading.start, reading.goal) by {
+      unfold could_hide_between(a.town, a.street, from, to)
+      unfold meaning.are_sites(a.town, a.street, from, a.starts)
+      unfold meaning.are_sites(a.town, a.street, to, a.goals)
+    }
+
+    reading_is_swept(flip, a, b, reading, other, foot)
+  }
+
+  unfold a.settles_on(stretch)
+  unfold a.has_answer(stretch)
+}
+
+proof fn stretches_agree(
+  flip: Flip,
+  drawn: Network,
+  redrawn: Network,
+  street: Int,
+  from: Place,
+  to: Place,
+  stretch: [Span],
+  other: [Span],
+  foot: Foot,
+) {
+  require flip.turns(drawn, redrawn),
+    flip.keeps(drawn, redrawn, from),
+    flip.keeps(drawn, redrawn, to)
+  require meaning.is_between(drawn, street, from, to, stretch),
+    meaning.is_between(redrawn, street, from, to, other)
+  require not could_hide_between(drawn, street, from, to)
+  claim road.covers(stretch, foot) == road.covers(other, flip.foot(foot))
+
+  prove every starts: List<Site> {
+    every goals: List<Site> {
+      every other_starts: List<Site> {
+        every other_goals: List<Site> {
+          if Search { town: drawn, street, starts, goals }.finds(from, to, stretch)
+              and Search { town: redrawn, street, starts: other_starts, goals: other_goals }.finds(
+                from, to, other,
+              ) {
+            road.covers(stretch, foot) == road.covers(other, flip.foot(foot))
+          }
+        }
+      }
+    }
+  } by {
+    a = Search { town: drawn, street, starts, goals }
+    b = Search { town: redrawn, street, starts: other_starts, goals: other_goals }
+    searches_agree(flip, a, b, from, to, stretch, other, foot)
+  }
+}
+
+proof fn meanings_agree(
+  flip: Flip,
+  drawn: Network,
+  redrawn: Network,
+  street: Int,
+  line: Description,
+  curbs: [CurbSpan],
+  others: [CurbSpan],
+  foot: Foot,
+  side: Side,
+) {
+  require flip.turns(drawn, redrawn)
+  require meaning.is_meant_on(drawn, street, line, curbs),
+    meaning.is_meant_on(redrawn, street, line, others)
+  require if line.extent is :between(from, to) {
+    flip.keeps(drawn, redrawn, from)
+      and flip.keeps(drawn, redrawn, to)
+      and not could_hide_between(drawn, street, from, to)
+  }
+
+  claim meaning.sweeps(curbs, foot, side)
+    == meaning.sweeps(others, flip.foot(foot), flip.side(foot.segment, side))
+
+  unfold meaning.is_meant_on(drawn, street, line, curbs)
+  unfold meaning.is_meant_on(redrawn, street, line, others)
+  prove meaning.is_wanted_side(drawn, foot.segment, line.sides, side)
+    == meaning.is_wanted_side(redrawn, foot.segment, line.sides, flip.side(foot.segment, side))
+  if line.extent is :between(from, to) {
+    prove every stretch: List<Span> {
+      every other: List<Span> {
+        if meaning.is_between(drawn, street, from, to, stretch)
+            and meaning.is_between(redrawn, street, from, to, other) {
+          road.covers(stretch, foot) == road.covers(other, flip.foot(foot))
+        }
+      }
+    } by {
+      stretches_agree(flip, drawn, redrawn, street, from, to, stretch, other, foot)
+    }
+  }
+
+  if line.extent is :numbers(low, high) {
+    prove meaning.is_in_front(drawn, foot, side, line.sides, low, high) == meaning.is_in_front(
+      redrawn,
+      flip.foot(foot),
+      flip.side(foot.segment, side),
+      line.sides,
+      low,
+      high,
+    )
+  }
+}
+
+proof fn lines_agree(
+  flip: Flip,
+  drawn: Network,
+  redrawn: Network,
+  line: Description,
+  curbs: [CurbSpan],
+  others: [CurbSpan],
+  foot: Foot,
+  side: Side,
+) {
+  require flip.turns(drawn, redrawn), not could_hide_a_path(drawn, line)
+  require meaning.is_meant_by(drawn, line, curbs), meaning.is_meant_by(redrawn, line, others)
+  require if line.extent is :between(from, to) {
+    flip.keeps(drawn, redrawn, from) and flip.keeps(drawn, redrawn, to)
+  }
+
+  claim meaning.sweeps(curbs, foot, side)
+    == meaning.sweeps(others, flip.foot(foot), flip.side(foot.segment, side))
+
+  prove every street in 0..drawn.streets.size {
+    drawn.goes_by(street, line.street) == redrawn.goes_by(street, line.street)
+  }
+
+  prove every street in 0..drawn.streets.size {
+    if meaning.is_only_street(drawn, street, line.street)
+        and meaning.is_meant_on(drawn, street, line, curbs) {
+      meaning.sweeps(curbs, foot, side)
+        == meaning.sweeps(others, flip.foot(foot), flip.side(foot.segment, side))
+    }
+  } by {
+    prove meaning.is_meant_on(redrawn, street, line, others)
+    meanings_agree(flip, drawn, redrawn, street, line, curbs, others, foot, side)
+  }
+}

@@ -1,0 +1,110 @@
+// Proves that tracing a line doesn't depend on which way its segments were drawn. None of it runs.
+import ./description { Description, Place }
+import ./meaning { Reading, Search }
+import ./network { Network, Point, end_count }
+import ./paths { Span }
+import ./road { Foot, Step }
+import ./segment { HouseNumber, Length, Segment, Side, flipped }
+import ./tracing { CurbSpan, Site }
+
+part proofs/mirror
+
+// For each segment, its length if it's drawn backward in the second network, and otherwise none.
+pub spec data Flip { lengths: List<Length?> }
+
+spec fn Flip.length(self, index: Int) -> Length? {
+  if 0 <= index < @lengths.size { @lengths[index] } else { none }
+}
+
+// These give the same place on the ground, as the other network measures it.
+
+spec fn Flip.side(self, index: Int, side: Side) -> Side {
+  if @length(index) is none { side } else if side is :left { :right } else { :left }
+}
+
+spec fn Flip.foot(self, foot: Foot) -> Foot {
+  length = @length(foot.segment) else return foot
+  Foot { segment: foot.segment, offset: length - 1 - foot.offset }
+}
+
+spec fn Flip.point(self, point: Point) -> Point {
+  if point is :along(index, offset) and @length(index) is some(length) and offset <= length {
+    :along(segment: index, offset: length - offset)
+  } else {
+    point
+  }
+}
+
+spec fn is_backward(drawn: Segment, redrawn: Segment) -> Bool {
+  redrawn.length == drawn.length
+    and redrawn.start_node == drawn.end_node
+    and redrawn.end_node == drawn.start_node
+    and redrawn.left == drawn.right.map(range => flipped(range))
+    and redrawn.right == drawn.left.map(range => flipped(range))
+}
+
+// The networks have the same streets and segments, apart from which way some are drawn.
+pub spec fn Flip.turns(self, drawn: Network, redrawn: Network) -> Bool {
+  redrawn.streets == drawn.streets
+    and redrawn.segments.size == drawn.segments.size == @lengths.size
+    and every index, block in drawn.segments {
+      match @length(index) {
+        none => redrawn.segments[index] == block
+        some(length) => length == block.length and is_backward(block, redrawn.segments[index])
+      }
+    }
+}
+
+// Any landmarks with this place's name are on the same ground in both.
+pub spec fn Flip.keeps(self, drawn: Network, redrawn: Network, place: Place) -> Bool {
+  :named(name) = place else return true
+  every point: Point {
+    redrawn.has_landmark(name, @point(point)) == drawn.has_landmark(name, point)
+  }
+}
+
+// If a line is traced in both drawings, it sweeps the same feet of the same curbs in both.
+pub proof fn tracing_sweeps_the_same_ground(
+  flip: Flip,
+  drawn: Network,
+  redrawn: Network,
+  line: Description,
+  foot: Foot,
+  side: Side,
+) {
+  require flip.turns(drawn, redrawn)
+  require if line.extent is :between(from, to) {
+    flip.keeps(drawn, redrawn, from) and flip.keeps(drawn, redrawn, to)
+  }
+
+  claim if tracing.curbs_of(drawn, line) returns curbs
+      and tracing.curbs_of(redrawn, line) returns others {
+    could_hide_a_path(drawn, line)
+      or meaning.sweeps(curbs, foot, side)
+        == meaning.sweeps(others, flip.foot(foot), flip.side(foot.segment, side))
+  }
+
+  if tracing.curbs_of(drawn, line) returns curbs
+      and tracing.curbs_of(redrawn, line) returns others
+      and not could_hide_a_path(drawn, line) {
+    lines_agree(flip, drawn, redrawn, line, curbs, others, foot, side)
+  }
+}
+
+// The one case that's left to tests: the line ends at a house on a segment that's a loop by itself.
+spec fn could_hide_a_path(town: Network, line: Description) -> Bool {
+  line.extent is :between(from, to) and any street in 0..town.streets.size {
+    town.goes_by(street, line.street) and could_hide_between(town, street, from, to)
+  }
+}
+
+spec fn could_hide_between(town: Network, street: Int, from: Place, to: Place) -> Bool {
+  opaque
+  any start: Site {
+    any goal: Site {
+      meaning.is_site(town, street, from, start)
+        and meaning.is_site(town, street, to, goal)
+        and meaning.could_hide_a_path(town, start, goal)
+    }
+  }
+}
