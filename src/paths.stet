@@ -72,9 +72,6 @@ fn StreetGraph.add_segment(edit self, town: Network, segment: SegmentIndex, stop
     proof next_leg(town, stops, cuts, i, span)
     from = town.point(segment, span.start)
     to = town.point(segment, span.end)
-    prove every step: Step {
-      if step.span == span { step.is_along(town) == step.joins(from, to) }
-    }
 
     @add_leg(from, span, to)
   }
@@ -84,11 +81,7 @@ fn cuts_of(town: Network, segment: SegmentIndex, stops: [Point]) -> List<Feet> {
   claim are_cuts(town, stops, segment, result)
 
   var cuts: List<Feet> = [0, town.segments[segment].length]
-  for done, stop in stops {
-    invariant every offset: Feet {
-      cuts.has(offset) == road.is_cut(town, stops[..done], segment, offset)
-    }
-
+  for stop in stops {
     invariant every j in 0..cuts.size {
       every i in 0..j { cuts[i] != cuts[j] }
     }
@@ -193,6 +186,8 @@ fn StreetGraph.search(self, start: Size, goal: Size, is_reversed: Bool) -> List<
     invariant @is_trail(start, trail)
     invariant every k in 0..=trail.size { is_seen[vertex_at(start, trail, k)] }
     invariant @has_tried(start, trail, tried, is_reversed, is_seen)
+
+    // This is why a vertex needn't be tried again when another way leads to it.
     invariant @is_hemmed_in(start, goal, trail, is_seen)
     invariant @has_ruled_out(start, goal, trail, tried, is_reversed)
 
@@ -232,10 +227,8 @@ pub fn merged(spans: [Span]) -> List<Span> {
   claim every foot: Foot { road.covers(result, foot) == road.covers(spans, foot) }
 
   sorted = spans.sorted_by(each => (each.segment, each.start))
-  prove every foot: Foot { road.covers(sorted, foot) == road.covers(spans, foot) }
   var joined = List<Span>()
   for done, span in sorted {
-    invariant road.is_tidy(joined)
     invariant every foot: Foot {
       road.covers(joined, foot) == road.covers(sorted[..done], foot)
     }

@@ -163,14 +163,6 @@ pub fn Addresses.frontage(self, length: Length, low: HouseNumber, high: HouseNum
   near = lot_line(length, first, count)
   far = lot_line(length, i128(last) + 1, count)
   prove @has(@low() + step * first) and low <= @low() + step * first <= high
-  prove every index in 0..count {
-    (first <= index <= last) == (low <= @low() + step * index <= high)
-  }
-
-  prove every foot in 0..length { 0 <= lot_at(length, count, foot) < count }
-  prove every foot in 0..length {
-    (near <= foot < far) == (first <= lot_at(length, count, foot) <= last)
-  }
 
   if @at_start <= @at_end {
     Stretch { start: near, end: far }

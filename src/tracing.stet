@@ -95,11 +95,7 @@ fn only_stretch(town: Network, street: StreetIndex, starts: [Site], goals: [Site
   prove identical(graph.way, search.way())
   var found: List<Span>? = none, is_connected = false
   for i, start in starts {
-    invariant allows_so_far(search, i, 0, found), is_connected or found is none
-
     for j, goal in goals {
-      invariant allows_so_far(search, i, j, found), is_connected or found is none
-
       stretches = stretches_between(graph, start, goal)
       for k, stretch in stretches {
         invariant allows_so_far(search, i, j, found), is_connected or found is none
@@ -130,11 +126,6 @@ fn stretches_between(graph: StreetGraph, start: Site, goal: Site) -> List<List<S
   lots = [start.lot, goal.lot].filter_map(lot => lot)
   found = graph.paths(start.point, goal.point)
   stretches = found.map(path => paths.merged(path + copy lots))
-  prove every foot: Foot {
-    road.covers(lots, foot) == (meaning.is_in_lot(start, foot) or meaning.is_in_lot(goal, foot))
-  }
-
-  prove every i in 0..found.size { is_stretch_of(stretches[i], found[i], start, goal) }
   proof paths_give_stretches(graph.way, start, goal, found, stretches)
   stretches
 }
@@ -158,16 +149,7 @@ fn house_sites(town: Network, street: StreetIndex, number: HouseNumber) -> List<
   }
 
   var sites = List<Site>()
-  segments = town.streets[street].segments
-  for done, segment in segments {
-    invariant every site: Site {
-      sites.has(site)
-        == (site.lot is some(lot)
-          and segments[..done].has(lot.segment)
-          and (meaning.is_house(town, site, :left, number)
-            or meaning.is_house(town, site, :right, number)))
-    }
-
+  for segment in town.streets[street].segments {
     add_lot(edit sites, town, segment, :left, number)
     add_lot(edit sites, town, segment, :right, number)
   }
@@ -276,7 +258,6 @@ fn in_front_of_numbers(
   var curbs = List<CurbSpan>()
   distinct = Set.of(segments).keys()
   for done, segment in distinct {
-    invariant every curb in curbs { curb.span.start < curb.span.end }
     invariant every foot: Foot {
       every side: Side {
         meaning.sweeps(curbs, foot, side)
@@ -338,8 +319,6 @@ fn add_frontages(
           == (wanted.has(side) and meaning.is_in_front(town, foot, side, :both, low, high))
       }
     }
-  } by {
-    side_has_the_parity(town, foot, side, sides, low, high)
   }
 
   for done, side in wanted {
@@ -388,7 +367,6 @@ fn segments_with_numbers(
     }
 
     for n, side in Side.all {
-      invariant every run in runs { run.first <= run.last and town.is_on(run.segment, street) }
       invariant every house: House {
         if ((any each in segments[..done] { each == house.segment })
               or (house.segment == segment and Side.all[..n].has(house.side)))
@@ -404,12 +382,6 @@ fn segments_with_numbers(
   }
 
   runs.sort_by(run => run.first)
-  prove every house: House {
-    if is_wanted(town, street, :only(parity), low, high, house) {
-      any run in runs { run.has(house) }
-    }
-  }
-
   for i in 1..runs.size {
     invariant every b in 0..min(i, runs.size) {
       every a in 0..b { runs[a].last < runs[b].first }

@@ -68,7 +68,6 @@ proof fn route_is_a_path(graph: StreetGraph, way: Road, start: Size, goal: Size,
   claim way.is_path(graph.point_of(start), graph.point_of(goal), steps)
   claim road.spans_of(steps) == route.map(link => link.span)
 
-  unfold graph.is_graph_of(way)
   prove every k in 0..=route.size {
     road.point_at(graph.point_of(start), steps, k) == graph.point_of(vertex_at(start, route, k))
       and 0 <= vertex_at(start, route, k) < graph.links.size
@@ -90,7 +89,6 @@ proof fn path_is_a_route(graph: StreetGraph, way: Road, start: Size, goal: Size,
   claim graph.is_route(start, goal, route)
   claim road.spans_of(steps) == route.map(link => link.span)
 
-  unfold graph.is_graph_of(way)
   prove every k in 0..steps.size { graph.has_step(steps[k]) }
   prove every k in 0..=steps.size {
     graph.vertices.get(road.point_at(graph.point_of(start), steps, k)) is some(vertex)
@@ -164,6 +162,4 @@ proof fn routes_are_paths(
       path_is_a_route(graph, way, start, goal, steps)
     }
   }
-
-  unfold are_paths_of(found, way, from, to)
 }

@@ -13,12 +13,7 @@ pub proof fn spans_settle_a_path(
   require 0 <= count <= a.size
   claim a[..count] == b[..count]
 
-  if count > 0 {
-    spans_settle_a_path(way, from, to, a, b, count - 1)
-    prove point_at(from, a, count - 1) == point_at(from, b, count - 1)
-    prove spans_of(a)[count - 1] == spans_of(b)[count - 1]
-    prove a[count - 1] == b[count - 1]
-  }
+  if count > 0 { spans_settle_a_path(way, from, to, a, b, count - 1) }
 }
 
 pub proof fn ground_settles_tidy_spans(a: [Span], b: [Span]) {
@@ -35,17 +30,8 @@ pub proof fn ground_settles_tidy_spans(a: [Span], b: [Span]) {
   }
 
   if a.size > 0 and b.size > 0 {
-    prove a[0].segment == b[0].segment and a[0].start == b[0].start
     prove not covers(a, Foot { segment: a[0].segment, offset: a[0].end })
     prove not covers(b, Foot { segment: b[0].segment, offset: b[0].end })
-    prove a[0] == b[0]
-    prove every foot: Foot {
-      covers(a[1..], foot) == (covers(a, foot) and not is_in(foot, a[0]))
-    }
-
-    prove every foot: Foot {
-      covers(b[1..], foot) == (covers(b, foot) and not is_in(foot, b[0]))
-    }
 
     ground_settles_tidy_spans(a[1..], b[1..])
   }
@@ -64,12 +50,6 @@ pub spec fn is_loop(town: Network, segment: Int) -> Bool {
   town.segments.get(segment) is some(block) and block.start_node == block.end_node
 }
 
-proof fn legs_are_apart(way: Road, a: Span, b: Span) {
-  require is_leg(way.town, way.stops, a), is_leg(way.town, way.stops, b)
-  require a.segment == b.segment, b.start <= a.start < b.end
-  claim a == b
-}
-
 // A path's only steps at one of its points are the one that arrives and the one that leaves.
 proof fn steps_at(way: Road, from: Point, to: Point, steps: [Step], count: Int) {
   require way.is_path(from, to, steps), 0 <= count <= steps.size
@@ -78,18 +58,6 @@ proof fn steps_at(way: Road, from: Point, to: Point, steps: [Step], count: Int) 
   }
 
   claim if 0 < count < steps.size { steps[count - 1].span != steps[count].span }
-
-  prove every k, step in steps {
-    touches(way.town, step.span, point_at(from, steps, count))
-      == (point_at(from, steps, count) == point_at(from, steps, k)
-        or point_at(from, steps, count) == point_at(from, steps, k + 1))
-  }
-
-  if 0 < count < steps.size {
-    prove touches(way.town, steps[count].span, point_at(from, steps, count + 1))
-    prove point_at(from, steps, count + 1) != point_at(from, steps, count - 1)
-    prove point_at(from, steps, count + 1) != point_at(from, steps, count)
-  }
 }
 
 // Two paths between the same ends can't differ by just one leg at a point.
@@ -114,12 +82,9 @@ proof fn takes_the_last_leg(
 
   steps_at(way, from, to, a, count)
   prove point_at(from, a, 0) != point_at(from, a, a.size)
-  prove b.size > 0
   if count == 0 {
-    steps_at(way, from, to, b, 0)
     prove touches(way.town, b[0].span, point) and takes(b, b[0].span)
   } else if count == a.size {
-    steps_at(way, from, to, b, b.size)
     prove touches(way.town, b[b.size - 1].span, point) and takes(b, b[b.size - 1].span)
   } else {
     other = a[if count == k { k - 1 } else { k + 1 }].span
@@ -128,13 +93,9 @@ proof fn takes_the_last_leg(
     prove at < b.size and b[at].span == other
     prove b[at].from == point or b[at].to == point
     place = if b[at].from == point { at } else { at + 1 }
-    prove point_at(from, b, place) == point
-    prove point != point_at(from, a, 0) and point != point_at(from, a, a.size)
-    prove 0 < place < b.size
     steps_at(way, from, to, b, place)
     third = b[if place == at { at - 1 } else { at + 1 }].span
     prove third != other and touches(way.town, third, point) and takes(b, third)
-    prove third == a[k].span
   }
 }
 
@@ -157,13 +118,6 @@ proof fn shares_the_next_leg(way: Road, from: Point, to: Point, a: [Step], b: [S
   count = if way.town.is_at(a[k].from, leg.segment, leg.start) { k } else { k + 1 }
   point = point_at(from, a, count)
   prove way.town.is_at(point, leg.segment, leg.start)
-  prove every span: Span {
-    if span != leg and touches(way.town, span, point) { takes(a, span) == takes(b, span) }
-  } by {
-    prove is_leg(way.town, way.stops, span)
-    if span.segment == leg.segment and span.start == leg.start { legs_are_apart(way, leg, span) }
-    prove span.segment != leg.segment or span.start < leg.start
-  }
 
   takes_the_last_leg(way, from, to, a, b, k, count)
 }
@@ -206,16 +160,9 @@ proof fn legs_settle_a_path(way: Road, from: Point, to: Point, a: [Step], b: [St
   decreases a.size - count
   claim a == b
 
-  prove point_at(from, a, count) == point_at(from, b, count)
-  prove (count == a.size) == (count == b.size)
-
   if count < a.size {
     steps_at(way, from, to, a, count)
     steps_at(way, from, to, b, count)
-    prove takes(b, a[count].span) and touches(way.town, a[count].span, point_at(from, b, count))
-    if count > 0 { prove a[count - 1] == b[count - 1] }
-    prove a[count].span == b[count].span
-    prove a[count] == b[count]
     legs_settle_a_path(way, from, to, a, b, count + 1)
   }
 }
@@ -240,9 +187,6 @@ proof fn shares_legs_elsewhere(
   } by {
     foot = Foot { segment: step.span.segment, offset: step.span.start }
     prove is_in(foot, spans_of(a)[k])
-    prove covers(spans_of(b), foot)
-    at = spans_of(b).find_where(span => is_in(foot, span)) else 0
-    legs_are_apart(way, step.span, b[at].span)
   }
 }
 

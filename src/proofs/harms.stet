@@ -18,7 +18,6 @@ pub proof fn stays_on_its_street(
   prove every street in 0..town.streets.size {
     if meaning.is_meant_on(town, street, line, curbs) { meaning.is_on_street(town, street, foot) }
   } by {
-    unfold meaning.is_meant_on(town, street, line, curbs)
     if line.extent is :between(from, to) {
       prove every stretch: List<Span> {
         if meaning.is_between(town, street, from, to, stretch) and road.covers(stretch, foot) {

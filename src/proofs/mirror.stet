@@ -21,24 +21,6 @@ spec fn Flip.step(self, step: Step) -> Step {
   Step { from: @point(step.from), span: @span(step.span), to: @point(step.to) }
 }
 
-proof fn flips_back(flip: Flip, drawn: Network, redrawn: Network) {
-  require flip.turns(drawn, redrawn)
-  claim flip.turns(redrawn, drawn)
-}
-
-proof fn keeps_back(flip: Flip, drawn: Network, redrawn: Network, place: Place) {
-  require flip.keeps(drawn, redrawn, place)
-  claim flip.keeps(redrawn, drawn, place)
-
-  if place is :named(name) {
-    prove every point: Point {
-      drawn.has_landmark(name, flip.point(point)) == redrawn.has_landmark(name, point)
-    } by {
-      prove flip.point(flip.point(point)) == point
-    }
-  }
-}
-
 proof fn ends_agree(a: [Segment], b: [Segment], node: Str) {
   require a.size == b.size, every i in 0..a.size { a[i] == b[i] or is_backward(a[i], b[i]) }
   decreases a.size
@@ -66,10 +48,6 @@ proof fn names_agree(
     } by {
       ends_agree(drawn.segments_of(other), redrawn.segments_of(other), node)
     }
-
-    prove every other in 0..drawn.streets.size {
-      drawn.goes_by(other, name) == redrawn.goes_by(other, name)
-    }
   }
 }
 
@@ -88,7 +66,6 @@ proof fn houses_agree(
 
   if site.lot is some(lot) and drawn.segments[lot.segment].addresses(side) is some(range) {
     segment.reversing_keeps_the_feet(range, drawn.segments[lot.segment].length, number, number)
-    prove meaning.is_lot_of(redrawn, flip.span(lot), flip.side(lot.segment, side), number)
   }
 }
 
@@ -131,11 +108,6 @@ spec fn Flip.carries(self, town: Network, sites: [Site], others: [Site]) -> Bool
   }
 }
 
-proof fn is_listed(town: Network, street: Int, place: Place, sites: [Site], site: Site) {
-  require meaning.are_sites(town, street, place, sites), meaning.is_site(town, street, place, site)
-  claim sites.has(site)
-}
-
 proof fn all_sites_agree(
   flip: Flip,
   drawn: Network,
@@ -150,20 +122,13 @@ proof fn all_sites_agree(
     meaning.are_sites(redrawn, street, place, others)
   claim flip.carries(drawn, sites, others)
 
-  unfold meaning.are_sites(drawn, street, place, sites)
-  unfold meaning.are_sites(redrawn, street, place, others)
   prove every site in sites {
     others.has(flip.site(site))
       and if site.lot is some(lot) {
         lot.segment < drawn.segments.size and lot.end <= drawn.segments[lot.segment].length
       }
   } by {
-    prove meaning.is_site(drawn, street, place, site) by {
-      unfold meaning.are_sites(drawn, street, place, sites)
-    }
-
     sites_agree(flip, drawn, redrawn, street, place, site)
-    is_listed(redrawn, street, place, others, flip.site(site))
   }
 }
 
@@ -191,7 +156,6 @@ proof fn steps_agree(flip: Flip, a: Search, b: Search, step: Step) {
 
   index = step.span.segment
   span = flip.span(step.span)
-  prove index < a.town.segments.size and step.span.end <= a.town.segments[index].length
   cuts_agree(flip, a, b, index, step.span.start)
   cuts_agree(flip, a, b, index, step.span.end)
   prove every offset in span.start + 1..span.end {
@@ -249,18 +213,9 @@ proof fn reading_is_swept(
   }
 
   paths_agree(flip, a, b, reading.start.point, reading.goal.point, reading.steps)
-  prove every each: Foot {
-    meaning.is_in_lot(mirrored.start, flip.foot(each)) == meaning.is_in_lot(reading.start, each)
-  }
-
-  prove every each: Foot {
-    meaning.is_in_lot(mirrored.goal, flip.foot(each)) == meaning.is_in_lot(reading.goal, each)
-  }
 
   prove every each: Foot { mirrored.covers(flip.foot(each)) == reading.covers(each) }
-  prove b.allows(mirrored)
   prove not meaning.could_hide_a_path(b.town, mirrored.start, mirrored.goal)
-  prove mirrored.is_just(other) by { unfold b.settles_on(other) }
 }
 
 proof fn searches_agree(
@@ -286,9 +241,6 @@ proof fn searches_agree(
     meaning.are_sites(b.town, b.street, to, b.goals)
   claim road.covers(stretch, foot) == road.covers(other, flip.foot(foot))
 
-  flips_back(flip, a.town, b.town)
-  keeps_back(flip, a.town, b.town, from)
-  keeps_back(flip, a.town, b.town, to)
   all_sites_agree(flip, a.town, b.town, a.street, from, a.starts, b.starts)
   all_sites_agree(flip, a.town, b.town, a.street, to, a.goals, b.goals)
   all_sites_agree(flip, b.town, a.town, a.street, from, b.starts, a.starts)
@@ -296,17 +248,8 @@ proof fn searches_agree(
   prove every reading: Reading {
     if a.allows(reading) { reading.covers(foot) == road.covers(other, flip.foot(foot)) }
   } by {
-    prove not meaning.could_hide_a_path(a.town, reading.start, reading.goal) by {
-      unfold could_hide_between(a.town, a.street, from, to)
-      unfold meaning.are_sites(a.town, a.street, from, a.starts)
-      unfold meaning.are_sites(a.town, a.street, to, a.goals)
-    }
-
     reading_is_swept(flip, a, b, reading, other, foot)
   }
-
-  unfold a.settles_on(stretch)
-  unfold a.has_answer(stretch)
 }
 
 proof fn stretches_agree(
@@ -373,8 +316,6 @@ proof fn meanings_agree(
 
   unfold meaning.is_meant_on(drawn, street, line, curbs)
   unfold meaning.is_meant_on(redrawn, street, line, others)
-  prove meaning.is_wanted_side(drawn, foot.segment, line.sides, side)
-    == meaning.is_wanted_side(redrawn, foot.segment, line.sides, flip.side(foot.segment, side))
   if line.extent is :between(from, to) {
     prove every stretch: List<Span> {
       every other: List<Span> {
@@ -386,17 +327,6 @@ proof fn meanings_agree(
     } by {
       stretches_agree(flip, drawn, redrawn, street, from, to, stretch, other, foot)
     }
-  }
-
-  if line.extent is :numbers(low, high) {
-    prove meaning.is_in_front(drawn, foot, side, line.sides, low, high) == meaning.is_in_front(
-      redrawn,
-      flip.foot(foot),
-      flip.side(foot.segment, side),
-      line.sides,
-      low,
-      high,
-    )
   }
 }
 
@@ -420,17 +350,12 @@ proof fn lines_agree(
     == meaning.sweeps(others, flip.foot(foot), flip.side(foot.segment, side))
 
   prove every street in 0..drawn.streets.size {
-    drawn.goes_by(street, line.street) == redrawn.goes_by(street, line.street)
-  }
-
-  prove every street in 0..drawn.streets.size {
     if meaning.is_only_street(drawn, street, line.street)
         and meaning.is_meant_on(drawn, street, line, curbs) {
       meaning.sweeps(curbs, foot, side)
         == meaning.sweeps(others, flip.foot(foot), flip.side(foot.segment, side))
     }
   } by {
-    prove meaning.is_meant_on(redrawn, street, line, others)
     meanings_agree(flip, drawn, redrawn, street, line, curbs, others, foot, side)
   }
 }

@@ -53,25 +53,3 @@ proof fn foot_is_listed(
     prove is_wanted(town, street, sides, low, high, house)
   }
 }
-
-// Where a block has an odd side, its odd numbers are all on that side, and that side has no others.
-proof fn side_has_the_parity(
-  town: Network,
-  foot: Foot,
-  side: Side,
-  sides: Sides,
-  low: Int,
-  high: Int,
-) {
-  require meaning.is_wanted_side(town, foot.segment, sides, :left)
-    or meaning.is_wanted_side(town, foot.segment, sides, :right)
-  claim meaning.is_in_front(town, foot, side, sides, low, high)
-    == (meaning.is_wanted_side(town, foot.segment, sides, side)
-      and meaning.is_in_front(town, foot, side, :both, low, high))
-
-  if town.segments.get(foot.segment) is some(block)
-      and block.addresses(side) is some(range)
-      and 0 <= foot.offset < block.length {
-    segment.each_foot_has_a_house(range, block.length, foot.offset)
-  }
-}

@@ -143,8 +143,6 @@ proof fn seen_is_ruled_out(
   } by {
     stays_hemmed_in(graph, start, goal, trail, is_seen, route, trail.size)
   }
-
-  unfold graph.is_ruled_out(start, goal, trail + [link])
 }
 
 proof fn stays_hemmed_in(
@@ -160,13 +158,6 @@ proof fn stays_hemmed_in(
   require trail.is_prefix_of(route), trail.size <= k < route.size, is_seen.get(route[k].to) == true
   decreases route.size - k
   claim vertex_at(start, route, route.size) != goal
-
-  prove vertex_at(start, route, 0) != vertex_at(start, route, k + 1)
-  prove every i in 0..trail.size {
-    vertex_at(start, route, i + 1) != vertex_at(start, route, k + 1) and trail[i] == route[i]
-  }
-
-  prove not is_on_trail(start, trail, route[k].to)
 
   if k + 1 < route.size {
     stays_hemmed_in(graph, start, goal, trail, is_seen, route, k + 1)
@@ -192,25 +183,17 @@ proof fn all_links_ruled_out(
   prove every route: List<Link> {
     if graph.is_route(start, goal, route) { not trail.is_prefix_of(route) }
   } by {
-    prove vertex_at(start, route, trail.size) == vertex
     link = route[trail.size]
     links = graph.links_at(vertex)
     at = links.find(link) else 0
     prove graph.nth_link(vertex, if is_reversed { links.size - 1 - at } else { at }, is_reversed)
       == link
-    goes_on(graph, start, goal, route, trail.size)
   }
-
-  unfold graph.is_ruled_out(start, goal, trail)
 }
 
 proof fn goes_on(graph: StreetGraph, start: Int, goal: Int, route: [Link], k: Int) {
   require graph.is_route(start, goal, route), 0 <= k < route.size <= 1 << 48
   claim not graph.is_ruled_out(start, goal, route[..k] + [route[k]])
-
-  prove (route[..k] + [route[k]]).is_prefix_of(route)
-
-  unfold graph.is_ruled_out(start, goal, route[..k] + [route[k]])
 }
 
 // Where another route first turned off, its link would be earlier in one order or the other.
@@ -228,19 +211,8 @@ proof fn first_and_last_is_alone(
   decreases first.size - k
   claim route == first
 
-  vertex = vertex_at(start, first, k)
-  prove vertex == vertex_at(start, route, k)
-  prove (k == first.size) == (k == route.size)
   if k < first.size {
-    links = graph.links_at(vertex)
-    own = links.find(first[k]) else 0
-    other = links.find(route[k]) else 0
-    prove graph.nth_link(vertex, own, false) == first[k]
-      and graph.nth_link(vertex, other, false) == route[k]
-    prove graph.nth_link(vertex, links.size - 1 - own, true) == first[k]
-    prove graph.nth_link(vertex, links.size - 1 - other, true) == route[k]
     goes_on(graph, start, goal, route, k)
-    prove route[k] == first[k]
     first_and_last_is_alone(graph, start, goal, first, route, k + 1)
   }
 }

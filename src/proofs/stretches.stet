@@ -64,18 +64,14 @@ proof fn two_paths_give_two_stretches(
   claim first.size > 0 and last.size > 0
   claim first != last or meaning.could_hide_a_path(way.town, start, goal)
 
-  prove road.point_at(start.point, a, 0) == road.point_at(start.point, b, 0)
-  prove a.size > 0 and b.size > 0
   prove road.is_in(
     Foot { segment: a[0].span.segment, offset: a[0].span.start },
     road.spans_of(a)[0],
   )
-  prove road.covers(first, Foot { segment: a[0].span.segment, offset: a[0].span.start })
   prove road.is_in(
     Foot { segment: b[0].span.segment, offset: b[0].span.start },
     road.spans_of(b)[0],
   )
-  prove road.covers(last, Foot { segment: b[0].span.segment, offset: b[0].span.start })
 
   if first == last and not meaning.could_hide_a_path(way.town, start, goal) {
     segment = if (start.lot else goal.lot) is some(lot) { Int(lot.segment) } else { -1 }
@@ -94,7 +90,6 @@ proof fn paths_give_stretches(
   require every i in 0..found.size { is_stretch_of(stretches[i], found[i], start, goal) }
   claim are_stretches(stretches, way, start, goal)
 
-  unfold paths.are_paths_of(found, way, start.point, goal.point)
   if found.size == 2 {
     prove every a: List<Step> {
       every b: List<Step> {
@@ -111,8 +106,6 @@ proof fn paths_give_stretches(
       two_paths_give_two_stretches(way, start, goal, a, b, stretches[0], stretches[1])
     }
   }
-
-  unfold are_stretches(stretches, way, start, goal)
 }
 
 proof fn stretch_is_an_answer(
@@ -128,38 +121,16 @@ proof fn stretch_is_an_answer(
   require stretch.size > 0, any each in stretches { each == stretch }
   claim search.has_answer(stretch)
 
-  unfold are_stretches(stretches, search.way(), start, goal)
   prove road.covers(stretch, Foot { segment: stretch[0].segment, offset: stretch[0].start })
-  unfold search.has_answer(stretch)
 }
 
 proof fn answers_differ(search: Search, a: [Span], b: [Span]) {
   require search.has_answer(a), search.has_answer(b), a != b
   claim search.has_two_answers()
 
-  unfold search.has_answer(a)
-  unfold search.has_answer(b)
   if every foot: Foot { road.covers(a, foot) == road.covers(b, foot) } {
     road.ground_settles_tidy_spans(a, b)
   }
-
-  unfold search.has_two_answers()
-}
-
-proof fn reading_is_found(
-  search: Search,
-  reading: Reading,
-  stretches: [List<Span>],
-  found: List<Span>?,
-) {
-  require search.allows(reading)
-  require are_stretches(stretches, search.way(), reading.start, reading.goal)
-  require every stretch in stretches { stretch.is_empty() or found == stretch }
-  claim found is some(stretch)
-    and (reading.is_just(stretch)
-      or meaning.could_hide_a_path(search.town, reading.start, reading.goal))
-
-  unfold are_stretches(stretches, search.way(), reading.start, reading.goal)
 }
 
 proof fn no_other_answer(search: Search, found: List<Span>?) {
@@ -178,14 +149,5 @@ proof fn no_other_answer(search: Search, found: List<Span>?) {
     }
   } by {
     prove allows(search.way(), reading.start, reading.goal, found)
-    prove every stretches: List<List<Span>> {
-      not (are_stretches(stretches, search.way(), reading.start, reading.goal)
-        and every stretch in stretches { stretch.is_empty() or found == stretch })
-    } by {
-      reading_is_found(search, reading, stretches, found)
-    }
   }
-
-  unfold search.has_no_answer()
-  if found is some(stretch) { unfold search.settles_on(stretch) }
 }
