@@ -85,6 +85,7 @@ pub fn Network.find_segment(self, id: Str) -> SegmentIndex? { @segment_by_id.get
 
 pub fn Network.add_segment(edit self, segment: Segment) {
   require @find_segment(segment.id) is none
+  claim @segments == old @segments + [segment]
 
   index = @segments.size
   key = names.key(segment.street)
@@ -150,6 +151,14 @@ pub fn Network.point(self, index: SegmentIndex, offset: Feet) -> Point {
 }
 
 pub fn Network.add_landmark(edit self, name: Str, point: Point) {
+  claim every other: Text {
+    every each: Point {
+      @has_landmark(other, each)
+        == ((old self).has_landmark(other, each)
+          or (each == point and names.landmark_key_of(other) == names.landmark_key_of(name)))
+    }
+  }
+
   _ = @landmarks.get_or_insert(names.landmark_key(name), []).push_unique(point)
 }
 
