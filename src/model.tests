@@ -344,7 +344,10 @@ pub fn Trial.status(self, lines: [Int]) -> Text {
 // Returns each line, and whether it was assigned.
 fn check_against_model(seed: Int) -> List<(Text, Bool)> {
   var rng = random.new(seed)
-  trial = draw_trial(edit rng)
+  check_records(draw_trial(edit rng))
+}
+
+fn check_records(trial: Trial) -> List<(Text, Bool)> {
   var expected = Map<CurbFoot, Text>()
   for i, block in trial.town.blocks {
     for side in 0..2 {
@@ -376,6 +379,27 @@ test "the model is tried on plenty of assigned lines, and plenty of refused ones
     for is_assigned in [true, false] {
       expect tried.count(line => line.0.contains(wording) and line.1 == is_assigned) >= 5
     }
+  }
+}
+
+// The proofs leave this case out, since a lot that's a whole loop hides which way a path went
+// round.
+test "a line that ends at a house on a one-block loop agrees with the model" {
+  lines = [End.named("the gate"), :named("the end"), :named("Oak")].flat_map(end => {
+    [Reach.ends(:house(1), end), :ends(end, :house(3))].map(reach => {
+      Line { street: "Elm St", remainder: none, reach, day: "Mondays", is_comment: false }
+    })
+  })
+
+  (length, highest) = (each(1..=4), each(1, 3, 5))
+  ring = Block { street: "Elm St", from: 0, to: 0, length, ranges: [(1, highest), none] }
+  tail = Block { street: "Elm St", from: 0, to: 1, length: 2, ranges: [none, none] }
+  oak = Block { ..tail, street: "Oak Ave", from: each(0, 1), to: 2 }
+  blocks: List<Block> =
+    [if each(true, false) { ring } else { ring.reversed() }, oak] + List.filled(each(0..=2), tail)
+  for offset in 0..=length {
+    town = Town { blocks, landmarks: [Landmark { name: "gate", block: 0, offset }] }
+    _ = check_records(Trial { town, lines, meanings: lines.map(line => town.meaning(line)) })
   }
 }
 

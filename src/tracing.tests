@@ -46,6 +46,12 @@ test "a loop has two ways round, but its numbers have one" {
   expect traced(town, "Oak, odd, 1 to 49") == ["O1 left 0-500"]
 }
 
+test "both ways round a loop are the same stretch if it's all one house's lot" {
+  town = towns.of(["1,Elm St,a,a,90,1,1,2,4"], ["gate,1,30"])
+  expect traced(town, "Elm, odd, 1 to the gate") == ["1 left 0-90"]
+  expect traced(town, "Elm, even, 2 to the gate") fails Untraced.several_paths(_, _)
+}
+
 test "a cross street that's met twice is ambiguous, unless it's both ends" {
   town = towns.of([
     "1,Elm St,a,b,40,1,3,2,4",
