@@ -36,7 +36,10 @@ SPEC.md doesn't settle these. Each has the cautious answer for now.
   Broadway. A line's own street has to be the only one that its name fits.
 - Ordinals in names are understood as words up to "twentieth". A bare number is a house number.
 - "Every second Tuesday", "first Mondays and Thursdays", "second last Friday" and "1:00-3:00" are
-  refused as unclear. "Second Tuesdays", "first Mondays and every Thursday", "second and last Friday"
-  and "1-3pm" aren't.
+  refused as unclear. "Second Tuesdays", "first Mondays and every Thursday", "second and last
+  Friday" and "1-3pm" aren't.
+- Two schedules are the same if they have the same days for the same hours and months, so "Mon; Thu"
+  is "Mondays and Thursdays". Ranges aren't added up: "January to December" differs from no months,
+  and "Mon 8-9am; Mon 9-10am" from "Mon 8-10am".
 - Lines that overlap with the same schedule are assigned, and still reported.
 - Curb that only a refused line might cover stays unscheduled, and is reported as a gap.

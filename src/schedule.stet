@@ -21,14 +21,27 @@ const months: List<Text> =
 // The words that are still to be read.
 type Words { all: List<Text>, at: Size = 0 }
 
-// Schedules that differ in their hours or months are separated by semicolons.
+data Days { weekly: Set<Day> = Set(), monthly: Set<(Day, Week)> = Set() }
+
+// Schedules that differ in their hours or months are separated by semicolons. Days that share both
+// are listed together, even if they were written apart.
 pub fn standard_form(text: Str) -> Text? {
-  var parts = List<Text>()
-  for part in text.split(';') { parts.push_unique(try read_part(part)) }
-  parts.sorted().join("; ")
+  var days_by_times = Map<Text, Days>()
+  for part in text.split(';') {
+    (days, times) = try read_part(part)
+    edit together = days_by_times.get_or_insert(times, Days {})
+    together.weekly.add_all(days.weekly)
+    together.monthly.add_all(days.monthly)
+  }
+
+  days_by_times
+    .map((times, days) => days_in_words(days.weekly, days.monthly) + times)
+    .sorted()
+    .join("; ")
 }
 
-fn read_part(text: Str) -> Text? {
+// Returns the days, and the standard form of any hours and months that follow them.
+fn read_part(text: Str) -> (Days, Text)? {
   spaced =
     text.replace("-", " to ").replace("–", " to ").replace("&", " and ").replace("/", " and ")
   plain = spaced.lower_ascii().replace("a.m", "am").replace("p.m", "pm")
@@ -36,12 +49,13 @@ fn read_part(text: Str) -> Text? {
   // Commas are about to be dropped, but the one in "2nd, last" tells it from "2nd last".
   joined = plain.replace(", last", " and last")
   var words = Words { all: names.words(joined.replace("am", " am").replace("pm", " pm")) }
-  var form = try words.days()
+  days = try words.days()
+  var times = ""
   _ = words.skip("from")
-  if words.is_at_time() { form += ", {try words.hours()}" }
+  if words.is_at_time() { times += ", {try words.hours()}" }
   _ = words.skip("from")
-  if words.next() is not none { form += ", {try words.season()}" }
-  if words.next() is none { form } else { none }
+  if words.next() is not none { times += ", {try words.season()}" }
+  if words.next() is none { (days, times) } else { none }
 }
 
 fn Words.next(self) -> Str? { @all.get(@at) }
@@ -100,7 +114,7 @@ fn Words.weeks(edit self) -> List<Week>? {
 
 // Two wordings are refused because people read them in two ways. "Every second Tuesday" may be
 // fortnightly, and in "first Mondays and Thursdays" the Thursdays may be weekly.
-fn Words.days(edit self) -> Text? {
+fn Words.days(edit self) -> Days? {
   var weekly = Set<Day>(), monthly = Set<(Day, Week)>(), follows_monthly = false
   loop {
     says_every = @skip("every")
@@ -116,7 +130,7 @@ fn Words.days(edit self) -> Text? {
     }
 
     follows_monthly = not weeks.is_empty()
-    if not @skip("and") and @is_past_days() { return days_in_words(weekly, monthly) }
+    if not @skip("and") and @is_past_days() { return Days { weekly, monthly } }
   }
 }
 

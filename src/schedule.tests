@@ -8,6 +8,8 @@ test "each wording has one standard form" {
     ("3rd & 1st Mon", "first and third Mondays"),
     ("1st, 3rd, Last Fri", "first, third and last Fridays"),
     ("Thu/Mon", "Mondays and Thursdays"),
+    ("Thu; Mon", "Mondays and Thursdays"),
+    ("1st Mon 8-10am; Fri; 3rd Mon 08:00-10:00", "Fridays; first and third Mondays, 08:00-10:00"),
     ("Sat-Mon", "Mondays, Saturdays and Sundays"),
     ("weekdays", "Mondays, Tuesdays, Wednesdays, Thursdays and Fridays"),
     ("last Friday and every Monday", "Mondays and last Fridays"),
@@ -131,28 +133,35 @@ fn draw_monthly(edit rng: random.Rng, edit monthly: Set<(Int, Int)>) -> Text {
   one_of(edit rng, [written, "{written} of each month", "every {written} of the month"])
 }
 
-fn draw_days(edit rng: random.Rng) -> Worded {
-  var written = "", weekly = Set<Int>(), monthly = Set<(Int, Int)>(), was_monthly = false
+data DrawnDays { weekly: Set<Int> = Set(), monthly: Set<(Int, Int)> = Set() }
+
+// Words some days, and adds them to `days`.
+fn draw_days(edit rng: random.Rng, edit days: DrawnDays) -> Text {
+  var written = "", was_monthly = false
   for i in 0..rng.between(1, 3) {
     if i > 0 { written += draw_and(edit rng) }
     is_monthly = rng.chance(0.5)
     if not is_monthly and (was_monthly or rng.chance(0.2)) { written += "every " }
     written += if is_monthly {
-      draw_monthly(edit rng, edit monthly)
+      draw_monthly(edit rng, edit days.monthly)
     } else {
-      draw_weekly(edit rng, edit weekly)
+      draw_weekly(edit rng, edit days.weekly)
     }
 
     was_monthly = is_monthly
   }
 
-  var phrases = weekly.keys().sorted().map(day => "{day_names[day]}s")
+  written
+}
+
+fn DrawnDays.standard(self) -> Text {
+  var phrases = @weekly.keys().sorted().map(day => "{day_names[day]}s")
   for day, name in day_names {
-    weeks = monthly.keys().sorted().filter(each => each.0 == day).map(each => week_names[each.1])
-    if weeks.size > 0 and not weekly.has(day) { phrases.push("{in_english(weeks)} {name}s") }
+    weeks = @monthly.keys().sorted().filter(each => each.0 == day).map(each => week_names[each.1])
+    if weeks.size > 0 and not @weekly.has(day) { phrases.push("{in_english(weeks)} {name}s") }
   }
 
-  Worded { written, standard: in_english(phrases) }
+  in_english(phrases)
 }
 
 fn on_24_hour_clock(minute: Int) -> Text {
@@ -202,8 +211,8 @@ fn draw_months(edit rng: random.Rng) -> Worded {
   }
 }
 
-fn draw_part(edit rng: random.Rng) -> Worded {
-  var part = draw_days(edit rng)
+fn draw_times(edit rng: random.Rng) -> Worded {
+  var part = Worded { written: "", standard: "" }
   for clause in [draw_hours(edit rng), draw_months(edit rng)] {
     if rng.chance(0.4) { continue }
     part.written += one_of(edit rng, [" ", ", ", " from "]) + clause.written
@@ -216,9 +225,15 @@ fn draw_part(edit rng: random.Rng) -> Worded {
 test "the standard form keeps the days, hours and months that were written" (seed: Int) {
   var rng = random.new(seed)
   for _ in 0..20 {
-    parts = List.filled_by(rng.between(1, 3), _ => draw_part(edit rng))
-    written = parts.map(part => part.written).join("; ")
-    standard = Set.of(parts.map(part => part.standard)).keys().sorted().join("; ")
+    var parts = List<Text>(), days_by_times = Map<Text, DrawnDays>()
+    for _ in 0..rng.between(1, 3) {
+      times = draw_times(edit rng)
+      edit days = days_by_times.get_or_insert(times.standard, DrawnDays {})
+      parts.push(draw_days(edit rng, edit days) + times.written)
+    }
+
+    written = parts.join("; ")
+    standard = days_by_times.map((times, days) => days.standard() + times).sorted().join("; ")
     expect (written, standard_form(written) else "refused") == (written, standard)
     expect standard_form(standard) == standard
   }
