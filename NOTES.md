@@ -31,7 +31,8 @@ SPEC.md doesn't settle these. Each has the cautious answer for now.
   and a pair with no path or no length between them is left out. So "from Main to Main" is the whole
   of a crescent, and "from First to the end" is clear if First is the other end.
 - "The end" is any place where the street stops. "The dead end" is one that no other street meets.
-- A landmark is a single point. A name that's listed twice on one street may be either point.
+- A landmark is a single point. A name that's listed twice on one street, with or without "the", may
+  be either point.
 - A street's full name beats another's short one: "Broadway" isn't Broadway Terrace if there's a
   Broadway. A line's own street has to be the only one that its name fits.
 - Ordinals in names are understood as words up to "twentieth". A bare number is a house number.

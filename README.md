@@ -65,19 +65,47 @@ A row of CSV for each piece of each curb, such as these from the example:
 has the numbers of the list's lines that cover any of the piece.
 
 ## What's proved, and what's tested
-Proved, for every run that finishes:
-- Both curbs of every segment are cut into pieces that cover their length in whole feet, with no
-  gaps or overlaps.
-- Given the stretches that were traced onto a curb, each foot has the schedule that they agree on,
-  is in conflict if they disagree, and is unscheduled if there are none. The curb is cut only where
-  that changes.
-- A side is called odd or even exactly when the address ranges settle it.
-- Reversing a segment's drawing changes neither which curb is odd or even, nor which feet are in
-  front of a range of house numbers.
+The proofs cover every run that finishes. They start from the network and from each line as it was
+read, and end at the pieces that the records and the report are written from. src/meaning.stet says
+what a line means, and src/road.stet what a path is. The longer arguments are in src/proofs/.
+
+Proved:
+- **Cover.** Both curbs of every segment are cut into pieces that cover their length in whole feet,
+  with no gaps or overlaps.
+- **Schedules.** A curb gets the stretches that were traced onto it, and no others. Each foot has
+  the schedule that they agree on, is in conflict if they disagree, and is unscheduled if there are
+  none. The curb is cut only where that changes.
+- **Nothing goes missing.** Every line but blanks and comments is either given at least a foot of
+  curb, or is refused and given none. The overlaps found on a curb are just the feet that several
+  stretches cover.
+- **No guesswork.** A line is assigned only if its street's name fits just one street, and then:
+  - `whole street` gets all of that street.
+  - A range of numbers gets just the feet in front of those houses, and only if no two curbs share
+    one of them.
+  - `from A to B` gets a path that joins those places on that street, with the lot of any house at
+    an end. No other path, between any places that the names fit, covers different ground, unless it
+    has no length. Conversely, once both places are found, the search fails only if there's no such
+    stretch or there are two.
+- **Sides.** A side is called odd or even exactly when the address ranges settle it. An odd line
+  sweeps only in front of odd houses, or across from even ones where a curb has no numbers, and
+  likewise for an even line. No line sweeps a street that it doesn't name.
+- **Reversal.** If any segments are drawn backward, with their landmarks left on the same ground, a
+  line that's assigned in both drawings sweeps the same feet of the same curbs in both.
+
+The proofs that there's no other path, and of reversal, leave out one case, which is only tested: a
+line that ends at a house on a segment that's a loop by itself.
 
 Only tested:
-- Tracing a line to its curbs, refusing the ambiguous ones, and that reversing a drawing leaves the
-  final records the same on the ground. These are checked foot by foot on thousands of generated
-  towns, against a slow model that tries every path.
-- Reading the files, names and schedules, and writing the records and the report.
-- Size. A network of 96,000 segments with a list of 96,000 lines takes about 4 seconds and 100 MB.
+- That a clear line isn't refused for some other reason, that a refusal gives the right reason, and
+  that reversing a drawing doesn't change which lines are refused. Thousands of generated towns are
+  checked foot by foot against a slow model that tries every path. They have loops, breaks, dead
+  ends, short names that fit two streets, and landmarks on other streets.
+- Writing the records and the report. For the generated towns, the records' columns are compared
+  with the model's, and so is the report's list of refused lines, overlaps and gaps, and its totals.
+  The explanation under each refused line is checked on examples.
+- Reading schedules. Generated ones, in varied wordings, have to keep their days, hours and months.
+  The unclear wordings that are refused are checked on examples.
+- Reading the files and the rest of each line, and which spellings count as the same name. These are
+  checked on examples, and the proofs take their answers as given.
+- That a run finishes without a panic, and its size. A network of 96,000 segments with a list of
+  96,000 lines takes about 4 seconds and 100 MB.
