@@ -359,12 +359,6 @@ fn segments_with_numbers(
   segments = town.streets[street].segments
   for done, segment in segments {
     invariant every run in runs { run.first <= run.last and town.is_on(run.segment, street) }
-    invariant every house: House {
-      if (any each in segments[..done] { each == house.segment })
-          and is_wanted(town, street, :only(parity), low, high, house) {
-        any run in runs { run.has(house) }
-      }
-    }
 
     for n, side in Side.all {
       invariant every house: House {

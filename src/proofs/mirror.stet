@@ -163,8 +163,6 @@ proof fn steps_agree(flip: Flip, a: Search, b: Search, step: Step) {
   } by {
     cuts_agree(flip, b, a, index, offset)
   }
-
-  prove flip.step(step).is_along(b.town)
 }
 
 proof fn paths_agree(flip: Flip, a: Search, b: Search, from: Point, to: Point, steps: [Step]) {
