@@ -13,3 +13,9 @@ test "an empty network has no curbs" {
   sweeping = make(towns.of([]), "Elm, odd, whole street, Mondays")
   expect sweeping.curbs.is_empty() and sweeping.refusals.size == 1
 }
+
+test "a comment doesn't hide the lines after it, in a list with CR line endings" {
+  sweeping = make(towns.example(), "# Ward 1\rElm, odd, whole street, Mondays\rElm\r")
+  expect sweeping.assigned_count == 1
+  expect sweeping.refusals.map(refusal => refusal.line) == [3]
+}
