@@ -1,3 +1,5 @@
+import random
+import ./model
 import ./towns
 
 test "a line that's refused changes nothing, and the rest go on" {
@@ -18,4 +20,23 @@ test "a comment doesn't hide the lines after it, in a list with CR line endings"
   sweeping = make(towns.example(), "# Ward 1\rElm, odd, whole street, Mondays\rElm\r")
   expect sweeping.assigned_count == 1
   expect sweeping.refusals.map(refusal => refusal.line) == [3]
+}
+
+const endings: List<Text> = [
+  "\n",
+  "\r\n",
+  "\r\r\n",
+  "\r",
+  "\u{b}",
+  "\u{85}",
+  "\u{2028}",
+  "\u{2029}",
+]
+
+test "a list means the same however each of its lines ends" (seed: Int) {
+  var rng = random.new(seed)
+  trial = model.draw_trial(edit rng)
+  lines = trial.lines.flat_map(line => [["# Ward 1", " "][rng.below(2)], line.text()])
+  mixed = lines.map(line => line + endings[rng.below(endings.size)]).join("")
+  expect make(trial.town.network(), mixed) == make(trial.town.network(), lines.join("\n"))
 }
