@@ -21,6 +21,7 @@ SPEC.md doesn't settle these. Each has the cautious answer for now.
 6. A block is cut only where its schedule changes.
 
 ## Other rules
+- A line of the list may end with LF, CR LF or CR, or with a word processor's line break.
 - A curb's house numbers share its length evenly. Lot lines round down, measured from the lowest
   number. A range such as 1 to 10, with one odd end and one even, has every number in turn.
 - A curb with no numbers is the opposite of the one across the street. If both curbs are odd, both

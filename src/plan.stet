@@ -55,9 +55,24 @@ spec fn is_cover_of(curb: CurbSpan, segment: SegmentIndex, side: Side, cover: Co
     and curb.span.end == cover.end
 }
 
-pub fn make(town: Network, list: Str) -> Plan {
-  spec lines = list.trim_prefix("\u{feff}").lines()
+// What old Macs and word processors put in place of LF. Each comes before any that's part of it.
+const other_line_endings: List<Text> = [
+  "\r\r\n",
+  "\r\n",
+  "\r",
+  "\u{b}",
+  "\u{85}",
+  "\u{2028}",
+  "\u{2029}",
+]
 
+pub fn make(town: Network, list: Str) -> Plan {
+  var text: Text = list
+  for ending in other_line_endings { text = text.replace(ending, "\n") }
+  apply_lines(town, text.lines())
+}
+
+fn apply_lines(town: Network, lines: [Str]) -> Plan {
   // Both curbs of every segment are there once, and each is covered from end to end.
   claim result.curbs.size == 2 * town.segments.size
   claim every index, curb in result.curbs {
@@ -91,7 +106,7 @@ pub fn make(town: Network, list: Str) -> Plan {
     == lines.count(written => not is_skipped(written))
 
   var assignments = List<Assignment>(), refusals = List<Refusal>()
-  for index, written in list.trim_prefix("\u{feff}").lines() {
+  for index, written in lines {
     invariant assignments.size + refusals.size == lines[..index].count(each => not is_skipped(each))
     invariant every number: Int {
       refusals.any(refusal => refusal.line == number)
