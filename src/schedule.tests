@@ -42,6 +42,18 @@ test "a schedule that could be read in two ways is refused" {
   expect standard_form(written) is none
 }
 
+test "days that narrow one another aren't added up" {
+  written = each(
+    "Mon-Fri daily",
+    "every day, Monday to Saturday",
+    "weekdays, Mon-Thu",
+    "Tues day",
+    "Tuesdays, second Tuesday of the month",
+    "daily; Mon-Fri",
+  )
+  expect standard_form(written) is none
+}
+
 test "nothing else passes for a schedule" {
   written = each(
     "",
