@@ -1,5 +1,7 @@
 import random
 
+const every_day = "Mondays, Tuesdays, Wednesdays, Thursdays, Fridays, Saturdays and Sundays"
+
 test "each wording has one standard form" {
   (written, standard) = each(
     ("second Tuesdays", "second Tuesdays"),
@@ -13,7 +15,7 @@ test "each wording has one standard form" {
     ("Sat-Mon", "Mondays, Saturdays and Sundays"),
     ("weekdays", "Mondays, Tuesdays, Wednesdays, Thursdays and Fridays"),
     ("last Friday and every Monday", "Mondays and last Fridays"),
-    ("Mondays and first Mondays", "Mondays"),
+    ("daily 2-4am; Mon 8-10am", "Mondays, 08:00-10:00; {every_day}, 02:00-04:00"),
     ("Mondays 8-10am", "Mondays, 08:00-10:00"),
     ("Mondays, from 11:30 a.m. to noon", "Mondays, 11:30-12:00"),
     ("Mondays 12-2pm", "Mondays, 12:00-14:00"),
@@ -50,6 +52,7 @@ test "days that narrow one another aren't added up" {
     "Tues day",
     "Tuesdays, second Tuesday of the month",
     "daily; Mon-Fri",
+    "Mondays and first Mondays",
   )
   expect standard_form(written) is none
 }
@@ -83,7 +86,7 @@ test "a standard form reads back as itself" (picks: List<u8>) {
 }
 
 // The rest of this file draws a schedule, words it in any way that's allowed, and expects the
-// standard form to have just the days, hours and months that were drawn.
+// standard form to have just the days, hours and months that were drawn, unless they're unclear.
 
 const day_names: List<Text> = [
   "Monday", "Tuesday", "Wednesday", "Thursday", "Friday", "Saturday", "Sunday",
@@ -121,9 +124,9 @@ fn in_english(items: [Text]) -> Text {
 }
 
 // Words a run of days, which may wrap round the weekend, and adds them to `weekly`.
-fn draw_weekly(edit rng: random.Rng, edit weekly: Set<Int>) -> Text {
+fn draw_weekly(edit rng: random.Rng, edit weekly: List<Int>) -> Text {
   (first, count) = (rng.below(7), if rng.chance(0.5) { 1 } else { rng.between(2, 7) })
-  for i in 0..count { weekly.add((first + i) % 7) }
+  for i in 0..count { weekly.push((first + i) % 7) }
   if count == 7 and rng.chance(0.5) { return one_of(edit rng, ["daily", "day"]) }
   if first == 0 and count == 5 and rng.chance(0.5) { return "weekdays" }
   if count == 1 { return spelled_day(edit rng, first) }
@@ -145,7 +148,7 @@ fn draw_monthly(edit rng: random.Rng, edit monthly: Set<(Int, Int)>) -> Text {
   one_of(edit rng, [written, "{written} of each month", "every {written} of the month"])
 }
 
-data DrawnDays { weekly: Set<Int> = Set(), monthly: Set<(Int, Int)> = Set() }
+data DrawnDays { weekly: List<Int> = [], monthly: Set<(Int, Int)> = Set() }
 
 // Words some days, and adds them to `days`.
 fn draw_days(edit rng: random.Rng, edit days: DrawnDays) -> Text {
@@ -166,11 +169,17 @@ fn draw_days(edit rng: random.Rng, edit days: DrawnDays) -> Text {
   written
 }
 
+// Whether leaving out a mention of some day would sweep just the same. Someone who wrote that
+// mention meant something by it.
+fn DrawnDays.has_idle_mention(self) -> Bool {
+  Set.of(@weekly).size < @weekly.size or @monthly.any(((day, _)) => @weekly.has(day))
+}
+
 fn DrawnDays.standard(self) -> Text {
-  var phrases = @weekly.keys().sorted().map(day => "{day_names[day]}s")
+  var phrases = @weekly.sorted().map(day => "{day_names[day]}s")
   for day, name in day_names {
     weeks = @monthly.keys().sorted().filter(each => each.0 == day).map(each => week_names[each.1])
-    if weeks.size > 0 and not @weekly.has(day) { phrases.push("{in_english(weeks)} {name}s") }
+    if weeks.size > 0 { phrases.push("{in_english(weeks)} {name}s") }
   }
 
   in_english(phrases)
@@ -236,7 +245,7 @@ fn draw_times(edit rng: random.Rng) -> Worded {
 
 test "the standard form keeps the days, hours and months that were written" (seed: Int) {
   var rng = random.new(seed)
-  for _ in 0..20 {
+  for _ in 0..60 {
     var parts = List<Text>(), days_by_times = Map<Text, DrawnDays>()
     for _ in 0..rng.between(1, 3) {
       times = draw_times(edit rng)
@@ -245,6 +254,11 @@ test "the standard form keeps the days, hours and months that were written" (see
     }
 
     written = parts.join("; ")
+    if days_by_times.any((_, days) => days.has_idle_mention()) {
+      expect (written, standard_form(written) else "refused") == (written, "refused")
+      continue
+    }
+
     standard = days_by_times.map((times, days) => days.standard() + times).sorted().join("; ")
     expect (written, standard_form(written) else "refused") == (written, standard)
     expect standard_form(standard) == standard
