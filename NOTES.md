@@ -40,6 +40,8 @@ SPEC.md doesn't settle these. Each has the cautious answer for now.
 - "Every second Tuesday", "first Mondays and Thursdays", "second last Friday" and "1:00-3:00" are
   refused as unclear. "Second Tuesdays", "first Mondays and every Thursday", "second and last
   Friday" and "1-3pm" aren't.
+- A schedule is refused if it names a weekly day again for the same hours and months, as "Mon-Fri
+  daily" and "Tuesdays, second Tuesday of the month" do.
 - Two schedules are the same if they have the same days for the same hours and months, so "Mon; Thu"
   is "Mondays and Thursdays". Ranges aren't added up: "January to December" differs from no months,
   and "Mon 8-9am; Mon 9-10am" from "Mon 8-10am".

@@ -21,7 +21,12 @@ const months: List<Text> =
 // The words that are still to be read.
 type Words { all: List<Text>, at: Size = 0 }
 
-data Days { weekly: Set<Day> = Set(), monthly: Set<(Day, Week)> = Set() }
+data Days { weekly: List<Day> = [], monthly: Set<(Day, Week)> = Set() }
+
+// A weekly day that's named again is being narrowed, as in "daily, Mon-Fri", and not added to.
+fn Days.repeats_a_weekly_day(self) -> Bool {
+  Set.of(@weekly).size < @weekly.size or @monthly.any(((day, _)) => @weekly.has(day))
+}
 
 // Schedules that differ in their hours or months are separated by semicolons. Days that share both
 // are listed together, even if they were written apart.
@@ -30,8 +35,9 @@ pub fn standard_form(text: Str) -> Text? {
   for part in text.split(';') {
     (days, times) = try read_part(part)
     edit together = days_by_times.get_or_insert(times, Days {})
-    together.weekly.add_all(days.weekly)
+    together.weekly.extend(days.weekly)
     together.monthly.add_all(days.monthly)
+    if together.repeats_a_weekly_day() { return none }
   }
 
   days_by_times
@@ -115,7 +121,7 @@ fn Words.weeks(edit self) -> List<Week>? {
 // Two wordings are refused because people read them in two ways. "Every second Tuesday" may be
 // fortnightly, and in "first Mondays and Thursdays" the Thursdays may be weekly.
 fn Words.days(edit self) -> Days? {
-  var weekly = Set<Day>(), monthly = Set<(Day, Week)>(), follows_monthly = false
+  var weekly = List<Day>(), monthly = Set<(Day, Week)>(), follows_monthly = false
   loop {
     says_every = @skip("every")
     weeks = try @weeks()
@@ -139,11 +145,11 @@ fn Words.is_past_days(self) -> Bool {
   word == "from" or @is_at_time() or months.any(month => abbreviates(word, month))
 }
 
-fn days_in_words(weekly: Set<Day>, monthly: Set<(Day, Week)>) -> Text {
+fn days_in_words(weekly: [Day], monthly: Set<(Day, Week)>) -> Text {
   var phrases = Day.all.filter(day => weekly.has(day)).map(day => "{capitalized(day.name)}s")
   for day in Day.all {
     weeks = Week.all.filter(week => monthly.has((day, week))).map(week => "{week.name}")
-    if weekly.has(day) or weeks.is_empty() { continue }
+    if weeks.is_empty() { continue }
     phrases.push("{listed(weeks)} {capitalized(day.name)}s")
   }
 
