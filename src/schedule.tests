@@ -57,6 +57,11 @@ test "days that narrow one another aren't added up" {
   expect standard_form(written) is none
 }
 
+test "a range with no end, or that ends where it starts, isn't cut down to its start" {
+  written = each("Mondays from April", "Mondays from", "Sunday to Sunday", "Mondays, April-April")
+  expect standard_form(written) is none
+}
+
 test "nothing else passes for a schedule" {
   written = each(
     "",
