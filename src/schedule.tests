@@ -241,7 +241,14 @@ fn draw_times(edit rng: random.Rng) -> Worded {
   var part = Worded { written: "", standard: "" }
   for clause in [draw_hours(edit rng), draw_months(edit rng)] {
     if rng.chance(0.4) { continue }
-    part.written += one_of(edit rng, [" ", ", ", " from "]) + clause.written
+    is_range = not month_names.has(clause.standard)
+    part.written += if is_range and rng.chance(0.3) {
+      " from "
+    } else {
+      one_of(edit rng, [" ", ", "])
+    }
+
+    part.written += clause.written
     part.standard += ", {clause.standard}"
   }
 
@@ -276,6 +283,23 @@ test "a start with no am or pm is taken only if it's earlier in the end's half o
       written = "Mon {on_12_hour_clock(start)}-{on_12_hour_clock(end)}{["am", "pm"][end / 720]}"
       hours = "{on_24_hour_clock(start + end / 720 * 720)}-{on_24_hour_clock(end)}"
       expect standard_form(written) == if start < end % 720 { "Mondays, {hours}" } else { none }
+    }
+  }
+}
+
+test "a range of days, hours or months is taken just when it has two different ends" {
+  hours = ["08:00", "12:00", "22:00"].map(hour => "{hour}")
+  (lead, ends) = each(
+    ("", day_names),
+    ("Mon from ", hours),
+    ("Mon from ", month_names),
+    ("Mon 8-10am from ", month_names),
+  )
+  for first in ends {
+    if not lead.is_empty() { expect standard_form("{lead}{first}") is none }
+    expect standard_form("{lead}{first} to") is none
+    for last in ends {
+      expect (standard_form("{lead}{first} to {last}") is not none) == (first != last)
     }
   }
 }
