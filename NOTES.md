@@ -42,6 +42,8 @@ SPEC.md doesn't settle these. Each has the cautious answer for now.
   Friday" and "1-3pm" aren't.
 - A schedule is refused if it names a weekly day again for the same hours and months, as "Mon-Fri
   daily" and "Tuesdays, second Tuesday of the month" do.
+- A range of days, hours or months needs two different ends, so "Sunday to Sunday" and "from April"
+  are refused.
 - Two schedules are the same if they have the same days for the same hours and months, so "Mon; Thu"
   is "Mondays and Thursdays". Ranges aren't added up: "January to December" differs from no months,
   and "Mon 8-9am; Mon 9-10am" from "Mon 8-10am".

@@ -57,10 +57,13 @@ fn read_part(text: Str) -> (Days, Text)? {
   var words = Words { all: names.words(joined.replace("am", " am").replace("pm", " pm")) }
   days = try words.days()
   var times = ""
-  _ = words.skip("from")
-  if words.is_at_time() { times += ", {try words.hours()}" }
-  _ = words.skip("from")
-  if words.next() is not none { times += ", {try words.season()}" }
+  var says_from = words.skip("from")
+  if words.is_at_time() {
+    times += ", {try words.hours()}"
+    says_from = words.skip("from")
+  }
+
+  if says_from or words.next() is not none { times += ", {try words.season(says_from)}" }
   if words.next() is none { (days, times) } else { none }
 }
 
@@ -100,7 +103,9 @@ fn Words.run_of_days(edit self) -> List<Day>? {
   if @skip("daily") or @skip("day") { return copy Day.all[..] }
   if @skip("weekdays") or @skip("weekday") { return copy Day.all[..5] }
   first = Int(try @day())
-  last = if @skip_to() { Int(try @day()) } else { first }
+  if not @skip_to() { return [Day.all[first]] }
+  last = Int(try @day())
+  if last == first { return none }  // "Sunday to Sunday" may be one day or all seven.
   List.filled_by((last - first).floor_mod(7) + 1, i => Day.all[(first + i) % 7])
 }
 
@@ -156,10 +161,15 @@ fn days_in_words(weekly: [Day], monthly: Set<(Day, Week)>) -> Text {
   listed(phrases)
 }
 
-fn Words.season(edit self) -> Text? {
+// "From April" has no end, and "April to April" may be one month or all twelve.
+fn Words.season(edit self, says_from: Bool) -> Text? {
   first = try @month()
-  last = if @skip_to() { try @month() } else { first }
-  if first == last { first } else { "{first} to {last}" }
+  if not @skip_to() {
+    return if says_from { none } else { first }
+  }
+
+  last = try @month()
+  if first == last { none } else { "{first} to {last}" }
 }
 
 fn Words.month(edit self) -> Text? {
