@@ -28,6 +28,11 @@ test "a stretch that's unclear is refused" {
   expect extent(text) fails Unreadable.extent(_)
 }
 
+test "a range whose second number may be cut short is refused" {
+  expect extent(each("101-49", "1201–49", "from 2310 - 8")) fails Unreadable.extent(_)
+  expect extent(each("49-101", "101 to 49")) == :numbers(low: 49, high: 101)
+}
+
 test "each part that can't be read is named" {
   expect read("Elm, odd, Mondays") fails Unreadable.missing_part
   expect read("Elm, north side, whole street, Mondays") fails Unreadable.sides("north side")
