@@ -38,3 +38,16 @@ test "each part that can't be read is named" {
   expect read("Elm, north side, whole street, Mondays") fails Unreadable.sides("north side")
   expect read("Elm, odd, 100 to 1,200, Mondays") fails Unreadable.schedule("200, Mondays")
 }
+
+test "a range that's written with a dash is never read as other numbers" (a: u16, b: u16) {
+  (low, high) = (Int(min(a, b)), Int(max(a, b)))
+  expect extent("{low}-{high}") == :numbers(low, high)
+
+  // The second number may leave off any digits that it shares with the first.
+  (first, second) = ("{low}", "{high}")
+  for shared in 1..first.size {
+    if first.size == second.size and first[..shared] == second[..shared] {
+      expect extent("{first}-{second[shared..]}") fails Unreadable.extent(_)
+    }
+  }
+}
