@@ -28,6 +28,7 @@ SPEC.md doesn't settle these. Each has the cautious answer for now.
   are even, or either has both kinds of number, the block has no odd or even side.
 - A house at one end of a path brings its whole lot, and the far curb is cut straight across from it.
 - A range of numbers may run past those that exist. It's ambiguous if two curbs share one of them.
+- "101-49" is refused, since it may end at 149. "101 to 49" is 49 to 101.
 - A path stays on its own street, and passes no point twice. Every place that a name fits is tried,
   and a pair with no path or no length between them is left out. So "from Main to Main" is the whole
   of a crescent, and "from First to the end" is clear if First is the other end.

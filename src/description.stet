@@ -62,12 +62,15 @@ fn read_hundred_block(text: Str) -> Extent? {
   :numbers(low, high: try low.checked_add(99))
 }
 
-// Reads "101-149".
+// Reads "101-149". It's none for "101-49", which may end at 149 or at 49.
 fn read_number_range(text: Str) -> Extent? {
   dashed = text.replace("–", "-")
-  (from, to) = dashed.cut('-')
-  extent_from(:house(try read_house_number(from)), :house(try read_house_number(try to)))
+  (from, some(to)) = dashed.cut('-') else return none
+  if digit_count(to) < digit_count(from) { return none }
+  extent_from(:house(try read_house_number(from)), :house(try read_house_number(to)))
 }
+
+fn digit_count(text: Str) -> Int { text.bytes.count(byte => byte.is_digit()) }
 
 // If the separator is there twice, there's no telling which one is part of a name.
 fn read_ends(words: [Str], separator: Str) -> Extent? {

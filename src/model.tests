@@ -126,7 +126,7 @@ pub fn Line.text(self) -> Text {
 
   stretch = match @reach {
     :whole => "whole street"
-    :numbers(a, b) => "{a}-{b}"
+    :numbers(a, b) => if "{b}".size < "{a}".size { "{a} to {b}" } else { "{a}-{b}" }
     :ends(from, to) => "from {from.text()} to {to.text()}"
   }
 
