@@ -117,3 +117,15 @@ test "a lot that's less than a foot wide isn't passed off as assigned" {
   town = towns.of(["1,Elm St,a,b,10,1,999,,"])
   expect traced(town, "Elm, odd, 1 to 3") fails Untraced.no_length
 }
+
+test "a direction is abbreviated unless it's the street's own name" {
+  town = towns.of([
+    "1,S St NW,a,b,9,,,,",
+    "2,South St NW,c,d,9,,,,",
+    "3,W Court St,e,f,9,,,,",
+    "4,West Court Street,f,g,9,,,,",
+  ])
+  expect traced(town, "S Street Northwest, both, whole street") == ["1 left 0-9", "1 right 0-9"]
+  expect traced(town, "West Court Street, both, whole street")
+    == ["3 left 0-9", "3 right 0-9", "4 left 0-9", "4 right 0-9"]
+}
