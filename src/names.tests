@@ -24,3 +24,25 @@ test "a street's type can be left off" {
   expect short_key(key("Broadway")) is none
   expect short_key(key("Avenue B")) is none
 }
+
+test "names that are built from parts have the same key just when the parts are the same" {
+  around = [["", ""], ["North", "N"], ["West", "W."], ["Southeast", "SE"]]
+  own_names = ["Main", "Court", "St Marys", "Park Lane", "North", "N", "West", "W", "South", "S"]
+  types = [["Street", "St"], ["Avenue", "Ave"], ["Court", "Ct"]]
+  var keys = Set<Text>()
+  for before in around {
+    for own in own_names {
+      for kind in types {
+        for after in around {
+          in_full = key("{before[0]} {own} {kind[0]} {after[0]}")
+          for i in 0..8 {
+            written = "{before[i % 2]} {own} {kind[i / 2 % 2]} {after[i / 4]}"
+            expect (written, key(written)) == (written, in_full)
+          }
+
+          expect (in_full, keys.add(in_full)) == (in_full, true)
+        }
+      }
+    }
+  }
+}
