@@ -37,6 +37,8 @@ SPEC.md doesn't settle these. Each has the cautious answer for now.
   be either point.
 - A street's full name beats another's short one: "Broadway" isn't Broadway Terrace if there's a
   Broadway. A line's own street has to be the only one that its name fits.
+- A direction that's a street's own name has to be spelled as in the network, since S St NW isn't
+  South St NW. That also goes for "West" in "West Avenue N", and in "West Court" with no "Street".
 - Ordinals in names are understood as words up to "twentieth". A bare number is a house number.
 - "Every second Tuesday", "first Mondays and Thursdays", "second last Friday" and "1:00-3:00" are
   refused as unclear. "Second Tuesdays", "first Mondays and every Thursday", "second and last

@@ -58,6 +58,7 @@ const ordinals: Map<Text, Text> = Map.of_pairs([
 ])
 
 const short_street_types: Set<Text> = Set.of(street_types.values())
+const short_directions: Set<Text> = Set.of(directions.values())
 
 // The words of a phrase in lower case, without periods, commas or apostrophes.
 pub fn words(phrase: Str) -> List<Text> {
@@ -79,13 +80,24 @@ pub fn key(name: Str) -> Text {
 
 fn key_of_words(written: [Text]) -> Text {
   var parts = written.map(word => street_types.get(word) else ordinals.get(word) else word)
-
-  // A direction that's the whole name is left alone, since E Street isn't East Street.
-  if parts.count(word => not short_street_types.has(word)) > 1 {
-    parts = parts.map(word => directions.get(word) else word)
+  own_name = find_direction_as_name(parts)
+  for i, edit word in parts {
+    if i != own_name and directions.get(word) is some(short) { word = short }
   }
 
   parts.join(" ")
+}
+
+fn is_direction(word: Str) -> Bool { directions.has(word) or short_directions.has(word) }
+
+// If a name has only directions and a street type, one of them is the street's own name. That one
+// isn't abbreviated, since S St NW isn't South St NW.
+fn find_direction_as_name(parts: [Text]) -> Int? {
+  other = parts.find_where(word => not is_direction(word)) else return parts.size - 1
+  is_only_type =
+    short_street_types.has(parts[other]) and parts[other + 1..].all(word => is_direction(word))
+  if not is_only_type { return none }
+  if other == 0 { 1 } else { other - 1 }  // It comes before the type, except as in "Avenue N".
 }
 
 // The key that a street goes by for short, as "1st" for "1st ave", if it ends in a street type.
