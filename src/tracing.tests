@@ -129,3 +129,17 @@ test "a direction is abbreviated unless it's the street's own name" {
   expect traced(town, "West Court Street, both, whole street")
     == ["3 left 0-9", "3 right 0-9", "4 left 0-9", "4 right 0-9"]
 }
+
+test "a short name isn't taken for one street when it may be another" {
+  other = each("N Oak St", "Oak St NW", "Oak Cove")
+  town = towns.of([
+    "1,Elm St,a,b,9,1,9,,",
+    "2,Elm St,b,c,9,11,19,,",
+    "3,Ash St,a,x,9,1,9,,",
+    "4,Oak Ct,b,y,9,1,9,,",
+    "5,{other},c,z,9,1,9,,",
+  ])
+  expect traced(town, "Oak, odd, whole street") fails Untraced.several_streets("Oak", [2, 3])
+  expect traced(town, "Elm, odd, Ash to Oak") fails Untraced.several_streets("Oak", [2, 3])
+  expect traced(town, "Elm, odd, Ash to Oak Ct") == ["1 left 0-9"]
+}
