@@ -66,6 +66,9 @@ fn draw_town(edit rng: random.Rng) -> Town {
     ("Ash Ct", 0.5),
     ("Elm Ct", 0.3),
     ("Oak", 0.2),
+    ("N Ash St", 0.1),
+    ("Oak Cove", 0.1),
+    ("Elm Ave SW", 0.1),
   ]
   for n, (street, chance) in cross_streets {
     if not rng.chance(chance) { continue }
@@ -198,7 +201,26 @@ fn Town.spot(self, block: Int, offset: Int) -> Text {
 // The street with this full name, or else all that it's short for.
 fn Town.streets_named(self, name: Str) -> List<Text> {
   streets = Set.of(@blocks.map(block => block.street)).keys()
-  if streets.has(name) { [name] } else { streets.filter(street => street.starts_with("{name} ")) }
+  if streets.has(name) { return [name] }
+  streets.filter(street => ["St", "Ave", "Ct"].any(kind => street == "{name} {kind}"))
+}
+
+// The blocks of any other streets that have this name in theirs, unless it's a street's full name.
+fn Town.blocks_like(self, name: Str) -> List<Block> {
+  fitting = @streets_named(name)
+  if fitting.has(name) { return [] }
+  @blocks.filter(block => block.street.words().has(name) and not fitting.has(block.street))
+}
+
+// Whether a street like this end's name meets this street, at a spot that the name doesn't fit.
+fn Town.may_be_elsewhere(self, street: Text, end: End) -> Bool {
+  :named(name) = end else return false
+  nodes = @blocks_of([street]).flat_map(i => [@blocks[i].from, @blocks[i].to])
+  @blocks_like(name).any(block => {
+    block.street != street and [block.from, block.to].any(node => {
+      nodes.has(node) and not @is_named(street, "node {node}", name)
+    })
+  })
 }
 
 pub fn Town.blocks_of(self, streets: [Text]) -> List<Int> {
@@ -266,6 +288,12 @@ fn Town.meaning(self, line: Line) -> Meaning {
   streets = @streets_named(line.street)
   if line.day == "often" or streets.is_empty() { return :nothing }
   [street] = streets else return :ambiguous
+  if not @blocks_like(line.street).is_empty() { return :ambiguous }
+  if line.reach is :ends(from, to) {
+    if [from, to].any(end => @spots(street, end).is_empty()) { return :nothing }
+    if [from, to].any(end => @may_be_elsewhere(street, end)) { return :ambiguous }
+  }
+
   var readings = Set<List<(Int, Int)>>()
   match line.reach {
     :numbers(a, b) => return @in_front_of(street, min(a, b), max(a, b), line.remainder)
