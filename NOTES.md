@@ -37,6 +37,9 @@ SPEC.md doesn't settle these. Each has the cautious answer for now.
   be either point.
 - A street's full name beats another's short one: "Broadway" isn't Broadway Terrace if there's a
   Broadway. A line's own street has to be the only one that its name fits.
+- A short name is ambiguous if it's also another street's without its directions or its last word, so
+  "Main" isn't taken for Main Ct if there's a N Main St or a Main Cove. Nor is it taken for those.
+  At an end of a stretch, such a street counts only if it crosses at some other corner.
 - A direction that's a street's own name has to be spelled as in the network, since S St NW isn't
   South St NW. That also goes for "West" in "West Avenue N", and in "West Court" with no "Street".
 - Ordinals in names are understood as words up to "twentieth". A bare number is a house number.

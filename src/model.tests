@@ -399,8 +399,8 @@ test "the records agree with the model" (seed: Int) { _ = check_against_model(se
 
 test "the model is tried on plenty of assigned lines, and plenty of refused ones" {
   var tried = List<(Text, Bool)>()
-  for seed in 0..300 { tried.append(check_against_model(seed)) }
-  expect 300 < tried.count(line => line.1) < 900
+  for seed in 0..500 { tried.append(check_against_model(seed)) }
+  expect 500 < tried.count(line => line.1) < 1500
   for wording in [
     "the end", "the dead end", "the gate", "Ash to", "Elm to", "Elm, ", "Ash, ", "-",
   ] {

@@ -106,6 +106,20 @@ pub fn short_key(street_key: Str) -> Str? {
   if short_street_types.has(last) { rest } else { none }
 }
 
+// What else people may call a street, by leaving off its directions or its last word, as "main" for
+// "n main st" or "main cove". These are too loose to assign a line by, but they put one in doubt.
+pub fn loose_keys(street_key: Str) -> List<Text> {
+  parts = street_key.words().list()
+  first = parts.find_where(word => not is_direction(word)) else return []
+  last = parts.find_last_where(word => not is_direction(word)) else panic("there's a first")
+  var keys = List<Text>()
+  for start in 0..=first {
+    for end in max(start + 1, last)..=last + 1 { keys.push(parts[start..end].join(" ")) }
+  }
+
+  keys.filter(key => key != street_key and key != short_key(street_key))
+}
+
 // "The bridge" and "bridge" are the same landmark.
 pub fn landmark_key(name: Str) -> Text {
   claim result == landmark_key_of(name)

@@ -25,6 +25,13 @@ test "a street's type can be left off" {
   expect short_key(key("Avenue B")) is none
 }
 
+test "a street's loose names leave off its directions or its last word" {
+  expect loose_keys(key("North Main Street")) == ["main", "main st"]
+  expect loose_keys(key("South St NW")) == ["south", "south st", "st"]
+  expect loose_keys(key("Elm Hill Cove")) == ["elm hill"]
+  expect loose_keys(key(each("Elm Hill Road", "Broadway", "North"))).is_empty()
+}
+
 test "names that are built from parts have the same key just when the parts are the same" {
   around = [["", ""], ["North", "N"], ["West", "W."], ["Southeast", "SE"]]
   own_names = ["Main", "Court", "St Marys", "Park Lane", "North", "N", "West", "W", "South", "S"]

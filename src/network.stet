@@ -19,6 +19,7 @@ pub type Network {
   segment_by_id: Map<Text, SegmentIndex> = Map(),
   street_by_key: Map<Text, StreetIndex> = Map(),
   streets_by_short_key: Map<Text, List<StreetIndex>> = Map(),
+  streets_by_loose_key: Map<Text, List<StreetIndex>> = Map(),
   // A street is listed at a node once for each of its segments' ends that's there.
   streets_by_node: Map<Text, List<StreetIndex>> = Map(),
   landmarks: Map<Text, List<Point>> = Map(),
@@ -94,6 +95,10 @@ pub fn Network.add_segment(edit self, segment: Segment) {
     @streets.push(Street { name: segment.street, segments: [] })
     if names.short_key(key) is some(short) {
       @streets_by_short_key.get_or_insert(short, []).push(street)
+    }
+
+    for loose in names.loose_keys(key) {
+      @streets_by_loose_key.get_or_insert(loose, []).push(street)
     }
   }
 
@@ -192,6 +197,12 @@ pub fn Network.streets_named(self, name: Str) -> List<StreetIndex> {
   key = names.key(name)
   if @street_by_key.get(key) is some(street) { return [street] }
   @streets_by_short_key.get(key) else []
+}
+
+// Other streets that someone may mean by this name, unless it's a street's full one.
+pub fn Network.streets_like(self, name: Str) -> List<StreetIndex> {
+  key = names.key(name)
+  if @street_by_key.has(key) { [] } else { @streets_by_loose_key.get(key) else [] }
 }
 
 pub fn Network.streets_at(self, node: Str) -> [StreetIndex] {

@@ -38,8 +38,10 @@ fn only_street(town: Network, name: Str) -> StreetIndex {
   claim if succeeds { meaning.is_only_street(town, result, name) }
 
   streets = town.streets_named(name)
-  if streets.size > 1 { fail Untraced.several_streets(name, streets) }
-  streets.first() else fail Untraced.unknown_street(name)
+  street = streets.first() else fail Untraced.unknown_street(name)
+  candidates = streets + town.streets_like(name)
+  if candidates.size > 1 { fail Untraced.several_streets(name, candidates) }
+  street
 }
 
 fn whole_street(town: Network, street: StreetIndex) -> List<Span> {
@@ -82,7 +84,25 @@ fn only_path(town: Network, street: StreetIndex, from: Place, to: Place) -> List
     any foot: Foot { road.covers(result, foot) }
   }
 
-  only_stretch(town, street, sites_of(town, street, from), sites_of(town, street, to))
+  starts = sites_of(town, street, from)
+  goals = sites_of(town, street, to)
+  refuse_doubtful_name(town, street, from, starts)
+  refuse_doubtful_name(town, street, to, goals)
+  only_stretch(town, street, starts, goals)
+}
+
+// Fails if a street with a name like the place's meets this one, away from all the place's sites.
+fn refuse_doubtful_name(town: Network, street: StreetIndex, place: Place, sites: [Site]) {
+  :named(name) = place else return
+  others = town.streets_like(name).filter(other => {
+    other != street and town.nodes_of(other).any(node => {
+      town.streets_at(node).has(street) and not sites.has(Site { point: :node(node) })
+    })
+  })
+
+  if not others.is_empty() {
+    fail Untraced.several_streets(name, town.streets_named(name) + others)
+  }
 }
 
 // Tries every site of one place with every site of the other, and insists on a single stretch.
