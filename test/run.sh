@@ -40,6 +40,12 @@ diff expected curbs.csv
 echo 'Elm Street, odd side, uphill, Mondays' | expect_exit 1 "$PROGRAM" streets.csv /dev/stdin
 expect_text err 'Other lines not assigned (1)'
 
+# A report that can't be written is lost output too.
+if [ -w /dev/full ]; then
+  expect_exit 3 sh -c '"$PROGRAM" streets.csv list.txt 2> /dev/full'
+  diff expected out
+fi
+
 expect_exit 2 "$PROGRAM" missing list.txt
 expect_text err 'no such file or folder'
 
