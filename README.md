@@ -21,7 +21,7 @@ error, so add `2> report.txt` to keep it. The example has one ambiguous line and
 | 0 | Every line was assigned, and none overlap. There may be gaps. |
 | 1 | The records were written, but a line wasn't assigned or some lines overlap. |
 | 2 | An option or an input file is wrong. Nothing was written. |
-| 3 | The records couldn't be written. |
+| 3 | The records or the report couldn't be written. |
 
 ## The network
 A CSV file with a row for each block, and these columns in any order. Others are ignored.

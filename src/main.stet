@@ -59,6 +59,21 @@ fn refuse_to_overwrite(input: cli.File, out: cli.File) {
   if is_same { fail bad_input("--out would overwrite {input}") }
 }
 
+// Unlike `io.print_error`, this notices a write that fails. The report quotes the input files, so
+// anything that a terminal would act on is replaced.
+fn print_report(report_text: Str) {
+  var shown = ""
+  for char in report_text.chars {
+    shown.push_char(
+      if char.is_unsafe_to_print() and char is not '\n' | '\t' { '\u{fffd}' } else { char }
+    )
+  }
+
+  if Stderr.write("{shown}\n") is not :done {
+    fail Failure { outcome: :output_lost, message: "can't write the report" }
+  }
+}
+
 fn run(options: Options) -> Outcome {
   if options.out is some(out) {
     refuse_to_overwrite(options.network, out)
@@ -73,7 +88,7 @@ fn run(options: Options) -> Outcome {
   }
 
   findings = report.of(town, sweeping)
-  io.print_error(findings.text)
+  print_report(findings.text)
   if findings.calls_for_changes { :needs_changes } else { :clean }
 }
 

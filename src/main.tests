@@ -47,6 +47,13 @@ test "the records are still written when a line is refused" with scenarios {
   })
 }
 
+test "the report passes none of the list's control characters to the terminal" with scenarios {
+  with_tool(() => {
+    write_file("list.txt", "Elm\u{1b}[2J\tSt\n")
+    expect run_command(command).stderr.contains("line 1: Elm\u{fffd}[2J\tSt\n")
+  })
+}
+
 test "bad input leaves the old records alone" with scenarios {
   with_tool(() => {
     expect run_command("x list.txt -o curbs.csv") == refused("x: no such file or folder")
