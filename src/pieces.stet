@@ -104,9 +104,8 @@ spec fn Overlap.is_true_of(self, covers: [Cover]) -> Bool {
 pub fn overlaps(length: Feet, covers: [Cover]) -> List<Overlap> {
   claim every overlap in result { overlap.is_true_of(covers) }
   claim every foot in 0..length {
-    if covers.count(cover => cover.start <= foot < cover.end) > 1 {
-      any overlap in result { overlap.start <= foot < overlap.end }
-    }
+    (covers.count(cover => cover.start <= foot < cover.end) > 1)
+      == any overlap in result { overlap.start <= foot < overlap.end }
   }
 
   var found = List<Overlap>(), start: Feet = 0

@@ -128,6 +128,8 @@ pub fn Segment.side_with(self, parity: Parity) -> Side? {
 }
 
 pub fn Segment.parity_on(self, side: Side) -> Parity? {
+  claim every parity: Parity { (result == parity) == (@side_with(parity) == side) }
+
   Parity.all.first_where(parity => @side_with(parity) == side)
 }
 
