@@ -1,7 +1,19 @@
 # Notes
 
 ## Open questions
-SPEC.md doesn't settle these. Each has the cautious answer for now.
+SPEC.md doesn't settle these. For the first four, the line is assigned with no warning, and the
+alternative is to refuse it.
+
+- **Where is "the end" of a street that jogs or has a break?** At the break, since no path crosses
+  it. "From First to the end" stops there, and the rest of the street is reported as a gap.
+- **Is "from 5 to 9" house numbers, even where 5 Ave and 9 Ave cross the street?** Yes. A bare number
+  is always a house number.
+- **In "Mon 8-10am; Thu 1-3pm, April to November", are the months for both days?** No. Hours and
+  months stop at a semicolon, so the Mondays are all year.
+- **Does "whole street" cover two streets with one name that never meet?** Yes, both, even if their
+  house numbers repeat.
+
+The rest have the cautious answer for now.
 
 - **Do two lines with different schedules on one curb add up?** No. That stretch is marked as a
   conflict and gets neither. A curb that's swept twice has both schedules on one line.
@@ -42,7 +54,8 @@ SPEC.md doesn't settle these. Each has the cautious answer for now.
   At an end of a stretch, such a street counts only if it crosses at some other corner.
 - A direction that's a street's own name has to be spelled as in the network, since S St NW isn't
   South St NW. That also goes for "West" in "West Avenue N", and in "West Court" with no "Street".
-- Ordinals in names are understood as words up to "twentieth". A bare number is a house number.
+- Ordinals in names are understood as words up to "twentieth". "Saint" isn't "St", "Mount" isn't
+  "Mt" and "N.W." isn't "NW", so those have to be spelled as in the network.
 - "Every second Tuesday", "first Mondays and Thursdays", "second last Friday" and "1:00-3:00" are
   refused as unclear. "Second Tuesdays", "first Mondays and every Thursday", "second and last
   Friday" and "1-3pm" aren't.

@@ -40,7 +40,8 @@ right and all distances are as seen from `from_node`.
 ## The list
 Each line is `street, side, stretch, schedule`. Blank lines and those that start with `#` are skipped.
 
-- **Street.** Case and the usual abbreviations don't matter, and `First` will do for `1st Ave`.
+- **Street.** Case doesn't matter, nor do the usual abbreviations of street types and directions.
+  `First` will do for `1st Ave`, unless it could be another street, such as `N 1st St`.
   Leave out any comma that's in a name.
 - **Side.** `odd side`, `even side` or `both sides`.
 - **Stretch.** `from A to B` or `between A and B`, where each end is a cross street, a landmark, a
@@ -48,7 +49,7 @@ Each line is `street, side, stretch, schedule`. Blank lines and those that start
   `the 100 block`. Or `whole street`.
 - **Schedule.** Days, then hours and months if you like: `second Tuesdays`, `1st & 3rd Fri`,
   `Mon-Fri 8-10am`, `Wednesdays, 22:00-02:00, April to November`. Put a semicolon between days that
-  have different hours.
+  have different hours, and repeat any months on each side of it.
 
 If a line has more than one path, as on a loop or where a cross street jogs, write it as a range of
 house numbers, or add a landmark for the corner that you mean.
@@ -100,12 +101,18 @@ Only tested:
   that reversing a drawing doesn't change which lines are refused. Thousands of generated towns are
   checked foot by foot against a slow model that tries every path. They have loops, breaks, dead
   ends, short names that fit two streets, and landmarks on other streets.
+- That a short name is refused when it only resembles another street's, as `Main` does `N Main St`,
+  and that a line is never counted twice on one foot, as an overlap with itself. The generated towns
+  check both.
 - Writing the records and the report. For the generated towns, the records' columns are compared
   with the model's, and so is the report's list of refused lines, overlaps and gaps, and its totals.
   The explanation under each refused line is checked on examples.
 - Reading schedules. Generated ones, in varied wordings, have to keep their days, hours and months.
-  The unclear wordings that are refused are checked on examples.
-- Reading the files and the rest of each line, and which spellings count as the same name. These are
-  checked on examples, and the proofs take their answers as given.
+  Those that repeat a weekly day, or lack a range's end, have to be refused. Other unclear wordings
+  are checked on examples.
+- Reading the files, splitting the list into lines, reading the rest of each line, and which
+  spellings count as the same name. The proofs take their answers as given. Line endings, ranges of
+  numbers and directions in names are checked on generated input, and the rest on examples.
 - That a run finishes without a panic, and its size. A network of 96,000 segments with a list of
-  96,000 lines takes about 4 seconds and 100 MB.
+  96,000 lines takes about 4 seconds and 100 MB. Each line's time grows with its own street, to
+  about 12 ms where 20,000 segments share one name.
