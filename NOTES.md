@@ -6,8 +6,8 @@ alternative is to refuse it.
 
 - **Where is "the end" of a street that jogs or has a break?** At the break, since no path crosses
   it. "From First to the end" stops there, and the rest of the street is reported as a gap.
-- **Is "from 5 to 9" house numbers, even where 5 Ave and 9 Ave cross the street?** Yes. A bare number
-  is always a house number.
+- **Is "from 5 to 9" house numbers, even where 5 Ave and 9 Ave cross the street?** Yes. A bare
+  number is always a house number.
 - **In "Mon 8-10am; Thu 1-3pm, April to November", are the months for both days?** No. Hours and
   months stop at a semicolon, so the Mondays are all year.
 - **Does "whole street" cover two streets with one name that never meet?** Yes, both, even if their
@@ -49,9 +49,9 @@ The rest have the cautious answer for now.
   be either point.
 - A street's full name beats another's short one: "Broadway" isn't Broadway Terrace if there's a
   Broadway. A line's own street has to be the only one that its name fits.
-- A short name is ambiguous if it's also another street's without its directions or its last word, so
-  "Main" isn't taken for Main Ct if there's a N Main St or a Main Cove. Nor is it taken for those.
-  At an end of a stretch, such a street counts only if it crosses at some other corner.
+- A short name is ambiguous if it's also another street's without its directions or its last word,
+  so "Main" isn't taken for Main Ct if there's a N Main St or a Main Cove. Nor is it taken for
+  those. At an end of a stretch, such a street counts only if it crosses at some other corner.
 - A direction that's a street's own name has to be spelled as in the network, since S St NW isn't
   South St NW. That also goes for "West" in "West Avenue N", and in "West Court" with no "Street".
 - Ordinals in names are understood as words up to "twentieth". "Saint" isn't "St", "Mount" isn't

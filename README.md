@@ -114,5 +114,5 @@ Only tested:
   spellings count as the same name. The proofs take their answers as given. Line endings, ranges of
   numbers and directions in names are checked on generated input, and the rest on examples.
 - That a run finishes without a panic, and its size. A network of 96,000 segments with a list of
-  96,000 lines takes about 4 seconds and 100 MB. Each line's time grows with its own street, to
+  96,000 lines takes about 4 seconds and 110 MB. Each line's time grows with its own street, to
   about 12 ms where 20,000 segments share one name.
