@@ -92,3 +92,60 @@ test "a reader that goes away ends the tool with 141" with scenarios {
     expect process.wait_for_exit(1m) == 141
   })
 }
+
+// The streets and the records are given without their headers. `heading` is the report's first
+// line.
+fn expect_run(streets: Str, list: Str, records: Str, exit_code: Int, heading: Str) {
+  with_tool(() => {
+    write_file("streets.csv", towns.header + streets)
+    write_file("list.txt", list)
+    ran = run_command("streets.csv list.txt")
+    expect ran.stdout.lines()[1..] == records.lines()
+    expect ran.exit_code == exit_code and ran.stderr.lines()[0] == heading
+  })
+}
+
+test "the end of a street that jogs is refused" with scenarios {
+  streets = """
+    E1,Elm St,1,2,400,101,199,100,198
+    E2,Elm St,3,4,300,201,299,200,298
+    F1,1st Ave,1,5,200,,,,
+    S1,2nd Ave,2,3,60,,,,
+    """
+  list = """
+    Elm Street, odd side, from First to the end, Mondays
+    Elm Street, even side, whole street, Tuesdays
+    """
+  records = """
+    E1,Elm St,left,odd,0,400,unscheduled,,
+    E1,Elm St,right,even,0,400,scheduled,Tuesdays,2
+    E2,Elm St,left,odd,0,300,unscheduled,,
+    E2,Elm St,right,even,0,300,scheduled,Tuesdays,2
+    F1,1st Ave,left,,0,200,unscheduled,,
+    F1,1st Ave,right,,0,200,unscheduled,,
+    S1,2nd Ave,left,,0,60,unscheduled,,
+    S1,2nd Ave,right,,0,60,unscheduled,,
+    """
+  expect_run(streets, list, records, exit_code: 1, heading: "Ambiguous lines, not assigned (1)")
+}
+
+test "a dead end is still found, and so is the end of a street in one part" with scenarios {
+  streets = """
+    E1,Elm St,2,1,400,198,100,199,101
+    E2,Elm St,3,4,300,201,299,200,298
+    F1,1st Ave,1,5,200,2,48,1,49
+    """
+  list = """
+    Elm Street, odd side, from First to the dead end, Mondays
+    First Avenue, even side, from Elm to the end, Fridays
+    """
+  records = """
+    E1,Elm St,left,even,0,400,unscheduled,,
+    E1,Elm St,right,odd,0,400,scheduled,Mondays,1
+    E2,Elm St,left,odd,0,300,unscheduled,,
+    E2,Elm St,right,even,0,300,unscheduled,,
+    F1,1st Ave,left,even,0,200,scheduled,Fridays,2
+    F1,1st Ave,right,odd,0,200,unscheduled,,
+    """
+  expect_run(streets, list, records, exit_code: 0, heading: "Unswept gaps (4)")
+}
