@@ -283,12 +283,27 @@ fn Town.walks(self, street: Text, at: Text, goal: Text, passed: [Text]) -> List<
   found
 }
 
+// Each pair of the street's blocks with no walk from one to the other.
+fn Town.blocks_apart(self, street: Text) -> List<(Int, Int)> {
+  own = @blocks_of([street])
+  own
+    .flat_map(a => own.map(b => (a, b)))
+    .filter(((a, b)) => @walks(street, @spot(a, 0), @spot(b, 0), []).is_empty())
+}
+
+// Whether the stretch is worded in a way that can mean two things on this street.
+fn Town.is_guess(self, street: Text, line: Line) -> Bool {
+  line.reach is :ends(from, to)
+    and [from, to].has(:named("the end"))
+    and not @blocks_apart(street).is_empty()
+}
+
 fn Town.meaning(self, line: Line) -> Meaning {
   if line.is_comment { return :comment }
   streets = @streets_named(line.street)
   if line.day == "often" or streets.is_empty() { return :nothing }
   [street] = streets else return :ambiguous
-  if not @blocks_like(line.street).is_empty() { return :ambiguous }
+  if not @blocks_like(line.street).is_empty() or @is_guess(street, line) { return :ambiguous }
   if line.reach is :ends(from, to) {
     if [from, to].any(end => @spots(street, end).is_empty()) { return :nothing }
     if [from, to].any(end => @may_be_elsewhere(street, end)) { return :ambiguous }
