@@ -1,11 +1,9 @@
 # Notes
 
 ## Open questions
-SPEC.md doesn't settle these. For the first four, the line is assigned with no warning, and the
+SPEC.md doesn't settle these. For the first three, the line is assigned with no warning, and the
 alternative is to refuse it.
 
-- **Where is "the end" of a street that jogs or has a break?** At the break, since no path crosses
-  it. "From First to the end" stops there, and the rest of the street is reported as a gap.
 - **Is "from 5 to 9" house numbers, even where 5 Ave and 9 Ave cross the street?** Yes. A bare
   number is always a house number.
 - **In "Mon 8-10am; Thu 1-3pm, April to November", are the months for both days?** No. Hours and
@@ -45,6 +43,7 @@ The rest have the cautious answer for now.
   and a pair with no path or no length between them is left out. So "from Main to Main" is the whole
   of a crescent, and "from First to the end" is clear if First is the other end.
 - "The end" is any place where the street stops. "The dead end" is one that no other street meets.
+  On a street in several parts, "the end" is refused even if a landmark has that name.
 - A landmark is a single point. A name that's listed twice on one street, with or without "the", may
   be either point.
 - A street's full name beats another's short one: "Broadway" isn't Broadway Terrace if there's a

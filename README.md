@@ -54,6 +54,12 @@ Each line is `street, side, stretch, schedule`. Blank lines and those that start
 If a line has more than one path, as on a loop or where a cross street jogs, write it as a range of
 house numbers, or add a landmark for the corner that you mean.
 
+These wordings can mean two things, so they're refused. A *part* of a street is a set of its blocks
+that join up through its own blocks. A street that jogs, or is broken by a railway, has several.
+
+- **`the end` of a street in several parts.** Name a cross street, a landmark or `the dead end`, with
+  a line for each part, or write a range of house numbers.
+
 ## The records
 A row of CSV for each piece of each curb, such as these from the example:
 

@@ -1,4 +1,5 @@
 // The town's segments and landmarks, and the places on them that have names.
+import graph
 import ./names
 import ./pieces { Feet }
 import ./segment { Segment }
@@ -227,4 +228,19 @@ pub fn Network.nodes_of(self, street: StreetIndex) -> Set<Text> {
   }
 
   nodes
+}
+
+// A street's segments, in groups that join up through its own segments. A street that jogs, or is
+// broken by a railway, has several.
+pub fn Network.parts_of(self, street: StreetIndex) -> List<List<SegmentIndex>> {
+  own = @streets[street].segments
+  var joined = graph.UnionFind.new(), first_at_node = Map<Text, Size>()
+  for i, index in own {
+    _ = joined.union(i, first_at_node.get_or_insert(@segments[index].start_node, i))
+    _ = joined.union(i, first_at_node.get_or_insert(@segments[index].end_node, i))
+  }
+
+  var parts = Map<Size, List<SegmentIndex>>()
+  for i, index in own { parts.get_or_insert(joined.find(i), []).push(index) }
+  parts.values()
 }

@@ -58,6 +58,7 @@ fn is_ambiguous(reason: Reason) -> Bool {
   match why {
     :several_streets(_, _) | :several_paths(_, _) => true
     :repeated_number(_, _, _) | :unknown_side(_, _) => true
+    :end_of_parts(_) => true
     :unknown_street(_) | :unknown_place(_, _) | :no_such_numbers(_) => false
     :no_path(_) | :no_length => false
   }
@@ -100,6 +101,9 @@ fn untraced_text(town: Network, problem: Untraced) -> Text {
       + "{segment_text(town, first)} and {segment_text(town, second)}."
     :unknown_side(segment, parity) =>
       "The address ranges don't show which side is {parity.name} on {segment_text(town, segment)}."
+    :end_of_parts(street) =>
+      "{town.streets[street].name} jogs or has a break, and \"the end\" could be there or beyond. "
+        + "Name a cross street, a landmark or the dead end, or write a range of house numbers."
   }
 }
 

@@ -62,6 +62,7 @@ test "each kind of ambiguous line is explained" {
     ("Elm, odd, whole street", `"Elm" could be Elm St or Elm Ct.`),
     ("Elm St, odd, Elm Ct to Ash", "Two of them are:\n      1 (0-50 ft)\n      2 (0-50 ft)"),
     ("Elm St, odd, 1-11", "Number 9 is on two curbs: Elm St segment 1 (Elm Ct to Ash St) and"),
+    ("Elm St, odd, Ash to the end", "or beyond. Name a cross street, a landmark or the dead end"),
     ("Ash, odd, whole street", "which side is odd on Ash St segment 5 (Elm St to node f)."),
   )
   text = report_on(awkward_town(), "{line}, Mon").text
@@ -182,6 +183,7 @@ test "the drawn reports have plenty of each kind of entry" {
     "More than one path",
     "on two curbs",
     "which side is",
+    "jogs or has a break",
     "Can't read",
     "has no number",
     "isn't a cross street",

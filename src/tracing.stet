@@ -21,6 +21,7 @@ pub type Untraced =
   | no_such_numbers(StreetIndex)
   | repeated_number(HouseNumber, SegmentIndex, SegmentIndex)
   | unknown_side(SegmentIndex, Parity)
+  | end_of_parts(StreetIndex)
 
 pub fn curbs_of(town: Network, line: Description) -> List<CurbSpan> {
   claim if succeeds { meaning.is_meant_by(town, line, result) }
@@ -84,12 +85,18 @@ fn only_path(town: Network, street: StreetIndex, from: Place, to: Place) -> List
     any foot: Foot { road.covers(result, foot) }
   }
 
+  if [from, to].any(is_the_end) and town.parts_of(street).size > 1 {
+    fail Untraced.end_of_parts(street)
+  }
+
   starts = sites_of(town, street, from)
   goals = sites_of(town, street, to)
   refuse_doubtful_name(town, street, from, starts)
   refuse_doubtful_name(town, street, to, goals)
   only_stretch(town, street, starts, goals)
 }
+
+fn is_the_end(place: Place) -> Bool { place is :named(name) and names.landmark_key(name) == "end" }
 
 // Fails if a street with a name like the place's meets this one, away from all the place's sites.
 fn refuse_doubtful_name(town: Network, street: StreetIndex, place: Place, sites: [Site]) {

@@ -99,6 +99,22 @@ test "a path doesn't leave its street to cross a break" {
   expect traced(town, "Elm, odd, 1 to 19") == ["1 left 0-9", "3 left 0-9"]
 }
 
+test "a street in several parts has no one end, however that's spelled" {
+  town = towns.of(["1,Elm St,a,b,9,1,9,,", "2,Ash St,a,c,9,,,,", "3,Elm St,c,d,9,11,19,,"])
+  stretch = each("1 to the end", "from The End to 19", "between Ash and end", "Pine to the end")
+  expect traced(town, "Elm, odd, {stretch}") fails Untraced.end_of_parts(0)
+}
+
+test "blocks that are listed out of order are one part if they join up" {
+  town = towns.of([
+    "1,Elm St,a,b,9,1,9,,",
+    "2,Elm St,d,c,9,29,21,,",
+    "3,Elm St,c,b,9,19,11,,",
+    "4,Ash St,a,x,9,,,,",
+  ])
+  expect traced(town, "Elm, odd, Ash to the end").size == 3
+}
+
 test "a block with no odd side stops the whole line" {
   town = towns.of(["1,Elm St,a,b,9,1,9,2,8", "2,Elm St,b,c,9,,,,", "3,Elm St,c,d,9,11,20,,"])
   expect traced(town, "Elm, odd, whole street") fails Untraced.unknown_side(1, :odd)
