@@ -149,3 +149,21 @@ test "a dead end is still found, and so is the end of a street in one part" with
     """
   expect_run(streets, list, records, exit_code: 0, heading: "Unswept gaps (4)")
 }
+
+test "months on only some days are refused" with scenarios {
+  streets = """
+    E1,Elm St,1,2,400,101,199,100,198
+    """
+  list = """
+    Elm Street, odd side, 101 to 149, Mon 8-10am; Thu 1-3pm, April to November
+    Elm Street, odd side, 151 to 199, Thu 1-3pm, April to November; Mon 8-10am
+    Elm Street, even side, 100 to 148, Mon 8-10am, January to December; Thu 1-3pm, April to November
+    Elm Street, even side, 150 to 198, Mon; Thu 1-3pm
+    """
+  records = """
+    E1,Elm St,left,odd,0,400,unscheduled,,
+    E1,Elm St,right,even,0,200,scheduled,"Mondays, 08:00-10:00, January to December; Thursdays, 13:00-15:00, April to November",3
+    E1,Elm St,right,even,200,400,scheduled,"Mondays; Thursdays, 13:00-15:00",4
+    """
+  expect_run(streets, list, records, exit_code: 1, heading: "Other lines not assigned (2)")
+}
