@@ -266,7 +266,11 @@ test "the standard form keeps the days, hours and months that were written" (see
     }
 
     written = parts.join("; ")
-    if days_by_times.any((_, days) => days.has_idle_mention()) {
+    seasonal = days_by_times.count((times, _) => month_names.any(month => times.contains(month)))
+
+    // They may be meant for the other days too.
+    has_loose_months = 0 < seasonal < days_by_times.size
+    if has_loose_months or days_by_times.any((_, days) => days.has_idle_mention()) {
       expect (written, standard_form(written) else "refused") == (written, "refused")
       continue
     }
