@@ -1,13 +1,11 @@
 # Notes
 
 ## Open questions
-SPEC.md doesn't settle these. For the first three, the line is assigned with no warning, and the
+SPEC.md doesn't settle these. For the first two, the line is assigned with no warning, and the
 alternative is to refuse it.
 
 - **Is "from 5 to 9" house numbers, even where 5 Ave and 9 Ave cross the street?** Yes. A bare
   number is always a house number.
-- **In "Mon 8-10am; Thu 1-3pm, April to November", are the months for both days?** No. Hours and
-  months stop at a semicolon, so the Mondays are all year.
 - **Does "whole street" cover two streets with one name that never meet?** Yes, both, even if their
   house numbers repeat.
 
@@ -60,6 +58,7 @@ The rest have the cautious answer for now.
   Friday" and "1-3pm" aren't.
 - A schedule is refused if it names a weekly day again for the same hours and months, as "Mon-Fri
   daily" and "Tuesdays, second Tuesday of the month" do.
+- Hours stop at a semicolon, so in "Mon; Thu 1-3pm" the Mondays have none.
 - A range of days, hours or months needs two different ends, so "Sunday to Sunday" and "from April"
   are refused.
 - Two schedules are the same if they have the same days for the same hours and months, so "Mon; Thu"

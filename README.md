@@ -59,6 +59,8 @@ that join up through its own blocks. A street that jogs, or is broken by a railw
 
 - **`the end` of a street in several parts.** Name a cross street, a landmark or `the dead end`, with
   a line for each part, or write a range of house numbers.
+- **Months on only some days,** as in `Mon 8-10am; Thu 1-3pm, April to November`. Give months in every
+  piece between semicolons, and write `January to December` for one that's all year.
 
 ## The records
 A row of CSV for each piece of each curb, such as these from the example:

@@ -1,7 +1,7 @@
 // Reads one line of the list, such as "Elm Street, odd side, from First to the bridge, Tuesdays".
 import unicode
 import ./names
-import ./schedule
+import ./schedule { Doubt }
 import ./segment { HouseNumber, Parity }
 
 pub type Sides = both | only(Parity)
@@ -16,7 +16,7 @@ pub type Extent =
 
 pub data Description { street: Text, sides: Sides, extent: Extent, schedule: Text }
 
-pub type Unreadable = missing_part | sides(Text) | extent(Text) | schedule(Text)
+pub type Unreadable = missing_part | sides(Text) | extent(Text) | schedule(Text) | doubt(Doubt)
 
 pub fn read(line: Str) -> Description {
   claim if succeeds { result.extent is not :between(:house(_), :house(_)) }
@@ -28,8 +28,13 @@ pub fn read(line: Str) -> Description {
     street: parts[0],
     sides: read_sides(parts[1]) else fail Unreadable.sides(parts[1]),
     extent: read_extent(parts[2]) else fail Unreadable.extent(parts[2]),
-    schedule: schedule.standard_form(when) else fail Unreadable.schedule(when),
+    schedule: read_schedule(when),
   }
+}
+
+fn read_schedule(text: Str) -> Text {
+  standard = schedule.standard_form(text) catch doubt { fail Unreadable.doubt(doubt) }
+  standard else fail Unreadable.schedule(text)
 }
 
 fn read_sides(text: Str) -> Sides? {

@@ -81,6 +81,9 @@ fn unreadable_text(part: Unreadable) -> Text {
       + "Write it like: from First to Third, 101 to 149, or whole street."
     :schedule(text) => "Can't read \"{text}\" as one clear schedule. "
       + "Write it like: second Tuesdays, or Mondays and Thursdays 8am-10am."
+    :doubt(:months_on_some_days) =>
+      "Only some of the days have months, which may be meant for all. "
+        + "Give months on each side of every semicolon, and write January to December for all year."
   }
 }
 

@@ -18,6 +18,9 @@ const months: List<Text> =
   "january february march april may june july august september october november december".words()
     .map(word => "{word}")
 
+// Wordings that can be read, but in two ways, and that the report has advice for.
+pub type Doubt = months_on_some_days
+
 // The words that are still to be read.
 type Words { all: List<Text>, at: Size = 0 }
 
@@ -29,25 +32,28 @@ fn Days.repeats_a_weekly_day(self) -> Bool {
 }
 
 // Schedules that differ in their hours or months are separated by semicolons. Days that share both
-// are listed together, even if they were written apart.
+// are listed together, even if they were written apart. It fails with a Doubt, and is none for
+// anything else that's unclear.
 pub fn standard_form(text: Str) -> Text? {
-  var days_by_times = Map<Text, Days>()
+  var days_by_times = Map<Text, Days>(), has_season = false, lacks_season = false
   for part in text.split(';') {
-    (days, times) = try read_part(part)
-    edit together = days_by_times.get_or_insert(times, Days {})
+    (days, hours, season) = try read_part(part)
+    if season.is_empty() { lacks_season = true } else { has_season = true }
+    edit together = days_by_times.get_or_insert(hours + season, Days {})
     together.weekly.extend(days.weekly)
     together.monthly.add_all(days.monthly)
     if together.repeats_a_weekly_day() { return none }
   }
 
+  if has_season and lacks_season { fail Doubt.months_on_some_days }
   days_by_times
     .map((times, days) => days_in_words(days.weekly, days.monthly) + times)
     .sorted()
     .join("; ")
 }
 
-// Returns the days, and the standard form of any hours and months that follow them.
-fn read_part(text: Str) -> (Days, Text)? {
+// Returns the days, and the standard forms of any hours and any months that follow them.
+fn read_part(text: Str) -> (Days, Text, Text)? {
   spaced =
     text.replace("-", " to ").replace("–", " to ").replace("&", " and ").replace("/", " and ")
   plain = spaced.lower_ascii().replace("a.m", "am").replace("p.m", "pm")
@@ -56,15 +62,15 @@ fn read_part(text: Str) -> (Days, Text)? {
   joined = plain.replace(", last", " and last")
   var words = Words { all: names.words(joined.replace("am", " am").replace("pm", " pm")) }
   days = try words.days()
-  var times = ""
+  var hours = "", season = ""
   var says_from = words.skip("from")
   if words.is_at_time() {
-    times += ", {try words.hours()}"
+    hours = ", {try words.hours()}"
     says_from = words.skip("from")
   }
 
-  if says_from or words.next() is not none { times += ", {try words.season(says_from)}" }
-  if words.next() is none { (days, times) } else { none }
+  if says_from or words.next() is not none { season = ", {try words.season(says_from)}" }
+  if words.next() is none { (days, hours, season) } else { none }
 }
 
 fn Words.next(self) -> Str? { @all.get(@at) }

@@ -22,7 +22,7 @@ test "each wording has one standard form" {
     ("Mondays 10pm–2am", "Mondays, 22:00-02:00"),
     ("Mondays midnight to 6am", "Mondays, 00:00-06:00"),
     ("Mondays, Apr through Nov", "Mondays, April to November"),
-    ("Thu 1-3pm; Mon 8-10am, May", "Mondays, 08:00-10:00, May; Thursdays, 13:00-15:00"),
+    ("Thu, Jan-Dec; Mon 8-10am, May", "Mondays, 08:00-10:00, May; Thursdays, January to December"),
   )
   expect standard_form(written) == standard
   expect standard_form(standard) == standard
@@ -42,6 +42,11 @@ test "a schedule that could be read in two ways is refused" {
     "Mondays 8am-10:00",
   )
   expect standard_form(written) is none
+}
+
+test "months are given for every piece or for none" {
+  written = each("Thu 1-3pm; Mon 8-10am, May", "Mon, Apr-Nov; Thu", "Mon, May; Tue; Wed, May")
+  expect standard_form(written) fails Doubt.months_on_some_days
 }
 
 test "days that narrow one another aren't added up" {
@@ -86,7 +91,7 @@ const vocabulary: List<Text> =
 test "a standard form reads back as itself" (picks: List<u8>) {
   written =
     "Tuesdays " + picks.first_items(6).map(pick => vocabulary[pick % vocabulary.size]).join(" ")
-  standard = standard_form(written) else return
+  standard = (standard_form(written) catch _ { none }) else return
   expect standard_form(standard) == standard
 }
 
@@ -266,12 +271,14 @@ test "the standard form keeps the days, hours and months that were written" (see
     }
 
     written = parts.join("; ")
-    seasonal = days_by_times.count((times, _) => month_names.any(month => times.contains(month)))
-
-    // They may be meant for the other days too.
-    has_loose_months = 0 < seasonal < days_by_times.size
-    if has_loose_months or days_by_times.any((_, days) => days.has_idle_mention()) {
+    if days_by_times.any((_, days) => days.has_idle_mention()) {
       expect (written, standard_form(written) else "refused") == (written, "refused")
+      continue
+    }
+
+    seasonal = days_by_times.count((times, _) => month_names.any(month => times.contains(month)))
+    if 0 < seasonal < days_by_times.size {
+      expect standard_form(written) fails Doubt.months_on_some_days
       continue
     }
 
