@@ -167,3 +167,63 @@ test "months on only some days are refused" with scenarios {
     """
   expect_run(streets, list, records, exit_code: 1, heading: "Other lines not assigned (2)")
 }
+
+test "numbers that may be cross streets are refused" with scenarios {
+  streets = """
+    E1,Elm St,1,2,500,1,9,2,10
+    E2,Elm St,2,3,400,11,49,12,50
+    A5,5 Ave,2,4,200,,,,
+    A9,W 9th Ave,3,5,200,,,,
+    K1,Oak Rd,1,6,100,,,,
+    """
+  list = """
+    Elm Street, odd side, from 5 to 9, Mondays
+    Elm Street, odd side, 5-9, Tuesdays
+    Elm Street, odd side, from 5 to Oak, Fridays
+    Elm Street, even side, from #5 to 9, Thursdays
+    """
+  records = """
+    E1,Elm St,left,odd,0,500,unscheduled,,
+    E1,Elm St,right,even,0,200,unscheduled,,
+    E1,Elm St,right,even,200,400,scheduled,Thursdays,4
+    E1,Elm St,right,even,400,500,unscheduled,,
+    E2,Elm St,left,odd,0,400,unscheduled,,
+    E2,Elm St,right,even,0,400,unscheduled,,
+    A5,5 Ave,left,,0,200,unscheduled,,
+    A5,5 Ave,right,,0,200,unscheduled,,
+    A9,W 9th Ave,left,,0,200,unscheduled,,
+    A9,W 9th Ave,right,,0,200,unscheduled,,
+    K1,Oak Rd,left,,0,100,unscheduled,,
+    K1,Oak Rd,right,,0,100,unscheduled,,
+    """
+  expect_run(streets, list, records, exit_code: 1, heading: "Ambiguous lines, not assigned (3)")
+}
+
+test "numbers are houses if one has a #, or isn't a cross street's" with scenarios {
+  streets = """
+    E1,Elm St,1,2,500,1,9,2,10
+    E2,Elm St,2,3,400,11,49,12,50
+    A5,5 Ave,2,4,200,,,,
+    A9,W 9th Ave,3,5,200,,,,
+    K1,Oak Rd,1,6,100,,,,
+    """
+  list = """
+    Elm Street, odd side, 5 to 49, Mondays
+    Elm Street, even side, from #5 to Oak, Thursdays
+    """
+  records = """
+    E1,Elm St,left,odd,0,200,unscheduled,,
+    E1,Elm St,left,odd,200,500,scheduled,Mondays,1
+    E1,Elm St,right,even,0,300,scheduled,Thursdays,2
+    E1,Elm St,right,even,300,500,unscheduled,,
+    E2,Elm St,left,odd,0,400,scheduled,Mondays,1
+    E2,Elm St,right,even,0,400,unscheduled,,
+    A5,5 Ave,left,,0,200,unscheduled,,
+    A5,5 Ave,right,,0,200,unscheduled,,
+    A9,W 9th Ave,left,,0,200,unscheduled,,
+    A9,W 9th Ave,right,,0,200,unscheduled,,
+    K1,Oak Rd,left,,0,100,unscheduled,,
+    K1,Oak Rd,right,,0,100,unscheduled,,
+    """
+  expect_run(streets, list, records, exit_code: 0, heading: "Unswept gaps (6)")
+}
