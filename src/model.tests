@@ -16,8 +16,16 @@ pub data Town { blocks: List<Block>, landmarks: List<Landmark> }
 pub type End = named(Text) | house(Int)
 pub type Reach = whole | numbers(Int, Int) | ends(End, End)
 
-// `remainder` is 1 for the odd side, 0 for the even side and none for both.
-pub data Line { street: Text, remainder: Int?, reach: Reach, day: Text, is_comment: Bool }
+// `remainder` is 1 for the odd side, 0 for the even side and none for both. `marks` is what's
+// written before each end, if it's a number.
+pub data Line {
+  street: Text,
+  remainder: Int?,
+  reach: Reach,
+  marks: (Text, Text) = ("", ""),
+  day: Text,
+  is_comment: Bool,
+}
 
 // A block, a side and a foot.
 pub type CurbFoot = (Int, Int, Int)
@@ -50,6 +58,13 @@ fn draw_block(edit rng: random.Rng, street: Str, index: Int, from: Int, to: Int)
   Block { street, from, to, length: rng.between(1, 11), ranges }
 }
 
+const numbered_streets: List<(Text, Int)> = [
+  ("3 Ave", 3),
+  ("W 3rd St", 3),
+  ("Fourth Ave", 4),
+  ("13th St NW", 13),
+]
+
 // Most blocks of Elm Street carry on from the last, and the rest make loops, forks and breaks.
 // A cross street that meets it twice is a way round, which a path mustn't take.
 fn draw_town(edit rng: random.Rng) -> Town {
@@ -78,6 +93,12 @@ fn draw_town(edit rng: random.Rng) -> Town {
     }
   }
 
+  // These may meet Elm Street, or only one of its cross streets.
+  for n, (street, _) in numbered_streets {
+    node = if rng.chance(0.8) { rng.below(count + 1) } else { 100 }
+    if rng.chance(0.4) { blocks.push(draw_block(edit rng, street, 0, node, 200 + n)) }
+  }
+
   landmarks = List.filled_by(rng.between(1, 3), i => {
     name = if i == 0 { "gate" } else { draw_name(edit rng, ["gate", "gate", "Oak", "dead end"]) }
     block = rng.below(if i == 0 and rng.chance(0.8) { count } else { blocks.size })
@@ -91,6 +112,11 @@ const place_names: List<Text> = [
   "the gate", "the gate", "the end", "the dead end", "Oak Ave", "Oak", "Ash Ave", "Ash", "Elm",
 ]
 
+fn draw_number(edit rng: random.Rng, highest: Int) -> Int {
+  if rng.chance(0.7) { return rng.below(highest) }
+  numbered_streets[rng.below(numbered_streets.size)].1
+}
+
 fn draw_line(edit rng: random.Rng, town: Town) -> Line {
   street = if rng.chance(0.7) {
     "Elm St"
@@ -102,21 +128,22 @@ fn draw_line(edit rng: random.Rng, town: Town) -> Line {
   named = End.named(place_names[rng.below(place_names.size)])
   reach: Reach = match rng.below(10) {
     0 => :whole
-    1 | 2 => :numbers(rng.below(highest), rng.below(highest))
-    3 => :ends(named, :house(rng.below(highest)))
-    4 => :ends(:house(rng.below(highest)), named)
+    1 | 2 => :numbers(draw_number(edit rng, highest), draw_number(edit rng, highest))
+    3 => :ends(named, :house(draw_number(edit rng, highest)))
+    4 => :ends(:house(draw_number(edit rng, highest)), named)
     else => :ends(named, :named(place_names[rng.below(place_names.size)]))
   }
 
   remainder: Int? = if rng.chance(0.3) { none } else { rng.below(2) }
   day = if rng.chance(0.05) { "often" } else { draw_name(edit rng, ["Mondays", "Fridays"]) }
-  Line { street, remainder, reach, day, is_comment: rng.chance(0.05) }
+  marks = (draw_name(edit rng, ["", "", "", "#"]), draw_name(edit rng, ["", "", "", "#"]))
+  Line { street, remainder, reach, marks, day, is_comment: rng.chance(0.05) }
 }
 
-fn End.text(self) -> Text {
+fn End.text(self, mark: Str) -> Text {
   match self {
     :named(name) => name
-    :house(n) => "{n}"
+    :house(n) => "{mark}{n}"
   }
 }
 
@@ -129,8 +156,9 @@ pub fn Line.text(self) -> Text {
 
   stretch = match @reach {
     :whole => "whole street"
-    :numbers(a, b) => if "{b}".size < "{a}".size { "{a} to {b}" } else { "{a}-{b}" }
-    :ends(from, to) => "from {from.text()} to {to.text()}"
+    :numbers(a, b) =>
+      "{@marks.0}{a}{if "{b}".size < "{a}".size { " to " } else { "-" }}{@marks.1}{b}"
+    :ends(from, to) => "from {from.text(@marks.0)} to {to.text(@marks.1)}"
   }
 
   "{if @is_comment { "# " } else { "" }}{@street}, {side}, {stretch}, {@day}"
@@ -291,11 +319,24 @@ fn Town.blocks_apart(self, street: Text) -> List<(Int, Int)> {
     .filter(((a, b)) => @walks(street, @spot(a, 0), @spot(b, 0), []).is_empty())
 }
 
+// Whether this end is a number with no mark, and a street with that number meets this street.
+fn Town.may_be_street(self, street: Text, number: Int, mark: Str) -> Bool {
+  nodes = @blocks_of([street]).flat_map(i => [@blocks[i].from, @blocks[i].to])
+  mark.is_empty() and @blocks.any(block => {
+    numbered_streets.has((block.street, number)) and (nodes.has(block.from) or nodes.has(block.to))
+  })
+}
+
 // Whether the stretch is worded in a way that can mean two things on this street.
 fn Town.is_guess(self, street: Text, line: Line) -> Bool {
-  line.reach is :ends(from, to)
-    and [from, to].has(:named("the end"))
-    and not @blocks_apart(street).is_empty()
+  (first, last) = line.marks
+  match line.reach {
+    :whole => false
+    :numbers(a, b) => @may_be_street(street, a, first) and @may_be_street(street, b, last)
+    :ends(:house(a), _) if @may_be_street(street, a, first) => true
+    :ends(_, :house(b)) if @may_be_street(street, b, last) => true
+    :ends(from, to) => [from, to].has(:named("the end")) and not @blocks_apart(street).is_empty()
+  }
 }
 
 fn Town.meaning(self, line: Line) -> Meaning {
@@ -417,7 +458,7 @@ test "the model is tried on plenty of assigned lines, and plenty of refused ones
   for seed in 0..500 { tried.append(check_against_model(seed)) }
   expect 500 < tried.count(line => line.1) < 1500
   for wording in [
-    "the end", "the dead end", "the gate", "Ash to", "Elm to", "Elm, ", "Ash, ", "-",
+    "the end", "the dead end", "the gate", "Ash to", "Elm to", "Elm, ", "Ash, ", "-", "#", "3-4",
   ] {
     for is_assigned in [true, false] {
       expect tried.count(line => line.0.contains(wording) and line.1 == is_assigned) >= 5
