@@ -1,11 +1,9 @@
 # Notes
 
 ## Open questions
-SPEC.md doesn't settle these. For the first two, the line is assigned with no warning, and the
+SPEC.md doesn't settle these. For the first, the line is assigned with no warning, and the
 alternative is to refuse it.
 
-- **Is "from 5 to 9" house numbers, even where 5 Ave and 9 Ave cross the street?** Yes. A bare
-  number is always a house number.
 - **Does "whole street" cover two streets with one name that never meet?** Yes, both, even if their
   house numbers repeat.
 
@@ -53,6 +51,8 @@ The rest have the cautious answer for now.
   South St NW. That also goes for "West" in "West Avenue N", and in "West Court" with no "Street".
 - Ordinals in names are understood as words up to "twentieth". "Saint" isn't "St", "Mount" isn't
   "Mt" and "N.W." isn't "NW", so those have to be spelled as in the network.
+- A street's number is any numeral or ordinal in its name, in words up to "ninety-ninth". So Route 5
+  and 5 Mile Rd have the number 5, and Five Points Rd and 5A Ave have none.
 - "Every second Tuesday", "first Mondays and Thursdays", "second last Friday" and "1:00-3:00" are
   refused as unclear. "Second Tuesdays", "first Mondays and every Thursday", "second and last
   Friday" and "1-3pm" aren't.

@@ -61,6 +61,9 @@ that join up through its own blocks. A street that jogs, or is broken by a railw
   a line for each part, or write a range of house numbers.
 - **Months on only some days,** as in `Mon 8-10am; Thu 1-3pm, April to November`. Give months in every
   piece between semicolons, and write `January to December` for one that's all year.
+- **Numbers that may be cross streets,** as in `from 5 to 9`, `5-9` or `from 5 to Oak`, where each
+  number is that of a street that meets this one, such as 5 Ave, Fifth Ave or W 9th St. Write
+  `#5 to #9` or `#5 to 9` for house numbers, and `5 Ave to W 9th St` for the streets.
 
 ## The records
 A row of CSV for each piece of each curb, such as these from the example:

@@ -14,7 +14,16 @@ pub type Extent =
   | numbers(low: HouseNumber, high: HouseNumber)
   | between(Place, Place)
 
-pub data Description { street: Text, sides: Sides, extent: Extent, schedule: Text }
+pub data Description {
+  street: Text,
+  sides: Sides,
+  extent: Extent,
+  // The numbers at the stretch's ends, unless one has a "#". They may be cross streets' numbers.
+  bare_numbers: List<HouseNumber> = [],
+  schedule: Text,
+}
+
+data Stretch { extent: Extent, bare_numbers: List<HouseNumber> = [] }
 
 pub type Unreadable = missing_part | sides(Text) | extent(Text) | schedule(Text) | doubt(Doubt)
 
@@ -24,12 +33,9 @@ pub fn read(line: Str) -> Description {
   parts = line.split(',').map(part => unicode.trim(part))
   if parts.size < 4 or parts[0].is_empty() { fail Unreadable.missing_part }
   when = parts[3..].filter(part => not part.is_empty()).join(", ")
-  Description {
-    street: parts[0],
-    sides: read_sides(parts[1]) else fail Unreadable.sides(parts[1]),
-    extent: read_extent(parts[2]) else fail Unreadable.extent(parts[2]),
-    schedule: read_schedule(when),
-  }
+  sides = read_sides(parts[1]) else fail Unreadable.sides(parts[1])
+  Stretch { extent, bare_numbers } = read_stretch(parts[2]) else fail Unreadable.extent(parts[2])
+  Description { street: parts[0], sides, extent, bare_numbers, schedule: read_schedule(when) }
 }
 
 fn read_schedule(text: Str) -> Text {
@@ -46,11 +52,13 @@ fn read_sides(text: Str) -> Sides? {
   }
 }
 
-fn read_extent(text: Str) -> Extent? {
+fn read_stretch(text: Str) -> Stretch? {
   words = text.words().list()
   match text.lower_ascii().words().list() {
-    ["whole" | "entire", "street" | "length"] => :whole_street
-    [number, "block"] | ["the", number, "block"] => read_hundred_block(number)
+    ["whole" | "entire", "street" | "length"] => Stretch { extent: :whole_street }
+    [number, "block"] | ["the", number, "block"] => Stretch {
+      extent: try read_hundred_block(number),
+    }
     ["between", ..] => read_ends(words[1..], "and")
     ["from", ..] => read_number_range(words[1..].join(" ")) else read_ends(words[1..], "to")
     else => read_number_range(text) else read_ends(words, "to")
@@ -68,19 +76,28 @@ fn read_hundred_block(text: Str) -> Extent? {
 }
 
 // Reads "101-149". It's none for "101-49", which may end at 149 or at 49.
-fn read_number_range(text: Str) -> Extent? {
+fn read_number_range(text: Str) -> Stretch? {
   dashed = text.replace("–", "-")
   (from, some(to)) = dashed.cut('-') else return none
   if digit_count(to) < digit_count(from) { return none }
-  extent_from(:house(try read_house_number(from)), :house(try read_house_number(to)))
+  if read_house_number(from) is none or read_house_number(to) is none { return none }
+  stretch_between(from, to)
 }
 
 fn digit_count(text: Str) -> Int { text.bytes.count(byte => byte.is_digit()) }
 
 // If the separator is there twice, there's no telling which one is part of a name.
-fn read_ends(words: [Str], separator: Str) -> Extent? {
+fn read_ends(words: [Str], separator: Str) -> Stretch? {
   [from, to] = words.split_where(word => word.equals_no_case_ascii(separator)) else return none
-  extent_from(try read_place(from.join(" ")), try read_place(to.join(" ")))
+  stretch_between(from.join(" "), to.join(" "))
+}
+
+fn stretch_between(from: Str, to: Str) -> Stretch? {
+  is_marked = [from, to].any(end => end.contains("#") and read_house_number(end) is not none)
+  Stretch {
+    extent: extent_from(try read_place(from), try read_place(to)),
+    bare_numbers: if is_marked { [] } else { [from, to].filter_map(read_house_number) },
+  }
 }
 
 fn read_place(text: Str) -> Place? {

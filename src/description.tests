@@ -23,6 +23,21 @@ test "each way to say where" {
   expect extent(numbers) == :numbers(low: 100, high: 199)
 }
 
+test "the numbers at a stretch's ends are bare unless one of them has a #" {
+  (text, expected): (Str, List<HouseNumber>) = each(
+    ("from 5 to 9", [5, 9]),
+    ("5 – 9", [5, 9]),
+    ("between 9 and 5", [9, 5]),
+    ("Route 9 to 5", [5]),
+    ("5 to Gate #2", [5]),
+    ("#5 to 9", []),
+    ("from 5 - #9", []),
+    ("Oak to #5", []),
+    ("the 100 block", []),
+  )
+  expect read("Elm, even, {text}, Mondays").bare_numbers == expected
+}
+
 test "a stretch that's unclear is refused" {
   text = each("", "First", "from First to", "from Road to Ruin to First", "150 block", "1-2-3")
   expect extent(text) fails Unreadable.extent(_)

@@ -57,6 +57,17 @@ const ordinals: Map<Text, Text> = Map.of_pairs([
   ("twentieth", "20th"),
 ])
 
+const tens: Map<Text, Int> = Map.of_pairs([
+  ("twenty", 20),
+  ("thirty", 30),
+  ("forty", 40),
+  ("fifty", 50),
+  ("sixty", 60),
+  ("seventy", 70),
+  ("eighty", 80),
+  ("ninety", 90),
+])
+
 const short_street_types: Set<Text> = Set.of(street_types.values())
 const short_directions: Set<Text> = Set.of(directions.values())
 
@@ -118,6 +129,29 @@ pub fn loose_keys(street_key: Str) -> List<Text> {
   }
 
   keys.filter(key => key != street_key and key != short_key(street_key))
+}
+
+// The numbers in a street's name, as 5 for "w 5th st" or "route 5", and 21 for "twenty-first ave".
+pub fn numbers_in(street_key: Str) -> List<Int> {
+  var numbers = List<Int>(), tens_before = 0
+  for word in street_key.split_in(ascii_set(" -#")) {
+    if read_number(word) is some(number) {
+      numbers.push(if number < 10 { tens_before + number } else { number })
+    }
+
+    tens_before = tens.get(word) else 0
+  }
+
+  numbers
+}
+
+// Reads "5", "5th", "fifth" or "fiftieth".
+fn read_number(word: Str) -> Int? {
+  if word.strip_suffix("ieth") is some(stem) { return tens.get("{stem}y") }
+  numeral: Str = ordinals.get(word) else word
+  digit_count = numeral.skip(0, ascii_set("0123456789"))
+  if numeral[digit_count..] is not "" | "st" | "nd" | "rd" | "th" { return none }
+  numeral[..digit_count].to_int()
 }
 
 // "The bridge" and "bridge" are the same landmark.

@@ -32,6 +32,15 @@ test "a street's loose names leave off its directions or its last word" {
   expect loose_keys(key(each("Elm Hill Road", "Broadway", "North"))).is_empty()
 }
 
+test "a street's number is found however it's written" {
+  five = each("5 Ave", "5th Ave", "Fifth Ave", "W 5th St", "5TH ST. NW", "Route #5", "I-5", "Fifth")
+  expect numbers_in(key(five)) == [5]
+  expect numbers_in(key(each("21st St", "Twenty-First St", "East Twenty First Street"))) == [21]
+  spelled = ["Second St", "Third St", "Twentieth St", "Fortieth St", "Ninety-Ninth St"]
+  expect spelled.flat_map(name => numbers_in(key(name))) == [2, 3, 20, 40, 99]
+  expect numbers_in(key(each("Elm St", "Oak Rd", "Row5 St", "5A Ave", "Forty Oaks Dr"))).is_empty()
+}
+
 test "names that are built from parts have the same key just when the parts are the same" {
   around = [["", ""], ["North", "N"], ["West", "W."], ["Southeast", "SE"]]
   own_names = ["Main", "Court", "St Marys", "Park Lane", "North", "N", "West", "W", "South", "S"]

@@ -21,6 +21,7 @@ pub type Network {
   street_by_key: Map<Text, StreetIndex> = Map(),
   streets_by_short_key: Map<Text, List<StreetIndex>> = Map(),
   streets_by_loose_key: Map<Text, List<StreetIndex>> = Map(),
+  streets_by_number: Map<Int, List<StreetIndex>> = Map(),
   // A street is listed at a node once for each of its segments' ends that's there.
   streets_by_node: Map<Text, List<StreetIndex>> = Map(),
   landmarks: Map<Text, List<Point>> = Map(),
@@ -100,6 +101,10 @@ pub fn Network.add_segment(edit self, segment: Segment) {
 
     for loose in names.loose_keys(key) {
       @streets_by_loose_key.get_or_insert(loose, []).push(street)
+    }
+
+    for number in names.numbers_in(key) {
+      @streets_by_number.get_or_insert(number, []).push(street)
     }
   }
 
@@ -204,6 +209,20 @@ pub fn Network.streets_named(self, name: Str) -> List<StreetIndex> {
 pub fn Network.streets_like(self, name: Str) -> List<StreetIndex> {
   key = names.key(name)
   if @street_by_key.has(key) { [] } else { @streets_by_loose_key.get(key) else [] }
+}
+
+// Another street that meets this one, and has this number in its name.
+pub fn Network.cross_street_numbered(self, street: StreetIndex, number: Int) -> StreetIndex? {
+  numbered = try @streets_by_number.get(number)
+  for index in @streets[street].segments {
+    for node in [@segments[index].start_node[..], @segments[index].end_node[..]] {
+      for other in @streets_at(node) {
+        if other != street and numbered.has(other) { return other }
+      }
+    }
+  }
+
+  none
 }
 
 pub fn Network.streets_at(self, node: Str) -> [StreetIndex] {

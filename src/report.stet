@@ -58,7 +58,7 @@ fn is_ambiguous(reason: Reason) -> Bool {
   match why {
     :several_streets(_, _) | :several_paths(_, _) => true
     :repeated_number(_, _, _) | :unknown_side(_, _) => true
-    :end_of_parts(_) => true
+    :end_of_parts(_) | :numbered_streets(_) => true
     :unknown_street(_) | :unknown_place(_, _) | :no_such_numbers(_) => false
     :no_path(_) | :no_length => false
   }
@@ -107,6 +107,9 @@ fn untraced_text(town: Network, problem: Untraced) -> Text {
     :end_of_parts(street) =>
       "{town.streets[street].name} jogs or has a break, and \"the end\" could be there or beyond. "
         + "Name a cross street, a landmark or the dead end, or write a range of house numbers."
+    :numbered_streets(streets) =>
+      "That could mean {streets.map(street => town.streets[street].name).join(" and ")}. "
+        + "Write a cross street's name in full, or put # before a house number."
   }
 }
 

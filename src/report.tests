@@ -54,6 +54,7 @@ fn awkward_town() -> Network {
     "3,Elm St,c,d,50,21,29,,",
     "4,Elm Ct,a,e,50,,,,",
     "5,Ash St,b,f,50,,,,",
+    "6,W 4th St,d,g,50,,,,",
   ])
 }
 
@@ -63,6 +64,7 @@ test "each kind of ambiguous line is explained" {
     ("Elm St, odd, Elm Ct to Ash", "Two of them are:\n      1 (0-50 ft)\n      2 (0-50 ft)"),
     ("Elm St, odd, 1-11", "Number 9 is on two curbs: Elm St segment 1 (Elm Ct to Ash St) and"),
     ("Elm St, odd, Ash to the end", "or beyond. Name a cross street, a landmark or the dead end"),
+    ("Elm St, odd, 4 to Ash", "could mean W 4th St. Write a cross street's name in full, or put #"),
     ("Ash, odd, whole street", "which side is odd on Ash St segment 5 (Elm St to node f)."),
   )
   text = report_on(awkward_town(), "{line}, Mon").text
@@ -185,6 +187,7 @@ test "the drawn reports have plenty of each kind of entry" {
     "on two curbs",
     "which side is",
     "jogs or has a break",
+    "put # before",
     "Can't read",
     "has no number",
     "isn't a cross street",

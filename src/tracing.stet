@@ -22,12 +22,14 @@ pub type Untraced =
   | repeated_number(HouseNumber, SegmentIndex, SegmentIndex)
   | unknown_side(SegmentIndex, Parity)
   | end_of_parts(StreetIndex)
+  | numbered_streets(List<StreetIndex>)
 
 pub fn curbs_of(town: Network, line: Description) -> List<CurbSpan> {
   claim if succeeds { meaning.is_meant_by(town, line, result) }
   claim if succeeds { meaning.sweeps_something(result) }
 
   street = only_street(town, line.street)
+  refuse_street_numbers(town, street, line.bare_numbers)
   match line.extent {
     :whole_street => on_sides(town, whole_street(town, street), line.sides)
     :between(from, to) => on_sides(town, only_path(town, street, from, to), line.sides)
@@ -43,6 +45,14 @@ fn only_street(town: Network, name: Str) -> StreetIndex {
   candidates = streets + town.streets_like(name)
   if candidates.size > 1 { fail Untraced.several_streets(name, candidates) }
   street
+}
+
+// Fails if there are numbers, and each may be a cross street's in place of a house's.
+fn refuse_street_numbers(town: Network, street: StreetIndex, numbers: [HouseNumber]) {
+  crossing = numbers.filter_map(number => town.cross_street_numbered(street, number))
+  if not numbers.is_empty() and crossing.size == numbers.size {
+    fail Untraced.numbered_streets(crossing)
+  }
 }
 
 fn whole_street(town: Network, street: StreetIndex) -> List<Span> {

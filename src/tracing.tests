@@ -42,7 +42,7 @@ test "the end is used only if there's one that it can be" {
 test "a loop has two ways round, but its numbers have one" {
   town = towns.example()
   expect traced(town, "Oak, odd, First to Second") fails Untraced.several_paths(_, _)
-  expect traced(town, "Oak, odd, First to 1") fails Untraced.several_paths(_, _)
+  expect traced(town, "Oak, odd, First to #1") fails Untraced.several_paths(_, _)
   expect traced(town, "Oak, odd, 1 to 49") == ["O1 left 0-500"]
 }
 
@@ -113,6 +113,19 @@ test "blocks that are listed out of order are one part if they join up" {
     "4,Ash St,a,x,9,,,,",
   ])
   expect traced(town, "Elm, odd, Ash to the end").size == 3
+}
+
+test "a number may be a cross street's, but not its own street's or one's that doesn't meet it" {
+  town = towns.of([
+    "1,7th St,a,b,50,1,9,,",
+    "2,Fifth Ave,a,x,9,,,,",
+    "3,W 9th St,y,b,9,,,,",
+    "4,3 Ave,x,z,9,,,,",
+  ])
+  expect traced(town, "7th St, odd, between 9 and 5") fails Untraced.numbered_streets([2, 1])
+  expect traced(town, "7th St, odd, 5 to W 9th") fails Untraced.numbered_streets([1])
+  expect traced(town, "7th St, odd, 5 to 7") == ["1 left 20-40"]
+  expect traced(town, "7th St, odd, 3 to 5") == ["1 left 10-30"]
 }
 
 test "a block with no odd side stops the whole line" {
