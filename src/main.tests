@@ -227,3 +227,27 @@ test "numbers are houses if one has a #, or isn't a cross street's" with scenari
     """
   expect_run(streets, list, records, exit_code: 0, heading: "Unswept gaps (6)")
 }
+
+test "the whole of two streets with one name is refused" with scenarios {
+  streets = """
+    E1,Elm St,1,2,400,101,199,100,198
+    E2,Elm St,4,3,300,98,2,101,1
+    F1,1st Ave,1,5,200,,,,
+    S1,2nd Ave,2,6,200,,,,
+    """
+  list = """
+    Elm Street, even side, whole street, Mondays
+    Elm Street, odd side, from First to Second, Tuesdays
+    """
+  records = """
+    E1,Elm St,left,odd,0,400,scheduled,Tuesdays,2
+    E1,Elm St,right,even,0,400,unscheduled,,
+    E2,Elm St,left,even,0,300,unscheduled,,
+    E2,Elm St,right,odd,0,300,unscheduled,,
+    F1,1st Ave,left,,0,200,unscheduled,,
+    F1,1st Ave,right,,0,200,unscheduled,,
+    S1,2nd Ave,left,,0,200,unscheduled,,
+    S1,2nd Ave,right,,0,200,unscheduled,,
+    """
+  expect_run(streets, list, records, exit_code: 1, heading: "Ambiguous lines, not assigned (1)")
+}
