@@ -207,6 +207,10 @@ fn Block.lots(self, side: Int) -> List<(Int, Int, Int)> {
   })
 }
 
+fn Block.shares_a_number(self, other: Block) -> Bool {
+  (@lots(0) + @lots(1)).any(own => (other.lots(0) + other.lots(1)).any(lot => lot.0 == own.0))
+}
+
 // The sides that fit the line's parity. It's none unless the addresses leave just one.
 fn Block.sides(self, remainder: Int?) -> List<Int>? {
   wanted = remainder else return [0, 1]
@@ -331,7 +335,7 @@ fn Town.may_be_street(self, street: Text, number: Int, mark: Str) -> Bool {
 fn Town.is_guess(self, street: Text, line: Line) -> Bool {
   (first, last) = line.marks
   match line.reach {
-    :whole => false
+    :whole => @blocks_apart(street).any(((a, b)) => @blocks[a].shares_a_number(@blocks[b]))
     :numbers(a, b) => @may_be_street(street, a, first) and @may_be_street(street, b, last)
     :ends(:house(a), _) if @may_be_street(street, a, first) => true
     :ends(_, :house(b)) if @may_be_street(street, b, last) => true
@@ -485,6 +489,35 @@ test "a line that ends at a house on a one-block loop agrees with the model" {
     town = Town { blocks, landmarks: [Landmark { name: "gate", block: 0, offset }] }
     _ = check_records(Trial { town, lines, meanings: lines.map(line => town.meaning(line)) })
   }
+}
+
+// Blocks join any nodes here, and their numbers are crowded together, so that ranges nest, touch
+// and interleave, within a part and between parts.
+test "the whole of a street in any parts, with any numbers, agrees with the model" {
+  lines = [none, some(0), some(1)].map(remainder => {
+    Line { street: "Elm St", remainder, reach: :whole, day: "Mondays", is_comment: false }
+  })
+
+  var rng = random.new(1), refused = 0
+  for _ in 0..600 {
+    blocks = List.filled_by(rng.between(2, 5), _ => {
+      ranges = List<(Int, Int)?>.filled_by(2, _ => {
+        low = rng.between(1, 30)
+        if rng.chance(0.4) { none } else { (low, low + rng.below(12)) }
+      })
+
+      Block { street: "Elm St", from: rng.below(7), to: rng.below(7), length: 2, ranges }
+    })
+
+    town = Town { blocks, landmarks: [] }
+    meanings = lines.map(line => town.meaning(line))
+    if meanings[0] is :ambiguous { refused += 1 }
+    _ = check_records(Trial { town, lines, meanings })
+    redrawn = blocks.map(block => if rng.chance(0.5) { block.reversed() } else { block })
+    expect run(Town { ..town, blocks: redrawn }, lines).1 == run(town, lines).1
+  }
+
+  expect 150 < refused < 450
 }
 
 fn Block.reversed(self) -> Block {
