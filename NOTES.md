@@ -1,13 +1,7 @@
 # Notes
 
 ## Open questions
-SPEC.md doesn't settle these. For the first, the line is assigned with no warning, and the
-alternative is to refuse it.
-
-- **Does "whole street" cover two streets with one name that never meet?** Yes, both, even if their
-  house numbers repeat.
-
-The rest have the cautious answer for now.
+SPEC.md doesn't settle these, and they have the cautious answer for now.
 
 - **Do two lines with different schedules on one curb add up?** No. That stretch is marked as a
   conflict and gets neither. A curb that's swept twice has both schedules on one line.

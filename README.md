@@ -64,6 +64,9 @@ that join up through its own blocks. A street that jogs, or is broken by a railw
 - **Numbers that may be cross streets,** as in `from 5 to 9`, `5-9` or `from 5 to Oak`, where each
   number is that of a street that meets this one, such as 5 Ave, Fifth Ave or W 9th St. Write
   `#5 to #9` or `#5 to 9` for house numbers, and `5 Ave to W 9th St` for the streets.
+- **`whole street`, if two parts share a house number** on either side, since they may be two streets
+  with one name. Write `from A to B` for each part that you mean, with its cross streets or
+  landmarks. If the parts share no number, `whole street` covers them all.
 
 ## The records
 A row of CSV for each piece of each curb, such as these from the example:

@@ -58,7 +58,7 @@ fn is_ambiguous(reason: Reason) -> Bool {
   match why {
     :several_streets(_, _) | :several_paths(_, _) => true
     :repeated_number(_, _, _) | :unknown_side(_, _) => true
-    :end_of_parts(_) | :numbered_streets(_) => true
+    :end_of_parts(_) | :numbered_streets(_) | :parts_share_number(_, _, _) => true
     :unknown_street(_) | :unknown_place(_, _) | :no_such_numbers(_) => false
     :no_path(_) | :no_length => false
   }
@@ -110,6 +110,9 @@ fn untraced_text(town: Network, problem: Untraced) -> Text {
     :numbered_streets(streets) =>
       "That could mean {streets.map(street => town.streets[street].name).join(" and ")}. "
         + "Write a cross street's name in full, or put # before a house number."
+    :parts_share_number(number, first, second) => "This may be two streets, since number {number} "
+      + "is on {segment_text(town, first)} and on {segment_text(town, second)}, which don't join up. "
+      + "Write each part that you mean as from A to B, with its cross streets or landmarks."
   }
 }
 

@@ -72,6 +72,14 @@ test "each kind of ambiguous line is explained" {
   expect text.contains(why)
 }
 
+test "two streets with one name are explained by a number that they share" {
+  town = towns.of(["1,Elm St,a,b,50,1,9,2,8", "2,Elm St,c,d,50,11,19,6,18"])
+  text = report_on(town, "Elm, odd, whole street, Mon").text
+  expect text.starts_with("Ambiguous lines, not assigned (1)\n")
+  expect text.contains("number 6 is on Elm St segment 1 (node a to node b) and on Elm St segment 2")
+  expect text.contains("Write each part that you mean as from A to B")
+}
+
 test "each other refusal is explained" {
   (line, why) = each(
     ("Elm St, Mon", "Expected a street, a side, a stretch and a schedule"),

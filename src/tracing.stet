@@ -23,6 +23,7 @@ pub type Untraced =
   | unknown_side(SegmentIndex, Parity)
   | end_of_parts(StreetIndex)
   | numbered_streets(List<StreetIndex>)
+  | parts_share_number(HouseNumber, SegmentIndex, SegmentIndex)
 
 pub fn curbs_of(town: Network, line: Description) -> List<CurbSpan> {
   claim if succeeds { meaning.is_meant_by(town, line, result) }
@@ -31,7 +32,10 @@ pub fn curbs_of(town: Network, line: Description) -> List<CurbSpan> {
   street = only_street(town, line.street)
   refuse_street_numbers(town, street, line.bare_numbers)
   match line.extent {
-    :whole_street => on_sides(town, whole_street(town, street), line.sides)
+    :whole_street => {
+      refuse_shared_numbers(town, street)
+      on_sides(town, whole_street(town, street), line.sides)
+    }
     :between(from, to) => on_sides(town, only_path(town, street, from, to), line.sides)
     :numbers(low, high) => in_front_of_numbers(town, street, line.sides, low, high)
   }
@@ -53,6 +57,42 @@ fn refuse_street_numbers(town: Network, street: StreetIndex, numbers: [HouseNumb
   if not numbers.is_empty() and crossing.size == numbers.size {
     fail Untraced.numbered_streets(crossing)
   }
+}
+
+data PartRun { first: HouseNumber, last: HouseNumber, segment: SegmentIndex, part: Size }
+
+// Fails if two parts of the street share a house number, as two streets with one name would.
+fn refuse_shared_numbers(town: Network, street: StreetIndex) {
+  parts = town.parts_of(street)
+  for parity in Parity.all {
+    runs = runs_in(town, parts, parity).sorted_by(run => run.first)
+
+    // Any earlier run that reaches the next one overlaps this one too, and so is in the same part.
+    var furthest = runs.first() else continue
+    for run in runs {
+      if run.first <= furthest.last and run.part != furthest.part {
+        fail Untraced.parts_share_number(run.first, furthest.segment, run.segment)
+      }
+
+      if run.last > furthest.last { furthest = run }
+    }
+  }
+}
+
+// The first and last odd or even numbers on each curb.
+fn runs_in(town: Network, parts: [List<SegmentIndex>], parity: Parity) -> List<PartRun> {
+  var runs = List<PartRun>()
+  for part, segments in parts {
+    for segment in segments {
+      for side in Side.all {
+        range = town.segments[segment].addresses(side) else continue
+        (first, last) = range.run(parity, range.low(), range.high()) else continue
+        runs.push(PartRun { first, last, segment, part })
+      }
+    }
+  }
+
+  runs
 }
 
 fn whole_street(town: Network, street: StreetIndex) -> List<Span> {
