@@ -251,3 +251,21 @@ test "the whole of two streets with one name is refused" with scenarios {
     """
   expect_run(streets, list, records, exit_code: 1, heading: "Ambiguous lines, not assigned (1)")
 }
+
+test "a 24-hour start with a pm end is refused" with scenarios {
+  streets = """
+    E1,Elm St,1,2,400,101,199,100,198
+    """
+  list = """
+    Elm Street, odd side, 101 to 149, Mon 06:00-10pm
+    Elm Street, odd side, 151 to 199, Mon 01:00-03:00pm
+    Elm Street, even side, 100 to 148, Mon 6:00-10pm
+    Elm Street, even side, 150 to 198, Mon 06:00-10am
+    """
+  records = """
+    E1,Elm St,left,odd,0,400,unscheduled,,
+    E1,Elm St,right,even,0,200,scheduled,"Mondays, 18:00-22:00",3
+    E1,Elm St,right,even,200,400,scheduled,"Mondays, 06:00-10:00",4
+    """
+  expect_run(streets, list, records, exit_code: 1, heading: "Other lines not assigned (2)")
+}
