@@ -298,6 +298,24 @@ test "a start with no am or pm is taken only if it's earlier in the end's half o
   }
 }
 
+test "a start with a leading zero is in the morning or is refused, unless it says pm itself" {
+  for start in 60..10 * 60 by 30 {
+    for end in 0..24 * 60 by 30 {
+      to = on_12_hour_clock(end) + [" a.m.", "PM"][end / 720]
+      for from in ["0{on_12_hour_clock(start)}", on_24_hour_clock(start)] {
+        written = "Mon {from}-{to}"
+        morning = "Mondays, {on_24_hour_clock(start)}-{on_24_hour_clock(end)}"
+        found = (standard_form(written) catch _ { none }) else "refused"
+        expect (written, found) == (written, if start < end < 720 { morning } else { "refused" })
+        for (half, minute) in [("am", start), ("pm", start + 720)] {
+          hours = "Mondays, {on_24_hour_clock(minute)}-{on_24_hour_clock(end)}"
+          expect standard_form("Mon {from}{half}-{to}") == if minute == end { none } else { hours }
+        }
+      }
+    }
+  }
+}
+
 test "a range of days, hours or months is taken just when it has two different ends" {
   hours = ["08:00", "12:00", "22:00"].map(hour => "{hour}")
   (lead, ends) = each(
