@@ -67,6 +67,8 @@ that join up through its own blocks. A street that jogs, or is broken by a railw
 - **`whole street`, if two parts share a house number** on either side, since they may be two streets
   with one name. Write `from A to B` for each part that you mean, with its cross streets or
   landmarks. If the parts share no number, `whole street` covers them all.
+- **A 24-hour start with a pm end,** as in `06:00-10pm` or `06-10pm`, where the start has a leading
+  zero and no am or pm. Write `6am-10pm`, `6-10pm` or `06:00-22:00`.
 
 ## The records
 A row of CSV for each piece of each curb, such as these from the example:

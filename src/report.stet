@@ -84,6 +84,9 @@ fn unreadable_text(part: Unreadable) -> Text {
     :doubt(:months_on_some_days) =>
       "Only some of the days have months, which may be meant for all. "
         + "Give months on each side of every semicolon, and write January to December for all year."
+    :doubt(:leading_zero_before_pm) =>
+      "The start has a leading zero, as on a 24-hour clock, but the end says pm. "
+        + "Write it like: 6am-10pm, 6pm-10pm or 06:00-22:00."
   }
 }
 

@@ -19,7 +19,7 @@ const months: List<Text> =
     .map(word => "{word}")
 
 // Wordings that can be read, but in two ways, and that the report has advice for.
-pub type Doubt = months_on_some_days
+pub type Doubt = months_on_some_days | leading_zero_before_pm
 
 // The words that are still to be read.
 type Words { all: List<Text>, at: Size = 0 }
@@ -227,9 +227,15 @@ fn Reading.minutes(self, half: HalfDay?) -> Int? {
 }
 
 fn Words.hours(edit self) -> Text? {
+  has_leading_zero = (try @next()).starts_with("0")
   from = try @reading()
   if not @skip_to() { return none }
+  ends_at_noon = @next() == "noon"
   to = try @reading()
+  if has_leading_zero and from.half is none and to.half == :pm and not ends_at_noon {
+    fail Doubt.leading_zero_before_pm
+  }
+
   if from.half is not none and to.half is none { return none }
   start = try from.minutes(from.half else to.half)
   end = try to.minutes(to.half)
