@@ -1,32 +1,37 @@
 # Notes
 
 ## Open questions
-SPEC.md doesn't settle these, and they have the cautious answer for now.
-
-- **Do two lines with different schedules on one curb add up?** No. That stretch is marked as a
-  conflict and gets neither. A curb that's swept twice has both schedules on one line.
-- **May a block with no address ranges take its odd side from its neighbors?** No. A line that
-  needs the odd or even side of such a block is reported, and none of it is assigned.
-- **Does "101 to 399" include a bridge or a park on the way, which has no numbers?** No. It covers
-  the curb in front of those numbers, and the rest is reported as a gap.
+- **Do Route 5 and 5 Mile Rd have the number 5, as 5th Ave does?** Yes for now, so "from 5 to Oak"
+  is refused where they cross. Any numeral in a name counts, and any ordinal, in words up to
+  "ninety-ninth". Five Points Rd and 5A Ave have no number.
+- **Is "10:00-11pm" an hour, or thirteen?** An hour, from 22:00, with no warning. Only a leading
+  zero marks a start as on the 24-hour clock.
 
 ## Rules that must always hold
 1. Each curb's pieces cover its length in whole feet, with no gaps or overlaps, counting the pieces
    that are marked unscheduled.
-2. Reversing the direction in which a street was drawn never changes which side is swept, or which
-   feet of it.
-3. A description that could mean more than one thing is reported, and none of it is assigned.
+2. Reversing the direction in which a street was drawn never changes which side is swept, which
+   feet of it, or which lines are refused.
+3. A description that could mean more than one thing is reported, and none of it is assigned. That
+   includes the five wordings that README.md lists.
 4. A foot of curb has a schedule only if a line gives it that schedule and no line gives it another.
 5. Nothing goes missing quietly: every line is assigned or reported, and so is every foot of curb.
 6. A block is cut only where its schedule changes.
 
 ## Other rules
+- Two lines with different schedules on one curb don't add up. That stretch is marked as a conflict
+  and gets neither. A curb that's swept twice has both schedules on one line.
+- A block with no address ranges doesn't take its odd side from its neighbors. A line that needs the
+  odd or even side of such a block is reported, and none of it is assigned.
+- "101 to 399" covers the curb in front of those numbers. A bridge or a park on the way, which has
+  no numbers, is reported as a gap.
 - A line of the list may end with LF, CR LF or CR, or with a word processor's line break.
 - A curb's house numbers share its length evenly. Lot lines round down, measured from the lowest
   number. A range such as 1 to 10, with one odd end and one even, has every number in turn.
 - A curb with no numbers is the opposite of the one across the street. If both curbs are odd, both
   are even, or either has both kinds of number, the block has no odd or even side.
-- A house at one end of a path brings its whole lot, and the far curb is cut straight across from it.
+- A house at one end of a path brings its whole lot, and the far curb is cut straight across from
+  it.
 - A range of numbers may run past those that exist. It's ambiguous if two curbs share one of them.
 - "101-49" is refused, since it may end at 149. "101 to 49" is 49 to 101.
 - A path stays on its own street, and passes no point twice. Every place that a name fits is tried,
@@ -45,8 +50,6 @@ SPEC.md doesn't settle these, and they have the cautious answer for now.
   South St NW. That also goes for "West" in "West Avenue N", and in "West Court" with no "Street".
 - Ordinals in names are understood as words up to "twentieth". "Saint" isn't "St", "Mount" isn't
   "Mt" and "N.W." isn't "NW", so those have to be spelled as in the network.
-- A street's number is any numeral or ordinal in its name, in words up to "ninety-ninth". So Route 5
-  and 5 Mile Rd have the number 5, and Five Points Rd and 5A Ave have none.
 - "Every second Tuesday", "first Mondays and Thursdays", "second last Friday" and "1:00-3:00" are
   refused as unclear. "Second Tuesdays", "first Mondays and every Thursday", "second and last
   Friday" and "1-3pm" aren't.

@@ -54,18 +54,19 @@ Each line is `street, side, stretch, schedule`. Blank lines and those that start
 If a line has more than one path, as on a loop or where a cross street jogs, write it as a range of
 house numbers, or add a landmark for the corner that you mean.
 
-These wordings can mean two things, so they're refused. A *part* of a street is a set of its blocks
-that join up through its own blocks. A street that jogs, or is broken by a railway, has several.
+These five wordings can mean two things, so they're refused. A *part* of a street is a set of its
+blocks that join up through its own blocks. A street that jogs, or is broken by a railway, has
+several.
 
-- **`the end` of a street in several parts.** Name a cross street, a landmark or `the dead end`, with
-  a line for each part, or write a range of house numbers.
-- **Months on only some days,** as in `Mon 8-10am; Thu 1-3pm, April to November`. Give months in every
-  piece between semicolons, and write `January to December` for one that's all year.
+- **`the end` of a street in several parts.** Name a cross street, a landmark or `the dead end`,
+  with a line for each part, or write a range of house numbers.
+- **Months on only some days,** as in `Mon 8-10am; Thu 1-3pm, April to November`. Give months in
+  every piece between semicolons, and write `January to December` for one that's all year.
 - **Numbers that may be cross streets,** as in `from 5 to 9`, `5-9` or `from 5 to Oak`, where each
   number is that of a street that meets this one, such as 5 Ave, Fifth Ave or W 9th St. Write
   `#5 to #9` or `#5 to 9` for house numbers, and `5 Ave to W 9th St` for the streets.
-- **`whole street`, if two parts share a house number** on either side, since they may be two streets
-  with one name. Write `from A to B` for each part that you mean, with its cross streets or
+- **`whole street`, if two parts share a house number** on either side, since they may be two
+  streets with one name. Write `from A to B` for each part that you mean, with its cross streets or
   landmarks. If the parts share no number, `whole street` covers them all.
 - **A 24-hour start with a pm end,** as in `06:00-10pm` or `06-10pm`, where the start has a leading
   zero and no am or pm. Write `6am-10pm`, `6-10pm` or `06:00-22:00`.
@@ -120,6 +121,10 @@ Only tested:
 - That a short name is refused when it only resembles another street's, as `Main` does `N Main St`,
   and that a line is never counted twice on one foot, as an overlap with itself. The generated towns
   check both.
+- That the five wordings above are refused, and that lines like them aren't. The generated towns
+  check `the end`, numbered cross streets and parts that share a house number, and generated
+  schedules check the months and the hours. Finding the number in a street's name is checked on
+  examples.
 - Writing the records and the report. For the generated towns, the records' columns are compared
   with the model's, and so is the report's list of refused lines, overlaps and gaps, and its totals.
   The explanation under each refused line is checked on examples.
@@ -131,4 +136,5 @@ Only tested:
   numbers and directions in names are checked on generated input, and the rest on examples.
 - That a run finishes without a panic, and its size. A network of 96,000 segments with a list of
   96,000 lines takes about 4 seconds and 110 MB. Each line's time grows with its own street, to
-  about 12 ms where 20,000 segments share one name.
+  about 12 ms where 20,000 segments share one name, or under a second for `the dead end` if they
+  never meet.
