@@ -114,8 +114,8 @@ fn untraced_text(town: Network, problem: Untraced) -> Text {
       "That could mean {streets.map(street => town.streets[street].name).join(" and ")}. "
         + "Write a cross street's name in full, or put # before a house number."
     :parts_share_number(number, first, second) => "This may be two streets, since number {number} "
-      + "is on {segment_text(town, first)} and on {segment_text(town, second)}, which don't join up. "
-      + "Write each part that you mean as from A to B, with its cross streets or landmarks."
+      + "is on {segment_text(town, first)} and on {segment_text(town, second)}, which don't join "
+      + "up. Write each part that you mean as from A to B, with its cross streets or landmarks."
   }
 }
 

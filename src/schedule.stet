@@ -230,7 +230,7 @@ fn Words.hours(edit self) -> Text? {
   has_leading_zero = (try @next()).starts_with("0")
   from = try @reading()
   if not @skip_to() { return none }
-  ends_at_noon = @next() == "noon"
+  ends_at_noon = @next() == "noon"  // Noon is read as 12 pm, but doesn't say so.
   to = try @reading()
   if has_leading_zero and from.half is none and to.half == :pm and not ends_at_noon {
     fail Doubt.leading_zero_before_pm

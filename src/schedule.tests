@@ -39,6 +39,7 @@ test "a schedule that could be read in two ways is refused" {
     "Mondays 8-10",
     "Mondays 11-1pm",
     "Mondays 8-midnight",
+    "Mondays 08:00-noon",
     "Mondays 8am-10:00",
   )
   expect standard_form(written) is none
