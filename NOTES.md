@@ -1,28 +1,29 @@
 # Notes
 
 ## Open questions
-- **Do Route 5 and 5 Mile Rd have the number 5, as 5th Ave does?** Yes for now, so "from 5 to Oak"
-  is refused where they cross. Any numeral in a name counts, and any ordinal, in words up to
-  "ninety-ninth". Five Points Rd and 5A Ave have no number.
-- **Is "10:00-11pm" an hour, or thirteen?** An hour, from 22:00, with no warning. Only a leading
-  zero marks a start as on the 24-hour clock.
+None.
 
 ## Rules that must always hold
 1. Each curb's pieces cover its length in whole feet, with no gaps or overlaps, counting the pieces
    that are marked unscheduled.
-2. Reversing the direction in which a street was drawn never changes which side is swept, which
-   feet of it, or which lines are refused.
+2. Neither the direction in which blocks were drawn nor the order of their rows changes which side
+   is swept, which feet of it, or which lines are refused.
 3. A description that could mean more than one thing is reported, and none of it is assigned. That
    includes the five wordings that README.md lists.
 4. A foot of curb has a schedule only if a line gives it that schedule and no line gives it another.
 5. Nothing goes missing quietly: every line is assigned or reported, and so is every foot of curb.
 6. A block is cut only where its schedule changes.
+7. No line sweeps a foot of a street that it doesn't name, even where it crosses a jog.
+8. A carried odd side never contradicts a numbered block that was found for it.
 
 ## Other rules
 - Two lines with different schedules on one curb don't add up. That stretch is marked as a conflict
   and gets neither. A curb that's swept twice has both schedules on one line.
-- A block with no address ranges doesn't take its odd side from its neighbors. A line that needs the
-  odd or even side of such a block is reported, and none of it is assigned.
+- A line that needs the odd or even side of a block whose sides are unsettled is reported, and none
+  of it is assigned.
+- A block on which two streets jog is a jog of each, and is listed under "Jogs" once for each.
+- Only the two parts that a jog joins have to share no house number. Parts that share one may still
+  be joined by way of a third.
 - "101 to 399" covers the curb in front of those numbers. A bridge or a park on the way, which has
   no numbers, is reported as a gap.
 - A line of the list may end with LF, CR LF or CR, or with a word processor's line break.
@@ -34,11 +35,13 @@
   it.
 - A range of numbers may run past those that exist. It's ambiguous if two curbs share one of them.
 - "101-49" is refused, since it may end at 149. "101 to 49" is 49 to 101.
-- A path stays on its own street, and passes no point twice. Every place that a name fits is tried,
-  and a pair with no path or no length between them is left out. So "from Main to Main" is the whole
-  of a crescent, and "from First to the end" is clear if First is the other end.
-- "The end" is any place where the street stops. "The dead end" is one that no other street meets.
-  On a street in several parts, "the end" is refused even if a landmark has that name.
+- A path stays on its own street and that street's jogs, and passes no point twice. Every place that
+  a name fits is tried, and a path with no length, such as one of jogs alone, is left out. So "from
+  Main to Main" is the whole of a crescent, and "from First to the end" is clear if First is the
+  other end.
+- "The end" is any place where the street stops, other than a jog's corner. "The dead end" is one
+  that no other street meets. On a street whose parts aren't all joined by jogs, "the end" is
+  refused even if a landmark has that name. On any other, such a landmark counts wherever it is.
 - A landmark is a single point. A name that's listed twice on one street, with or without "the", may
   be either point.
 - A street's full name beats another's short one: "Broadway" isn't Broadway Terrace if there's a
@@ -50,6 +53,11 @@
   South St NW. That also goes for "West" in "West Avenue N", and in "West Court" with no "Street".
 - Ordinals in names are understood as words up to "twentieth". "Saint" isn't "St", "Mount" isn't
   "Mt" and "N.W." isn't "NW", so those have to be spelled as in the network.
+- Any numeral in a street's name counts as its number, and so does any ordinal, in words up to
+  "ninety-ninth". So "from 5 to Oak" is refused where Route 5 or 5 Mile Rd crosses, as it is for
+  5th Ave. Five Points Rd and 5A Ave have no number.
+- Only a leading zero marks a start as on the 24-hour clock, so "10:00-11pm" is an hour, from 22:00,
+  with no warning.
 - "Every second Tuesday", "first Mondays and Thursdays", "second last Friday" and "1:00-3:00" are
   refused as unclear. "Second Tuesdays", "first Mondays and every Thursday", "second and last
   Friday" and "1-3pm" aren't.
