@@ -93,16 +93,32 @@ test "a reader that goes away ends the tool with 141" with scenarios {
   })
 }
 
-// The streets and the records are given without their headers. `heading` is the report's first
-// line.
-fn expect_run(streets: Str, list: Str, records: Str, exit_code: Int, heading: Str) {
+// The tables are given without their headers. It returns the report.
+fn check_run(
+  streets: Str,
+  list: Str,
+  records: Str,
+  exit_code: Int,
+  options: Str = "",
+  landmarks: Str = "",
+) -> Text {
+  var report_text = ""
   with_tool(() => {
     write_file("streets.csv", towns.header + streets)
+    write_file("landmarks.csv", "name,segment,offset_ft\n{landmarks}")
     write_file("list.txt", list)
-    ran = run_command("streets.csv list.txt")
+    ran = run_command("streets.csv list.txt {options}")
     expect ran.stdout.lines()[1..] == records.lines()
-    expect ran.exit_code == exit_code and ran.stderr.lines()[0] == heading
+    expect ran.exit_code == exit_code
+    report_text = ran.stderr
   })
+
+  report_text
+}
+
+// `heading` is the report's first line.
+fn expect_run(streets: Str, list: Str, records: Str, exit_code: Int, heading: Str) {
+  expect check_run(streets, list, records, exit_code).lines()[0] == heading
 }
 
 test "the end of a street that jogs is refused" with scenarios {
@@ -268,4 +284,101 @@ test "a 24-hour start with a pm end is refused" with scenarios {
     E1,Elm St,right,even,200,400,scheduled,"Mondays, 06:00-10:00",4
     """
   expect_run(streets, list, records, exit_code: 1, heading: "Other lines not assigned (2)")
+}
+
+test "a bridge takes its sides from its neighbors" with scenarios {
+  streets = """
+    E1,Elm St,1,2,400,101,199,100,198
+    E2,Elm St,3,2,200,,,,
+    E3,Elm St,3,4,300,301,399,300,398
+    F1,1st Ave,1,5,200,,,,
+    """
+  list = """
+    Elm Street, odd side, from First to the bridge, second Tuesdays
+    Elm Street, even side, 100 to 398, Mondays
+    """
+  records = """
+    E1,Elm St,left,odd,0,400,scheduled,second Tuesdays,1
+    E1,Elm St,right,even,0,400,scheduled,Mondays,2
+    E2,Elm St,left,even,0,200,unscheduled,,
+    E2,Elm St,right,odd,0,50,unscheduled,,
+    E2,Elm St,right,odd,50,200,scheduled,second Tuesdays,1
+    E3,Elm St,left,odd,0,300,unscheduled,,
+    E3,Elm St,right,even,0,300,scheduled,Mondays,2
+    F1,1st Ave,left,,0,200,unscheduled,,
+    F1,1st Ave,right,,0,200,unscheduled,,
+    """
+  _ = check_run(
+    streets,
+    list,
+    records,
+    exit_code: 0,
+    options: "--landmarks landmarks.csv",
+    landmarks: "the bridge,E2,50",
+  )
+}
+
+test "sides stay unsettled if the neighbors disagree, or one has no odd side" with scenarios {
+  streets = """
+    E1,Elm St,1,2,400,101,199,100,198
+    E2,Elm St,2,3,200,,,,
+    E3,Elm St,3,4,300,300,398,301,399
+    A1,Ash St,5,6,100,1,10,,
+    A2,Ash St,6,7,100,,,,
+    A3,Ash St,7,8,100,21,29,20,28
+    """
+  list = """
+    Elm Street, odd side, whole street, Mondays
+    Ash Street, both sides, whole street, Fridays
+    """
+  records = """
+    E1,Elm St,left,odd,0,400,unscheduled,,
+    E1,Elm St,right,even,0,400,unscheduled,,
+    E2,Elm St,left,,0,200,unscheduled,,
+    E2,Elm St,right,,0,200,unscheduled,,
+    E3,Elm St,left,even,0,300,unscheduled,,
+    E3,Elm St,right,odd,0,300,unscheduled,,
+    A1,Ash St,left,,0,100,scheduled,Fridays,2
+    A1,Ash St,right,,0,100,scheduled,Fridays,2
+    A2,Ash St,left,,0,100,scheduled,Fridays,2
+    A2,Ash St,right,,0,100,scheduled,Fridays,2
+    A3,Ash St,left,odd,0,100,scheduled,Fridays,2
+    A3,Ash St,right,even,0,100,scheduled,Fridays,2
+    """
+  report_text = check_run(streets, list, records, exit_code: 1)
+  expect report_text.starts_with("Ambiguous lines, not assigned (1)\n")
+}
+
+test "sides carry along a run of blocks, as far as a fork" with scenarios {
+  streets = """
+    E1,Elm St,1,2,400,101,199,,
+    E2,Elm St,3,2,200,,,,
+    E3,Elm St,3,4,150,0,0,0,0
+    E4,Elm St,4,5,100,,,,
+    E5,Elm St,4,6,100,200,298,201,299
+    F1,1st Ave,1,7,200,,,,
+    S1,2nd Ave,4,8,200,,,,
+    """
+  list = """
+    Elm Street, even side, from First to Second, Mondays
+    Elm Street, odd side, whole street, Tuesdays
+    """
+  records = """
+    E1,Elm St,left,odd,0,400,unscheduled,,
+    E1,Elm St,right,even,0,400,scheduled,Mondays,1
+    E2,Elm St,left,even,0,200,scheduled,Mondays,1
+    E2,Elm St,right,odd,0,200,unscheduled,,
+    E3,Elm St,left,odd,0,150,unscheduled,,
+    E3,Elm St,right,even,0,150,scheduled,Mondays,1
+    E4,Elm St,left,,0,100,unscheduled,,
+    E4,Elm St,right,,0,100,unscheduled,,
+    E5,Elm St,left,even,0,100,unscheduled,,
+    E5,Elm St,right,odd,0,100,unscheduled,,
+    F1,1st Ave,left,,0,200,unscheduled,,
+    F1,1st Ave,right,,0,200,unscheduled,,
+    S1,2nd Ave,left,,0,200,unscheduled,,
+    S1,2nd Ave,right,,0,200,unscheduled,,
+    """
+  report_text = check_run(streets, list, records, exit_code: 1)
+  expect report_text.starts_with("Ambiguous lines, not assigned (1)\n")
 }

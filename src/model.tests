@@ -37,6 +37,10 @@ pub data Trial { town: Town, lines: List<Line>, meanings: List<Meaning> }
 
 pub fn draw_trial(edit rng: random.Rng) -> Trial {
   town = draw_town(edit rng)
+  draw_lines(edit rng, town)
+}
+
+fn draw_lines(edit rng: random.Rng, town: Town) -> Trial {
   lines = List.filled_by(5, _ => draw_line(edit rng, town))
   Trial { town, lines, meanings: lines.map(line => town.meaning(line)) }
 }
@@ -221,8 +225,37 @@ fn Block.sides(self, remainder: Int?) -> List<Int>? {
   if fitting.size == 1 { fitting } else { none }
 }
 
-pub fn Block.parity(self, side: Int) -> Text? {
-  if @sides(1) == [side] { "odd" } else if @sides(0) == [side] { "even" } else { none }
+pub fn Block.is_bare(self) -> Bool { @ranges.all(range => range is none) }
+
+// Drives out of one end of a block, to the first block with numbers. It returns that one, redrawn
+// if need be to point the same way along the street as the block that it set out from.
+fn Town.neighbor(self, start: Int, is_forward: Bool) -> Block? {
+  var at = start, node = if is_forward { @blocks[start].to } else { @blocks[start].from }
+  own = @blocks_of([@blocks[start].street])
+  loop {
+    if own.sum(i => [@blocks[i].from, @blocks[i].to].count(end => end == node)) != 2 { return none }
+    at = try own.first_where(i => i != at and (@blocks[i].from == node or @blocks[i].to == node))
+    if at == start { return none }
+    as_driven = if @blocks[at].from == node { @blocks[at] } else { @blocks[at].reversed() }
+    if not as_driven.is_bare() {
+      return if is_forward { as_driven } else { as_driven.reversed() }
+    }
+
+    node = as_driven.to
+  }
+}
+
+// Like `Block.sides`, but a block with no numbers takes those that its neighbors agree on.
+fn Town.sides(self, block: Int, remainder: Int?) -> List<Int>? {
+  if remainder is none or not @blocks[block].is_bare() { return @blocks[block].sides(remainder) }
+  found = [true, false].filter_map(is_forward => @neighbor(block, is_forward))
+  sides = try (try found.first()).sides(remainder)
+  if found.all(other => other.sides(remainder) == sides) { sides } else { none }
+}
+
+pub fn Town.parity(self, block: Int, side: Int) -> Text? {
+  if @sides(block, 1) == [side] { return "odd" }
+  if @sides(block, 0) == [side] { "even" } else { none }
 }
 
 fn Town.spot(self, block: Int, offset: Int) -> Text {
@@ -373,7 +406,7 @@ fn Town.meaning(self, line: Line) -> Meaning {
   if readings.size > 1 { return :ambiguous }
   var curb = List<CurbFoot>()
   for (block, foot) in readings.keys()[0] {
-    sides = @blocks[block].sides(line.remainder) else return :ambiguous
+    sides = @sides(block, line.remainder) else return :ambiguous
     for side in sides { curb.push((block, side, foot)) }
   }
 
@@ -439,11 +472,11 @@ fn check_records(trial: Trial) -> List<(Text, Bool)> {
   var expected = Map<CurbFoot, Text>()
   for i, block in trial.town.blocks {
     for side in 0..2 {
+      parity = trial.town.parity(i, side) else ""
       for piece in trial.runs(i, side, lines => trial.status(lines)) {
         lines = piece.lines.map(line => "{line}").join(" ")
         for foot in piece.start..piece.end {
-          expected[(i, side, foot)] =
-            "{block.street}|{block.parity(side) else ""}|{trial.status(piece.lines)}|{lines}"
+          expected[(i, side, foot)] = "{block.street}|{parity}|{trial.status(piece.lines)}|{lines}"
         }
       }
     }
@@ -527,7 +560,11 @@ fn Block.reversed(self) -> Block {
 
 test "drawing any blocks backward sweeps the same feet of the same curbs" (seed: Int) {
   var rng = random.new(seed)
-  Trial { town, lines, .. } = draw_trial(edit rng)
+  check_reversal(edit rng, draw_trial(edit rng))
+}
+
+fn check_reversal(edit rng: random.Rng, trial: Trial) {
+  Trial { town, lines, .. } = trial
   is_reversed = town.blocks.map(_ => rng.chance(0.5))
   redrawn = Town {
     blocks: List.filled_by(town.blocks.size, i => {
@@ -551,4 +588,28 @@ test "drawing any blocks backward sweeps the same feet of the same curbs" (seed:
 
     expect redrawn_feet.get(same_foot) == status
   }
+}
+
+// Most of this town's blocks have no numbers, so they come in runs.
+pub fn draw_bare_trial(edit rng: random.Rng) -> Trial {
+  var town = draw_town(edit rng)
+  for edit block in town.blocks {
+    if rng.chance(0.55) { block.ranges = [none, none] }
+  }
+
+  draw_lines(edit rng, town)
+}
+
+test "towns with runs of blocks that have no numbers agree with the model, however drawn" {
+  var rng = random.new(1), carried = 0
+  for _ in 0..500 {
+    trial = draw_bare_trial(edit rng)
+    _ = check_records(trial)
+    check_reversal(edit rng, trial)
+    for i, block in trial.town.blocks {
+      if block.is_bare() and trial.town.parity(i, 0) is not none { carried += 1 }
+    }
+  }
+
+  expect carried > 200
 }

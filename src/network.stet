@@ -1,8 +1,9 @@
 // The town's segments and landmarks, and the places on them that have names.
 import graph
+import ./carrying
 import ./names
 import ./pieces { Feet }
-import ./segment { Segment }
+import ./segment { Parity, Segment, Side }
 
 // A position in the network's list of segments, or of streets.
 pub type SegmentIndex = Size
@@ -25,6 +26,8 @@ pub type Network {
   // A street is listed at a node once for each of its segments' ends that's there.
   streets_by_node: Map<Text, List<StreetIndex>> = Map(),
   landmarks: Map<Text, List<Point>> = Map(),
+  // Each segment's odd side. It's empty until `follow_streets` is called.
+  odd_sides: List<Side?> = [],
 }
   // A street has just the segments with its name, and at least one.
   claim every street in @streets { street.segments.size > 0 }
@@ -90,6 +93,7 @@ pub fn Network.add_segment(edit self, segment: Segment) {
   require @find_segment(segment.id) is none
   claim @segments == old @segments + [segment]
 
+  @odd_sides.clear()
   index = @segments.size
   key = names.key(segment.street)
   street = @street_by_key.get_or_insert(key, @streets.size)
@@ -139,6 +143,29 @@ pub fn Network.add_segment(edit self, segment: Segment) {
     prove listed_at(@streets_by_node, node).count(each => each == other) == had + added
     prove end_count(@streets[other].segments.map(i => @segments[i]), node) == had + added
   }
+}
+
+// Works out what depends on whole streets, so call it after the last segment is added.
+pub fn Network.follow_streets(edit self) {
+  var odd_sides = List<Side?>.filled(@segments.size, none)
+  for street in @streets {
+    sides = carrying.odd_sides(@segments, street.segments)
+    for i, index in street.segments { odd_sides[index] = sides[i] }
+  }
+
+  @odd_sides = odd_sides
+}
+
+// A segment's odd or even side, by its own numbers or else its neighbors', if they settle it.
+pub fn Network.side_with(self, index: SegmentIndex, parity: Parity) -> Side? {
+  odd = try @odd_sides[index]
+  if parity is :odd { odd } else { odd.opposite() }
+}
+
+pub fn Network.parity_on(self, index: SegmentIndex, side: Side) -> Parity? {
+  claim every parity: Parity { (result == parity) == (@side_with(index, parity) == side) }
+
+  Parity.all.first_where(parity => @side_with(index, parity) == side)
 }
 
 // Whether a point is this far along a segment.

@@ -37,7 +37,7 @@ fn record(town: Network, curb: Curb, piece: Piece) -> Record {
     segment: block.id,
     street: block.street,
     side: curb.side.name,
-    parity: block.parity_on(curb.side).map(parity => "{parity.name}"),
+    parity: town.parity_on(curb.segment, curb.side).map(parity => "{parity.name}"),
     from_ft: piece.start,
     to_ft: piece.end,
     status: match piece.status {

@@ -138,7 +138,7 @@ fn node_text(town: Network, node: Str, street_name: Str) -> Text {
 }
 
 fn curb_text(town: Network, curb: Curb, start: Feet, end: Feet) -> Text {
-  parity = town.segments[curb.segment].parity_on(curb.side).map(each => " ({each.name})") else ""
+  parity = town.parity_on(curb.segment, curb.side).map(each => " ({each.name})") else ""
   "{segment_text(town, curb.segment)}, {curb.side.name}{parity} side, {start}-{end} ft"
 }
 

@@ -111,7 +111,7 @@ fn Trial.heading(self, block: Int, side: Int, run: Run) -> Text {
     crossing?.street else "node {node}"
   })
 
-  parity = own.parity(side).map(name => " ({name})") else ""
+  parity = @town.parity(block, side).map(name => " ({name})") else ""
   "{own.street} segment {block} ({ends[0]} to {ends[1]}), {["left", "right"][side]}{parity} side, "
     + "{run.start}-{run.end} ft"
 }

@@ -23,6 +23,10 @@ pub data Segment {
 
 pub data Stretch { start: Feet, end: Feet }
 
+pub fn Side.opposite(self) -> Side {
+  if self is :left { :right } else { :left }
+}
+
 pub fn parity_of(number: HouseNumber) -> Parity {
   if number % 2 == 1 { :odd } else { :even }
 }
@@ -96,6 +100,8 @@ pub fn Segment.addresses(self, side: Side) -> Addresses? {
   if side is :left { @left } else { @right }
 }
 
+pub fn Segment.has_numbers(self) -> Bool { @left is not none or @right is not none }
+
 // Whether a curb's numbers, if it has any, all leave this remainder when they're halved.
 spec fn has_only(curb: Addresses?, remainder: Int) -> Bool {
   if curb is some(range) {
@@ -125,12 +131,6 @@ pub fn Segment.side_with(self, parity: Parity) -> Side? {
       if left_parity == parity { :left } else { :right }
     }
   }
-}
-
-pub fn Segment.parity_on(self, side: Side) -> Parity? {
-  claim every parity: Parity { (result == parity) == (@side_with(parity) == side) }
-
-  Parity.all.first_where(parity => @side_with(parity) == side)
 }
 
 // Where the lot at this index begins, if a curb is shared evenly among `count` lots.

@@ -27,6 +27,7 @@ pub fn read_network(text: Str) -> Network {
     town.add_segment(segment)
   })
 
+  town.follow_streets()
   town
 }
 

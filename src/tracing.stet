@@ -116,7 +116,7 @@ fn sides_of(town: Network, segment: SegmentIndex, sides: Sides) -> List<Side> {
       or meaning.is_wanted_side(town, segment, sides, :right))
 
   :only(parity) = sides else return [:left, :right]
-  [town.segments[segment].side_with(parity) else fail Untraced.unknown_side(segment, parity)]
+  [town.side_with(segment, parity) else fail Untraced.unknown_side(segment, parity)]
 }
 
 fn on_sides(town: Network, spans: [Span], sides: Sides) -> List<CurbSpan> {
