@@ -308,7 +308,7 @@ test "a bridge takes its sides from its neighbors" with scenarios {
     F1,1st Ave,left,,0,200,unscheduled,,
     F1,1st Ave,right,,0,200,unscheduled,,
     """
-  _ = check_run(
+  report_text = check_run(
     streets,
     list,
     records,
@@ -316,6 +316,7 @@ test "a bridge takes its sides from its neighbors" with scenarios {
     options: "--landmarks landmarks.csv",
     landmarks: "the bridge,E2,50",
   )
+  expect report_text.starts_with("Sides taken from neighboring blocks (1)\n  Elm St segment E2 ")
 }
 
 test "sides stay unsettled if the neighbors disagree, or one has no odd side" with scenarios {
@@ -381,4 +382,5 @@ test "sides carry along a run of blocks, as far as a fork" with scenarios {
     """
   report_text = check_run(streets, list, records, exit_code: 1)
   expect report_text.starts_with("Ambiguous lines, not assigned (1)\n")
+  expect report_text.contains("Sides taken from neighboring blocks (2)\n")
 }

@@ -1,6 +1,6 @@
 // Applies the whole list to the network.
 import unicode
-import ./description { Unreadable }
+import ./description { Sides, Unreadable }
 import ./network { Network, SegmentIndex }
 import ./pieces { Cover, Piece }
 import ./segment { Side }
@@ -11,11 +11,17 @@ pub type Reason = unreadable(Unreadable) | untraced(Untraced)
 // A line of the list that wasn't assigned to any curb.
 pub data Refusal { line: Int, text: Text, reason: Reason }
 
-data Assignment { line: Int, schedule: Text, curbs: List<CurbSpan> }
+data Assignment { line: Int, sides: Sides, schedule: Text, curbs: List<CurbSpan> }
 
 pub data Curb { segment: SegmentIndex, side: Side, covers: List<Cover>, pieces: List<Piece> }
 
-pub data Plan { curbs: List<Curb>, assigned_count: Size, refusals: List<Refusal> }
+pub data Plan {
+  curbs: List<Curb>,
+  assigned_count: Size,
+  refusals: List<Refusal>,
+  // The blocks that an odd or even line sweeps by sides that were taken from their neighbors.
+  carried: List<SegmentIndex>,
+}
 
 // The network's curbs are numbered in order, with each segment's left one first.
 fn curb_index(segment: SegmentIndex, side: Side) -> Int {
@@ -135,13 +141,30 @@ fn apply_lines(town: Network, lines: [Str]) -> Plan {
     })
   }
 
-  Plan { curbs: cut_curbs(town, assignments), assigned_count: assignments.size, refusals }
+  Plan {
+    curbs: cut_curbs(town, assignments),
+    assigned_count: assignments.size,
+    refusals,
+    carried: carried_blocks(town, assignments),
+  }
+}
+
+fn carried_blocks(town: Network, assignments: [Assignment]) -> List<SegmentIndex> {
+  var blocks = Set<SegmentIndex>()
+  for assignment in assignments {
+    if assignment.sides is :both { continue }
+    for curb in assignment.curbs {
+      if not town.segments[curb.span.segment].has_numbers() { blocks.add(curb.span.segment) }
+    }
+  }
+
+  blocks.keys().sorted()
 }
 
 fn assign(town: Network, line: Int, text: Str) -> Assignment {
   wanted = description.read(text) catch e { fail Reason.unreadable(e) }
   curbs = tracing.curbs_of(town, wanted) catch e { fail Reason.untraced(e) }
-  Assignment { line, schedule: wanted.schedule, curbs }
+  Assignment { line, sides: wanted.sides, schedule: wanted.schedule, curbs }
 }
 
 spec fn is_assigned(

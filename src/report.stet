@@ -13,10 +13,12 @@ pub fn of(town: Network, sweeping: Plan) -> Report {
   ambiguous = sweeping.refusals.filter(refusal => is_ambiguous(refusal.reason))
   others = sweeping.refusals.filter(refusal => not is_ambiguous(refusal.reason))
   overlaps = sweeping.curbs.flat_map(curb => overlaps_on(town, curb))
+  carried = sweeping.carried.map(segment => carried_text(town, segment))
   sections = [
     section("Ambiguous lines, not assigned", ambiguous.map(each => refusal_text(town, each))),
     section("Other lines not assigned", others.map(each => refusal_text(town, each))),
     section("Overlaps", overlaps),
+    section("Sides taken from neighboring blocks", carried),
     section("Unswept gaps", town.streets.flat_map(street => gaps_on(town, sweeping, street))),
     summary(sweeping),
   ]
@@ -148,6 +150,11 @@ fn overlaps_on(town: Network, curb: Curb) -> List<Text> {
     lines = overlap.covers.map(cover => "\n    line {cover.line}: {cover.schedule}")
     "{curb_text(town, curb, overlap.start, overlap.end)}: {verdict}{lines.join("")}"
   })
+}
+
+fn carried_text(town: Network, segment: SegmentIndex) -> Text {
+  odd = town.side_with(segment, :odd) else panic("a line swept its odd or even side")
+  "{segment_text(town, segment)}: the {odd.name} side is odd"
 }
 
 // A street with nothing on it takes one entry, so that it doesn't bury the gaps between lines.

@@ -47,6 +47,24 @@ test "overlaps and refusals call for changes, and gaps don't" {
   expect report_on(elm_and_ash(), "Elm").calls_for_changes
 }
 
+test "a carried side is listed once, and only if an odd or even line sweeps its block" {
+  town =
+    towns.of(["1,Elm St,a,b,50,1,9,,", "2,Elm St,c,b,50,,,,", "3,Elm St,c,d,50,,,,"], ["gate,3,0"])
+  list = """
+    Elm, odd, 1 to the gate, Mondays
+    Elm, even, 1 to the gate, Fridays
+    Elm, both, whole street, Fridays
+    """
+  expect report_on(town, list).text.contains("""
+        line 3: Fridays
+
+    Sides taken from neighboring blocks (1)
+      Elm St segment 2 (node c to node b): the right side is odd
+
+    Assigned 3 of 3 lines.
+    """)
+}
+
 fn awkward_town() -> Network {
   towns.of([
     "1,Elm St,a,b,50,1,9,2,8",
@@ -101,7 +119,7 @@ test "each other refusal is explained" {
 
 // The rest of this file works out a drawn town's whole report from the model's feet.
 
-fn Trial.heading(self, block: Int, side: Int, run: Run) -> Text {
+fn Trial.block_name(self, block: Int) -> Text {
   own = @town.blocks[block]
   ends = [own.from, own.to].map(node => {
     crossing = @town.blocks.first_where(other => {
@@ -111,9 +129,12 @@ fn Trial.heading(self, block: Int, side: Int, run: Run) -> Text {
     crossing?.street else "node {node}"
   })
 
+  "{own.street} segment {block} ({ends[0]} to {ends[1]})"
+}
+
+fn Trial.heading(self, block: Int, side: Int, run: Run) -> Text {
   parity = @town.parity(block, side).map(name => " ({name})") else ""
-  "{own.street} segment {block} ({ends[0]} to {ends[1]}), {["left", "right"][side]}{parity} side, "
-    + "{run.start}-{run.end} ft"
+  "{@block_name(block)}, {["left", "right"][side]}{parity} side, {run.start}-{run.end} ft"
 }
 
 // Each stretch of these blocks' curbs that has the same lines throughout, with its heading.
@@ -165,9 +186,23 @@ fn Trial.report(self) -> Report {
   lines = listed_under("Ambiguous lines, not assigned", ambiguous)
     + listed_under("Other lines not assigned", others)
     + listed_under("Overlaps", overlaps)
+    + listed_under("Sides taken from neighboring blocks", @carried())
     + listed_under("Unswept gaps", gaps)
     + [summary]
   Report { text: lines.join("\n"), calls_for_changes: assigned < total or overlaps.size > 0 }
+}
+
+fn Trial.carried(self) -> List<Text> {
+  var entries = List<Text>()
+  for i, block in @town.blocks {
+    lines = @lines_where(meaning => meaning is :curb(feet) and feet.any(foot => foot.0 == i))
+    if block.is_bare() and lines.any(line => @lines[line - 1].remainder is not none) {
+      side = if @town.parity(i, 0) == "odd" { "left" } else { "right" }
+      entries.push("{@block_name(i)}: the {side} side is odd")
+    }
+  }
+
+  entries
 }
 
 fn Trial.quoted(self, lines: [Int]) -> List<Text> {
@@ -176,7 +211,10 @@ fn Trial.quoted(self, lines: [Int]) -> List<Text> {
 
 fn check_drawn_report(seed: Int) -> Text {
   var rng = random.new(seed)
-  trial = model.draw_trial(edit rng)
+  check_report(model.draw_trial(edit rng))
+}
+
+fn check_report(trial: Trial) -> Text {
   found = report_on(trial.town.network(), trial.lines.map(line => line.text()).join("\n"))
   kept =
     found.text.lines().filter(line => not line.starts_with("    ") or line.starts_with("    line "))
@@ -208,4 +246,10 @@ test "the drawn reports have plenty of each kind of entry" {
     "the whole street",
   ]
   for kind in kinds { expect reports.count(text => text.contains(kind)) >= 3 }
+}
+
+test "the report has each block that's swept by a carried side, and no others" {
+  var rng = random.new(1)
+  reports = List.filled_by(500, _ => check_report(model.draw_bare_trial(edit rng)))
+  expect reports.count(text => text.contains("Sides taken")) >= 30
 }
