@@ -1,10 +1,12 @@
-// curbs NETWORK LIST [--landmarks FILE] [--out FILE]
+// curbs NETWORK LIST [--landmarks FILE] [--jog FEET] [--out FILE]
 //
 // Writes the curb records to standard output or a file, and the report to standard error.
 import cli
 import io
 import system
+import ./jogs
 import ./network { Network }
+import ./pieces { Feet }
 import ./plan
 import ./records
 import ./report
@@ -12,13 +14,33 @@ import ./tables { BadTable }
 
 // Turns a street sweeping list into a schedule for each side of each block.
 data Options {
-  network: cli.File,     // the street segments, as CSV
-  list: cli.File,        // the sweeping list, with a line for each stretch
-  landmarks: cli.File?,  // places such as "the bridge", as CSV
-  out: cli.File?,        // write the curb records here, in place of standard output
+  network: cli.File,                     // the street segments, as CSV
+  list: cli.File,                        // the sweeping list, with a line for each stretch
+  landmarks: cli.File?,                  // places such as "the bridge", as CSV
+  jog: JogLimit = JogLimit { feet: 0 },  // follow a street across jogs up to this long
+  out: cli.File?,                        // write the curb records here, in place of standard output
 }
 
-Options is cli.Cli { network as "NETWORK", list as "LIST", out as "-o --out" }
+Options is cli.Cli {
+  network as "NETWORK", list as "LIST", jog as "--jog FEET", out as "-o --out"
+}
+
+data JogLimit { feet: Feet }
+
+JogLimit is Shown {
+  fn text(self) -> Text { "{@feet}" }
+}
+
+JogLimit is FromText {
+  misfit = "must be a whole number of feet, from 0 up"
+
+  fn read(text: Str) -> JogLimit? {
+    if text.is_empty() or not text.bytes.all(byte => byte.is_digit()) { return none }
+
+    // No block is longer than the largest Int, so any larger limit means the same.
+    JogLimit { feet: text.to_int() else Int.max_value() }
+  }
+}
 
 table Outcome   | exit_code: u8 {
   clean         | 0
@@ -51,6 +73,7 @@ fn read_town(options: Options) -> Network {
     }
   }
 
+  jogs.add_to(edit town, options.jog.feet)
   town
 }
 

@@ -384,3 +384,26 @@ test "sides carry along a run of blocks, as far as a fork" with scenarios {
   expect report_text.starts_with("Ambiguous lines, not assigned (1)\n")
   expect report_text.contains("Sides taken from neighboring blocks (2)\n")
 }
+
+test "--jog takes a whole number of feet, and nothing else" with scenarios {
+  with_tool(() => {
+    streets = "E1,Elm St,1,2,400,,,,\nE2,Elm St,4,3,300,,,,\nS1,2nd Ave,2,3,1,,,,"
+    write_file("streets.csv", towns.header + streets)
+    write_file("list.txt", "")
+    listed = "Jogs (1)\n  2nd Ave segment S1 (Elm St to Elm St), 1 ft: Elm St jogs here\n"
+    for (option, is_jog) in [
+      ("", false),
+      ("--jog 0", false),
+      ("--jog 1", true),
+      ("--jog 99999999999999999999", true),
+    ] {
+      ran = run_command("streets.csv list.txt {option}")
+      expect ran.exit_code == 0 and ran.stderr.starts_with(listed) == is_jog
+    }
+
+    for option in ["--jog 60.5", "--jog -1", "--jog 60ft", "--jog 1e2", "--jog=", "--jog"] {
+      ran = run_command("streets.csv list.txt {option}")
+      expect ran.exit_code == 2 and ran.stdout == "" and ran.stderr.contains("--jog")
+    }
+  })
+}

@@ -11,7 +11,7 @@ import ./towns
 pub data Block { street: Text, from: Int, to: Int, length: Int, ranges: List<(Int, Int)?> }
 
 pub data Landmark { name: Text, block: Int, offset: Int }
-pub data Town { blocks: List<Block>, landmarks: List<Landmark> }
+pub data Town { blocks: List<Block>, landmarks: List<Landmark>, jog: Int = 0 }
 
 pub type End = named(Text) | house(Int)
 pub type Reach = whole | numbers(Int, Int) | ends(End, End)
@@ -176,7 +176,7 @@ pub fn Town.network(self) -> Network {
   }
 
   landmarks = @landmarks.map(each => "{each.name},{each.block},{each.offset}")
-  towns.of(rows.map(row => row[..]), landmarks.map(row => row[..]))
+  towns.of(rows.map(row => row[..]), landmarks.map(row => row[..]), @jog)
 }
 
 // Runs the program. It returns what the records say of each foot of curb, and the lines that
@@ -354,6 +354,22 @@ fn Town.blocks_apart(self, street: Text) -> List<(Int, Int)> {
   own
     .flat_map(a => own.map(b => (a, b)))
     .filter(((a, b)) => @walks(street, @spot(a, 0), @spot(b, 0), []).is_empty())
+}
+
+// The street's blocks that can be walked to from this node, if it's one of the street's ends.
+fn Town.part_ending_at(self, street: Text, node: Int) -> List<Int>? {
+  own = @blocks_of([street])
+  if own.sum(i => [@blocks[i].from, @blocks[i].to].count(end => end == node)) != 1 { return none }
+  own.filter(i => not @walks(street, "node {node}", @spot(i, 0), []).is_empty())
+}
+
+pub fn Town.jogs_of(self, street: Text) -> List<Int> {
+  List.filled_by(@blocks.size, i => i).filter(i => {
+    if @blocks[i].street == street or @blocks[i].length > @jog { return false }
+    near = @part_ending_at(street, @blocks[i].from) else return false
+    far = @part_ending_at(street, @blocks[i].to) else return false
+    near != far and not near.any(a => far.any(b => @blocks[a].shares_a_number(@blocks[b])))
+  })
 }
 
 // Whether this end is a number with no mark, and a street with that number meets this street.
@@ -612,4 +628,37 @@ test "towns with runs of blocks that have no numbers agree with the model, howev
   }
 
   expect carried > 200
+}
+
+// Elm Street is in several parts here, and blocks of other streets mostly join their ends. Some of
+// those are too long to be jogs, and some parts share numbers.
+pub fn draw_jogging_trial(edit rng: random.Rng) -> Trial {
+  var blocks = List<Block>(), ends = List<Int>()
+  for part in 0..rng.between(2, 4) {
+    (first, count) = (3 * part, rng.between(1, 2))
+    ends.extend([first, first + count])
+    for node in first..first + count {
+      numbering = if rng.chance(0.1) { rng.below(4) } else { blocks.size }
+      blocks.push(draw_block(edit rng, "Elm St", numbering, node, node + 1))
+    }
+  }
+
+  gate = rng.below(blocks.size + 1)
+  for i in 0..ends.size / 2 + rng.below(4) {
+    (from, to) = if 2 * i + 2 < ends.size and rng.chance(0.8) {
+      (ends[2 * i + 1], ends[2 * i + 2])
+    } else {
+      (
+        ends[rng.below(ends.size)],
+        if rng.chance(0.7) { ends[rng.below(ends.size)] } else { rng.below(14) },
+      )
+    }
+
+    street = draw_name(edit rng, ["Oak Ave", "Ash Ave", "Pine Rd", "Pine Rd"])
+    blocks.push(draw_block(edit rng, street, i, from, to))
+  }
+
+  landmark = Landmark { name: "gate", block: gate, offset: rng.between(0, blocks[gate].length) }
+  town = Town { blocks, landmarks: [landmark], jog: rng.between(8, 12) }
+  draw_lines(edit rng, town)
 }

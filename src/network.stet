@@ -12,8 +12,8 @@ pub type StreetIndex = Size
 // A point has only one spelling, since `along` is never at either end of its segment.
 pub type Point = node(Text) | along(segment: SegmentIndex, offset: Feet)
 
-// All the segments that share a name, whether or not they join up.
-pub data Street { name: Text, segments: List<SegmentIndex> }
+// All the segments that share a name, whether or not they join up. Its jogs are other streets'.
+pub data Street { name: Text, segments: List<SegmentIndex>, jogs: List<SegmentIndex> = [] }
 
 pub type Network {
   pub readonly segments: List<Segment> = [],
@@ -154,6 +154,10 @@ pub fn Network.follow_streets(edit self) {
   }
 
   @odd_sides = odd_sides
+}
+
+pub fn Network.set_jogs(edit self, street: StreetIndex, take jogs: List<SegmentIndex>) {
+  @streets[street].jogs = jogs
 }
 
 // A segment's odd or even side, by its own numbers or else its neighbors', if they settle it.

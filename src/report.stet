@@ -19,6 +19,7 @@ pub fn of(town: Network, sweeping: Plan) -> Report {
     section("Other lines not assigned", others.map(each => refusal_text(town, each))),
     section("Overlaps", overlaps),
     section("Sides taken from neighboring blocks", carried),
+    section("Jogs", town.streets.flat_map(street => jogs_of(town, street))),
     section("Unswept gaps", town.streets.flat_map(street => gaps_on(town, sweeping, street))),
     summary(sweeping),
   ]
@@ -155,6 +156,12 @@ fn overlaps_on(town: Network, curb: Curb) -> List<Text> {
 fn carried_text(town: Network, segment: SegmentIndex) -> Text {
   odd = town.side_with(segment, :odd) else panic("a line swept its odd or even side")
   "{segment_text(town, segment)}: the {odd.name} side is odd"
+}
+
+fn jogs_of(town: Network, street: Street) -> List<Text> {
+  street.jogs.map(jog => {
+    "{segment_text(town, jog)}, {town.segments[jog].length} ft: {street.name} jogs here"
+  })
 }
 
 // A street with nothing on it takes one entry, so that it doesn't bury the gaps between lines.

@@ -187,6 +187,7 @@ fn Trial.report(self) -> Report {
     + listed_under("Other lines not assigned", others)
     + listed_under("Overlaps", overlaps)
     + listed_under("Sides taken from neighboring blocks", @carried())
+    + listed_under("Jogs", @jogs())
     + listed_under("Unswept gaps", gaps)
     + [summary]
   Report { text: lines.join("\n"), calls_for_changes: assigned < total or overlaps.size > 0 }
@@ -203,6 +204,14 @@ fn Trial.carried(self) -> List<Text> {
   }
 
   entries
+}
+
+fn Trial.jogs(self) -> List<Text> {
+  Set.of(@town.blocks.map(block => block.street)).keys().flat_map(street => {
+    @town.jogs_of(street).map(i => {
+      "{@block_name(i)}, {@town.blocks[i].length} ft: {street} jogs here"
+    })
+  })
 }
 
 fn Trial.quoted(self, lines: [Int]) -> List<Text> {
@@ -252,4 +261,9 @@ test "the report has each block that's swept by a carried side, and no others" {
   var rng = random.new(1)
   reports = List.filled_by(500, _ => check_report(model.draw_bare_trial(edit rng)))
   expect reports.count(text => text.contains("Sides taken")) >= 30
+}
+
+test "the report has every jog, though no line crosses it" (seed: Int) {
+  var rng = random.new(seed)
+  _ = check_report(Trial { ..model.draw_jogging_trial(edit rng), lines: [], meanings: [] })
 }

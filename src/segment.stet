@@ -102,6 +102,14 @@ pub fn Segment.addresses(self, side: Side) -> Addresses? {
 
 pub fn Segment.has_numbers(self) -> Bool { @left is not none or @right is not none }
 
+// The first and last odd or even numbers on each curb that has any.
+pub fn Segment.runs(self, parity: Parity) -> List<(HouseNumber, HouseNumber)> {
+  Side.all.filter_map(side => {
+    range = try @addresses(side)
+    range.run(parity, range.low(), range.high())
+  })
+}
+
 // Whether a curb's numbers, if it has any, all leave this remainder when they're halved.
 spec fn has_only(curb: Addresses?, remainder: Int) -> Bool {
   if curb is some(range) {

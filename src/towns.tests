@@ -1,5 +1,7 @@
 // Networks for the tests of several modules.
+import ./jogs
 import ./network { Network }
+import ./pieces { Feet }
 import ./tables
 
 pub const header =
@@ -14,8 +16,9 @@ pub fn example() -> Network {
   town
 }
 
-pub fn of(rows: [Str], landmarks: [Str] = []) -> Network {
+pub fn of(rows: [Str], landmarks: [Str] = [], jog: Feet = 0) -> Network {
   var town = tables.read_network(header + rows.join("\n"))
   tables.read_landmarks("name,segment,offset_ft\n" + landmarks.join("\n"), edit town)
+  jogs.add_to(edit town, jog)
   town
 }

@@ -84,9 +84,7 @@ fn runs_in(town: Network, parts: [List<SegmentIndex>], parity: Parity) -> List<P
   var runs = List<PartRun>()
   for part, segments in parts {
     for segment in segments {
-      for side in Side.all {
-        range = town.segments[segment].addresses(side) else continue
-        (first, last) = range.run(parity, range.low(), range.high()) else continue
+      for (first, last) in town.segments[segment].runs(parity) {
         runs.push(PartRun { first, last, segment, part })
       }
     }

@@ -1,0 +1,89 @@
+// Finds each street's jogs: the short blocks of other streets that join its parts end to end.
+import ./network { Network, SegmentIndex, StreetIndex }
+import ./pieces { Feet }
+import ./segment { HouseNumber, Parity }
+
+pub fn add_to(edit town: Network, max_length: Feet) {
+  var short_by_start = Map<Text, List<SegmentIndex>>()
+  for index, block in town.segments {
+    if block.length <= max_length {
+      short_by_start.get_or_insert(block.start_node, []).push(index)
+    }
+  }
+
+  if short_by_start.is_empty() { return }
+  for street in 0..town.streets.size { town.set_jogs(street, find(town, street, short_by_start)) }
+}
+
+fn find(
+  town: Network,
+  street: StreetIndex,
+  short_by_start: Map<Text, List<SegmentIndex>>,
+) -> List<SegmentIndex> {
+  parts = town.parts_of(street)
+  if parts.size == 1 { return [] }
+  part_by_end = ends_of(town, street, parts)
+  numbers = parts.map(part => Numbers.on(town, part))
+  var jogs = List<SegmentIndex>(), is_shared = Map<(Size, Size), Bool>()
+  for node, near in part_by_end {
+    short = short_by_start.get(node) else continue
+    for index in short {
+      far = part_by_end.get(town.segments[index].end_node) else continue
+      if far == near { continue }  // This also rules out the street's own blocks.
+      if not is_shared.get_or_insert_by((near, far), () => numbers[near].overlap(numbers[far])) {
+        jogs.push(index)
+      }
+    }
+  }
+
+  jogs.sorted()
+}
+
+// Each node that has just one of the street's block ends, and the part that it's in.
+fn ends_of(town: Network, street: StreetIndex, parts: [List<SegmentIndex>]) -> Map<Text, Size> {
+  var ends = Map<Text, Size>()
+  for part, segments in parts {
+    for index in segments {
+      for node in [town.segments[index].start_node[..], town.segments[index].end_node[..]] {
+        if town.streets_at(node).count(other => other == street) == 1 { ends[node] = part }
+      }
+    }
+  }
+
+  ends
+}
+
+data Run { first: HouseNumber, last: HouseNumber }
+
+// A part's house numbers. Each list is in order, and its runs don't overlap.
+data Numbers { odd: List<Run>, even: List<Run> }
+
+fn Numbers.on(town: Network, part: [SegmentIndex]) -> Numbers {
+  Numbers { odd: joined_runs(town, part, :odd), even: joined_runs(town, part, :even) }
+}
+
+fn Numbers.overlap(self, other: Numbers) -> Bool {
+  runs_overlap(@odd, other.odd) or runs_overlap(@even, other.even)
+}
+
+fn joined_runs(town: Network, part: [SegmentIndex], parity: Parity) -> List<Run> {
+  var runs = List<Run>()
+  for (first, last) in part.flat_map(index => town.segments[index].runs(parity)).sorted() {
+    if runs.last() is some(previous) and first <= previous.last {
+      runs[runs.size - 1].last = max(previous.last, last)
+    } else {
+      runs.push(Run { first, last })
+    }
+  }
+
+  runs
+}
+
+// It searches the longer list, since one long part may have jogs to thousands of short ones.
+fn runs_overlap(a: [Run], b: [Run]) -> Bool {
+  (shorter, longer) = if a.size <= b.size { (a, b) } else { (b, a) }
+  shorter.any(run => {
+    next = longer.partition_point(other => other.last < run.first)
+    next < longer.size and longer[next].first <= run.last
+  })
+}
