@@ -1,9 +1,10 @@
 // Finds the ways from one point to another along a single street.
+import graph { Graph }
 import ./network { Network, Point, SegmentIndex, StreetIndex }
 import ./pieces { Feet }
 import ./road { Foot, Road, Step }
 
-part proofs/graph, proofs/search
+part chain, detours, proofs/graph, proofs/search
 
 // Part of one segment.
 pub data Span { segment: SegmentIndex, start: Feet, end: Feet } where start <= end
@@ -145,12 +146,27 @@ pub fn StreetGraph.paths(self, from: Point, to: Point) -> List<List<Span>> {
   proved require @is_graph_of(@way)
   claim are_paths_of(result, @way, from, to)
 
-  start = @vertices.get(from) else panic("a path starts on its street")
-  goal = @vertices.get(to) else panic("a path ends on its street")
+  (start, goal) = (@vertex_of(from), @vertex_of(to))
   routes = @routes(start, goal)
   found = routes.map(route => route.map(link => link.span))
   proof routes_are_paths(self, @way, start, goal, routes, found)
   found
+}
+
+// The ground that each path covers, together with these lots. If two paths cover different ground,
+// and both have some length, it returns just two such stretches.
+pub fn StreetGraph.stretches(self, from: Point, to: Point, lots: [Span]) -> List<List<Span>> {
+  found = @paths(from, to).map(path => merged(path + copy lots))
+  if found.size < 2 or are_rivals(found) { return found }
+  @stretches_in_full(Trip { start: @vertex_of(from), goal: @vertex_of(to), lots })
+}
+
+fn are_rivals(stretches: [List<Span>]) -> Bool {
+  stretches is [a, b] and a != b and not a.is_empty() and not b.is_empty()
+}
+
+fn StreetGraph.vertex_of(self, point: Point) -> Size {
+  @vertices.get(point) else panic("a path starts and ends on its street")
 }
 
 fn StreetGraph.routes(self, start: Size, goal: Size) -> List<List<Link>> {

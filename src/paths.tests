@@ -1,3 +1,4 @@
+import random
 import ./towns
 
 fn span(segment: SegmentIndex, start: Feet, end: Feet) -> Span { Span { segment, start, end } }
@@ -61,6 +62,41 @@ fn check_against_every_path(ends: [(Int, Int)], start: Int, goal: Int) {
   found = paths_on(street_of(ends), :node("{start}"), :node("{goal}"))
   expect found.size == min(expected.size, 2)
   for path in found { expect expected.has(path.map(step => Int(step.segment))) }
+}
+
+fn stretches_on(ends: [(Int, Int)], goal: Int, lots: [Span]) -> List<List<Span>> {
+  StreetGraph.new(street_of(ends), 0, []).stretches(:node("0"), :node("{goal}"), lots)
+}
+
+test "a stretch is found between two paths that cover the same ground" {
+  lots = [span(0, 0, 10), span(2, 0, 10)]
+  expect stretches_on([(0, 1), (0, 1), (0, 1)], 1, lots).map(stretch => stretch.size) == [3, 2]
+}
+
+test "2^200 paths that cover the same ground take no longer" {
+  ends = List.filled_by(401, i => (i / 2, i / 2 + 1))
+  expect stretches_on(ends, 201, List.filled_by(400, i => span(i, 0, 10))).size == 1
+}
+
+test "a tangle in which many segments add no ground agrees with trying all paths" {
+  var rng = random.new(1), tried = Map<Int, Int>()
+  for _ in 0..5000 {
+    goal = rng.between(1, 6)
+    var ends = List.filled_by(goal, i => (i, i + 1))
+    for _ in 0..rng.between(1, 7) { ends.push((rng.below(9), rng.below(9))) }
+    rng.shuffle(edit ends)
+    lots = List.filled_by(ends.size, i => span(i, 0, 10)).filter(_ => rng.chance(0.7))
+    expected = Set.of(every_path(ends, 0, goal, []).map(path => {
+      Set.of(path + lots.map(lot => Int(lot.segment))).keys().sorted()
+    }))
+
+    found =
+      Set.of(stretches_on(ends, goal, lots).map(spans => spans.map(each => Int(each.segment))))
+    expect expected.has_all(found) and found.size == min(expected.size, 2)
+    tried.increment(min(expected.size, 3))
+  }
+
+  expect tried.size == 3 and tried.all((_, count) => count > 500)
 }
 
 test "spans are merged" {

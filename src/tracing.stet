@@ -198,11 +198,7 @@ fn stretches_between(graph: StreetGraph, start: Site, goal: Site) -> List<List<S
   proved require graph.is_graph_of(graph.way)
   claim are_stretches(result, graph.way, start, goal)
 
-  lots = [start.lot, goal.lot].filter_map(lot => lot)
-  found = graph.paths(start.point, goal.point)
-  stretches = found.map(path => paths.merged(path + copy lots))
-  proof paths_give_stretches(graph.way, start, goal, found, stretches)
-  stretches
+  graph.stretches(start.point, goal.point, [start.lot, goal.lot].filter_map(lot => lot))
 }
 
 fn sites_of(town: Network, street: StreetIndex, place: Place) -> List<Site> {
