@@ -407,3 +407,73 @@ test "--jog takes a whole number of feet, and nothing else" with scenarios {
     }
   })
 }
+
+test "a jog can make a line ambiguous, and carries no sides" with scenarios {
+  streets = """
+    E1,Elm St,1,2,400,101,199,100,198
+    E2,Elm St,2,3,300,201,299,200,298
+    E3,Elm St,4,5,250,,,,
+    F1,1st Ave,1,6,200,,,,
+    S1,2nd Ave,3,4,60,,,,
+    T1,3rd Ave,5,7,200,,,,
+    O1,Oak Cir,2,5,900,,,,
+    """
+  list = """
+    Elm Street, both sides, from First to Oak, Mondays
+    Elm Street, odd side, from First to Third, Tuesdays
+    Elm Street, both sides, from 249 to Third, Fridays
+    """
+  records = """
+    E1,Elm St,left,odd,0,400,unscheduled,,
+    E1,Elm St,right,even,0,400,unscheduled,,
+    E2,Elm St,left,odd,0,144,unscheduled,,
+    E2,Elm St,left,odd,144,300,scheduled,Fridays,3
+    E2,Elm St,right,even,0,144,unscheduled,,
+    E2,Elm St,right,even,144,300,scheduled,Fridays,3
+    E3,Elm St,left,,0,250,scheduled,Fridays,3
+    E3,Elm St,right,,0,250,scheduled,Fridays,3
+    F1,1st Ave,left,,0,200,unscheduled,,
+    F1,1st Ave,right,,0,200,unscheduled,,
+    S1,2nd Ave,left,,0,60,unscheduled,,
+    S1,2nd Ave,right,,0,60,unscheduled,,
+    T1,3rd Ave,left,,0,200,unscheduled,,
+    T1,3rd Ave,right,,0,200,unscheduled,,
+    O1,Oak Cir,left,,0,900,unscheduled,,
+    O1,Oak Cir,right,,0,900,unscheduled,,
+    """
+  report_text = check_run(streets, list, records, exit_code: 1, options: "--jog 100")
+  expect report_text.starts_with("Ambiguous lines, not assigned (2)\n")
+}
+
+test "there's no jog between parts that share a house number" with scenarios {
+  streets = """
+    E1,Elm St,1,2,400,101,199,100,198
+    E2,Elm St,3,4,300,201,299,200,298
+    E3,Elm St,5,6,300,299,399,300,398
+    F1,1st Ave,1,7,200,,,,
+    S1,2nd Ave,3,2,60,,,,
+    T1,3rd Ave,4,5,40,,,,
+    """
+  list = """
+    Elm Street, odd side, from First to 249, Mondays
+    Elm Street, even side, from First to the dead end, Tuesdays
+    Elm Street, even side, from First to the end, Fridays
+    """
+  records = """
+    E1,Elm St,left,odd,0,400,scheduled,Mondays,1
+    E1,Elm St,right,even,0,400,unscheduled,,
+    E2,Elm St,left,odd,0,150,scheduled,Mondays,1
+    E2,Elm St,left,odd,150,300,unscheduled,,
+    E2,Elm St,right,even,0,300,unscheduled,,
+    E3,Elm St,left,odd,0,300,unscheduled,,
+    E3,Elm St,right,even,0,300,unscheduled,,
+    F1,1st Ave,left,,0,200,unscheduled,,
+    F1,1st Ave,right,,0,200,unscheduled,,
+    S1,2nd Ave,left,,0,60,unscheduled,,
+    S1,2nd Ave,right,,0,60,unscheduled,,
+    T1,3rd Ave,left,,0,40,unscheduled,,
+    T1,3rd Ave,right,,0,40,unscheduled,,
+    """
+  report_text = check_run(streets, list, records, exit_code: 1, options: "--jog 100")
+  expect report_text.contains("Jogs (1)\n  2nd Ave segment S1 ")
+}

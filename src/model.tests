@@ -331,17 +331,28 @@ fn Town.spots(self, street: Text, end: End) -> List<(Text, List<(Int, Int)>)> {
   found
 }
 
-// Every walk from one spot to another, a foot at a time, that passes no spot twice.
-fn Town.walks(self, street: Text, at: Text, goal: Text, passed: [Text]) -> List<List<(Int, Int)>> {
+// Every walk from one spot to another, a foot at a time, that passes no spot twice. It crosses any
+// of these jogs in one stride.
+fn Town.walks(
+  self,
+  street: Text,
+  jogs: [Int],
+  at: Text,
+  goal: Text,
+  passed: [Text],
+) -> List<List<(Int, Int)>> {
   if at == goal { return [[]] }
   var found = List<List<(Int, Int)>>()
   for i, block in @blocks {
-    if block.street != street { continue }
-    for foot in 0..block.length {
-      (a, b) = (@spot(i, foot), @spot(i, foot + 1))
+    is_jog = jogs.has(i)
+    if block.street != street and not is_jog { continue }
+    for foot in 0..if is_jog { 1 } else { block.length } {
+      (a, b) = (@spot(i, foot), @spot(i, if is_jog { block.length } else { foot + 1 }))
       next = if a == at { b } else if b == at { a } else { continue }
       if next == at or passed.has(next) { continue }
-      for rest in @walks(street, next, goal, passed + [at]) { found.push(rest + [(i, foot)]) }
+      for rest in @walks(street, jogs, next, goal, passed + [at]) {
+        found.push(if is_jog { rest } else { rest + [(i, foot)] })
+      }
     }
   }
 
@@ -353,14 +364,14 @@ fn Town.blocks_apart(self, street: Text) -> List<(Int, Int)> {
   own = @blocks_of([street])
   own
     .flat_map(a => own.map(b => (a, b)))
-    .filter(((a, b)) => @walks(street, @spot(a, 0), @spot(b, 0), []).is_empty())
+    .filter(((a, b)) => @walks(street, [], @spot(a, 0), @spot(b, 0), []).is_empty())
 }
 
 // The street's blocks that can be walked to from this node, if it's one of the street's ends.
 fn Town.part_ending_at(self, street: Text, node: Int) -> List<Int>? {
   own = @blocks_of([street])
   if own.sum(i => [@blocks[i].from, @blocks[i].to].count(end => end == node)) != 1 { return none }
-  own.filter(i => not @walks(street, "node {node}", @spot(i, 0), []).is_empty())
+  own.filter(i => not @walks(street, [], "node {node}", @spot(i, 0), []).is_empty())
 }
 
 pub fn Town.jogs_of(self, street: Text) -> List<Int> {
@@ -403,6 +414,7 @@ fn Town.meaning(self, line: Line) -> Meaning {
     if [from, to].any(end => @may_be_elsewhere(street, end)) { return :ambiguous }
   }
 
+  jogs = @jogs_of(street)
   var readings = Set<List<(Int, Int)>>()
   match line.reach {
     :numbers(a, b) => return @in_front_of(street, min(a, b), max(a, b), line.remainder)
@@ -410,7 +422,7 @@ fn Town.meaning(self, line: Line) -> Meaning {
       .flat_map(i => { List.filled_by(@blocks[i].length, foot => (i, foot)) }))
     :ends(from, to) => for (start, first_lot) in @spots(street, from) {
       for (goal, last_lot) in @spots(street, to) {
-        for walk in @walks(street, start, goal, []) {
+        for walk in @walks(street, jogs, start, goal, []) {
           feet = Set.of([walk, first_lot, last_lot].flat_map(part => part)).keys().sorted()
           if not feet.is_empty() { readings.add(feet) }
         }
@@ -583,6 +595,7 @@ fn check_reversal(edit rng: random.Rng, trial: Trial) {
   Trial { town, lines, .. } = trial
   is_reversed = town.blocks.map(_ => rng.chance(0.5))
   redrawn = Town {
+    ..town,
     blocks: List.filled_by(town.blocks.size, i => {
       if is_reversed[i] { town.blocks[i].reversed() } else { town.blocks[i] }
     }),
@@ -661,4 +674,20 @@ pub fn draw_jogging_trial(edit rng: random.Rng) -> Trial {
   landmark = Landmark { name: "gate", block: gate, offset: rng.between(0, blocks[gate].length) }
   town = Town { blocks, landmarks: [landmark], jog: rng.between(8, 12) }
   draw_lines(edit rng, town)
+}
+
+test "towns with jogs agree with the model, however drawn" {
+  var rng = random.new(each(1..=3)), gained = 0, lost = 0
+  for _ in 0..300 {
+    trial = draw_jogging_trial(edit rng)
+    _ = check_records(trial)
+    check_reversal(edit rng, trial)
+    for i, line in trial.lines {
+      without_jogs = Town { ..trial.town, jog: 0 }.meaning(line)
+      if without_jogs is :nothing and trial.meanings[i] is :curb(_) { gained += 1 }
+      if without_jogs is :curb(_) and trial.meanings[i] is :ambiguous { lost += 1 }
+    }
+  }
+
+  expect gained >= 10 and lost >= 10
 }

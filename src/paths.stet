@@ -1,4 +1,4 @@
-// Finds the ways from one point to another along a single street.
+// Finds the ways from one point to another along a single street and across its jogs.
 import graph { Graph }
 import ./network { Network, Point, SegmentIndex, StreetIndex }
 import ./pieces { Feet }
@@ -9,6 +9,7 @@ part chain, detours, proofs/graph, proofs/search
 // Part of one segment.
 pub data Span { segment: SegmentIndex, start: Feet, end: Feet } where start <= end
 
+// A link across a jog has an empty span, since it covers no ground.
 data Link { span: Span, to: Size }
 
 // One street, with a vertex at each of its nodes and at each point where a path may stop.
@@ -44,6 +45,15 @@ pub fn StreetGraph.new(town: Network, street: StreetIndex, stops: [Point]) -> St
     }
 
     graph.add_segment(town, segment, stops)
+  }
+
+  for jog in town.streets[street].jogs {
+    block = town.segments[jog]
+    graph.add_leg(
+      :node(block.start_node),
+      Span { segment: jog, start: 0, end: 0 },
+      :node(block.end_node),
+    )
   }
 
   graph

@@ -99,6 +99,36 @@ test "a tangle in which many segments add no ground agrees with trying all paths
   expect tried.size == 3 and tried.all((_, count) => count > 500)
 }
 
+// Each of the street's blocks is a part by itself, and the rest of the blocks join their ends.
+test "a tangle of jogs agrees with trying all paths" {
+  var rng = random.new(1), ring_count = 0
+  for _ in 0..5000 {
+    count = rng.between(2, 5)
+    var ends = List.filled_by(count, i => (2 * i, 2 * i + 1))
+    for _ in 0..rng.between(3, 10) {
+      (a, b) = (rng.below(2 * count), rng.below(2 * count))
+      if a / 2 != b / 2 { ends.push((a, b)) }
+    }
+
+    rows = List.filled_by(ends.size, i => {
+      "{i},{if i < count { "Elm" } else { "Ash" }} St,{ends[i].0},{ends[i].1},10,,,,"
+    })
+
+    town = towns.of(rows.map(row => row[..]), jog: 10)
+    stretches = StreetGraph.new(town, 0, []).stretches(:node("0"), :node("2"), [])
+    found = Set.of(stretches.map(spans => spans.map(each => Int(each.segment))))
+    expected = Set.of(every_path(ends, 0, 2, []).map(path => path.filter(i => i < count).sorted()))
+    if expected.count(stretch => not stretch.is_empty()) > 1 {
+      expect expected.has_all(found) and found.count(stretch => not stretch.is_empty()) == 2
+    } else {
+      expect found == expected
+      if expected.size == 2 { ring_count += 1 }
+    }
+  }
+
+  expect ring_count > 200
+}
+
 test "spans are merged" {
   expect merged([span(1, 5, 9), span(0, 3, 3), span(1, 0, 5), span(1, 6, 7), span(2, 9, 10)])
     == [span(1, 0, 9), span(2, 9, 10)]

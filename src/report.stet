@@ -101,7 +101,8 @@ fn untraced_text(town: Network, problem: Untraced) -> Text {
     :unknown_place(street, :house(number)) => "{town.streets[street].name} has no number {number}."
     :unknown_place(street, :named(name)) =>
       "\"{name}\" isn't a cross street, a landmark or an end of {town.streets[street].name}."
-    :no_path(street) => "{town.streets[street].name} doesn't join up between those places."
+    :no_path(street) => "{town.streets[street].name} doesn't join up between those places. "
+      + "If it jogs there, give --jog a length that takes in the jog."
     :several_paths(first, second) => "More than one path fits. Two of them are:"
       + "\n      {path_text(town, first)}\n      {path_text(town, second)}"
     :no_length => "That's less than a foot of curb."

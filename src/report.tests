@@ -109,7 +109,10 @@ test "each other refusal is explained" {
     ("Oak, odd, 1-7, Mon", `The network has no street named "Oak".`),
     ("Elm St, odd, Ash to 99, Mon", "Elm St has no number 99."),
     ("Elm St, odd, Ash to Oak, Mon", `"Oak" isn't a cross street, a landmark or an end of Elm St.`),
-    ("Elm St, odd, Ash to 25, Mon", "Elm St doesn't join up between those places."),
+    (
+      "Elm St, odd, Ash to 25, Mon",
+      "Elm St doesn't join up between those places. If it jogs there, give --jog",
+    ),
     ("Elm St, odd, Ash to Ash, Mon", "That's less than a foot of curb."),
     ("Elm St, odd, 91-99, Mon", "Elm St has none of those numbers."),
   )
@@ -263,7 +266,7 @@ test "the report has each block that's swept by a carried side, and no others" {
   expect reports.count(text => text.contains("Sides taken")) >= 30
 }
 
-test "the report has every jog, though no line crosses it" (seed: Int) {
+test "the report has every jog, crossed or not" (seed: Int) {
   var rng = random.new(seed)
-  _ = check_report(Trial { ..model.draw_jogging_trial(edit rng), lines: [], meanings: [] })
+  _ = check_report(model.draw_jogging_trial(edit rng))
 }

@@ -172,3 +172,36 @@ test "a short name isn't taken for one street when it may be another" {
   expect traced(town, "Elm, odd, Ash to Oak") fails Untraced.several_streets("Oak", [2, 3])
   expect traced(town, "Elm, odd, Ash to Oak Ct") == ["1 left 0-9"]
 }
+
+// Elm St jogs from b to c, along 2nd Ave.
+fn jogging_town(more: [Str] = []) -> Network {
+  var rows: List<Str> = [
+    "E1,Elm St,a,b,400,101,199,100,198",
+    "E2,Elm St,d,c,300,298,200,299,201",
+    "F1,1st Ave,a,x,200,,,,",
+    "S1,2nd Ave,b,c,60,,,,",
+    "S2,2nd Ave,c,y,200,2,48,1,49",
+    "T1,3rd Ave,d,z,200,,,,",
+  ]
+  rows.extend(more)
+  towns.of(rows, jog: 60)
+}
+
+test "a path crosses a jog, and sweeps none of it" {
+  expect traced(jogging_town(), "Elm, odd, First to Third") == ["E1 left 0-400", "E2 right 0-300"]
+  expect traced(jogging_town(), "Elm, odd, Second to Second") fails Untraced.no_length
+}
+
+test "a jog's corners are one place for the street that jogs, and two for the cross street" {
+  town = jogging_town()
+  expect traced(town, "Elm, odd, First to Second") == ["E1 left 0-400"]
+  expect traced(town, "Elm, odd, Second to Third") == ["E2 right 0-300"]
+  expect traced(town, "Second, odd, the dead end to Elm") fails Untraced.several_paths(_, _)
+}
+
+test "paths that differ only in jogs are one stretch, but don't hide another" {
+  twin = "S3,2nd Ave,c,b,50,,,,"
+  expect traced(jogging_town([twin]), "Elm, odd, First to Third").size == 2
+  bypass = ["E3,Elm St,p,q,90,,,,", "A1,Ash St,b,p,9,,,,", "A2,Ash St,q,c,9,,,,", twin]
+  expect traced(jogging_town(bypass), "Elm, odd, First to Third") fails Untraced.several_paths(_, _)
+}
