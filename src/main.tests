@@ -477,3 +477,70 @@ test "there's no jog between parts that share a house number" with scenarios {
   report_text = check_run(streets, list, records, exit_code: 1, options: "--jog 100")
   expect report_text.contains("Jogs (1)\n  2nd Ave segment S1 ")
 }
+
+test "a line runs through a jog to the end" with scenarios {
+  streets = """
+    E1,Elm St,1,2,400,101,199,100,198
+    E2,Elm St,4,3,300,298,200,299,201
+    F1,1st Ave,1,5,200,,,,
+    S1,2nd Ave,2,3,60,,,,
+    S2,2nd Ave,3,6,200,2,48,1,49
+    """
+  list = """
+    Elm Street, odd side, from First to the end, Mondays
+    Elm Street, even side, from First to Second, Tuesdays
+    Second Avenue, odd side, whole street, Fridays
+    """
+  records = """
+    E1,Elm St,left,odd,0,400,scheduled,Mondays,1
+    E1,Elm St,right,even,0,400,scheduled,Tuesdays,2
+    E2,Elm St,left,even,0,300,unscheduled,,
+    E2,Elm St,right,odd,0,300,scheduled,Mondays,1
+    F1,1st Ave,left,,0,200,unscheduled,,
+    F1,1st Ave,right,,0,200,unscheduled,,
+    S1,2nd Ave,left,even,0,60,unscheduled,,
+    S1,2nd Ave,right,odd,0,60,scheduled,Fridays,3
+    S2,2nd Ave,left,even,0,200,unscheduled,,
+    S2,2nd Ave,right,odd,0,200,scheduled,Fridays,3
+    """
+  report_text = check_run(streets, list, records, exit_code: 0, options: "--jog 60")
+  expect report_text.starts_with("""
+    Sides taken from neighboring blocks (1)
+      2nd Ave segment S1 (Elm St to Elm St): the right side is odd
+
+    Jogs (1)
+      2nd Ave segment S1 (Elm St to Elm St), 60 ft: Elm St jogs here
+
+    Unswept gaps (4)
+    """)
+}
+
+test "a block that's a foot too long isn't a jog, and both refusals mention --jog" with scenarios {
+  streets = """
+    E1,Elm St,1,2,400,101,199,100,198
+    E2,Elm St,4,3,300,298,200,299,201
+    F1,1st Ave,1,5,200,,,,
+    S1,2nd Ave,2,3,60,,,,
+    S2,2nd Ave,3,6,200,2,48,1,49
+    """
+  list = """
+    Elm Street, odd side, from First to the end, Mondays
+    Elm Street, even side, from First to Second, Tuesdays
+    Second Avenue, odd side, whole street, Fridays
+    Elm Street, odd side, from First to 249, Thursdays
+    """
+  records = """
+    E1,Elm St,left,odd,0,400,unscheduled,,
+    E1,Elm St,right,even,0,400,scheduled,Tuesdays,2
+    E2,Elm St,left,even,0,300,unscheduled,,
+    E2,Elm St,right,odd,0,300,unscheduled,,
+    F1,1st Ave,left,,0,200,unscheduled,,
+    F1,1st Ave,right,,0,200,unscheduled,,
+    S1,2nd Ave,left,even,0,60,unscheduled,,
+    S1,2nd Ave,right,odd,0,60,scheduled,Fridays,3
+    S2,2nd Ave,left,even,0,200,unscheduled,,
+    S2,2nd Ave,right,odd,0,200,scheduled,Fridays,3
+    """
+  report_text = check_run(streets, list, records, exit_code: 1, options: "--jog 59")
+  expect report_text.count("--jog") == 2 and not report_text.contains("Jogs")
+}

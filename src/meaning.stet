@@ -141,7 +141,9 @@ pub spec fn has_each_number_once(
 pub spec fn is_named_node(town: Network, street: Int, name: Str, node: Str) -> Bool {
   require 0 <= street < town.streets.size
 
-  (names.landmark_key_of(name) == "end" and end_count(town.segments_of(street), node) == 1)
+  (names.landmark_key_of(name) == "end"
+      and end_count(town.segments_of(street), node) == 1
+      and not town.is_jog_corner(street, node))
     or (names.landmark_key_of(name) == "dead end" and end_count(town.segments, node) == 1)
     or any other in 0..town.streets.size {
       other != street and town.goes_by(other, name) and end_count(town.segments_of(other), node) > 0

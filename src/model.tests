@@ -292,6 +292,10 @@ pub fn Town.blocks_of(self, streets: [Text]) -> List<Int> {
   List.filled_by(@blocks.size, i => i).filter(i => streets.has(@blocks[i].street))
 }
 
+fn Town.is_corner(self, street: Text, spot: Text) -> Bool {
+  @jogs_of(street).any(i => spot == @spot(i, 0) or spot == @spot(i, @blocks[i].length))
+}
+
 // Whether a spot on this street goes by this name.
 fn Town.is_named(self, street: Text, spot: Text, name: Str) -> Bool {
   var arriving = List<Text>()
@@ -301,7 +305,9 @@ fn Town.is_named(self, street: Text, spot: Text, name: Str) -> Bool {
     }
   }
 
-  (name == "the end" and arriving.count(other => other == street) == 1)
+  (name == "the end"
+      and arriving.count(other => other == street) == 1
+      and not @is_corner(street, spot))
     or (name == "the dead end" and arriving == [street])
     or arriving.any(other => other != street and @streets_named(name).has(other))
     or @landmarks.any(each => {
@@ -360,11 +366,11 @@ fn Town.walks(
 }
 
 // Each pair of the street's blocks with no walk from one to the other.
-fn Town.blocks_apart(self, street: Text) -> List<(Int, Int)> {
+fn Town.blocks_apart(self, street: Text, jogs: [Int] = []) -> List<(Int, Int)> {
   own = @blocks_of([street])
   own
     .flat_map(a => own.map(b => (a, b)))
-    .filter(((a, b)) => @walks(street, [], @spot(a, 0), @spot(b, 0), []).is_empty())
+    .filter(((a, b)) => @walks(street, jogs, @spot(a, 0), @spot(b, 0), []).is_empty())
 }
 
 // The street's blocks that can be walked to from this node, if it's one of the street's ends.
@@ -399,7 +405,8 @@ fn Town.is_guess(self, street: Text, line: Line) -> Bool {
     :numbers(a, b) => @may_be_street(street, a, first) and @may_be_street(street, b, last)
     :ends(:house(a), _) if @may_be_street(street, a, first) => true
     :ends(_, :house(b)) if @may_be_street(street, b, last) => true
-    :ends(from, to) => [from, to].has(:named("the end")) and not @blocks_apart(street).is_empty()
+    :ends(from, to) =>
+      [from, to].has(:named("the end")) and not @blocks_apart(street, @jogs_of(street)).is_empty()
   }
 }
 
@@ -677,7 +684,7 @@ pub fn draw_jogging_trial(edit rng: random.Rng) -> Trial {
 }
 
 test "towns with jogs agree with the model, however drawn" {
-  var rng = random.new(each(1..=3)), gained = 0, lost = 0
+  var rng = random.new(each(1..=3)), gained = 0, lost = 0, to_the_end = 0
   for _ in 0..300 {
     trial = draw_jogging_trial(edit rng)
     _ = check_records(trial)
@@ -686,8 +693,9 @@ test "towns with jogs agree with the model, however drawn" {
       without_jogs = Town { ..trial.town, jog: 0 }.meaning(line)
       if without_jogs is :nothing and trial.meanings[i] is :curb(_) { gained += 1 }
       if without_jogs is :curb(_) and trial.meanings[i] is :ambiguous { lost += 1 }
+      if line.text().contains("the end") and trial.meanings[i] is :curb(_) { to_the_end += 1 }
     }
   }
 
-  expect gained >= 10 and lost >= 10
+  expect gained >= 10 and lost >= 10 and to_the_end >= 5
 }

@@ -280,17 +280,45 @@ pub fn Network.nodes_of(self, street: StreetIndex) -> Set<Text> {
   nodes
 }
 
+pub spec fn Network.is_jog_corner(self, street: Int, node: Str) -> Bool {
+  require 0 <= street < @streets.size
+
+  any jog in @streets[street].jogs {
+    @segments.get(jog) is some(block) and (block.start_node == node or block.end_node == node)
+  }
+}
+
+pub fn Network.jog_corners(self, street: StreetIndex) -> Set<Text> {
+  claim every node: Text { result.has(node) == @is_jog_corner(street, node) }
+
+  var corners = Set<Text>()
+  for jog in @streets[street].jogs {
+    corners.add(@segments[jog].start_node)
+    corners.add(@segments[jog].end_node)
+  }
+
+  corners
+}
+
 // A street's segments, in groups that join up through its own segments. A street that jogs, or is
 // broken by a railway, has several.
 pub fn Network.parts_of(self, street: StreetIndex) -> List<List<SegmentIndex>> {
-  own = @streets[street].segments
+  @joined_up(@streets[street].segments)
+}
+
+// Whether a street is in one part, or its jogs join all of its parts.
+pub fn Network.is_unbroken(self, street: StreetIndex) -> Bool {
+  @joined_up(@streets[street].segments + @streets[street].jogs).size == 1
+}
+
+fn Network.joined_up(self, blocks: [SegmentIndex]) -> List<List<SegmentIndex>> {
   var joined = graph.UnionFind.new(), first_at_node = Map<Text, Size>()
-  for i, index in own {
+  for i, index in blocks {
     _ = joined.union(i, first_at_node.get_or_insert(@segments[index].start_node, i))
     _ = joined.union(i, first_at_node.get_or_insert(@segments[index].end_node, i))
   }
 
   var parts = Map<Size, List<SegmentIndex>>()
-  for i, index in own { parts.get_or_insert(joined.find(i), []).push(index) }
+  for i, index in blocks { parts.get_or_insert(joined.find(i), []).push(index) }
   parts.values()
 }

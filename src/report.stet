@@ -113,7 +113,8 @@ fn untraced_text(town: Network, problem: Untraced) -> Text {
       "The address ranges don't show which side is {parity.name} on {segment_text(town, segment)}."
     :end_of_parts(street) =>
       "{town.streets[street].name} jogs or has a break, and \"the end\" could be there or beyond. "
-        + "Name a cross street, a landmark or the dead end, or write a range of house numbers."
+        + "Name a cross street, a landmark or the dead end, or write a range of house numbers. "
+        + "If it only jogs, give --jog a length that takes in its jogs."
     :numbered_streets(streets) =>
       "That could mean {streets.map(street => town.streets[street].name).join(" and ")}. "
         + "Write a cross street's name in full, or put # before a house number."

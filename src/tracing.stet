@@ -133,7 +133,7 @@ fn only_path(town: Network, street: StreetIndex, from: Place, to: Place) -> List
     any foot: Foot { road.covers(result, foot) }
   }
 
-  if [from, to].any(is_the_end) and town.parts_of(street).size > 1 {
+  if [from, to].any(is_the_end) and not town.is_unbroken(street) {
     fail Untraced.end_of_parts(street)
   }
 
@@ -257,6 +257,7 @@ fn points_named(town: Network, street: StreetIndex, name: Str) -> List<Point> {
   crossing = town.streets_named(name).filter(other => other != street)
   key = names.landmark_key(name)
   nodes = town.nodes_of(street)
+  corners = town.jog_corners(street)
   var points = List<Point>()
   for node in nodes {
     invariant every point: Point {
@@ -268,7 +269,7 @@ fn points_named(town: Network, street: StreetIndex, name: Str) -> List<Point> {
     }
 
     here = town.streets_at(node)
-    is_end = key == "end" and here.count(other => other == street) == 1
+    is_end = key == "end" and here.count(other => other == street) == 1 and not corners.has(node)
     is_dead_end = key == "dead end" and here.size == 1
     prove every other in 0..town.streets.size {
       here.has(other) == (network.end_count(town.segments_of(other), node) > 0)

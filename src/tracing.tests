@@ -205,3 +205,10 @@ test "paths that differ only in jogs are one stretch, but don't hide another" {
   bypass = ["E3,Elm St,p,q,90,,,,", "A1,Ash St,b,p,9,,,,", "A2,Ash St,q,c,9,,,,", twin]
   expect traced(jogging_town(bypass), "Elm, odd, First to Third") fails Untraced.several_paths(_, _)
 }
+
+test "the end is beyond the jogs, if they join every part" {
+  line = "Elm, odd, First to the end"
+  expect traced(jogging_town(), line) == ["E1 left 0-400", "E2 right 0-300"]
+  expect traced(jogging_town(["E3,Elm St,p,q,90,,,,"]), line) fails Untraced.end_of_parts(0)
+  expect traced(jogging_town(["A1,Ash St,d,a,9,,,,"]), line) fails Untraced.unknown_place(_, _)
+}
