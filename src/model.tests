@@ -699,3 +699,22 @@ test "towns with jogs agree with the model, however drawn" {
 
   expect gained >= 10 and lost >= 10 and to_the_end >= 5
 }
+
+test "the rows in any order sweep the same feet of the same curbs" (seed: Int) {
+  var rng = random.new(seed)
+  trials = [draw_trial(edit rng), draw_bare_trial(edit rng), draw_jogging_trial(edit rng)]
+  for Trial { town, lines, .. } in trials {
+    var rows = List.filled_by(town.blocks.size, i => i)
+    rng.shuffle(edit rows)
+    var shuffled = copy town
+    for i, block in town.blocks { shuffled.blocks[rows[i]] = block }
+    for edit landmark in shuffled.landmarks { landmark.block = rows[landmark.block] }
+
+    (feet, refused) = run(town, lines)
+    (shuffled_feet, shuffled_refused) = run(shuffled, lines)
+    expect shuffled_refused == refused
+    for (i, side, foot), status in feet {
+      expect shuffled_feet.get((rows[i], side, foot)) == status
+    }
+  }
+}
