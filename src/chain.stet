@@ -5,6 +5,8 @@ part of paths
 data Trip { start: Size, goal: Size, lots: List<Span> }
 
 fn Trip.gains_by(self, span: Span) -> Bool {
+  claim result == @is_gain(span)
+
   span.start < span.end and not @lots.any(lot => {
     lot.segment == span.segment and lot.start <= span.start and span.end <= lot.end
   })
@@ -14,9 +16,11 @@ data Leg { from: Size, span: Span, to: Size }
 
 // Evidence that a route adds either all of these legs or no ground at all. A vertex's stage is the
 // number of legs that come before it. The goal's is 0 if the legs lead back round to the start's.
-data Chain { legs: List<Leg>, gates: List<Size>, stages: List<Int?> }
+data Chain { legs: List<Leg>, gates: List<Size>, stages: List<Size> }
 
 fn Chain.is_in_order(self, trip: Trip) -> Bool {
+  claim result == @is_ordered(trip)
+
   last = @stages[trip.goal]
   for i, leg in @legs {
     next = if i + 1 < @legs.size { i + 1 } else { last }
@@ -29,12 +33,14 @@ fn Chain.is_in_order(self, trip: Trip) -> Bool {
 fn Chain.is_open(self, vertex: Size) -> Bool { @gates[vertex] == vertex }
 
 fn Chain.has(self, from: Size, span: Span, to: Size) -> Bool {
-  @stages[from] is some(stage) and @legs.get(stage) == Leg { from, span, to }
+  @legs.get(@stages[from]) == Leg { from, span, to }
 }
 
 // A pocket is left only by its gate, and outside the pockets only a leg adds ground or changes
 // stage.
 fn Chain.allows(self, trip: Trip, from: Size, link: Link) -> Bool {
+  claim result == @permits(trip, from, link)
+
   Link { span, to } = link
   if @gates[from] == @gates[to] { return true }
   if not @is_open(from) or not @is_open(to) { return false }
@@ -43,6 +49,8 @@ fn Chain.allows(self, trip: Trip, from: Size, link: Link) -> Bool {
 }
 
 fn StreetGraph.obeys(self, trip: Trip, chain: Chain) -> Bool {
+  claim result == @is_bound_by(trip, chain)
+
   for from, links in @links {
     if not links.all(link => chain.allows(trip, from, link)) { return false }
   }
@@ -52,30 +60,71 @@ fn StreetGraph.obeys(self, trip: Trip, chain: Chain) -> Bool {
 
 // Like `stretches`, for a trip that's known to have a route.
 fn StreetGraph.stretches_in_full(self, trip: Trip) -> List<List<Span>> {
+  claim @are_stretches(trip, result)
+
   route = @route_beyond(trip, Set())
   chain = @chain_along(trip, route else [])
   var found = List<List<Span>>()
-  if route is some(links) { found.push(trip.stretch_of(links)) }
+  if route is some(links) { found.push(trip.stretch_along(links)) }
   if not @obeys(trip, chain) {
-    found.push(trip.stretch_of(@rival_of(trip, chain.legs)))
+    found.push(trip.stretch_along(@rival_of(trip, chain.legs)))
     if not are_rivals(found) { panic("a chain holds unless there are two stretches") }
-  } else if chain.stages[trip.goal] == 0 {
-    found.push(trip.stretch_of(@route_by(trip, span => not trip.gains_by(span))))
+    return found
+  }
+
+  proof chain_settles_the_gain(self, trip, chain)
+  if route is some(links) {
+    proof one_route_stands_for_all(self, trip, chain, links, found[0])
+  }
+
+  prove @is_summed_up(trip, found, true)
+  if chain.stages[trip.goal] == 0 {
+    groundless = @route_by(trip, @spans().filter(span => not trip.gains_by(span)))
+    stretch = trip.stretch_along(groundless)
+    proof one_route_stands_for_all(self, trip, chain, groundless, stretch)
+    found.push(stretch)
   }
 
   found
 }
 
-fn Trip.stretch_of(self, route: [Link]) -> List<Span> {
-  merged(route.map(link => link.span) + @lots)
+fn Trip.stretch_along(self, route: [Link]) -> List<Span> {
+  claim @is_stretch(result, route)
+
+  stretch_of(route.map(link => link.span), @lots)
 }
 
-// A route that keeps to some of the links, which are known to have one.
-fn StreetGraph.route_by(self, trip: Trip, is_kept: fn(Span) -> Bool) -> List<Link> {
-  route = @narrowed(is_kept).search(trip.start, trip.goal, is_reversed: false)
-  route else panic("these links join the trip's ends")
+fn StreetGraph.spans(self) -> List<Span> { @links.flat_map(links => links.map(link => link.span)) }
+
+// A route that keeps to these spans, which are known to have one.
+fn StreetGraph.route_by(self, trip: Trip, spans: [Span]) -> List<Link> {
+  claim @is_route(trip.start, trip.goal, result)
+  claim every link in result { spans.has(link.span) }
+
+  route = @narrowed_to(spans).search(trip.start, trip.goal, is_reversed: false)
+  route else panic("these spans join the trip's ends")
 }
 
-fn StreetGraph.narrowed(self, is_kept: fn(Span) -> Bool) -> StreetGraph {
-  StreetGraph { ..self, links: @links.map(links => links.filter(link => is_kept(link.span))) }
+fn StreetGraph.narrowed_to(self, spans: [Span]) -> StreetGraph {
+  claim result.links.size == @links.size
+  claim every vertex, links in result.links {
+    every link in links { @links[vertex].has(link) and spans.has(link.span) }
+  }
+
+  kept = Set.of(spans)
+  StreetGraph { ..self, links: @links.map(links => links_among(links, kept)) }
+}
+
+fn links_among(links: [Link], spans: Set<Span>) -> List<Link> {
+  claim every link in result { links.has(link) and spans.has(link.span) }
+  claim every j in 0..result.size {
+    every i in 0..j { result[i] != result[j] }
+  }
+
+  var kept = List<Link>()
+  for link in links {
+    if spans.has(link.span) { _ = kept.push_unique(link) }
+  }
+
+  kept
 }

@@ -26,6 +26,8 @@ fn StreetGraph.gates(self, trip: Trip) -> List<Size> {
 
 // A route that adds some ground besides these spans, if there is one.
 fn StreetGraph.route_beyond(self, trip: Trip, known: Set<Span>) -> List<Link>? {
+  claim if result is some(route) { @is_route(trip.start, trip.goal, route) }
+
   gates = @gates(trip)
   for from, links in @links {
     for Link { span, to } in links {
@@ -41,6 +43,8 @@ fn StreetGraph.route_beyond(self, trip: Trip, known: Set<Span>) -> List<Link>? {
 // Joins the leg's two ends to the trip's two, by a flow of 2. Each vertex is split into a way in
 // and a way out, with room for 1 between them, so that the route passes none twice.
 fn StreetGraph.route_through(self, trip: Trip, leg: Leg) -> List<Link> {
+  claim @is_route(trip.start, trip.goal, result)
+
   count = @links.size
   (source, sink) = (2 * count, 2 * count + 1)
   var edges = List<(Int, Int)>()
@@ -54,12 +58,12 @@ fn StreetGraph.route_through(self, trip: Trip, leg: Leg) -> List<Link> {
   pipes = graph.Network.from_edges(sink + 1, edges) else panic("a street has under 2^30 links")
   flow = pipes.max_flow(source, sink, List.filled(edges.size, u32(1)))
 
-  var spans = Set.of([leg.span])
-  for i, link in @links.flat_map(links => links) {
-    if flow.edge_flows[i] > 0 { spans.add(link.span) }
+  var spans: List<Span> = [leg.span]
+  for i, span in @spans() {
+    if flow.edge_flows[i] > 0 { spans.push(span) }
   }
 
-  @route_by(trip, span => spans.has(span))
+  @route_by(trip, spans)
 }
 
 // Vertices are in the same zone if they're joined by links that add no ground.
@@ -76,20 +80,25 @@ fn StreetGraph.zones(self, trip: Trip) -> List<Size> {
 
 // The chain that there would be, if this route's ground were the only ground that any route adds.
 fn StreetGraph.chain_along(self, trip: Trip, route: [Link]) -> Chain {
+  claim (result.legs.size > 0) == trip.gains_on(route)
+
   zones = @zones(trip)
   var legs = List<Leg>(), from = trip.start
-  var stage_by_zone = Map.of_pairs([(zones[from], 0)])
+  var stage_by_zone = Map.of_pairs([(zones[from], Size(0))])
   for Link { span, to } in route {
     if trip.gains_by(span) { legs.push(Leg { from, span, to }) }
     _ = stage_by_zone.get_or_insert(zones[to], legs.size)
     from = to
   }
 
-  Chain { legs, gates: @gates(trip), stages: zones.map(zone => stage_by_zone.get(zone)) }
+  // Any stage will do for a zone that the route doesn't visit.
+  Chain { legs, gates: @gates(trip), stages: zones.map(zone => stage_by_zone.get(zone) else 0) }
 }
 
 // A route that adds some ground, but not just these legs, whose chain didn't hold.
 fn StreetGraph.rival_of(self, trip: Trip, legs: [Leg]) -> List<Link> {
+  claim @is_route(trip.start, trip.goal, result)
+
   if @route_beyond(trip, Set.of(legs.map(leg => leg.span))) is some(detour) { return detour }
 
   // Then they visit a zone twice, so there's a shortcut past the leg into it or the leg out of it.
@@ -98,7 +107,7 @@ fn StreetGraph.rival_of(self, trip: Trip, legs: [Leg]) -> List<Link> {
   for leg in legs { visits.increment(zones[leg.to]) }
   inward = legs.find_where(leg => visits.get(zones[leg.to]) != 1) else panic("a zone is repeated")
   for skipped in legs[inward..=inward + 1] {
-    rest = @narrowed(span => span != skipped.span)
+    rest = @narrowed_to(@spans().filter(span => span != skipped.span))
     if rest.route_beyond(trip, Set()) is some(shortcut) { return shortcut }
   }
 

@@ -224,23 +224,11 @@ pub spec fn Search.has_answer(self, stretch: [Span]) -> Bool {
   road.is_tidy(stretch) and any reading: Reading { @allows(reading) and reading.is_just(stretch) }
 }
 
-// Lots could hide the difference between two paths only if there were two of them, or one on a
-// segment that's a loop by itself.
-pub spec fn could_hide_a_path(town: Network, start: Site, goal: Site) -> Bool {
-  match (start.lot, goal.lot) {
-    (none, none) => false
-    (some(lot), none) | (none, some(lot)) => road.is_loop(town, lot.segment)
-    (some(_), some(_)) => true
-  }
-}
-
 // Some reading is this stretch, and no reading is another.
 pub spec fn Search.settles_on(self, stretch: [Span]) -> Bool {
   opaque
   @has_answer(stretch) and every reading: Reading {
-    if @allows(reading) and not could_hide_a_path(@town, reading.start, reading.goal) {
-      reading.is_just(stretch)
-    }
+    if @allows(reading) { reading.is_just(stretch) }
   }
 }
 

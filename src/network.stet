@@ -218,6 +218,10 @@ pub spec fn Network.is_on(self, index: Int, street: Int) -> Bool {
   0 <= street < @streets.size and any each in @streets[street].segments { each == index }
 }
 
+pub spec fn Network.is_jog_of(self, index: Int, street: Int) -> Bool {
+  0 <= street < @streets.size and any jog in @streets[street].jogs { jog == index }
+}
+
 // Whether this is a street's full name, or its short one and no other street's full one.
 pub spec fn Network.goes_by(self, street: Int, name: Str) -> Bool {
   key = names.key_of(name)

@@ -4,7 +4,7 @@ import ./network { Network, Point, SegmentIndex, StreetIndex }
 import ./pieces { Feet }
 import ./road { Foot, Road, Step }
 
-part chain, detours, proofs/graph, proofs/search
+part chain, detours, proofs/chain, proofs/graph, proofs/search
 
 // Part of one segment.
 pub data Span { segment: SegmentIndex, start: Feet, end: Feet } where start <= end
@@ -47,7 +47,14 @@ pub fn StreetGraph.new(town: Network, street: StreetIndex, stops: [Point]) -> St
     graph.add_segment(town, segment, stops)
   }
 
-  for jog in town.streets[street].jogs {
+  spec own = graph
+  jogs = town.streets[street].jogs
+  for done, jog in jogs {
+    invariant every step: Step {
+      graph.has_step(step)
+        == (own.has_step(step) or (jogs[..done].has(step.span.segment) and step.is_across(town)))
+    }
+
     block = town.segments[jog]
     graph.add_leg(
       :node(block.start_node),
@@ -163,15 +170,62 @@ pub fn StreetGraph.paths(self, from: Point, to: Point) -> List<List<Span>> {
   found
 }
 
+pub spec fn is_stretch_of(stretch: [Span], path: [Span], lots: [Span]) -> Bool {
+  opaque
+  road.is_tidy(stretch) and every foot: Foot {
+    road.covers(stretch, foot) == (road.covers(path, foot) or road.covers(lots, foot))
+  }
+}
+
+pub spec fn has_rivals(found: [List<Span>]) -> Bool {
+  found.size == 2 and found[0] != found[1] and found[0].size > 0 and found[1].size > 0
+}
+
+// Each is a path's stretch. Either they're two different ones with some length, or there's no
+// other.
+pub spec fn are_stretches_of(
+  found: [List<Span>],
+  way: Road,
+  from: Point,
+  to: Point,
+  lots: [Span],
+) -> Bool {
+  opaque
+  (every stretch in found {
+    any steps: List<Step> {
+      way.is_path(from, to, steps) and is_stretch_of(stretch, road.spans_of(steps), lots)
+    }
+  })
+    and (has_rivals(found) or every steps: List<Step> {
+      if way.is_path(from, to, steps) {
+        any stretch in found { is_stretch_of(stretch, road.spans_of(steps), lots) }
+      }
+    })
+}
+
 // The ground that each path covers, together with these lots. If two paths cover different ground,
 // and both have some length, it returns just two such stretches.
 pub fn StreetGraph.stretches(self, from: Point, to: Point, lots: [Span]) -> List<List<Span>> {
-  found = @paths(from, to).map(path => merged(path + copy lots))
-  if found.size < 2 or are_rivals(found) { return found }
-  @stretches_in_full(Trip { start: @vertex_of(from), goal: @vertex_of(to), lots })
+  proved require @is_graph_of(@way)
+  claim are_stretches_of(result, @way, from, to, lots)
+
+  outermost = @paths(from, to).map(path => stretch_of(path, lots))
+  if outermost.size < 2 or are_rivals(outermost) { return outermost }
+  trip = Trip { start: @vertex_of(from), goal: @vertex_of(to), lots }
+  found = @stretches_in_full(trip)
+  proof routes_give_stretches(self, @way, trip, found)
+  found
+}
+
+fn stretch_of(path: [Span], lots: [Span]) -> List<Span> {
+  claim is_stretch_of(result, path, lots)
+
+  merged(path + lots)
 }
 
 fn are_rivals(stretches: [List<Span>]) -> Bool {
+  claim result == has_rivals(stretches)
+
   stretches is [a, b] and a != b and not a.is_empty() and not b.is_empty()
 }
 

@@ -43,7 +43,7 @@ spec fn is_backward(drawn: Segment, redrawn: Segment) -> Bool {
     and redrawn.right == drawn.left.map(range => flipped(range))
 }
 
-// The networks have the same streets and segments, apart from which way some are drawn.
+// The networks have the same streets, jogs and segments, apart from which way some are drawn.
 pub spec fn Flip.turns(self, drawn: Network, redrawn: Network) -> Bool {
   redrawn.streets == drawn.streets
     and redrawn.segments.size == drawn.segments.size == @lengths.size
@@ -79,32 +79,12 @@ pub proof fn tracing_sweeps_the_same_ground(
 
   claim if tracing.curbs_of(drawn, line) returns curbs
       and tracing.curbs_of(redrawn, line) returns others {
-    could_hide_a_path(drawn, line)
-      or meaning.sweeps(curbs, foot, side)
-        == meaning.sweeps(others, flip.foot(foot), flip.side(foot.segment, side))
+    meaning.sweeps(curbs, foot, side)
+      == meaning.sweeps(others, flip.foot(foot), flip.side(foot.segment, side))
   }
 
   if tracing.curbs_of(drawn, line) returns curbs
-      and tracing.curbs_of(redrawn, line) returns others
-      and not could_hide_a_path(drawn, line) {
+      and tracing.curbs_of(redrawn, line) returns others {
     lines_agree(flip, drawn, redrawn, line, curbs, others, foot, side)
-  }
-}
-
-// The one case that's left to tests: the line ends at a house on a segment that's a loop by itself.
-spec fn could_hide_a_path(town: Network, line: Description) -> Bool {
-  line.extent is :between(from, to) and any street in 0..town.streets.size {
-    town.goes_by(street, line.street) and could_hide_between(town, street, from, to)
-  }
-}
-
-spec fn could_hide_between(town: Network, street: Int, from: Place, to: Place) -> Bool {
-  opaque
-  any start: Site {
-    any goal: Site {
-      meaning.is_site(town, street, from, start)
-        and meaning.is_site(town, street, to, goal)
-        and meaning.could_hide_a_path(town, start, goal)
-    }
   }
 }

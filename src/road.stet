@@ -56,10 +56,18 @@ pub spec fn Step.is_along(self, town: Network) -> Bool {
     or (town.is_at(@to, segment, start) and town.is_at(@from, segment, end))
 }
 
+// A step across a jog goes from one of its corners to the other, and covers no ground.
+pub spec fn Step.is_across(self, town: Network) -> Bool {
+  @span.end == 0
+    and town.segments.get(@span.segment) is some(block)
+    and @joins(:node(block.start_node), :node(block.end_node))
+}
+
 pub spec fn Road.has_step(self, step: Step) -> Bool {
-  @town.is_on(step.span.segment, @street)
-    and is_leg(@town, @stops, step.span)
-    and step.is_along(@town)
+  (@town.is_on(step.span.segment, @street)
+      and is_leg(@town, @stops, step.span)
+      and step.is_along(@town))
+    or (@town.is_jog_of(step.span.segment, @street) and step.is_across(@town))
 }
 
 // Where a path has got to after this many steps.
@@ -67,7 +75,7 @@ pub spec fn point_at(from: Point, steps: [Step], count: Int) -> Point {
   if 0 < count <= steps.size { steps[count - 1].to } else { from }
 }
 
-// A path joins its two ends by legs of its own street, and passes no point twice.
+// A path joins its two ends by its own street's legs and jogs, and passes no point twice.
 pub spec fn Road.is_path(self, from: Point, to: Point, steps: [Step]) -> Bool {
   (every k, step in steps { @has_step(step) and step.from == point_at(from, steps, k) })
     and point_at(from, steps, steps.size) == to

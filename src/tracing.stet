@@ -198,7 +198,10 @@ fn stretches_between(graph: StreetGraph, start: Site, goal: Site) -> List<List<S
   proved require graph.is_graph_of(graph.way)
   claim are_stretches(result, graph.way, start, goal)
 
-  graph.stretches(start.point, goal.point, [start.lot, goal.lot].filter_map(lot => lot))
+  lots = [start.lot, goal.lot].filter_map(lot => lot)
+  stretches = graph.stretches(start.point, goal.point, lots)
+  proof paths_give_stretches(graph.way, start, goal, lots, stretches)
+  stretches
 }
 
 fn sites_of(town: Network, street: StreetIndex, place: Place) -> List<Site> {

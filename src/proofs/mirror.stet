@@ -17,8 +17,10 @@ spec fn Flip.site(self, site: Site) -> Site {
   Site { point: @point(site.point), lot: site.lot.map(lot => @span(lot)) }
 }
 
+// A step across a jog has the same empty span in both.
 spec fn Flip.step(self, step: Step) -> Step {
-  Step { from: @point(step.from), span: @span(step.span), to: @point(step.to) }
+  span = if step.span.end == 0 { step.span } else { @span(step.span) }
+  Step { from: @point(step.from), span, to: @point(step.to) }
 }
 
 proof fn ends_agree(a: [Segment], b: [Segment], node: Str) {
@@ -150,8 +152,13 @@ proof fn cuts_agree(flip: Flip, a: Search, b: Search, index: Int, offset: Int) {
   prove every stop in a.way().stops { b.way().stops.has(flip.point(stop)) }
 }
 
+proof fn jogs_agree(flip: Flip, a: Search, b: Search, step: Step) {
+  require flip.turns_search(a, b), a.way().has_step(step), step.span.end == 0
+  claim b.way().has_step(flip.step(step))
+}
+
 proof fn steps_agree(flip: Flip, a: Search, b: Search, step: Step) {
-  require flip.turns_search(a, b), a.way().has_step(step)
+  require flip.turns_search(a, b), a.way().has_step(step), step.span.end > 0
   claim b.way().has_step(flip.step(step))
 
   index = step.span.segment
@@ -176,7 +183,11 @@ proof fn paths_agree(flip: Flip, a: Search, b: Search, from: Point, to: Point, s
   }
 
   prove every k in 0..steps.size { b.way().has_step(others[k]) } by {
-    steps_agree(flip, a, b, steps[k])
+    if steps[k].span.end == 0 {
+      jogs_agree(flip, a, b, steps[k])
+    } else {
+      steps_agree(flip, a, b, steps[k])
+    }
   }
 
   prove every k in 0..=steps.size {
@@ -201,7 +212,6 @@ proof fn reading_is_swept(
   foot: Foot,
 ) {
   require flip.turns_search(a, b), a.allows(reading), b.settles_on(other)
-  require not meaning.could_hide_a_path(a.town, reading.start, reading.goal)
   claim reading.covers(foot) == road.covers(other, flip.foot(foot))
 
   mirrored = Reading {
@@ -213,7 +223,7 @@ proof fn reading_is_swept(
   paths_agree(flip, a, b, reading.start.point, reading.goal.point, reading.steps)
 
   prove every each: Foot { mirrored.covers(flip.foot(each)) == reading.covers(each) }
-  prove not meaning.could_hide_a_path(b.town, mirrored.start, mirrored.goal)
+  prove b.allows(mirrored)
 }
 
 proof fn searches_agree(
@@ -229,10 +239,7 @@ proof fn searches_agree(
   require flip.turns(a.town, b.town),
     flip.keeps(a.town, b.town, from),
     flip.keeps(a.town, b.town, to)
-  require a.street == b.street,
-    a.settles_on(stretch),
-    b.settles_on(other),
-    not could_hide_between(a.town, a.street, from, to)
+  require a.street == b.street, a.settles_on(stretch), b.settles_on(other)
   require meaning.are_sites(a.town, a.street, from, a.starts),
     meaning.are_sites(a.town, a.street, to, a.goals)
   require meaning.are_sites(b.town, b.street, from, b.starts),
@@ -266,7 +273,6 @@ proof fn stretches_agree(
     flip.keeps(drawn, redrawn, to)
   require meaning.is_between(drawn, street, from, to, stretch),
     meaning.is_between(redrawn, street, from, to, other)
-  require not could_hide_between(drawn, street, from, to)
   claim road.covers(stretch, foot) == road.covers(other, flip.foot(foot))
 
   prove every starts: List<Site> {
@@ -304,9 +310,7 @@ proof fn meanings_agree(
   require meaning.is_meant_on(drawn, street, line, curbs),
     meaning.is_meant_on(redrawn, street, line, others)
   require if line.extent is :between(from, to) {
-    flip.keeps(drawn, redrawn, from)
-      and flip.keeps(drawn, redrawn, to)
-      and not could_hide_between(drawn, street, from, to)
+    flip.keeps(drawn, redrawn, from) and flip.keeps(drawn, redrawn, to)
   }
 
   claim meaning.sweeps(curbs, foot, side)
@@ -338,7 +342,7 @@ proof fn lines_agree(
   foot: Foot,
   side: Side,
 ) {
-  require flip.turns(drawn, redrawn), not could_hide_a_path(drawn, line)
+  require flip.turns(drawn, redrawn)
   require meaning.is_meant_by(drawn, line, curbs), meaning.is_meant_by(redrawn, line, others)
   require if line.extent is :between(from, to) {
     flip.keeps(drawn, redrawn, from) and flip.keeps(drawn, redrawn, to)

@@ -1,16 +1,7 @@
-// Why trying at most two paths for each pair of sites is enough to rule out any other stretch.
+// Why trying at most two stretches for each pair of sites is enough to rule out any other.
 part of tracing
 
-spec fn is_stretch_of(stretch: [Span], path: [Span], start: Site, goal: Site) -> Bool {
-  road.is_tidy(stretch) and every foot: Foot {
-    road.covers(stretch, foot)
-      == (road.covers(path, foot)
-        or meaning.is_in_lot(start, foot)
-        or meaning.is_in_lot(goal, foot))
-  }
-}
-
-// Each is a path's stretch. If they're all alike, so is every path's.
+// Each is a path's stretch. Either they're rivals, or there's no other.
 spec fn are_stretches(stretches: [List<Span>], way: Road, start: Site, goal: Site) -> Bool {
   opaque
   (every stretch in stretches {
@@ -19,17 +10,11 @@ spec fn are_stretches(stretches: [List<Span>], way: Road, start: Site, goal: Sit
         and Reading { start, goal, steps }.is_just(stretch)
     }
   })
-    and stretches.size <= 2
-    and (stretches.size < 2 or (stretches[0].size > 0 and stretches[1].size > 0))
-    and every steps: List<Step> {
+    and (paths.has_rivals(stretches) or every steps: List<Step> {
       if way.is_path(start.point, goal.point, steps) {
-        stretches.size > 0
-          and (Reading { start, goal, steps }.is_just(stretches[0])
-            or (stretches.size == 2
-              and (stretches[0] != stretches[1]
-                or meaning.could_hide_a_path(way.town, start, goal))))
+        any stretch in stretches { Reading { start, goal, steps }.is_just(stretch) }
       }
-    }
+    })
 }
 
 // Nothing between these two sites rules out the stretch that has been found so far.
@@ -49,61 +34,25 @@ spec fn allows_so_far(search: Search, i: Int, j: Int, found: List<Span>?) -> Boo
   }
 }
 
-proof fn two_paths_give_two_stretches(
-  way: Road,
-  start: Site,
-  goal: Site,
-  a: [Step],
-  b: [Step],
-  first: [Span],
-  last: [Span],
-) {
-  require way.is_path(start.point, goal.point, a), way.is_path(start.point, goal.point, b), a != b
-  require is_stretch_of(first, road.spans_of(a), start, goal),
-    is_stretch_of(last, road.spans_of(b), start, goal)
-  claim first.size > 0 and last.size > 0
-  claim first != last or meaning.could_hide_a_path(way.town, start, goal)
-
-  prove road.is_in(
-    Foot { segment: a[0].span.segment, offset: a[0].span.start },
-    road.spans_of(a)[0],
-  )
-  prove road.is_in(
-    Foot { segment: b[0].span.segment, offset: b[0].span.start },
-    road.spans_of(b)[0],
-  )
-
-  if first == last and not meaning.could_hide_a_path(way.town, start, goal) {
-    segment = if (start.lot else goal.lot) is some(lot) { Int(lot.segment) } else { -1 }
-    road.ground_settles_a_path(way, start.point, goal.point, a, b, segment)
-  }
-}
-
 proof fn paths_give_stretches(
   way: Road,
   start: Site,
   goal: Site,
-  found: [List<Span>],
+  lots: [Span],
   stretches: [List<Span>],
 ) {
-  require paths.are_paths_of(found, way, start.point, goal.point), stretches.size == found.size
-  require every i in 0..found.size { is_stretch_of(stretches[i], found[i], start, goal) }
+  require paths.are_stretches_of(stretches, way, start.point, goal.point, lots)
+  require every foot: Foot {
+    road.covers(lots, foot) == (meaning.is_in_lot(start, foot) or meaning.is_in_lot(goal, foot))
+  }
+
   claim are_stretches(stretches, way, start, goal)
 
-  if found.size == 2 {
-    prove every a: List<Step> {
-      every b: List<Step> {
-        if way.is_path(start.point, goal.point, a)
-            and road.spans_of(a) == found[0]
-            and way.is_path(start.point, goal.point, b)
-            and road.spans_of(b) == found[1] {
-          stretches[0].size > 0
-            and stretches[1].size > 0
-            and (stretches[0] != stretches[1] or meaning.could_hide_a_path(way.town, start, goal))
-        }
+  prove every stretch in stretches {
+    every steps: List<Step> {
+      if paths.is_stretch_of(stretch, road.spans_of(steps), lots) {
+        road.is_tidy(stretch) and Reading { start, goal, steps }.is_just(stretch)
       }
-    } by {
-      two_paths_give_two_stretches(way, start, goal, a, b, stretches[0], stretches[1])
     }
   }
 }
@@ -142,11 +91,7 @@ proof fn no_other_answer(search: Search, found: List<Span>?) {
   claim if found is some(stretch) { search.settles_on(stretch) } else { search.has_no_answer() }
 
   prove every reading: Reading {
-    if search.allows(reading) {
-      found is some(stretch)
-        and (reading.is_just(stretch)
-          or meaning.could_hide_a_path(search.town, reading.start, reading.goal))
-    }
+    if search.allows(reading) { found is some(stretch) and reading.is_just(stretch) }
   } by {
     prove allows(search.way(), reading.start, reading.goal, found)
   }
