@@ -56,7 +56,7 @@ pub spec fn is_whole(town: Network, street: Int, stretch: [Span]) -> Bool {
 pub spec fn is_wanted_side(town: Network, index: Int, sides: Sides, side: Side) -> Bool {
   match sides {
     :both => true
-    :only(parity) => 0 <= index < town.segments.size and town.side_with(index, parity) == side
+    :only(parity) => town.has_parity(index, side, parity)
   }
 }
 

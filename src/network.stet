@@ -69,6 +69,13 @@ pub type Network {
         == end_count(street.segments.map(each => @segments[each]), node)
     }
   }
+  // The odd sides are never out of date.
+  claim @odd_sides.size == 0 or @odd_sides.size == @segments.size
+  claim every index, odd in @odd_sides { is_settled_as(@segments, index, odd) }
+
+spec fn is_settled_as(segments: [Segment], index: Int, odd: Side?) -> Bool {
+  every side: Side { (odd == side) == carrying.is_odd_side(segments, index, side) }
+}
 
 spec fn listed_at(index: Map<Text, List<StreetIndex>>, node: Str) -> [StreetIndex] {
   index.get(node) else []
@@ -148,9 +155,20 @@ pub fn Network.add_segment(edit self, segment: Segment) {
 // Works out what depends on whole streets, so call it after the last segment is added.
 pub fn Network.follow_streets(edit self) {
   var odd_sides = List<Side?>.filled(@segments.size, none)
-  for street in @streets {
+  for done, street in @streets {
+    invariant odd_sides.size == @segments.size
+    invariant every earlier in @streets[..done] {
+      every index in earlier.segments { is_settled_as(@segments, index, odd_sides[index]) }
+    }
+
     sides = carrying.odd_sides(@segments, street.segments)
-    for i, index in street.segments { odd_sides[index] = sides[i] }
+    for i, index in street.segments {
+      invariant every each in street.segments[..i] {
+        is_settled_as(@segments, each, odd_sides[each])
+      }
+
+      odd_sides[index] = sides[i]
+    }
   }
 
   @odd_sides = odd_sides
@@ -160,14 +178,24 @@ pub fn Network.set_jogs(edit self, street: StreetIndex, take jogs: List<SegmentI
   @streets[street].jogs = jogs
 }
 
+pub spec fn Network.has_parity(self, index: Int, side: Side, parity: Parity) -> Bool {
+  carrying.is_odd_side(@segments, index, if parity is :odd { side } else { side.opposite() })
+}
+
 // A segment's odd or even side, by its own numbers or else its neighbors', if they settle it.
 pub fn Network.side_with(self, index: SegmentIndex, parity: Parity) -> Side? {
+  claim index < @segments.size
+  claim every side: Side { (result == side) == @has_parity(index, side, parity) }
+  claim if @segments[index].has_numbers() { result == @segments[index].side_with(parity) } by {
+    carrying.numbers_settle_their_own_block(@segments, index)
+  }
+
   odd = try @odd_sides[index]
   if parity is :odd { odd } else { odd.opposite() }
 }
 
 pub fn Network.parity_on(self, index: SegmentIndex, side: Side) -> Parity? {
-  claim every parity: Parity { (result == parity) == (@side_with(index, parity) == side) }
+  claim every parity: Parity { (result == parity) == @has_parity(index, side, parity) }
 
   Parity.all.first_where(parity => @side_with(index, parity) == side)
 }

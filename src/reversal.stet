@@ -1,6 +1,8 @@
 // Proves that tracing a line doesn't depend on which way its segments were drawn. None of it runs.
+import ./carrying { Drive, Heading }
 import ./description { Description, Place }
 import ./meaning { Reading, Search }
+import ./names
 import ./network { Network, Point, end_count }
 import ./paths { Span }
 import ./road { Foot, Step }

@@ -24,6 +24,8 @@ pub data Segment {
 pub data Stretch { start: Feet, end: Feet }
 
 pub fn Side.opposite(self) -> Side {
+  claim result != self
+
   if self is :left { :right } else { :left }
 }
 

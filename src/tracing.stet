@@ -1,11 +1,12 @@
 // Works out which curb a description means, or why there's no telling.
+import ./carrying { Heading }
 import ./description { Description, Place, Sides }
 import ./meaning { House, Reading, Search }
 import ./names
 import ./network { Network, Point, SegmentIndex, StreetIndex }
 import ./paths { Span, StreetGraph }
 import ./road { Foot, Road, Step }
-import ./segment { HouseNumber, Parity, Side }
+import ./segment { HouseNumber, Parity, Segment, Side }
 
 part proofs/harms, proofs/numbers, proofs/stretches
 
@@ -387,6 +388,7 @@ fn add_frontages(
   claim (old curbs).is_prefix_of(curbs)
 
   wanted = sides_of(town, segment, sides)
+  proof carrying.numbers_settle_their_own_block(town.segments, segment)
   prove every foot: Foot {
     every side: Side {
       if foot.segment == segment {

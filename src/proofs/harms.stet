@@ -42,8 +42,18 @@ proof fn stretch_is_on_its_street(
   claim meaning.is_on_street(town, street, foot)
 }
 
-// An odd line sweeps only in front of odd houses, or where there are none, across the street from
-// even ones. The same goes for an even line.
+// Whether this foot is in front of an odd house, or where there are none, across the street from an
+// even one. Or likewise for even.
+spec fn faces(block: Segment, side: Side, offset: Int, parity: Parity) -> Bool {
+  if block.addresses(side) is some(range) {
+    segment.is_parity_of(parity, range.house_at(block.length, offset))
+  } else {
+    block.addresses(if side is :left { :right } else { :left }) is some(across)
+      and not segment.is_parity_of(parity, across.house_at(block.length, offset))
+  }
+}
+
+// On a block with any numbers, an odd line sweeps only the odd side, and an even line the even.
 pub proof fn keeps_to_its_side(
   town: Network,
   line: Description,
@@ -56,12 +66,50 @@ pub proof fn keeps_to_its_side(
     line.sides == :only(parity),
     meaning.sweeps(curbs, foot, side)
   claim town.segments.get(foot.segment) is some(block)
-    and (if block.addresses(side) is some(range) {
-      segment.is_parity_of(parity, range.house_at(block.length, foot.offset))
-    } else {
-      block.addresses(if side is :left { :right } else { :left }) is some(across)
-        and not segment.is_parity_of(parity, across.house_at(block.length, foot.offset))
-    })
+    and ((block.left is none and block.right is none) or faces(block, side, foot.offset, parity))
 
   stays_on_its_street(town, line, curbs, foot, side)
+  carrying.numbers_settle_their_own_block(town.segments, foot.segment)
+}
+
+// On a block with none, a sweeper who drives on one way or the other comes to a block with some.
+// Whichever that is, the line's side is still on the same hand there.
+pub proof fn agrees_with_its_neighbors(
+  town: Network,
+  line: Description,
+  curbs: [CurbSpan],
+  foot: Foot,
+  side: Side,
+  parity: Parity,
+) {
+  require meaning.is_meant_by(town, line, curbs),
+    line.sides == :only(parity),
+    meaning.sweeps(curbs, foot, side)
+  require town.segments.get(foot.segment) is some(bare) and bare.left is none and bare.right is none
+  claim any from: Heading {
+    any found: Heading {
+      from.segment == foot.segment and carrying.finds(town.segments, from, found)
+    }
+  }
+
+  claim every from: Heading {
+    every found: Heading {
+      if from.segment == foot.segment and carrying.finds(town.segments, from, found) {
+        town.segments.get(found.segment) is some(block) and every offset in 0..block.length {
+          faces(block, found.hand(from.hand(side)), offset, parity)
+        }
+      }
+    }
+  } by {
+    prove town.segments.get(found.segment) is some(block)
+      and block.side_with(parity) == found.hand(from.hand(side))
+    side_faces_its_houses(town.segments[found.segment], found.hand(from.hand(side)), parity)
+  }
+
+  prove town.has_parity(foot.segment, side, parity)
+}
+
+proof fn side_faces_its_houses(block: Segment, side: Side, parity: Parity) {
+  require block.side_with(parity) == side
+  claim every offset in 0..block.length { faces(block, side, offset, parity) }
 }

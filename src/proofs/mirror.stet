@@ -295,6 +295,121 @@ proof fn stretches_agree(
   }
 }
 
+spec fn Flip.heading(self, heading: Heading) -> Heading {
+  Heading { ..heading, is_forward: heading.is_forward == (@length(heading.segment) is none) }
+}
+
+// Like `turns`, for just what carrying a side depends on.
+spec fn Flip.turns_blocks(self, a: [Segment], b: [Segment]) -> Bool {
+  a.size == b.size and every index, block in a {
+    names.key_of(block.street) == names.key_of(b[index].street)
+      and if @length(index) is none { b[index] == block } else { is_backward(block, b[index]) }
+  }
+}
+
+proof fn blocks_agree(flip: Flip, drawn: Network, redrawn: Network) {
+  require flip.turns(drawn, redrawn)
+  claim flip.turns_blocks(drawn.segments, redrawn.segments)
+}
+
+proof fn ways_on_agree(flip: Flip, a: [Segment], b: [Segment], from: Heading, next: Heading) {
+  require flip.turns_blocks(a, b), carrying.leads_to(a, from, next)
+  claim carrying.leads_to(b, flip.heading(from), flip.heading(next))
+
+  prove every other: Heading {
+    every node: Text {
+      carrying.leaves(b, other, node) == carrying.leaves(a, flip.heading(other), node)
+    }
+  }
+}
+
+proof fn drives_agree(
+  flip: Flip,
+  a: [Segment],
+  b: [Segment],
+  from: Heading,
+  found: Heading,
+  drive: Drive,
+) {
+  require flip.turns_blocks(a, b), carrying.finds_after(a, from, found, drive)
+  decreases drive.blocks
+  claim carrying.finds_after(b, flip.heading(from), flip.heading(found), drive)
+
+  prove carrying.is_numbered(a, from) == carrying.is_numbered(b, flip.heading(from))
+
+  if drive.blocks > 0 {
+    prove every next: Heading {
+      if carrying.leads_to(a, from, next) and carrying.finds_after(a, next, found, drive.rest()) {
+        carrying.finds_after(b, flip.heading(from), flip.heading(found), drive)
+      }
+    } by {
+      ways_on_agree(flip, a, b, from, next)
+      drives_agree(flip, a, b, next, found, drive.rest())
+    }
+  }
+}
+
+proof fn findings_agree(flip: Flip, a: [Segment], b: [Segment], from: Heading, found: Heading) {
+  require flip.turns_blocks(a, b), carrying.finds(a, from, found)
+  claim carrying.finds(b, flip.heading(from), flip.heading(found))
+
+  prove every drive: Drive {
+    if carrying.finds_after(a, from, found, drive) {
+      carrying.finds(b, flip.heading(from), flip.heading(found))
+    }
+  } by {
+    drives_agree(flip, a, b, from, found, drive)
+  }
+}
+
+proof fn odd_sides_agree(flip: Flip, a: [Segment], b: [Segment], index: Int, side: Side) {
+  require flip.turns_blocks(a, b), flip.turns_blocks(b, a), carrying.is_odd_side(a, index, side)
+  claim carrying.is_odd_side(b, index, flip.side(index, side))
+
+  prove every from: Heading {
+    every found: Heading {
+      if from.segment == index and carrying.finds(b, from, found) {
+        b.get(found.segment) is some(block)
+          and block.side_with(:odd) == found.hand(from.hand(flip.side(index, side)))
+      }
+    }
+  } by {
+    findings_agree(flip, b, a, from, found)
+    prove a.get(found.segment) is some(block)
+      and block.side_with(:odd) == flip.heading(found).hand(flip.heading(from).hand(side))
+    if flip.length(found.segment) is not none {
+      segment.reversing_keeps_the_side(a[found.segment], b[found.segment], :odd)
+    }
+  }
+
+  prove every from: Heading {
+    every found: Heading {
+      if from.segment == index and carrying.finds(a, from, found) {
+        carrying.is_odd_side(b, index, flip.side(index, side))
+      }
+    }
+  } by {
+    findings_agree(flip, a, b, from, found)
+  }
+}
+
+proof fn sides_agree(flip: Flip, drawn: Network, redrawn: Network, index: Int) {
+  require flip.turns(drawn, redrawn)
+  claim every side: Side {
+    carrying.is_odd_side(drawn.segments, index, side)
+      == carrying.is_odd_side(redrawn.segments, index, flip.side(index, side))
+  } by {
+    if carrying.is_odd_side(drawn.segments, index, side) {
+      odd_sides_agree(flip, drawn.segments, redrawn.segments, index, side)
+    } else if carrying.is_odd_side(redrawn.segments, index, flip.side(index, side)) {
+      odd_sides_agree(flip, redrawn.segments, drawn.segments, index, flip.side(index, side))
+    }
+  }
+
+  blocks_agree(flip, drawn, redrawn)
+  blocks_agree(flip, redrawn, drawn)
+}
+
 proof fn meanings_agree(
   flip: Flip,
   drawn: Network,
@@ -316,6 +431,7 @@ proof fn meanings_agree(
   claim meaning.sweeps(curbs, foot, side)
     == meaning.sweeps(others, flip.foot(foot), flip.side(foot.segment, side))
 
+  sides_agree(flip, drawn, redrawn, foot.segment)
   unfold meaning.is_meant_on(drawn, street, line, curbs)
   unfold meaning.is_meant_on(redrawn, street, line, others)
   if line.extent is :between(from, to) {
