@@ -137,8 +137,11 @@ fn agreed_side(segments: [Segment], found: Map<Heading, Heading>, segment: Segme
   claim every side: Side { (result == side) == is_odd_side(segments, segment, side) }
 
   forward = Heading { segment, is_forward: true }
-  prove if found.get(forward) is some(ahead) { finds(segments, forward, ahead) }
-  prove if found.get(forward.turned()) is some(behind) { finds(segments, forward.turned(), behind) }
+
+  // These are the only blocks that can be found, one each way.
+  prove (if found.get(forward) is some(ahead) { finds(segments, forward, ahead) })
+    and if found.get(forward.turned()) is some(behind) { finds(segments, forward.turned(), behind) }
+
   match (found.get(forward), found.get(forward.turned())) {
     (none, none) => none
     (some(ahead), none) => odd_hand(segments, ahead)
@@ -185,7 +188,6 @@ fn first_numbered(segments: [Segment], headings: [Heading]) -> Map<Heading, Head
       }
 
       exits = leaving.get(at.entrance(segments)) else panic("every heading's entrance is listed")
-      prove exits == listed_at(leaving, at.entrance(segments))
       proof only_way_in(segments, key, headings, exits, at)
       previous = heading_before(exits, at) else break
       if segments[previous.segment].has_numbers() { break }

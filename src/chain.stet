@@ -77,7 +77,6 @@ fn StreetGraph.stretches_in_full(self, trip: Trip) -> List<List<Span>> {
     proof one_route_stands_for_all(self, trip, chain, links, found[0])
   }
 
-  prove @is_summed_up(trip, found, true)
   if chain.stages[trip.goal] == 0 {
     groundless = @route_by(trip, @spans().filter(span => not trip.gains_by(span)))
     stretch = trip.stretch_along(groundless)

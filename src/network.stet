@@ -156,19 +156,12 @@ pub fn Network.add_segment(edit self, segment: Segment) {
 pub fn Network.follow_streets(edit self) {
   var odd_sides = List<Side?>.filled(@segments.size, none)
   for done, street in @streets {
-    invariant odd_sides.size == @segments.size
     invariant every earlier in @streets[..done] {
       every index in earlier.segments { is_settled_as(@segments, index, odd_sides[index]) }
     }
 
     sides = carrying.odd_sides(@segments, street.segments)
-    for i, index in street.segments {
-      invariant every each in street.segments[..i] {
-        is_settled_as(@segments, each, odd_sides[each])
-      }
-
-      odd_sides[index] = sides[i]
-    }
+    for i, index in street.segments { odd_sides[index] = sides[i] }
   }
 
   @odd_sides = odd_sides

@@ -168,7 +168,6 @@ fn only_stretch(town: Network, street: StreetIndex, starts: [Site], goals: [Site
   claim if fails { search.has_no_answer() or search.has_two_answers() }
 
   graph = StreetGraph.new(town, street, (starts + goals).map(site => site.point))
-  prove identical(graph.way, search.way())
   var found: List<Span>? = none, is_connected = false
   for i, start in starts {
     for j, goal in goals {

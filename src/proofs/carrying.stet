@@ -37,15 +37,11 @@ proof fn only_way_in(
     leads_to(segments, from, at) == (heading_before(exits, at) == from)
   }
 
-  prove headings.has(at)
-
   if exits.size >= 3 {
     prove exits[0] != exits[1] and exits[1] != exits[2] and exits[0] != exits[2]
   } else {
     prove every from: Heading {
       if leads_to(segments, from, at) { exits.has(from.turned()) }
-    } by {
-      prove headings.has(from.turned())
     }
   }
 }
@@ -82,8 +78,6 @@ spec fn is_exact(segments: [Segment], key: Str, found: Map<Heading, Heading>) ->
 proof fn finds_itself(segments: [Segment], from: Heading) {
   require is_numbered(segments, from)
   claim every numbered: Heading { finds(segments, from, numbered) == (numbered == from) }
-
-  prove finds_after(segments, from, from, Drive { blocks: 0 })
 }
 
 proof fn finds_from_before(segments: [Segment], from: Heading, next: Heading, numbered: Heading) {
@@ -161,7 +155,6 @@ proof fn all_are_found(segments: [Segment], key: Str, found: Map<Heading, Headin
   } by {
     is_found(segments, key, found, from, numbered, drive)
     listed = found.get(from) else numbered
-    prove finds(segments, from, listed)
     prove every other: Drive {
       if finds_after(segments, from, listed, other) { listed == numbered }
     } by {

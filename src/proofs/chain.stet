@@ -117,8 +117,7 @@ proof fn route_is_guided(graph: StreetGraph, trip: Trip, chain: Chain, route: [L
 
   prove every k, link in route { chain.is_step(trip, vertex_at(trip.start, route, k), link) } by {
     avoids_pockets(graph, trip, chain, route, k)
-    avoids_pockets(graph, trip, chain, route, k + 1)
-    prove chain.permits(trip, vertex_at(trip.start, route, k), link)
+    avoids_pockets(graph, trip, chain, route, k + 1)  // Nor is the link's far end in one.
   }
 }
 
@@ -247,11 +246,11 @@ proof fn one_route_stands_for_all(
       trip.is_stretch(stretch, other)
     }
   } by {
-    route_is_guided(graph, trip, chain, route)
+    route_is_guided(graph, trip, chain, route)  // The one chain guides both routes,
     route_is_guided(graph, trip, chain, other)
     prove every foot: Foot { trip.covers(other, foot) == trip.covers(route, foot) } by {
       chain_settles_the_ground(trip, chain, route, foot)
-      chain_settles_the_ground(trip, chain, other, foot)
+      chain_settles_the_ground(trip, chain, other, foot)  // so it gives both the same ground.
     }
   }
 }

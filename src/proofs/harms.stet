@@ -101,8 +101,6 @@ pub proof fn agrees_with_its_neighbors(
       }
     }
   } by {
-    prove town.segments.get(found.segment) is some(block)
-      and block.side_with(parity) == found.hand(from.hand(side))
     side_faces_its_houses(town.segments[found.segment], found.hand(from.hand(side)), parity)
   }
 

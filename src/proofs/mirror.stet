@@ -223,7 +223,6 @@ proof fn reading_is_swept(
   paths_agree(flip, a, b, reading.start.point, reading.goal.point, reading.steps)
 
   prove every each: Foot { mirrored.covers(flip.foot(each)) == reading.covers(each) }
-  prove b.allows(mirrored)
 }
 
 proof fn searches_agree(
@@ -307,11 +306,6 @@ spec fn Flip.turns_blocks(self, a: [Segment], b: [Segment]) -> Bool {
   }
 }
 
-proof fn blocks_agree(flip: Flip, drawn: Network, redrawn: Network) {
-  require flip.turns(drawn, redrawn)
-  claim flip.turns_blocks(drawn.segments, redrawn.segments)
-}
-
 proof fn ways_on_agree(flip: Flip, a: [Segment], b: [Segment], from: Heading, next: Heading) {
   require flip.turns_blocks(a, b), carrying.leads_to(a, from, next)
   claim carrying.leads_to(b, flip.heading(from), flip.heading(next))
@@ -334,8 +328,6 @@ proof fn drives_agree(
   require flip.turns_blocks(a, b), carrying.finds_after(a, from, found, drive)
   decreases drive.blocks
   claim carrying.finds_after(b, flip.heading(from), flip.heading(found), drive)
-
-  prove carrying.is_numbered(a, from) == carrying.is_numbered(b, flip.heading(from))
 
   if drive.blocks > 0 {
     prove every next: Heading {
@@ -377,19 +369,6 @@ proof fn odd_sides_agree(flip: Flip, a: [Segment], b: [Segment], index: Int, sid
     findings_agree(flip, b, a, from, found)
     prove a.get(found.segment) is some(block)
       and block.side_with(:odd) == flip.heading(found).hand(flip.heading(from).hand(side))
-    if flip.length(found.segment) is not none {
-      segment.reversing_keeps_the_side(a[found.segment], b[found.segment], :odd)
-    }
-  }
-
-  prove every from: Heading {
-    every found: Heading {
-      if from.segment == index and carrying.finds(a, from, found) {
-        carrying.is_odd_side(b, index, flip.side(index, side))
-      }
-    }
-  } by {
-    findings_agree(flip, a, b, from, found)
   }
 }
 
@@ -400,14 +379,12 @@ proof fn sides_agree(flip: Flip, drawn: Network, redrawn: Network, index: Int) {
       == carrying.is_odd_side(redrawn.segments, index, flip.side(index, side))
   } by {
     if carrying.is_odd_side(drawn.segments, index, side) {
+      // Either drawing is the other one flipped, so the same lemma serves both ways.
       odd_sides_agree(flip, drawn.segments, redrawn.segments, index, side)
     } else if carrying.is_odd_side(redrawn.segments, index, flip.side(index, side)) {
       odd_sides_agree(flip, redrawn.segments, drawn.segments, index, flip.side(index, side))
     }
   }
-
-  blocks_agree(flip, drawn, redrawn)
-  blocks_agree(flip, redrawn, drawn)
 }
 
 proof fn meanings_agree(

@@ -47,14 +47,6 @@ proof fn paths_give_stretches(
   }
 
   claim are_stretches(stretches, way, start, goal)
-
-  prove every stretch in stretches {
-    every steps: List<Step> {
-      if paths.is_stretch_of(stretch, road.spans_of(steps), lots) {
-        road.is_tidy(stretch) and Reading { start, goal, steps }.is_just(stretch)
-      }
-    }
-  }
 }
 
 proof fn stretch_is_an_answer(
