@@ -62,7 +62,7 @@ fn StreetGraph.obeys(self, trip: Trip, chain: Chain) -> Bool {
 fn StreetGraph.stretches_in_full(self, trip: Trip) -> List<List<Span>> {
   claim @are_stretches(trip, result)
 
-  route = @route_beyond(trip, Set())
+  route = @route_with_ground(trip)
   chain = @chain_along(trip, route else [])
   var found = List<List<Span>>()
   if route is some(links) { found.push(trip.stretch_along(links)) }

@@ -24,6 +24,14 @@ fn StreetGraph.gates(self, trip: Trip) -> List<Size> {
   gates
 }
 
+// The first route usually adds some, and is much quicker to find than one through a given leg.
+fn StreetGraph.route_with_ground(self, trip: Trip) -> List<Link>? {
+  claim if result is some(route) { @is_route(trip.start, trip.goal, route) }
+
+  first = try @search(trip.start, trip.goal, is_reversed: false)
+  if first.any(link => trip.gains_by(link.span)) { first } else { @route_beyond(trip, Set()) }
+}
+
 // A route that adds some ground besides these spans, if there is one.
 fn StreetGraph.route_beyond(self, trip: Trip, known: Set<Span>) -> List<Link>? {
   claim if result is some(route) { @is_route(trip.start, trip.goal, route) }
@@ -108,7 +116,7 @@ fn StreetGraph.rival_of(self, trip: Trip, legs: [Leg]) -> List<Link> {
   inward = legs.find_where(leg => visits.get(zones[leg.to]) != 1) else panic("a zone is repeated")
   for skipped in legs[inward..=inward + 1] {
     rest = @narrowed_to(@spans().filter(span => span != skipped.span))
-    if rest.route_beyond(trip, Set()) is some(shortcut) { return shortcut }
+    if rest.route_with_ground(trip) is some(shortcut) { return shortcut }
   }
 
   panic("a shortcut past one of the two legs takes the other")
