@@ -15,6 +15,7 @@ overlaps, unswept gaps and lines that could mean more than one thing, and never 
 
 The records go to standard output, or to the file that `--out` names. The report goes to standard
 error, so add `2> report.txt` to keep it. The example has one ambiguous line and one conflict.
+Add `--jog 60` to follow streets across [jogs](#jogs) of up to 60 feet.
 
 | Exit code | Meaning |
 |-|-|
@@ -58,8 +59,9 @@ These five wordings can mean two things, so they're refused. A *part* of a stree
 blocks that join up through its own blocks. A street that jogs, or is broken by a railway, has
 several.
 
-- **`the end` of a street in several parts.** Name a cross street, a landmark or `the dead end`,
-  with a line for each part, or write a range of house numbers.
+- **`the end` of a street in several parts,** unless jogs join them all. Set `--jog`, or name a
+  cross street, a landmark or `the dead end`, with a line for each part, or write a range of house
+  numbers.
 - **Months on only some days,** as in `Mon 8-10am; Thu 1-3pm, April to November`. Give months in
   every piece between semicolons, and write `January to December` for one that's all year.
 - **Numbers that may be cross streets,** as in `from 5 to 9`, `5-9` or `from 5 to Oak`, where each
@@ -70,6 +72,38 @@ several.
   landmarks. If the parts share no number, `whole street` covers them all.
 - **A 24-hour start with a pm end,** as in `06:00-10pm` or `06-10pm`, where the start has a leading
   zero and no am or pm. Write `6am-10pm`, `6-10pm` or `06:00-22:00`.
+
+## Blocks with no numbers
+A block with no numbers on either curb, such as a bridge, takes its sides from its neighbors. From
+each of its ends, its own street is followed, through any more such blocks, to the first that has
+numbers. The odd side stays on the same hand of someone driving through.
+
+Nothing is found that way if the street first stops, forks or comes back round, and sides never
+carry across a jog. One block found is enough. The sides stay unsettled if none is found, if one
+that's found has no odd side itself, or if the two disagree. An odd or even line over that block is
+then refused.
+
+Carried sides count for `whole street` and `from A to B`, and show in the records and the report,
+swept or not. A range of numbers covers only the curb in front of them, so it skips a bridge. Under
+"Sides taken from neighboring blocks", the report lists each such block that an odd or even line
+sweeps, with its odd side.
+
+## Jogs
+A street jogs where it stops at a cross street, and starts again a little way along it. With
+`--jog FEET`, a *jog* is a single block of another street, at most that long, that joins an end of
+one of the street's parts to an end of another. It's no jog if those two parts share a house number.
+FEET is a whole number, and is 0 by default, which allows no jogs.
+
+- A path may cross any number of its street's jogs, and may begin or finish with one. A jog's curbs
+  belong to the other street, and get nothing from that line.
+- Paths that differ only in jogs are one stretch, so `from First to Second` is clear where Elm jogs
+  at Second. Second's own line `to Elm` still has two corners to choose from.
+- A line is ambiguous if crossing a jog gives it a second, different stretch. So a larger `--jog`
+  can refuse a line that a smaller one assigns.
+- `The end` is allowed where jogs join all of a street's parts. A jog's corners aren't `the end`.
+
+Under "Jogs", the report lists every jog, crossed or not, with its length and the street that jogs
+there. Neither this list nor that of carried sides affects the exit code.
 
 ## The records
 A row of CSV for each piece of each curb, such as these from the example:
@@ -83,9 +117,10 @@ A row of CSV for each piece of each curb, such as these from the example:
 has the numbers of the list's lines that cover any of the piece.
 
 ## What's proved, and what's tested
-The proofs cover every run that finishes. They start from the network and from each line as it was
-read, and end at the pieces that the records and the report are written from. src/meaning.stet says
-what a line means, and src/road.stet what a path is. The longer arguments are in src/proofs/.
+The proofs cover every run that finishes. They start from the network, the jogs that were found in
+it and each line as it was read, and end at the pieces that the records and the report are written
+from. src/meaning.stet says what a line means, src/road.stet what a path is, and src/carrying.stet
+which side is odd. The longer arguments are in src/proofs/.
 
 Proved:
 - **Cover.** Both curbs of every segment are cut into pieces that cover their length in whole feet,
@@ -100,24 +135,31 @@ Proved:
   - `whole street` gets all of that street.
   - A range of numbers gets just the feet in front of those houses, and only if no two curbs share
     one of them.
-  - `from A to B` gets a path that joins those places on that street, with the lot of any house at
-    an end. No other path, between any places that the names fit, covers different ground, unless it
-    has no length. Conversely, once both places are found, the search fails only if there's no such
-    stretch or there are two.
-- **Sides.** A side is called odd or even exactly when the address ranges settle it. An odd line
-  sweeps only in front of odd houses, or across from even ones where a curb has no numbers, and
-  likewise for an even line. No line sweeps a street that it doesn't name.
-- **Reversal.** If any segments are drawn backward, with their landmarks left on the same ground, a
-  line that's assigned in both drawings sweeps the same feet of the same curbs in both.
-
-The proofs that there's no other path, and of reversal, leave out one case, which is only tested: a
-line that ends at a house on a segment that's a loop by itself.
+  - `from A to B` gets a path that joins those places along that street and its jogs, with the lot
+    of any house at an end. No other path, between any places that the names fit, covers different
+    ground, unless it has no length. Conversely, once both places are found, the search fails only
+    if there's no such stretch or there are two. Where the first two paths that it finds cover the
+    same ground, or one covers none, these rules are checked on every call: a fuller search gives
+    evidence to a proved check, and the run panics if that doesn't settle it.
+- **Sides.** A side is called odd or even exactly when the address ranges settle it: the block's
+  own, or else those of the blocks that following its street leads to. On a block with numbers, an
+  odd line sweeps only in front of odd houses, or across from even ones where a curb has none. On a
+  block without, it sweeps the hand that's odd on every block that was found for it, and there's at
+  least one. Likewise for an even line.
+- **Its own street.** No line sweeps a foot of a street that it doesn't name, even across a jog.
+- **Reversal.** If any segments are drawn backward, with their landmarks left on the same ground and
+  the same jogs found, a line that's assigned in both drawings sweeps the same feet of the same
+  curbs in both.
 
 Only tested:
 - That a clear line isn't refused for some other reason, that a refusal gives the right reason, and
   that reversing a drawing doesn't change which lines are refused. Thousands of generated towns are
   checked foot by foot against a slow model that tries every path. They have loops, breaks, dead
-  ends, short names that fit two streets, and landmarks on other streets.
+  ends, jogs, runs of blocks with no numbers, short names that fit two streets, and landmarks on
+  other streets.
+- Finding the jogs, whichever way blocks are drawn, and whether they join all of a street's parts.
+  The generated towns check both, and that the order of the rows changes neither what's swept nor
+  what's refused.
 - That a short name is refused when it only resembles another street's, as `Main` does `N Main St`,
   and that a line is never counted twice on one foot, as an overlap with itself. The generated towns
   check both.
@@ -126,8 +168,8 @@ Only tested:
   schedules check the months and the hours. Finding the number in a street's name is checked on
   examples.
 - Writing the records and the report. For the generated towns, the records' columns are compared
-  with the model's, and so is the report's list of refused lines, overlaps and gaps, and its totals.
-  The explanation under each refused line is checked on examples.
+  with the model's, and so is the report's list of refused lines, overlaps, carried sides, jogs and
+  gaps, and its totals. The explanation under each refused line is checked on examples.
 - Reading schedules. Generated ones, in varied wordings, have to keep their days, hours and months.
   Those that repeat a weekly day, or lack a range's end, have to be refused. Other unclear wordings
   are checked on examples.
@@ -137,4 +179,7 @@ Only tested:
 - That a run finishes without a panic, and its size. A network of 96,000 segments with a list of
   96,000 lines takes about 4 seconds and 110 MB. Each line's time grows with its own street, to
   about 12 ms where 20,000 segments share one name, or under a second for `the dead end` if they
-  never meet.
+  never meet. A run of 96,000 blocks with no numbers takes about a second. A network of that size
+  that jogs at every corner, with a line for each curb of those streets, takes about 10 seconds. The
+  search is repeated for each corner that a name fits, so one line takes most of a minute if 48,000
+  parts of its street all jog along the cross street that it names.
