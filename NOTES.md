@@ -15,6 +15,9 @@ None.
 6. A block is cut only where its schedule changes.
 7. No line sweeps a foot of a street that it doesn't name, even where it crosses a jog.
 8. A carried odd side never contradicts a numbered block that was found for it.
+9. Two assigned lines for the same side that come halfway from opposite ends of a stretch meet
+   exactly: together they sweep all of it, and no foot twice.
+10. A halfway line sweeps nothing outside the stretch from A to B.
 
 ## Other rules
 - Two lines with different schedules on one curb don't add up. That stretch is marked as a conflict
@@ -42,6 +45,16 @@ None.
 - "The end" is any place where the street stops, other than a jog's corner. "The dead end" is one
   that no other street meets. On a street whose parts aren't all joined by jogs, "the end" is
   refused even if a landmark has that name. On any other, such a landmark counts wherever it is.
+- If a stretch is an odd number of feet, its middle foot goes to one half. Of the two nodes of that
+  foot's block, it's the half that comes from the one whose id sorts first as text, so "10" beats
+  "9". The other half of a one-foot stretch has no length, and is refused.
+- A halfway line is ambiguous if the stretch can be driven from A to B in either direction, as in
+  "from Main halfway to Main" on a crescent, or "from the end halfway to the end".
+- "From Old Halfway to Second" is the whole stretch if "Old Halfway" is a place on the street. It's
+  ambiguous if "Old" is a place there, and "Old Halfway" is one too or resembles a cross street.
+- A halfway line with a house number is told to use a range, once its street is found. If "from A to
+  B" would be refused too, for anything but unsettled sides, that reason comes first, and decides
+  the report's section.
 - A landmark is a single point. A name that's listed twice on one street, with or without "the", may
   be either point.
 - A street's full name beats another's short one: "Broadway" isn't Broadway Terrace if there's a
