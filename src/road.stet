@@ -1,4 +1,5 @@
-// Says what a path along a street is, for the claims on finding and tracing one. None of it runs.
+// Says what a path along a street is, for the claims on finding and tracing one. Only `Step` is
+// used at run time.
 import ./network { Network, Point }
 import ./paths { Span }
 
