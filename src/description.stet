@@ -20,10 +20,13 @@ pub data Description {
   extent: Extent,
   // The numbers at the stretch's ends, unless one has a "#". They may be cross streets' numbers.
   bare_numbers: List<HouseNumber> = [],
+  // For "from A halfway to B", this is the stretch from A to B, and `extent` starts at a place
+  // named "A halfway". Only the network can say which is meant.
+  halved: Stretch? = none,
   schedule: Text,
 }
 
-data Stretch { extent: Extent, bare_numbers: List<HouseNumber> = [] }
+pub data Stretch { extent: Extent, bare_numbers: List<HouseNumber> = [] }
 
 pub type Unreadable = missing_part | sides(Text) | extent(Text) | schedule(Text) | doubt(Doubt)
 
@@ -35,7 +38,15 @@ pub fn read(line: Str) -> Description {
   when = parts[3..].filter(part => not part.is_empty()).join(", ")
   sides = read_sides(parts[1]) else fail Unreadable.sides(parts[1])
   Stretch { extent, bare_numbers } = read_stretch(parts[2]) else fail Unreadable.extent(parts[2])
-  Description { street: parts[0], sides, extent, bare_numbers, schedule: read_schedule(when) }
+  halved = read_halfway(parts[2])
+  Description {
+    street: parts[0],
+    sides,
+    extent,
+    bare_numbers,
+    halved,
+    schedule: read_schedule(when),
+  }
 }
 
 fn read_schedule(text: Str) -> Text {
@@ -63,6 +74,20 @@ fn read_stretch(text: Str) -> Stretch? {
     ["from", ..] => read_number_range(words[1..].join(" ")) else read_ends(words[1..], "to")
     else => read_number_range(text) else read_ends(words, "to")
   }
+}
+
+// Reads "from A halfway to B" as the stretch from A to B.
+fn read_halfway(text: Str) -> Stretch? {
+  words = text.words().list()
+  ends = match (try words.first()).lower_ascii() {
+    "between" => return none
+    "from" => words[1..]
+    else => words[..]
+  }
+
+  [from, to] = ends.split_where(word => word.equals_no_case_ascii("to")) else return none
+  if not (try from.last()).equals_no_case_ascii("halfway") { return none }
+  stretch_between(from[..from.size - 1].join(" "), to.join(" "))
 }
 
 fn read_house_number(text: Str) -> HouseNumber? {

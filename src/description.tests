@@ -66,3 +66,23 @@ test "a range that's written with a dash is never read as other numbers" (a: u16
     }
   }
 }
+
+fn halved(text: Str) -> Extent? { read("Elm, even, {text}, Mondays").halved?.extent }
+
+test "a stretch is halved only if halfway comes between its start and to" {
+  text = each("from First halfway to Oak", "First HALFWAY TO Oak", "From  First Halfway to Oak")
+  expect halved(text) == :between(:named("First"), :named("Oak"))
+  expect halved("Halfway halfway to Halfway") == :between(:named("Halfway"), :named("Halfway"))
+  for other in [
+    "from Halfway to Oak",
+    "halfway to Oak",
+    "from Halfway Rd to Oak",
+    "from First to Oak halfway",
+    "between First halfway and Oak",
+    "between First halfway to Oak and Ash",
+  ] {
+    expect halved(other) is none
+  }
+
+  expect halved(each("between First halfway to Oak", "First halfway to")) fails Unreadable.extent(_)
+}

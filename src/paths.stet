@@ -217,6 +217,18 @@ pub fn StreetGraph.stretches(self, from: Point, to: Point, lots: [Span]) -> List
   found
 }
 
+// A path that covers some ground, if there is one.
+pub fn StreetGraph.path_with_ground(self, from: Point, to: Point) -> List<Step>? {
+  trip = Trip { start: @vertex_of(from), goal: @vertex_of(to), lots: [] }
+  route = try @route_with_ground(trip)
+  points = @vertices.keys()
+  List.filled_by(route.size, k => Step {
+    from: if k == 0 { from } else { points[route[k - 1].to] },
+    span: route[k].span,
+    to: points[route[k].to],
+  })
+}
+
 fn stretch_of(path: [Span], lots: [Span]) -> List<Span> {
   claim is_stretch_of(result, path, lots)
 

@@ -62,8 +62,9 @@ fn is_ambiguous(reason: Reason) -> Bool {
     :several_streets(_, _) | :several_paths(_, _) => true
     :repeated_number(_, _, _) | :unknown_side(_, _) => true
     :end_of_parts(_) | :numbered_streets(_) | :parts_share_number(_, _, _) => true
+    :halfway_or_name(_, _) | :either_half => true
     :unknown_street(_) | :unknown_place(_, _) | :no_such_numbers(_) => false
-    :no_path(_) | :no_length => false
+    :no_path(_) | :no_length | :halfway_with_house => false
   }
 }
 
@@ -121,6 +122,13 @@ fn untraced_text(town: Network, problem: Untraced) -> Text {
     :parts_share_number(number, first, second) => "This may be two streets, since number {number} "
       + "is on {segment_text(town, first)} and on {segment_text(town, second)}, which don't join "
       + "up. Write each part that you mean as from A to B, with its cross streets or landmarks."
+    :halfway_or_name(short, long) =>
+      "That could go all the way from \"{long}\", or halfway from \"{short}\". "
+        + "Write a cross street's name in full, or add a landmark with another name."
+    :either_half => "That stretch could start at either end, so there's no telling which half. "
+      + "Add a landmark for the end that you mean."
+    :halfway_with_house => "A halfway line can't have a house number at either end. "
+      + "Write a range of numbers, like 101 to 149."
   }
 }
 

@@ -1,6 +1,8 @@
 // Works out which curb a description means, or why there's no telling.
 import ./carrying { Heading }
-import ./description { Description, Place, Sides }
+import ./description { Description, Extent, Place, Sides, Stretch }
+import ./direction { Course }
+import ./halves
 import ./meaning { House, Reading, Search }
 import ./names
 import ./network { Network, Point, SegmentIndex, StreetIndex }
@@ -25,12 +27,23 @@ pub type Untraced =
   | end_of_parts(StreetIndex)
   | numbered_streets(List<StreetIndex>)
   | parts_share_number(HouseNumber, SegmentIndex, SegmentIndex)
+  | halfway_or_name(short: Text, long: Text)
+  | either_half
+  | halfway_with_house
 
 pub fn curbs_of(town: Network, line: Description) -> List<CurbSpan> {
   claim if succeeds { meaning.is_meant_by(town, line, result) }
   claim if succeeds { meaning.sweeps_something(result) }
 
   street = only_street(town, line.street)
+  if line.halved is some(halved) and means_halfway(town, street, line.extent, halved.extent) {
+    on_sides(town, only_half(town, street, halved), line.sides)
+  } else {
+    curbs_in_full(town, street, line)
+  }
+}
+
+fn curbs_in_full(town: Network, street: StreetIndex, line: Description) -> List<CurbSpan> {
   refuse_street_numbers(town, street, line.bare_numbers)
   match line.extent {
     :whole_street => {
@@ -134,6 +147,54 @@ fn only_path(town: Network, street: StreetIndex, from: Place, to: Place) -> List
     any foot: Foot { road.covers(result, foot) }
   }
 
+  (starts, goals) = ends_of(town, street, from, to)
+  only_stretch(town, street, starts, goals)
+}
+
+// "From Old Halfway to Oak" isn't a halfway line if the street has a place named Old Halfway. It
+// fails if the line may start either there or at a place named Old.
+fn means_halfway(town: Network, street: StreetIndex, full: Extent, halved: Extent) -> Bool {
+  :between(:named(long), _) = full else return true
+  is_place = not points_named(town, street, long).is_empty()
+  if halved is :between(:named(short), _)
+      and (is_place or not lookalikes(town, street, long, []).is_empty())
+      and not points_named(town, street, short).is_empty() {
+    fail Untraced.halfway_or_name(short, long)
+  }
+
+  not is_place
+}
+
+fn only_half(town: Network, street: StreetIndex, halved: Stretch) -> List<Span> {
+  :between(:named(from), :named(to)) = halved.extent else fail Untraced.halfway_with_house
+  (starts, goals) = ends_of(town, street, :named(from), :named(to))
+  course = only_course(town, street, starts, goals)
+  if course.is_reversible(town, street) { fail Untraced.either_half }
+  half = halves.first_half(town, course.legs)
+  if half.is_empty() { fail Untraced.no_length }
+  half
+}
+
+// Insists on a single stretch, and returns one way to drive it.
+fn only_course(town: Network, street: StreetIndex, starts: [Site], goals: [Site]) -> Course {
+  _ = only_stretch(town, street, starts, goals)
+  graph = StreetGraph.new(town, street, (starts + goals).map(site => site.point))
+  for start in starts {
+    for goal in goals {
+      steps = graph.path_with_ground(start.point, goal.point) else continue
+      return Course {
+        legs: steps.filter(step => step.span.end > 0),
+        starts: Set.of(starts.map(site => site.point)),
+        goals: Set.of(goals.map(site => site.point)),
+      }
+    }
+  }
+
+  panic("the stretch is some path's")
+}
+
+// Every site that each of the two places may be.
+fn ends_of(town: Network, street: StreetIndex, from: Place, to: Place) -> (List<Site>, List<Site>) {
   if [from, to].any(is_the_end) and not town.is_unbroken(street) {
     fail Untraced.end_of_parts(street)
   }
@@ -142,23 +203,26 @@ fn only_path(town: Network, street: StreetIndex, from: Place, to: Place) -> List
   goals = sites_of(town, street, to)
   refuse_doubtful_name(town, street, from, starts)
   refuse_doubtful_name(town, street, to, goals)
-  only_stretch(town, street, starts, goals)
+  (starts, goals)
 }
 
 fn is_the_end(place: Place) -> Bool { place is :named(name) and names.landmark_key(name) == "end" }
 
-// Fails if a street with a name like the place's meets this one, away from all the place's sites.
 fn refuse_doubtful_name(town: Network, street: StreetIndex, place: Place, sites: [Site]) {
   :named(name) = place else return
-  others = town.streets_like(name).filter(other => {
+  others = lookalikes(town, street, name, sites)
+  if not others.is_empty() {
+    fail Untraced.several_streets(name, town.streets_named(name) + others)
+  }
+}
+
+// The streets with a name like this that meet this street, away from all of these sites.
+fn lookalikes(town: Network, street: StreetIndex, name: Str, sites: [Site]) -> List<StreetIndex> {
+  town.streets_like(name).filter(other => {
     other != street and town.nodes_of(other).any(node => {
       town.streets_at(node).has(street) and not sites.has(Site { point: :node(node) })
     })
   })
-
-  if not others.is_empty() {
-    fail Untraced.several_streets(name, town.streets_named(name) + others)
-  }
 }
 
 // Tries every site of one place with every site of the other, and insists on a single stretch.

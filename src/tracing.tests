@@ -212,3 +212,54 @@ test "the end is beyond the jogs, if they join every part" {
   expect traced(jogging_town(["E3,Elm St,p,q,90,,,,"]), line) fails Untraced.end_of_parts(0)
   expect traced(jogging_town(["A1,Ash St,d,a,9,,,,"]), line) fails Untraced.unknown_place(_, _)
 }
+
+test "a halfway line covers the half that begins at its first place" {
+  expect traced(towns.example(), "Elm, odd, from First halfway to the bridge") == ["E1 left 0-375"]
+  expect traced(towns.example(), "Elm, odd, the bridge halfway to First")
+    == ["E1 left 375-500", "E2 right 150-400"]
+  town = jogging_town(["S3,2nd Ave,c,b,50,,,,"])
+  expect traced(town, "Elm, odd, the end halfway to First") == ["E1 left 350-400", "E2 right 0-300"]
+  expect traced(town, "Elm, odd, Second halfway to Third") == ["E2 right 150-300"]
+}
+
+test "a stretch that could start at either end has no one half" {
+  town = towns.of(["1,Elm St,a,b,40,1,3,2,4", "2,Main St,a,b,9,,,,"])
+  (from, to) = (each("Main", "the end"), each("Main", "the end"))
+  expect traced(town, "Elm, odd, {from} to {to}") == ["1 left 0-40"]
+  expect traced(town, "Elm, odd, {from} halfway to {to}") fails Untraced.either_half
+  ring = jogging_town(["A1,Ash St,d,a,9,,,,"])
+  expect traced(ring, "Elm, odd, Second halfway to Second") fails Untraced.either_half
+}
+
+test "only one half of a one-foot stretch is assigned" {
+  town = towns.of(["1,Elm St,a,b,1,1,1,,", "2,Ash St,a,x,9,,,,"])
+  expect traced(town, "Elm, odd, Ash halfway to the end") == ["1 left 0-1"]
+  expect traced(town, "Elm, odd, the end halfway to Ash") fails Untraced.no_length
+}
+
+fn crossed_by(first: Str, second: Str) -> Network {
+  rows: List<Text> = [
+    "1,Elm St,a,b,40,1,9,,",
+    "2,Elm St,b,c,20,11,19,,",
+    "3,{first},a,x,9,,,,",
+    "4,{second},b,y,9,,,,",
+    "5,Oak St,c,z,9,,,,",
+  ]
+  towns.of(rows.map(row => row[..]), ["the halfway,2,0"])
+}
+
+test "a name that ends with halfway is still a name" {
+  town = crossed_by("Ash St", "Old Halfway Rd")
+  stretch = each("from Old Halfway to Oak", "old halfway to 19", "from the halfway to Oak")
+  expect traced(town, "Elm, odd, {stretch}") == ["2 left 0-20"]
+  expect traced(town, "Elm, odd, Old Halfway halfway to Oak") == ["2 left 0-10"]
+}
+
+test "a line is ambiguous if halfway may or may not be part of a name" {
+  town = crossed_by("Old Rd", each("Old Halfway Rd", "N Old Halfway Rd"))
+  expect traced(town, "Elm, odd, Old Halfway to Oak") fails Untraced.halfway_or_name(
+    "Old",
+    "Old Halfway",
+  )
+  expect traced(town, "Elm, odd, Old Rd halfway to Oak") == ["1 left 0-30"]
+}
