@@ -64,7 +64,8 @@ fn is_ambiguous(reason: Reason) -> Bool {
     :end_of_parts(_) | :numbered_streets(_) | :parts_share_number(_, _, _) => true
     :halfway_or_name(_, _) | :either_half => true
     :unknown_street(_) | :unknown_place(_, _) | :no_such_numbers(_) => false
-    :no_path(_) | :no_length | :halfway_with_house => false
+    :no_path(_) | :no_length => false
+    :halfway_with_house(also) => also is some(other) and is_ambiguous(:untraced(copy other))
   }
 }
 
@@ -127,7 +128,8 @@ fn untraced_text(town: Network, problem: Untraced) -> Text {
         + "Write a cross street's name in full, or add a landmark with another name."
     :either_half => "That stretch could start at either end, so there's no telling which half. "
       + "Add a landmark for the end that you mean."
-    :halfway_with_house => "A halfway line can't have a house number at either end. "
+    :halfway_with_house(also) => (also.map(other => "{untraced_text(town, other)}\n    ") else "")
+      + "A halfway line can't have a house number at either end. "
       + "Write a range of numbers, like 101 to 149."
   }
 }

@@ -120,6 +120,44 @@ test "each other refusal is explained" {
     .starts_with("Other lines not assigned (1)\n  line 1: {line}\n    {why}")
 }
 
+test "the two ways that only a halfway line can be ambiguous are explained" {
+  town = towns.of(["1,Elm St,a,b,50,1,9,,", "2,Ash St,a,b,9,,,,"], ["old,1,5", "old halfway,1,9"])
+  (stretch, why) = each(
+    ("Ash halfway to Ash", "could start at either end, so there's no telling which half."),
+    ("Old Halfway to Ash", `could go all the way from "Old Halfway", or halfway from "Old".`),
+  )
+  text = report_on(town, "Elm, odd, {stretch}, Mon").text
+  expect text.starts_with("Ambiguous lines, not assigned (1)\n") and text.contains(why)
+}
+
+// The section that a line is refused in and the reason, or nothing if it's assigned.
+fn refusal_of(stretch: Str) -> List<Text> {
+  found = report_on(awkward_town(), "Elm St, both, {stretch}, Mon")
+  if not found.calls_for_changes { return [] }
+  lines = found.text.cut_text("\n\n").0.lines()
+  lines.filter(line => not line.starts_with("  line 1")).map(line => "{line}")
+}
+
+test "a halfway line is refused as its whole stretch is, and a house number adds advice" {
+  advice = "    A halfway line can't have a house number at either end. "
+    + "Write a range of numbers, like 101 to 149."
+  houses: List<Text> = ["4", "#4", "1", "11", "25", "99"]
+  ends = houses + ["Elm Ct", "Ash", "W 4th", "Oak", "the end"]
+  (from, to) = (ends[each(0..ends.size)], ends[each(0..ends.size)])
+  var expected = refusal_of("from {from} to {to}")
+  if houses.has(from) or houses.has(to) {
+    if expected.is_empty() { expected.push("Other lines not assigned (1)") }
+    expected.push(advice)
+  }
+
+  expect refusal_of("from {from} halfway to {to}") == expected
+}
+
+test "unsettled sides aren't held against a halfway line with a house number" {
+  town = towns.of(["1,Elm St,a,b,50,1,10,,"])
+  expect report_on(town, "Elm, odd, 1 halfway to 9, Mon").text.starts_with("Other lines")
+}
+
 // The rest of this file works out a drawn town's whole report from the model's feet.
 
 fn Trial.block_name(self, block: Int) -> Text {

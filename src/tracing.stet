@@ -29,7 +29,7 @@ pub type Untraced =
   | parts_share_number(HouseNumber, SegmentIndex, SegmentIndex)
   | halfway_or_name(short: Text, long: Text)
   | either_half
-  | halfway_with_house
+  | halfway_with_house(also: Untraced?)
 
 pub fn curbs_of(town: Network, line: Description) -> List<CurbSpan> {
   claim if succeeds { meaning.is_meant_by(town, line, result) }
@@ -37,7 +37,10 @@ pub fn curbs_of(town: Network, line: Description) -> List<CurbSpan> {
 
   street = only_street(town, line.street)
   if line.halved is some(halved) and means_halfway(town, street, line.extent, halved.extent) {
-    on_sides(town, only_half(town, street, halved), line.sides)
+    :between(:named(from), :named(to)) = halved.extent
+      else fail Untraced.halfway_with_house(also: refusal_in_full(town, street, line, halved))
+
+    on_sides(town, only_half(town, street, from, to), line.sides)
   } else {
     curbs_in_full(town, street, line)
   }
@@ -53,6 +56,22 @@ fn curbs_in_full(town: Network, street: StreetIndex, line: Description) -> List<
     :between(from, to) => on_sides(town, only_path(town, street, from, to), line.sides)
     :numbers(low, high) => in_front_of_numbers(town, street, line.sides, low, high)
   }
+}
+
+// What would refuse a halfway line if it went all the way, other than unsettled sides.
+fn refusal_in_full(
+  town: Network,
+  street: StreetIndex,
+  line: Description,
+  halved: Stretch,
+) -> Untraced? {
+  Stretch { extent, bare_numbers } = halved
+  full = Description { ..line, extent, bare_numbers, halved: none }
+  _ = curbs_in_full(town, street, full) catch problem {
+    return if problem is :unknown_side(_, _) { none } else { problem }
+  }
+
+  none
 }
 
 fn only_street(town: Network, name: Str) -> StreetIndex {
@@ -165,8 +184,7 @@ fn means_halfway(town: Network, street: StreetIndex, full: Extent, halved: Exten
   not is_place
 }
 
-fn only_half(town: Network, street: StreetIndex, halved: Stretch) -> List<Span> {
-  :between(:named(from), :named(to)) = halved.extent else fail Untraced.halfway_with_house
+fn only_half(town: Network, street: StreetIndex, from: Str, to: Str) -> List<Span> {
   (starts, goals) = ends_of(town, street, :named(from), :named(to))
   course = only_course(town, street, starts, goals)
   if course.is_reversible(town, street) { fail Untraced.either_half }
