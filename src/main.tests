@@ -544,3 +544,221 @@ test "a block that's a foot too long isn't a jog, and both refusals mention --jo
   report_text = check_run(streets, list, records, exit_code: 1, options: "--jog 59")
   expect report_text.count("--jog") == 2 and not report_text.contains("Jogs")
 }
+
+test "a line stops halfway along a block" with scenarios {
+  streets = """
+    E1,Elm St,a,b,400,101,199,100,198
+    F1,First Ave,a,ax,100,,,,
+    S1,Second Ave,b,bx,100,,,,
+    """
+  list = """
+    Elm Street, odd side, from First halfway to Second, Mondays
+    """
+  records = """
+    E1,Elm St,left,odd,0,200,scheduled,Mondays,1
+    E1,Elm St,left,odd,200,400,unscheduled,,
+    E1,Elm St,right,even,0,400,unscheduled,,
+    F1,First Ave,left,,0,100,unscheduled,,
+    F1,First Ave,right,,0,100,unscheduled,,
+    S1,Second Ave,left,,0,100,unscheduled,,
+    S1,Second Ave,right,,0,100,unscheduled,,
+    """
+  _ = check_run(streets, list, records, exit_code: 0)
+}
+
+test "halves from opposite ends meet, over several blocks" with scenarios {
+  streets = """
+    E1,Elm St,a,b,400,101,199,100,198
+    E2,Elm St,b,c,300,201,299,200,298
+    E3,Elm St,c,d,200,301,399,300,398
+    F1,First Ave,a,ax,100,,,,
+    S1,Second Ave,b,bx,100,,,,
+    T1,Third Ave,c,cx,100,,,,
+    U1,Fourth Ave,d,dx,100,,,,
+    """
+  list = """
+    Elm, both sides, First HALFWAY to Fourth, Mondays
+    Elm, both sides, from Fourth halfway to First, Thursdays
+    """
+  records = """
+    E1,Elm St,left,odd,0,400,scheduled,Mondays,1
+    E1,Elm St,right,even,0,400,scheduled,Mondays,1
+    E2,Elm St,left,odd,0,50,scheduled,Mondays,1
+    E2,Elm St,left,odd,50,300,scheduled,Thursdays,2
+    E2,Elm St,right,even,0,50,scheduled,Mondays,1
+    E2,Elm St,right,even,50,300,scheduled,Thursdays,2
+    E3,Elm St,left,odd,0,200,scheduled,Thursdays,2
+    E3,Elm St,right,even,0,200,scheduled,Thursdays,2
+    F1,First Ave,left,,0,100,unscheduled,,
+    F1,First Ave,right,,0,100,unscheduled,,
+    S1,Second Ave,left,,0,100,unscheduled,,
+    S1,Second Ave,right,,0,100,unscheduled,,
+    T1,Third Ave,left,,0,100,unscheduled,,
+    T1,Third Ave,right,,0,100,unscheduled,,
+    U1,Fourth Ave,left,,0,100,unscheduled,,
+    U1,Fourth Ave,right,,0,100,unscheduled,,
+    """
+  _ = check_run(streets, list, records, exit_code: 0)
+}
+
+test "a jog adds no length to a half" with scenarios {
+  streets = """
+    E1,Elm St,a,b,300,101,199,100,198
+    S1,Second Ave,b,j,60,,,,
+    E2,Elm St,j,c,500,201,299,200,298
+    F1,First Ave,a,ax,100,,,,
+    T1,Third Ave,c,cx,100,,,,
+    """
+  list = """
+    Elm, even side, from First halfway to Third, Fridays
+    """
+  records = """
+    E1,Elm St,left,odd,0,300,unscheduled,,
+    E1,Elm St,right,even,0,300,scheduled,Fridays,1
+    S1,Second Ave,left,,0,60,unscheduled,,
+    S1,Second Ave,right,,0,60,unscheduled,,
+    E2,Elm St,left,odd,0,500,unscheduled,,
+    E2,Elm St,right,even,0,100,scheduled,Fridays,1
+    E2,Elm St,right,even,100,500,unscheduled,,
+    F1,First Ave,left,,0,100,unscheduled,,
+    F1,First Ave,right,,0,100,unscheduled,,
+    T1,Third Ave,left,,0,100,unscheduled,,
+    T1,Third Ave,right,,0,100,unscheduled,,
+    """
+  report_text = check_run(streets, list, records, exit_code: 0, options: "--jog 60")
+  expect report_text.starts_with("Jogs (1)\n")
+}
+
+test "a half may start at a landmark or the end" with scenarios {
+  streets = """
+    E1,Elm St,a,b,400,101,199,100,198
+    E2,Elm St,b,c,200,,,,
+    F1,First Ave,a,ax,100,,,,
+    """
+  list = """
+    Elm, odd side, from the school halfway to the dead end, Mondays
+    Elm, even side, from the end halfway to First, Tuesdays
+    """
+  records = """
+    E1,Elm St,left,odd,0,100,unscheduled,,
+    E1,Elm St,left,odd,100,350,scheduled,Mondays,1
+    E1,Elm St,left,odd,350,400,unscheduled,,
+    E1,Elm St,right,even,0,300,unscheduled,,
+    E1,Elm St,right,even,300,400,scheduled,Tuesdays,2
+    E2,Elm St,left,odd,0,200,unscheduled,,
+    E2,Elm St,right,even,0,200,scheduled,Tuesdays,2
+    F1,First Ave,left,,0,100,unscheduled,,
+    F1,First Ave,right,,0,100,unscheduled,,
+    """
+  report_text = check_run(
+    streets,
+    list,
+    records,
+    exit_code: 0,
+    options: "--landmarks landmarks.csv",
+    landmarks: "the school,E1,100",
+  )
+  expect report_text.starts_with("Sides taken from neighboring blocks (1)\n")
+}
+
+test "unsettled sides refuse only the half that takes them in" with scenarios {
+  streets = """
+    E1,Elm St,a,b,300,101,199,100,198
+    E2,Elm St,b,c,300,201,249,251,299
+    F1,First Ave,a,ax,100,,,,
+    T1,Third Ave,c,cx,100,,,,
+    """
+  list = """
+    Elm, odd side, from First halfway to Third, Mondays
+    Elm, odd side, from Third halfway to First, Thursdays
+    """
+  records = """
+    E1,Elm St,left,odd,0,300,scheduled,Mondays,1
+    E1,Elm St,right,even,0,300,unscheduled,,
+    E2,Elm St,left,,0,300,unscheduled,,
+    E2,Elm St,right,,0,300,unscheduled,,
+    F1,First Ave,left,,0,100,unscheduled,,
+    F1,First Ave,right,,0,100,unscheduled,,
+    T1,Third Ave,left,,0,100,unscheduled,,
+    T1,Third Ave,right,,0,100,unscheduled,,
+    """
+  report_text = check_run(streets, list, records, exit_code: 1)
+  expect report_text.starts_with("Ambiguous lines, not assigned (1)\n  line 2: {list.lines()[1]}")
+}
+
+test "a halfway line with a house number is told to use a range" with scenarios {
+  streets = """
+    E1,Elm St,a,b,400,101,199,100,198
+    F1,First Ave,a,ax,100,,,,
+    S1,Second Ave,b,bx,100,,,,
+    """
+  list = """
+    Elm, odd side, from 121 halfway to Second, Mondays
+    Elm, even side, from First halfway to #160, Tuesdays
+    """
+  records = """
+    E1,Elm St,left,odd,0,400,unscheduled,,
+    E1,Elm St,right,even,0,400,unscheduled,,
+    F1,First Ave,left,,0,100,unscheduled,,
+    F1,First Ave,right,,0,100,unscheduled,,
+    S1,Second Ave,left,,0,100,unscheduled,,
+    S1,Second Ave,right,,0,100,unscheduled,,
+    """
+  report_text = check_run(streets, list, records, exit_code: 1)
+  expect report_text.count("Write a range of numbers") == 2
+}
+
+test "a halfway line is ambiguous if its stretch is, even beyond the half" with scenarios {
+  streets = """
+    E1,Elm St,a,b,400,101,199,100,198
+    E2,Elm St,b,c,200,201,299,200,298
+    E3,Elm St,b,c,300,301,399,300,398
+    F1,First Ave,a,ax,100,,,,
+    T1,Third Ave,c,cx,100,,,,
+    """
+  list = """
+    Elm, both sides, from First halfway to Third, Mondays
+    """
+  records = """
+    E1,Elm St,left,odd,0,400,unscheduled,,
+    E1,Elm St,right,even,0,400,unscheduled,,
+    E2,Elm St,left,odd,0,200,unscheduled,,
+    E2,Elm St,right,even,0,200,unscheduled,,
+    E3,Elm St,left,odd,0,300,unscheduled,,
+    E3,Elm St,right,even,0,300,unscheduled,,
+    F1,First Ave,left,,0,100,unscheduled,,
+    F1,First Ave,right,,0,100,unscheduled,,
+    T1,Third Ave,left,,0,100,unscheduled,,
+    T1,Third Ave,right,,0,100,unscheduled,,
+    """
+  report_text = check_run(streets, list, records, exit_code: 1)
+  expect report_text.starts_with("Ambiguous lines, not assigned (1)\n")
+}
+
+test "a line may start at Halfway Road" with scenarios {
+  streets = """
+    E1,Elm St,a,b,400,101,199,100,198
+    E2,Elm St,b,c,300,201,299,200,298
+    F1,First Ave,a,ax,100,,,,
+    H1,Halfway Rd,b,bx,100,,,,
+    S1,Second Ave,c,cx,100,,,,
+    """
+  list = """
+    Elm, odd side, from Halfway to Second, Mondays
+    Elm, even side, from Halfway halfway to First, Tuesdays
+    """
+  records = """
+    E1,Elm St,left,odd,0,400,unscheduled,,
+    E1,Elm St,right,even,0,200,unscheduled,,
+    E1,Elm St,right,even,200,400,scheduled,Tuesdays,2
+    E2,Elm St,left,odd,0,300,scheduled,Mondays,1
+    E2,Elm St,right,even,0,300,unscheduled,,
+    F1,First Ave,left,,0,100,unscheduled,,
+    F1,First Ave,right,,0,100,unscheduled,,
+    H1,Halfway Rd,left,,0,100,unscheduled,,
+    H1,Halfway Rd,right,,0,100,unscheduled,,
+    S1,Second Ave,left,,0,100,unscheduled,,
+    S1,Second Ave,right,,0,100,unscheduled,,
+    """
+  _ = check_run(streets, list, records, exit_code: 0)
+}
