@@ -17,11 +17,12 @@ pub type End = named(Text) | house(Int)
 pub type Reach = whole | numbers(Int, Int) | ends(End, End)
 
 // `remainder` is 1 for the odd side, 0 for the even side and none for both. `marks` is what's
-// written before each end, if it's a number.
+// written before each end, if it's a number. `is_halfway` is only for a reach with two ends.
 pub data Line {
   street: Text,
   remainder: Int?,
   reach: Reach,
+  is_halfway: Bool = false,
   marks: (Text, Text) = ("", ""),
   day: Text,
   is_comment: Bool,
@@ -162,6 +163,7 @@ pub fn Line.text(self) -> Text {
     :whole => "whole street"
     :numbers(a, b) =>
       "{@marks.0}{a}{if "{b}".size < "{a}".size { " to " } else { "-" }}{@marks.1}{b}"
+    :ends(from, to) if @is_halfway => "from {from.text(@marks.0)} halfway to {to.text(@marks.1)}"
     :ends(from, to) => "from {from.text(@marks.0)} to {to.text(@marks.1)}"
   }
 
@@ -337,6 +339,8 @@ fn Town.spots(self, street: Text, end: End) -> List<(Text, List<(Int, Int)>)> {
   found
 }
 
+data Stride { block: Int, foot: Int, is_forward: Bool }
+
 // Every walk from one spot to another, a foot at a time, that passes no spot twice. It crosses any
 // of these jogs in one stride.
 fn Town.walks(
@@ -346,9 +350,9 @@ fn Town.walks(
   at: Text,
   goal: Text,
   passed: [Text],
-) -> List<List<(Int, Int)>> {
+) -> List<List<Stride>> {
   if at == goal { return [[]] }
-  var found = List<List<(Int, Int)>>()
+  var found = List<List<Stride>>()
   for i, block in @blocks {
     is_jog = jogs.has(i)
     if block.street != street and not is_jog { continue }
@@ -357,12 +361,22 @@ fn Town.walks(
       next = if a == at { b } else if b == at { a } else { continue }
       if next == at or passed.has(next) { continue }
       for rest in @walks(street, jogs, next, goal, passed + [at]) {
-        found.push(if is_jog { rest } else { rest + [(i, foot)] })
+        found.push(
+          if is_jog { rest } else { [Stride { block: i, foot, is_forward: a == at }] + rest }
+        )
       }
     }
   }
 
   found
+}
+
+// The feet that are nearer to a walk's start than to its goal, and perhaps its middle one.
+fn Town.half_of(self, walk: [Stride]) -> List<(Int, Int)> {
+  middle = walk[walk.size / 2]
+  block = if middle.is_forward { @blocks[middle.block] } else { @blocks[middle.block].reversed() }
+  extra = if "{block.from}" < "{block.to}" { walk.size % 2 } else { 0 }
+  walk[..walk.size / 2 + extra].map(stride => (stride.block, stride.foot)).sorted()
 }
 
 // Each pair of the street's blocks with no walk from one to the other.
@@ -422,7 +436,7 @@ fn Town.meaning(self, line: Line) -> Meaning {
   }
 
   jogs = @jogs_of(street)
-  var readings = Set<List<(Int, Int)>>()
+  var readings = Set<List<(Int, Int)>>(), halves = Set<List<(Int, Int)>>()
   match line.reach {
     :numbers(a, b) => return @in_front_of(street, min(a, b), max(a, b), line.remainder)
     :whole => readings.add(@blocks_of([street])
@@ -430,7 +444,9 @@ fn Town.meaning(self, line: Line) -> Meaning {
     :ends(from, to) => for (start, first_lot) in @spots(street, from) {
       for (goal, last_lot) in @spots(street, to) {
         for walk in @walks(street, jogs, start, goal, []) {
-          feet = Set.of([walk, first_lot, last_lot].flat_map(part => part)).keys().sorted()
+          if line.is_halfway and not walk.is_empty() { halves.add(@half_of(walk)) }
+          walked = walk.map(stride => (stride.block, stride.foot))
+          feet = Set.of([walked, first_lot, last_lot].flat_map(part => part)).keys().sorted()
           if not feet.is_empty() { readings.add(feet) }
         }
       }
@@ -439,6 +455,13 @@ fn Town.meaning(self, line: Line) -> Meaning {
 
   if readings.is_empty() { return :nothing }
   if readings.size > 1 { return :ambiguous }
+  if line.is_halfway {
+    if line.reach is not :ends(:named(_), :named(_)) { return :nothing }
+    if halves.size > 1 { return :ambiguous }
+    if halves.keys()[0].is_empty() { return :nothing }
+    readings = halves
+  }
+
   var curb = List<CurbFoot>()
   for (block, foot) in readings.keys()[0] {
     sides = @sides(block, line.remainder) else return :ambiguous
@@ -700,10 +723,96 @@ test "towns with jogs agree with the model, however drawn" {
   expect gained >= 10 and lost >= 10 and to_the_end >= 5
 }
 
+// Jogs join the ends of Elm Street's parts at random here, so they often close it into a ring.
+fn draw_ring_trial(edit rng: random.Rng) -> Trial {
+  var blocks = List.filled_by(4, i => draw_block(edit rng, "Elm St", i, i, 4 + i))
+  for i in 0..rng.between(3, 7) {
+    blocks.push(draw_block(edit rng, "Ash Ave", i, rng.below(5), rng.below(6)))
+  }
+
+  names: List<Text> = ["gate", "school"]
+  landmarks = names.map(name => Landmark { name, block: rng.below(4), offset: 0 })
+  town = Town { blocks, landmarks, jog: 11 }
+  lines = [End.named("the school"), :named("Ash")].map(end => {
+    reach = Reach.ends(:named("the gate"), end)
+    Line { street: "Elm St", remainder: none, reach, day: "Mondays", is_comment: false }
+  })
+
+  Trial { town, lines, meanings: lines.map(line => town.meaning(line)) }
+}
+
+// One trial of each kind, in which every line that has two ends stops halfway.
+pub fn draw_halfway_trials(edit rng: random.Rng) -> List<Trial> {
+  trials = [
+    draw_trial(edit rng),
+    draw_bare_trial(edit rng),
+    draw_jogging_trial(edit rng),
+    draw_ring_trial(edit rng),
+  ]
+  trials.map(trial => {
+    lines = trial.lines.map(line => Line { ..line, is_halfway: line.reach is :ends(_, _) })
+    Trial { ..trial, lines, meanings: lines.map(line => trial.town.meaning(line)) }
+  })
+}
+
+test "halfway lines agree with the model, however drawn" {
+  var rng = random.new(each(1..=4)), assigned = [0; 4], only_half_ambiguous = [0; 4]
+  for _ in 0..100 {
+    for kind, trial in draw_halfway_trials(edit rng) {
+      _ = check_records(trial)
+      check_reversal(edit rng, trial)
+      for i, line in trial.lines {
+        if not line.is_halfway { continue }
+        whole = trial.town.meaning(Line { ..line, is_halfway: false })
+        if trial.meanings[i] is :curb(_) { assigned[kind] += 1 }
+        if trial.meanings[i] is :ambiguous and whole is :curb(_) { only_half_ambiguous[kind] += 1 }
+      }
+    }
+  }
+
+  expect assigned.all(count => count >= 5) and only_half_ambiguous.all(count => count >= 2)
+}
+
+// The feet that the program gives to this line alone.
+fn swept_by(town: Town, line: Line) -> Set<CurbFoot> {
+  feet = run(town, [line]).0
+  Set.of(
+    feet.keys().filter(foot => feet.get(foot) is some(record) and record.contains("|scheduled"))
+  )
+}
+
+test "halves stay within their stretch, and meet exactly whatever each line calls its ends" {
+  names = Set.of(place_names + ["the school"]).keys()
+  reaches = names.flat_map(from => names.map(to => Reach.ends(:named(from), :named(to))))
+  var rng = random.new(1), odd_lengths = 0
+  for _ in 0..30 {
+    for Trial { town, .. } in draw_halfway_trials(edit rng) {
+      var halves_by_stretch = Map<List<CurbFoot>, Set<List<CurbFoot>>>()
+      for reach in reaches {
+        line = Line { street: "Elm St", remainder: 1, reach, day: "Mondays", is_comment: false }
+        whole = swept_by(town, line)
+        if whole.is_empty() { continue }
+        :ends(from, to) = reach else panic("each reach has two ends")
+        half = swept_by(town, Line { ..line, is_halfway: true })
+        other = swept_by(town, Line { ..line, reach: :ends(to, from), is_halfway: true })
+        expect whole.has_all(half)
+        if half.is_empty() or other.is_empty() { continue }
+        expect half.union(other) == whole and not half.has_any(other)
+        halves_by_stretch.get_or_insert(whole.keys(), Set()).add(half.keys())
+        odd_lengths += whole.size % 2
+      }
+
+      expect halves_by_stretch.all((_, halves) => halves.size == 2)
+    }
+  }
+
+  expect odd_lengths >= 100
+}
+
 test "the rows in any order sweep the same feet of the same curbs" (seed: Int) {
   var rng = random.new(seed)
   trials = [draw_trial(edit rng), draw_bare_trial(edit rng), draw_jogging_trial(edit rng)]
-  for Trial { town, lines, .. } in trials {
+  for Trial { town, lines, .. } in trials + draw_halfway_trials(edit rng) {
     var rows = List.filled_by(town.blocks.size, i => i)
     rng.shuffle(edit rows)
     var shuffled = copy town

@@ -308,3 +308,8 @@ test "the report has every jog, crossed or not" (seed: Int) {
   var rng = random.new(seed)
   _ = check_report(model.draw_jogging_trial(edit rng))
 }
+
+test "the report on halfway lines has just the sides that their halves carry" (seed: Int) {
+  var rng = random.new(seed)
+  for trial in model.draw_halfway_trials(edit rng) { _ = check_report(trial) }
+}
