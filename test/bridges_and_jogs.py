@@ -34,7 +34,7 @@ def check(blocks, lines, streets, headings):
     ran = subprocess.run(command, capture_output=True, text=True, timeout=60)
     for heading in headings:
         assert heading in ran.stderr.splitlines(), (heading, ran.stderr[:1000])
-    assert ran.returncode == (0 if len(streets) == len(lines) else 1)
+    assert ran.returncode == (0 if streets else 1)
     assert expected == {
         (int(row["segment"]), row["side"], row["parity"], row["from_ft"], row["to_ft"])
         for row in csv.DictReader(io.StringIO(ran.stdout))
@@ -46,10 +46,18 @@ def end_to_end(street):
     return f"{street}, odd, from the end to the end, Mondays"
 
 
+# Two lines that come halfway from each end should sweep all of Elm St, with no overlap.
+def check_halves(blocks, first, last):
+    ends = [("Near Rd", first, "near", ""), ("Far Rd", last, "far", "")]
+    lines = ["Elm, odd, Near halfway to Far, Mondays", "Elm, odd, Far halfway to Near, Fridays"]
+    check(blocks + ends, lines, {"Elm St"}, [])
+
+
 # One street, with a single house in the middle of it.
 blocks = [("Elm St", i, i + 1, 1 if i == BLOCKS // 2 else "") for i in range(BLOCKS)]
 headings = [f"Sides taken from neighboring blocks ({BLOCKS - 1})"]
 check(blocks, [end_to_end("Elm")], {"Elm St"}, headings)
+check_halves(blocks, 0, BLOCKS)
 
 # Streets that have a house, a bridge and a jog in turn.
 blocks = []
@@ -67,6 +75,15 @@ parts = BLOCKS // 3
 blocks = [("Elm St", 2 * i, 2 * i + 1, 2 * i + 1) for i in range(parts)]
 blocks += 2 * [(f"Column{i} Ave", 2 * i - 1, 2 * i, "") for i in range(1, parts)]
 check(blocks, [end_to_end("Elm")], {"Elm St"}, [f"Jogs ({2 * (parts - 1)})"])
+check_halves(blocks, 0, 2 * parts - 1)
+
+# A ring that's closed by one long row of jogs. The parts along that row aren't swept, so they're
+# spelled differently.
+parts = BLOCKS // 2
+blocks = [("Elm St", 0, "middle", 1), ("Elm St", "middle", parts, 3)]
+blocks += [("Elm Street", i, f"{i}a", "") for i in range(1, parts)]
+blocks += [("Ash St", i, i + 1, "") for i in range(parts)]
+check_halves(blocks, 1, parts - 1)
 
 # A long part with thousands of branches, each of which jogs to a short part.
 blocks = []
