@@ -1,7 +1,9 @@
 // Tells whether every path over a stretch drives it the same way. "From Main to Main" on a crescent
 // is one stretch, but either end may be its start.
 import ./network { Network, Point, StreetIndex }
-import ./road { Step }
+import ./road { Foot, Road, Step }
+
+part proofs/direction
 
 // The legs of one path from a start to a goal, in order. No other path covers different ground,
 // unless it covers none.
@@ -10,38 +12,88 @@ pub data Course { legs: List<Step>, starts: Set<Point>, goals: Set<Point> } wher
 fn Course.near(self) -> Point { @legs[0].from }
 fn Course.far(self) -> Point { @legs[@legs.size - 1].to }
 
+// Whether this is a path from a start to a goal, over just the course's ground.
+pub spec fn Course.is_covered_by(self, way: Road, from: Point, to: Point, steps: [Step]) -> Bool {
+  opaque
+  @starts.has(from)
+    and @goals.has(to)
+    and way.is_path(from, to, steps)
+    and way.has_legs(@legs)
+    and every foot: Foot {
+      road.covers(road.spans_of(road.legs_of(steps)), foot)
+        == road.covers(road.spans_of(@legs), foot)
+    }
+}
+
+// Every such path has the same legs, in the same order.
+pub spec fn Course.is_one_way(self, way: Road) -> Bool {
+  opaque
+  every from: Point {
+    every to: Point {
+      every steps: List<Step> {
+        if @is_covered_by(way, from, to, steps) { road.legs_of(steps) == @legs }
+      }
+    }
+  }
+}
+
 // Whether another path takes these legs in the opposite order.
 pub fn Course.is_reversible(self, town: Network, street: StreetIndex) -> Bool {
+  claim result or every stops: List<Point> { @is_one_way(Road { town, street, stops }) }
+
   jogs = Jogs.of(town, street)
   stages = @stages(jogs)
   if not @keeps_order(jogs, stages) { panic("a shortcut would have been a second stretch") }
-  (first, last) = (stages.get(@near()), stages.get(@far()))
-  if first != last {
-    return @starts.any(start => stages.get(start) == last)
-      and @goals.any(goal => stages.get(goal) == first)
-  }
-
-  var passed = Set<Point>()
-  for start in @starts {
-    if @leads_back(jogs, start, edit passed) { return true }
+  is_ring = stages.get(@far()) == 0
+  if is_ring and @has_way_back(jogs) { return true }
+  if not is_ring and @has_swapped_ends(stages) { return true }
+  prove every stops: List<Point> { @is_one_way(Road { town, street, stops }) } by {
+    no_other_way(self, Road { town, street, stops }, jogs, stages)
   }
 
   false
+}
+
+fn Course.has_swapped_ends(self, stages: Map<Point, Size>) -> Bool {
+  claim result == @are_ends_swapped(stages)
+
+  @starts.any(start => stages.get(start) == @legs.size)
+    and @goals.any(goal => stages.get(goal) == 0)
+}
+
+fn Course.has_way_back(self, jogs: Jogs) -> Bool {
+  claim result or @has_no_way_back(jogs)
+
+  @starts.any(start => {
+    var passed = Set<Point>()
+    @leads_back(jogs, start, edit passed)
+  })
 }
 
 // The corners that are one jog away from each corner.
 data Jogs { by_corner: Map<Point, Set<Point>> }
 
 fn Jogs.of(town: Network, street: StreetIndex) -> Jogs {
-  var by_corner = Map<Point, Set<Point>>()
-  for jog in town.streets[street].jogs {
-    block = town.segments[jog]
-    by_corner.get_or_insert(:node(block.start_node), Set()).add(:node(block.end_node))
-    by_corner.get_or_insert(:node(block.end_node), Set()).add(:node(block.start_node))
+  claim result.are_all_of(town, street)
+
+  var jogs = Jogs { by_corner: Map() }
+  indexes = town.streets[street].jogs
+  for done, index in indexes {
+    invariant every step: Step {
+      if indexes[..done].has(step.span.segment) and step.is_across(town) {
+        jogs.join(step.from, step.to)
+      }
+    }
+
+    block = town.segments[index]
+    jogs.add(:node(block.start_node), :node(block.end_node))
+    jogs.add(:node(block.end_node), :node(block.start_node))
   }
 
-  Jogs { by_corner }
+  jogs
 }
+
+fn Jogs.add(edit self, from: Point, to: Point) { @by_corner.get_or_insert(from, Set()).add(to) }
 
 fn Jogs.across_from(self, point: Point) -> List<Point> {
   corners = @by_corner.get(point) else return []
@@ -66,8 +118,11 @@ fn Course.stages(self, jogs: Jogs) -> Map<Point, Size> {
 // Checks that no jog skips a leg, and that no start is partway along. A path then has to take the
 // legs in order or in reverse.
 fn Course.keeps_order(self, jogs: Jogs, stages: Map<Point, Size>) -> Bool {
+  claim if result { @is_staged(stages) and jogs.keep(stages) }
+
   for i, leg in @legs {
     if stages.get(leg.from) != i { return false }
+    if i + 1 < @legs.size and stages.get(leg.to) != i + 1 { return false }
   }
 
   last = stages.get(@far())
@@ -83,14 +138,23 @@ fn Course.keeps_order(self, jogs: Jogs, stages: Map<Point, Size>) -> Bool {
 // Where jogs close the legs into a ring, the way to their far end may block the way on from their
 // near one, so this tries every way among the corners where the ring closes.
 fn Course.leads_back(self, jogs: Jogs, point: Point, edit passed: Set<Point>) -> Bool {
+  claim result or every each: Point { passed.has(each) == (old passed).has(each) }
+  claim result or @is_cut_off(jogs, point, old passed)
+
   if not passed.add(point) { return false }
   is_far = point == @far()
   if not is_far and passed.has(@far()) and @goals.has(point) { return true }
   onward: List<Point> = if is_far { [@near()] } else { jogs.across_from(point) }
-  for next in onward {
+  spec so_far = passed
+  for done, next in onward {
+    invariant every each: Point { passed.has(each) == so_far.has(each) }
+    invariant every tried in onward[..done] { @is_cut_off(jogs, tried, so_far) }
+
+    proof cut_off_alike(self, jogs, next, passed, so_far)
     if @leads_back(jogs, next, edit passed) { return true }
   }
 
+  proof every_way_on_is_cut_off(self, jogs, point, old passed, so_far, onward)
   _ = passed.swap_remove(point)
   false
 }

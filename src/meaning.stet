@@ -1,5 +1,6 @@
 // Says what a line of the list means on the ground, for the claims on tracing. None of it runs.
-import ./description { Description, Place, Sides }
+import ./description { Description, Extent, Place, Sides }
+import ./halves
 import ./names
 import ./network { Network, Point, end_count }
 import ./paths { Span }
@@ -15,6 +16,42 @@ pub spec fn is_meant_by(town: Network, line: Description, curbs: [CurbSpan]) -> 
 }
 
 pub spec fn is_meant_on(town: Network, street: Int, line: Description, curbs: [CurbSpan]) -> Bool {
+  halved = line.halved else return is_meant_in_full(town, street, line, curbs)
+  if starts_at_a_name(town, street, line.extent) {
+    is_meant_in_full(town, street, line, curbs)
+      and not starts_at_a_name(town, street, halved.extent)
+  } else {
+    halved.extent is :between(from, to)
+      and is_meant_in_half(town, street, from, to, line.sides, curbs)
+  }
+}
+
+// Whether the extent starts with the name of some point on this street.
+pub spec fn starts_at_a_name(town: Network, street: Int, extent: Extent) -> Bool {
+  opaque
+  extent is :between(:named(name), _) and any point: Point { is_named(town, street, name, point) }
+}
+
+pub spec fn is_meant_in_half(
+  town: Network,
+  street: Int,
+  from: Place,
+  to: Place,
+  sides: Sides,
+  curbs: [CurbSpan],
+) -> Bool {
+  opaque
+  any half: List<Span> {
+    is_halfway(town, street, from, to, half) and are_on_sides(town, half, sides, curbs)
+  }
+}
+
+pub spec fn is_meant_in_full(
+  town: Network,
+  street: Int,
+  line: Description,
+  curbs: [CurbSpan],
+) -> Bool {
   opaque
   match line.extent {
     :whole_street => any stretch: List<Span> {
@@ -264,4 +301,36 @@ pub spec fn Search.finds(self, from: Place, to: Place, stretch: [Span]) -> Bool 
   are_sites(@town, @street, from, @starts)
     and are_sites(@town, @street, to, @goals)
     and @settles_on(stretch)
+}
+
+// Every reading drives just these legs, in this order.
+pub spec fn Search.runs_along(self, legs: [Step]) -> Bool {
+  opaque
+  every reading: Reading {
+    if @allows(reading) { road.legs_of(reading.steps) == legs }
+  }
+}
+
+// There's one stretch between these two names, and one way to drive it.
+pub spec fn is_course(town: Network, street: Int, from: Place, to: Place, legs: [Step]) -> Bool {
+  opaque
+  from is :named(_) and to is :named(_) and any starts: List<Site> {
+    any goals: List<Site> {
+      Search { town, street, starts, goals }.finds_course(from, to, legs)
+    }
+  }
+}
+
+pub spec fn Search.finds_course(self, from: Place, to: Place, legs: [Step]) -> Bool {
+  @runs_along(legs) and any stretch: List<Span> { @finds(from, to, stretch) }
+}
+
+pub spec fn is_halfway(town: Network, street: Int, from: Place, to: Place, half: [Span]) -> Bool {
+  any legs: List<Step> {
+    is_course(town, street, from, to, legs)
+      and (every leg in legs { halves.has_two_nodes(town, leg) })
+      and every foot: Foot {
+        road.covers(half, foot) == halves.is_in_half(town, legs, foot)
+      }
+  }
 }

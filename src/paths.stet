@@ -20,6 +20,7 @@ pub type StreetGraph {
   points: ProofOnly<List<Point>> = proof_only([]),
 }
   claim @points.size == @links.size
+  claim @points == @vertices.keys()
   claim every point, vertex in @vertices { vertex < @points.size and @points[vertex] == point }
   claim every vertex, point in @points { @vertices.get(point) == vertex }
   claim every links in @links {
@@ -219,14 +220,21 @@ pub fn StreetGraph.stretches(self, from: Point, to: Point, lots: [Span]) -> List
 
 // A path that covers some ground, if there is one.
 pub fn StreetGraph.path_with_ground(self, from: Point, to: Point) -> List<Step>? {
+  proved require @is_graph_of(@way)
+  claim if result is some(steps) { @way.is_path(from, to, steps) }
+
   trip = Trip { start: @vertex_of(from), goal: @vertex_of(to), lots: [] }
   route = try @route_with_ground(trip)
   points = @vertices.keys()
-  List.filled_by(route.size, k => Step {
+  steps = List.filled_by(route.size, k => Step {
     from: if k == 0 { from } else { points[route[k - 1].to] },
     span: route[k].span,
     to: points[route[k].to],
   })
+
+  proof route_is_a_path(self, @way, trip.start, trip.goal, route)
+  prove steps == @steps_of(trip.start, route)
+  steps
 }
 
 fn stretch_of(path: [Span], lots: [Span]) -> List<Span> {

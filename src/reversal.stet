@@ -1,15 +1,16 @@
 // Proves that tracing a line doesn't depend on which way its segments were drawn. None of it runs.
 import ./carrying { Drive, Heading }
-import ./description { Description, Place }
+import ./description { Description, Extent, Place, Sides }
+import ./halves
 import ./meaning { Reading, Search }
 import ./names
 import ./network { Network, Point, end_count }
 import ./paths { Span }
-import ./road { Foot, Step }
+import ./road { Foot, Road, Step }
 import ./segment { HouseNumber, Length, Segment, Side, flipped }
 import ./tracing { CurbSpan, Site }
 
-part proofs/mirror
+part proofs/mirror, proofs/mirror_halves
 
 // For each segment, its length if it's drawn backward in the second network, and otherwise none.
 pub spec data Flip { lengths: List<Length?> }
@@ -65,6 +66,16 @@ pub spec fn Flip.keeps(self, drawn: Network, redrawn: Network, place: Place) -> 
   }
 }
 
+spec fn Flip.keeps_ends(self, drawn: Network, redrawn: Network, extent: Extent) -> Bool {
+  if extent is :between(from, to) { @keeps(drawn, redrawn, from) and @keeps(drawn, redrawn, to) }
+}
+
+// Likewise for every place that the line may name.
+pub spec fn Flip.keeps_places(self, drawn: Network, redrawn: Network, line: Description) -> Bool {
+  @keeps_ends(drawn, redrawn, line.extent)
+    and if line.halved is some(halved) { @keeps_ends(drawn, redrawn, halved.extent) }
+}
+
 // If a line is traced in both drawings, it sweeps the same feet of the same curbs in both.
 pub proof fn tracing_sweeps_the_same_ground(
   flip: Flip,
@@ -75,9 +86,7 @@ pub proof fn tracing_sweeps_the_same_ground(
   side: Side,
 ) {
   require flip.turns(drawn, redrawn)
-  require if line.extent is :between(from, to) {
-    flip.keeps(drawn, redrawn, from) and flip.keeps(drawn, redrawn, to)
-  }
+  require flip.keeps_places(drawn, redrawn, line)
 
   claim if tracing.curbs_of(drawn, line) returns curbs
       and tracing.curbs_of(redrawn, line) returns others {

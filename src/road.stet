@@ -3,7 +3,7 @@
 import ./network { Network, Point }
 import ./paths { Span }
 
-part proofs/ground
+part proofs/ground, proofs/legs
 
 // The foot of a segment that runs from `offset` to `offset + 1`.
 pub spec data Foot { segment: Int, offset: Int }
@@ -86,3 +86,14 @@ pub spec fn Road.is_path(self, from: Point, to: Point, steps: [Step]) -> Bool {
 }
 
 pub spec fn spans_of(steps: [Step]) -> [Span] { steps.map(step => step.span) }
+
+// A path's steps, without those across jogs.
+pub spec fn legs_of(steps: [Step]) -> [Step] { steps.filter(step => step.span.end > 0) }
+
+pub spec fn Step.turned(self) -> Step { Step { from: @to, span: @span, to: @from } }
+
+// Whether these are the same steps, driven the other way.
+pub spec fn is_reverse(steps: [Step], others: [Step]) -> Bool {
+  others.size == steps.size
+    and every k, step in others { step == steps[steps.size - 1 - k].turned() }
+}

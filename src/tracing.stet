@@ -10,7 +10,7 @@ import ./paths { Span, StreetGraph }
 import ./road { Foot, Road, Step }
 import ./segment { HouseNumber, Parity, Segment, Side }
 
-part proofs/harms, proofs/numbers, proofs/stretches
+part proofs/courses, proofs/harms, proofs/numbers, proofs/stretches
 
 pub data CurbSpan { span: Span, side: Side }
 
@@ -47,6 +47,9 @@ pub fn curbs_of(town: Network, line: Description) -> List<CurbSpan> {
 }
 
 fn curbs_in_full(town: Network, street: StreetIndex, line: Description) -> List<CurbSpan> {
+  claim if succeeds { meaning.is_meant_in_full(town, street, line, result) }
+  claim if succeeds { meaning.sweeps_something(result) }
+
   refuse_street_numbers(town, street, line.bare_numbers)
   match line.extent {
     :whole_street => {
@@ -173,6 +176,9 @@ fn only_path(town: Network, street: StreetIndex, from: Place, to: Place) -> List
 // "From Old Halfway to Oak" isn't a halfway line if the street has a place named Old Halfway. It
 // fails if the line may start either there or at a place named Old.
 fn means_halfway(town: Network, street: StreetIndex, full: Extent, halved: Extent) -> Bool {
+  claim if succeeds { result != meaning.starts_at_a_name(town, street, full) }
+  claim if succeeds { result or not meaning.starts_at_a_name(town, street, halved) }
+
   :between(:named(long), _) = full else return true
   is_place = not points_named(town, street, long).is_empty()
   if halved is :between(:named(short), _)
@@ -184,18 +190,36 @@ fn means_halfway(town: Network, street: StreetIndex, full: Extent, halved: Exten
   not is_place
 }
 
-fn only_half(town: Network, street: StreetIndex, from: Str, to: Str) -> List<Span> {
+fn only_half(town: Network, street: StreetIndex, from: Text, to: Text) -> List<Span> {
+  claim if succeeds {
+    meaning.is_halfway(town, street, :named(from), :named(to), result)
+  }
+
+  claim if succeeds {
+    any foot: Foot { road.covers(result, foot) }
+  }
+
   (starts, goals) = ends_of(town, street, :named(from), :named(to))
-  course = only_course(town, street, starts, goals)
+  _stretch = only_stretch(town, street, starts, goals)
+  course = any_course(town, street, starts, goals)
   if course.is_reversible(town, street) { fail Untraced.either_half }
+  proof one_way_is_the_only_way(
+    Search { town, street, starts, goals },
+    :named(from),
+    :named(to),
+    _stretch,
+    course,
+  )
   half = halves.first_half(town, course.legs)
   if half.is_empty() { fail Untraced.no_length }
+  prove road.covers(half, Foot { segment: half[0].segment, offset: half[0].start })
   half
 }
 
-// Insists on a single stretch, and returns one way to drive it.
-fn only_course(town: Network, street: StreetIndex, starts: [Site], goals: [Site]) -> Course {
-  _ = only_stretch(town, street, starts, goals)
+// One way to drive the stretch that was found between these sites.
+fn any_course(town: Network, street: StreetIndex, starts: [Site], goals: [Site]) -> Course {
+  claim is_course_of(result, Search { town, street, starts, goals })
+
   graph = StreetGraph.new(town, street, (starts + goals).map(site => site.point))
   for start in starts {
     for goal in goals {
@@ -213,6 +237,9 @@ fn only_course(town: Network, street: StreetIndex, starts: [Site], goals: [Site]
 
 // Every site that each of the two places may be.
 fn ends_of(town: Network, street: StreetIndex, from: Place, to: Place) -> (List<Site>, List<Site>) {
+  claim if succeeds { meaning.are_sites(town, street, from, result.0) }
+  claim if succeeds { meaning.are_sites(town, street, to, result.1) }
+
   if [from, to].any(is_the_end) and not town.is_unbroken(street) {
     fail Untraced.end_of_parts(street)
   }

@@ -16,7 +16,9 @@ pub proof fn stays_on_its_street(
       == names.key_of(line.street)
 
   prove every street in 0..town.streets.size {
-    if meaning.is_meant_on(town, street, line, curbs) { meaning.is_on_street(town, street, foot) }
+    if meaning.is_meant_in_full(town, street, line, curbs) {
+      meaning.is_on_street(town, street, foot)
+    }
   } by {
     if line.extent is :between(from, to) {
       prove every stretch: List<Span> {
@@ -27,6 +29,55 @@ pub proof fn stays_on_its_street(
         stretch_is_on_its_street(town, street, from, to, stretch, foot)
       }
     }
+  }
+
+  if line.halved is some(halved) and halved.extent is :between(from, to) {
+    prove every street in 0..town.streets.size {
+      if meaning.is_meant_in_half(town, street, from, to, line.sides, curbs) {
+        meaning.is_on_street(town, street, foot)
+      }
+    } by {
+      half_stays_in_its_stretch(town, street, from, to, line.sides, curbs, foot, side)
+      prove every stretch: List<Span> {
+        if meaning.is_between(town, street, from, to, stretch) {
+          meaning.is_on_street(town, street, foot)
+        }
+      } by {
+        stretch_is_on_its_street(town, street, from, to, stretch, foot)
+      }
+    }
+  }
+}
+
+// A halfway line is assigned only if there's one stretch from A to B, and sweeps nothing outside
+// it.
+pub proof fn half_stays_in_its_stretch(
+  town: Network,
+  street: Int,
+  from: Place,
+  to: Place,
+  sides: Sides,
+  curbs: [CurbSpan],
+  foot: Foot,
+  side: Side,
+) {
+  require meaning.is_meant_in_half(town, street, from, to, sides, curbs),
+    meaning.sweeps(curbs, foot, side)
+  claim any stretch: List<Span> { meaning.is_between(town, street, from, to, stretch) }
+  claim every stretch: List<Span> {
+    if meaning.is_between(town, street, from, to, stretch) { road.covers(stretch, foot) }
+  } by {
+    prove every legs: List<Step> {
+      if meaning.is_course(town, street, from, to, legs) and halves.is_in_half(town, legs, foot) {
+        road.covers(stretch, foot)
+      }
+    } by {
+      course_covers_the_stretch(town, street, from, to, legs, stretch, foot)
+    }
+  }
+
+  prove any legs: List<Step> {
+    meaning.is_course(town, street, from, to, legs) and halves.is_in_half(town, legs, foot)
   }
 }
 

@@ -203,6 +203,25 @@ proof fn paths_agree(flip: Flip, a: Search, b: Search, from: Point, to: Point, s
   }
 }
 
+spec fn Flip.reading(self, reading: Reading) -> Reading {
+  Reading {
+    start: @site(reading.start),
+    goal: @site(reading.goal),
+    steps: reading.steps.map(step => @step(step)),
+  }
+}
+
+proof fn readings_agree(flip: Flip, a: Search, b: Search, reading: Reading) {
+  require flip.turns_search(a, b), a.allows(reading)
+  claim every foot: Foot {
+    flip.reading(reading).covers(flip.foot(foot)) == reading.covers(foot)
+  }
+
+  claim b.allows(flip.reading(reading))
+
+  paths_agree(flip, a, b, reading.start.point, reading.goal.point, reading.steps)
+}
+
 proof fn reading_is_swept(
   flip: Flip,
   a: Search,
@@ -214,15 +233,7 @@ proof fn reading_is_swept(
   require flip.turns_search(a, b), a.allows(reading), b.settles_on(other)
   claim reading.covers(foot) == road.covers(other, flip.foot(foot))
 
-  mirrored = Reading {
-    start: flip.site(reading.start),
-    goal: flip.site(reading.goal),
-    steps: reading.steps.map(step => flip.step(step)),
-  }
-
-  paths_agree(flip, a, b, reading.start.point, reading.goal.point, reading.steps)
-
-  prove every each: Foot { mirrored.covers(flip.foot(each)) == reading.covers(each) }
+  readings_agree(flip, a, b, reading)
 }
 
 proof fn searches_agree(
@@ -399,18 +410,16 @@ proof fn meanings_agree(
   side: Side,
 ) {
   require flip.turns(drawn, redrawn)
-  require meaning.is_meant_on(drawn, street, line, curbs),
-    meaning.is_meant_on(redrawn, street, line, others)
-  require if line.extent is :between(from, to) {
-    flip.keeps(drawn, redrawn, from) and flip.keeps(drawn, redrawn, to)
-  }
+  require meaning.is_meant_in_full(drawn, street, line, curbs),
+    meaning.is_meant_in_full(redrawn, street, line, others)
+  require flip.keeps_places(drawn, redrawn, line)
 
   claim meaning.sweeps(curbs, foot, side)
     == meaning.sweeps(others, flip.foot(foot), flip.side(foot.segment, side))
 
   sides_agree(flip, drawn, redrawn, foot.segment)
-  unfold meaning.is_meant_on(drawn, street, line, curbs)
-  unfold meaning.is_meant_on(redrawn, street, line, others)
+  unfold meaning.is_meant_in_full(drawn, street, line, curbs)
+  unfold meaning.is_meant_in_full(redrawn, street, line, others)
   if line.extent is :between(from, to) {
     prove every stretch: List<Span> {
       every other: List<Span> {
@@ -437,9 +446,7 @@ proof fn lines_agree(
 ) {
   require flip.turns(drawn, redrawn)
   require meaning.is_meant_by(drawn, line, curbs), meaning.is_meant_by(redrawn, line, others)
-  require if line.extent is :between(from, to) {
-    flip.keeps(drawn, redrawn, from) and flip.keeps(drawn, redrawn, to)
-  }
+  require flip.keeps_places(drawn, redrawn, line)
 
   claim meaning.sweeps(curbs, foot, side)
     == meaning.sweeps(others, flip.foot(foot), flip.side(foot.segment, side))
@@ -451,6 +458,14 @@ proof fn lines_agree(
         == meaning.sweeps(others, flip.foot(foot), flip.side(foot.segment, side))
     }
   } by {
-    meanings_agree(flip, drawn, redrawn, street, line, curbs, others, foot, side)
+    prove meaning.is_meant_on(redrawn, street, line, others)
+    starts_agree(flip, drawn, redrawn, street, line.extent)
+    if line.halved is none or meaning.starts_at_a_name(drawn, street, line.extent) {
+      meanings_agree(flip, drawn, redrawn, street, line, curbs, others, foot, side)
+    } else if line.halved is some(halved) and halved.extent is :between(from, to) {
+      halfway_lines_agree(
+        flip, drawn, redrawn, street, from, to, line.sides, curbs, others, foot, side,
+      )
+    }
   }
 }
