@@ -10,7 +10,7 @@ import ./paths { Span, StreetGraph }
 import ./road { Foot, Road, Step }
 import ./segment { HouseNumber, Parity, Segment, Side }
 
-part proofs/courses, proofs/harms, proofs/numbers, proofs/stretches
+part proofs/courses, proofs/harms, proofs/meeting, proofs/numbers, proofs/stretches
 
 pub data CurbSpan { span: Span, side: Side }
 

@@ -81,6 +81,49 @@ pub proof fn half_stays_in_its_stretch(
   }
 }
 
+// Lines that come halfway from opposite ends sweep all of the stretch between them, and no foot
+// twice.
+pub proof fn halves_meet(
+  town: Network,
+  street: Int,
+  from: Place,
+  to: Place,
+  sides: Sides,
+  near: [CurbSpan],
+  far: [CurbSpan],
+  stretch: [Span],
+) {
+  require meaning.is_meant_in_half(town, street, from, to, sides, near)
+  require meaning.is_meant_in_half(town, street, to, from, sides, far)
+  require meaning.is_between(town, street, from, to, stretch)
+  claim meaning.are_on_sides(town, stretch, sides, near + far)
+  claim every foot: Foot {
+    every side: Side {
+      not (meaning.sweeps(near, foot, side) and meaning.sweeps(far, foot, side))
+    }
+  }
+
+  unfold meaning.is_meant_in_half(town, street, from, to, sides, near)
+  unfold meaning.is_meant_in_half(town, street, to, from, sides, far)
+  prove every half: List<Span> {
+    every other: List<Span> {
+      if meaning.is_halfway(town, street, from, to, half)
+          and meaning.is_halfway(town, street, to, from, other) {
+        is_split(stretch, half, other)
+      }
+    }
+  } by {
+    halves_split_the_stretch(town, street, from, to, stretch, half, other)
+  }
+
+  prove every foot: Foot {
+    every side: Side {
+      meaning.sweeps(near + far, foot, side)
+        == (meaning.sweeps(near, foot, side) or meaning.sweeps(far, foot, side))
+    }
+  }
+}
+
 proof fn stretch_is_on_its_street(
   town: Network,
   street: Int,

@@ -69,3 +69,32 @@ pub proof fn ground_settles_legs(way: Road, legs: [Step], others: [Step]) {
     }
   }
 }
+
+pub spec fn reverse_of(steps: [Step]) -> [Step] {
+  claim is_reverse(steps, result)
+
+  steps.reversed().map(step => step.turned())
+}
+
+pub proof fn paths_reverse(way: Road, from: Point, to: Point, steps: [Step], others: [Step]) {
+  require way.is_path(from, to, steps), is_reverse(steps, others)
+  claim way.is_path(to, from, others)
+
+  prove every k in 0..=steps.size {
+    point_at(to, others, k) == point_at(from, steps, steps.size - k)
+  }
+}
+
+pub proof fn legs_reverse(steps: [Step], others: [Step]) {
+  require is_reverse(steps, others)
+  decreases steps.size
+  claim is_reverse(legs_of(steps), legs_of(others))
+
+  if steps.last() is some(last) {
+    rest = steps[..steps.size - 1]
+    legs_reverse(rest, others[1..])
+    prove legs_of(steps) == legs_of(rest) + legs_of([last])
+    prove others == [last.turned()] + others[1..]
+    prove legs_of(others) == legs_of([last.turned()]) + legs_of(others[1..])
+  }
+}
