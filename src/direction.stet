@@ -146,9 +146,8 @@ fn Course.leads_back(self, jogs: Jogs, point: Point, edit passed: Set<Point>) ->
   if not is_far and passed.has(@far()) and @goals.has(point) { return true }
   onward: List<Point> = if is_far { [@near()] } else { jogs.across_from(point) }
   spec so_far = passed
-  for done, next in onward {
+  for next in onward {
     invariant every each: Point { passed.has(each) == so_far.has(each) }
-    invariant every tried in onward[..done] { @is_cut_off(jogs, tried, so_far) }
 
     proof cut_off_alike(self, jogs, next, passed, so_far)
     if @leads_back(jogs, next, edit passed) { return true }

@@ -30,7 +30,6 @@ proof fn legs_cover_the_stretch(
   claim search.way().has_legs_over(road.legs_of(reading.steps), stretch)
 
   prove reading.start.lot is none and reading.goal.lot is none
-  prove reading.is_just(stretch)
 
   road.path_has_legs(search.way(), reading.start.point, reading.goal.point, reading.steps)
 }
@@ -64,10 +63,10 @@ proof fn one_way_is_the_only_way(
     legs_cover_the_stretch(search, from, to, stretch, reading)
   }
 
-  prove way.has_legs_over(course.legs, stretch)
   prove every reading: Reading {
     if search.allows(reading) { road.legs_of(reading.steps) == course.legs }
   } by {
+    // Any other reading covers the same stretch as the course does.
     legs_cover_the_stretch(search, from, to, stretch, reading)
     prove course.is_covered_by(way, reading.start.point, reading.goal.point, reading.steps)
   }
@@ -76,7 +75,7 @@ proof fn one_way_is_the_only_way(
 }
 
 // The order in which a search lists its sites doesn't matter.
-pub proof fn reading_follows_the_course(
+proof fn reading_follows_the_course(
   search: Search,
   from: Place,
   to: Place,
@@ -97,11 +96,7 @@ pub proof fn reading_follows_the_course(
       }
     }
   } by {
-    other = Search { ..search, starts, goals }
-    prove every site: Site { starts.has(site) == search.starts.has(site) }
-    prove every site: Site { goals.has(site) == search.goals.has(site) }
     sites_settle_the_steps(search, starts, goals)
-    prove other.allows(reading)
   }
 }
 
@@ -114,7 +109,6 @@ proof fn sites_settle_the_steps(search: Search, starts: [Site], goals: [Site]) {
 
   claim every step: Step { search.way().has_step(step) == other.has_step(step) }
 
-  prove every stop: Point { search.way().stops.has(stop) == other.stops.has(stop) }
   prove every index: Int {
     every offset: Int {
       road.is_cut(search.town, search.way().stops, index, offset)
@@ -139,7 +133,6 @@ proof fn course_covers_the_stretch(
 
   claim is_alike
 
-  prove from is :named(_) and to is :named(_)
   prove every starts: List<Site> {
     every goals: List<Site> {
       if Search { town, street, starts, goals }.finds(from, to, stretch) { is_alike }

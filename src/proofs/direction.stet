@@ -72,10 +72,6 @@ spec fn Course.has_no_way_back(self, jogs: Jogs) -> Bool {
 proof fn cut_off_alike(course: Course, jogs: Jogs, from: Point, a: Set<Point>, b: Set<Point>) {
   require every point: Point { a.has(point) == b.has(point) }
   claim course.is_cut_off(jogs, from, a) == course.is_cut_off(jogs, from, b)
-
-  prove every rest: List<Step> {
-    course.is_way_back(jogs, from, a, rest) == course.is_way_back(jogs, from, b, rest)
-  }
 }
 
 proof fn every_way_on_is_cut_off(
@@ -101,10 +97,7 @@ proof fn every_way_on_is_cut_off(
 
   prove every rest: List<Step> { not course.is_way_back(jogs, from, before, rest) } by {
     if course.is_way_back(jogs, from, before, rest) {
-      unfold course.is_way_back(jogs, from, before, rest)
-      prove rest.size > 0 and onward.has(rest[0].to)
       prove course.is_way_back(jogs, rest[0].to, after, rest[1..])
-      unfold course.is_cut_off(jogs, rest[0].to, after)
     }
   }
 }
@@ -128,7 +121,6 @@ proof fn legs_are_linked(stages: Map<Point, Size>, from: Point, to: Point, steps
   if steps.last() is some(last) {
     rest = steps[..steps.size - 1]
     legs_are_linked(stages, from, last.from, rest)
-    prove road.legs_of(steps) == road.legs_of(rest) + if last.span.end > 0 { [last] } else { [] }
   }
 }
 
@@ -203,19 +195,11 @@ proof fn legs_run_either_way(
     prove every k in 0..legs.size { k < count and legs[k] == course.legs[k] } by {
       legs_run_forward(course, stages, from, to, legs, k)
     }
-
-    legs_run_forward(course, stages, from, to, legs, legs.size - 1)
-    if legs.size < count { unfold road.is_among(course.legs[legs.size], legs) }
   } else {
     prove every k in 0..legs.size {
       k < count and legs[k] == course.legs[count - 1 - k].turned()
     } by {
       legs_run_backward(course, stages, from, to, legs, k)
-    }
-
-    legs_run_backward(course, stages, from, to, legs, legs.size - 1)
-    if legs.size < count {
-      unfold road.is_among(course.legs[count - 1 - legs.size], legs)
     }
   }
 }
@@ -312,8 +296,9 @@ proof fn no_other_way(course: Course, way: Road, jogs: Jogs, stages: Map<Point, 
     }
   } by {
     legs = road.legs_of(steps)
-    unfold course.is_covered_by(way, from, to, steps)
     road.path_has_legs(way, from, to, steps)
+
+    // The path has no leg that the course lacks, and skips none.
     road.ground_settles_legs(way, legs, course.legs)
     road.ground_settles_legs(way, course.legs, legs)
     legs_are_linked(stages, from, to, steps)

@@ -75,10 +75,6 @@ pub proof fn half_stays_in_its_stretch(
       course_covers_the_stretch(town, street, from, to, legs, stretch, foot)
     }
   }
-
-  prove any legs: List<Step> {
-    meaning.is_course(town, street, from, to, legs) and halves.is_in_half(town, legs, foot)
-  }
 }
 
 // Lines that come halfway from opposite ends sweep all of the stretch between them, and no foot
@@ -103,8 +99,6 @@ pub proof fn halves_meet(
     }
   }
 
-  unfold meaning.is_meant_in_half(town, street, from, to, sides, near)
-  unfold meaning.is_meant_in_half(town, street, to, from, sides, far)
   prove every half: List<Span> {
     every other: List<Span> {
       if meaning.is_halfway(town, street, from, to, half)
@@ -114,13 +108,6 @@ pub proof fn halves_meet(
     }
   } by {
     halves_split_the_stretch(town, street, from, to, stretch, half, other)
-  }
-
-  prove every foot: Foot {
-    every side: Side {
-      meaning.sweeps(near + far, foot, side)
-        == (meaning.sweeps(near, foot, side) or meaning.sweeps(far, foot, side))
-    }
   }
 }
 

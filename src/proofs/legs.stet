@@ -93,8 +93,5 @@ pub proof fn legs_reverse(steps: [Step], others: [Step]) {
   if steps.last() is some(last) {
     rest = steps[..steps.size - 1]
     legs_reverse(rest, others[1..])
-    prove legs_of(steps) == legs_of(rest) + legs_of([last])
-    prove others == [last.turned()] + others[1..]
-    prove legs_of(others) == legs_of([last.turned()]) + legs_of(others[1..])
   }
 }

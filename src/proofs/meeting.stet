@@ -37,20 +37,14 @@ proof fn reverse_has_the_other_half(way: Road, legs: [Step], others: [Step], foo
     }
   } by {
     lengths_reverse(legs, others, count - 1 - k)
-    prove legs[k].is_along(way.town) and legs[k].from != legs[k].to
   }
 
   prove every j in 0..count {
     every i in 0..j {
       not (road.is_in(foot, legs[i].span) and road.is_in(foot, legs[j].span))
     }
-  } by {
-    if road.is_in(foot, legs[i].span) and road.is_in(foot, legs[j].span) {
-      road.a_foot_settles_its_leg(way, legs[i], legs[j], foot)
-    }
   }
 
-  unfold halves.is_in_half(way.town, legs, foot)
   unfold halves.is_in_half(way.town, others, foot)
 }
 
@@ -110,7 +104,6 @@ proof fn courses_meet(
     prove every reading: Reading {
       if search.allows(reading) { is_in_one_half(town, legs, others, foot) }
     } by {
-      prove road.legs_of(reading.steps) == legs
       courses_are_reversed(search, from, to, others, reading)
       road.path_has_legs(search.way(), reading.start.point, reading.goal.point, reading.steps)
       reverse_has_the_other_half(search.way(), legs, others, foot)

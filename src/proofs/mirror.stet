@@ -458,7 +458,6 @@ proof fn lines_agree(
         == meaning.sweeps(others, flip.foot(foot), flip.side(foot.segment, side))
     }
   } by {
-    prove meaning.is_meant_on(redrawn, street, line, others)
     starts_agree(flip, drawn, redrawn, street, line.extent)
     if line.halved is none or meaning.starts_at_a_name(drawn, street, line.extent) {
       meanings_agree(flip, drawn, redrawn, street, line, curbs, others, foot, side)
