@@ -100,16 +100,31 @@ fn Jogs.across_from(self, point: Point) -> List<Point> {
   corners.keys()
 }
 
+// Every point that jogs alone lead to from this one, avoiding those that are passed or barred.
+fn Jogs.reach(self, from: Point, passed: Set<Point>, barred: [Point]) -> Set<Point> {
+  claim @stay_within(result, from, passed, barred)
+
+  var reached = Set<Point>(), waiting: List<Point> = [from]
+  while waiting.pop() is some(point) {
+    invariant every each: Point {
+      if each == from or any known in reached { @join(known, each) } {
+        reached.has(each) or passed.has(each) or barred.has(each) or waiting.has(each)
+      }
+    }
+
+    if passed.has(point) or barred.has(point) { continue }
+    if reached.add(point) { waiting.append(@across_from(point)) }
+  }
+
+  reached
+}
+
 // For each end of a leg, and each point that jogs alone join to it, the number of legs before it.
 fn Course.stages(self, jogs: Jogs) -> Map<Point, Size> {
   var stages = Map<Point, Size>()
   for stage, end in @legs.map(leg => leg.from) + [@far()] {
-    var waiting: List<Point> = [end]
-    while waiting.pop() is some(point) {
-      if stages.has(point) { continue }
-      waiting.append(jogs.across_from(point))
-      stages[point] = stage
-    }
+    if stages.has(end) { continue }
+    for point in jogs.reach(end, Set(), []) { stages[point] = stage }
   }
 
   stages
@@ -133,18 +148,20 @@ fn Course.keeps_order(self, jogs: Jogs, stages: Map<Point, Size>) -> Bool {
     })
 }
 
-// Whether a path can go on from here to a goal, by jogs and the reversed legs.
+// Whether jogs lead from here to the legs' far end, and from their near end to a goal, without
+// passing a point twice.
 //
-// Where jogs close the legs into a ring, the way to their far end may block the way on from their
-// near one, so this tries every way among the corners where the ring closes.
+// Where jogs close the legs into a ring, the first of those ways may block the second. So this
+// tries each in turn, and gives one up as soon as either is cut off.
 fn Course.leads_back(self, jogs: Jogs, point: Point, edit passed: Set<Point>) -> Bool {
+  require not passed.has(@far())
   claim result or every each: Point { passed.has(each) == (old passed).has(each) }
   claim result or @is_cut_off(jogs, point, old passed)
 
-  if not passed.add(point) { return false }
-  is_far = point == @far()
-  if not is_far and passed.has(@far()) and @goals.has(point) { return true }
-  onward: List<Point> = if is_far { [@near()] } else { jogs.across_from(point) }
+  if passed.has(point) or not @may_lead_back(jogs, point, passed) { return false }
+  if point == @far() { return true }
+  passed.add(point)
+  onward = jogs.across_from(point)
   spec so_far = passed
   for next in onward {
     invariant every each: Point { passed.has(each) == so_far.has(each) }
@@ -156,4 +173,22 @@ fn Course.leads_back(self, jogs: Jogs, point: Point, edit passed: Set<Point>) ->
   proof every_way_on_is_cut_off(self, jogs, point, old passed, so_far, onward)
   _ = passed.swap_remove(point)
   false
+}
+
+// Whether each of the two ways is still open, taken alone.
+fn Course.may_lead_back(self, jogs: Jogs, point: Point, passed: Set<Point>) -> Bool {
+  require not passed.has(@far())
+  claim result or @is_cut_off(jogs, point, passed)
+
+  ahead = jogs.reach(point, passed, barred: [@near()])
+  beyond = jogs.reach(@near(), passed, barred: [point, @far()])
+  prove every rest: List<Step> {
+    if @is_way_back(jogs, point, passed, rest) {
+      ahead.has(@far()) and any goal in @goals { beyond.has(goal) }
+    }
+  } by {
+    both_ways_are_open(self, jogs, point, passed, rest, ahead, beyond)
+  }
+
+  ahead.has(@far()) and @goals.any(goal => beyond.has(goal))
 }

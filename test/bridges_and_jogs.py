@@ -85,6 +85,13 @@ blocks += [("Elm Street", i, f"{i}a", "") for i in range(1, parts)]
 blocks += [("Ash St", i, i + 1, "") for i in range(parts)]
 check_halves(blocks, 1, parts - 1)
 
+# The same, closed by a divided avenue with 100 crossovers, and so 2^100 ways along it.
+blocks = [("Elm St", 0, "middle", 1), ("Elm St", "middle", 1, 3)]
+blocks += [("Elm Street", i, f"{i}a", "") for i in range(2, 202)]
+blocks += [("Ash St", i, i + 2, "") for i in range(200)]
+blocks += [("Ash St", i, i + 1, "") for i in range(2, 202, 2)]
+check_halves(blocks, 200, 201)
+
 # A long part with thousands of branches, each of which jogs to a short part.
 blocks = []
 for i in range(BLOCKS // 4):

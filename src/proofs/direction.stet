@@ -83,13 +83,9 @@ proof fn every_way_on_is_cut_off(
   onward: [Point],
 ) {
   require every point: Point { after.has(point) == (before.has(point) or point == from) }
-  require from == course.far() or not before.has(course.far()) or not course.goals.has(from)
-  require if from == course.far() {
-    onward.has(course.near())
-  } else {
-    every next: Point {
-      if jogs.join(from, next) { onward.has(next) }
-    }
+  require from != course.far(), not before.has(course.far())
+  require every next: Point {
+    if jogs.join(from, next) { onward.has(next) }
   }
 
   require every next in onward { course.is_cut_off(jogs, next, after) }
@@ -100,6 +96,68 @@ proof fn every_way_on_is_cut_off(
       prove course.is_way_back(jogs, rest[0].to, after, rest[1..])
     }
   }
+}
+
+// No way from this point leaves the set, except by a point that's passed or barred.
+spec fn Jogs.stay_within(
+  self,
+  reached: Set<Point>,
+  from: Point,
+  passed: Set<Point>,
+  barred: [Point],
+) -> Bool {
+  every point: Point {
+    if point == from or any known in reached { @join(known, point) } {
+      reached.has(point) or passed.has(point) or barred.has(point)
+    }
+  }
+}
+
+proof fn jogs_are_followed(
+  jogs: Jogs,
+  reached: Set<Point>,
+  from: Point,
+  passed: Set<Point>,
+  barred: [Point],
+  steps: [Step],
+) {
+  require jogs.stay_within(reached, from, passed, barred),
+    not passed.has(from),
+    not barred.has(from)
+  require every k, step in steps {
+    jogs.join(road.point_at(from, steps, k), step.to)
+      and not passed.has(step.to)
+      and not barred.has(step.to)
+  }
+
+  decreases steps.size
+  claim reached.has(road.point_at(from, steps, steps.size))
+
+  if steps.size > 0 {
+    jogs_are_followed(jogs, reached, from, passed, barred, steps[..steps.size - 1])
+  }
+}
+
+proof fn both_ways_are_open(
+  course: Course,
+  jogs: Jogs,
+  from: Point,
+  passed: Set<Point>,
+  rest: [Step],
+  ahead: Set<Point>,
+  beyond: Set<Point>,
+) {
+  require course.is_way_back(jogs, from, passed, rest), not passed.has(course.far())
+  require jogs.stay_within(ahead, from, passed, [course.near()])
+  require jogs.stay_within(beyond, course.near(), passed, [from, course.far()])
+  claim ahead.has(course.far()) and any goal in course.goals { beyond.has(goal) }
+
+  unfold course.is_way_back(jogs, from, passed, rest)
+  k = rest.find_where(step => step.to == course.far()).map(i => i + 1) else 0
+  prove road.point_at(from, rest, k) == course.far() and k < rest.size
+  prove rest[k].to == course.near()
+  jogs_are_followed(jogs, ahead, from, passed, [course.near()], rest[..k])
+  jogs_are_followed(jogs, beyond, course.near(), passed, [from, course.far()], rest[k + 1..])
 }
 
 // Each leg begins at the stage where the last one ended.
