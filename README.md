@@ -47,7 +47,7 @@ Each line is `street, side, stretch, schedule`. Blank lines and those that start
 - **Side.** `odd side`, `even side` or `both sides`.
 - **Stretch.** `from A to B` or `between A and B`, where each end is a cross street, a landmark, a
   house number, `the end` or `the dead end`. Or a range of numbers, as in `101 to 149`, `101-149` or
-  `the 100 block`. Or `whole street`.
+  `the 100 block`. Or `whole street`. Or [`from A halfway to B`](#stopping-halfway).
 - **Schedule.** Days, then hours and months if you like: `second Tuesdays`, `1st & 3rd Fri`,
   `Mon-Fri 8-10am`, `Wednesdays, 22:00-02:00, April to November`. Put a semicolon between days that
   have different hours, and repeat any months on each side of it.
@@ -72,6 +72,27 @@ several.
   landmarks. If the parts share no number, `whole street` covers them all.
 - **A 24-hour start with a pm end,** as in `06:00-10pm` or `06-10pm`, where the start has a leading
   zero and no am or pm. Write `6am-10pm`, `6-10pm` or `06:00-22:00`.
+
+## Stopping halfway
+Two routes can share a stretch, with each turning back in the middle:
+
+    Elm Street, odd side, from First halfway to Second, Mondays
+    Elm Street, odd side, from Second halfway to First, Thursdays
+
+`from A halfway to B` is the half of `from A to B` that begins at A. It's measured in feet along the
+street, where a jog adds nothing, and both curbs are cut straight across. Case doesn't matter, and
+`from` may be left out. There's no form with `between`.
+
+- A and B may each be a cross street, a landmark, `the end` or `the dead end`. A house number is
+  refused, so write a range of numbers.
+- Whatever refuses `from A to B` refuses its halves, except that unsettled sides matter only on the
+  half's own blocks. The report lists a carried side only where the half sweeps it.
+- The two halves meet exactly. If the length is odd, one of them is a foot longer. Node ids decide
+  which, so it doesn't depend on how blocks are drawn or listed.
+- The line is ambiguous if the stretch could start at either end, as `from Main halfway to Main`
+  could on a crescent. Add a landmark for the end that you mean.
+- A name is still a name, so `from Halfway to Second` goes all the way from Halfway Rd, and
+  `from Old Halfway to Second` from Old Halfway Rd. The second is ambiguous if Old Rd crosses too.
 
 ## Blocks with no numbers
 A block with no numbers on either curb, such as a bridge, takes its sides from its neighbors. From
@@ -119,8 +140,8 @@ has the numbers of the list's lines that cover any of the piece.
 ## What's proved, and what's tested
 The proofs cover every run that finishes. They start from the network, the jogs that were found in
 it and each line as it was read, and end at the pieces that the records and the report are written
-from. src/meaning.stet says what a line means, src/road.stet what a path is, and src/carrying.stet
-which side is odd. The longer arguments are in src/proofs/.
+from. src/meaning.stet says what a line means, src/road.stet what a path is, src/halves.stet where
+its middle is, and src/carrying.stet which side is odd. The longer arguments are in src/proofs/.
 
 Proved:
 - **Cover.** Both curbs of every segment are cut into pieces that cover their length in whole feet,
@@ -141,6 +162,15 @@ Proved:
     if there's no such stretch or there are two. Where the first two paths that it finds cover the
     same ground, or one covers none, these rules are checked on every call: a fuller search gives
     evidence to a proved check, and the run panics if that doesn't settle it.
+  - `from A halfway to B` gets the feet of that one stretch that are nearer to A along it, and the
+    middle foot if the node ids say so. Every path with any length takes the stretch in the same
+    order. If `A halfway` is itself a place on the street, the line goes all the way from there, and
+    only if A doesn't name one too. Two facts behind this are checked on every call, and the run
+    panics if either fails: that no jog or other start gives a shortcut into the stretch, and that
+    none of its blocks is a loop by itself.
+- **Halves.** A halfway line sweeps nothing outside the stretch from A to B. If it and
+  `from B halfway to A` are both assigned for the same side, they sweep all of that side of the
+  stretch, and no foot twice.
 - **Sides.** A side is called odd or even exactly when the address ranges settle it: the block's
   own, or else those of the blocks that following its street leads to. On a block with numbers, an
   odd line sweeps only in front of odd houses, or across from even ones where a curb has none. On a
@@ -157,6 +187,9 @@ Only tested:
   checked foot by foot against a slow model that tries every path. They have loops, breaks, dead
   ends, jogs, runs of blocks with no numbers, short names that fit two streets, and landmarks on
   other streets.
+- That halves meet when the two lines call an end by different names, such as `First` and `the end`.
+  The generated towns check that, and which halfway lines are refused. That they give their whole
+  stretch's reason is checked on examples.
 - Finding the jogs, whichever way blocks are drawn, and whether they join all of a street's parts.
   The generated towns check both, and that the order of the rows changes neither what's swept nor
   what's refused.
@@ -182,4 +215,6 @@ Only tested:
   never meet. A run of 96,000 blocks with no numbers takes about a second. A network of that size
   that jogs at every corner, with a line for each curb of those streets, takes about 10 seconds. The
   search is repeated for each corner that a name fits, so one line takes most of a minute if 48,000
-  parts of its street all jog along the cross street that it names.
+  parts of its street all jog along the cross street that it names. A halfway line takes up to about
+  twice as long as its whole stretch, unless that's a ring which is closed by a whole grid of jogs.
+  One such line took a minute with 7 by 7 corners, and a larger grid would take far longer.
