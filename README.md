@@ -140,46 +140,57 @@ has the numbers of the list's lines that cover any of the piece.
 ## What's proved, and what's tested
 The proofs cover every run that finishes. They start from the network, the jogs that were found in
 it and each line as it was read, and end at the pieces that the records and the report are written
-from. src/meaning.stet says what a line means, src/road.stet what a path is, src/halves.stet where
-its middle is, and src/carrying.stet which side is odd. The longer arguments are in src/proofs/.
+from. So they don't show that a line was read as its writer meant it, or which spellings are the
+same name or the same schedule. REVIEWS.md lists lines that are known to be assigned wrongly.
+
+Below, a name *fits* the street that has it as its full name. If none does, it fits each street that
+has it before a usual type such as St or Ave. `The end` fits a node with just one of the street's
+block ends, other than a jog's corner, so it doesn't fit a turning circle.
 
 Proved:
 - **Cover.** Both curbs of every segment are cut into pieces that cover their length in whole feet,
   with no gaps or overlaps.
-- **Schedules.** A curb gets the stretches that were traced onto it, and no others. Each foot has
-  the schedule that they agree on, is in conflict if they disagree, and is unscheduled if there are
-  none. The curb is cut only where that changes.
+- **Schedules.** Each foot has the schedule that the assigned lines covering it agree on. It's in
+  conflict if they disagree, and unscheduled if there are none. A curb is cut only where that
+  changes.
 - **Nothing goes missing.** Every line but blanks and comments is either given at least a foot of
-  curb, or is refused and given none. The overlaps found on a curb are just the feet that several
-  stretches cover.
-- **No guesswork.** A line is assigned only if its street's name fits just one street, and then:
+  curb, or is refused and given none. The overlaps found on a curb are just the feet that are
+  covered more than once.
+- **No guesswork among the places that a name fits.** A line is assigned only if its street's name
+  fits just one street. Then, on the side that it asks for:
   - `whole street` gets all of that street.
   - A range of numbers gets just the feet in front of those houses, and only if no two curbs share
-    one of them.
+    one of them. A curb's houses are taken to share its length evenly.
   - `from A to B` gets a path that joins those places along that street and its jogs, with the lot
-    of any house at an end. No other path, between any places that the names fit, covers different
-    ground, unless it has no length. Conversely, once both places are found, the search fails only
-    if there's no such stretch or there are two. Where the first two paths that it finds cover the
-    same ground, or one covers none, these rules are checked on every call: a fuller search gives
-    evidence to a proved check, and the run panics if that doesn't settle it.
-  - `from A halfway to B` gets the feet of that one stretch that are nearer to A along it, and the
-    middle foot if the node ids say so. Every path with any length takes the stretch in the same
-    order. If `A halfway` is itself a place on the street, the line goes all the way from there, and
-    only if A doesn't name one too. Two facts behind this are checked on every call, and the run
-    panics if either fails: that no jog or other start gives a shortcut into the stretch, and that
-    none of its blocks is a loop by itself.
+    of any house at an end. Every other path between places that the names fit covers the same
+    ground, or none. Once both places are found, the search for a path fails only if there's no such
+    stretch, or more than one.
+  - `from A halfway to B` gets the half of that one stretch that's nearer to A along it, and only if
+    the stretch can't start at its other end. Node ids decide who gets a middle foot. If a place on
+    the street is itself called `A halfway`, the line goes all the way from there, or is refused if
+    A is a place too.
 - **Halves.** A halfway line sweeps nothing outside the stretch from A to B. If it and
   `from B halfway to A` are both assigned for the same side, they sweep all of that side of the
   stretch, and no foot twice.
-- **Sides.** A side is called odd or even exactly when the address ranges settle it: the block's
-  own, or else those of the blocks that following its street leads to. On a block with numbers, an
-  odd line sweeps only in front of odd houses, or across from even ones where a curb has none. On a
-  block without, it sweeps the hand that's odd on every block that was found for it, and there's at
-  least one. Likewise for an even line.
+- **Sides.** A side is called odd or even exactly when the block's own numbers settle it, or, if it
+  has none, [its neighbors'](#blocks-with-no-numbers) do. On a block with numbers, an odd line sweeps
+  only in front of odd houses, or across from even ones where a curb has none. On a block without,
+  at least one numbered neighbor was found, and the line sweeps the hand that's odd on each of them.
+  Likewise for an even line.
 - **Its own street.** No line sweeps a foot of a street that it doesn't name, even across a jog.
 - **Reversal.** If any segments are drawn backward, with their landmarks left on the same ground and
   the same jogs found, a line that's assigned in both drawings sweeps the same feet of the same
   curbs in both.
+
+Three things behind "No guesswork" are checked on every call. If a check fails, the run panics and
+writes no records. That this never happens is only tested.
+- Where the first two paths found cover the same ground, or one covers none, a fuller search settles
+  whether there's a second stretch.
+- No jog or other start gives a shortcut into a stretch that's halved.
+- No block of a stretch that's halved is a loop by itself.
+
+src/meaning.stet says what a line means, src/road.stet what a path is, src/halves.stet where its
+middle is, and src/carrying.stet which side is odd. The longer arguments are in src/proofs/.
 
 Only tested:
 - That a clear line isn't refused for some other reason, that a refusal gives the right reason, and
