@@ -91,3 +91,90 @@ Two more aren't written down anywhere:
   for "unknown", `even side, 500-598` gets 2 of its 400 feet.
 - A page break (form feed) doesn't end a line. If nothing else separates a comment from the line
   after it, that line is skipped without being reported.
+
+## 2027-01-08, second review, at 873a19d
+Four more bugs. In each, a line is assigned wrongly or by a guess, with no warning and exit code 0.
+The code hasn't changed since the review above.
+
+### What was tried
+- Ranges of numbers, a house at one end, `whole street` and overlapping lines, on 15,000 random
+  streets with loops, breaks, bridges, mixed numbers and lots under a foot, against a new
+  foot-by-foot model. Of 67,900 lines, 26,800 were assigned. The records, refused lines, overlaps,
+  count of gaps, totals and exit codes all agreed. This model follows NOTES.md too.
+- By hand: names that fit a place on each side of a break, commas in a stretch, punctuation in
+  numbered streets, and some 30 schedules.
+- Options that are repeated or come first, input from pipes, and output that can't be written.
+- A county of 200 towns with the same street names (90,000 blocks, 4,000 lines): 3 s. One curb with
+  10,000 lines, one line 1,000 times, and a divided road of 300 blocks: under a second each.
+
+### Bugs, worst first
+The networks have the header above, and are run in the same way.
+
+**1. A name that fits two cross streets is taken for one, if the other is beyond a jog or a break.**
+
+    E1,Elm St,a,b,400,101,199,100,198
+    E2,Elm St,b,c,400,201,299,200,298
+    E3,Elm St,d,e,400,301,399,300,398
+    A,Oak Ct,a,x,100,,,,
+    F,First Ave,b,y,100,,,,
+    S,Second Ave,c,d,60,,,,
+    B,Oak Ave,e,z,100,,,,
+
+    Elm Street, odd side, from First to Oak, Mondays
+
+- Right: ambiguous, since Oak Ct is one way from First and Oak Ave is the other. NOTES.md says so of
+  a short name that's also another street's without its last word, where that street crosses at
+  another corner. The line is refused if Oak Ave is renamed N Oak Ave or Oak Cove.
+- Seen: it sweeps E1, toward Oak Ct. `--jog 60` gets it refused. But without row S, as at a railway,
+  it's assigned even with `--jog 500`, and so is `from First halfway to Oak`. Two landmarks named
+  `the bridge`, on E1 and E3, go the same way. The first review saw this only for `the dead end`.
+
+**2. Cross streets after a comma become weeks of the month.**
+
+    E1,Elm St,a,b,400,101,199,100,198
+    E2,Elm St,b,c,400,201,299,200,298
+    E3,Elm St,c,d,400,301,399,300,398
+    A,First Ave,a,w,100,,,,
+    B,Second Ave,b,x,100,,,,
+    C,Third Ave,c,y,100,,,,
+    D,Fourth Ave,d,z,100,,,,
+
+    Elm Street, odd side, between First and Second, Third and Fourth, Mondays
+
+- Right: refused. Third and Fourth cross Elm, so it may well mean two blocks on every Monday
+  (NOTES.md, rule 3). `from First to Second, Third to Fourth, Mondays` is refused.
+- Seen: E1 gets `third and fourth Mondays`, and E3 gets nothing. With `second Tuesdays` in place of
+  `Mondays`, E1 gets `second, third and fourth Tuesdays`.
+
+**3. A cross street's number is missed if a bracket, a slash or an en dash touches it.**
+
+    E1,Elm St,a,b,400,1,99,2,98
+    E2,Elm St,b,c,400,101,199,100,198
+    R,Main St (Route 9),b,x,100,,,,
+    O,Oak St,c,y,100,,,,
+
+    Elm Street, odd side, from 9 to Oak, Mondays
+
+- Right: ambiguous, as it is with plain `Route 9`. NOTES.md says that any numeral in a street's name
+  counts as its number.
+- Seen: 9 is taken for a house, so it sweeps 32-400 ft of E1 as well as E2. The same happens with
+  `Route 9/Main St`, `US 1/9` and `US–9`.
+
+**4. A range of days that's written with dots loses its middle.** On bug 2's network:
+
+    Elm Street, odd side, whole street, Mon...Fri
+
+- Right: Monday to Friday, or else a refusal, as `Mon…Fri` gets with a one-character ellipsis.
+- Seen: `Mondays and Fridays`. `Mon..Fri` gets the same.
+
+### For the owner to decide
+Each of these exits with 0. README.md or NOTES.md gives the rule behind all but the last.
+- **`Both sides` may sweep one.** `both sides, the 300 block` leaves out a curb with no numbers, as
+  along a park. `both sides, 101 to 149` and `151 to 199` leave out numbers 100 and 150. These show
+  only among the gaps.
+- **A full name raises no doubt.** `Main Street, odd side, whole street` stops where Main St goes on
+  as N Main St.
+- **A street whose name starts with `#`.** A line for `#5 Rd` is skipped as a comment.
+- **`97-03`** sweeps 3 to 97, though it may be short for 97 to 103.
+- **`--landmarks` given twice** uses only the second file. A name that's in both is then no longer
+  ambiguous, and `--out` will overwrite the first file.
