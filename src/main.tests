@@ -762,3 +762,88 @@ test "a line may start at Halfway Road" with scenarios {
     """
   _ = check_run(streets, list, records, exit_code: 0)
 }
+
+test "the end of a street with a turning circle is refused" with scenarios {
+  streets = """
+    E1,Elm St,a,b,400,101,199,100,198
+    E2,Elm St,b,c,300,201,249,200,248
+    E3,Elm St,c,c,150,251,259,,
+    M1,Main St,a,x,100,,,,
+    F1,First Ave,b,y,100,,,,
+    """
+  list = """
+    Elm Street, odd side, from First to the end, Mondays
+    Elm Street, odd side, from First halfway to the end, Tuesdays
+    Elm Street, even side, whole street, Fridays
+    """
+  records = """
+    E1,Elm St,left,odd,0,400,unscheduled,,
+    E1,Elm St,right,even,0,400,scheduled,Fridays,3
+    E2,Elm St,left,odd,0,300,unscheduled,,
+    E2,Elm St,right,even,0,300,scheduled,Fridays,3
+    E3,Elm St,left,odd,0,150,unscheduled,,
+    E3,Elm St,right,even,0,150,scheduled,Fridays,3
+    M1,Main St,left,,0,100,unscheduled,,
+    M1,Main St,right,,0,100,unscheduled,,
+    F1,First Ave,left,,0,100,unscheduled,,
+    F1,First Ave,right,,0,100,unscheduled,,
+    """
+  expect_run(streets, list, records, exit_code: 1, heading: "Ambiguous lines, not assigned (2)")
+}
+
+test "the dead end is refused where two blocks make a turning circle" with scenarios {
+  streets = """
+    E1,Elm St,a,b,400,101,199,100,198
+    E2,Elm St,b,c,300,201,249,200,248
+    E3,Elm St,c,d,75,251,255,,
+    E4,Elm St,c,d,75,,,259,257
+    F1,First Ave,b,y,100,,,,
+    """
+  list = """
+    Elm Street, odd side, from the dead end to First, Mondays
+    Elm Street, even side, 100 to 198, Fridays
+    """
+  records = """
+    E1,Elm St,left,odd,0,400,unscheduled,,
+    E1,Elm St,right,even,0,400,scheduled,Fridays,2
+    E2,Elm St,left,odd,0,300,unscheduled,,
+    E2,Elm St,right,even,0,300,unscheduled,,
+    E3,Elm St,left,odd,0,75,unscheduled,,
+    E3,Elm St,right,even,0,75,unscheduled,,
+    E4,Elm St,left,even,0,75,unscheduled,,
+    E4,Elm St,right,odd,0,75,unscheduled,,
+    F1,First Ave,left,,0,100,unscheduled,,
+    F1,First Ave,right,,0,100,unscheduled,,
+    """
+  expect_run(streets, list, records, exit_code: 1, heading: "Ambiguous lines, not assigned (1)")
+}
+
+test "a loop that another street meets refuses the end, but not the dead end" with scenarios {
+  streets = """
+    E1,Elm St,a,b,400,101,199,100,198
+    E2,Elm St,b,c,300,201,249,200,248
+    E3,Elm St,c,d,75,251,255,,
+    E4,Elm St,c,d,75,,,259,257
+    F1,First Ave,b,y,100,,,,
+    S1,Second Ave,d,z,100,,,,
+    """
+  list = """
+    Elm Street, odd side, from the dead end to First, Mondays
+    Elm Street, even side, from the end to First, Fridays
+    """
+  records = """
+    E1,Elm St,left,odd,0,400,scheduled,Mondays,1
+    E1,Elm St,right,even,0,400,unscheduled,,
+    E2,Elm St,left,odd,0,300,unscheduled,,
+    E2,Elm St,right,even,0,300,unscheduled,,
+    E3,Elm St,left,odd,0,75,unscheduled,,
+    E3,Elm St,right,even,0,75,unscheduled,,
+    E4,Elm St,left,even,0,75,unscheduled,,
+    E4,Elm St,right,odd,0,75,unscheduled,,
+    F1,First Ave,left,,0,100,unscheduled,,
+    F1,First Ave,right,,0,100,unscheduled,,
+    S1,Second Ave,left,,0,100,unscheduled,,
+    S1,Second Ave,right,,0,100,unscheduled,,
+    """
+  expect_run(streets, list, records, exit_code: 1, heading: "Ambiguous lines, not assigned (1)")
+}
