@@ -411,6 +411,22 @@ fn Town.may_be_street(self, street: Text, number: Int, mark: Str) -> Bool {
   })
 }
 
+// Whether the street's own blocks lead all the way round, and pass none of these spots.
+fn Town.goes_round(self, street: Text, avoided: [Text]) -> Bool {
+  @blocks_of([street]).any(i => {
+    (from, to) = (@spot(i, 0), @spot(i, @blocks[i].length))
+    not avoided.has(from)
+      and @walks(street, [], from, to, avoided).any(walk => walk.all(stride => stride.block != i))
+  })
+}
+
+fn Town.may_be_a_loop(self, street: Text, end: End) -> Bool {
+  others = @blocks.filter(block => block.street != street)
+  met = others.flat_map(block => ["node {block.from}", "node {block.to}"])
+  (end == :named("the end") and @goes_round(street, []))
+    or (end == :named("the dead end") and @goes_round(street, met))
+}
+
 // Whether the stretch is worded in a way that can mean two things on this street.
 fn Town.is_guess(self, street: Text, line: Line) -> Bool {
   (first, last) = line.marks
@@ -419,6 +435,7 @@ fn Town.is_guess(self, street: Text, line: Line) -> Bool {
     :numbers(a, b) => @may_be_street(street, a, first) and @may_be_street(street, b, last)
     :ends(:house(a), _) if @may_be_street(street, a, first) => true
     :ends(_, :house(b)) if @may_be_street(street, b, last) => true
+    :ends(from, to) if [from, to].any(end => @may_be_a_loop(street, end)) => true
     :ends(from, to) =>
       [from, to].has(:named("the end")) and not @blocks_apart(street, @jogs_of(street)).is_empty()
   }
@@ -812,18 +829,86 @@ test "halves stay within their stretch, and meet exactly whatever each line call
 test "the rows in any order sweep the same feet of the same curbs" (seed: Int) {
   var rng = random.new(seed)
   trials = [draw_trial(edit rng), draw_bare_trial(edit rng), draw_jogging_trial(edit rng)]
-  for Trial { town, lines, .. } in trials + draw_halfway_trials(edit rng) {
-    var rows = List.filled_by(town.blocks.size, i => i)
-    rng.shuffle(edit rows)
-    var shuffled = copy town
-    for i, block in town.blocks { shuffled.blocks[rows[i]] = block }
-    for edit landmark in shuffled.landmarks { landmark.block = rows[landmark.block] }
+  for trial in trials + draw_halfway_trials(edit rng) { check_row_order(edit rng, trial) }
+}
 
-    (feet, refused) = run(town, lines)
-    (shuffled_feet, shuffled_refused) = run(shuffled, lines)
-    expect shuffled_refused == refused
-    for (i, side, foot), status in feet {
-      expect shuffled_feet.get((rows[i], side, foot)) == status
-    }
+fn check_row_order(edit rng: random.Rng, trial: Trial) {
+  Trial { town, lines, .. } = trial
+  var rows = List.filled_by(town.blocks.size, i => i)
+  rng.shuffle(edit rows)
+  var shuffled = copy town
+  for i, block in town.blocks { shuffled.blocks[rows[i]] = block }
+  for edit landmark in shuffled.landmarks { landmark.block = rows[landmark.block] }
+
+  (feet, refused) = run(town, lines)
+  (shuffled_feet, shuffled_refused) = run(shuffled, lines)
+  expect shuffled_refused == refused
+  for (i, side, foot), status in feet { expect shuffled_feet.get((rows[i], side, foot)) == status }
+}
+
+// Elm Street is a plain row of blocks here, and each cross street meets it once.
+fn draw_row(edit rng: random.Rng) -> Town {
+  count = rng.between(3, 5)
+  var blocks = List.filled_by(count, i => draw_block(edit rng, "Elm St", i, i, i + 1))
+  for n, street in ["Oak Ave", "Ash Ave", "Ash Ct"] {
+    blocks.push(draw_block(edit rng, street, 0, rng.below(count + 1), 100 + n))
   }
+
+  landmarks = List.filled_by(rng.between(1, 4), _ => {
+    name = draw_name(edit rng, ["gate", "gate", "gate", "Oak", "end", "dead end"])
+    block = rng.below(count)
+    Landmark { name, block, offset: rng.between(0, blocks[block].length) }
+  })
+
+  Town { blocks, landmarks }
+}
+
+// Adds a loop of one to three blocks to Elm Street, which leaves this node and comes back to it.
+fn Town.with_circle(self, edit rng: random.Rng, node: Int) -> Town {
+  nodes = [node] + List.filled_by(rng.below(3), i => 300 + @blocks.size + i) + [node]
+  circle = List.filled_by(nodes.size - 1, i => {
+    draw_block(edit rng, "Elm St", @blocks.size + i, nodes[i], nodes[i + 1])
+  })
+
+  Town { ..self, blocks: @blocks + circle }
+}
+
+// Lines between each of these names and each of those, both ways round, in full and halfway.
+fn lines_between(these: [Str], those: [Str]) -> List<Line> {
+  pairs = these.flat_map(a => those.flat_map(b => [(a, b), (b, a)]))
+  pairs.flat_map(((from, to)) => [false, true].map(is_halfway => {
+    reach = Reach.ends(:named(from), :named(to))
+    Line { street: "Elm St", remainder: none, reach, is_halfway, day: "Mondays", is_comment: false }
+  }))
+}
+
+test "drawing a turning circle at an end never sends a line to some other end" (seed: Int) {
+  var rng = random.new(seed)
+  town = draw_row(edit rng)
+  with_circle = town.with_circle(edit rng, 0)
+  ends = ["the end", "the dead end"].filter(name => town.is_named("Elm St", "node 0", name))
+  for line in lines_between(ends, [draw_name(edit rng, ["Oak Ave", "the gate"])]) {
+    swept = swept_by(with_circle, line)
+    expect swept.is_empty() or swept == swept_by(town, line)
+  }
+}
+
+test "streets with loops agree with the model, whoever meets the loops and however drawn" {
+  lines = lines_between(["the dead end", "the end"], ["Oak Ave"])
+  var rng = random.new(1), assigned = 0, ambiguous = 0
+  for _ in 0..150 {
+    var town = draw_row(edit rng)
+    for _ in 0..rng.between(1, 2) {
+      town = town.with_circle(edit rng, town.blocks[rng.below(town.blocks.size)].from)
+    }
+
+    trial = Trial { town, lines, meanings: lines.map(line => town.meaning(line)) }
+    _ = check_records(trial)
+    check_reversal(edit rng, trial)
+    check_row_order(edit rng, trial)
+    if trial.meanings[0] is :curb(_) { assigned += 1 }
+    if town.may_be_a_loop("Elm St", :named("the dead end")) { ambiguous += 1 }
+  }
+
+  expect assigned >= 20 and ambiguous >= 20
 }
