@@ -9,7 +9,7 @@ None.
 2. Neither the direction in which blocks were drawn nor the order of their rows changes which side
    is swept, which feet of it, or which lines are refused.
 3. A description that could mean more than one thing is reported, and none of it is assigned. That
-   includes the five wordings that README.md lists.
+   includes the wordings that README.md lists.
 4. A foot of curb has a schedule only if a line gives it that schedule and no line gives it another.
 5. Nothing goes missing quietly: every line is assigned or reported, and so is every foot of curb.
 6. A block is cut only where its schedule changes.
@@ -44,7 +44,9 @@ None.
   other end.
 - "The end" is any place where the street stops, other than a jog's corner. "The dead end" is one
   that no other street meets. On a street whose parts aren't all joined by jogs, "the end" is
-  refused even if a landmark has that name. On any other, such a landmark counts wherever it is.
+  refused even if a landmark has that name. Unless that or a loop refuses the line, a landmark with
+  either name counts wherever it is.
+- A ring that's closed only by a jog isn't a loop of the street's own, so it refuses neither end.
 - If a stretch is an odd number of feet, its middle foot goes to one half. Of the two nodes of that
   foot's block, it's the half that comes from the one whose id sorts first as text, so "10" beats
   "9". The other half of a one-foot stretch has no length, and is refused.

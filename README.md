@@ -55,13 +55,17 @@ Each line is `street, side, stretch, schedule`. Blank lines and those that start
 If a line has more than one path, as on a loop or where a cross street jogs, write it as a range of
 house numbers, or add a landmark for the corner that you mean.
 
-These five wordings can mean two things, so they're refused. A *part* of a street is a set of its
+These wordings can mean two things, so they're refused. A *part* of a street is a set of its
 blocks that join up through its own blocks. A street that jogs, or is broken by a railway, has
 several.
 
 - **`the end` of a street in several parts,** unless jogs join them all. Set `--jog`, or name a
   cross street, a landmark or `the dead end`, with a line for each part, or write a range of house
   numbers.
+- **`the end` of a street with a loop,** of one of its own blocks or several, such as a drawn
+  turning circle. So is `the dead end`, if there's such a loop that no other street meets. Both hold
+  even if a landmark has that name. Write `whole street` or a range of numbers, or add a landmark
+  with another name, such as `the circle` where the loop begins.
 - **Months on only some days,** as in `Mon 8-10am; Thu 1-3pm, April to November`. Give months in
   every piece between semicolons, and write `January to December` for one that's all year.
 - **Numbers that may be cross streets,** as in `from 5 to 9`, `5-9` or `from 5 to Oak`, where each
@@ -207,8 +211,8 @@ Only tested:
 - That a short name is refused when it only resembles another street's, as `Main` does `N Main St`,
   and that a line is never counted twice on one foot, as an overlap with itself. The generated towns
   check both.
-- That the five wordings above are refused, and that lines like them aren't. The generated towns
-  check `the end`, numbered cross streets and parts that share a house number, and generated
+- That the wordings listed above are refused, and that lines like them aren't. The generated towns
+  check `the end`, loops, numbered cross streets and parts that share a house number, and generated
   schedules check the months and the hours. Finding the number in a street's name is checked on
   examples.
 - Writing the records and the report. For the generated towns, the records' columns are compared

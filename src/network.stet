@@ -336,6 +336,30 @@ pub fn Network.is_unbroken(self, street: StreetIndex) -> Bool {
   @joined_up(@streets[street].segments + @streets[street].jogs).size == 1
 }
 
+// Whether a street's own blocks form a loop, of one block or several.
+pub fn Network.has_loop(self, street: StreetIndex) -> Bool {
+  @form_a_loop(@streets[street].segments)
+}
+
+// Whether it has such a loop that no other street meets.
+pub fn Network.has_turning_circle(self, street: StreetIndex) -> Bool {
+  @form_a_loop(@streets[street].segments.filter(index => {
+    nodes = [@segments[index].start_node[..], @segments[index].end_node[..]]
+    nodes.all(node => @streets_at(node).all(other => other == street))
+  }))
+}
+
+fn Network.form_a_loop(self, blocks: [SegmentIndex]) -> Bool {
+  var joined = graph.UnionFind.new(), numbers = Map<Text, Size>()
+  for index in blocks {
+    start = numbers.get_or_insert(@segments[index].start_node, numbers.size)
+    end = numbers.get_or_insert(@segments[index].end_node, numbers.size)
+    if not joined.union(start, end) { return true }
+  }
+
+  false
+}
+
 fn Network.joined_up(self, blocks: [SegmentIndex]) -> List<List<SegmentIndex>> {
   var joined = graph.UnionFind.new(), first_at_node = Map<Text, Size>()
   for i, index in blocks {

@@ -63,6 +63,7 @@ fn is_ambiguous(reason: Reason) -> Bool {
     :repeated_number(_, _, _) | :unknown_side(_, _) => true
     :end_of_parts(_) | :numbered_streets(_) | :parts_share_number(_, _, _) => true
     :halfway_or_name(_, _) | :either_half => true
+    :end_at_loop(_, _) => true
     :unknown_street(_) | :unknown_place(_, _) | :no_such_numbers(_) => false
     :no_path(_) | :no_length => false
     :halfway_with_house(also) => also is some(other) and is_ambiguous(:untraced(copy other))
@@ -117,6 +118,9 @@ fn untraced_text(town: Network, problem: Untraced) -> Text {
       "{town.streets[street].name} jogs or has a break, and \"the end\" could be there or beyond. "
         + "Name a cross street, a landmark or the dead end, or write a range of house numbers. "
         + "If it only jogs, give --jog a length that takes in its jogs."
+    :end_at_loop(street, name) =>
+      "{town.streets[street].name} has a loop or a turning circle, and \"{name}\" could be there. "
+        + "Write whole street or a range of house numbers, or add a landmark with another name."
     :numbered_streets(streets) =>
       "That could mean {streets.map(street => town.streets[street].name).join(" and ")}. "
         + "Write a cross street's name in full, or put # before a house number."

@@ -98,6 +98,15 @@ test "two streets with one name are explained by a number that they share" {
   expect text.contains("Write each part that you mean as from A to B")
 }
 
+test "an end that may be at a turning circle is explained, even if a landmark has its name" {
+  end = each("the end", "Dead End")
+  town = towns.of(["1,Elm St,a,b,50,1,9,,", "2,Elm St,b,b,50,,,,"], ["the end,2,9", "dead end,2,9"])
+  text = report_on(town, "Elm, odd, 5 to {end}, Mon").text
+  expect text.starts_with("Ambiguous lines, not assigned (1)\n")
+  expect text.contains("Elm St has a loop or a turning circle, and \"{end}\" could be there.")
+  expect text.contains("Write whole street or a range of house numbers, or add a landmark")
+}
+
 test "each other refusal is explained" {
   (line, why) = each(
     ("Elm St, Mon", "Expected a street, a side, a stretch and a schedule"),
@@ -284,6 +293,7 @@ test "the drawn reports have plenty of each kind of entry" {
     "on two curbs",
     "which side is",
     "jogs or has a break",
+    "turning circle",
     "put # before",
     "Can't read",
     "has no number",

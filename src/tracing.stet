@@ -25,6 +25,7 @@ pub type Untraced =
   | repeated_number(HouseNumber, SegmentIndex, SegmentIndex)
   | unknown_side(SegmentIndex, Parity)
   | end_of_parts(StreetIndex)
+  | end_at_loop(StreetIndex, Text)
   | numbered_streets(List<StreetIndex>)
   | parts_share_number(HouseNumber, SegmentIndex, SegmentIndex)
   | halfway_or_name(short: Text, long: Text)
@@ -183,7 +184,7 @@ fn means_halfway(town: Network, street: StreetIndex, full: Extent, halved: Exten
   is_place = not points_named(town, street, long).is_empty()
   if halved is :between(:named(short), _)
       and (is_place or not lookalikes(town, street, long, []).is_empty())
-      and not points_named(town, street, short).is_empty() {
+      and (not points_named(town, street, short).is_empty() or may_be_a_loop(town, street, short)) {
     fail Untraced.halfway_or_name(short, long)
   }
 
@@ -244,6 +245,12 @@ fn ends_of(town: Network, street: StreetIndex, from: Place, to: Place) -> (List<
     fail Untraced.end_of_parts(street)
   }
 
+  for place in [from, to] {
+    if place is :named(name) and may_be_a_loop(town, street, name) {
+      fail Untraced.end_at_loop(street, name)
+    }
+  }
+
   starts = sites_of(town, street, from)
   goals = sites_of(town, street, to)
   refuse_doubtful_name(town, street, from, starts)
@@ -252,6 +259,15 @@ fn ends_of(town: Network, street: StreetIndex, from: Place, to: Place) -> (List<
 }
 
 fn is_the_end(place: Place) -> Bool { place is :named(name) and names.landmark_key(name) == "end" }
+
+// A street may stop at a loop, but neither kind of end fits any point of one.
+fn may_be_a_loop(town: Network, street: StreetIndex, name: Str) -> Bool {
+  match names.landmark_key(name) {
+    "end" => town.has_loop(street)
+    "dead end" => town.has_turning_circle(street)
+    else => false
+  }
+}
 
 fn refuse_doubtful_name(town: Network, street: StreetIndex, place: Place, sites: [Site]) {
   :named(name) = place else return

@@ -263,3 +263,11 @@ test "a line is ambiguous if halfway may or may not be part of a name" {
   )
   expect traced(town, "Elm, odd, Old Rd halfway to Oak") == ["1 left 0-30"]
 }
+
+test "a line is ambiguous if it may start at a landmark or halfway from a turning circle" {
+  town = towns.of(
+    ["1,Elm St,a,b,40,1,9,,", "2,Elm St,b,b,20,,,,", "3,Oak St,a,x,9,,,,"],
+    ["dead end halfway,1,20"],
+  )
+  expect traced(town, "Elm, odd, the dead end halfway to Oak") fails Untraced.halfway_or_name(_, _)
+}
