@@ -847,3 +847,23 @@ test "a loop that another street meets refuses the end, but not the dead end" wi
     """
   expect_run(streets, list, records, exit_code: 1, heading: "Ambiguous lines, not assigned (1)")
 }
+
+test "weeks that come after their day are refused" with scenarios {
+  streets = """
+    E1,Elm St,a,b,400,101,199,100,198
+    """
+  list = """
+    Elm Street, odd side, whole street, Tuesdays, first and third, and Fridays
+    Elm Street, odd side, whole street, Tuesdays 1st & 3rd, Fridays
+    Elm Street, odd side, whole street, Tue 2nd and Fri 8-10am
+    Elm Street, odd side, whole street, Tue 2nd Fri
+    Elm Street, even side, 100 to 148, Tuesdays and 1st & 3rd Fridays
+    Elm Street, even side, 150 to 198, 1st Mon 3rd Thu
+    """
+  records = """
+    E1,Elm St,left,odd,0,400,unscheduled,,
+    E1,Elm St,right,even,0,200,scheduled,Tuesdays and first and third Fridays,5
+    E1,Elm St,right,even,200,400,scheduled,first Mondays and third Thursdays,6
+    """
+  expect_run(streets, list, records, exit_code: 1, heading: "Other lines not assigned (4)")
+}
