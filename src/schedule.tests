@@ -333,3 +333,58 @@ test "a range of days, hours or months is taken just when it has two different e
     }
   }
 }
+
+fn read_or_refused(written: Str) -> Text {
+  (standard_form(written) catch _ { none }) else "refused"
+}
+
+const spaces: List<Text> = [" ", ". ", "\u{a0}"]
+const separators: List<Text> = [",", ", ", " and ", " AND ", "&", "/", ", and ", "., & ", ",/ "]
+
+fn draw_week(edit rng: random.Rng) -> Text { one_of(edit rng, week_names + numerals) }
+
+test "weeks that are written after one day never go to the next" (seed: Int) {
+  var rng = random.new(seed)
+  for _ in 0..20 {
+    var written = spelled_day(edit rng, 1) + one_of(edit rng, spaces + [", "])
+    for _ in 0..rng.between(1, 3) {
+      written += draw_week(edit rng) + one_of(edit rng, separators)
+    }
+
+    written += spelled_day(edit rng, 4) + draw_times(edit rng).written
+    expect (written, read_or_refused(written)) == (written, "refused")
+  }
+}
+
+// Days and weeks come in any order here, with anything between them.
+test "a day gets just the weeks directly before it, unless they may be another's" (seed: Int) {
+  var rng = random.new(seed)
+  for _ in 0..60 {
+    var written = "", days = DrawnDays {}, is_clear = true, was_weekly = false
+    for day in 0..rng.between(1, 3) {
+      weeks = List.filled_by(rng.below(4), _ => rng.below(6))
+      words = weeks.map(week => numerals[week]) + [spelled_day(edit rng, day)]
+      for i, word in words {
+        is_direct = rng.chance(0.5)
+        if not written.is_empty() {
+          written += one_of(edit rng, if is_direct { spaces } else { separators })
+        }
+
+        written += word
+        is_clear = is_clear and match (i == 0, i == weeks.size) {
+          (true, true) => day == 0 or was_weekly                // A day with no weeks.
+          (true, false) => not (is_direct and was_weekly)       // Its first week.
+          (false, false) => not (is_direct and word == "last")  // A later week.
+          (false, true) => is_direct                            // The day after its weeks.
+        }
+      }
+
+      was_weekly = weeks.is_empty()
+      if was_weekly { days.weekly.push(day) }
+      for week in weeks { days.monthly.add((day, week)) }
+    }
+
+    expected: Text = if is_clear { days.standard() } else { "refused" }
+    expect (written, read_or_refused(written)) == (written, expected)
+  }
+}
