@@ -18,6 +18,7 @@ None.
 9. Two assigned lines for the same side that come halfway from opposite ends of a stretch meet
    exactly: together they sweep all of it, and no foot twice.
 10. A halfway line sweeps nothing outside the stretch from A to B.
+11. A day gets only the weeks that are written directly before it.
 
 ## Other rules
 - Two lines with different schedules on one curb don't add up. That stretch is marked as a conflict
@@ -78,6 +79,8 @@ None.
   Friday" and "1-3pm" aren't.
 - A schedule is refused if it names a weekly day again for the same hours and months, as "Mon-Fri
   daily" and "Tuesdays, second Tuesday of the month" do.
+- A week can't directly follow a run of days either, as in "Mon-Fri 2nd Sat" or "weekdays 2nd Sat".
+  A comma is enough to part them, as in "Tue, 2nd Fri", and a dot isn't.
 - Hours stop at a semicolon, so in "Mon; Thu 1-3pm" the Mondays have none.
 - A range of days, hours or months needs two different ends, so "Sunday to Sunday" and "from April"
   are refused.

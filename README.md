@@ -76,6 +76,10 @@ several.
   landmarks. If the parts share no number, `whole street` covers them all.
 - **A 24-hour start with a pm end,** as in `06:00-10pm` or `06-10pm`, where the start has a leading
   zero and no am or pm. Write `6am-10pm`, `6-10pm` or `06:00-22:00`.
+- **Weeks that may follow their day.** That's where a comma, `and`, `&` or slash parts them from the
+  day after, as in `Tuesdays, first and third, and Fridays`, or where a week directly follows a day
+  that has no weeks, as in `Tue 2nd Fri`. Put weeks directly before their day, as in
+  `first and third Tuesdays and every Friday`, `Tuesdays and 1st & 3rd Fridays` or `1st Mon 3rd Thu`.
 
 ## Stopping halfway
 Two routes can share a stretch, with each turning back in the middle:
@@ -213,8 +217,8 @@ Only tested:
   check both.
 - That the wordings listed above are refused, and that lines like them aren't. The generated towns
   check `the end`, loops, numbered cross streets and parts that share a house number, and generated
-  schedules check the months and the hours. Finding the number in a street's name is checked on
-  examples.
+  schedules check the months, the hours and the weeks. Finding the number in a street's name is
+  checked on examples.
 - Writing the records and the report. For the generated towns, the records' columns are compared
   with the model's, and so is the report's list of refused lines, overlaps, carried sides, jogs and
   gaps, and its totals. The explanation under each refused line is checked on examples.

@@ -115,6 +115,8 @@ test "each other refusal is explained" {
     ("Elm St, odd, 1-7, often", `Can't read "often" as one clear schedule.`),
     ("Elm St, odd, 1-7, Mon; Thu, May", "Only some of the days have months"),
     ("Elm St, odd, 1-7, Mon 06-10pm", "The start has a leading zero, as on a 24-hour clock"),
+    ("Elm St, odd, 1-7, Tue 2nd Fri", "There's no telling which day those weeks go with."),
+    ("Elm St, odd, 1-7, Tue, 2nd, Fri", "There's no telling which day those weeks go with."),
     ("Oak, odd, 1-7, Mon", `The network has no street named "Oak".`),
     ("Elm St, odd, Ash to 99, Mon", "Elm St has no number 99."),
     ("Elm St, odd, Ash to Oak, Mon", `"Oak" isn't a cross street, a landmark or an end of Elm St.`),

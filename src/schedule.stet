@@ -19,10 +19,10 @@ const months: List<Text> =
     .map(word => "{word}")
 
 // Wordings that can be read, but in two ways, and that the report has advice for.
-pub type Doubt = months_on_some_days | leading_zero_before_pm
+pub type Doubt = months_on_some_days | leading_zero_before_pm | stray_weeks
 
-// The words that are still to be read.
-type Words { all: List<Text>, at: Size = 0 }
+// The words that are still to be read. `commas` has the position of each word that follows one.
+type Words { all: List<Text> = [], commas: Set<Size> = Set(), at: Size = 0 }
 
 data Days { weekly: List<Day> = [], monthly: Set<(Day, Week)> = Set() }
 
@@ -58,9 +58,9 @@ fn read_part(text: Str) -> (Days, Text, Text)? {
     text.replace("-", " to ").replace("–", " to ").replace("&", " and ").replace("/", " and ")
   plain = spaced.lower_ascii().replace("a.m", "am").replace("p.m", "pm")
 
-  // Commas are about to be dropped, but the one in "2nd, last" tells it from "2nd last".
+  // The comma in "2nd, last" joins two weeks, which tells it from "2nd last".
   joined = plain.replace(", last", " and last")
-  var words = Words { all: names.words(joined.replace("am", " am").replace("pm", " pm")) }
+  var words = Words.of(joined.replace("am", " am").replace("pm", " pm"))
   days = try words.days()
   var hours = "", season = ""
   var says_from = words.skip("from")
@@ -73,7 +73,19 @@ fn read_part(text: Str) -> (Days, Text, Text)? {
   if words.next() is none { (days, hours, season) } else { none }
 }
 
+fn Words.of(text: Str) -> Words {
+  var words = Words {}
+  for i, phrase in text.split(',').list() {
+    if i > 0 { words.commas.add(words.all.size) }
+    words.all.append(names.words(phrase))
+  }
+
+  words
+}
+
 fn Words.next(self) -> Str? { @all.get(@at) }
+
+fn Words.is_at_comma(self) -> Bool { @commas.has(@at) }
 
 fn Words.skip(edit self, phrase: Str) -> Bool {
   expected = names.words(phrase)
@@ -115,17 +127,22 @@ fn Words.run_of_days(edit self) -> List<Day>? {
   List.filled_by((last - first).floor_mod(7) + 1, i => Day.all[(first + i) % 7])
 }
 
+fn Words.next_week(self) -> Week? {
+  Week.all.first_where(week => @next() == week.name or @next() == week.numeral)
+}
+
 // This is none for "second last", which may be the last but one.
 fn Words.weeks(edit self) -> List<Week>? {
   var weeks = List<Week>(), is_run_on = false
-  while Week.all.first_where(week => @next() == week.name or @next() == week.numeral)
-      is some(week) {
+  while @next_week() is some(week) {
     if week is :last and is_run_on { return none }
     weeks.push(week)
     @at += 1
     is_run_on = not @skip("and")
   }
 
+  // In "Tuesdays, first and third, and Fridays", the weeks may be the Tuesdays'.
+  if not weeks.is_empty() and (not is_run_on or @is_at_comma()) { fail Doubt.stray_weeks }
   weeks
 }
 
@@ -139,6 +156,9 @@ fn Words.days(edit self) -> Days? {
     if weeks.is_empty() {
       if follows_monthly and not says_every { return none }
       weekly.extend(try @run_of_days())
+
+      // In "Tue 2nd Fri", the week may be either day's.
+      if @next_week() is not none and not @is_at_comma() { fail Doubt.stray_weeks }
     } else {
       day = try @day()
       says_monthly = @skip("of the month") or @skip("of each month") or @skip("of every month")

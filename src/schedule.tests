@@ -1,4 +1,5 @@
 import random
+import ./description
 
 const every_day = "Mondays, Tuesdays, Wednesdays, Thursdays, Fridays, Saturdays and Sundays"
 
@@ -334,8 +335,10 @@ test "a range of days, hours or months is taken just when it has two different e
   }
 }
 
+// It reads a whole line, since that's where the spacing round commas is evened out.
 fn read_or_refused(written: Str) -> Text {
-  (standard_form(written) catch _ { none }) else "refused"
+  line = description.read("Elm, odd, whole street, {written}") catch _ { return "refused" }
+  line.schedule
 }
 
 const spaces: List<Text> = [" ", ". ", "\u{a0}"]
