@@ -867,3 +867,45 @@ test "weeks that come after their day are refused" with scenarios {
     """
   expect_run(streets, list, records, exit_code: 1, heading: "Other lines not assigned (4)")
 }
+
+test "a name that fits a second place beyond a break is refused" with scenarios {
+  streets = """
+    E1,Elm St,a,b,400,101,199,100,198
+    E2,Elm St,b,c,400,201,299,200,298
+    E3,Elm St,d,e,400,301,399,300,398
+    O1,Oak Ct,a,x,100,,,,
+    F1,First Ave,b,y,100,,,,
+    O2,Oak Ave,e,z,100,,,,
+    """
+  landmarks = """
+    the bridge,E1,100
+    the bridge,E3,200
+    the tracks,E2,400
+    the tracks,E3,0
+    """
+  list = """
+    Elm Street, odd side, from First to Oak, Mondays
+    Elm Street, odd side, from Oak halfway to First, Mondays
+    Elm Street, odd side, from First to the bridge, Mondays
+    Elm Street, even side, from First to Oak Ct, Tuesdays
+    Elm Street, even side, from First to the tracks, Wednesdays
+    Elm Street, even side, from the dead end to Oak Ave, Thursdays
+    """
+  records = """
+    E1,Elm St,left,odd,0,400,unscheduled,,
+    E1,Elm St,right,even,0,400,scheduled,Tuesdays,4
+    E2,Elm St,left,odd,0,400,unscheduled,,
+    E2,Elm St,right,even,0,400,scheduled,Wednesdays,5
+    E3,Elm St,left,odd,0,400,unscheduled,,
+    E3,Elm St,right,even,0,400,scheduled,Thursdays,6
+    O1,Oak Ct,left,,0,100,unscheduled,,
+    O1,Oak Ct,right,,0,100,unscheduled,,
+    F1,First Ave,left,,0,100,unscheduled,,
+    F1,First Ave,right,,0,100,unscheduled,,
+    O2,Oak Ave,left,,0,100,unscheduled,,
+    O2,Oak Ave,right,,0,100,unscheduled,,
+    """
+  options = "--landmarks landmarks.csv --jog 500"
+  report_text = check_run(streets, list, records, exit_code: 1, options, landmarks)
+  expect report_text.starts_with("Ambiguous lines, not assigned (3)\n")
+}
