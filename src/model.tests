@@ -427,6 +427,41 @@ fn Town.may_be_a_loop(self, street: Text, end: End) -> Bool {
     or (end == :named("the dead end") and @goes_round(street, met))
 }
 
+// A cross street or a landmark, with the spots where it's on some street.
+data Feature { spots: List<Text>, is_at_dead_end: Bool }
+
+fn Town.features(self, street: Text, end: End) -> List<Feature> {
+  :named(name) = end else return []
+  fitting = @spots(street, end).map(each => each.0)
+  crossings = @streets_named(name).filter(other => other != street).map(other => {
+    @blocks_of([other]).flat_map(i => [@spot(i, 0), @spot(i, @blocks[i].length)])
+  })
+
+  landmarks = @landmarks.filter(each => each.name == name.trim_prefix("the "))
+  (crossings + landmarks.map(each => List.filled(1, @spot(each.block, each.offset))))
+    .map(spots => spots.filter(spot => fitting.has(spot)))
+    .filter(spots => not spots.is_empty())
+    .map(spots => {
+      arriving = @blocks.sum(block => [block.from, block.to].count(n => spots[0] == "node {n}"))
+      Feature { spots, is_at_dead_end: arriving == 1 }
+    })
+}
+
+// Whether, from something that the other end may be, only some of this end's features are reached.
+fn Town.may_be_beyond_a_break(self, street: Text, end: End, other: End) -> Bool {
+  features = @features(street, end)
+  if features.size < 2 { return false }
+  jogs = @jogs_of(street)
+  anywhere = @spots(street, other).map(each => each.0)
+  (@features(street, other).map(each => each.spots) + [anywhere]).any(starts => {
+    missed = features.filter(feature => feature.spots.all(goal => {
+      starts.all(start => @walks(street, jogs, start, goal, []).is_empty())
+    }))
+
+    missed.size < features.size and missed.any(feature => not feature.is_at_dead_end)
+  })
+}
+
 // Whether the stretch is worded in a way that can mean two things on this street.
 fn Town.is_guess(self, street: Text, line: Line) -> Bool {
   (first, last) = line.marks
@@ -450,6 +485,8 @@ fn Town.meaning(self, line: Line) -> Meaning {
   if line.reach is :ends(from, to) {
     if [from, to].any(end => @spots(street, end).is_empty()) { return :nothing }
     if [from, to].any(end => @may_be_elsewhere(street, end)) { return :ambiguous }
+    if @may_be_beyond_a_break(street, from, to) { return :ambiguous }
+    if @may_be_beyond_a_break(street, to, from) { return :ambiguous }
   }
 
   jogs = @jogs_of(street)
@@ -911,4 +948,58 @@ test "streets with loops agree with the model, whoever meets the loops and howev
   }
 
   expect assigned >= 20 and ambiguous >= 20
+}
+
+test "a break in a street never settles which cross street or landmark is meant" (seed: Int) {
+  var rng = random.new(seed)
+  town = draw_row(edit rng)
+  names = ["Oak Ave", "Oak", "Ash", "the gate"]
+  node = rng.between(1, 2)
+  var broken = copy town
+  broken.blocks[node].from = 400
+
+  // A name that fits the break itself is left to the next test.
+  away = names.filter(name => not town.is_named("Elm St", "node {node}", name))
+  for line in lines_between([rng.choice(away) else return], away) {
+    swept = swept_by(broken, line)
+    expect swept.is_empty() or swept == swept_by(town, line)
+  }
+}
+
+// Elm Street breaks once or twice here. A cross street may run across a break, as a jog or not, and
+// landmarks may stand at each side of it.
+fn draw_broken_row(edit rng: random.Rng) -> Town {
+  var town = Town { ..draw_row(edit rng), jog: rng.below(12) }
+  for node in 1..=rng.between(1, 2) {
+    town.blocks[node].from = 400 + node
+    if rng.chance(0.4) {
+      street = draw_name(edit rng, ["Oak Ave", "Ash Ave", "Pine Rd"])
+      town.blocks.push(draw_block(edit rng, street, node, node, 400 + node))
+    }
+
+    for (block, offset) in [(node - 1, town.blocks[node - 1].length), (node, 0)] {
+      if rng.chance(0.4) {
+        town.landmarks.push(Landmark { name: "gate", block, offset })
+      }
+    }
+  }
+
+  town
+}
+
+test "streets with breaks agree with the model, however drawn" {
+  var rng = random.new(each(1..=3)), assigned = 0, doubted = 0
+  for _ in 0..60 {
+    town = draw_broken_row(edit rng)
+    from = draw_name(edit rng, ["Oak Ave", "Oak Ave", "Ash", "the gate", "the dead end"])
+    lines = lines_between([from], ["Oak", "Ash", "the gate"])
+    trial = Trial { town, lines, meanings: lines.map(line => town.meaning(line)) }
+    _ = check_records(trial)
+    check_reversal(edit rng, trial)
+    check_row_order(edit rng, trial)
+    if trial.meanings.any(meaning => meaning is :curb(_)) { assigned += 1 }
+    if town.may_be_beyond_a_break("Elm St", :named("the gate"), :named(from)) { doubted += 1 }
+  }
+
+  expect assigned >= 15 and doubted >= 10
 }
