@@ -1,7 +1,9 @@
 # Notes
 
 ## Open questions
-None.
+- "The dead end" raises no doubt about places beyond a break, but what of two landmarks that have
+  that name? Today they count as any other two landmarks do, so the line is refused if the far one
+  isn't at a real dead end.
 
 ## Rules that must always hold
 1. Each curb's pieces cover its length in whole feet, with no gaps or overlaps, counting the pieces
@@ -19,6 +21,8 @@ None.
    exactly: together they sweep all of it, and no foot twice.
 10. A halfway line sweeps nothing outside the stretch from A to B.
 11. A day gets only the weeks that are written directly before it.
+12. A line is never assigned just because its other meaning lies at a turning circle, or at another
+    cross street or landmark beyond a break, apart from the limits that README.md gives.
 
 ## Other rules
 - Two lines with different schedules on one curb don't add up. That stretch is marked as a conflict
@@ -48,6 +52,8 @@ None.
   refused even if a landmark has that name. Unless that or a loop refuses the line, a landmark with
   either name counts wherever it is.
 - A ring that's closed only by a jog isn't a loop of the street's own, so it refuses neither end.
+- Where both ends fit several cross streets or landmarks, reach is judged from each of them. So "from
+  Oak to Oak" is ambiguous if Oak Ct crosses twice and Oak Ave is beyond a break.
 - If a stretch is an odd number of feet, its middle foot goes to one half. Of the two nodes of that
   foot's block, it's the half that comes from the one whose id sorts first as text, so "10" beats
   "9". The other half of a one-foot stretch has no length, and is refused.

@@ -55,6 +55,9 @@ Each line is `street, side, stretch, schedule`. Blank lines and those that start
 If a line has more than one path, as on a loop or where a cross street jogs, write it as a range of
 house numbers, or add a landmark for the corner that you mean.
 
+`The dead end`, or a single cross street, means only the places that can be reached from the other
+end of the stretch. A dead end or a corner that's beyond a break is left out, with no warning.
+
 These wordings can mean two things, so they're refused. A *part* of a street is a set of its
 blocks that join up through its own blocks. A street that jogs, or is broken by a railway, has
 several.
@@ -66,6 +69,12 @@ several.
   turning circle. So is `the dead end`, if there's such a loop that no other street meets. Both hold
   even if a landmark has that name. Write `whole street` or a range of numbers, or add a landmark
   with another name, such as `the circle` where the loop begins.
+- **A name with a second place beyond a break,** as in `from First to Oak` where Oak Ct is one way
+  and Oak Ave is past a railway. It's ambiguous if it fits several cross streets or landmarks on the
+  street, and some can be reached from the other end, across any [jogs](#jogs), while some can't. A
+  cross street is reached if any of its corners is. A landmark that stands exactly at a dead end, as
+  `the tracks` may, raises no doubt by being out of reach. Write the cross street's name in full, or
+  give each landmark its own name.
 - **Months on only some days,** as in `Mon 8-10am; Thu 1-3pm, April to November`. Give months in
   every piece between semicolons, and write `January to December` for one that's all year.
 - **Numbers that may be cross streets,** as in `from 5 to 9`, `5-9` or `from 5 to Oak`, where each
@@ -216,9 +225,9 @@ Only tested:
   and that a line is never counted twice on one foot, as an overlap with itself. The generated towns
   check both.
 - That the wordings listed above are refused, and that lines like them aren't. The generated towns
-  check `the end`, loops, numbered cross streets and parts that share a house number, and generated
-  schedules check the months, the hours and the weeks. Finding the number in a street's name is
-  checked on examples.
+  check `the end`, loops, places beyond a break, numbered cross streets and parts that share a house
+  number, and generated schedules check the months, the hours and the weeks. Finding the number in a
+  street's name is checked on examples.
 - Writing the records and the report. For the generated towns, the records' columns are compared
   with the model's, and so is the report's list of refused lines, overlaps, carried sides, jogs and
   gaps, and its totals. The explanation under each refused line is checked on examples.

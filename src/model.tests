@@ -956,7 +956,7 @@ test "a break in a street never settles which cross street or landmark is meant"
   names = ["Oak Ave", "Oak", "Ash", "the gate"]
   node = rng.between(1, 2)
   var broken = copy town
-  broken.blocks[node].from = 400
+  broken.blocks[node].from = 10 * node  // This sorts like the old id, so no middle foot moves.
 
   // A name that fits the break itself is left to the next test.
   away = names.filter(name => not town.is_named("Elm St", "node {node}", name))

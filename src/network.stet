@@ -336,6 +336,19 @@ pub fn Network.is_unbroken(self, street: StreetIndex) -> Bool {
   @joined_up(@streets[street].segments + @streets[street].jogs).size == 1
 }
 
+// Numbers a street's nodes, so that two are alike just when its blocks and jogs join them.
+pub fn Network.joined_parts_by_node(self, street: StreetIndex) -> Map<Text, Size> {
+  var parts = Map<Text, Size>()
+  for part, blocks in @joined_up(@streets[street].segments + @streets[street].jogs) {
+    for index in blocks {
+      parts[@segments[index].start_node] = part
+      parts[@segments[index].end_node] = part
+    }
+  }
+
+  parts
+}
+
 // Whether a street's own blocks form a loop, of one block or several.
 pub fn Network.has_loop(self, street: StreetIndex) -> Bool {
   @form_a_loop(@streets[street].segments)

@@ -63,7 +63,7 @@ fn is_ambiguous(reason: Reason) -> Bool {
     :repeated_number(_, _, _) | :unknown_side(_, _) => true
     :end_of_parts(_) | :numbered_streets(_) | :parts_share_number(_, _, _) => true
     :halfway_or_name(_, _) | :either_half => true
-    :end_at_loop(_, _) => true
+    :end_at_loop(_, _) | :name_beyond_break(_, _) => true
     :unknown_street(_) | :unknown_place(_, _) | :no_such_numbers(_) => false
     :no_path(_) | :no_length => false
     :halfway_with_house(also) => also is some(other) and is_ambiguous(:untraced(copy other))
@@ -123,6 +123,9 @@ fn untraced_text(town: Network, problem: Untraced) -> Text {
     :end_at_loop(street, name) =>
       "{town.streets[street].name} has a loop or a turning circle, and \"{name}\" could be there. "
         + "Write whole street or a range of house numbers, or add a landmark with another name."
+    :name_beyond_break(street, name) =>
+      "\"{name}\" fits places on both sides of a jog or a break in {town.streets[street].name}. "
+        + "Write a cross street's name in full, or add a landmark with another name."
     :numbered_streets(streets) =>
       "That could mean {streets.map(street => town.streets[street].name).join(" and ")}. "
         + "Write a cross street's name in full, or put # before a house number."

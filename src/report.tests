@@ -107,6 +107,13 @@ test "an end that may be at a turning circle is explained, even if a landmark ha
   expect text.contains("Write whole street or a range of house numbers, or add a landmark")
 }
 
+test "a name that also fits a place beyond a break is explained" {
+  town = towns.of(["1,Elm St,a,b,50,1,9,,", "2,Elm St,c,d,50,,,,"], ["gate,1,9", "gate,2,9"])
+  text = report_on(town, "Elm, odd, 5 to the gate, Mon").text
+  expect text.starts_with("Ambiguous lines, not assigned (1)\n")
+  expect text.contains(`"the gate" fits places on both sides of a jog or a break in Elm St. Write`)
+}
+
 test "each other refusal is explained" {
   (line, why) = each(
     ("Elm St, Mon", "Expected a street, a side, a stretch and a schedule"),

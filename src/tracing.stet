@@ -1,4 +1,5 @@
 // Works out which curb a description means, or why there's no telling.
+import ./breaks { End }
 import ./carrying { Heading }
 import ./description { Description, Extent, Place, Sides, Stretch }
 import ./direction { Course }
@@ -26,6 +27,7 @@ pub type Untraced =
   | unknown_side(SegmentIndex, Parity)
   | end_of_parts(StreetIndex)
   | end_at_loop(StreetIndex, Text)
+  | name_beyond_break(StreetIndex, Text)
   | numbered_streets(List<StreetIndex>)
   | parts_share_number(HouseNumber, SegmentIndex, SegmentIndex)
   | halfway_or_name(short: Text, long: Text)
@@ -255,6 +257,10 @@ fn ends_of(town: Network, street: StreetIndex, from: Place, to: Place) -> (List<
   goals = sites_of(town, street, to)
   refuse_doubtful_name(town, street, from, starts)
   refuse_doubtful_name(town, street, to, goals)
+  start = End { place: from, points: starts.map(site => site.point) }
+  goal = End { place: to, points: goals.map(site => site.point) }
+  refuse_name_beyond_break(town, street, start, goal)
+  refuse_name_beyond_break(town, street, goal, start)
   (starts, goals)
 }
 
@@ -274,6 +280,12 @@ fn refuse_doubtful_name(town: Network, street: StreetIndex, place: Place, sites:
   others = lookalikes(town, street, name, sites)
   if not others.is_empty() {
     fail Untraced.several_streets(name, town.streets_named(name) + others)
+  }
+}
+
+fn refuse_name_beyond_break(town: Network, street: StreetIndex, end: End, other: End) {
+  if end.place is :named(name) and breaks.is_split(town, street, end, other) {
+    fail Untraced.name_beyond_break(street, name)
   }
 }
 

@@ -271,3 +271,33 @@ test "a line is ambiguous if it may start at a landmark or halfway from a turnin
   )
   expect traced(town, "Elm, odd, the dead end halfway to Oak") fails Untraced.halfway_or_name(_, _)
 }
+
+// A railway breaks Elm St between c and d. 1st Ave crosses at b.
+fn railway_town(more: [Str], landmarks: [Str] = []) -> Network {
+  var rows: List<Str> = [
+    "1,Elm St,a,b,40,1,9,,",
+    "2,Elm St,b,c,40,11,19,,",
+    "3,Elm St,d,e,40,21,29,,",
+    "4,1st Ave,b,w,9,,,,",
+  ]
+  rows.extend(more)
+  towns.of(rows, landmarks)
+}
+
+test "a cross street is reached if any of its corners is" {
+  town = railway_town(["5,Oak Ave,a,e,99,,,,", "6,Oak Ct,a,x,9,,,,"])
+  expect traced(town, "Elm, odd, First to Oak") == ["1 left 0-40"]
+}
+
+test "a landmark beyond a break raises doubt unless it stands exactly at a dead end" {
+  (line, near) = ("Elm, odd, First to the tracks", each("tracks,2,40", "tracks,2,30"))
+  expect traced(railway_town([], [near, "tracks,3,0"]), line).size == 1
+  town = railway_town(["5,Oak Ave,e,x,9,,,,"], [near, each("tracks,3,1", "tracks,3,40")])
+  expect traced(town, line) fails Untraced.name_beyond_break(0, "the tracks")
+}
+
+test "a place beyond a break isn't reached just because both ends name it" {
+  town = railway_town(["5,Oak Ct,a,b,99,,,,", "6,Oak Ave,e,x,9,,,,"])
+  expect traced(town, "Elm, odd, Oak to Oak") fails Untraced.name_beyond_break(0, "Oak")
+  expect traced(town, "Elm, odd, Oak Ct to Oak Ct") == ["1 left 0-40"]
+}
