@@ -909,3 +909,38 @@ test "a name that fits a second place beyond a break is refused" with scenarios 
   report_text = check_run(streets, list, records, exit_code: 1, options, landmarks)
   expect report_text.starts_with("Ambiguous lines, not assigned (3)\n")
 }
+
+test "cross streets after a comma aren't taken for weeks" with scenarios {
+  streets = """
+    E1,Elm St,a,b,400,101,199,100,198
+    E2,Elm St,b,c,400,201,299,200,298
+    E3,Elm St,c,d,400,301,399,300,398
+    A1,First Ave,a,w,100,,,,
+    A2,Second Ave,b,x,100,,,,
+    A3,Third Ave,c,y,100,,,,
+    A4,Fourth Ave,d,z,100,,,,
+    """
+  list = """
+    Elm Street, odd side, between First and Second, Third and Fourth, Mondays
+    Elm Street, odd side, between First and Second, Third and Fourth, second Tuesdays
+    Elm Street, even side, between First and Second, third and fourth Mondays
+    Elm Street, even side, between Third and Fourth, first, third, and fifth Mondays
+    """
+  records = """
+    E1,Elm St,left,odd,0,400,unscheduled,,
+    E1,Elm St,right,even,0,400,scheduled,third and fourth Mondays,3
+    E2,Elm St,left,odd,0,400,unscheduled,,
+    E2,Elm St,right,even,0,400,unscheduled,,
+    E3,Elm St,left,odd,0,400,unscheduled,,
+    E3,Elm St,right,even,0,400,scheduled,"first, third and fifth Mondays",4
+    A1,First Ave,left,,0,100,unscheduled,,
+    A1,First Ave,right,,0,100,unscheduled,,
+    A2,Second Ave,left,,0,100,unscheduled,,
+    A2,Second Ave,right,,0,100,unscheduled,,
+    A3,Third Ave,left,,0,100,unscheduled,,
+    A3,Third Ave,right,,0,100,unscheduled,,
+    A4,Fourth Ave,left,,0,100,unscheduled,,
+    A4,Fourth Ave,right,,0,100,unscheduled,,
+    """
+  expect_run(streets, list, records, exit_code: 1, heading: "Other lines not assigned (2)")
+}
