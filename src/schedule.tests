@@ -145,22 +145,32 @@ fn draw_weekly(edit rng: random.Rng, edit weekly: List<Int>) -> Text {
   spelled_day(edit rng, first) + draw_to(edit rng) + spelled_day(edit rng, (first + count - 1) % 7)
 }
 
-// Words some weeks of one day, and adds each day and week to `monthly`.
-fn draw_monthly(edit rng: random.Rng, edit monthly: Set<(Int, Int)>) -> Text {
+// An "and" comes before a list's last item, so a comma after it may start another list.
+fn may_be_two_lists(weeks: Str) -> Bool {
+  weeks.lower_ascii().replace("and", "&").cut('&').1 is some(rest) and rest.contains(",")
+}
+
+// Words some weeks of one day, and adds them to `days`.
+fn draw_monthly(edit rng: random.Rng, edit days: DrawnDays) -> Text {
   day = rng.below(7)
   var written = ""
   for i in 0..rng.between(1, 3) {
     week = rng.below(6)
-    monthly.add((day, week))
+    days.monthly.add((day, week))
     if i > 0 { written += draw_and(edit rng) }
     written += one_of(edit rng, [week_names[week], numerals[week]])
   }
 
+  if may_be_two_lists(written) { days.has_doubtful_list = true }
   written += " {spelled_day(edit rng, day)}"
   one_of(edit rng, [written, "{written} of each month", "every {written} of the month"])
 }
 
-data DrawnDays { weekly: List<Int> = [], monthly: Set<(Int, Int)> = Set() }
+data DrawnDays {
+  weekly: List<Int> = [],
+  monthly: Set<(Int, Int)> = Set(),
+  has_doubtful_list: Bool = false,
+}
 
 // Words some days, and adds them to `days`.
 fn draw_days(edit rng: random.Rng, edit days: DrawnDays) -> Text {
@@ -170,7 +180,7 @@ fn draw_days(edit rng: random.Rng, edit days: DrawnDays) -> Text {
     is_monthly = rng.chance(0.5)
     if not is_monthly and (was_monthly or rng.chance(0.2)) { written += "every " }
     written += if is_monthly {
-      draw_monthly(edit rng, edit days.monthly)
+      draw_monthly(edit rng, edit days)
     } else {
       draw_weekly(edit rng, edit days.weekly)
     }
@@ -273,6 +283,11 @@ test "the standard form keeps the days, hours and months that were written" (see
     }
 
     written = parts.join("; ")
+    if days_by_times.any((_, days) => days.has_doubtful_list) {
+      expect (written, read_or_refused(written)) == (written, "refused")
+      continue
+    }
+
     if days_by_times.any((_, days) => days.has_idle_mention()) {
       expect (written, standard_form(written) else "refused") == (written, "refused")
       continue
@@ -367,12 +382,14 @@ test "a day gets just the weeks directly before it, unless they may be another's
     for day in 0..rng.between(1, 3) {
       weeks = List.filled_by(rng.below(4), _ => rng.below(6))
       words = weeks.map(week => numerals[week]) + [spelled_day(edit rng, day)]
+      var start = 0
       for i, word in words {
         is_direct = rng.chance(0.5)
         if not written.is_empty() {
           written += one_of(edit rng, if is_direct { spaces } else { separators })
         }
 
+        if i == 0 { start = written.size }
         written += word
         is_clear = is_clear and match (i == 0, i == weeks.size) {
           (true, true) => day == 0 or was_weekly                // A day with no weeks.
@@ -382,6 +399,7 @@ test "a day gets just the weeks directly before it, unless they may be another's
         }
       }
 
+      if may_be_two_lists(written[start..]) { is_clear = false }
       was_weekly = weeks.is_empty()
       if was_weekly { days.weekly.push(day) }
       for week in weeks { days.monthly.add((day, week)) }
@@ -389,5 +407,15 @@ test "a day gets just the weeks directly before it, unless they may be another's
 
     expected: Text = if is_clear { days.standard() } else { "refused" }
     expect (written, read_or_refused(written)) == (written, expected)
+  }
+}
+
+test "a second pair of cross streets never becomes part of any schedule" (seed: Int) {
+  var rng = random.new(seed)
+  for _ in 0..20 {
+    var days = DrawnDays {}
+    pair = draw_week(edit rng) + one_of(edit rng, [" and ", " & ", "&"]) + draw_week(edit rng)
+    written = "{pair}, {draw_days(edit rng, edit days)}{draw_times(edit rng).written}"
+    expect (written, read_or_refused(written)) == (written, "refused")
   }
 }
