@@ -89,6 +89,9 @@ several.
   day after, as in `Tuesdays, first and third, and Fridays`, or where a week directly follows a day
   that has no weeks, as in `Tue 2nd Fri`. Put weeks directly before their day, as in
   `first and third Tuesdays and every Friday`, `Tuesdays and 1st & 3rd Fridays` or `1st Mon 3rd Thu`.
+- **A comma anywhere after an `and` or `&` in one list of weeks,** since some may be cross streets,
+  as in `between First and Second, Third and Fourth, second Tuesdays`. Give each stretch its own
+  line, and write weeks as in `third and fourth Mondays` or `first, third, and fifth Mondays`.
 
 ## Stopping halfway
 Two routes can share a stretch, with each turning back in the middle:

@@ -94,7 +94,11 @@ fn unreadable_text(part: Unreadable) -> Text {
       "The start has a leading zero, as on a 24-hour clock, but the end says pm. "
         + "Write it like: 6am-10pm, 6pm-10pm or 06:00-22:00."
     :doubt(:stray_weeks) => "There's no telling which day those weeks go with. Put weeks directly "
-      + "before their day, like: Tuesdays and 2nd Fridays, or 1st & 3rd Tuesdays and every Friday."
+      + "before their day, like: Tuesdays and 2nd Fridays, or 1st & 3rd Tuesdays and every Friday. "
+      + "If they're cross streets, give each stretch its own line."
+    :doubt(:comma_after_and) => "A comma after \"and\" may end one list and start another. "
+      + "Write weeks like: first, third and fifth Mondays. "
+      + "If some are cross streets, give each stretch its own line."
   }
 }
 

@@ -19,7 +19,7 @@ const months: List<Text> =
     .map(word => "{word}")
 
 // Wordings that can be read, but in two ways, and that the report has advice for.
-pub type Doubt = months_on_some_days | leading_zero_before_pm | stray_weeks
+pub type Doubt = months_on_some_days | leading_zero_before_pm | stray_weeks | comma_after_and
 
 // The words that are still to be read. `commas` has the position of each word that follows one.
 type Words { all: List<Text> = [], commas: Set<Size> = Set(), at: Size = 0 }
@@ -54,12 +54,11 @@ pub fn standard_form(text: Str) -> Text? {
 
 // Returns the days, and the standard forms of any hours and any months that follow them.
 fn read_part(text: Str) -> (Days, Text, Text)? {
-  spaced =
-    text.replace("-", " to ").replace("–", " to ").replace("&", " and ").replace("/", " and ")
+  spaced = text.replace("-", " to ").replace("–", " to ").replace("&", " and ").replace("/", " / ")
   plain = spaced.lower_ascii().replace("a.m", "am").replace("p.m", "pm")
 
-  // The comma in "2nd, last" joins two weeks, which tells it from "2nd last".
-  joined = plain.replace(", last", " and last")
+  // The comma in "2nd, last" joins two weeks as a slash would, which tells it from "2nd last".
+  joined = plain.replace(", last", ", / last")
   var words = Words.of(joined.replace("am", " am").replace("pm", " pm"))
   days = try words.days()
   var hours = "", season = ""
@@ -93,6 +92,8 @@ fn Words.skip(edit self, phrase: Str) -> Bool {
   @at += expected.size
   true
 }
+
+fn Words.skip_and(edit self) -> Bool { @skip("and") or @skip("/") }
 
 fn Words.skip_to(edit self) -> Bool { @skip("to") or @skip("through") or @skip("thru") }
 
@@ -133,16 +134,25 @@ fn Words.next_week(self) -> Week? {
 
 // This is none for "second last", which may be the last but one.
 fn Words.weeks(edit self) -> List<Week>? {
+  start = @at
   var weeks = List<Week>(), is_run_on = false
   while @next_week() is some(week) {
     if week is :last and is_run_on { return none }
     weeks.push(week)
     @at += 1
-    is_run_on = not @skip("and")
+    is_run_on = not @skip_and()
   }
 
   // In "Tuesdays, first and third, and Fridays", the weeks may be the Tuesdays'.
   if not weeks.is_empty() and (not is_run_on or @is_at_comma()) { fail Doubt.stray_weeks }
+
+  // In "Third and Fourth, second Tuesdays", the first two may be cross streets.
+  if @all[start..@at].find_where(word => word == "and") is some(offset) {
+    for position in start + offset + 1..@at {
+      if @commas.has(position) { fail Doubt.comma_after_and }
+    }
+  }
+
   weeks
 }
 
@@ -167,7 +177,7 @@ fn Words.days(edit self) -> Days? {
     }
 
     follows_monthly = not weeks.is_empty()
-    if not @skip("and") and @is_past_days() { return Days { weekly, monthly } }
+    if not @skip_and() and @is_past_days() { return Days { weekly, monthly } }
   }
 }
 

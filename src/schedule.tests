@@ -10,6 +10,8 @@ test "each wording has one standard form" {
     ("every second Tuesday of the month", "second Tuesdays"),
     ("3rd & 1st Mon", "first and third Mondays"),
     ("1st, 3rd, Last Fri", "first, third and last Fridays"),
+    ("1st/3rd, last, and 2nd Fri", "first, second, third and last Fridays"),
+    ("Mon and 1st, 3rd Fri", "Mondays and first and third Fridays"),
     ("Thu/Mon", "Mondays and Thursdays"),
     ("Thu; Mon", "Mondays and Thursdays"),
     ("1st Mon 8-10am; Fri; 3rd Mon 08:00-10:00", "Fridays; first and third Mondays, 08:00-10:00"),
