@@ -944,3 +944,23 @@ test "cross streets after a comma aren't taken for weeks" with scenarios {
     """
   expect_run(streets, list, records, exit_code: 1, heading: "Other lines not assigned (2)")
 }
+
+test "a range that's written with dots is refused" with scenarios {
+  streets = """
+    E1,Elm St,a,b,400,101,199,100,198
+    """
+  list = """
+    Elm Street, odd side, whole street, Mon...Fri
+    Elm Street, odd side, whole street, Mon..Fri
+    Elm Street, odd side, whole street, Mon. . .Fri
+    Elm Street, odd side, whole street, 1st..3rd Mon
+    Elm Street, even side, 100 to 148, Mon. Fri.
+    Elm Street, even side, 150 to 198, Mon.-Fri.
+    """
+  records = """
+    E1,Elm St,left,odd,0,400,unscheduled,,
+    E1,Elm St,right,even,0,200,scheduled,Mondays and Fridays,5
+    E1,Elm St,right,even,200,400,scheduled,"Mondays, Tuesdays, Wednesdays, Thursdays and Fridays",6
+    """
+  expect_run(streets, list, records, exit_code: 1, heading: "Other lines not assigned (4)")
+}
