@@ -421,3 +421,24 @@ test "a second pair of cross streets never becomes part of any schedule" (seed: 
     expect (written, read_or_refused(written)) == (written, "refused")
   }
 }
+
+test "dots between any two words are refused, and one dot after a word changes nothing" (
+  seed: Int,
+) {
+  var rng = random.new(seed)
+  for _ in 0..20 {
+    var days = DrawnDays {}
+    plain = (draw_days(edit rng, edit days) + draw_times(edit rng).written).replace(".", "")
+    words = plain.words().list()
+    for at in 1..words.size {
+      (before, after) = (words[..at].join(" "), words[at..].join(" "))
+      dots = List.filled_by(rng.between(2, 4), _ => one_of(edit rng, [".", ". ", " .", ".\u{a0}"]))
+      written = before + dots.join("") + after
+      expect (written, read_or_refused(written)) == (written, "refused")
+      if before.ends_with(",") { continue }
+      expect read_or_refused("{before}. {after}") == read_or_refused(plain)
+    }
+
+    expect read_or_refused("...{plain}...") == read_or_refused(plain)
+  }
+}
