@@ -20,7 +20,8 @@
 9. Two assigned lines for the same side that come halfway from opposite ends of a stretch meet
    exactly: together they sweep all of it, and no foot twice.
 10. A halfway line sweeps nothing outside the stretch from A to B.
-11. A day gets only the weeks that are written directly before it.
+11. A day gets only the weeks that are written directly before it, and a range never loses its
+    middle.
 12. A line is never assigned just because its other meaning lies at a turning circle, or at another
     cross street or landmark beyond a break, apart from the limits that README.md gives.
 
@@ -87,6 +88,8 @@
   daily" and "Tuesdays, second Tuesday of the month" do.
 - A week can't directly follow a run of days either, as in "Mon-Fri 2nd Sat" or "weekdays 2nd Sat".
   A comma is enough to part them, as in "Tue, 2nd Fri", and a dot isn't.
+- Dots between two words count together across other punctuation, so "Mon.-.Fri" is refused. Those
+  before a schedule's first word or after its last are ignored.
 - Hours stop at a semicolon, so in "Mon; Thu 1-3pm" the Mondays have none.
 - A range of days, hours or months needs two different ends, so "Sunday to Sunday" and "from April"
   are refused.

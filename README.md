@@ -92,6 +92,9 @@ several.
 - **A comma anywhere after an `and` or `&` in one list of weeks,** since some may be cross streets,
   as in `between First and Second, Third and Fourth, second Tuesdays`. Give each stretch its own
   line, and write weeks as in `third and fourth Mondays` or `first, third, and fifth Mondays`.
+- **Two or more dots between two words of a schedule,** spaced or not, as in `Mon...Fri` or
+  `1st..3rd Mon`. Write `Mon-Fri` or `1st, 2nd and 3rd Mon`. One dot just ends a word, so
+  `Mon. Fri.` is two days, and `Mon.-Fri.` is five.
 
 ## Stopping halfway
 Two routes can share a stretch, with each turning back in the middle:
@@ -229,7 +232,7 @@ Only tested:
   check both.
 - That the wordings listed above are refused, and that lines like them aren't. The generated towns
   check `the end`, loops, places beyond a break, numbered cross streets and parts that share a house
-  number, and generated schedules check the months, the hours and the weeks. Finding the number in a
+  number, and generated schedules check the months, hours, weeks and dots. Finding the number in a
   street's name is checked on examples.
 - Writing the records and the report. For the generated towns, the records' columns are compared
   with the model's, and so is the report's list of refused lines, overlaps, carried sides, jogs and

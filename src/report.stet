@@ -99,6 +99,8 @@ fn unreadable_text(part: Unreadable) -> Text {
     :doubt(:comma_after_and) => "A comma after \"and\" may end one list and start another. "
       + "Write weeks like: first, third and fifth Mondays. "
       + "If some are cross streets, give each stretch its own line."
+    :doubt(:dots_between_words) => "Those dots may stand for a range. "
+      + "Write it like: Mon-Fri, Mon and Fri, or 1st, 2nd and 3rd Mon."
   }
 }
 

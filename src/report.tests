@@ -125,6 +125,7 @@ test "each other refusal is explained" {
     ("Elm St, odd, 1-7, Tue 2nd Fri", "There's no telling which day those weeks go with."),
     ("Elm St, odd, 1-7, Tue, 2nd, Fri", "There's no telling which day those weeks go with."),
     ("Elm St, odd, 1-7, 3rd & 4th, last Fri", `A comma after "and" may end one list`),
+    ("Elm St, odd, 1-7, Mon...Fri", "Those dots may stand for a range."),
     ("Oak, odd, 1-7, Mon", `The network has no street named "Oak".`),
     ("Elm St, odd, Ash to 99, Mon", "Elm St has no number 99."),
     ("Elm St, odd, Ash to Oak, Mon", `"Oak" isn't a cross street, a landmark or an end of Elm St.`),

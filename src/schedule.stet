@@ -19,7 +19,12 @@ const months: List<Text> =
     .map(word => "{word}")
 
 // Wordings that can be read, but in two ways, and that the report has advice for.
-pub type Doubt = months_on_some_days | leading_zero_before_pm | stray_weeks | comma_after_and
+pub type Doubt =
+  | months_on_some_days
+  | leading_zero_before_pm
+  | stray_weeks
+  | comma_after_and
+  | dots_between_words
 
 // The words that are still to be read. `commas` has the position of each word that follows one.
 type Words { all: List<Text> = [], commas: Set<Size> = Set(), at: Size = 0 }
@@ -35,6 +40,7 @@ fn Days.repeats_a_weekly_day(self) -> Bool {
 // are listed together, even if they were written apart. It fails with a Doubt, and is none for
 // anything else that's unclear.
 pub fn standard_form(text: Str) -> Text? {
+  if has_dots_between_words(text) { fail Doubt.dots_between_words }
   var days_by_times = Map<Text, Days>(), has_season = false, lacks_season = false
   for part in text.split(';') {
     (days, hours, season) = try read_part(part)
@@ -50,6 +56,12 @@ pub fn standard_form(text: Str) -> Text? {
     .map((times, days) => days_in_words(days.weekly, days.monthly) + times)
     .sorted()
     .join("; ")
+}
+
+// One dot ends an abbreviation, but more may stand for a range, as in "Mon...Fri".
+fn has_dots_between_words(text: Str) -> Bool {
+  gaps = text.bytes.split_where(byte => byte.is_letter() or byte.is_digit())
+  gaps.size > 2 and gaps[1..gaps.size - 1].any(gap => gap.count(byte => byte == '.') >= 2)
 }
 
 // Returns the days, and the standard forms of any hours and any months that follow them.

@@ -401,7 +401,7 @@ test "a day gets just the weeks directly before it, unless they may be another's
         }
       }
 
-      if may_be_two_lists(written[start..]) { is_clear = false }
+      if may_be_two_lists(written[start..]) or written.contains("..") { is_clear = false }
       was_weekly = weeks.is_empty()
       if was_weekly { days.weekly.push(day) }
       for week in weeks { days.monthly.add((day, week)) }
