@@ -28,6 +28,8 @@ pub type Network {
   landmarks: Map<Text, List<Point>> = Map(),
   // Each segment's odd side. It's empty until `follow_streets` is called.
   odd_sides: List<Side?> = [],
+  // The streets whose own blocks form a loop. It's filled by `follow_streets` too.
+  with_loops: Set<StreetIndex> = Set(),
 }
   // A street has just the segments with its name, and at least one.
   claim every street in @streets { street.segments.size > 0 }
@@ -165,6 +167,9 @@ pub fn Network.follow_streets(edit self) {
   }
 
   @odd_sides = odd_sides
+  for street in 0..@streets.size {
+    if @form_a_loop(@streets[street].segments) { @with_loops.add(street) }
+  }
 }
 
 pub fn Network.set_jogs(edit self, street: StreetIndex, take jogs: List<SegmentIndex>) {
@@ -350,13 +355,11 @@ pub fn Network.joined_parts_by_node(self, street: StreetIndex) -> Map<Text, Size
 }
 
 // Whether a street's own blocks form a loop, of one block or several.
-pub fn Network.has_loop(self, street: StreetIndex) -> Bool {
-  @form_a_loop(@streets[street].segments)
-}
+pub fn Network.has_loop(self, street: StreetIndex) -> Bool { @with_loops.has(street) }
 
 // Whether it has such a loop that no other street meets.
 pub fn Network.has_turning_circle(self, street: StreetIndex) -> Bool {
-  @form_a_loop(@streets[street].segments.filter(index => {
+  @has_loop(street) and @form_a_loop(@streets[street].segments.filter(index => {
     nodes = [@segments[index].start_node[..], @segments[index].end_node[..]]
     nodes.all(node => @streets_at(node).all(other => other == street))
   }))
