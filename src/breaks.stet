@@ -12,15 +12,18 @@ pub fn is_split(town: Network, street: StreetIndex, end: End, other: End) -> Boo
   features = end.features(town, street)
   if features.size < 2 { return false }
   part_by_node = town.joined_parts_by_node(street)
+  var named_parts = Set<Size>(), must_be_reached = Set<List<Size>>()
+  for points in features {
+    parts = points.map(point => part_at(town, part_by_node, point))
+    named_parts.extend(parts)
+    if not is_dead_end(town, points) { must_be_reached.add(parts) }
+  }
 
   // The other end's features are tried singly too, or in "from Oak to Oak" each would reach itself.
   (other.features(town, street) + [other.points]).any(starts => {
     reached = Set.of(starts.map(point => part_at(town, part_by_node, point)))
-    missed = features.filter(points => {
-      not points.any(point => reached.has(part_at(town, part_by_node, point)))
-    })
-
-    missed.size < features.size and not missed.all(points => is_dead_end(town, points))
+    reached.any(part => named_parts.has(part))
+      and not must_be_reached.all(parts => parts.any(part => reached.has(part)))
   })
 }
 
