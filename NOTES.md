@@ -53,8 +53,8 @@
   refused even if a landmark has that name. Unless that or a loop refuses the line, a landmark with
   either name counts wherever it is.
 - A ring that's closed only by a jog isn't a loop of the street's own, so it refuses neither end.
-- Where both ends fit several cross streets or landmarks, reach is judged from each of them. So "from
-  Oak to Oak" is ambiguous if Oak Ct crosses twice and Oak Ave is beyond a break.
+- Where both ends fit several cross streets or landmarks, reach is judged from each of them. So
+  "from Oak to Oak" is ambiguous if Oak Ct crosses twice and Oak Ave is beyond a break.
 - If a stretch is an odd number of feet, its middle foot goes to one half. Of the two nodes of that
   foot's block, it's the half that comes from the one whose id sorts first as text, so "10" beats
   "9". The other half of a one-foot stretch has no length, and is refused.

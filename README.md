@@ -88,7 +88,7 @@ several.
 - **Weeks that may follow their day.** That's where a comma, `and`, `&` or slash parts them from the
   day after, as in `Tuesdays, first and third, and Fridays`, or where a week directly follows a day
   that has no weeks, as in `Tue 2nd Fri`. Put weeks directly before their day, as in
-  `first and third Tuesdays and every Friday`, `Tuesdays and 1st & 3rd Fridays` or `1st Mon 3rd Thu`.
+  `1st & 3rd Tuesdays and every Friday`, `Tuesdays and 1st & 3rd Fridays` or `1st Mon 3rd Thu`.
 - **A comma anywhere after an `and` or `&` in one list of weeks,** since some may be cross streets,
   as in `between First and Second, Third and Fourth, second Tuesdays`. Give each stretch its own
   line, and write weeks as in `third and fourth Mondays` or `first, third, and fifth Mondays`.
@@ -144,7 +144,8 @@ FEET is a whole number, and is 0 by default, which allows no jogs.
   at Second. Second's own line `to Elm` still has two corners to choose from.
 - A line is ambiguous if crossing a jog gives it a second, different stretch. So a larger `--jog`
   can refuse a line that a smaller one assigns.
-- `The end` is allowed where jogs join all of a street's parts. A jog's corners aren't `the end`.
+- `The end` is allowed where jogs join all of a street's parts, unless one has a loop. A jog's
+  corners aren't `the end`.
 
 Under "Jogs", the report lists every jog, crossed or not, with its length and the street that jogs
 there. Neither this list nor that of carried sides affects the exit code.

@@ -1,4 +1,6 @@
 # Reviews
+Two of the bugs below are still open: the first review's 3 (`West`) and the second's 3 (`Route 9`).
+The lines of the other five are now refused.
 
 ## 2027-01-08, at e617250
 Three bugs. In each, a line is assigned wrongly or by a guess, with no warning and exit code 0.
