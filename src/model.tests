@@ -427,6 +427,10 @@ fn Town.may_be_a_loop(self, street: Text, end: End) -> Bool {
     or (end == :named("the dead end") and @goes_round(street, met))
 }
 
+fn Town.is_dead_end(self, spot: Text) -> Bool {
+  @blocks.sum(block => [block.from, block.to].count(node => spot == "node {node}")) == 1
+}
+
 // A cross street or a landmark, with the spots where it's on some street.
 data Feature { spots: List<Text>, is_at_dead_end: Bool }
 
@@ -441,10 +445,7 @@ fn Town.features(self, street: Text, end: End) -> List<Feature> {
   (crossings + landmarks.map(each => List.filled(1, @spot(each.block, each.offset))))
     .map(spots => spots.filter(spot => fitting.has(spot)))
     .filter(spots => not spots.is_empty())
-    .map(spots => {
-      arriving = @blocks.sum(block => [block.from, block.to].count(n => spots[0] == "node {n}"))
-      Feature { spots, is_at_dead_end: arriving == 1 }
-    })
+    .map(spots => Feature { spots, is_at_dead_end: @is_dead_end(spots[0]) })
 }
 
 // Whether, from something that the other end may be, only some of this end's features are reached.
@@ -962,7 +963,15 @@ test "a break in a street never settles which cross street or landmark is meant"
   away = names.filter(name => not town.is_named("Elm St", "node {node}", name))
   for line in lines_between([rng.choice(away) else return], away) {
     swept = swept_by(broken, line)
-    expect swept.is_empty() or swept == swept_by(town, line)
+    (block, _, _) = swept.keys().first() else continue
+
+    // The one exception is a landmark at a dead end on the break's far side.
+    landmarks = town.landmarks.filter(each => {
+      (each.block < node) == (block < node)
+        or not town.is_dead_end(town.spot(each.block, each.offset))
+    })
+
+    expect swept == swept_by(Town { ..town, landmarks }, line)
   }
 }
 
