@@ -52,6 +52,15 @@ Each line is `street, side, stretch, schedule`. Blank lines and those that start
   `Mon-Fri 8-10am`, `Wednesdays, 22:00-02:00, April to November`. Put a semicolon between days that
   have different hours, and repeat any months on each side of it.
 
+`The end` is any place where the street stops, other than a jog's corner. `The dead end` is one that
+no other street meets. A range of numbers covers only the curb in front of them, so a bridge or a
+park on the way is reported as a gap.
+
+Two lines with different schedules on one curb don't add up. That curb is marked as a conflict, and
+gets neither. So if a curb is swept twice, put both schedules on one line. Lines that overlap with
+the same schedule are assigned, and still reported. A refused line sweeps nothing, so curb that only
+it might cover is reported as a gap.
+
 If a line has more than one path, as on a loop or where a cross street jogs, write it as a range of
 house numbers, or add a landmark for the corner that you mean.
 
@@ -118,6 +127,8 @@ street, where a jog adds nothing, and both curbs are cut straight across. Case d
   `from Old Halfway to Second` from Old Halfway Rd. The second is ambiguous if Old Rd crosses too.
 
 ## Blocks with no numbers
+A curb with no numbers, as along a park, is the opposite of the one across the street.
+
 A block with no numbers on either curb, such as a bridge, takes its sides from its neighbors. From
 each of its ends, its own street is followed, through any more such blocks, to the first that has
 numbers. The odd side stays on the same hand of someone driving through.
@@ -128,9 +139,8 @@ that's found has no odd side itself, or if the two disagree. An odd or even line
 then refused.
 
 Carried sides count for `whole street` and `from A to B`, and show in the records and the report,
-swept or not. A range of numbers covers only the curb in front of them, so it skips a bridge. Under
-"Sides taken from neighboring blocks", the report lists each such block that an odd or even line
-sweeps, with its odd side.
+swept or not. Under "Sides taken from neighboring blocks", the report lists each such block that an
+odd or even line sweeps, with its odd side.
 
 ## Jogs
 A street jogs where it stops at a cross street, and starts again a little way along it. With
