@@ -64,9 +64,6 @@ it might cover is reported as a gap.
 If a line has more than one path, as on a loop or where a cross street jogs, write it as a range of
 house numbers, or add a landmark for the corner that you mean.
 
-`The dead end`, or a single cross street, means only the places that can be reached from the other
-end of the stretch. A dead end or a corner that's beyond a break is left out, with no warning.
-
 These wordings can mean two things, so they're refused. A *part* of a street is a set of its
 blocks that join up through its own blocks. A street that jogs, or is broken by a railway, has
 several.
@@ -171,11 +168,41 @@ A row of CSV for each piece of each curb, such as these from the example:
 `status` is `scheduled`, `unscheduled`, or `conflict` where lines give different schedules. `lines`
 has the numbers of the list's lines that cover any of the piece.
 
+## Known limits
+In each of these cases the program may do something that you didn't mean, and it gives no warning.
+
+- **A short name that's a direction.** `West` is taken for West St, though West Cove crosses too.
+  Write the name in full, as `West St` or `West Cove`.
+- **A number that touches a bracket, a slash or an en dash.** A cross street's number is missed in
+  `Main St (Route 9)`, `US 1/9` and `US–9`, so `from 9 to Oak` starts at a house. Write the street's
+  name as the network has it, as in `from US 1/9 to Oak`.
+- **Cross streets after a comma.** In `from First to Second, Third, second Tuesdays`, Third becomes
+  a week of the month. `Third/Fourth` becomes two. Give each stretch its own line.
+- **A week between two days.** `Tuesdays, 2nd Fri` gives the week to Friday. If it's the Tuesday's,
+  write `2nd Tuesdays and every Friday`.
+- **A house number that's repeated beyond a break.** At a path's end it raises no doubt, and the
+  house that can be reached is taken. Name a cross street or a landmark, with a line for each part
+  of the street.
+- **A dead end or a corner beyond a break.** `The dead end`, or a single cross street, means only
+  the places that can be reached from the other end of the stretch. Write a line for each part of
+  the street, or set `--jog` if the break is a jog.
+- **A range whose second number is cut short.** `97-03` is 3 to 97, and `201 to 49` is 49 to 201.
+  Write both numbers in full, as in `97-103` or `201 to 249`.
+- **Medians.** A divided road's median curb counts as the opposite of the curb across from it, so
+  `odd side, whole street` also sweeps the median of the even roadway. Write a range of house
+  numbers, which covers only the curb in front of them.
+- **A curb with 0 at one end.** A curb numbered 500 to 0 has 251 houses. If the 0 stands for
+  "unknown", put the real number in the network, or leave both numbers blank.
+- **Page breaks.** A form feed doesn't end a line, so whatever follows one in a comment is skipped
+  too. Start a new line at each page break, or take the page breaks out.
+- **Two files of landmarks.** A second `--landmarks` replaces the first, which `--out` can then
+  overwrite. Put all of the landmarks in one file, and give the option once.
+
 ## What's proved, and what's tested
 The proofs cover every run that finishes. They start from the network, the jogs that were found in
 it and each line as it was read, and end at the pieces that the records and the report are written
 from. So they don't show that a line was read as its writer meant it, or which spellings are the
-same name or the same schedule. REVIEWS.md lists lines that are known to be assigned wrongly.
+same name or the same schedule. Some lines are [known to be assigned wrongly](#known-limits).
 
 Below, a name *fits* the street that has it as its full name. If none does, it fits each street that
 has it before a usual type such as St or Ave. `The end` fits a node with just one of the street's
