@@ -4,6 +4,7 @@ import ./towns
 
 const spec_line = "Elm Street, odd side, from First to the bridge, second Tuesdays\n"
 const command = "streets.csv list.txt --landmarks landmarks.csv"
+const records_header = "segment,street,side,parity,from_ft,to_ft,status,schedule,lines\n"
 
 fn with_tool(scene: fn()) {
   files = [
@@ -93,32 +94,56 @@ test "a reader that goes away ends the tool with 141" with scenarios {
   })
 }
 
-// The tables are given without their headers. It returns the report.
-fn check_run(
+// Runs the tool, and checks all of its records and its exit code. The tables are given without
+// their headers, and `records` may leave out unswept blocks, as `with_unswept_blocks` says. The
+// report has to start with `opening`, and have each phrase of `mentions` that many times.
+fn expect_run(
   streets: Str,
   list: Str,
   records: Str,
   exit_code: Int,
-  options: Str = "",
-  landmarks: Str = "",
-) -> Text {
-  var report_text = ""
+  opening: Str,
+  mentions: [(Str, Int)] = [],
+  landmarks: Str? = none,
+  jog: Int? = none,
+) {
   with_tool(() => {
     write_file("streets.csv", towns.header + streets)
-    write_file("landmarks.csv", "name,segment,offset_ft\n{landmarks}")
     write_file("list.txt", list)
-    ran = run_command("streets.csv list.txt {options}")
-    expect ran.stdout.lines()[1..] == records.lines()
-    expect ran.exit_code == exit_code
-    report_text = ran.stderr
-  })
+    var arguments = "streets.csv list.txt"
+    if landmarks is some(rows) {
+      write_file("landmarks.csv", "name,segment,offset_ft\n{rows}")
+      arguments += " --landmarks landmarks.csv"
+    }
 
-  report_text
+    if jog is some(feet) { arguments += " --jog {feet}" }
+    ran = run_command(arguments)
+    expect ran.stdout == records_header + with_unswept_blocks(streets, records)
+    expect ran.exit_code == exit_code
+    expect ran.stderr.starts_with(opening) and ran.stderr.lines()[0] == opening.lines()[0]
+    for (phrase, count) in mentions { expect (phrase, ran.stderr.count(phrase)) == (phrase, count) }
+  })
 }
 
-// `heading` is the report's first line.
-fn expect_run(streets: Str, list: Str, records: Str, exit_code: Int, heading: Str) {
-  expect check_run(streets, list, records, exit_code).lines()[0] == heading
+// Puts in the rows of each block that `records` leaves out. Such a block has no odd or even side,
+// and both of its curbs are unscheduled from end to end, as those of most cross streets are.
+fn with_unswept_blocks(streets: Str, records: Str) -> Text {
+  given = records.lines()
+  var rows = "", next = 0
+  for block in streets.lines() {
+    [id, street, _, _, length, ..] = block.split(',').list() else panic("a block has nine cells")
+    first = next
+    while given.get(next) is some(row) and row.starts_with("{id},") {
+      rows += "{row}\n"
+      next += 1
+    }
+
+    if next > first { continue }
+    for side in ["left", "right"] { rows += "{id},{street},{side},,0,{length},unscheduled,,\n" }
+  }
+
+  expect next == given.size
+  rows
 }
 
 test "the end of a street that jogs is refused" with scenarios {
@@ -137,12 +162,8 @@ test "the end of a street that jogs is refused" with scenarios {
     E1,Elm St,right,even,0,400,scheduled,Tuesdays,2
     E2,Elm St,left,odd,0,300,unscheduled,,
     E2,Elm St,right,even,0,300,scheduled,Tuesdays,2
-    F1,1st Ave,left,,0,200,unscheduled,,
-    F1,1st Ave,right,,0,200,unscheduled,,
-    S1,2nd Ave,left,,0,60,unscheduled,,
-    S1,2nd Ave,right,,0,60,unscheduled,,
     """
-  expect_run(streets, list, records, exit_code: 1, heading: "Ambiguous lines, not assigned (1)")
+  expect_run(streets, list, records, exit_code: 1, opening: "Ambiguous lines, not assigned (1)")
 }
 
 test "a dead end is still found, and so is the end of a street in one part" with scenarios {
@@ -163,7 +184,7 @@ test "a dead end is still found, and so is the end of a street in one part" with
     F1,1st Ave,left,even,0,200,scheduled,Fridays,2
     F1,1st Ave,right,odd,0,200,unscheduled,,
     """
-  expect_run(streets, list, records, exit_code: 0, heading: "Unswept gaps (4)")
+  expect_run(streets, list, records, exit_code: 0, opening: "Unswept gaps (4)")
 }
 
 test "months on only some days are refused" with scenarios {
@@ -181,7 +202,7 @@ test "months on only some days are refused" with scenarios {
     E1,Elm St,right,even,0,200,scheduled,"Mondays, 08:00-10:00, January to December; Thursdays, 13:00-15:00, April to November",3
     E1,Elm St,right,even,200,400,scheduled,"Mondays; Thursdays, 13:00-15:00",4
     """
-  expect_run(streets, list, records, exit_code: 1, heading: "Other lines not assigned (2)")
+  expect_run(streets, list, records, exit_code: 1, opening: "Other lines not assigned (2)")
 }
 
 test "numbers that may be cross streets are refused" with scenarios {
@@ -205,14 +226,8 @@ test "numbers that may be cross streets are refused" with scenarios {
     E1,Elm St,right,even,400,500,unscheduled,,
     E2,Elm St,left,odd,0,400,unscheduled,,
     E2,Elm St,right,even,0,400,unscheduled,,
-    A5,5 Ave,left,,0,200,unscheduled,,
-    A5,5 Ave,right,,0,200,unscheduled,,
-    A9,W 9th Ave,left,,0,200,unscheduled,,
-    A9,W 9th Ave,right,,0,200,unscheduled,,
-    K1,Oak Rd,left,,0,100,unscheduled,,
-    K1,Oak Rd,right,,0,100,unscheduled,,
     """
-  expect_run(streets, list, records, exit_code: 1, heading: "Ambiguous lines, not assigned (3)")
+  expect_run(streets, list, records, exit_code: 1, opening: "Ambiguous lines, not assigned (3)")
 }
 
 test "numbers are houses if one has a #, or isn't a cross street's" with scenarios {
@@ -234,14 +249,8 @@ test "numbers are houses if one has a #, or isn't a cross street's" with scenari
     E1,Elm St,right,even,300,500,unscheduled,,
     E2,Elm St,left,odd,0,400,scheduled,Mondays,1
     E2,Elm St,right,even,0,400,unscheduled,,
-    A5,5 Ave,left,,0,200,unscheduled,,
-    A5,5 Ave,right,,0,200,unscheduled,,
-    A9,W 9th Ave,left,,0,200,unscheduled,,
-    A9,W 9th Ave,right,,0,200,unscheduled,,
-    K1,Oak Rd,left,,0,100,unscheduled,,
-    K1,Oak Rd,right,,0,100,unscheduled,,
     """
-  expect_run(streets, list, records, exit_code: 0, heading: "Unswept gaps (6)")
+  expect_run(streets, list, records, exit_code: 0, opening: "Unswept gaps (6)")
 }
 
 test "the whole of two streets with one name is refused" with scenarios {
@@ -260,12 +269,8 @@ test "the whole of two streets with one name is refused" with scenarios {
     E1,Elm St,right,even,0,400,unscheduled,,
     E2,Elm St,left,even,0,300,unscheduled,,
     E2,Elm St,right,odd,0,300,unscheduled,,
-    F1,1st Ave,left,,0,200,unscheduled,,
-    F1,1st Ave,right,,0,200,unscheduled,,
-    S1,2nd Ave,left,,0,200,unscheduled,,
-    S1,2nd Ave,right,,0,200,unscheduled,,
     """
-  expect_run(streets, list, records, exit_code: 1, heading: "Ambiguous lines, not assigned (1)")
+  expect_run(streets, list, records, exit_code: 1, opening: "Ambiguous lines, not assigned (1)")
 }
 
 test "a 24-hour start with a pm end is refused" with scenarios {
@@ -283,7 +288,7 @@ test "a 24-hour start with a pm end is refused" with scenarios {
     E1,Elm St,right,even,0,200,scheduled,"Mondays, 18:00-22:00",3
     E1,Elm St,right,even,200,400,scheduled,"Mondays, 06:00-10:00",4
     """
-  expect_run(streets, list, records, exit_code: 1, heading: "Other lines not assigned (2)")
+  expect_run(streets, list, records, exit_code: 1, opening: "Other lines not assigned (2)")
 }
 
 test "a bridge takes its sides from its neighbors" with scenarios {
@@ -305,18 +310,9 @@ test "a bridge takes its sides from its neighbors" with scenarios {
     E2,Elm St,right,odd,50,200,scheduled,second Tuesdays,1
     E3,Elm St,left,odd,0,300,unscheduled,,
     E3,Elm St,right,even,0,300,scheduled,Mondays,2
-    F1,1st Ave,left,,0,200,unscheduled,,
-    F1,1st Ave,right,,0,200,unscheduled,,
     """
-  report_text = check_run(
-    streets,
-    list,
-    records,
-    exit_code: 0,
-    options: "--landmarks landmarks.csv",
-    landmarks: "the bridge,E2,50",
-  )
-  expect report_text.starts_with("Sides taken from neighboring blocks (1)\n  Elm St segment E2 ")
+  opening = "Sides taken from neighboring blocks (1)\n  Elm St segment E2 "
+  expect_run(streets, list, records, exit_code: 0, opening, landmarks: "the bridge,E2,50")
 }
 
 test "sides stay unsettled if the neighbors disagree, or one has no odd side" with scenarios {
@@ -346,8 +342,7 @@ test "sides stay unsettled if the neighbors disagree, or one has no odd side" wi
     A3,Ash St,left,odd,0,100,scheduled,Fridays,2
     A3,Ash St,right,even,0,100,scheduled,Fridays,2
     """
-  report_text = check_run(streets, list, records, exit_code: 1)
-  expect report_text.starts_with("Ambiguous lines, not assigned (1)\n")
+  expect_run(streets, list, records, exit_code: 1, opening: "Ambiguous lines, not assigned (1)")
 }
 
 test "sides carry along a run of blocks, as far as a fork" with scenarios {
@@ -375,14 +370,10 @@ test "sides carry along a run of blocks, as far as a fork" with scenarios {
     E4,Elm St,right,,0,100,unscheduled,,
     E5,Elm St,left,even,0,100,unscheduled,,
     E5,Elm St,right,odd,0,100,unscheduled,,
-    F1,1st Ave,left,,0,200,unscheduled,,
-    F1,1st Ave,right,,0,200,unscheduled,,
-    S1,2nd Ave,left,,0,200,unscheduled,,
-    S1,2nd Ave,right,,0,200,unscheduled,,
     """
-  report_text = check_run(streets, list, records, exit_code: 1)
-  expect report_text.starts_with("Ambiguous lines, not assigned (1)\n")
-  expect report_text.contains("Sides taken from neighboring blocks (2)\n")
+  opening = "Ambiguous lines, not assigned (1)"
+  mentions = [("Sides taken from neighboring blocks (2)\n", 1)]
+  expect_run(streets, list, records, exit_code: 1, opening, mentions)
 }
 
 test "--jog takes a whole number of feet, and nothing else" with scenarios {
@@ -432,17 +423,9 @@ test "a jog can make a line ambiguous, and carries no sides" with scenarios {
     E2,Elm St,right,even,144,300,scheduled,Fridays,3
     E3,Elm St,left,,0,250,scheduled,Fridays,3
     E3,Elm St,right,,0,250,scheduled,Fridays,3
-    F1,1st Ave,left,,0,200,unscheduled,,
-    F1,1st Ave,right,,0,200,unscheduled,,
-    S1,2nd Ave,left,,0,60,unscheduled,,
-    S1,2nd Ave,right,,0,60,unscheduled,,
-    T1,3rd Ave,left,,0,200,unscheduled,,
-    T1,3rd Ave,right,,0,200,unscheduled,,
-    O1,Oak Cir,left,,0,900,unscheduled,,
-    O1,Oak Cir,right,,0,900,unscheduled,,
     """
-  report_text = check_run(streets, list, records, exit_code: 1, options: "--jog 100")
-  expect report_text.starts_with("Ambiguous lines, not assigned (2)\n")
+  opening = "Ambiguous lines, not assigned (2)"
+  expect_run(streets, list, records, exit_code: 1, opening, jog: 100)
 }
 
 test "there's no jog between parts that share a house number" with scenarios {
@@ -467,15 +450,10 @@ test "there's no jog between parts that share a house number" with scenarios {
     E2,Elm St,right,even,0,300,unscheduled,,
     E3,Elm St,left,odd,0,300,unscheduled,,
     E3,Elm St,right,even,0,300,unscheduled,,
-    F1,1st Ave,left,,0,200,unscheduled,,
-    F1,1st Ave,right,,0,200,unscheduled,,
-    S1,2nd Ave,left,,0,60,unscheduled,,
-    S1,2nd Ave,right,,0,60,unscheduled,,
-    T1,3rd Ave,left,,0,40,unscheduled,,
-    T1,3rd Ave,right,,0,40,unscheduled,,
     """
-  report_text = check_run(streets, list, records, exit_code: 1, options: "--jog 100")
-  expect report_text.contains("Jogs (1)\n  2nd Ave segment S1 ")
+  opening = "Ambiguous lines, not assigned (1)"
+  mentions = [("Jogs (1)\n  2nd Ave segment S1 ", 1)]
+  expect_run(streets, list, records, exit_code: 1, opening, mentions, jog: 100)
 }
 
 test "a line runs through a jog to the end" with scenarios {
@@ -496,15 +474,12 @@ test "a line runs through a jog to the end" with scenarios {
     E1,Elm St,right,even,0,400,scheduled,Tuesdays,2
     E2,Elm St,left,even,0,300,unscheduled,,
     E2,Elm St,right,odd,0,300,scheduled,Mondays,1
-    F1,1st Ave,left,,0,200,unscheduled,,
-    F1,1st Ave,right,,0,200,unscheduled,,
     S1,2nd Ave,left,even,0,60,unscheduled,,
     S1,2nd Ave,right,odd,0,60,scheduled,Fridays,3
     S2,2nd Ave,left,even,0,200,unscheduled,,
     S2,2nd Ave,right,odd,0,200,scheduled,Fridays,3
     """
-  report_text = check_run(streets, list, records, exit_code: 0, options: "--jog 60")
-  expect report_text.starts_with("""
+  opening = """
     Sides taken from neighboring blocks (1)
       2nd Ave segment S1 (Elm St to Elm St): the right side is odd
 
@@ -512,7 +487,8 @@ test "a line runs through a jog to the end" with scenarios {
       2nd Ave segment S1 (Elm St to Elm St), 60 ft: Elm St jogs here
 
     Unswept gaps (4)
-    """)
+    """
+  expect_run(streets, list, records, exit_code: 0, opening, jog: 60)
 }
 
 test "a block that's a foot too long isn't a jog, and both refusals mention --jog" with scenarios {
@@ -534,15 +510,14 @@ test "a block that's a foot too long isn't a jog, and both refusals mention --jo
     E1,Elm St,right,even,0,400,scheduled,Tuesdays,2
     E2,Elm St,left,even,0,300,unscheduled,,
     E2,Elm St,right,odd,0,300,unscheduled,,
-    F1,1st Ave,left,,0,200,unscheduled,,
-    F1,1st Ave,right,,0,200,unscheduled,,
     S1,2nd Ave,left,even,0,60,unscheduled,,
     S1,2nd Ave,right,odd,0,60,scheduled,Fridays,3
     S2,2nd Ave,left,even,0,200,unscheduled,,
     S2,2nd Ave,right,odd,0,200,scheduled,Fridays,3
     """
-  report_text = check_run(streets, list, records, exit_code: 1, options: "--jog 59")
-  expect report_text.count("--jog") == 2 and not report_text.contains("Jogs")
+  opening = "Ambiguous lines, not assigned (1)"
+  mentions = [("--jog", 2), ("Jogs", 0)]
+  expect_run(streets, list, records, exit_code: 1, opening, mentions, jog: 59)
 }
 
 test "a line stops halfway along a block" with scenarios {
@@ -558,12 +533,8 @@ test "a line stops halfway along a block" with scenarios {
     E1,Elm St,left,odd,0,200,scheduled,Mondays,1
     E1,Elm St,left,odd,200,400,unscheduled,,
     E1,Elm St,right,even,0,400,unscheduled,,
-    F1,First Ave,left,,0,100,unscheduled,,
-    F1,First Ave,right,,0,100,unscheduled,,
-    S1,Second Ave,left,,0,100,unscheduled,,
-    S1,Second Ave,right,,0,100,unscheduled,,
     """
-  _ = check_run(streets, list, records, exit_code: 0)
+  expect_run(streets, list, records, exit_code: 0, opening: "Unswept gaps (4)")
 }
 
 test "halves from opposite ends meet, over several blocks" with scenarios {
@@ -589,16 +560,8 @@ test "halves from opposite ends meet, over several blocks" with scenarios {
     E2,Elm St,right,even,50,300,scheduled,Thursdays,2
     E3,Elm St,left,odd,0,200,scheduled,Thursdays,2
     E3,Elm St,right,even,0,200,scheduled,Thursdays,2
-    F1,First Ave,left,,0,100,unscheduled,,
-    F1,First Ave,right,,0,100,unscheduled,,
-    S1,Second Ave,left,,0,100,unscheduled,,
-    S1,Second Ave,right,,0,100,unscheduled,,
-    T1,Third Ave,left,,0,100,unscheduled,,
-    T1,Third Ave,right,,0,100,unscheduled,,
-    U1,Fourth Ave,left,,0,100,unscheduled,,
-    U1,Fourth Ave,right,,0,100,unscheduled,,
     """
-  _ = check_run(streets, list, records, exit_code: 0)
+  expect_run(streets, list, records, exit_code: 0, opening: "Unswept gaps (4)")
 }
 
 test "a jog adds no length to a half" with scenarios {
@@ -615,18 +578,11 @@ test "a jog adds no length to a half" with scenarios {
   records = """
     E1,Elm St,left,odd,0,300,unscheduled,,
     E1,Elm St,right,even,0,300,scheduled,Fridays,1
-    S1,Second Ave,left,,0,60,unscheduled,,
-    S1,Second Ave,right,,0,60,unscheduled,,
     E2,Elm St,left,odd,0,500,unscheduled,,
     E2,Elm St,right,even,0,100,scheduled,Fridays,1
     E2,Elm St,right,even,100,500,unscheduled,,
-    F1,First Ave,left,,0,100,unscheduled,,
-    F1,First Ave,right,,0,100,unscheduled,,
-    T1,Third Ave,left,,0,100,unscheduled,,
-    T1,Third Ave,right,,0,100,unscheduled,,
     """
-  report_text = check_run(streets, list, records, exit_code: 0, options: "--jog 60")
-  expect report_text.starts_with("Jogs (1)\n")
+  expect_run(streets, list, records, exit_code: 0, opening: "Jogs (1)", jog: 60)
 }
 
 test "a half may start at a landmark or the end" with scenarios {
@@ -647,18 +603,9 @@ test "a half may start at a landmark or the end" with scenarios {
     E1,Elm St,right,even,300,400,scheduled,Tuesdays,2
     E2,Elm St,left,odd,0,200,unscheduled,,
     E2,Elm St,right,even,0,200,scheduled,Tuesdays,2
-    F1,First Ave,left,,0,100,unscheduled,,
-    F1,First Ave,right,,0,100,unscheduled,,
     """
-  report_text = check_run(
-    streets,
-    list,
-    records,
-    exit_code: 0,
-    options: "--landmarks landmarks.csv",
-    landmarks: "the school,E1,100",
-  )
-  expect report_text.starts_with("Sides taken from neighboring blocks (1)\n")
+  opening = "Sides taken from neighboring blocks (1)"
+  expect_run(streets, list, records, exit_code: 0, opening, landmarks: "the school,E1,100")
 }
 
 test "unsettled sides refuse only the half that takes them in" with scenarios {
@@ -677,13 +624,9 @@ test "unsettled sides refuse only the half that takes them in" with scenarios {
     E1,Elm St,right,even,0,300,unscheduled,,
     E2,Elm St,left,,0,300,unscheduled,,
     E2,Elm St,right,,0,300,unscheduled,,
-    F1,First Ave,left,,0,100,unscheduled,,
-    F1,First Ave,right,,0,100,unscheduled,,
-    T1,Third Ave,left,,0,100,unscheduled,,
-    T1,Third Ave,right,,0,100,unscheduled,,
     """
-  report_text = check_run(streets, list, records, exit_code: 1)
-  expect report_text.starts_with("Ambiguous lines, not assigned (1)\n  line 2: {list.lines()[1]}")
+  opening = "Ambiguous lines, not assigned (1)\n  line 2: {list.lines()[1]}"
+  expect_run(streets, list, records, exit_code: 1, opening)
 }
 
 test "a halfway line with a house number is told to use a range" with scenarios {
@@ -699,13 +642,10 @@ test "a halfway line with a house number is told to use a range" with scenarios 
   records = """
     E1,Elm St,left,odd,0,400,unscheduled,,
     E1,Elm St,right,even,0,400,unscheduled,,
-    F1,First Ave,left,,0,100,unscheduled,,
-    F1,First Ave,right,,0,100,unscheduled,,
-    S1,Second Ave,left,,0,100,unscheduled,,
-    S1,Second Ave,right,,0,100,unscheduled,,
     """
-  report_text = check_run(streets, list, records, exit_code: 1)
-  expect report_text.count("Write a range of numbers") == 2
+  opening = "Other lines not assigned (2)"
+  mentions = [("Write a range of numbers", 2)]
+  expect_run(streets, list, records, exit_code: 1, opening, mentions)
 }
 
 test "a halfway line is ambiguous if its stretch is, even beyond the half" with scenarios {
@@ -726,13 +666,8 @@ test "a halfway line is ambiguous if its stretch is, even beyond the half" with 
     E2,Elm St,right,even,0,200,unscheduled,,
     E3,Elm St,left,odd,0,300,unscheduled,,
     E3,Elm St,right,even,0,300,unscheduled,,
-    F1,First Ave,left,,0,100,unscheduled,,
-    F1,First Ave,right,,0,100,unscheduled,,
-    T1,Third Ave,left,,0,100,unscheduled,,
-    T1,Third Ave,right,,0,100,unscheduled,,
     """
-  report_text = check_run(streets, list, records, exit_code: 1)
-  expect report_text.starts_with("Ambiguous lines, not assigned (1)\n")
+  expect_run(streets, list, records, exit_code: 1, opening: "Ambiguous lines, not assigned (1)")
 }
 
 test "a line may start at Halfway Road" with scenarios {
@@ -753,14 +688,8 @@ test "a line may start at Halfway Road" with scenarios {
     E1,Elm St,right,even,200,400,scheduled,Tuesdays,2
     E2,Elm St,left,odd,0,300,scheduled,Mondays,1
     E2,Elm St,right,even,0,300,unscheduled,,
-    F1,First Ave,left,,0,100,unscheduled,,
-    F1,First Ave,right,,0,100,unscheduled,,
-    H1,Halfway Rd,left,,0,100,unscheduled,,
-    H1,Halfway Rd,right,,0,100,unscheduled,,
-    S1,Second Ave,left,,0,100,unscheduled,,
-    S1,Second Ave,right,,0,100,unscheduled,,
     """
-  _ = check_run(streets, list, records, exit_code: 0)
+  expect_run(streets, list, records, exit_code: 0, opening: "Unswept gaps (6)")
 }
 
 test "the end of a street with a turning circle is refused" with scenarios {
@@ -783,12 +712,8 @@ test "the end of a street with a turning circle is refused" with scenarios {
     E2,Elm St,right,even,0,300,scheduled,Fridays,3
     E3,Elm St,left,odd,0,150,unscheduled,,
     E3,Elm St,right,even,0,150,scheduled,Fridays,3
-    M1,Main St,left,,0,100,unscheduled,,
-    M1,Main St,right,,0,100,unscheduled,,
-    F1,First Ave,left,,0,100,unscheduled,,
-    F1,First Ave,right,,0,100,unscheduled,,
     """
-  expect_run(streets, list, records, exit_code: 1, heading: "Ambiguous lines, not assigned (2)")
+  expect_run(streets, list, records, exit_code: 1, opening: "Ambiguous lines, not assigned (2)")
 }
 
 test "the dead end is refused where two blocks make a turning circle" with scenarios {
@@ -812,10 +737,8 @@ test "the dead end is refused where two blocks make a turning circle" with scena
     E3,Elm St,right,even,0,75,unscheduled,,
     E4,Elm St,left,even,0,75,unscheduled,,
     E4,Elm St,right,odd,0,75,unscheduled,,
-    F1,First Ave,left,,0,100,unscheduled,,
-    F1,First Ave,right,,0,100,unscheduled,,
     """
-  expect_run(streets, list, records, exit_code: 1, heading: "Ambiguous lines, not assigned (1)")
+  expect_run(streets, list, records, exit_code: 1, opening: "Ambiguous lines, not assigned (1)")
 }
 
 test "a loop that another street meets refuses the end, but not the dead end" with scenarios {
@@ -840,12 +763,8 @@ test "a loop that another street meets refuses the end, but not the dead end" wi
     E3,Elm St,right,even,0,75,unscheduled,,
     E4,Elm St,left,even,0,75,unscheduled,,
     E4,Elm St,right,odd,0,75,unscheduled,,
-    F1,First Ave,left,,0,100,unscheduled,,
-    F1,First Ave,right,,0,100,unscheduled,,
-    S1,Second Ave,left,,0,100,unscheduled,,
-    S1,Second Ave,right,,0,100,unscheduled,,
     """
-  expect_run(streets, list, records, exit_code: 1, heading: "Ambiguous lines, not assigned (1)")
+  expect_run(streets, list, records, exit_code: 1, opening: "Ambiguous lines, not assigned (1)")
 }
 
 test "weeks that come after their day are refused" with scenarios {
@@ -865,7 +784,7 @@ test "weeks that come after their day are refused" with scenarios {
     E1,Elm St,right,even,0,200,scheduled,Tuesdays and first and third Fridays,5
     E1,Elm St,right,even,200,400,scheduled,first Mondays and third Thursdays,6
     """
-  expect_run(streets, list, records, exit_code: 1, heading: "Other lines not assigned (4)")
+  expect_run(streets, list, records, exit_code: 1, opening: "Other lines not assigned (4)")
 }
 
 test "a name that fits a second place beyond a break is refused" with scenarios {
@@ -898,16 +817,9 @@ test "a name that fits a second place beyond a break is refused" with scenarios 
     E2,Elm St,right,even,0,400,scheduled,Wednesdays,5
     E3,Elm St,left,odd,0,400,unscheduled,,
     E3,Elm St,right,even,0,400,scheduled,Thursdays,6
-    O1,Oak Ct,left,,0,100,unscheduled,,
-    O1,Oak Ct,right,,0,100,unscheduled,,
-    F1,First Ave,left,,0,100,unscheduled,,
-    F1,First Ave,right,,0,100,unscheduled,,
-    O2,Oak Ave,left,,0,100,unscheduled,,
-    O2,Oak Ave,right,,0,100,unscheduled,,
     """
-  options = "--landmarks landmarks.csv --jog 500"
-  report_text = check_run(streets, list, records, exit_code: 1, options, landmarks)
-  expect report_text.starts_with("Ambiguous lines, not assigned (3)\n")
+  opening = "Ambiguous lines, not assigned (3)"
+  expect_run(streets, list, records, exit_code: 1, opening, landmarks: landmarks, jog: 500)
 }
 
 test "cross streets after a comma aren't taken for weeks" with scenarios {
@@ -933,16 +845,8 @@ test "cross streets after a comma aren't taken for weeks" with scenarios {
     E2,Elm St,right,even,0,400,unscheduled,,
     E3,Elm St,left,odd,0,400,unscheduled,,
     E3,Elm St,right,even,0,400,scheduled,"first, third and fifth Mondays",4
-    A1,First Ave,left,,0,100,unscheduled,,
-    A1,First Ave,right,,0,100,unscheduled,,
-    A2,Second Ave,left,,0,100,unscheduled,,
-    A2,Second Ave,right,,0,100,unscheduled,,
-    A3,Third Ave,left,,0,100,unscheduled,,
-    A3,Third Ave,right,,0,100,unscheduled,,
-    A4,Fourth Ave,left,,0,100,unscheduled,,
-    A4,Fourth Ave,right,,0,100,unscheduled,,
     """
-  expect_run(streets, list, records, exit_code: 1, heading: "Other lines not assigned (2)")
+  expect_run(streets, list, records, exit_code: 1, opening: "Other lines not assigned (2)")
 }
 
 test "a range that's written with dots is refused" with scenarios {
@@ -962,5 +866,5 @@ test "a range that's written with dots is refused" with scenarios {
     E1,Elm St,right,even,0,200,scheduled,Mondays and Fridays,5
     E1,Elm St,right,even,200,400,scheduled,"Mondays, Tuesdays, Wednesdays, Thursdays and Fridays",6
     """
-  expect_run(streets, list, records, exit_code: 1, heading: "Other lines not assigned (4)")
+  expect_run(streets, list, records, exit_code: 1, opening: "Other lines not assigned (4)")
 }
