@@ -20,83 +20,10 @@ fn refused(message: Str) -> CommandResult {
   CommandResult { exit_code: 2, stderr: "curbs: {message}\n" }
 }
 
-test "the spec's example" with scenarios {
-  with_tool(() => {
-    ran = run_command(command)
-    expect ran.exit_code == 0
-    expect ran.stdout.lines()[1..6] == [
-      "E1,Elm St,left,odd,0,500,scheduled,second Tuesdays,1",
-      "E1,Elm St,right,even,0,500,unscheduled,,",
-      "E2,Elm St,left,even,0,400,unscheduled,,",
-      "E2,Elm St,right,odd,0,150,unscheduled,,",
-      "E2,Elm St,right,odd,150,400,scheduled,second Tuesdays,1",
-    ]
-    expect ran.stderr.ends_with("750 ft scheduled, 6350 ft unscheduled, 0 ft in conflict.\n")
-
-    expect run_command("{command} --out curbs.csv") == CommandResult { stderr: ran.stderr }
-    expect read_file("curbs.csv") == ran.stdout
-  })
-}
-
-test "the records are still written when a line is refused" with scenarios {
-  with_tool(() => {
-    clean = run_command(command)
-    write_file("list.txt", spec_line + "Oak, odd, First to Second, Mondays\n")
-    ran = run_command(command)
-    expect ran.exit_code == 1 and ran.stdout == clean.stdout
-    expect ran.stderr.starts_with("Ambiguous lines, not assigned (1)\n  line 2: Oak")
-  })
-}
-
-test "the report passes none of the list's control characters to the terminal" with scenarios {
-  with_tool(() => {
-    write_file("list.txt", "Elm\u{1b}[2J\tSt\n")
-    expect run_command(command).stderr.contains("line 1: Elm\u{fffd}[2J\tSt\n")
-  })
-}
-
-test "bad input leaves the old records alone" with scenarios {
-  with_tool(() => {
-    expect run_command("x list.txt -o curbs.csv") == refused("x: no such file or folder")
-    expect run_command("list.txt streets.csv -o curbs.csv")
-      == refused("list.txt: line 1: there's no column named segment")
-    write_file("list.txt", [u8(0xff)])
-    expect run_command("{command} -o curbs.csv") == refused("list.txt: isn't UTF-8 text")
-    write_file("landmarks.csv", "name,segment,offset_ft\ngate,Z9,0\n")
-    expect run_command("{command} -o curbs.csv")
-      == refused("landmarks.csv: line 2: the network has no segment Z9")
-    expect read_file("curbs.csv") == "last year's records\n"
-  })
-}
-
-test "the records never overwrite an input" with scenarios {
-  input = each("streets.csv", "list.txt", "landmarks.csv")
-  with_tool(() => {
-    expect run_command("{command} -o ./{input}") == refused("--out would overwrite {input}")
-  })
-}
-
-test "records that can't be written have their own exit code" with scenarios {
-  with_tool(() => {
-    expect run_command("{command} -o nowhere/curbs.csv").exit_code == 3
-  })
-}
-
-test "whatever fails, the records are the old ones or the new ones" with scenarios {
-  with_tool(() => check_all_or_nothing("{command} -o curbs.csv"))
-}
-
-test "a reader that goes away ends the tool with 141" with scenarios {
-  with_tool(() => {
-    process = scenarios.start_command(command)
-    process.close_output()
-    expect process.wait_for_exit(1m) == 141
-  })
-}
-
 // Runs the tool, and checks all of its records and its exit code. The tables are given without
 // their headers, and `records` may leave out unswept blocks, as `with_unswept_blocks` says. The
-// report has to start with `opening`, and have each phrase of `mentions` that many times.
+// report has to start with `opening`, which has at least its whole first line, and to have each
+// phrase of `mentions` that many times.
 fn expect_run(
   streets: Str,
   list: Str,
@@ -146,46 +73,106 @@ fn with_unswept_blocks(streets: Str, records: Str) -> Text {
   rows
 }
 
-test "the end of a street that jogs is refused" with scenarios {
-  streets = """
-    E1,Elm St,1,2,400,101,199,100,198
-    E2,Elm St,3,4,300,201,299,200,298
-    F1,1st Ave,1,5,200,,,,
-    S1,2nd Ave,2,3,60,,,,
-    """
-  list = """
-    Elm Street, odd side, from First to the end, Mondays
-    Elm Street, even side, whole street, Tuesdays
-    """
-  records = """
-    E1,Elm St,left,odd,0,400,unscheduled,,
-    E1,Elm St,right,even,0,400,scheduled,Tuesdays,2
-    E2,Elm St,left,odd,0,300,unscheduled,,
-    E2,Elm St,right,even,0,300,scheduled,Tuesdays,2
-    """
-  expect_run(streets, list, records, exit_code: 1, opening: "Ambiguous lines, not assigned (1)")
+// The command: its options, its files and its exit codes.
+
+test "the spec's example" with scenarios {
+  with_tool(() => {
+    ran = run_command(command)
+    expect ran.exit_code == 0
+    expect ran.stdout.lines()[1..6] == [
+      "E1,Elm St,left,odd,0,500,scheduled,second Tuesdays,1",
+      "E1,Elm St,right,even,0,500,unscheduled,,",
+      "E2,Elm St,left,even,0,400,unscheduled,,",
+      "E2,Elm St,right,odd,0,150,unscheduled,,",
+      "E2,Elm St,right,odd,150,400,scheduled,second Tuesdays,1",
+    ]
+    expect ran.stderr.ends_with("750 ft scheduled, 6350 ft unscheduled, 0 ft in conflict.\n")
+
+    expect run_command("{command} --out curbs.csv") == CommandResult { stderr: ran.stderr }
+    expect read_file("curbs.csv") == ran.stdout
+  })
 }
 
-test "a dead end is still found, and so is the end of a street in one part" with scenarios {
-  streets = """
-    E1,Elm St,2,1,400,198,100,199,101
-    E2,Elm St,3,4,300,201,299,200,298
-    F1,1st Ave,1,5,200,2,48,1,49
-    """
-  list = """
-    Elm Street, odd side, from First to the dead end, Mondays
-    First Avenue, even side, from Elm to the end, Fridays
-    """
-  records = """
-    E1,Elm St,left,even,0,400,unscheduled,,
-    E1,Elm St,right,odd,0,400,scheduled,Mondays,1
-    E2,Elm St,left,odd,0,300,unscheduled,,
-    E2,Elm St,right,even,0,300,unscheduled,,
-    F1,1st Ave,left,even,0,200,scheduled,Fridays,2
-    F1,1st Ave,right,odd,0,200,unscheduled,,
-    """
-  expect_run(streets, list, records, exit_code: 0, opening: "Unswept gaps (4)")
+test "the records are still written when a line is refused" with scenarios {
+  with_tool(() => {
+    clean = run_command(command)
+    write_file("list.txt", spec_line + "Oak, odd, First to Second, Mondays\n")
+    ran = run_command(command)
+    expect ran.exit_code == 1 and ran.stdout == clean.stdout
+    expect ran.stderr.starts_with("Ambiguous lines, not assigned (1)\n  line 2: Oak")
+  })
 }
+
+test "the report passes none of the list's control characters to the terminal" with scenarios {
+  with_tool(() => {
+    write_file("list.txt", "Elm\u{1b}[2J\tSt\n")
+    expect run_command(command).stderr.contains("line 1: Elm\u{fffd}[2J\tSt\n")
+  })
+}
+
+test "--jog takes a whole number of feet, and nothing else" with scenarios {
+  with_tool(() => {
+    streets = "E1,Elm St,1,2,400,,,,\nE2,Elm St,4,3,300,,,,\nS1,2nd Ave,2,3,1,,,,"
+    write_file("streets.csv", towns.header + streets)
+    write_file("list.txt", "")
+    listed = "Jogs (1)\n  2nd Ave segment S1 (Elm St to Elm St), 1 ft: Elm St jogs here\n"
+    for (option, is_jog) in [
+      ("", false),
+      ("--jog 0", false),
+      ("--jog 1", true),
+      ("--jog 99999999999999999999", true),
+    ] {
+      ran = run_command("streets.csv list.txt {option}")
+      expect ran.exit_code == 0 and ran.stderr.starts_with(listed) == is_jog
+    }
+
+    for option in ["--jog 60.5", "--jog -1", "--jog 60ft", "--jog 1e2", "--jog=", "--jog"] {
+      ran = run_command("streets.csv list.txt {option}")
+      expect ran.exit_code == 2 and ran.stdout == "" and ran.stderr.contains("--jog")
+    }
+  })
+}
+
+test "bad input leaves the old records alone" with scenarios {
+  with_tool(() => {
+    expect run_command("x list.txt -o curbs.csv") == refused("x: no such file or folder")
+    expect run_command("list.txt streets.csv -o curbs.csv")
+      == refused("list.txt: line 1: there's no column named segment")
+    write_file("list.txt", [u8(0xff)])
+    expect run_command("{command} -o curbs.csv") == refused("list.txt: isn't UTF-8 text")
+    write_file("landmarks.csv", "name,segment,offset_ft\ngate,Z9,0\n")
+    expect run_command("{command} -o curbs.csv")
+      == refused("landmarks.csv: line 2: the network has no segment Z9")
+    expect read_file("curbs.csv") == "last year's records\n"
+  })
+}
+
+test "the records never overwrite an input" with scenarios {
+  input = each("streets.csv", "list.txt", "landmarks.csv")
+  with_tool(() => {
+    expect run_command("{command} -o ./{input}") == refused("--out would overwrite {input}")
+  })
+}
+
+test "records that can't be written have their own exit code" with scenarios {
+  with_tool(() => {
+    expect run_command("{command} -o nowhere/curbs.csv").exit_code == 3
+  })
+}
+
+test "whatever fails, the records are the old ones or the new ones" with scenarios {
+  with_tool(() => check_all_or_nothing("{command} -o curbs.csv"))
+}
+
+test "a reader that goes away ends the tool with 141" with scenarios {
+  with_tool(() => {
+    process = scenarios.start_command(command)
+    process.close_output()
+    expect process.wait_for_exit(1m) == 141
+  })
+}
+
+// Schedules.
 
 test "months on only some days are refused" with scenarios {
   streets = """
@@ -204,6 +191,93 @@ test "months on only some days are refused" with scenarios {
     """
   expect_run(streets, list, records, exit_code: 1, opening: "Other lines not assigned (2)")
 }
+
+test "a 24-hour start with a pm end is refused" with scenarios {
+  streets = """
+    E1,Elm St,1,2,400,101,199,100,198
+    """
+  list = """
+    Elm Street, odd side, 101 to 149, Mon 06:00-10pm
+    Elm Street, odd side, 151 to 199, Mon 01:00-03:00pm
+    Elm Street, even side, 100 to 148, Mon 6:00-10pm
+    Elm Street, even side, 150 to 198, Mon 06:00-10am
+    """
+  records = """
+    E1,Elm St,left,odd,0,400,unscheduled,,
+    E1,Elm St,right,even,0,200,scheduled,"Mondays, 18:00-22:00",3
+    E1,Elm St,right,even,200,400,scheduled,"Mondays, 06:00-10:00",4
+    """
+  expect_run(streets, list, records, exit_code: 1, opening: "Other lines not assigned (2)")
+}
+
+test "weeks that come after their day are refused" with scenarios {
+  streets = """
+    E1,Elm St,a,b,400,101,199,100,198
+    """
+  list = """
+    Elm Street, odd side, whole street, Tuesdays, first and third, and Fridays
+    Elm Street, odd side, whole street, Tuesdays 1st & 3rd, Fridays
+    Elm Street, odd side, whole street, Tue 2nd and Fri 8-10am
+    Elm Street, odd side, whole street, Tue 2nd Fri
+    Elm Street, even side, 100 to 148, Tuesdays and 1st & 3rd Fridays
+    Elm Street, even side, 150 to 198, 1st Mon 3rd Thu
+    """
+  records = """
+    E1,Elm St,left,odd,0,400,unscheduled,,
+    E1,Elm St,right,even,0,200,scheduled,Tuesdays and first and third Fridays,5
+    E1,Elm St,right,even,200,400,scheduled,first Mondays and third Thursdays,6
+    """
+  expect_run(streets, list, records, exit_code: 1, opening: "Other lines not assigned (4)")
+}
+
+test "cross streets after a comma aren't taken for weeks" with scenarios {
+  streets = """
+    E1,Elm St,a,b,400,101,199,100,198
+    E2,Elm St,b,c,400,201,299,200,298
+    E3,Elm St,c,d,400,301,399,300,398
+    A1,First Ave,a,w,100,,,,
+    A2,Second Ave,b,x,100,,,,
+    A3,Third Ave,c,y,100,,,,
+    A4,Fourth Ave,d,z,100,,,,
+    """
+  list = """
+    Elm Street, odd side, between First and Second, Third and Fourth, Mondays
+    Elm Street, odd side, between First and Second, Third and Fourth, second Tuesdays
+    Elm Street, even side, between First and Second, third and fourth Mondays
+    Elm Street, even side, between Third and Fourth, first, third, and fifth Mondays
+    """
+  records = """
+    E1,Elm St,left,odd,0,400,unscheduled,,
+    E1,Elm St,right,even,0,400,scheduled,third and fourth Mondays,3
+    E2,Elm St,left,odd,0,400,unscheduled,,
+    E2,Elm St,right,even,0,400,unscheduled,,
+    E3,Elm St,left,odd,0,400,unscheduled,,
+    E3,Elm St,right,even,0,400,scheduled,"first, third and fifth Mondays",4
+    """
+  expect_run(streets, list, records, exit_code: 1, opening: "Other lines not assigned (2)")
+}
+
+test "a range that's written with dots is refused" with scenarios {
+  streets = """
+    E1,Elm St,a,b,400,101,199,100,198
+    """
+  list = """
+    Elm Street, odd side, whole street, Mon...Fri
+    Elm Street, odd side, whole street, Mon..Fri
+    Elm Street, odd side, whole street, Mon. . .Fri
+    Elm Street, odd side, whole street, 1st..3rd Mon
+    Elm Street, even side, 100 to 148, Mon. Fri.
+    Elm Street, even side, 150 to 198, Mon.-Fri.
+    """
+  records = """
+    E1,Elm St,left,odd,0,400,unscheduled,,
+    E1,Elm St,right,even,0,200,scheduled,Mondays and Fridays,5
+    E1,Elm St,right,even,200,400,scheduled,"Mondays, Tuesdays, Wednesdays, Thursdays and Fridays",6
+    """
+  expect_run(streets, list, records, exit_code: 1, opening: "Other lines not assigned (4)")
+}
+
+// House numbers.
 
 test "numbers that may be cross streets are refused" with scenarios {
   streets = """
@@ -273,23 +347,7 @@ test "the whole of two streets with one name is refused" with scenarios {
   expect_run(streets, list, records, exit_code: 1, opening: "Ambiguous lines, not assigned (1)")
 }
 
-test "a 24-hour start with a pm end is refused" with scenarios {
-  streets = """
-    E1,Elm St,1,2,400,101,199,100,198
-    """
-  list = """
-    Elm Street, odd side, 101 to 149, Mon 06:00-10pm
-    Elm Street, odd side, 151 to 199, Mon 01:00-03:00pm
-    Elm Street, even side, 100 to 148, Mon 6:00-10pm
-    Elm Street, even side, 150 to 198, Mon 06:00-10am
-    """
-  records = """
-    E1,Elm St,left,odd,0,400,unscheduled,,
-    E1,Elm St,right,even,0,200,scheduled,"Mondays, 18:00-22:00",3
-    E1,Elm St,right,even,200,400,scheduled,"Mondays, 06:00-10:00",4
-    """
-  expect_run(streets, list, records, exit_code: 1, opening: "Other lines not assigned (2)")
-}
+// Blocks with no numbers.
 
 test "a bridge takes its sides from its neighbors" with scenarios {
   streets = """
@@ -376,85 +434,160 @@ test "sides carry along a run of blocks, as far as a fork" with scenarios {
   expect_run(streets, list, records, exit_code: 1, opening, mentions)
 }
 
-test "--jog takes a whole number of feet, and nothing else" with scenarios {
-  with_tool(() => {
-    streets = "E1,Elm St,1,2,400,,,,\nE2,Elm St,4,3,300,,,,\nS1,2nd Ave,2,3,1,,,,"
-    write_file("streets.csv", towns.header + streets)
-    write_file("list.txt", "")
-    listed = "Jogs (1)\n  2nd Ave segment S1 (Elm St to Elm St), 1 ft: Elm St jogs here\n"
-    for (option, is_jog) in [
-      ("", false),
-      ("--jog 0", false),
-      ("--jog 1", true),
-      ("--jog 99999999999999999999", true),
-    ] {
-      ran = run_command("streets.csv list.txt {option}")
-      expect ran.exit_code == 0 and ran.stderr.starts_with(listed) == is_jog
-    }
+// Ends, loops and breaks.
 
-    for option in ["--jog 60.5", "--jog -1", "--jog 60ft", "--jog 1e2", "--jog=", "--jog"] {
-      ran = run_command("streets.csv list.txt {option}")
-      expect ran.exit_code == 2 and ran.stdout == "" and ran.stderr.contains("--jog")
-    }
-  })
-}
-
-test "a jog can make a line ambiguous, and carries no sides" with scenarios {
+test "a dead end is still found, and so is the end of a street in one part" with scenarios {
   streets = """
-    E1,Elm St,1,2,400,101,199,100,198
-    E2,Elm St,2,3,300,201,299,200,298
-    E3,Elm St,4,5,250,,,,
-    F1,1st Ave,1,6,200,,,,
-    S1,2nd Ave,3,4,60,,,,
-    T1,3rd Ave,5,7,200,,,,
-    O1,Oak Cir,2,5,900,,,,
+    E1,Elm St,2,1,400,198,100,199,101
+    E2,Elm St,3,4,300,201,299,200,298
+    F1,1st Ave,1,5,200,2,48,1,49
     """
   list = """
-    Elm Street, both sides, from First to Oak, Mondays
-    Elm Street, odd side, from First to Third, Tuesdays
-    Elm Street, both sides, from 249 to Third, Fridays
+    Elm Street, odd side, from First to the dead end, Mondays
+    First Avenue, even side, from Elm to the end, Fridays
     """
   records = """
-    E1,Elm St,left,odd,0,400,unscheduled,,
-    E1,Elm St,right,even,0,400,unscheduled,,
-    E2,Elm St,left,odd,0,144,unscheduled,,
-    E2,Elm St,left,odd,144,300,scheduled,Fridays,3
-    E2,Elm St,right,even,0,144,unscheduled,,
-    E2,Elm St,right,even,144,300,scheduled,Fridays,3
-    E3,Elm St,left,,0,250,scheduled,Fridays,3
-    E3,Elm St,right,,0,250,scheduled,Fridays,3
+    E1,Elm St,left,even,0,400,unscheduled,,
+    E1,Elm St,right,odd,0,400,scheduled,Mondays,1
+    E2,Elm St,left,odd,0,300,unscheduled,,
+    E2,Elm St,right,even,0,300,unscheduled,,
+    F1,1st Ave,left,even,0,200,scheduled,Fridays,2
+    F1,1st Ave,right,odd,0,200,unscheduled,,
     """
-  opening = "Ambiguous lines, not assigned (2)"
-  expect_run(streets, list, records, exit_code: 1, opening, jog: 100)
+  expect_run(streets, list, records, exit_code: 0, opening: "Unswept gaps (4)")
 }
 
-test "there's no jog between parts that share a house number" with scenarios {
+test "the end of a street that jogs is refused" with scenarios {
   streets = """
     E1,Elm St,1,2,400,101,199,100,198
     E2,Elm St,3,4,300,201,299,200,298
-    E3,Elm St,5,6,300,299,399,300,398
-    F1,1st Ave,1,7,200,,,,
-    S1,2nd Ave,3,2,60,,,,
-    T1,3rd Ave,4,5,40,,,,
+    F1,1st Ave,1,5,200,,,,
+    S1,2nd Ave,2,3,60,,,,
     """
   list = """
-    Elm Street, odd side, from First to 249, Mondays
-    Elm Street, even side, from First to the dead end, Tuesdays
-    Elm Street, even side, from First to the end, Fridays
+    Elm Street, odd side, from First to the end, Mondays
+    Elm Street, even side, whole street, Tuesdays
+    """
+  records = """
+    E1,Elm St,left,odd,0,400,unscheduled,,
+    E1,Elm St,right,even,0,400,scheduled,Tuesdays,2
+    E2,Elm St,left,odd,0,300,unscheduled,,
+    E2,Elm St,right,even,0,300,scheduled,Tuesdays,2
+    """
+  expect_run(streets, list, records, exit_code: 1, opening: "Ambiguous lines, not assigned (1)")
+}
+
+test "the end of a street with a turning circle is refused" with scenarios {
+  streets = """
+    E1,Elm St,a,b,400,101,199,100,198
+    E2,Elm St,b,c,300,201,249,200,248
+    E3,Elm St,c,c,150,251,259,,
+    M1,Main St,a,x,100,,,,
+    F1,First Ave,b,y,100,,,,
+    """
+  list = """
+    Elm Street, odd side, from First to the end, Mondays
+    Elm Street, odd side, from First halfway to the end, Tuesdays
+    Elm Street, even side, whole street, Fridays
+    """
+  records = """
+    E1,Elm St,left,odd,0,400,unscheduled,,
+    E1,Elm St,right,even,0,400,scheduled,Fridays,3
+    E2,Elm St,left,odd,0,300,unscheduled,,
+    E2,Elm St,right,even,0,300,scheduled,Fridays,3
+    E3,Elm St,left,odd,0,150,unscheduled,,
+    E3,Elm St,right,even,0,150,scheduled,Fridays,3
+    """
+  expect_run(streets, list, records, exit_code: 1, opening: "Ambiguous lines, not assigned (2)")
+}
+
+test "the dead end is refused where two blocks make a turning circle" with scenarios {
+  streets = """
+    E1,Elm St,a,b,400,101,199,100,198
+    E2,Elm St,b,c,300,201,249,200,248
+    E3,Elm St,c,d,75,251,255,,
+    E4,Elm St,c,d,75,,,259,257
+    F1,First Ave,b,y,100,,,,
+    """
+  list = """
+    Elm Street, odd side, from the dead end to First, Mondays
+    Elm Street, even side, 100 to 198, Fridays
+    """
+  records = """
+    E1,Elm St,left,odd,0,400,unscheduled,,
+    E1,Elm St,right,even,0,400,scheduled,Fridays,2
+    E2,Elm St,left,odd,0,300,unscheduled,,
+    E2,Elm St,right,even,0,300,unscheduled,,
+    E3,Elm St,left,odd,0,75,unscheduled,,
+    E3,Elm St,right,even,0,75,unscheduled,,
+    E4,Elm St,left,even,0,75,unscheduled,,
+    E4,Elm St,right,odd,0,75,unscheduled,,
+    """
+  expect_run(streets, list, records, exit_code: 1, opening: "Ambiguous lines, not assigned (1)")
+}
+
+test "a loop that another street meets refuses the end, but not the dead end" with scenarios {
+  streets = """
+    E1,Elm St,a,b,400,101,199,100,198
+    E2,Elm St,b,c,300,201,249,200,248
+    E3,Elm St,c,d,75,251,255,,
+    E4,Elm St,c,d,75,,,259,257
+    F1,First Ave,b,y,100,,,,
+    S1,Second Ave,d,z,100,,,,
+    """
+  list = """
+    Elm Street, odd side, from the dead end to First, Mondays
+    Elm Street, even side, from the end to First, Fridays
     """
   records = """
     E1,Elm St,left,odd,0,400,scheduled,Mondays,1
     E1,Elm St,right,even,0,400,unscheduled,,
-    E2,Elm St,left,odd,0,150,scheduled,Mondays,1
-    E2,Elm St,left,odd,150,300,unscheduled,,
+    E2,Elm St,left,odd,0,300,unscheduled,,
     E2,Elm St,right,even,0,300,unscheduled,,
-    E3,Elm St,left,odd,0,300,unscheduled,,
-    E3,Elm St,right,even,0,300,unscheduled,,
+    E3,Elm St,left,odd,0,75,unscheduled,,
+    E3,Elm St,right,even,0,75,unscheduled,,
+    E4,Elm St,left,even,0,75,unscheduled,,
+    E4,Elm St,right,odd,0,75,unscheduled,,
     """
-  opening = "Ambiguous lines, not assigned (1)"
-  mentions = [("Jogs (1)\n  2nd Ave segment S1 ", 1)]
-  expect_run(streets, list, records, exit_code: 1, opening, mentions, jog: 100)
+  expect_run(streets, list, records, exit_code: 1, opening: "Ambiguous lines, not assigned (1)")
 }
+
+test "a name that fits a second place beyond a break is refused" with scenarios {
+  streets = """
+    E1,Elm St,a,b,400,101,199,100,198
+    E2,Elm St,b,c,400,201,299,200,298
+    E3,Elm St,d,e,400,301,399,300,398
+    O1,Oak Ct,a,x,100,,,,
+    F1,First Ave,b,y,100,,,,
+    O2,Oak Ave,e,z,100,,,,
+    """
+  landmarks = """
+    the bridge,E1,100
+    the bridge,E3,200
+    the tracks,E2,400
+    the tracks,E3,0
+    """
+  list = """
+    Elm Street, odd side, from First to Oak, Mondays
+    Elm Street, odd side, from Oak halfway to First, Mondays
+    Elm Street, odd side, from First to the bridge, Mondays
+    Elm Street, even side, from First to Oak Ct, Tuesdays
+    Elm Street, even side, from First to the tracks, Wednesdays
+    Elm Street, even side, from the dead end to Oak Ave, Thursdays
+    """
+  records = """
+    E1,Elm St,left,odd,0,400,unscheduled,,
+    E1,Elm St,right,even,0,400,scheduled,Tuesdays,4
+    E2,Elm St,left,odd,0,400,unscheduled,,
+    E2,Elm St,right,even,0,400,scheduled,Wednesdays,5
+    E3,Elm St,left,odd,0,400,unscheduled,,
+    E3,Elm St,right,even,0,400,scheduled,Thursdays,6
+    """
+  opening = "Ambiguous lines, not assigned (3)"
+  expect_run(streets, list, records, exit_code: 1, opening, landmarks: landmarks, jog: 500)
+}
+
+// Jogs.
 
 test "a line runs through a jog to the end" with scenarios {
   streets = """
@@ -519,6 +652,65 @@ test "a block that's a foot too long isn't a jog, and both refusals mention --jo
   mentions = [("--jog", 2), ("Jogs", 0)]
   expect_run(streets, list, records, exit_code: 1, opening, mentions, jog: 59)
 }
+
+test "there's no jog between parts that share a house number" with scenarios {
+  streets = """
+    E1,Elm St,1,2,400,101,199,100,198
+    E2,Elm St,3,4,300,201,299,200,298
+    E3,Elm St,5,6,300,299,399,300,398
+    F1,1st Ave,1,7,200,,,,
+    S1,2nd Ave,3,2,60,,,,
+    T1,3rd Ave,4,5,40,,,,
+    """
+  list = """
+    Elm Street, odd side, from First to 249, Mondays
+    Elm Street, even side, from First to the dead end, Tuesdays
+    Elm Street, even side, from First to the end, Fridays
+    """
+  records = """
+    E1,Elm St,left,odd,0,400,scheduled,Mondays,1
+    E1,Elm St,right,even,0,400,unscheduled,,
+    E2,Elm St,left,odd,0,150,scheduled,Mondays,1
+    E2,Elm St,left,odd,150,300,unscheduled,,
+    E2,Elm St,right,even,0,300,unscheduled,,
+    E3,Elm St,left,odd,0,300,unscheduled,,
+    E3,Elm St,right,even,0,300,unscheduled,,
+    """
+  opening = "Ambiguous lines, not assigned (1)"
+  mentions = [("Jogs (1)\n  2nd Ave segment S1 ", 1)]
+  expect_run(streets, list, records, exit_code: 1, opening, mentions, jog: 100)
+}
+
+test "a jog can make a line ambiguous, and carries no sides" with scenarios {
+  streets = """
+    E1,Elm St,1,2,400,101,199,100,198
+    E2,Elm St,2,3,300,201,299,200,298
+    E3,Elm St,4,5,250,,,,
+    F1,1st Ave,1,6,200,,,,
+    S1,2nd Ave,3,4,60,,,,
+    T1,3rd Ave,5,7,200,,,,
+    O1,Oak Cir,2,5,900,,,,
+    """
+  list = """
+    Elm Street, both sides, from First to Oak, Mondays
+    Elm Street, odd side, from First to Third, Tuesdays
+    Elm Street, both sides, from 249 to Third, Fridays
+    """
+  records = """
+    E1,Elm St,left,odd,0,400,unscheduled,,
+    E1,Elm St,right,even,0,400,unscheduled,,
+    E2,Elm St,left,odd,0,144,unscheduled,,
+    E2,Elm St,left,odd,144,300,scheduled,Fridays,3
+    E2,Elm St,right,even,0,144,unscheduled,,
+    E2,Elm St,right,even,144,300,scheduled,Fridays,3
+    E3,Elm St,left,,0,250,scheduled,Fridays,3
+    E3,Elm St,right,,0,250,scheduled,Fridays,3
+    """
+  opening = "Ambiguous lines, not assigned (2)"
+  expect_run(streets, list, records, exit_code: 1, opening, jog: 100)
+}
+
+// Halfway lines.
 
 test "a line stops halfway along a block" with scenarios {
   streets = """
@@ -608,6 +800,28 @@ test "a half may start at a landmark or the end" with scenarios {
   expect_run(streets, list, records, exit_code: 0, opening, landmarks: "the school,E1,100")
 }
 
+test "a line may start at Halfway Road" with scenarios {
+  streets = """
+    E1,Elm St,a,b,400,101,199,100,198
+    E2,Elm St,b,c,300,201,299,200,298
+    F1,First Ave,a,ax,100,,,,
+    H1,Halfway Rd,b,bx,100,,,,
+    S1,Second Ave,c,cx,100,,,,
+    """
+  list = """
+    Elm, odd side, from Halfway to Second, Mondays
+    Elm, even side, from Halfway halfway to First, Tuesdays
+    """
+  records = """
+    E1,Elm St,left,odd,0,400,unscheduled,,
+    E1,Elm St,right,even,0,200,unscheduled,,
+    E1,Elm St,right,even,200,400,scheduled,Tuesdays,2
+    E2,Elm St,left,odd,0,300,scheduled,Mondays,1
+    E2,Elm St,right,even,0,300,unscheduled,,
+    """
+  expect_run(streets, list, records, exit_code: 0, opening: "Unswept gaps (6)")
+}
+
 test "unsettled sides refuse only the half that takes them in" with scenarios {
   streets = """
     E1,Elm St,a,b,300,101,199,100,198
@@ -668,203 +882,4 @@ test "a halfway line is ambiguous if its stretch is, even beyond the half" with 
     E3,Elm St,right,even,0,300,unscheduled,,
     """
   expect_run(streets, list, records, exit_code: 1, opening: "Ambiguous lines, not assigned (1)")
-}
-
-test "a line may start at Halfway Road" with scenarios {
-  streets = """
-    E1,Elm St,a,b,400,101,199,100,198
-    E2,Elm St,b,c,300,201,299,200,298
-    F1,First Ave,a,ax,100,,,,
-    H1,Halfway Rd,b,bx,100,,,,
-    S1,Second Ave,c,cx,100,,,,
-    """
-  list = """
-    Elm, odd side, from Halfway to Second, Mondays
-    Elm, even side, from Halfway halfway to First, Tuesdays
-    """
-  records = """
-    E1,Elm St,left,odd,0,400,unscheduled,,
-    E1,Elm St,right,even,0,200,unscheduled,,
-    E1,Elm St,right,even,200,400,scheduled,Tuesdays,2
-    E2,Elm St,left,odd,0,300,scheduled,Mondays,1
-    E2,Elm St,right,even,0,300,unscheduled,,
-    """
-  expect_run(streets, list, records, exit_code: 0, opening: "Unswept gaps (6)")
-}
-
-test "the end of a street with a turning circle is refused" with scenarios {
-  streets = """
-    E1,Elm St,a,b,400,101,199,100,198
-    E2,Elm St,b,c,300,201,249,200,248
-    E3,Elm St,c,c,150,251,259,,
-    M1,Main St,a,x,100,,,,
-    F1,First Ave,b,y,100,,,,
-    """
-  list = """
-    Elm Street, odd side, from First to the end, Mondays
-    Elm Street, odd side, from First halfway to the end, Tuesdays
-    Elm Street, even side, whole street, Fridays
-    """
-  records = """
-    E1,Elm St,left,odd,0,400,unscheduled,,
-    E1,Elm St,right,even,0,400,scheduled,Fridays,3
-    E2,Elm St,left,odd,0,300,unscheduled,,
-    E2,Elm St,right,even,0,300,scheduled,Fridays,3
-    E3,Elm St,left,odd,0,150,unscheduled,,
-    E3,Elm St,right,even,0,150,scheduled,Fridays,3
-    """
-  expect_run(streets, list, records, exit_code: 1, opening: "Ambiguous lines, not assigned (2)")
-}
-
-test "the dead end is refused where two blocks make a turning circle" with scenarios {
-  streets = """
-    E1,Elm St,a,b,400,101,199,100,198
-    E2,Elm St,b,c,300,201,249,200,248
-    E3,Elm St,c,d,75,251,255,,
-    E4,Elm St,c,d,75,,,259,257
-    F1,First Ave,b,y,100,,,,
-    """
-  list = """
-    Elm Street, odd side, from the dead end to First, Mondays
-    Elm Street, even side, 100 to 198, Fridays
-    """
-  records = """
-    E1,Elm St,left,odd,0,400,unscheduled,,
-    E1,Elm St,right,even,0,400,scheduled,Fridays,2
-    E2,Elm St,left,odd,0,300,unscheduled,,
-    E2,Elm St,right,even,0,300,unscheduled,,
-    E3,Elm St,left,odd,0,75,unscheduled,,
-    E3,Elm St,right,even,0,75,unscheduled,,
-    E4,Elm St,left,even,0,75,unscheduled,,
-    E4,Elm St,right,odd,0,75,unscheduled,,
-    """
-  expect_run(streets, list, records, exit_code: 1, opening: "Ambiguous lines, not assigned (1)")
-}
-
-test "a loop that another street meets refuses the end, but not the dead end" with scenarios {
-  streets = """
-    E1,Elm St,a,b,400,101,199,100,198
-    E2,Elm St,b,c,300,201,249,200,248
-    E3,Elm St,c,d,75,251,255,,
-    E4,Elm St,c,d,75,,,259,257
-    F1,First Ave,b,y,100,,,,
-    S1,Second Ave,d,z,100,,,,
-    """
-  list = """
-    Elm Street, odd side, from the dead end to First, Mondays
-    Elm Street, even side, from the end to First, Fridays
-    """
-  records = """
-    E1,Elm St,left,odd,0,400,scheduled,Mondays,1
-    E1,Elm St,right,even,0,400,unscheduled,,
-    E2,Elm St,left,odd,0,300,unscheduled,,
-    E2,Elm St,right,even,0,300,unscheduled,,
-    E3,Elm St,left,odd,0,75,unscheduled,,
-    E3,Elm St,right,even,0,75,unscheduled,,
-    E4,Elm St,left,even,0,75,unscheduled,,
-    E4,Elm St,right,odd,0,75,unscheduled,,
-    """
-  expect_run(streets, list, records, exit_code: 1, opening: "Ambiguous lines, not assigned (1)")
-}
-
-test "weeks that come after their day are refused" with scenarios {
-  streets = """
-    E1,Elm St,a,b,400,101,199,100,198
-    """
-  list = """
-    Elm Street, odd side, whole street, Tuesdays, first and third, and Fridays
-    Elm Street, odd side, whole street, Tuesdays 1st & 3rd, Fridays
-    Elm Street, odd side, whole street, Tue 2nd and Fri 8-10am
-    Elm Street, odd side, whole street, Tue 2nd Fri
-    Elm Street, even side, 100 to 148, Tuesdays and 1st & 3rd Fridays
-    Elm Street, even side, 150 to 198, 1st Mon 3rd Thu
-    """
-  records = """
-    E1,Elm St,left,odd,0,400,unscheduled,,
-    E1,Elm St,right,even,0,200,scheduled,Tuesdays and first and third Fridays,5
-    E1,Elm St,right,even,200,400,scheduled,first Mondays and third Thursdays,6
-    """
-  expect_run(streets, list, records, exit_code: 1, opening: "Other lines not assigned (4)")
-}
-
-test "a name that fits a second place beyond a break is refused" with scenarios {
-  streets = """
-    E1,Elm St,a,b,400,101,199,100,198
-    E2,Elm St,b,c,400,201,299,200,298
-    E3,Elm St,d,e,400,301,399,300,398
-    O1,Oak Ct,a,x,100,,,,
-    F1,First Ave,b,y,100,,,,
-    O2,Oak Ave,e,z,100,,,,
-    """
-  landmarks = """
-    the bridge,E1,100
-    the bridge,E3,200
-    the tracks,E2,400
-    the tracks,E3,0
-    """
-  list = """
-    Elm Street, odd side, from First to Oak, Mondays
-    Elm Street, odd side, from Oak halfway to First, Mondays
-    Elm Street, odd side, from First to the bridge, Mondays
-    Elm Street, even side, from First to Oak Ct, Tuesdays
-    Elm Street, even side, from First to the tracks, Wednesdays
-    Elm Street, even side, from the dead end to Oak Ave, Thursdays
-    """
-  records = """
-    E1,Elm St,left,odd,0,400,unscheduled,,
-    E1,Elm St,right,even,0,400,scheduled,Tuesdays,4
-    E2,Elm St,left,odd,0,400,unscheduled,,
-    E2,Elm St,right,even,0,400,scheduled,Wednesdays,5
-    E3,Elm St,left,odd,0,400,unscheduled,,
-    E3,Elm St,right,even,0,400,scheduled,Thursdays,6
-    """
-  opening = "Ambiguous lines, not assigned (3)"
-  expect_run(streets, list, records, exit_code: 1, opening, landmarks: landmarks, jog: 500)
-}
-
-test "cross streets after a comma aren't taken for weeks" with scenarios {
-  streets = """
-    E1,Elm St,a,b,400,101,199,100,198
-    E2,Elm St,b,c,400,201,299,200,298
-    E3,Elm St,c,d,400,301,399,300,398
-    A1,First Ave,a,w,100,,,,
-    A2,Second Ave,b,x,100,,,,
-    A3,Third Ave,c,y,100,,,,
-    A4,Fourth Ave,d,z,100,,,,
-    """
-  list = """
-    Elm Street, odd side, between First and Second, Third and Fourth, Mondays
-    Elm Street, odd side, between First and Second, Third and Fourth, second Tuesdays
-    Elm Street, even side, between First and Second, third and fourth Mondays
-    Elm Street, even side, between Third and Fourth, first, third, and fifth Mondays
-    """
-  records = """
-    E1,Elm St,left,odd,0,400,unscheduled,,
-    E1,Elm St,right,even,0,400,scheduled,third and fourth Mondays,3
-    E2,Elm St,left,odd,0,400,unscheduled,,
-    E2,Elm St,right,even,0,400,unscheduled,,
-    E3,Elm St,left,odd,0,400,unscheduled,,
-    E3,Elm St,right,even,0,400,scheduled,"first, third and fifth Mondays",4
-    """
-  expect_run(streets, list, records, exit_code: 1, opening: "Other lines not assigned (2)")
-}
-
-test "a range that's written with dots is refused" with scenarios {
-  streets = """
-    E1,Elm St,a,b,400,101,199,100,198
-    """
-  list = """
-    Elm Street, odd side, whole street, Mon...Fri
-    Elm Street, odd side, whole street, Mon..Fri
-    Elm Street, odd side, whole street, Mon. . .Fri
-    Elm Street, odd side, whole street, 1st..3rd Mon
-    Elm Street, even side, 100 to 148, Mon. Fri.
-    Elm Street, even side, 150 to 198, Mon.-Fri.
-    """
-  records = """
-    E1,Elm St,left,odd,0,400,unscheduled,,
-    E1,Elm St,right,even,0,200,scheduled,Mondays and Fridays,5
-    E1,Elm St,right,even,200,400,scheduled,"Mondays, Tuesdays, Wednesdays, Thursdays and Fridays",6
-    """
-  expect_run(streets, list, records, exit_code: 1, opening: "Other lines not assigned (4)")
 }
