@@ -93,6 +93,22 @@ test "the spec's example" with scenarios {
   })
 }
 
+test "columns may come in any order, with quotes, extras and CR LF endings" with scenarios {
+  with_tool(() => {
+    columns =
+      "street,ward,length_ft,segment,to_node,from_node,right_from,right_to,left_from,left_to"
+    write_file("streets.csv", "{columns}\r\n\"King, Jr. Blvd\",3,250,K1,b,a,2,48,0,0\r\n")
+    line = "King Jr Boulevard, odd side, whole street, last Fridays"
+    write_file("list.txt", "# Ward 3\r\n\r\n{line}\r\n")
+    ran = run_command("streets.csv list.txt")
+    expect ran.stdout.lines()[1..] == [
+      `K1,"King, Jr. Blvd",left,odd,0,250,scheduled,last Fridays,3`,
+      `K1,"King, Jr. Blvd",right,even,0,250,unscheduled,,`,
+    ]
+    expect ran.exit_code == 0 and ran.stderr.starts_with("Unswept gaps (1)\n")
+  })
+}
+
 test "the records are still written when a line is refused" with scenarios {
   with_tool(() => {
     clean = run_command(command)
@@ -147,6 +163,15 @@ test "bad input leaves the old records alone" with scenarios {
   })
 }
 
+test "a segment that's listed twice is bad input" with scenarios {
+  with_tool(() => {
+    streets = "E1,Elm St,a,b,400,101,199,100,198\nE1,Elm St,b,c,300,201,299,200,298\n"
+    write_file("streets.csv", towns.header + streets)
+    expect run_command("streets.csv list.txt")
+      == refused("streets.csv: line 3: segment E1 is listed twice")
+  })
+}
+
 test "the records never overwrite an input" with scenarios {
   input = each("streets.csv", "list.txt", "landmarks.csv")
   with_tool(() => {
@@ -173,6 +198,47 @@ test "a reader that goes away ends the tool with 141" with scenarios {
 }
 
 // Schedules.
+
+test "overlapping lines conflict only if their schedules differ" with scenarios {
+  streets = """
+    E1,Elm St,a,b,400,101,199,100,198
+    """
+  list = """
+    Elm, odd, 101 to 149, Mondays
+    Elm, odd, 141 to 199, Fridays
+    Elm, even, 100 to 158, Mon; Thu
+    Elm, even, 150 to 178, Thursdays and Mondays
+    """
+  records = """
+    E1,Elm St,left,odd,0,160,scheduled,Mondays,1
+    E1,Elm St,left,odd,160,200,conflict,,1 2
+    E1,Elm St,left,odd,200,400,scheduled,Fridays,2
+    E1,Elm St,right,even,0,320,scheduled,Mondays and Thursdays,3 4
+    E1,Elm St,right,even,320,400,unscheduled,,
+    """
+  expect_run(streets, list, records, exit_code: 1, opening: "Overlaps (2)")
+}
+
+test "commas part days and weeks, and a dot ends an abbreviation" with scenarios {
+  streets = """
+    E1,Elm St,a,b,400,101,199,100,198
+    """
+  list = """
+    Elm, odd, 101 to 149, 2nd, last Fri
+    Elm, odd, 151 to 199, Mon, last Fri
+    Elm, even, 100 to 148, Tue, 2nd Fri
+    Elm, even, 150 to 198, Wed. 10 p.m.-2a.m., Apr.-Nov.
+    Elm, both, whole street, second last Friday
+    Elm, both, whole street, every second Tuesday
+    """
+  records = """
+    E1,Elm St,left,odd,0,200,scheduled,second and last Fridays,1
+    E1,Elm St,left,odd,200,400,scheduled,Mondays and last Fridays,2
+    E1,Elm St,right,even,0,200,scheduled,Tuesdays and second Fridays,3
+    E1,Elm St,right,even,200,400,scheduled,"Wednesdays, 22:00-02:00, April to November",4
+    """
+  expect_run(streets, list, records, exit_code: 1, opening: "Other lines not assigned (2)")
+}
 
 test "months on only some days are refused" with scenarios {
   streets = """
@@ -278,6 +344,30 @@ test "a range that's written with dots is refused" with scenarios {
 }
 
 // House numbers.
+
+test "a range sweeps in front of its houses, unless it may be cut short" with scenarios {
+  streets = """
+    E1,Elm St,a,b,400,101,199,100,198
+    E2,Elm St,c,b,100,204,200,205,201
+    E3,Elm St,c,d,300,301,399,,
+    """
+  list = """
+    Elm, even, the 100 block, Tuesdays
+    Elm, odd, 201 to 201, Mondays
+    Elm, both sides, the 300 block, Fridays
+    Elm, odd, 101-49, Wednesdays
+    """
+  records = """
+    E1,Elm St,left,odd,0,400,unscheduled,,
+    E1,Elm St,right,even,0,400,scheduled,Tuesdays,1
+    E2,Elm St,left,even,0,100,unscheduled,,
+    E2,Elm St,right,odd,0,67,unscheduled,,
+    E2,Elm St,right,odd,67,100,scheduled,Mondays,2
+    E3,Elm St,left,odd,0,300,scheduled,Fridays,3
+    E3,Elm St,right,even,0,300,unscheduled,,
+    """
+  expect_run(streets, list, records, exit_code: 1, opening: "Other lines not assigned (1)")
+}
 
 test "numbers that may be cross streets are refused" with scenarios {
   streets = """
@@ -587,6 +677,31 @@ test "a name that fits a second place beyond a break is refused" with scenarios 
   expect_run(streets, list, records, exit_code: 1, opening, landmarks: landmarks, jog: 500)
 }
 
+test "two landmarks named the dead end count as any other two do" with scenarios {
+  streets = """
+    E1,Elm St,a,b,400,101,199,100,198
+    E2,Elm St,c,d,300,201,299,200,298
+    F1,First Ave,a,x,100,,,,
+    """
+  landmarks = """
+    the dead end,E1,400
+    the dead end,E2,20
+    """
+  list = """
+    Elm, odd, from First to the dead end, Mondays
+    Elm, even, from First to 148, Tuesdays
+    """
+  records = """
+    E1,Elm St,left,odd,0,400,unscheduled,,
+    E1,Elm St,right,even,0,200,scheduled,Tuesdays,2
+    E1,Elm St,right,even,200,400,unscheduled,,
+    E2,Elm St,left,odd,0,300,unscheduled,,
+    E2,Elm St,right,even,0,300,unscheduled,,
+    """
+  opening = "Ambiguous lines, not assigned (1)"
+  expect_run(streets, list, records, exit_code: 1, opening, landmarks: landmarks)
+}
+
 // Jogs.
 
 test "a line runs through a jog to the end" with scenarios {
@@ -754,6 +869,30 @@ test "halves from opposite ends meet, over several blocks" with scenarios {
     E3,Elm St,right,even,0,200,scheduled,Thursdays,2
     """
   expect_run(streets, list, records, exit_code: 0, opening: "Unswept gaps (4)")
+}
+
+test "node ids settle a middle foot, and a crescent has no one half" with scenarios {
+  streets = """
+    E1,Elm St,9,10,301,101,199,100,198
+    F1,First Ave,9,x,100,,,,
+    S1,Second Ave,10,y,100,,,,
+    C1,Ash Cres,p,q,500,1,49,2,48
+    M1,Main St,p,q,200,,,,
+    """
+  list = """
+    Elm, odd, from First halfway to Second, Mondays
+    Elm, odd, from Second halfway to First, Thursdays
+    Ash, odd, from Main to Main, Fridays
+    Ash, even, from Main halfway to Main, Fridays
+    """
+  records = """
+    E1,Elm St,left,odd,0,150,scheduled,Mondays,1
+    E1,Elm St,left,odd,150,301,scheduled,Thursdays,2
+    E1,Elm St,right,even,0,301,unscheduled,,
+    C1,Ash Cres,left,odd,0,500,scheduled,Fridays,3
+    C1,Ash Cres,right,even,0,500,unscheduled,,
+    """
+  expect_run(streets, list, records, exit_code: 1, opening: "Ambiguous lines, not assigned (1)")
 }
 
 test "a jog adds no length to a half" with scenarios {
