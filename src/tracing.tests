@@ -301,3 +301,17 @@ test "a place beyond a break isn't reached just because both ends name it" {
   expect traced(town, "Elm, odd, Oak to Oak") fails Untraced.name_beyond_break(0, "Oak")
   expect traced(town, "Elm, odd, Oak Ct to Oak Ct") == ["1 left 0-40"]
 }
+
+test "a line with several faults is refused for the one that's checked first" {
+  town = railway_town(
+    ["5,Elm St,e,e,9,,,,", "6,5th Ave,a,v,9,,,,", "7,Oak Ct,a,x,9,,,,", "8,Oak Cove,c,y,9,,,,"],
+    ["gate,1,10", "gate,1,20", "gate,3,10", "end halfway,1,5"],
+  )
+  expect traced(town, "Elm, odd, the end halfway to 5") fails Untraced.halfway_or_name(_, _)
+  expect traced(town, "Elm, odd, the end to 5") fails Untraced.numbered_streets(_)
+  expect traced(town, "Elm, odd, the dead end to the end") fails Untraced.end_of_parts(_)
+  expect traced(town, "Elm, odd, Pine to the dead end") fails Untraced.end_at_loop(_, _)
+  expect traced(town, "Elm, odd, Oak to Pine") fails Untraced.unknown_place(_, _)
+  expect traced(town, "Elm, odd, the gate to Oak") fails Untraced.several_streets(_, _)
+  expect traced(town, "Elm, odd, First to the gate") fails Untraced.name_beyond_break(_, _)
+}
