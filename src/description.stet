@@ -14,39 +14,35 @@ pub type Extent =
   | numbers(low: HouseNumber, high: HouseNumber)
   | between(Place, Place)
 
+// Where a line says to sweep, along its street.
+pub data Stretch {
+  extent: Extent,
+  // The numbers at its ends, unless one has a "#". They may be cross streets' numbers.
+  bare_numbers: List<HouseNumber> = [],
+}
+
 pub data Description {
   street: Text,
   sides: Sides,
-  extent: Extent,
-  // The numbers at the stretch's ends, unless one has a "#". They may be cross streets' numbers.
-  bare_numbers: List<HouseNumber> = [],
-  // For "from A halfway to B", this is the stretch from A to B, and `extent` starts at a place
+  stretch: Stretch,
+  // For "from A halfway to B", this is the stretch from A to B, and `stretch` starts at a place
   // named "A halfway". Only the network can say which is meant.
   halved: Stretch? = none,
   schedule: Text,
 }
 
-pub data Stretch { extent: Extent, bare_numbers: List<HouseNumber> = [] }
-
 pub type Unreadable = missing_part | sides(Text) | extent(Text) | schedule(Text) | doubt(Doubt)
 
 pub fn read(line: Str) -> Description {
-  claim if succeeds { result.extent is not :between(:house(_), :house(_)) }
+  claim if succeeds { result.stretch.extent is not :between(:house(_), :house(_)) }
 
   parts = line.split(',').map(part => unicode.trim(part))
   if parts.size < 4 or parts[0].is_empty() { fail Unreadable.missing_part }
   when = parts[3..].filter(part => not part.is_empty()).join(", ")
   sides = read_sides(parts[1]) else fail Unreadable.sides(parts[1])
-  Stretch { extent, bare_numbers } = read_stretch(parts[2]) else fail Unreadable.extent(parts[2])
+  stretch = read_stretch(parts[2]) else fail Unreadable.extent(parts[2])
   halved = read_halfway(parts[2])
-  Description {
-    street: parts[0],
-    sides,
-    extent,
-    bare_numbers,
-    halved,
-    schedule: read_schedule(when),
-  }
+  Description { street: parts[0], sides, stretch, halved, schedule: read_schedule(when) }
 }
 
 fn read_schedule(text: Str) -> Text {

@@ -2,7 +2,7 @@ test "the spec's line is read" {
   expect read("Elm Street, odd side, from First to the bridge, second Tuesdays") == Description {
     street: "Elm Street",
     sides: :only(:odd),
-    extent: :between(:named("First"), :named("the bridge")),
+    stretch: Stretch { extent: :between(:named("First"), :named("the bridge")) },
     schedule: "second Tuesdays",
   }
 }
@@ -12,7 +12,7 @@ test "a schedule may have commas of its own" {
   expect line.sides == :both and line.schedule == "Mondays and Thursdays, 08:00-10:00"
 }
 
-fn extent(text: Str) -> Extent { read("Elm, even, {text}, Mondays").extent }
+fn extent(text: Str) -> Extent { read("Elm, even, {text}, Mondays").stretch.extent }
 
 test "each way to say where" {
   expect extent("Entire Length") == :whole_street
@@ -35,7 +35,7 @@ test "the numbers at a stretch's ends are bare unless one of them has a #" {
     ("Oak to #5", []),
     ("the 100 block", []),
   )
-  expect read("Elm, even, {text}, Mondays").bare_numbers == expected
+  expect read("Elm, even, {text}, Mondays").stretch.bare_numbers == expected
 }
 
 test "a stretch that's unclear is refused" {

@@ -22,7 +22,7 @@ fn find(
 ) -> List<SegmentIndex> {
   parts = town.parts_of(street)
   if parts.size == 1 { return [] }
-  part_by_end = ends_of(town, street, parts)
+  part_by_end = parts_by_end(town, street, parts)
   numbers = parts.map(part => Numbers.on(town, part))
   var jogs = List<SegmentIndex>(), is_shared = Map<(Size, Size), Bool>()
   for node, near in part_by_end {
@@ -40,7 +40,11 @@ fn find(
 }
 
 // Each node that has just one of the street's block ends, and the part that it's in.
-fn ends_of(town: Network, street: StreetIndex, parts: [List<SegmentIndex>]) -> Map<Text, Size> {
+fn parts_by_end(
+  town: Network,
+  street: StreetIndex,
+  parts: [List<SegmentIndex>],
+) -> Map<Text, Size> {
   var ends = Map<Text, Size>()
   for part, segments in parts {
     for index in segments {

@@ -16,9 +16,10 @@ pub spec fn is_meant_by(town: Network, line: Description, curbs: [CurbSpan]) -> 
 }
 
 pub spec fn is_meant_on(town: Network, street: Int, line: Description, curbs: [CurbSpan]) -> Bool {
-  halved = line.halved else return is_meant_in_full(town, street, line, curbs)
-  if starts_at_a_name(town, street, line.extent) {
-    is_meant_in_full(town, street, line, curbs)
+  full = line.stretch.extent
+  halved = line.halved else return is_meant_in_full(town, street, full, line.sides, curbs)
+  if starts_at_a_name(town, street, full) {
+    is_meant_in_full(town, street, full, line.sides, curbs)
       and not starts_at_a_name(town, street, halved.extent)
   } else {
     halved.extent is :between(from, to)
@@ -49,19 +50,20 @@ pub spec fn is_meant_in_half(
 pub spec fn is_meant_in_full(
   town: Network,
   street: Int,
-  line: Description,
+  extent: Extent,
+  sides: Sides,
   curbs: [CurbSpan],
 ) -> Bool {
   opaque
-  match line.extent {
+  match extent {
     :whole_street => any stretch: List<Span> {
-      is_whole(town, street, stretch) and are_on_sides(town, stretch, line.sides, curbs)
+      is_whole(town, street, stretch) and are_on_sides(town, stretch, sides, curbs)
     }
     :between(from, to) => any stretch: List<Span> {
-      is_between(town, street, from, to, stretch) and are_on_sides(town, stretch, line.sides, curbs)
+      is_between(town, street, from, to, stretch) and are_on_sides(town, stretch, sides, curbs)
     }
-    :numbers(low, high) => are_in_front(town, street, line.sides, low, high, curbs)
-      and has_each_number_once(town, street, line.sides, low, high)
+    :numbers(low, high) => are_in_front(town, street, sides, low, high, curbs)
+      and has_each_number_once(town, street, sides, low, high)
   }
 }
 
@@ -199,9 +201,9 @@ pub spec fn is_named(town: Network, street: Int, name: Str, point: Point) -> Boo
 pub spec fn is_lot_of(town: Network, lot: Span, side: Side, number: HouseNumber) -> Bool {
   town.segments.get(lot.segment) is some(block)
     and block.addresses(side) is some(range)
-    and range.frontage(block.length, number, number) is some(stretch)
-    and stretch.start == lot.start
-    and stretch.end == lot.end
+    and range.frontage(block.length, number, number) is some(frontage)
+    and frontage.start == lot.start
+    and frontage.end == lot.end
 }
 
 pub spec fn is_house(town: Network, site: Site, side: Side, number: HouseNumber) -> Bool {

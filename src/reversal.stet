@@ -72,7 +72,7 @@ spec fn Flip.keeps_ends(self, drawn: Network, redrawn: Network, extent: Extent) 
 
 // Likewise for every place that the line may name.
 pub spec fn Flip.keeps_places(self, drawn: Network, redrawn: Network, line: Description) -> Bool {
-  @keeps_ends(drawn, redrawn, line.extent)
+  @keeps_ends(drawn, redrawn, line.stretch.extent)
     and if line.halved is some(halved) { @keeps_ends(drawn, redrawn, halved.extent) }
 }
 

@@ -21,7 +21,8 @@ pub data Segment {
   right: Addresses?,
 }
 
-pub data Stretch { start: Feet, end: Feet }
+// The feet of one curb that are in front of some of its houses.
+pub data Frontage { start: Feet, end: Feet }
 
 pub fn Side.opposite(self) -> Side {
   claim result != self
@@ -156,10 +157,10 @@ fn lot_line(length: Length, index: i128, count: i128) -> Feet {
 //
 // Lots are measured from the end with the lowest number, and not from the start of the drawing, so
 // that they round to the same feet whichever way the segment was drawn.
-pub fn Addresses.frontage(self, length: Length, low: HouseNumber, high: HouseNumber) -> Stretch? {
-  claim if result is some(stretch) { stretch.start <= stretch.end <= length }
+pub fn Addresses.frontage(self, length: Length, low: HouseNumber, high: HouseNumber) -> Frontage? {
+  claim if result is some(feet) { feet.start <= feet.end <= length }
   claim every foot in 0..length {
-    (result is some(stretch) and stretch.start <= foot < stretch.end)
+    (result is some(feet) and feet.start <= foot < feet.end)
       == (low <= @house_at(length, foot) <= high)
   }
 
@@ -177,9 +178,9 @@ pub fn Addresses.frontage(self, length: Length, low: HouseNumber, high: HouseNum
   prove @has(@low() + step * first) and low <= @low() + step * first <= high
 
   if @at_start <= @at_end {
-    Stretch { start: near, end: far }
+    Frontage { start: near, end: far }
   } else {
-    Stretch { start: length - far, end: length - near }
+    Frontage { start: length - far, end: length - near }
   }
 }
 

@@ -18,11 +18,11 @@ test "no side is chosen if the ranges are missing, alike or mixed" {
 }
 
 test "houses share their curb evenly" {
-  expect range(101, 199).frontage(500, 101, 149) == Stretch { start: 0, end: 250 }
-  expect range(101, 199).frontage(500, 150, 900) == Stretch { start: 250, end: 500 }
-  expect range(199, 101).frontage(500, 101, 101) == Stretch { start: 490, end: 500 }
-  expect range(1, 10).frontage(100, 2, 3) == Stretch { start: 10, end: 30 }
-  expect range(7, 7).frontage(100, 7, 7) == Stretch { start: 0, end: 100 }
+  expect range(101, 199).frontage(500, 101, 149) == Frontage { start: 0, end: 250 }
+  expect range(101, 199).frontage(500, 150, 900) == Frontage { start: 250, end: 500 }
+  expect range(199, 101).frontage(500, 101, 101) == Frontage { start: 490, end: 500 }
+  expect range(1, 10).frontage(100, 2, 3) == Frontage { start: 10, end: 30 }
+  expect range(7, 7).frontage(100, 7, 7) == Frontage { start: 0, end: 100 }
 }
 
 test "numbers that aren't on a curb have no frontage there" {
@@ -33,7 +33,7 @@ test "numbers that aren't on a curb have no frontage there" {
 
 test "the largest numbers don't overflow" {
   most = Int.max_value()
-  expect range(0, most).frontage(most, 0, most) == Stretch { start: 0, end: most }
+  expect range(0, most).frontage(most, 0, most) == Frontage { start: 0, end: most }
 }
 
 test "neighboring lots meet, and fill the curb" (low: u8, extra: u8, length: Length) {

@@ -39,41 +39,43 @@ pub fn curbs_of(town: Network, line: Description) -> List<CurbSpan> {
   claim if succeeds { meaning.sweeps_something(result) }
 
   street = only_street(town, line.street)
-  if line.halved is some(halved) and means_halfway(town, street, line.extent, halved.extent) {
+  if line.halved is some(halved)
+      and means_halfway(town, street, line.stretch.extent, halved.extent) {
     :between(:named(from), :named(to)) = halved.extent
-      else fail Untraced.halfway_with_house(also: refusal_in_full(town, street, line, halved))
+      else fail Untraced.halfway_with_house(also: refusal_in_full(town, street, halved, line.sides))
 
     on_sides(town, only_half(town, street, from, to), line.sides)
   } else {
-    curbs_in_full(town, street, line)
+    curbs_in_full(town, street, line.stretch, line.sides)
   }
 }
 
-fn curbs_in_full(town: Network, street: StreetIndex, line: Description) -> List<CurbSpan> {
-  claim if succeeds { meaning.is_meant_in_full(town, street, line, result) }
+fn curbs_in_full(
+  town: Network,
+  street: StreetIndex,
+  stretch: Stretch,
+  sides: Sides,
+) -> List<CurbSpan> {
+  claim if succeeds {
+    meaning.is_meant_in_full(town, street, stretch.extent, sides, result)
+  }
+
   claim if succeeds { meaning.sweeps_something(result) }
 
-  refuse_street_numbers(town, street, line.bare_numbers)
-  match line.extent {
+  refuse_street_numbers(town, street, stretch.bare_numbers)
+  match stretch.extent {
     :whole_street => {
       refuse_shared_numbers(town, street)
-      on_sides(town, whole_street(town, street), line.sides)
+      on_sides(town, whole_street(town, street), sides)
     }
-    :between(from, to) => on_sides(town, only_path(town, street, from, to), line.sides)
-    :numbers(low, high) => in_front_of_numbers(town, street, line.sides, low, high)
+    :between(from, to) => on_sides(town, only_path(town, street, from, to), sides)
+    :numbers(low, high) => in_front_of_numbers(town, street, sides, low, high)
   }
 }
 
 // What would refuse a halfway line if it went all the way, other than unsettled sides.
-fn refusal_in_full(
-  town: Network,
-  street: StreetIndex,
-  line: Description,
-  halved: Stretch,
-) -> Untraced? {
-  Stretch { extent, bare_numbers } = halved
-  full = Description { ..line, extent, bare_numbers, halved: none }
-  _ = curbs_in_full(town, street, full) catch problem {
+fn refusal_in_full(town: Network, street: StreetIndex, halved: Stretch, sides: Sides) -> Untraced? {
+  _ = curbs_in_full(town, street, halved, sides) catch problem {
     return if problem is :unknown_side(_, _) { none } else { problem }
   }
 
@@ -439,8 +441,8 @@ fn frontage(
   }
 
   block = town.segments[segment]
-  stretch = try (try block.addresses(side)).frontage(block.length, low, high)
-  Span { segment, start: stretch.start, end: stretch.end }
+  feet = try (try block.addresses(side)).frontage(block.length, low, high)
+  Span { segment, start: feet.start, end: feet.end }
 }
 
 // A range of numbers needs no path, so it also works round a loop, or across a break in the street.

@@ -16,11 +16,11 @@ pub proof fn stays_on_its_street(
       == names.key_of(line.street)
 
   prove every street in 0..town.streets.size {
-    if meaning.is_meant_in_full(town, street, line, curbs) {
+    if meaning.is_meant_in_full(town, street, line.stretch.extent, line.sides, curbs) {
       meaning.is_on_street(town, street, foot)
     }
   } by {
-    if line.extent is :between(from, to) {
+    if line.stretch.extent is :between(from, to) {
       prove every stretch: List<Span> {
         if meaning.is_between(town, street, from, to, stretch) and road.covers(stretch, foot) {
           meaning.is_on_street(town, street, foot)

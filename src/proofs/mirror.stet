@@ -403,24 +403,25 @@ proof fn meanings_agree(
   drawn: Network,
   redrawn: Network,
   street: Int,
-  line: Description,
+  extent: Extent,
+  sides: Sides,
   curbs: [CurbSpan],
   others: [CurbSpan],
   foot: Foot,
   side: Side,
 ) {
   require flip.turns(drawn, redrawn)
-  require meaning.is_meant_in_full(drawn, street, line, curbs),
-    meaning.is_meant_in_full(redrawn, street, line, others)
-  require flip.keeps_places(drawn, redrawn, line)
+  require meaning.is_meant_in_full(drawn, street, extent, sides, curbs),
+    meaning.is_meant_in_full(redrawn, street, extent, sides, others)
+  require flip.keeps_ends(drawn, redrawn, extent)
 
   claim meaning.sweeps(curbs, foot, side)
     == meaning.sweeps(others, flip.foot(foot), flip.side(foot.segment, side))
 
   sides_agree(flip, drawn, redrawn, foot.segment)
-  unfold meaning.is_meant_in_full(drawn, street, line, curbs)
-  unfold meaning.is_meant_in_full(redrawn, street, line, others)
-  if line.extent is :between(from, to) {
+  unfold meaning.is_meant_in_full(drawn, street, extent, sides, curbs)
+  unfold meaning.is_meant_in_full(redrawn, street, extent, sides, others)
+  if extent is :between(from, to) {
     prove every stretch: List<Span> {
       every other: List<Span> {
         if meaning.is_between(drawn, street, from, to, stretch)
@@ -458,9 +459,10 @@ proof fn lines_agree(
         == meaning.sweeps(others, flip.foot(foot), flip.side(foot.segment, side))
     }
   } by {
-    starts_agree(flip, drawn, redrawn, street, line.extent)
-    if line.halved is none or meaning.starts_at_a_name(drawn, street, line.extent) {
-      meanings_agree(flip, drawn, redrawn, street, line, curbs, others, foot, side)
+    full = line.stretch.extent
+    starts_agree(flip, drawn, redrawn, street, full)
+    if line.halved is none or meaning.starts_at_a_name(drawn, street, full) {
+      meanings_agree(flip, drawn, redrawn, street, full, line.sides, curbs, others, foot, side)
     } else if line.halved is some(halved) and halved.extent is :between(from, to) {
       halfway_lines_agree(
         flip, drawn, redrawn, street, from, to, line.sides, curbs, others, foot, side,
