@@ -1,4 +1,5 @@
 // Says what a line of the list means on the ground, for the claims on tracing. None of it runs.
+import ./curb_spans { CurbSpan }
 import ./description { Description, Extent, Place, Sides }
 import ./halves
 import ./names
@@ -6,7 +7,7 @@ import ./network { Network, Point, end_count }
 import ./paths { Span }
 import ./road { Foot, Road, Step }
 import ./segment { HouseNumber, Side, is_parity_of }
-import ./tracing { CurbSpan, Site }
+import ./tracing { Site }
 
 // Whether these curbs are the one thing that the line can mean.
 pub spec fn is_meant_by(town: Network, line: Description, curbs: [CurbSpan]) -> Bool {

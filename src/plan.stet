@@ -1,10 +1,12 @@
 // Applies the whole list to the network.
 import unicode
+import ./curb_spans { CurbSpan }
 import ./description { Sides, Unreadable }
 import ./network { Network, SegmentIndex }
 import ./pieces { Cover, Piece }
+import ./refusals { Untraced }
 import ./segment { Side }
-import ./tracing { CurbSpan, Untraced }
+import ./tracing
 
 pub type Reason = unreadable(Unreadable) | untraced(Untraced)
 

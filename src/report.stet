@@ -4,7 +4,7 @@ import ./network { Network, SegmentIndex, Street }
 import ./paths { Span }
 import ./pieces { Feet, Status }
 import ./plan { Curb, Plan, Reason, Refusal }
-import ./tracing { Untraced }
+import ./refusals { Untraced }
 
 // Gaps don't call for changes, since most towns have streets that they don't sweep.
 pub data Report { text: Text, calls_for_changes: Bool }

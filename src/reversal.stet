@@ -1,5 +1,6 @@
 // Proves that tracing a line doesn't depend on which way its segments were drawn. None of it runs.
 import ./carrying { Drive, Heading }
+import ./curb_spans { CurbSpan }
 import ./description { Description, Extent, Place, Sides }
 import ./halves
 import ./meaning { Reading, Search }
@@ -8,7 +9,7 @@ import ./network { Network, Point, end_count }
 import ./paths { Span }
 import ./road { Foot, Road, Step }
 import ./segment { HouseNumber, Length, Segment, Side, flipped }
-import ./tracing { CurbSpan, Site }
+import ./tracing { Site }
 
 part proofs/mirror, proofs/mirror_halves
 

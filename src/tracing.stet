@@ -1,38 +1,20 @@
 // Works out which curb a description means, or why there's no telling.
 import ./breaks { End }
 import ./carrying { Heading }
+import ./curb_spans { CurbSpan, on_sides }
 import ./description { Description, Extent, Place, Sides, Stretch }
 import ./direction { Course }
 import ./halves
-import ./meaning { House, Reading, Search }
+import ./meaning { Reading, Search }
 import ./names
 import ./network { Network, Point, SegmentIndex, StreetIndex }
 import ./paths { Span, StreetGraph }
+import ./ranges
+import ./refusals { Untraced }
 import ./road { Foot, Road, Step }
 import ./segment { HouseNumber, Parity, Segment, Side }
 
-part proofs/courses, proofs/harms, proofs/meeting, proofs/numbers, proofs/stretches
-
-pub data CurbSpan { span: Span, side: Side }
-
-pub type Untraced =
-  | unknown_street(Text)
-  | several_streets(Text, List<StreetIndex>)
-  | unknown_place(StreetIndex, Place)
-  | no_path(StreetIndex)
-  | several_paths(List<Span>, List<Span>)
-  | no_length
-  | no_such_numbers(StreetIndex)
-  | repeated_number(HouseNumber, SegmentIndex, SegmentIndex)
-  | unknown_side(SegmentIndex, Parity)
-  | end_of_parts(StreetIndex)
-  | end_at_loop(StreetIndex, Text)
-  | name_beyond_break(StreetIndex, Text)
-  | numbered_streets(List<StreetIndex>)
-  | parts_share_number(HouseNumber, SegmentIndex, SegmentIndex)
-  | halfway_or_name(short: Text, long: Text)
-  | either_half
-  | halfway_with_house(also: Untraced?)
+part proofs/courses, proofs/harms, proofs/meeting, proofs/stretches
 
 pub fn curbs_of(town: Network, line: Description) -> List<CurbSpan> {
   claim if succeeds { meaning.is_meant_by(town, line, result) }
@@ -69,7 +51,7 @@ fn curbs_in_full(
       on_sides(town, whole_street(town, street), sides)
     }
     :between(from, to) => on_sides(town, only_path(town, street, from, to), sides)
-    :numbers(low, high) => in_front_of_numbers(town, street, sides, low, high)
+    :numbers(low, high) => ranges.in_front_of_numbers(town, street, sides, low, high)
   }
 }
 
@@ -141,27 +123,6 @@ fn whole_street(town: Network, street: StreetIndex) -> List<Span> {
   town.streets[street].segments.map(segment => {
     Span { segment, start: 0, end: town.segments[segment].length }
   })
-}
-
-fn sides_of(town: Network, segment: SegmentIndex, sides: Sides) -> List<Side> {
-  claim if succeeds {
-    every side: Side {
-      result.has(side) == meaning.is_wanted_side(town, segment, sides, side)
-    }
-  }
-
-  claim succeeds
-    == (meaning.is_wanted_side(town, segment, sides, :left)
-      or meaning.is_wanted_side(town, segment, sides, :right))
-
-  :only(parity) = sides else return [:left, :right]
-  [town.side_with(segment, parity) else fail Untraced.unknown_side(segment, parity)]
-}
-
-fn on_sides(town: Network, spans: [Span], sides: Sides) -> List<CurbSpan> {
-  claim if succeeds { meaning.are_on_sides(town, spans, sides, result) }
-
-  spans.flat_map(span => sides_of(town, span.segment, sides).map(side => CurbSpan { span, side }))
 }
 
 // Somewhere that a place may be. A house has one at each edge of its lot, and a path to either
@@ -385,7 +346,7 @@ fn add_lot(
           and meaning.is_house(town, site, side, number)))
   }
 
-  lot = frontage(town, segment, side, number, number) else return
+  lot = ranges.frontage(town, segment, side, number, number) else return
   sites.push(Site { point: town.point(segment, lot.start), lot })
   sites.push(Site { point: town.point(segment, lot.end), lot })
 }
@@ -426,180 +387,4 @@ fn points_named(town: Network, street: StreetIndex, name: Str) -> List<Point> {
     :node(node) => nodes.has(node)
     :along(segment, _) => town.streets[street].segments.has(segment)
   })
-}
-
-fn frontage(
-  town: Network,
-  segment: SegmentIndex,
-  side: Side,
-  low: HouseNumber,
-  high: HouseNumber,
-) -> Span? {
-  claim every foot: Foot {
-    (result is some(span) and road.is_in(foot, span))
-      == (foot.segment == segment and meaning.is_in_front(town, foot, side, :both, low, high))
-  }
-
-  block = town.segments[segment]
-  feet = try (try block.addresses(side)).frontage(block.length, low, high)
-  Span { segment, start: feet.start, end: feet.end }
-}
-
-// A range of numbers needs no path, so it also works round a loop, or across a break in the street.
-fn in_front_of_numbers(
-  town: Network,
-  street: StreetIndex,
-  sides: Sides,
-  low: HouseNumber,
-  high: HouseNumber,
-) -> List<CurbSpan> {
-  claim if succeeds { meaning.are_in_front(town, street, sides, low, high, result) }
-  claim if succeeds { meaning.has_each_number_once(town, street, sides, low, high) }
-  claim if succeeds { meaning.sweeps_something(result) }
-
-  var segments = List<SegmentIndex>()
-  if sides != :only(:even) {
-    segments.extend(segments_with_numbers(town, street, :odd, low, high))
-  }
-
-  if sides != :only(:odd) {
-    segments.extend(segments_with_numbers(town, street, :even, low, high))
-  }
-
-  prove are_segments_with(town, street, sides, low, high, segments)
-  if segments.is_empty() { fail Untraced.no_such_numbers(street) }
-
-  var curbs = List<CurbSpan>()
-  distinct = Set.of(segments).keys()
-  for done, segment in distinct {
-    invariant every foot: Foot {
-      every side: Side {
-        meaning.sweeps(curbs, foot, side)
-          == ((any each in distinct[..done] { each == foot.segment })
-            and meaning.is_in_front(town, foot, side, sides, low, high))
-      }
-    }
-
-    add_frontages(edit curbs, town, segment, sides, low, high)
-  }
-
-  prove every foot: Foot {
-    every side: Side {
-      if town.is_on(foot.segment, street)
-          and meaning.is_in_front(town, foot, side, sides, low, high) {
-        any each in distinct { each == foot.segment }
-      }
-    }
-  } by {
-    foot_is_listed(town, street, sides, low, high, segments, foot, side)
-  }
-
-  if curbs.is_empty() { fail Untraced.no_length }
-  prove meaning.sweeps(
-    curbs,
-    Foot { segment: curbs[0].span.segment, offset: curbs[0].span.start },
-    curbs[0].side,
-  )
-  curbs
-}
-
-fn add_frontages(
-  edit curbs: List<CurbSpan>,
-  town: Network,
-  segment: SegmentIndex,
-  sides: Sides,
-  low: HouseNumber,
-  high: HouseNumber,
-) {
-  claim if succeeds {
-    every foot: Foot {
-      every side: Side {
-        meaning.sweeps(curbs, foot, side)
-          == (meaning.sweeps(old curbs, foot, side)
-            or (foot.segment == segment
-              and meaning.is_in_front(town, foot, side, sides, low, high)))
-      }
-    }
-  }
-
-  claim every i in (old curbs).size..curbs.size { curbs[i].span.start < curbs[i].span.end }
-  claim (old curbs).is_prefix_of(curbs)
-
-  wanted = sides_of(town, segment, sides)
-  proof carrying.numbers_settle_their_own_block(town.segments, segment)
-  prove every foot: Foot {
-    every side: Side {
-      if foot.segment == segment {
-        meaning.is_in_front(town, foot, side, sides, low, high)
-          == (wanted.has(side) and meaning.is_in_front(town, foot, side, :both, low, high))
-      }
-    }
-  }
-
-  for done, side in wanted {
-    invariant every foot: Foot {
-      every each: Side {
-        meaning.sweeps(curbs, foot, each)
-          == (meaning.sweeps(old curbs, foot, each)
-            or (foot.segment == segment
-              and wanted[..done].has(each)
-              and meaning.is_in_front(town, foot, each, :both, low, high)))
-      }
-    }
-
-    span = frontage(town, segment, side, low, high) else continue
-    if span.start < span.end { curbs.push(CurbSpan { span, side }) }
-  }
-}
-
-data NumberRun { first: HouseNumber, last: HouseNumber, segment: SegmentIndex, side: Side }
-
-// Fails if two curbs both have one of the numbers.
-fn segments_with_numbers(
-  town: Network,
-  street: StreetIndex,
-  parity: Parity,
-  low: HouseNumber,
-  high: HouseNumber,
-) -> List<SegmentIndex> {
-  claim if succeeds {
-    are_segments_with(town, street, :only(parity), low, high, result)
-  }
-
-  claim if succeeds {
-    meaning.has_each_number_once(town, street, :only(parity), low, high)
-  }
-
-  var runs = List<NumberRun>()
-  segments = town.streets[street].segments
-  for done, segment in segments {
-    invariant every run in runs { run.first <= run.last and town.is_on(run.segment, street) }
-
-    for n, side in Side.all {
-      invariant every house: House {
-        if ((any each in segments[..done] { each == house.segment })
-              or (house.segment == segment and Side.all[..n].has(house.side)))
-            and is_wanted(town, street, :only(parity), low, high, house) {
-          any run in runs { run.has(house) }
-        }
-      }
-
-      range = town.segments[segment].addresses(side) else continue
-      (first, last) = range.run(parity, low, high) else continue
-      runs.push(NumberRun { first, last, segment, side })
-    }
-  }
-
-  runs.sort_by(run => run.first)
-  for i in 1..runs.size {
-    invariant every b in 0..min(i, runs.size) {
-      every a in 0..b { runs[a].last < runs[b].first }
-    }
-
-    if runs[i].first <= runs[i - 1].last {
-      fail Untraced.repeated_number(runs[i].first, runs[i - 1].segment, runs[i].segment)
-    }
-  }
-
-  runs.map(run => run.segment)
 }

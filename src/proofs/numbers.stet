@@ -1,5 +1,5 @@
 // Why a range of numbers gets the feet in front of its own houses, and no others.
-part of tracing
+part of ranges
 
 spec fn is_wanted(
   town: Network,
