@@ -5,9 +5,9 @@ import ./halves
 import ./names
 import ./network { Network, Point, end_count }
 import ./paths { Span }
+import ./places { Site }
 import ./road { Foot, Road, Step }
 import ./segment { HouseNumber, Side, is_parity_of }
-import ./tracing { Site }
 
 // Whether these curbs are the one thing that the line can mean.
 pub spec fn is_meant_by(town: Network, line: Description, curbs: [CurbSpan]) -> Bool {

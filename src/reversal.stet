@@ -7,9 +7,10 @@ import ./meaning { Reading, Search }
 import ./names
 import ./network { Network, Point, end_count }
 import ./paths { Span }
+import ./places { Site }
 import ./road { Foot, Road, Step }
 import ./segment { HouseNumber, Length, Segment, Side, flipped }
-import ./tracing { Site }
+import ./tracing
 
 part proofs/mirror, proofs/mirror_halves
 

@@ -7,8 +7,9 @@ import ./direction { Course }
 import ./halves
 import ./meaning { Reading, Search }
 import ./names
-import ./network { Network, Point, SegmentIndex, StreetIndex }
+import ./network { Network, SegmentIndex, StreetIndex }
 import ./paths { Span, StreetGraph }
+import ./places { Site }
 import ./ranges
 import ./refusals { Untraced }
 import ./road { Foot, Road, Step }
@@ -125,10 +126,6 @@ fn whole_street(town: Network, street: StreetIndex) -> List<Span> {
   })
 }
 
-// Somewhere that a place may be. A house has one at each edge of its lot, and a path to either
-// takes in the whole lot.
-pub data Site { point: Point, lot: Span? = none }
-
 fn only_path(town: Network, street: StreetIndex, from: Place, to: Place) -> List<Span> {
   claim if succeeds { meaning.is_between(town, street, from, to, result) }
   claim if succeeds {
@@ -146,10 +143,11 @@ fn means_halfway(town: Network, street: StreetIndex, full: Extent, halved: Exten
   claim if succeeds { result or not meaning.starts_at_a_name(town, street, halved) }
 
   :between(:named(long), _) = full else return true
-  is_place = not points_named(town, street, long).is_empty()
+  is_place = not places.points_named(town, street, long).is_empty()
   if halved is :between(:named(short), _)
       and (is_place or not lookalikes(town, street, long, []).is_empty())
-      and (not points_named(town, street, short).is_empty() or may_be_a_loop(town, street, short)) {
+      and (not places.points_named(town, street, short).is_empty()
+        or may_be_a_loop(town, street, short)) {
     fail Untraced.halfway_or_name(short, long)
   }
 
@@ -216,8 +214,8 @@ fn ends_of(town: Network, street: StreetIndex, from: Place, to: Place) -> (List<
     }
   }
 
-  starts = sites_of(town, street, from)
-  goals = sites_of(town, street, to)
+  starts = places.sites_of(town, street, from)
+  goals = places.sites_of(town, street, to)
   refuse_doubtful_name(town, street, from, starts)
   refuse_doubtful_name(town, street, to, goals)
   start = End { place: from, points: starts.map(site => site.point) }
@@ -227,14 +225,14 @@ fn ends_of(town: Network, street: StreetIndex, from: Place, to: Place) -> (List<
   (starts, goals)
 }
 
-fn is_the_end(place: Place) -> Bool { place is :named(name) and names.landmark_key(name) == "end" }
+fn is_the_end(place: Place) -> Bool { place is :named(name) and places.end_named(name) == :any_end }
 
 // A street may stop at a loop, but neither kind of end fits any point of one.
 fn may_be_a_loop(town: Network, street: StreetIndex, name: Str) -> Bool {
-  match names.landmark_key(name) {
-    "end" => town.has_loop(street)
-    "dead end" => town.has_turning_circle(street)
-    else => false
+  match places.end_named(name) {
+    some(:any_end) => town.has_loop(street)
+    some(:dead_end) => town.has_turning_circle(street)
+    none => false
   }
 }
 
@@ -302,89 +300,4 @@ fn stretches_between(graph: StreetGraph, start: Site, goal: Site) -> List<List<S
   stretches = graph.stretches(start.point, goal.point, lots)
   proof paths_give_stretches(graph.way, start, goal, lots, stretches)
   stretches
-}
-
-fn sites_of(town: Network, street: StreetIndex, place: Place) -> List<Site> {
-  claim if succeeds { meaning.are_sites(town, street, place, result) }
-  claim if fails { meaning.are_sites(town, street, place, []) }
-
-  sites = match place {
-    :house(number) => house_sites(town, street, number)
-    :named(name) => points_named(town, street, name).map(point => Site { point })
-  }
-
-  if sites.is_empty() { fail Untraced.unknown_place(street, place) }
-  sites
-}
-
-fn house_sites(town: Network, street: StreetIndex, number: HouseNumber) -> List<Site> {
-  claim every site: Site {
-    result.has(site) == meaning.is_site(town, street, :house(number), site)
-  }
-
-  var sites = List<Site>()
-  for segment in town.streets[street].segments {
-    add_lot(edit sites, town, segment, :left, number)
-    add_lot(edit sites, town, segment, :right, number)
-  }
-
-  sites
-}
-
-fn add_lot(
-  edit sites: List<Site>,
-  town: Network,
-  segment: SegmentIndex,
-  side: Side,
-  number: HouseNumber,
-) {
-  claim every site: Site {
-    sites.has(site)
-      == ((old sites).has(site)
-        or (site.lot is some(lot)
-          and lot.segment == segment
-          and meaning.is_house(town, site, side, number)))
-  }
-
-  lot = ranges.frontage(town, segment, side, number, number) else return
-  sites.push(Site { point: town.point(segment, lot.start), lot })
-  sites.push(Site { point: town.point(segment, lot.end), lot })
-}
-
-// Every point on the street that the name fits, whether as a cross street, an end or a landmark.
-fn points_named(town: Network, street: StreetIndex, name: Str) -> List<Point> {
-  claim every point: Point {
-    result.has(point) == meaning.is_named(town, street, name, point)
-  }
-
-  crossing = town.streets_named(name).filter(other => other != street)
-  key = names.landmark_key(name)
-  nodes = town.nodes_of(street)
-  corners = town.jog_corners(street)
-  var points = List<Point>()
-  for node in nodes {
-    invariant every point: Point {
-      points.has(point)
-        == (point is :node(done)
-          and nodes.has(done)
-          and not _rest.has(done)
-          and meaning.is_named_node(town, street, name, done))
-    }
-
-    here = town.streets_at(node)
-    is_end = key == "end" and here.count(other => other == street) == 1 and not corners.has(node)
-    is_dead_end = key == "dead end" and here.size == 1
-    prove every other in 0..town.streets.size {
-      here.has(other) == (network.end_count(town.segments_of(other), node) > 0)
-    }
-
-    prove (is_end or is_dead_end or here.any(other => crossing.has(other)))
-      == meaning.is_named_node(town, street, name, node)
-    if is_end or is_dead_end or here.any(other => crossing.has(other)) { points.push(:node(node)) }
-  }
-
-  points + town.landmarks_named(name).filter(point => match point {
-    :node(node) => nodes.has(node)
-    :along(segment, _) => town.streets[street].segments.has(segment)
-  })
 }
