@@ -12,10 +12,18 @@ import ./segment { HouseNumber, Side }
 // takes in the whole lot.
 pub data Site { point: Point, lot: Span? = none }
 
-// "The end" is anywhere that a street stops, and "the dead end" is where no other street meets it.
-pub type EndKind = any_end | dead_end
+// One end of a stretch, and every site on the street that it may be.
+pub data End { place: Place, sites: List<Site> }
 
-pub fn end_named(name: Str) -> EndKind? {
+pub fn End.points(self) -> List<Point> { @sites.map(site => site.point) }
+
+// "The end" is anywhere that a street stops, and "the dead end" is where no other street meets it.
+pub type StreetEnd = any_end | dead_end
+
+pub fn street_end_named(name: Str) -> StreetEnd? {
+  claim (result == :any_end) == (names.landmark_key_of(name) == "end")
+  claim (result == :dead_end) == (names.landmark_key_of(name) == "dead end")
+
   match names.landmark_key(name) {
     "end" => :any_end
     "dead end" => :dead_end
@@ -77,7 +85,7 @@ pub fn points_named(town: Network, street: StreetIndex, name: Str) -> List<Point
   }
 
   crossing = town.streets_named(name).filter(other => other != street)
-  kind = end_named(name)
+  kind = street_end_named(name)
   nodes = town.nodes_of(street)
   corners = town.jog_corners(street)
   var points = List<Point>()

@@ -1,21 +1,22 @@
 // Works out which curb a description means, or why there's no telling.
-import ./breaks { End }
+import ./breaks
 import ./carrying { Heading }
 import ./curb_spans { CurbSpan, on_sides }
 import ./description { Description, Extent, Place, Sides, Stretch }
-import ./direction { Course }
+import ./halfway
 import ./halves
-import ./meaning { Reading, Search }
+import ./meaning
 import ./names
 import ./network { Network, SegmentIndex, StreetIndex }
-import ./paths { Span, StreetGraph }
-import ./places { Site }
+import ./paths { Span }
+import ./places { End, Site }
 import ./ranges
 import ./refusals { Untraced }
-import ./road { Foot, Road, Step }
+import ./road { Foot, Step }
+import ./searching
 import ./segment { HouseNumber, Parity, Segment, Side }
 
-part proofs/courses, proofs/harms, proofs/meeting, proofs/stretches
+part proofs/harms
 
 pub fn curbs_of(town: Network, line: Description) -> List<CurbSpan> {
   claim if succeeds { meaning.is_meant_by(town, line, result) }
@@ -27,7 +28,8 @@ pub fn curbs_of(town: Network, line: Description) -> List<CurbSpan> {
     :between(:named(from), :named(to)) = halved.extent
       else fail Untraced.halfway_with_house(also: refusal_in_full(town, street, halved, line.sides))
 
-    on_sides(town, only_half(town, street, from, to), line.sides)
+    (start, goal) = ends_of(town, street, :named(from), :named(to))
+    on_sides(town, halfway.only_half(town, street, start, goal), line.sides)
   } else {
     curbs_in_full(town, street, line.stretch, line.sides)
   }
@@ -132,8 +134,8 @@ fn only_path(town: Network, street: StreetIndex, from: Place, to: Place) -> List
     any foot: Foot { road.covers(result, foot) }
   }
 
-  (starts, goals) = ends_of(town, street, from, to)
-  only_stretch(town, street, starts, goals)
+  (start, goal) = ends_of(town, street, from, to)
+  searching.only_stretch(town, street, start.sites, goal.sites)
 }
 
 // "From Old Halfway to Oak" isn't a halfway line if the street has a place named Old Halfway. It
@@ -154,55 +156,15 @@ fn means_halfway(town: Network, street: StreetIndex, full: Extent, halved: Exten
   not is_place
 }
 
-fn only_half(town: Network, street: StreetIndex, from: Text, to: Text) -> List<Span> {
-  claim if succeeds {
-    meaning.is_halfway(town, street, :named(from), :named(to), result)
-  }
-
-  claim if succeeds {
-    any foot: Foot { road.covers(result, foot) }
-  }
-
-  (starts, goals) = ends_of(town, street, :named(from), :named(to))
-  _stretch = only_stretch(town, street, starts, goals)
-  course = any_course(town, street, starts, goals)
-  if course.is_reversible(town, street) { fail Untraced.either_half }
-  proof one_way_is_the_only_way(
-    Search { town, street, starts, goals },
-    :named(from),
-    :named(to),
-    _stretch,
-    course,
-  )
-  half = halves.first_half(town, course.legs)
-  if half.is_empty() { fail Untraced.no_length }
-  prove road.covers(half, Foot { segment: half[0].segment, offset: half[0].start })
-  half
-}
-
-// One way to drive the stretch that was found between these sites.
-fn any_course(town: Network, street: StreetIndex, starts: [Site], goals: [Site]) -> Course {
-  claim is_course_of(result, Search { town, street, starts, goals })
-
-  graph = StreetGraph.new(town, street, (starts + goals).map(site => site.point))
-  for start in starts {
-    for goal in goals {
-      steps = graph.path_with_ground(start.point, goal.point) else continue
-      return Course {
-        legs: steps.filter(step => step.span.end > 0),
-        starts: Set.of(starts.map(site => site.point)),
-        goals: Set.of(goals.map(site => site.point)),
-      }
-    }
-  }
-
-  panic("the stretch is some path's")
-}
-
 // Every site that each of the two places may be.
-fn ends_of(town: Network, street: StreetIndex, from: Place, to: Place) -> (List<Site>, List<Site>) {
-  claim if succeeds { meaning.are_sites(town, street, from, result.0) }
-  claim if succeeds { meaning.are_sites(town, street, to, result.1) }
+fn ends_of(town: Network, street: StreetIndex, from: Place, to: Place) -> (End, End) {
+  claim if succeeds {
+    result.0.place == from and meaning.are_sites(town, street, from, result.0.sites)
+  }
+
+  claim if succeeds {
+    result.1.place == to and meaning.are_sites(town, street, to, result.1.sites)
+  }
 
   if [from, to].any(is_the_end) and not town.is_unbroken(street) {
     fail Untraced.end_of_parts(street)
@@ -214,31 +176,31 @@ fn ends_of(town: Network, street: StreetIndex, from: Place, to: Place) -> (List<
     }
   }
 
-  starts = places.sites_of(town, street, from)
-  goals = places.sites_of(town, street, to)
-  refuse_doubtful_name(town, street, from, starts)
-  refuse_doubtful_name(town, street, to, goals)
-  start = End { place: from, points: starts.map(site => site.point) }
-  goal = End { place: to, points: goals.map(site => site.point) }
+  start = End { place: from, sites: places.sites_of(town, street, from) }
+  goal = End { place: to, sites: places.sites_of(town, street, to) }
+  refuse_doubtful_name(town, street, start)
+  refuse_doubtful_name(town, street, goal)
   refuse_name_beyond_break(town, street, start, goal)
   refuse_name_beyond_break(town, street, goal, start)
-  (starts, goals)
+  (start, goal)
 }
 
-fn is_the_end(place: Place) -> Bool { place is :named(name) and places.end_named(name) == :any_end }
+fn is_the_end(place: Place) -> Bool {
+  place is :named(name) and places.street_end_named(name) == :any_end
+}
 
 // A street may stop at a loop, but neither kind of end fits any point of one.
 fn may_be_a_loop(town: Network, street: StreetIndex, name: Str) -> Bool {
-  match places.end_named(name) {
+  match places.street_end_named(name) {
     some(:any_end) => town.has_loop(street)
     some(:dead_end) => town.has_turning_circle(street)
     none => false
   }
 }
 
-fn refuse_doubtful_name(town: Network, street: StreetIndex, place: Place, sites: [Site]) {
-  :named(name) = place else return
-  others = lookalikes(town, street, name, sites)
+fn refuse_doubtful_name(town: Network, street: StreetIndex, end: End) {
+  :named(name) = end.place else return
+  others = lookalikes(town, street, name, end.sites)
   if not others.is_empty() {
     fail Untraced.several_streets(name, town.streets_named(name) + others)
   }
@@ -257,47 +219,4 @@ fn lookalikes(town: Network, street: StreetIndex, name: Str, sites: [Site]) -> L
       town.streets_at(node).has(street) and not sites.has(Site { point: :node(node) })
     })
   })
-}
-
-// Tries every site of one place with every site of the other, and insists on a single stretch.
-fn only_stretch(town: Network, street: StreetIndex, starts: [Site], goals: [Site]) -> List<Span> {
-  spec search = Search { town, street, starts, goals }
-  claim if succeeds { search.settles_on(result) }
-  claim if fails { search.has_no_answer() or search.has_two_answers() }
-
-  graph = StreetGraph.new(town, street, (starts + goals).map(site => site.point))
-  var found: List<Span>? = none, is_connected = false
-  for i, start in starts {
-    for j, goal in goals {
-      stretches = stretches_between(graph, start, goal)
-      for k, stretch in stretches {
-        invariant allows_so_far(search, i, j, found), is_connected or found is none
-        invariant every other in stretches[..k] { other.is_empty() or found == other }
-
-        is_connected = true
-        if stretch.is_empty() { continue }
-        proof stretch_is_an_answer(search, start, goal, stretches, stretch)
-        if found is some(other) and other != stretch {
-          proof answers_differ(search, other, stretch)
-          fail Untraced.several_paths(other, stretch)
-        }
-
-        found = stretch
-      }
-    }
-  }
-
-  proof no_other_answer(search, found)
-  if not is_connected { fail Untraced.no_path(street) }
-  found else fail Untraced.no_length
-}
-
-fn stretches_between(graph: StreetGraph, start: Site, goal: Site) -> List<List<Span>> {
-  proved require graph.is_graph_of(graph.way)
-  claim are_stretches(result, graph.way, start, goal)
-
-  lots = [start.lot, goal.lot].filter_map(lot => lot)
-  stretches = graph.stretches(start.point, goal.point, lots)
-  proof paths_give_stretches(graph.way, start, goal, lots, stretches)
-  stretches
 }

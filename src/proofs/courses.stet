@@ -1,5 +1,5 @@
 // Why a course that can't be reversed is the only way to read a line.
-part of tracing
+part of halfway
 
 // It has the search's sites, and the legs of a path between two of them.
 spec fn is_course_of(course: Course, search: Search) -> Bool {
@@ -117,7 +117,7 @@ proof fn sites_settle_the_steps(search: Search, starts: [Site], goals: [Site]) {
   }
 }
 
-proof fn course_covers_the_stretch(
+pub proof fn course_covers_the_stretch(
   town: Network,
   street: Int,
   from: Place,

@@ -72,7 +72,7 @@ pub proof fn half_stays_in_its_stretch(
         road.covers(stretch, foot)
       }
     } by {
-      course_covers_the_stretch(town, street, from, to, legs, stretch, foot)
+      halfway.course_covers_the_stretch(town, street, from, to, legs, stretch, foot)
     }
   }
 }
@@ -103,11 +103,11 @@ pub proof fn halves_meet(
     every other: List<Span> {
       if meaning.is_halfway(town, street, from, to, half)
           and meaning.is_halfway(town, street, to, from, other) {
-        is_split(stretch, half, other)
+        halfway.is_split(stretch, half, other)
       }
     }
   } by {
-    halves_split_the_stretch(town, street, from, to, stretch, half, other)
+    halfway.halves_split_the_stretch(town, street, from, to, stretch, half, other)
   }
 }
 

@@ -1,8 +1,8 @@
 // Why the course from B to A is the reverse of the one from A to B, so that their halves meet.
-part of tracing
+part of halfway
 
 // Each foot of the stretch is in just one of the two parts, and no other foot is in either.
-spec fn is_split(stretch: [Span], a: [Span], b: [Span]) -> Bool {
+pub spec fn is_split(stretch: [Span], a: [Span], b: [Span]) -> Bool {
   every foot: Foot {
     road.covers(stretch, foot) == (road.covers(a, foot) or road.covers(b, foot))
       and not (road.covers(a, foot) and road.covers(b, foot))
@@ -111,7 +111,7 @@ proof fn courses_meet(
   }
 }
 
-proof fn halves_split_the_stretch(
+pub proof fn halves_split_the_stretch(
   town: Network,
   street: Int,
   from: Place,

@@ -1,5 +1,5 @@
 // Why trying at most two stretches for each pair of sites is enough to rule out any other.
-part of tracing
+part of searching
 
 // Each is a path's stretch. Either they're rivals, or there's no other.
 spec fn are_stretches(stretches: [List<Span>], way: Road, start: Site, goal: Site) -> Bool {
