@@ -1,5 +1,5 @@
 // Finds where on a street a place may be: a house, a cross street, a landmark or an end.
-import ./description { Place }
+import ./description { Extent, Place }
 import ./meaning
 import ./names
 import ./network { Network, Point, SegmentIndex, StreetIndex }
@@ -78,8 +78,15 @@ fn add_lot(
   sites.push(Site { point: town.point(segment, lot.end), lot })
 }
 
+// Whether the extent starts with a name that fits some point on the street.
+pub fn starts_at_a_name(town: Network, street: StreetIndex, extent: Extent) -> Bool {
+  claim result == meaning.starts_at_a_name(town, street, extent)
+
+  extent is :between(:named(name), _) and not points_named(town, street, name).is_empty()
+}
+
 // Every point on the street that the name fits, whether as a cross street, an end or a landmark.
-pub fn points_named(town: Network, street: StreetIndex, name: Str) -> List<Point> {
+fn points_named(town: Network, street: StreetIndex, name: Str) -> List<Point> {
   claim every point: Point {
     result.has(point) == meaning.is_named(town, street, name, point)
   }

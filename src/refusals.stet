@@ -1,7 +1,11 @@
-// Why a line that was read can't be given any curb.
-import ./description { Place }
-import ./network { SegmentIndex, StreetIndex }
+// Why a line that was read can't be given any curb, and a check for each wording that can mean two
+// things. Each check fails with one reason, and tracing.stet puts them in order.
+import ./breaks
+import ./description { Extent, Place }
+import ./meaning
+import ./network { Network, SegmentIndex, StreetIndex }
 import ./paths { Span }
+import ./places { End, Site }
 import ./segment { HouseNumber, Parity }
 
 pub type Untraced =
@@ -22,3 +26,115 @@ pub type Untraced =
   | halfway_or_name(short: Text, long: Text)
   | either_half
   | halfway_with_house(also: Untraced?)
+
+// "From Old Halfway to Oak" is ambiguous if it may start at Old, and also at Old Halfway or a
+// street like it. `is_full_place` says whether the street has a place named Old Halfway.
+pub fn refuse_halfway_or_name(
+  town: Network,
+  street: StreetIndex,
+  full: Extent,
+  halved: Extent,
+  is_full_place: Bool,
+) {
+  claim if succeeds and is_full_place and full is :between(:named(_), _) {
+    not meaning.starts_at_a_name(town, street, halved)
+  }
+
+  :between(:named(long), _) = full else return
+  :between(:named(short), _) = halved else return
+  if not is_full_place and lookalikes(town, street, long, []).is_empty() { return }
+  if places.starts_at_a_name(town, street, halved) or may_be_a_loop(town, street, short) {
+    fail Untraced.halfway_or_name(short, long)
+  }
+}
+
+// Fails if there are numbers, and each may be a cross street's in place of a house's.
+pub fn refuse_street_numbers(town: Network, street: StreetIndex, numbers: [HouseNumber]) {
+  crossing = numbers.filter_map(number => town.cross_street_numbered(street, number))
+  if not numbers.is_empty() and crossing.size == numbers.size {
+    fail Untraced.numbered_streets(crossing)
+  }
+}
+
+data PartRun { first: HouseNumber, last: HouseNumber, segment: SegmentIndex, part: Size }
+
+// Fails if two parts of the street share a house number, as two streets with one name would.
+pub fn refuse_shared_numbers(town: Network, street: StreetIndex) {
+  parts = town.parts_of(street)
+  for parity in Parity.all {
+    runs = runs_in(town, parts, parity).sorted_by(run => run.first)
+
+    // Any earlier run that reaches the next one overlaps this one too, and so is in the same part.
+    var furthest = runs.first() else continue
+    for run in runs {
+      if run.first <= furthest.last and run.part != furthest.part {
+        fail Untraced.parts_share_number(run.first, furthest.segment, run.segment)
+      }
+
+      if run.last > furthest.last { furthest = run }
+    }
+  }
+}
+
+// The first and last odd or even numbers on each curb.
+fn runs_in(town: Network, parts: [List<SegmentIndex>], parity: Parity) -> List<PartRun> {
+  var runs = List<PartRun>()
+  for part, segments in parts {
+    for segment in segments {
+      for (first, last) in town.segments[segment].runs(parity) {
+        runs.push(PartRun { first, last, segment, part })
+      }
+    }
+  }
+
+  runs
+}
+
+// "The end" of a broken street may be at a break, or beyond it.
+pub fn refuse_end_of_parts(town: Network, street: StreetIndex, from: Place, to: Place) {
+  if (is_the_end(from) or is_the_end(to)) and not town.is_unbroken(street) {
+    fail Untraced.end_of_parts(street)
+  }
+}
+
+fn is_the_end(place: Place) -> Bool {
+  place is :named(name) and places.street_end_named(name) == :any_end
+}
+
+pub fn refuse_end_at_loop(town: Network, street: StreetIndex, place: Place) {
+  if place is :named(name) and may_be_a_loop(town, street, name) {
+    fail Untraced.end_at_loop(street, name)
+  }
+}
+
+// A street may stop at a loop, but neither kind of end fits any point of one.
+fn may_be_a_loop(town: Network, street: StreetIndex, name: Str) -> Bool {
+  match places.street_end_named(name) {
+    some(:any_end) => town.has_loop(street)
+    some(:dead_end) => town.has_turning_circle(street)
+    none => false
+  }
+}
+
+pub fn refuse_lookalikes(town: Network, street: StreetIndex, end: End) {
+  :named(name) = end.place else return
+  others = lookalikes(town, street, name, end.sites)
+  if not others.is_empty() {
+    fail Untraced.several_streets(name, town.streets_named(name) + others)
+  }
+}
+
+// The streets with a name like this that meet this street, away from all of these sites.
+fn lookalikes(town: Network, street: StreetIndex, name: Str, sites: [Site]) -> List<StreetIndex> {
+  town.streets_like(name).filter(other => {
+    other != street and town.nodes_of(other).any(node => {
+      town.streets_at(node).has(street) and not sites.has(Site { point: :node(node) })
+    })
+  })
+}
+
+pub fn refuse_name_beyond_break(town: Network, street: StreetIndex, end: End, other: End) {
+  if end.place is :named(name) and breaks.is_split(town, street, end, other) {
+    fail Untraced.name_beyond_break(street, name)
+  }
+}
