@@ -1,5 +1,7 @@
 // Tells when a name may mean a place beyond a break in its street, where no path would find it.
+import ./groups { Groups }
 import ./network { Network, Point, StreetIndex }
+import ./parts { clusters_of }
 import ./places { End }
 
 // Whether an end fits a cross street or a landmark that can be reached from the other end, and one
@@ -8,19 +10,19 @@ pub fn is_split(town: Network, street: StreetIndex, end: End, other: End) -> Boo
   if end.sites.size < 2 { return false }
   features = features_of(town, street, end)
   if features.size < 2 { return false }
-  part_by_node = town.joined_parts_by_node(street)
-  var named_parts = Set<Size>(), must_be_reached = Set<List<Size>>()
+  clusters = clusters_of(town, street)
+  var named = Set<Size>(), must_be_reached = Set<List<Size>>()
   for points in features {
-    parts = points.map(point => part_at(town, part_by_node, point))
-    named_parts.extend(parts)
-    if not is_dead_end(town, points) { must_be_reached.add(parts) }
+    own = points.map(point => cluster_at(town, clusters, point))
+    named.extend(own)
+    if not is_dead_end(town, points) { must_be_reached.add(own) }
   }
 
   // The other end's features are tried singly too, or in "from Oak to Oak" each would reach itself.
   (features_of(town, street, other) + [other.points()]).any(starts => {
-    reached = Set.of(starts.map(point => part_at(town, part_by_node, point)))
-    reached.any(part => named_parts.has(part))
-      and not must_be_reached.all(parts => parts.any(part => reached.has(part)))
+    reached = Set.of(starts.map(point => cluster_at(town, clusters, point)))
+    reached.any(cluster => named.has(cluster))
+      and not must_be_reached.all(own => own.any(cluster => reached.has(cluster)))
   })
 }
 
@@ -42,13 +44,13 @@ fn features_of(town: Network, street: StreetIndex, end: End) -> List<List<Point>
   features
 }
 
-fn part_at(town: Network, part_by_node: Map<Text, Size>, point: Point) -> Size {
-  part = match point {
-    :node(node) => part_by_node.get(node)
-    :along(segment, _) => part_by_node.get(town.segments[segment].start_node)
+fn cluster_at(town: Network, clusters: Groups, point: Point) -> Size {
+  cluster = match point {
+    :node(node) => clusters.at(node)
+    :along(segment, _) => clusters.at(town.segments[segment].start_node)
   }
 
-  part else panic("an end's points are on its street")
+  cluster else panic("an end's points are on its street")
 }
 
 fn is_dead_end(town: Network, points: [Point]) -> Bool {

@@ -1,5 +1,6 @@
 // Finds each street's jogs: the short blocks of other streets that join its parts end to end.
 import ./network { Network, SegmentIndex, StreetIndex }
+import ./parts { parts_of }
 import ./pieces { Feet }
 import ./segment { HouseNumber, Parity }
 
@@ -20,7 +21,7 @@ fn find(
   street: StreetIndex,
   short_by_start: Map<Text, List<SegmentIndex>>,
 ) -> List<SegmentIndex> {
-  parts = town.parts_of(street)
+  parts = parts_of(town, street)
   if parts.size == 1 { return [] }
   part_by_end = parts_by_end(town, street, parts)
   numbers = parts.map(part => Numbers.on(town, part))

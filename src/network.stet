@@ -1,6 +1,6 @@
 // The town's segments and landmarks, and the places on them that have names.
-import graph
 import ./carrying
+import ./groups { Groups }
 import ./names
 import ./pieces { Feet }
 import ./segment { Parity, Segment, Side }
@@ -28,8 +28,10 @@ pub type Network {
   landmarks: Map<Text, List<Point>> = Map(),
   // Each segment's odd side. It's empty until `follow_streets` is called.
   odd_sides: List<Side?> = [],
-  // The streets whose own blocks form a loop. It's filled by `follow_streets` too.
+  // The streets whose own blocks form a loop, and those with a loop that no other street meets.
+  // They're filled by `follow_streets` too.
   with_loops: Set<StreetIndex> = Set(),
+  with_turning_circles: Set<StreetIndex> = Set(),
 }
   // A street has just the segments with its name, and at least one.
   claim every street in @streets { street.segments.size > 0 }
@@ -168,8 +170,17 @@ pub fn Network.follow_streets(edit self) {
 
   @odd_sides = odd_sides
   for street in 0..@streets.size {
-    if @form_a_loop(@streets[street].segments) { @with_loops.add(street) }
+    blocks = @streets[street].segments
+    if not Groups.of(@segments, blocks).has_loop { continue }
+    @with_loops.add(street)
+    unmet = blocks.filter(index => not @meets_another_street(index, street))
+    if Groups.of(@segments, unmet).has_loop { @with_turning_circles.add(street) }
   }
+}
+
+fn Network.meets_another_street(self, index: SegmentIndex, street: StreetIndex) -> Bool {
+  nodes = [@segments[index].start_node[..], @segments[index].end_node[..]]
+  nodes.any(node => @streets_at(node).any(other => other != street))
 }
 
 pub fn Network.set_jogs(edit self, street: StreetIndex, take jogs: List<SegmentIndex>) {
@@ -330,60 +341,10 @@ pub fn Network.jog_corners(self, street: StreetIndex) -> Set<Text> {
   corners
 }
 
-// A street's segments, in groups that join up through its own segments. A street that jogs, or is
-// broken by a railway, has several.
-pub fn Network.parts_of(self, street: StreetIndex) -> List<List<SegmentIndex>> {
-  @joined_up(@streets[street].segments)
-}
-
-// Whether a street is in one part, or its jogs join all of its parts.
-pub fn Network.is_unbroken(self, street: StreetIndex) -> Bool {
-  @joined_up(@streets[street].segments + @streets[street].jogs).size == 1
-}
-
-// Numbers a street's nodes, so that two are alike just when its blocks and jogs join them.
-pub fn Network.joined_parts_by_node(self, street: StreetIndex) -> Map<Text, Size> {
-  var parts = Map<Text, Size>()
-  for part, blocks in @joined_up(@streets[street].segments + @streets[street].jogs) {
-    for index in blocks {
-      parts[@segments[index].start_node] = part
-      parts[@segments[index].end_node] = part
-    }
-  }
-
-  parts
-}
-
 // Whether a street's own blocks form a loop, of one block or several.
 pub fn Network.has_loop(self, street: StreetIndex) -> Bool { @with_loops.has(street) }
 
 // Whether it has such a loop that no other street meets.
 pub fn Network.has_turning_circle(self, street: StreetIndex) -> Bool {
-  @has_loop(street) and @form_a_loop(@streets[street].segments.filter(index => {
-    nodes = [@segments[index].start_node[..], @segments[index].end_node[..]]
-    nodes.all(node => @streets_at(node).all(other => other == street))
-  }))
-}
-
-fn Network.form_a_loop(self, blocks: [SegmentIndex]) -> Bool {
-  var joined = graph.UnionFind.new(), numbers = Map<Text, Size>()
-  for index in blocks {
-    start = numbers.get_or_insert(@segments[index].start_node, numbers.size)
-    end = numbers.get_or_insert(@segments[index].end_node, numbers.size)
-    if not joined.union(start, end) { return true }
-  }
-
-  false
-}
-
-fn Network.joined_up(self, blocks: [SegmentIndex]) -> List<List<SegmentIndex>> {
-  var joined = graph.UnionFind.new(), first_at_node = Map<Text, Size>()
-  for i, index in blocks {
-    _ = joined.union(i, first_at_node.get_or_insert(@segments[index].start_node, i))
-    _ = joined.union(i, first_at_node.get_or_insert(@segments[index].end_node, i))
-  }
-
-  var parts = Map<Size, List<SegmentIndex>>()
-  for i, index in blocks { parts.get_or_insert(joined.find(i), []).push(index) }
-  parts.values()
+  @with_turning_circles.has(street)
 }

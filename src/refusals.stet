@@ -4,6 +4,7 @@ import ./breaks
 import ./description { Extent, Place }
 import ./meaning
 import ./network { Network, SegmentIndex, StreetIndex }
+import ./parts { clusters_of, parts_of }
 import ./paths { Span }
 import ./places { End, Site }
 import ./segment { HouseNumber, Parity }
@@ -60,7 +61,7 @@ data PartRun { first: HouseNumber, last: HouseNumber, segment: SegmentIndex, par
 
 // Fails if two parts of the street share a house number, as two streets with one name would.
 pub fn refuse_shared_numbers(town: Network, street: StreetIndex) {
-  parts = town.parts_of(street)
+  parts = parts_of(town, street)
   for parity in Parity.all {
     runs = runs_in(town, parts, parity).sorted_by(run => run.first)
 
@@ -92,7 +93,7 @@ fn runs_in(town: Network, parts: [List<SegmentIndex>], parity: Parity) -> List<P
 
 // "The end" of a broken street may be at a break, or beyond it.
 pub fn refuse_end_of_parts(town: Network, street: StreetIndex, from: Place, to: Place) {
-  if (is_the_end(from) or is_the_end(to)) and not town.is_unbroken(street) {
+  if (is_the_end(from) or is_the_end(to)) and clusters_of(town, street).count > 1 {
     fail Untraced.end_of_parts(street)
   }
 }
