@@ -9,9 +9,9 @@ fn groups_of(blocks: Str) -> Groups {
 
 test "blocks are in one group if they join up, in whatever order they're given" {
   groups = groups_of("ab dc xy cb")
-  expect groups.count == 2
+  expect groups.count == 2 and groups.by_block == [0, 0, 1, 0]
   expect groups.at("a") == groups.at("d") and groups.at("a") != groups.at("y")
-  expect groups.at("y") == groups.by_block[2] and groups.at("z") is none
+  expect groups.at("y") == 1 and groups.at("z") is none
 }
 
 test "a loop may be one block or several, and a fork isn't one" {

@@ -1,8 +1,7 @@
 // Finds each street's jogs: the short blocks of other streets that join its parts end to end.
 import ./network { Network, SegmentIndex, StreetIndex }
-import ./parts { parts_of }
+import ./parts { Numbers, parts_of }
 import ./pieces { Feet }
-import ./segment { HouseNumber, Parity }
 
 pub fn add_to(edit town: Network, max_length: Feet) {
   var short_by_start = Map<Text, List<SegmentIndex>>()
@@ -56,39 +55,4 @@ fn parts_by_end(
   }
 
   ends
-}
-
-data Run { first: HouseNumber, last: HouseNumber }
-
-// A part's house numbers. Each list is in order, and its runs don't overlap.
-data Numbers { odd: List<Run>, even: List<Run> }
-
-fn Numbers.on(town: Network, part: [SegmentIndex]) -> Numbers {
-  Numbers { odd: joined_runs(town, part, :odd), even: joined_runs(town, part, :even) }
-}
-
-fn Numbers.overlap(self, other: Numbers) -> Bool {
-  runs_overlap(@odd, other.odd) or runs_overlap(@even, other.even)
-}
-
-fn joined_runs(town: Network, part: [SegmentIndex], parity: Parity) -> List<Run> {
-  var runs = List<Run>()
-  for (first, last) in part.flat_map(index => town.segments[index].runs(parity)).sorted() {
-    if runs.last() is some(previous) and first <= previous.last {
-      runs[runs.size - 1].last = max(previous.last, last)
-    } else {
-      runs.push(Run { first, last })
-    }
-  }
-
-  runs
-}
-
-// It searches the longer list, since one long part may have jogs to thousands of short ones.
-fn runs_overlap(a: [Run], b: [Run]) -> Bool {
-  (shorter, longer) = if a.size <= b.size { (a, b) } else { (b, a) }
-  shorter.any(run => {
-    next = longer.partition_point(other => other.last < run.first)
-    next < longer.size and longer[next].first <= run.last
-  })
 }

@@ -3,7 +3,7 @@ import ./carrying
 import ./groups { Groups }
 import ./names
 import ./pieces { Feet }
-import ./segment { Parity, Segment, Side }
+import ./segment { Parity, Run, Segment, Side }
 
 // A position in the network's list of segments, or of streets.
 pub type SegmentIndex = Size
@@ -11,6 +11,9 @@ pub type StreetIndex = Size
 
 // A point has only one spelling, since `along` is never at either end of its segment.
 pub type Point = node(Text) | along(segment: SegmentIndex, offset: Feet)
+
+// A run of house numbers, and the curb that has them.
+pub data CurbRun { segment: SegmentIndex, side: Side, run: Run }
 
 // All the segments that share a name, whether or not they join up. Its jogs are other streets'.
 pub data Street { name: Text, segments: List<SegmentIndex>, jogs: List<SegmentIndex> = [] }

@@ -3,7 +3,7 @@ import ./carrying
 import ./curb_spans { CurbSpan, sides_of }
 import ./description { Sides }
 import ./meaning { House }
-import ./network { Network, SegmentIndex, StreetIndex }
+import ./network { CurbRun, Network, SegmentIndex, StreetIndex }
 import ./paths { Span }
 import ./refusals { Untraced }
 import ./road { Foot }
@@ -135,8 +135,6 @@ fn add_frontages(
   }
 }
 
-data NumberRun { first: HouseNumber, last: HouseNumber, segment: SegmentIndex, side: Side }
-
 // Fails if two curbs both have one of the numbers.
 fn segments_with_numbers(
   town: Network,
@@ -153,36 +151,38 @@ fn segments_with_numbers(
     meaning.has_each_number_once(town, street, :only(parity), low, high)
   }
 
-  var runs = List<NumberRun>()
+  var curbs = List<CurbRun>()
   segments = town.streets[street].segments
   for done, segment in segments {
-    invariant every run in runs { run.first <= run.last and town.is_on(run.segment, street) }
+    invariant every curb in curbs {
+      curb.run.first <= curb.run.last and town.is_on(curb.segment, street)
+    }
 
     for n, side in Side.all {
       invariant every house: House {
         if ((any each in segments[..done] { each == house.segment })
               or (house.segment == segment and Side.all[..n].has(house.side)))
             and is_wanted(town, street, :only(parity), low, high, house) {
-          any run in runs { run.has(house) }
+          any curb in curbs { has_house(curb, house) }
         }
       }
 
       range = town.segments[segment].addresses(side) else continue
-      (first, last) = range.run(parity, low, high) else continue
-      runs.push(NumberRun { first, last, segment, side })
+      run = range.run(parity, low, high) else continue
+      curbs.push(CurbRun { segment, side, run })
     }
   }
 
-  runs.sort_by(run => run.first)
-  for i in 1..runs.size {
-    invariant every b in 0..min(i, runs.size) {
-      every a in 0..b { runs[a].last < runs[b].first }
+  curbs.sort_by(curb => curb.run.first)
+  for i in 1..curbs.size {
+    invariant every b in 0..min(i, curbs.size) {
+      every a in 0..b { curbs[a].run.last < curbs[b].run.first }
     }
 
-    if runs[i].first <= runs[i - 1].last {
-      fail Untraced.repeated_number(runs[i].first, runs[i - 1].segment, runs[i].segment)
+    if curbs[i].run.first <= curbs[i - 1].run.last {
+      fail Untraced.repeated_number(curbs[i].run.first, curbs[i - 1].segment, curbs[i].segment)
     }
   }
 
-  runs.map(run => run.segment)
+  curbs.map(curb => curb.segment)
 }

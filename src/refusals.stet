@@ -4,7 +4,7 @@ import ./breaks
 import ./description { Extent, Place }
 import ./meaning
 import ./network { Network, SegmentIndex, StreetIndex }
-import ./parts { clusters_of, parts_of }
+import ./parts { Numbers, clusters_of, parts_of, shared_number }
 import ./paths { Span }
 import ./places { End, Site }
 import ./segment { HouseNumber, Parity }
@@ -57,38 +57,13 @@ pub fn refuse_street_numbers(town: Network, street: StreetIndex, numbers: [House
   }
 }
 
-data PartRun { first: HouseNumber, last: HouseNumber, segment: SegmentIndex, part: Size }
-
 // Fails if two parts of the street share a house number, as two streets with one name would.
 pub fn refuse_shared_numbers(town: Network, street: StreetIndex) {
   parts = parts_of(town, street)
-  for parity in Parity.all {
-    runs = runs_in(town, parts, parity).sorted_by(run => run.first)
-
-    // Any earlier run that reaches the next one overlaps this one too, and so is in the same part.
-    var furthest = runs.first() else continue
-    for run in runs {
-      if run.first <= furthest.last and run.part != furthest.part {
-        fail Untraced.parts_share_number(run.first, furthest.segment, run.segment)
-      }
-
-      if run.last > furthest.last { furthest = run }
-    }
+  if parts.size == 1 { return }
+  if shared_number(parts.map(part => Numbers.on(town, part))) is some(shared) {
+    fail Untraced.parts_share_number(shared.number, shared.block, shared.other_block)
   }
-}
-
-// The first and last odd or even numbers on each curb.
-fn runs_in(town: Network, parts: [List<SegmentIndex>], parity: Parity) -> List<PartRun> {
-  var runs = List<PartRun>()
-  for part, segments in parts {
-    for segment in segments {
-      for (first, last) in town.segments[segment].runs(parity) {
-        runs.push(PartRun { first, last, segment, part })
-      }
-    }
-  }
-
-  runs
 }
 
 // "The end" of a broken street may be at a break, or beyond it.

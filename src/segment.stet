@@ -21,6 +21,9 @@ pub data Segment {
   right: Addresses?,
 }
 
+// Every other house number from `first` to `last`, so they're all odd or all even.
+pub data Run { first: HouseNumber, last: HouseNumber }
+
 // The feet of one curb that are in front of some of its houses.
 pub data Frontage { start: Feet, end: Feet }
 
@@ -70,25 +73,20 @@ pub spec fn Addresses.house_at(self, length: Length, foot: Int) -> Int {
   min(@at_start, @at_end) + spacing(self) * lot_at(length, count, from_lowest)
 }
 
-// The first and last odd or even numbers that this range has from `low` to `high`.
-pub fn Addresses.run(
-  self,
-  parity: Parity,
-  low: HouseNumber,
-  high: HouseNumber,
-) -> (HouseNumber, HouseNumber)? {
-  claim if result is some((first, last)) {
+// The odd or even numbers that this range has from `low` to `high`.
+pub fn Addresses.run(self, parity: Parity, low: HouseNumber, high: HouseNumber) -> Run? {
+  claim if result is some(Run { first, last }) {
     first <= last and is_parity_of(parity, first) and is_parity_of(parity, last)
   }
 
   claim every number: HouseNumber {
     (@has(number) and is_parity_of(parity, number) and low <= number <= high)
-      == (result is some((first, last))
+      == (result is some(Run { first, last })
         and first <= number <= last
         and is_parity_of(parity, number))
   }
 
-  claim if result is some((first, _)) { @has(first) and low <= first <= high }
+  claim if result is some(Run { first, .. }) { @has(first) and low <= first <= high }
 
   if @parity() is some(own) and own != parity { return none }
   from = max(low, @low())
@@ -96,7 +94,7 @@ pub fn Addresses.run(
   if from > to or (from == to and parity_of(from) != parity) { return none }
   first = if parity_of(from) == parity { from } else { from + 1 }
   last = if parity_of(to) == parity { to } else { to - 1 }
-  (first, last)
+  Run { first, last }
 }
 
 pub fn Segment.addresses(self, side: Side) -> Addresses? {
@@ -104,14 +102,6 @@ pub fn Segment.addresses(self, side: Side) -> Addresses? {
 }
 
 pub fn Segment.has_numbers(self) -> Bool { @left is not none or @right is not none }
-
-// The first and last odd or even numbers on each curb that has any.
-pub fn Segment.runs(self, parity: Parity) -> List<(HouseNumber, HouseNumber)> {
-  Side.all.filter_map(side => {
-    range = try @addresses(side)
-    range.run(parity, range.low(), range.high())
-  })
-}
 
 // Whether a curb's numbers, if it has any, all leave this remainder when they're halved.
 spec fn has_only(curb: Addresses?, remainder: Int) -> Bool {

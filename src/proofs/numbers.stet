@@ -12,8 +12,10 @@ spec fn is_wanted(
   house.is_on(town, street) and meaning.is_wanted_number(house.number, sides, low, high)
 }
 
-spec fn NumberRun.has(self, house: House) -> Bool {
-  house.segment == @segment and house.side == @side and @first <= house.number <= @last
+spec fn has_house(curb: CurbRun, house: House) -> Bool {
+  house.segment == curb.segment
+    and house.side == curb.side
+    and curb.run.first <= house.number <= curb.run.last
 }
 
 // They're on the street, and every wanted house is on one of them.
