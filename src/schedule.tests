@@ -53,6 +53,20 @@ test "months are given for every piece or for none" {
   expect standard_form(written) fails Doubt.months_on_some_days
 }
 
+test "a comma directly before last stands for an and" {
+  expect standard_form("2nd, last Fri") == "second and last Fridays"
+  expect standard_form("2nd and, last Fri") fails Doubt.stray_weeks
+  written =
+    each("2nd, .last Fri", "Mon and, last Fri", "Mon;, last Fri", "every, last Fri of the month")
+  expect standard_form(written) is none
+}
+
+test "a schedule with several faults is refused for its dots, and then for the first that's read" {
+  expect standard_form(each("Tue 2nd Fri; Mon..Wed", "often.;.Fri")) fails Doubt.dots_between_words
+  expect standard_form("2nd last, Fri") is none
+  expect standard_form(each("1st and 2nd, 3rd, Fri", "2nd, ; Fri")) fails Doubt.stray_weeks
+}
+
 test "days that narrow one another aren't added up" {
   written = each(
     "Mon-Fri daily",
