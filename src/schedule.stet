@@ -3,6 +3,8 @@
 // such as "except the bridge" could pass for part of the schedule.
 import ./names
 
+part schedule_words
+
 type Day = monday | tuesday | wednesday | thursday | friday | saturday | sunday
 
 table Week | numeral: Str {
@@ -26,9 +28,6 @@ pub type Doubt =
   | comma_after_and
   | dots_between_words
 
-// The words that are still to be read. `commas` has the position of each word that follows one.
-type Words { all: List<Text> = [], commas: Set<Size> = Set(), at: Size = 0 }
-
 data Days { weekly: List<Day> = [], monthly: Set<(Day, Week)> = Set() }
 
 // A weekly day that's named again is being narrowed, as in "daily, Mon-Fri", and not added to.
@@ -40,10 +39,11 @@ fn Days.repeats_a_weekly_day(self) -> Bool {
 // are listed together, even if they were written apart. It fails with a Doubt, and is none for
 // anything else that's unclear.
 pub fn standard_form(text: Str) -> Text? {
-  if has_dots_between_words(text) { fail Doubt.dots_between_words }
+  var words = Words.of(text)
+  if has_dots_between_words(words.all) { fail Doubt.dots_between_words }
   var days_by_times = Map<Text, Days>(), has_season = false, lacks_season = false
-  for part in text.split(';') {
-    (days, hours, season) = try read_part(part)
+  while not words.is_finished() {
+    (days, hours, season) = try words.piece()
     if season.is_empty() { lacks_season = true } else { has_season = true }
     edit together = days_by_times.get_or_insert(hours + season, Days {})
     together.weekly.extend(days.weekly)
@@ -58,56 +58,35 @@ pub fn standard_form(text: Str) -> Text? {
     .join("; ")
 }
 
-// One dot ends an abbreviation, but more may stand for a range, as in "Mon...Fri".
-fn has_dots_between_words(text: Str) -> Bool {
-  gaps = text.bytes.split_where(byte => byte.is_letter() or byte.is_digit())
-  gaps.size > 2 and gaps[1..gaps.size - 1].any(gap => gap.count(byte => byte == '.') >= 2)
+// One dot ends an abbreviation, but more may stand for a range, as in "Mon...Fri". They add up
+// across signs, as in "Mon.-.Fri".
+fn has_dots_between_words(words: [Word]) -> Bool {
+  var dots = 0, follows_word = false
+  for word in words {
+    dots += word.gap.count(".")
+    if not word.written.bytes.any(byte => byte.is_letter() or byte.is_digit()) { continue }
+    if follows_word and dots >= 2 { return true }
+    dots = 0
+    follows_word = true
+  }
+
+  false
 }
 
-// Returns the days, and the standard forms of any hours and any months that follow them.
-fn read_part(text: Str) -> (Days, Text, Text)? {
-  spaced = text.replace("-", " to ").replace("–", " to ").replace("&", " and ").replace("/", " / ")
-  plain = spaced.lower_ascii().replace("a.m", "am").replace("p.m", "pm")
-
-  // The comma in "2nd, last" joins two weeks as a slash would, which tells it from "2nd last".
-  joined = plain.replace(", last", ", / last")
-  var words = Words.of(joined.replace("am", " am").replace("pm", " pm"))
-  days = try words.days()
+// Reads as far as a semicolon. It returns the days, and the standard forms of any hours and any
+// months that follow them.
+fn Words.piece(edit self) -> (Days, Text, Text)? {
+  days = try @days()
   var hours = "", season = ""
-  var says_from = words.skip("from")
-  if words.is_at_time() {
-    hours = ", {try words.hours()}"
-    says_from = words.skip("from")
+  var says_from = @skip("from")
+  if @is_at_time() {
+    hours = ", {try @hours()}"
+    says_from = @skip("from")
   }
 
-  if says_from or words.next() is not none { season = ", {try words.season(says_from)}" }
-  if words.next() is none { (days, hours, season) } else { none }
+  if says_from or @next() is not none { season = ", {try @season(says_from)}" }
+  if @skip_semicolon() { (days, hours, season) } else { none }
 }
-
-fn Words.of(text: Str) -> Words {
-  var words = Words {}
-  for i, phrase in text.split(',').list() {
-    if i > 0 { words.commas.add(words.all.size) }
-    words.all.append(names.words(phrase))
-  }
-
-  words
-}
-
-fn Words.next(self) -> Str? { @all.get(@at) }
-
-fn Words.is_at_comma(self) -> Bool { @commas.has(@at) }
-
-fn Words.skip(edit self, phrase: Str) -> Bool {
-  expected = names.words(phrase)
-  if @all[@at..].first_items(expected.size) != expected { return false }
-  @at += expected.size
-  true
-}
-
-fn Words.skip_and(edit self) -> Bool { @skip("and") or @skip("/") }
-
-fn Words.skip_to(edit self) -> Bool { @skip("to") or @skip("through") or @skip("thru") }
 
 // Whether the word is this name, or at least its first three letters.
 fn abbreviates(word: Str, name: Str) -> Bool { word.size >= 3 and name.starts_with(word) }
@@ -144,28 +123,54 @@ fn Words.next_week(self) -> Week? {
   Week.all.first_where(week => @next() == week.name or @next() == week.numeral)
 }
 
-// This is none for "second last", which may be the last but one.
+// Reads any weeks that come before a day, and refuses a list that's unclear.
 fn Words.weeks(edit self) -> List<Week>? {
   start = @at
-  var weeks = List<Week>(), is_run_on = false
-  while @next_week() is some(week) {
-    if week is :last and is_run_on { return none }
+  weeks = @list_of_weeks()
+  list = @all[start..@at]
+  if may_count_back_from_last(list) { return none }
+  if is_parted_from_day(list, @all[@at]) { fail Doubt.stray_weeks }
+  if has_comma_after_and(list) { fail Doubt.comma_after_and }
+  weeks
+}
+
+fn Words.list_of_weeks(edit self) -> List<Week> {
+  var weeks = List<Week>()
+  while @next_week() is some(week) and not @is_at_dangling_comma() {
     weeks.push(week)
     @at += 1
-    is_run_on = not @skip_and()
-  }
-
-  // In "Tuesdays, first and third, and Fridays", the weeks may be the Tuesdays'.
-  if not weeks.is_empty() and (not is_run_on or @is_at_comma()) { fail Doubt.stray_weeks }
-
-  // In "Third and Fourth, second Tuesdays", the first two may be cross streets.
-  if @all[start..@at].find_where(word => word == "and") is some(offset) {
-    for position in start + offset + 1..@at {
-      if @commas.has(position) { fail Doubt.comma_after_and }
-    }
+    _ = @skip_and()
   }
 
   weeks
+}
+
+// A comma that stands for an "and" can't be read unless it follows a week or a day.
+fn Words.is_at_dangling_comma(self) -> Bool {
+  if not @all[@at].is_last_after_comma() { return false }
+  before = @all[..@at].last() else return true
+  before.is_and() or before.key is ";" | "every"
+}
+
+// "Second last" may be the last but one.
+fn may_count_back_from_last(list: [Word]) -> Bool {
+  for i in 1..list.size {
+    is_joined = list[i - 1].is_and() or list[i].is_last_after_comma()
+    if list[i].key == "last" and not is_joined { return true }
+  }
+
+  false
+}
+
+// In "Tuesdays, first and third, and Fridays", the weeks may be the Tuesdays'.
+fn is_parted_from_day(list: [Word], day: Word) -> Bool {
+  list.last() is some(word) and (word.is_and() or day.follows_comma())
+}
+
+// In "Third and Fourth, second Tuesdays", the first two may be cross streets.
+fn has_comma_after_and(list: [Word]) -> Bool {
+  first_and = list.find_where(word => word.key == "and") else return false
+  list[first_and + 1..].any(word => word.follows_comma())
 }
 
 // Two wordings are refused because people read them in two ways. "Every second Tuesday" may be
