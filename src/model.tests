@@ -19,13 +19,13 @@ pub type Reach = whole | numbers(Int, Int) | ends(End, End)
 // `remainder` is 1 for the odd side, 0 for the even side and none for both. `marks` is what's
 // written before each end, if it's a number. `is_halfway` is only for a reach with two ends.
 pub data Line {
-  street: Text,
-  remainder: Int?,
+  street: Text = "Elm St",
+  remainder: Int? = none,
   reach: Reach,
   is_halfway: Bool = false,
   marks: (Text, Text) = ("", ""),
-  day: Text,
-  is_comment: Bool,
+  day: Text = "Mondays",
+  is_comment: Bool = false,
 }
 
 // A block, a side and a foot.
@@ -36,14 +36,17 @@ pub type Meaning = curb(List<CurbFoot>) | ambiguous | nothing | comment
 // A town and a list, with what the model makes of each line.
 pub data Trial { town: Town, lines: List<Line>, meanings: List<Meaning> }
 
+pub fn Trial.new(town: Town, lines: [Line]) -> Trial {
+  Trial { town, lines, meanings: lines.map(line => town.meaning(line)) }
+}
+
 pub fn draw_trial(edit rng: random.Rng) -> Trial {
   town = draw_town(edit rng)
   draw_lines(edit rng, town)
 }
 
 fn draw_lines(edit rng: random.Rng, town: Town) -> Trial {
-  lines = List.filled_by(5, _ => draw_line(edit rng, town))
-  Trial { town, lines, meanings: lines.map(line => town.meaning(line)) }
+  Trial(town, List.filled_by(5, _ => draw_line(edit rng, town)))
 }
 
 fn draw_range(edit rng: random.Rng, block: Int, remainder: Int) -> (Int, Int)? {
@@ -620,9 +623,7 @@ test "the model is tried on plenty of assigned lines, and plenty of refused ones
 // round.
 test "a line that ends at a house on a one-block loop agrees with the model" {
   lines = [End.named("the gate"), :named("the end"), :named("Oak")].flat_map(end => {
-    [Reach.ends(:house(1), end), :ends(end, :house(3))].map(reach => {
-      Line { street: "Elm St", remainder: none, reach, day: "Mondays", is_comment: false }
-    })
+    [Reach.ends(:house(1), end), :ends(end, :house(3))].map(reach => Line { reach })
   })
 
   (length, highest) = (each(1..=4), each(1, 3, 5))
@@ -633,16 +634,14 @@ test "a line that ends at a house on a one-block loop agrees with the model" {
     [if each(true, false) { ring } else { ring.reversed() }, oak] + List.filled(each(0..=2), tail)
   for offset in 0..=length {
     town = Town { blocks, landmarks: [Landmark { name: "gate", block: 0, offset }] }
-    _ = check_records(Trial { town, lines, meanings: lines.map(line => town.meaning(line)) })
+    _ = check_records(Trial(town, lines))
   }
 }
 
 // Blocks join any nodes here, and their numbers are crowded together, so that ranges nest, touch
 // and interleave, within a part and between parts.
 test "the whole of a street in any parts, with any numbers, agrees with the model" {
-  lines = [none, some(0), some(1)].map(remainder => {
-    Line { street: "Elm St", remainder, reach: :whole, day: "Mondays", is_comment: false }
-  })
+  lines = [none, some(0), some(1)].map(remainder => Line { remainder, reach: :whole })
 
   var rng = random.new(1), refused = 0
   for _ in 0..600 {
@@ -656,9 +655,9 @@ test "the whole of a street in any parts, with any numbers, agrees with the mode
     })
 
     town = Town { blocks, landmarks: [] }
-    meanings = lines.map(line => town.meaning(line))
-    if meanings[0] is :ambiguous { refused += 1 }
-    _ = check_records(Trial { town, lines, meanings })
+    trial = Trial(town, lines)
+    if trial.meanings[0] is :ambiguous { refused += 1 }
+    _ = check_records(trial)
     redrawn = blocks.map(block => if rng.chance(0.5) { block.reversed() } else { block })
     expect run(Town { ..town, blocks: redrawn }, lines).1 == run(town, lines).1
   }
@@ -789,11 +788,10 @@ fn draw_ring_trial(edit rng: random.Rng) -> Trial {
   landmarks = names.map(name => Landmark { name, block: rng.below(4), offset: 0 })
   town = Town { blocks, landmarks, jog: 11 }
   lines = [End.named("the school"), :named("Ash")].map(end => {
-    reach = Reach.ends(:named("the gate"), end)
-    Line { street: "Elm St", remainder: none, reach, day: "Mondays", is_comment: false }
+    Line { reach: :ends(:named("the gate"), end) }
   })
 
-  Trial { town, lines, meanings: lines.map(line => town.meaning(line)) }
+  Trial(town, lines)
 }
 
 // One trial of each kind, in which every line that has two ends stops halfway.
@@ -806,7 +804,7 @@ pub fn draw_halfway_trials(edit rng: random.Rng) -> List<Trial> {
   ]
   trials.map(trial => {
     lines = trial.lines.map(line => Line { ..line, is_halfway: line.reach is :ends(_, _) })
-    Trial { ..trial, lines, meanings: lines.map(line => trial.town.meaning(line)) }
+    Trial(trial.town, lines)
   })
 }
 
@@ -844,7 +842,7 @@ test "halves stay within their stretch, and meet exactly whatever each line call
     for Trial { town, .. } in draw_halfway_trials(edit rng) {
       var halves_by_stretch = Map<List<CurbFoot>, Set<List<CurbFoot>>>()
       for reach in reaches {
-        line = Line { street: "Elm St", remainder: 1, reach, day: "Mondays", is_comment: false }
+        line = Line { remainder: 1, reach }
         whole = swept_by(town, line)
         if whole.is_empty() { continue }
         :ends(from, to) = reach else panic("each reach has two ends")
@@ -915,8 +913,7 @@ fn Town.with_circle(self, edit rng: random.Rng, node: Int) -> Town {
 fn lines_between(these: [Str], those: [Str]) -> List<Line> {
   pairs = these.flat_map(a => those.flat_map(b => [(a, b), (b, a)]))
   pairs.flat_map(((from, to)) => [false, true].map(is_halfway => {
-    reach = Reach.ends(:named(from), :named(to))
-    Line { street: "Elm St", remainder: none, reach, is_halfway, day: "Mondays", is_comment: false }
+    Line { reach: :ends(:named(from), :named(to)), is_halfway }
   }))
 }
 
@@ -940,7 +937,7 @@ test "streets with loops agree with the model, whoever meets the loops and howev
       town = town.with_circle(edit rng, town.blocks[rng.below(town.blocks.size)].from)
     }
 
-    trial = Trial { town, lines, meanings: lines.map(line => town.meaning(line)) }
+    trial = Trial(town, lines)
     _ = check_records(trial)
     check_reversal(edit rng, trial)
     check_row_order(edit rng, trial)
@@ -1002,7 +999,7 @@ test "streets with breaks agree with the model, however drawn" {
     town = draw_broken_row(edit rng)
     from = draw_name(edit rng, ["Oak Ave", "Oak Ave", "Ash", "the gate", "the dead end"])
     lines = lines_between([from], ["Oak", "Ash", "the gate"])
-    trial = Trial { town, lines, meanings: lines.map(line => town.meaning(line)) }
+    trial = Trial(town, lines)
     _ = check_records(trial)
     check_reversal(edit rng, trial)
     check_row_order(edit rng, trial)
