@@ -550,23 +550,23 @@ pub fn Trial.lines_where(self, is_wanted: fn(Meaning) -> Bool) -> List<Int> {
   List.filled_by(@lines.size, i => i + 1).filter(line => is_wanted(@meanings[line - 1]))
 }
 
-// A stretch of one curb, from `start` to `end`, and the lines that cover any of it.
-pub data Run { start: Int, end: Int, lines: List<Int> }
+// The feet of one curb, from `start` to `end`, and the lines that cover any of them.
+pub data Strip { start: Int, end: Int, lines: List<Int> }
 
 // Cuts a curb wherever the key of a foot's lines changes.
-pub fn Trial.runs(self, block: Int, side: Int, key: fn([Int]) -> Text) -> List<Run> {
-  var runs = List<Run>()
+pub fn Trial.strips(self, block: Int, side: Int, key: fn([Int]) -> Text) -> List<Strip> {
+  var strips = List<Strip>()
   for foot in 0..@town.blocks[block].length {
     lines = @lines_where(meaning => meaning is :curb(feet) and feet.has((block, side, foot)))
-    if runs.last() is some(last) and key(last.lines) == key(lines) {
+    if strips.last() is some(last) and key(last.lines) == key(lines) {
       joined = Set.of(last.lines + lines).keys().sorted()
-      runs[runs.size - 1] = Run { start: last.start, end: foot + 1, lines: joined }
+      strips[strips.size - 1] = Strip { start: last.start, end: foot + 1, lines: joined }
     } else {
-      runs.push(Run { start: foot, end: foot + 1, lines })
+      strips.push(Strip { start: foot, end: foot + 1, lines })
     }
   }
 
-  runs
+  strips
 }
 
 // The status and the schedule of a foot that these lines cover.
@@ -589,7 +589,7 @@ fn check_records(trial: Trial) -> List<(Text, Bool)> {
   for i, block in trial.town.blocks {
     for side in 0..2 {
       parity = trial.town.parity(i, side) else ""
-      for piece in trial.runs(i, side, lines => trial.status(lines)) {
+      for piece in trial.strips(i, side, lines => trial.status(lines)) {
         lines = piece.lines.map(line => "{line}").join(" ")
         for foot in piece.start..piece.end {
           expected[(i, side, foot)] = "{block.street}|{parity}|{trial.status(piece.lines)}|{lines}"

@@ -1,5 +1,6 @@
 import random
-import ./model { Run, Trial }
+import ./model { Trial }
+import ./model_report
 import ./towns
 
 fn report_on(town: Network, list: Str) -> Report { of(town, plan.make(town, list)) }
@@ -178,117 +179,17 @@ test "unsettled sides aren't held against a halfway line with a house number" {
   expect report_on(town, "Elm, odd, 1 halfway to 9, Mon").text.starts_with("Other lines")
 }
 
-// The rest of this file works out a drawn town's whole report from the model's feet.
-
-fn Trial.block_name(self, block: Int) -> Text {
-  own = @town.blocks[block]
-  ends = [own.from, own.to].map(node => {
-    crossing = @town.blocks.first_where(other => {
-      other.street != own.street and (other.from == node or other.to == node)
-    })
-
-    crossing?.street else "node {node}"
-  })
-
-  "{own.street} segment {block} ({ends[0]} to {ends[1]})"
-}
-
-fn Trial.heading(self, block: Int, side: Int, run: Run) -> Text {
-  parity = @town.parity(block, side).map(name => " ({name})") else ""
-  "{@block_name(block)}, {["left", "right"][side]}{parity} side, {run.start}-{run.end} ft"
-}
-
-// Each stretch of these blocks' curbs that has the same lines throughout, with its heading.
-fn Trial.stretches(self, blocks: [Int]) -> List<(Text, Run)> {
-  var found = List<(Text, Run)>()
-  for block in blocks {
-    for side in 0..2 {
-      for run in @runs(block, side, lines => "{lines}") {
-        found.push((@heading(block, side, run), run))
-      }
-    }
-  }
-
-  found
-}
-
-fn listed_under(title: Str, entries: [Text]) -> List<Text> {
-  if entries.is_empty() { return [] }
-  ["{title} ({entries.size})"] + entries.map(entry => "  {entry}") + [""]
-}
-
-// It leaves out why each line was refused, which the tests above cover.
-fn Trial.report(self) -> Report {
-  everywhere = @stretches(List.filled_by(@town.blocks.size, i => i))
-  overlaps = everywhere.filter(((_, run)) => run.lines.size > 1).map(((heading, run)) => {
-    is_conflict = @status(run.lines).starts_with("conflict")
-    "{heading}: {if is_conflict { "the schedules conflict" } else { "listed more than once" }}"
-      + run.lines.map(line => "\n    line {line}: {@lines[line - 1].day}").join("")
-  })
-
-  var gaps = List<Text>()
-  for street in Set.of(@town.blocks.map(block => block.street)) {
-    stretches = @stretches(@town.blocks_of([street]))
-    bare = stretches.filter(((_, run)) => run.lines.is_empty()).map(((heading, _)) => heading)
-    gaps.append(if bare.size == stretches.size { ["{street}, the whole street"] } else { bare })
-  }
-
-  feet = ["scheduled", "unscheduled", "conflict"].map(status => {
-    matching = everywhere.filter(((_, run)) => @status(run.lines).starts_with(status))
-    matching.sum(((_, run)) => run.end - run.start)
-  })
-
-  ambiguous = @quoted(@lines_where(meaning => meaning is :ambiguous))
-  others = @quoted(@lines_where(meaning => meaning is :nothing))
-  assigned = @meanings.count(meaning => meaning is :curb(_))
-  total = assigned + ambiguous.size + others.size
-  summary = "Assigned {assigned} of {total} {if total == 1 { "line" } else { "lines" }}. "
-    + "Curb: {feet[0]} ft scheduled, {feet[1]} ft unscheduled, {feet[2]} ft in conflict."
-  lines = listed_under("Ambiguous lines, not assigned", ambiguous)
-    + listed_under("Other lines not assigned", others)
-    + listed_under("Overlaps", overlaps)
-    + listed_under("Sides taken from neighboring blocks", @carried())
-    + listed_under("Jogs", @jogs())
-    + listed_under("Unswept gaps", gaps)
-    + [summary]
-  Report { text: lines.join("\n"), calls_for_changes: assigned < total or overlaps.size > 0 }
-}
-
-fn Trial.carried(self) -> List<Text> {
-  var entries = List<Text>()
-  for i, block in @town.blocks {
-    lines = @lines_where(meaning => meaning is :curb(feet) and feet.any(foot => foot.0 == i))
-    if block.is_bare() and lines.any(line => @lines[line - 1].remainder is not none) {
-      side = if @town.parity(i, 0) == "odd" { "left" } else { "right" }
-      entries.push("{@block_name(i)}: the {side} side is odd")
-    }
-  }
-
-  entries
-}
-
-fn Trial.jogs(self) -> List<Text> {
-  Set.of(@town.blocks.map(block => block.street)).keys().flat_map(street => {
-    @town.jogs_of(street).map(i => {
-      "{@block_name(i)}, {@town.blocks[i].length} ft: {street} jogs here"
-    })
-  })
-}
-
-fn Trial.quoted(self, lines: [Int]) -> List<Text> {
-  lines.map(line => "line {line}: {@lines[line - 1].text()}")
-}
-
 fn check_drawn_report(seed: Int) -> Text {
   var rng = random.new(seed)
   check_report(model.draw_trial(edit rng))
 }
 
+// Compares all but the reasons for refusals, which the tests above cover. It returns the report.
 fn check_report(trial: Trial) -> Text {
   found = report_on(trial.town.network(), trial.lines.map(line => line.text()).join("\n"))
   kept =
     found.text.lines().filter(line => not line.starts_with("    ") or line.starts_with("    line "))
-  expect Report { ..found, text: kept.join("\n") } == trial.report()
+  expect (kept.join("\n"), found.calls_for_changes) == model_report.of(trial)
   found.text
 }
 
