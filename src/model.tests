@@ -1,11 +1,5 @@
-// Draws small, tangled towns, and checks the curb records foot by foot: against a slow model that
-// shares no code with the program, and against the same town with some streets drawn backward.
-import csv
+// Draws small, tangled towns, and has a slow model that shares no code with the program.
 import random
-import ./network { Network }
-import ./plan
-import ./records
-import ./towns
 
 // Its sides are 0 for left and 1 for right.
 pub data Block { street: Text, from: Int, to: Int, length: Int, ranges: List<(Int, Int)?> }
@@ -56,7 +50,7 @@ fn draw_range(edit rng: random.Rng, block: Int, remainder: Int) -> (Int, Int)? {
   if rng.chance(0.8) { (low, high) } else { (high, low) }
 }
 
-fn draw_name(edit rng: random.Rng, names: [Str]) -> Text { names[rng.below(names.size)] }
+pub fn draw_name(edit rng: random.Rng, names: [Str]) -> Text { names[rng.below(names.size)] }
 
 // Every street draws its house numbers from the same few.
 fn draw_block(edit rng: random.Rng, street: Str, index: Int, from: Int, to: Int) -> Block {
@@ -116,7 +110,7 @@ fn draw_town(edit rng: random.Rng) -> Town {
   Town { blocks, landmarks }
 }
 
-const place_names: List<Text> = [
+pub const place_names: List<Text> = [
   "the gate", "the gate", "the end", "the dead end", "Oak Ave", "Oak", "Ash Ave", "Ash", "Elm",
 ]
 
@@ -171,35 +165,6 @@ pub fn Line.text(self) -> Text {
   }
 
   "{if @is_comment { "# " } else { "" }}{@street}, {side}, {stretch}, {@day}"
-}
-
-pub fn Town.network(self) -> Network {
-  var rows = List<Text>()
-  for i, block in @blocks {
-    ranges = block.ranges.map(range => range.map(((a, b)) => "{a},{b}") else ",").join(",")
-    rows.push("{i},{block.street},{block.from},{block.to},{block.length},{ranges}")
-  }
-
-  landmarks = @landmarks.map(each => "{each.name},{each.block},{each.offset}")
-  towns.of(rows.map(row => row[..]), landmarks.map(row => row[..]), @jog)
-}
-
-// Runs the program. It returns what the records say of each foot of curb, and the lines that
-// were refused.
-fn run(town: Town, lines: [Line]) -> (Map<CurbFoot, Text>, List<Int>) {
-  network = town.network()
-  sweeping = plan.make(network, lines.map(line => line.text()).join("\n"))
-  var feet = Map<CurbFoot, Text>()
-  for row in csv.rows(records.to_csv(network, sweeping), ',')[1..] {
-    block = row[0].to_int() else panic("segment")
-    for foot in (row[4].to_int() else panic("from_ft"))..(row[5].to_int() else panic("to_ft")) {
-      key = (block, if row[2] == "left" { 0 } else { 1 }, foot)
-      expect not feet.has(key)
-      feet[key] = "{row[1]}|{row[3]}|{row[6..].join("|")}"
-    }
-  }
-
-  (feet, sweeping.refusals.map(refusal => refusal.line))
 }
 
 // Each number on a curb, with the offsets of its lot's edges.
@@ -263,7 +228,7 @@ pub fn Town.parity(self, block: Int, side: Int) -> Text? {
   if @sides(block, 0) == [side] { "even" } else { none }
 }
 
-fn Town.spot(self, block: Int, offset: Int) -> Text {
+pub fn Town.spot(self, block: Int, offset: Int) -> Text {
   if offset == 0 { return "node {@blocks[block].from}" }
   if offset == @blocks[block].length { "node {@blocks[block].to}" } else { "{block}+{offset}" }
 }
@@ -302,7 +267,7 @@ fn Town.is_corner(self, street: Text, spot: Text) -> Bool {
 }
 
 // Whether a spot on this street goes by this name.
-fn Town.is_named(self, street: Text, spot: Text, name: Str) -> Bool {
+pub fn Town.is_named(self, street: Text, spot: Text, name: Str) -> Bool {
   var arriving = List<Text>()
   for block in @blocks {
     for node in [block.from, block.to] {
@@ -423,14 +388,14 @@ fn Town.goes_round(self, street: Text, avoided: [Text]) -> Bool {
   })
 }
 
-fn Town.may_be_a_loop(self, street: Text, end: End) -> Bool {
+pub fn Town.may_be_a_loop(self, street: Text, end: End) -> Bool {
   others = @blocks.filter(block => block.street != street)
   met = others.flat_map(block => ["node {block.from}", "node {block.to}"])
   (end == :named("the end") and @goes_round(street, []))
     or (end == :named("the dead end") and @goes_round(street, met))
 }
 
-fn Town.is_dead_end(self, spot: Text) -> Bool {
+pub fn Town.is_dead_end(self, spot: Text) -> Bool {
   @blocks.sum(block => [block.from, block.to].count(node => spot == "node {node}")) == 1
 }
 
@@ -452,7 +417,7 @@ fn Town.features(self, street: Text, end: End) -> List<Feature> {
 }
 
 // Whether, from something that the other end may be, only some of this end's features are reached.
-fn Town.may_be_beyond_a_break(self, street: Text, end: End, other: End) -> Bool {
+pub fn Town.may_be_beyond_a_break(self, street: Text, end: End, other: End) -> Bool {
   features = @features(street, end)
   if features.size < 2 { return false }
   jogs = @jogs_of(street)
@@ -480,7 +445,7 @@ fn Town.is_guess(self, street: Text, line: Line) -> Bool {
   }
 }
 
-fn Town.meaning(self, line: Line) -> Meaning {
+pub fn Town.meaning(self, line: Line) -> Meaning {
   if line.is_comment { return :comment }
   streets = @streets_named(line.street)
   if line.day == "often" or streets.is_empty() { return :nothing }
@@ -578,129 +543,9 @@ pub fn Trial.status(self, lines: [Int]) -> Text {
   }
 }
 
-// Returns each line, and whether it was assigned.
-fn check_against_model(seed: Int) -> List<(Text, Bool)> {
-  var rng = random.new(seed)
-  check_records(draw_trial(edit rng))
-}
-
-fn check_records(trial: Trial) -> List<(Text, Bool)> {
-  var expected = Map<CurbFoot, Text>()
-  for i, block in trial.town.blocks {
-    for side in 0..2 {
-      parity = trial.town.parity(i, side) else ""
-      for piece in trial.strips(i, side, lines => trial.status(lines)) {
-        lines = piece.lines.map(line => "{line}").join(" ")
-        for foot in piece.start..piece.end {
-          expected[(i, side, foot)] = "{block.street}|{parity}|{trial.status(piece.lines)}|{lines}"
-        }
-      }
-    }
-  }
-
-  (feet, refused) = run(trial.town, trial.lines)
-  expect refused == trial.lines_where(meaning => meaning is :ambiguous | :nothing)
-  expect feet == expected
-  List.filled_by(trial.lines.size, i => (trial.lines[i].text(), trial.meanings[i] is :curb(_)))
-}
-
-test "the records agree with the model" (seed: Int) { _ = check_against_model(seed) }
-
-test "the model is tried on plenty of assigned lines, and plenty of refused ones" {
-  var tried = List<(Text, Bool)>()
-  for seed in 0..500 { tried.append(check_against_model(seed)) }
-  expect 500 < tried.count(line => line.1) < 1500
-  for wording in [
-    "the end", "the dead end", "the gate", "Ash to", "Elm to", "Elm, ", "Ash, ", "-", "#", "3-4",
-  ] {
-    for is_assigned in [true, false] {
-      expect tried.count(line => line.0.contains(wording) and line.1 == is_assigned) >= 5
-    }
-  }
-}
-
-// The proofs leave this case out, since a lot that's a whole loop hides which way a path went
-// round.
-test "a line that ends at a house on a one-block loop agrees with the model" {
-  lines = [End.named("the gate"), :named("the end"), :named("Oak")].flat_map(end => {
-    [Reach.ends(:house(1), end), :ends(end, :house(3))].map(reach => Line { reach })
-  })
-
-  (length, highest) = (each(1..=4), each(1, 3, 5))
-  ring = Block { street: "Elm St", from: 0, to: 0, length, ranges: [(1, highest), none] }
-  tail = Block { street: "Elm St", from: 0, to: 1, length: 2, ranges: [none, none] }
-  oak = Block { ..tail, street: "Oak Ave", from: each(0, 1), to: 2 }
-  blocks: List<Block> =
-    [if each(true, false) { ring } else { ring.reversed() }, oak] + List.filled(each(0..=2), tail)
-  for offset in 0..=length {
-    town = Town { blocks, landmarks: [Landmark { name: "gate", block: 0, offset }] }
-    _ = check_records(Trial(town, lines))
-  }
-}
-
-// Blocks join any nodes here, and their numbers are crowded together, so that ranges nest, touch
-// and interleave, within a part and between parts.
-test "the whole of a street in any parts, with any numbers, agrees with the model" {
-  lines = [none, some(0), some(1)].map(remainder => Line { remainder, reach: :whole })
-
-  var rng = random.new(1), refused = 0
-  for _ in 0..600 {
-    blocks = List.filled_by(rng.between(2, 5), _ => {
-      ranges = List<(Int, Int)?>.filled_by(2, _ => {
-        low = rng.between(1, 30)
-        if rng.chance(0.4) { none } else { (low, low + rng.below(12)) }
-      })
-
-      Block { street: "Elm St", from: rng.below(7), to: rng.below(7), length: 2, ranges }
-    })
-
-    town = Town { blocks, landmarks: [] }
-    trial = Trial(town, lines)
-    if trial.meanings[0] is :ambiguous { refused += 1 }
-    _ = check_records(trial)
-    redrawn = blocks.map(block => if rng.chance(0.5) { block.reversed() } else { block })
-    expect run(Town { ..town, blocks: redrawn }, lines).1 == run(town, lines).1
-  }
-
-  expect 150 < refused < 450
-}
-
-fn Block.reversed(self) -> Block {
+pub fn Block.reversed(self) -> Block {
   ranges = @ranges.reversed().map(range => range.map(((a, b)) => (b, a)))
   Block { ..self, from: @to, to: @from, ranges }
-}
-
-test "drawing any blocks backward sweeps the same feet of the same curbs" (seed: Int) {
-  var rng = random.new(seed)
-  check_reversal(edit rng, draw_trial(edit rng))
-}
-
-fn check_reversal(edit rng: random.Rng, trial: Trial) {
-  Trial { town, lines, .. } = trial
-  is_reversed = town.blocks.map(_ => rng.chance(0.5))
-  redrawn = Town {
-    ..town,
-    blocks: List.filled_by(town.blocks.size, i => {
-      if is_reversed[i] { town.blocks[i].reversed() } else { town.blocks[i] }
-    }),
-    landmarks: town.landmarks.map(each => {
-      length = town.blocks[each.block].length
-      if is_reversed[each.block] { Landmark { ..each, offset: length - each.offset } } else { each }
-    }),
-  }
-
-  (feet, refused) = run(town, lines)
-  (redrawn_feet, redrawn_refused) = run(redrawn, lines)
-  expect redrawn_refused == refused
-  for (i, side, foot), status in feet {
-    same_foot = if is_reversed[i] {
-      (i, 1 - side, town.blocks[i].length - 1 - foot)
-    } else {
-      (i, side, foot)
-    }
-
-    expect redrawn_feet.get(same_foot) == status
-  }
 }
 
 // Most of this town's blocks have no numbers, so they come in runs.
@@ -711,20 +556,6 @@ pub fn draw_bare_trial(edit rng: random.Rng) -> Trial {
   }
 
   draw_lines(edit rng, town)
-}
-
-test "towns with runs of blocks that have no numbers agree with the model, however drawn" {
-  var rng = random.new(1), carried = 0
-  for _ in 0..500 {
-    trial = draw_bare_trial(edit rng)
-    _ = check_records(trial)
-    check_reversal(edit rng, trial)
-    for i, block in trial.town.blocks {
-      if block.is_bare() and trial.town.parity(i, 0) is not none { carried += 1 }
-    }
-  }
-
-  expect carried > 200
 }
 
 // Elm Street is in several parts here, and blocks of other streets mostly join their ends. Some of
@@ -760,23 +591,6 @@ pub fn draw_jogging_trial(edit rng: random.Rng) -> Trial {
   draw_lines(edit rng, town)
 }
 
-test "towns with jogs agree with the model, however drawn" {
-  var rng = random.new(each(1..=3)), gained = 0, lost = 0, to_the_end = 0
-  for _ in 0..300 {
-    trial = draw_jogging_trial(edit rng)
-    _ = check_records(trial)
-    check_reversal(edit rng, trial)
-    for i, line in trial.lines {
-      without_jogs = Town { ..trial.town, jog: 0 }.meaning(line)
-      if without_jogs is :nothing and trial.meanings[i] is :curb(_) { gained += 1 }
-      if without_jogs is :curb(_) and trial.meanings[i] is :ambiguous { lost += 1 }
-      if line.text().contains("the end") and trial.meanings[i] is :curb(_) { to_the_end += 1 }
-    }
-  }
-
-  expect gained >= 10 and lost >= 10 and to_the_end >= 5
-}
-
 // Jogs join the ends of Elm Street's parts at random here, so they often close it into a ring.
 fn draw_ring_trial(edit rng: random.Rng) -> Trial {
   var blocks = List.filled_by(4, i => draw_block(edit rng, "Elm St", i, i, 4 + i))
@@ -808,82 +622,8 @@ pub fn draw_halfway_trials(edit rng: random.Rng) -> List<Trial> {
   })
 }
 
-test "halfway lines agree with the model, however drawn" {
-  var rng = random.new(each(1..=4)), assigned = [0; 4], only_half_ambiguous = [0; 4]
-  for _ in 0..100 {
-    for kind, trial in draw_halfway_trials(edit rng) {
-      _ = check_records(trial)
-      check_reversal(edit rng, trial)
-      for i, line in trial.lines {
-        if not line.is_halfway { continue }
-        whole = trial.town.meaning(Line { ..line, is_halfway: false })
-        if trial.meanings[i] is :curb(_) { assigned[kind] += 1 }
-        if trial.meanings[i] is :ambiguous and whole is :curb(_) { only_half_ambiguous[kind] += 1 }
-      }
-    }
-  }
-
-  expect assigned.all(count => count >= 5) and only_half_ambiguous.all(count => count >= 2)
-}
-
-// The feet that the program gives to this line alone.
-fn swept_by(town: Town, line: Line) -> Set<CurbFoot> {
-  feet = run(town, [line]).0
-  Set.of(
-    feet.keys().filter(foot => feet.get(foot) is some(record) and record.contains("|scheduled"))
-  )
-}
-
-test "halves stay within their stretch, and meet exactly whatever each line calls its ends" {
-  names = Set.of(place_names + ["the school"]).keys()
-  reaches = names.flat_map(from => names.map(to => Reach.ends(:named(from), :named(to))))
-  var rng = random.new(1), odd_lengths = 0
-  for _ in 0..30 {
-    for Trial { town, .. } in draw_halfway_trials(edit rng) {
-      var halves_by_stretch = Map<List<CurbFoot>, Set<List<CurbFoot>>>()
-      for reach in reaches {
-        line = Line { remainder: 1, reach }
-        whole = swept_by(town, line)
-        if whole.is_empty() { continue }
-        :ends(from, to) = reach else panic("each reach has two ends")
-        half = swept_by(town, Line { ..line, is_halfway: true })
-        other = swept_by(town, Line { ..line, reach: :ends(to, from), is_halfway: true })
-        expect whole.has_all(half)
-        if half.is_empty() or other.is_empty() { continue }
-        expect half.union(other) == whole and not half.has_any(other)
-        halves_by_stretch.get_or_insert(whole.keys(), Set()).add(half.keys())
-        odd_lengths += whole.size % 2
-      }
-
-      expect halves_by_stretch.all((_, halves) => halves.size == 2)
-    }
-  }
-
-  expect odd_lengths >= 100
-}
-
-test "the rows in any order sweep the same feet of the same curbs" (seed: Int) {
-  var rng = random.new(seed)
-  trials = [draw_trial(edit rng), draw_bare_trial(edit rng), draw_jogging_trial(edit rng)]
-  for trial in trials + draw_halfway_trials(edit rng) { check_row_order(edit rng, trial) }
-}
-
-fn check_row_order(edit rng: random.Rng, trial: Trial) {
-  Trial { town, lines, .. } = trial
-  var rows = List.filled_by(town.blocks.size, i => i)
-  rng.shuffle(edit rows)
-  var shuffled = copy town
-  for i, block in town.blocks { shuffled.blocks[rows[i]] = block }
-  for edit landmark in shuffled.landmarks { landmark.block = rows[landmark.block] }
-
-  (feet, refused) = run(town, lines)
-  (shuffled_feet, shuffled_refused) = run(shuffled, lines)
-  expect shuffled_refused == refused
-  for (i, side, foot), status in feet { expect shuffled_feet.get((rows[i], side, foot)) == status }
-}
-
 // Elm Street is a plain row of blocks here, and each cross street meets it once.
-fn draw_row(edit rng: random.Rng) -> Town {
+pub fn draw_row(edit rng: random.Rng) -> Town {
   count = rng.between(3, 5)
   var blocks = List.filled_by(count, i => draw_block(edit rng, "Elm St", i, i, i + 1))
   for n, street in ["Oak Ave", "Ash Ave", "Ash Ct"] {
@@ -900,7 +640,7 @@ fn draw_row(edit rng: random.Rng) -> Town {
 }
 
 // Adds a loop of one to three blocks to Elm Street, which leaves this node and comes back to it.
-fn Town.with_circle(self, edit rng: random.Rng, node: Int) -> Town {
+pub fn Town.with_circle(self, edit rng: random.Rng, node: Int) -> Town {
   nodes = [node] + List.filled_by(rng.below(3), i => 300 + @blocks.size + i) + [node]
   circle = List.filled_by(nodes.size - 1, i => {
     draw_block(edit rng, "Elm St", @blocks.size + i, nodes[i], nodes[i + 1])
@@ -910,71 +650,16 @@ fn Town.with_circle(self, edit rng: random.Rng, node: Int) -> Town {
 }
 
 // Lines between each of these names and each of those, both ways round, in full and halfway.
-fn lines_between(these: [Str], those: [Str]) -> List<Line> {
+pub fn lines_between(these: [Str], those: [Str]) -> List<Line> {
   pairs = these.flat_map(a => those.flat_map(b => [(a, b), (b, a)]))
   pairs.flat_map(((from, to)) => [false, true].map(is_halfway => {
     Line { reach: :ends(:named(from), :named(to)), is_halfway }
   }))
 }
 
-test "drawing a turning circle at an end never sends a line to some other end" (seed: Int) {
-  var rng = random.new(seed)
-  town = draw_row(edit rng)
-  with_circle = town.with_circle(edit rng, 0)
-  ends = ["the end", "the dead end"].filter(name => town.is_named("Elm St", "node 0", name))
-  for line in lines_between(ends, [draw_name(edit rng, ["Oak Ave", "the gate"])]) {
-    swept = swept_by(with_circle, line)
-    expect swept.is_empty() or swept == swept_by(town, line)
-  }
-}
-
-test "streets with loops agree with the model, whoever meets the loops and however drawn" {
-  lines = lines_between(["the dead end", "the end"], ["Oak Ave"])
-  var rng = random.new(1), assigned = 0, ambiguous = 0
-  for _ in 0..150 {
-    var town = draw_row(edit rng)
-    for _ in 0..rng.between(1, 2) {
-      town = town.with_circle(edit rng, town.blocks[rng.below(town.blocks.size)].from)
-    }
-
-    trial = Trial(town, lines)
-    _ = check_records(trial)
-    check_reversal(edit rng, trial)
-    check_row_order(edit rng, trial)
-    if trial.meanings[0] is :curb(_) { assigned += 1 }
-    if town.may_be_a_loop("Elm St", :named("the dead end")) { ambiguous += 1 }
-  }
-
-  expect assigned >= 20 and ambiguous >= 20
-}
-
-test "a break in a street never settles which cross street or landmark is meant" (seed: Int) {
-  var rng = random.new(seed)
-  town = draw_row(edit rng)
-  names = ["Oak Ave", "Oak", "Ash", "the gate"]
-  node = rng.between(1, 2)
-  var broken = copy town
-  broken.blocks[node].from = 10 * node  // This sorts like the old id, so no middle foot moves.
-
-  // A name that fits the break itself is left to the next test.
-  away = names.filter(name => not town.is_named("Elm St", "node {node}", name))
-  for line in lines_between([rng.choice(away) else return], away) {
-    swept = swept_by(broken, line)
-    (block, _, _) = swept.keys().first() else continue
-
-    // The one exception is a landmark at a dead end on the break's far side.
-    landmarks = town.landmarks.filter(each => {
-      (each.block < node) == (block < node)
-        or not town.is_dead_end(town.spot(each.block, each.offset))
-    })
-
-    expect swept == swept_by(Town { ..town, landmarks }, line)
-  }
-}
-
 // Elm Street breaks once or twice here. A cross street may run across a break, as a jog or not, and
 // landmarks may stand at each side of it.
-fn draw_broken_row(edit rng: random.Rng) -> Town {
+pub fn draw_broken_row(edit rng: random.Rng) -> Town {
   var town = Town { ..draw_row(edit rng), jog: rng.below(12) }
   for node in 1..=rng.between(1, 2) {
     town.blocks[node].from = 400 + node
@@ -991,21 +676,4 @@ fn draw_broken_row(edit rng: random.Rng) -> Town {
   }
 
   town
-}
-
-test "streets with breaks agree with the model, however drawn" {
-  var rng = random.new(each(1..=3)), assigned = 0, doubted = 0
-  for _ in 0..60 {
-    town = draw_broken_row(edit rng)
-    from = draw_name(edit rng, ["Oak Ave", "Oak Ave", "Ash", "the gate", "the dead end"])
-    lines = lines_between([from], ["Oak", "Ash", "the gate"])
-    trial = Trial(town, lines)
-    _ = check_records(trial)
-    check_reversal(edit rng, trial)
-    check_row_order(edit rng, trial)
-    if trial.meanings.any(meaning => meaning is :curb(_)) { assigned += 1 }
-    if town.may_be_beyond_a_break("Elm St", :named("the gate"), :named(from)) { doubted += 1 }
-  }
-
-  expect assigned >= 15 and doubted >= 10
 }

@@ -38,5 +38,6 @@ test "a list means the same however each of its lines ends" (seed: Int) {
   trial = model.draw_trial(edit rng)
   lines = trial.lines.flat_map(line => [["# Ward 1", " "][rng.below(2)], line.text()])
   mixed = lines.map(line => line + endings[rng.below(endings.size)]).join("")
-  expect make(trial.town.network(), mixed) == make(trial.town.network(), lines.join("\n"))
+  town = towns.from_model(trial.town)
+  expect make(town, mixed) == make(town, lines.join("\n"))
 }

@@ -186,7 +186,7 @@ fn check_drawn_report(seed: Int) -> Text {
 
 // Compares all but the reasons for refusals, which the tests above cover. It returns the report.
 fn check_report(trial: Trial) -> Text {
-  found = report_on(trial.town.network(), trial.lines.map(line => line.text()).join("\n"))
+  found = report_on(towns.from_model(trial.town), trial.lines.map(line => line.text()).join("\n"))
   kept =
     found.text.lines().filter(line => not line.starts_with("    ") or line.starts_with("    line "))
   expect (kept.join("\n"), found.calls_for_changes) == model_report.of(trial)

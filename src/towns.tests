@@ -1,5 +1,6 @@
 // Networks for the tests of several modules.
 import ./jogs
+import ./model { Town }
 import ./network { Network }
 import ./pieces { Feet }
 import ./tables
@@ -21,4 +22,15 @@ pub fn of(rows: [Str], landmarks: [Str] = [], jog: Feet = 0) -> Network {
   tables.read_landmarks("name,segment,offset_ft\n" + landmarks.join("\n"), edit town)
   jogs.add_to(edit town, jog)
   town
+}
+
+pub fn from_model(town: Town) -> Network {
+  var rows = List<Text>()
+  for i, block in town.blocks {
+    ranges = block.ranges.map(range => range.map(((a, b)) => "{a},{b}") else ",").join(",")
+    rows.push("{i},{block.street},{block.from},{block.to},{block.length},{ranges}")
+  }
+
+  landmarks = town.landmarks.map(each => "{each.name},{each.block},{each.offset}")
+  of(rows.map(row => row[..]), landmarks.map(row => row[..]), town.jog)
 }
