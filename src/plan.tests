@@ -1,5 +1,5 @@
 import random
-import ./model
+import ./drawing
 import ./towns
 
 test "a line that's refused changes nothing, and the rest go on" {
@@ -35,7 +35,7 @@ const endings: List<Text> = [
 
 test "a list means the same however each of its lines ends" (seed: Int) {
   var rng = random.new(seed)
-  trial = model.draw_trial(edit rng)
+  trial = drawing.draw_trial(edit rng)
   lines = trial.lines.flat_map(line => [["# Ward 1", " "][rng.below(2)], line.text()])
   mixed = lines.map(line => line + endings[rng.below(endings.size)]).join("")
   town = towns.from_model(trial.town)

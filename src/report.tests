@@ -1,4 +1,5 @@
 import random
+import ./drawing
 import ./model { Trial }
 import ./model_report
 import ./towns
@@ -181,7 +182,7 @@ test "unsettled sides aren't held against a halfway line with a house number" {
 
 fn check_drawn_report(seed: Int) -> Text {
   var rng = random.new(seed)
-  check_report(model.draw_trial(edit rng))
+  check_report(drawing.draw_trial(edit rng))
 }
 
 // Compares all but the reasons for refusals, which the tests above cover. It returns the report.
@@ -222,16 +223,16 @@ test "the drawn reports have plenty of each kind of entry" {
 
 test "the report has each block that's swept by a carried side, and no others" {
   var rng = random.new(1)
-  reports = List.filled_by(500, _ => check_report(model.draw_bare_trial(edit rng)))
+  reports = List.filled_by(500, _ => check_report(drawing.draw_bare_trial(edit rng)))
   expect reports.count(text => text.contains("Sides taken")) >= 30
 }
 
 test "the report has every jog, crossed or not" (seed: Int) {
   var rng = random.new(seed)
-  _ = check_report(model.draw_jogging_trial(edit rng))
+  _ = check_report(drawing.draw_jogging_trial(edit rng))
 }
 
 test "the report on halfway lines has just the sides that their halves carry" (seed: Int) {
   var rng = random.new(seed)
-  for trial in model.draw_halfway_trials(edit rng) { _ = check_report(trial) }
+  for trial in drawing.draw_halfway_trials(edit rng) { _ = check_report(trial) }
 }

@@ -2,6 +2,7 @@
 // model, and against the same town with its blocks drawn backward or listed in another order.
 import csv
 import random
+import ./drawing
 import ./model { Block, CurbFoot, End, Landmark, Line, Reach, Town, Trial }
 import ./plan
 import ./records
@@ -56,7 +57,7 @@ fn check_records(trial: Trial) -> List<(Text, Bool)> {
 // Returns each line, and whether it was assigned.
 fn check_against_model(seed: Int) -> List<(Text, Bool)> {
   var rng = random.new(seed)
-  check_records(model.draw_trial(edit rng))
+  check_records(drawing.draw_trial(edit rng))
 }
 
 fn check_reversal(edit rng: random.Rng, trial: Trial) {
@@ -120,17 +121,17 @@ test "the model is tried on plenty of assigned lines, and plenty of refused ones
 
 test "drawing any blocks backward sweeps the same feet of the same curbs" (seed: Int) {
   var rng = random.new(seed)
-  check_reversal(edit rng, model.draw_trial(edit rng))
+  check_reversal(edit rng, drawing.draw_trial(edit rng))
 }
 
 test "the rows in any order sweep the same feet of the same curbs" (seed: Int) {
   var rng = random.new(seed)
   trials = [
-    model.draw_trial(edit rng),
-    model.draw_bare_trial(edit rng),
-    model.draw_jogging_trial(edit rng),
+    drawing.draw_trial(edit rng),
+    drawing.draw_bare_trial(edit rng),
+    drawing.draw_jogging_trial(edit rng),
   ]
-  for trial in trials + model.draw_halfway_trials(edit rng) { check_row_order(edit rng, trial) }
+  for trial in trials + drawing.draw_halfway_trials(edit rng) { check_row_order(edit rng, trial) }
 }
 
 // House numbers, and blocks with none.
@@ -184,7 +185,7 @@ test "the whole of a street in any parts, with any numbers, agrees with the mode
 test "towns with runs of blocks that have no numbers agree with the model, however drawn" {
   var rng = random.new(1), carried = 0
   for _ in 0..500 {
-    trial = model.draw_bare_trial(edit rng)
+    trial = drawing.draw_bare_trial(edit rng)
     _ = check_records(trial)
     check_reversal(edit rng, trial)
     for i, block in trial.town.blocks {
@@ -199,22 +200,22 @@ test "towns with runs of blocks that have no numbers agree with the model, howev
 
 test "drawing a turning circle at an end never sends a line to some other end" (seed: Int) {
   var rng = random.new(seed)
-  town = model.draw_row(edit rng)
-  with_circle = town.with_circle(edit rng, 0)
+  town = drawing.draw_row(edit rng)
+  with_circle = drawing.with_circle(edit rng, town, 0)
   ends = ["the end", "the dead end"].filter(name => town.is_named("Elm St", "node 0", name))
-  for line in model.lines_between(ends, [model.draw_name(edit rng, ["Oak Ave", "the gate"])]) {
+  for line in drawing.lines_between(ends, [drawing.draw_name(edit rng, ["Oak Ave", "the gate"])]) {
     swept = swept_by(with_circle, line)
     expect swept.is_empty() or swept == swept_by(town, line)
   }
 }
 
 test "streets with loops agree with the model, whoever meets the loops and however drawn" {
-  lines = model.lines_between(["the dead end", "the end"], ["Oak Ave"])
+  lines = drawing.lines_between(["the dead end", "the end"], ["Oak Ave"])
   var rng = random.new(1), assigned = 0, ambiguous = 0
   for _ in 0..150 {
-    var town = model.draw_row(edit rng)
+    var town = drawing.draw_row(edit rng)
     for _ in 0..rng.between(1, 2) {
-      town = town.with_circle(edit rng, town.blocks[rng.below(town.blocks.size)].from)
+      town = drawing.with_circle(edit rng, town, town.blocks[rng.below(town.blocks.size)].from)
     }
 
     trial = Trial(town, lines)
@@ -230,7 +231,7 @@ test "streets with loops agree with the model, whoever meets the loops and howev
 
 test "a break in a street never settles which cross street or landmark is meant" (seed: Int) {
   var rng = random.new(seed)
-  town = model.draw_row(edit rng)
+  town = drawing.draw_row(edit rng)
   names = ["Oak Ave", "Oak", "Ash", "the gate"]
   node = rng.between(1, 2)
   var broken = copy town
@@ -238,7 +239,7 @@ test "a break in a street never settles which cross street or landmark is meant"
 
   // A name that fits the break itself is left to the next test.
   away = names.filter(name => not town.is_named("Elm St", "node {node}", name))
-  for line in model.lines_between([rng.choice(away) else return], away) {
+  for line in drawing.lines_between([rng.choice(away) else return], away) {
     swept = swept_by(broken, line)
     (block, _, _) = swept.keys().first() else continue
 
@@ -255,9 +256,9 @@ test "a break in a street never settles which cross street or landmark is meant"
 test "streets with breaks agree with the model, however drawn" {
   var rng = random.new(each(1..=3)), assigned = 0, doubted = 0
   for _ in 0..60 {
-    town = model.draw_broken_row(edit rng)
-    from = model.draw_name(edit rng, ["Oak Ave", "Oak Ave", "Ash", "the gate", "the dead end"])
-    lines = model.lines_between([from], ["Oak", "Ash", "the gate"])
+    town = drawing.draw_broken_row(edit rng)
+    from = drawing.draw_name(edit rng, ["Oak Ave", "Oak Ave", "Ash", "the gate", "the dead end"])
+    lines = drawing.lines_between([from], ["Oak", "Ash", "the gate"])
     trial = Trial(town, lines)
     _ = check_records(trial)
     check_reversal(edit rng, trial)
@@ -272,7 +273,7 @@ test "streets with breaks agree with the model, however drawn" {
 test "towns with jogs agree with the model, however drawn" {
   var rng = random.new(each(1..=3)), gained = 0, lost = 0, to_the_end = 0
   for _ in 0..300 {
-    trial = model.draw_jogging_trial(edit rng)
+    trial = drawing.draw_jogging_trial(edit rng)
     _ = check_records(trial)
     check_reversal(edit rng, trial)
     for i, line in trial.lines {
@@ -291,7 +292,7 @@ test "towns with jogs agree with the model, however drawn" {
 test "halfway lines agree with the model, however drawn" {
   var rng = random.new(each(1..=4)), assigned = [0; 4], only_half_ambiguous = [0; 4]
   for _ in 0..100 {
-    for kind, trial in model.draw_halfway_trials(edit rng) {
+    for kind, trial in drawing.draw_halfway_trials(edit rng) {
       _ = check_records(trial)
       check_reversal(edit rng, trial)
       for i, line in trial.lines {
@@ -307,11 +308,11 @@ test "halfway lines agree with the model, however drawn" {
 }
 
 test "halves stay within their stretch, and meet exactly whatever each line calls its ends" {
-  names = Set.of(model.place_names + ["the school"]).keys()
+  names = Set.of(drawing.place_names + ["the school"]).keys()
   reaches = names.flat_map(from => names.map(to => Reach.ends(:named(from), :named(to))))
   var rng = random.new(1), odd_lengths = 0
   for _ in 0..30 {
-    for Trial { town, .. } in model.draw_halfway_trials(edit rng) {
+    for Trial { town, .. } in drawing.draw_halfway_trials(edit rng) {
       var halves_by_stretch = Map<List<CurbFoot>, Set<List<CurbFoot>>>()
       for reach in reaches {
         line = Line { remainder: 1, reach }
