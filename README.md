@@ -1,21 +1,97 @@
 # curbs
 
-Turns a street sweeping list, with lines such as
+`curbs` is a command that turns a town's street sweeping list into a schedule for each side of each
+block, ready for a mapping system. A line of the list looks like this:
 
     Elm Street, odd side, from First to the bridge, second Tuesdays
 
-into a schedule for each side of each block. It traces each line through your street network, works
-out left and right from the address ranges, and cuts blocks where the schedule changes. It reports
-overlaps, unswept gaps and lines that could mean more than one thing, and never guesses at those.
+The command traces each line through your street network, works out left and right from the address
+ranges, and cuts blocks where the schedule changes. It reports overlaps and unswept gaps. When it
+finds that a line could mean more than one thing, it refuses that line and says why. There are a few
+[known limits](#known-limits) to what it can notice.
 
-## Running it
+The tracing and the cutting are proved to follow their rules. Reading the files and writing the
+results are only tested. The section on [proofs and tests](#whats-proved-and-whats-tested) says more.
+
+## An example
+The folder example/ has a network of eight blocks, a landmark for the bridge, and this list:
+
+    # Street, side, stretch, schedule
+    Elm Street, odd side, from First to the bridge, second Tuesdays
+    Elm Street, odd side, from the bridge to the dead end, first and third Fridays
+    Elm Street, even side, 100 to 148, Mondays 8-10am
+    Elm Street, even side, from 140 to Third, Thursdays 8-10am
+    First Avenue, both sides, whole street, Wednesdays, April to November
+    Oak Circle, both sides, from First to Second, last Fridays
+
+From the top of the project, build the program with the Stet toolchain and run it:
 
     stet build
     tmp/main example/streets.csv example/list.txt --landmarks example/landmarks.csv
 
+It writes these [records](#the-records) to standard output:
+
+    segment,street,side,parity,from_ft,to_ft,status,schedule,lines
+    E1,Elm St,left,odd,0,500,scheduled,second Tuesdays,2
+    E1,Elm St,right,even,0,200,scheduled,"Mondays, 08:00-10:00",4
+    E1,Elm St,right,even,200,250,conflict,,4 5
+    E1,Elm St,right,even,250,500,scheduled,"Thursdays, 08:00-10:00",5
+    E2,Elm St,left,even,0,400,scheduled,"Thursdays, 08:00-10:00",5
+    E2,Elm St,right,odd,0,150,scheduled,first and third Fridays,3
+    E2,Elm St,right,odd,150,400,scheduled,second Tuesdays,2
+    E3,Elm St,left,odd,0,300,scheduled,first and third Fridays,3
+    E3,Elm St,right,even,0,300,unscheduled,,
+    F1,1st Ave,left,even,0,350,scheduled,"Wednesdays, April to November",6
+    F1,1st Ave,right,odd,0,350,scheduled,"Wednesdays, April to November",6
+    S1,2nd Ave,left,even,0,350,unscheduled,,
+    S1,2nd Ave,right,odd,0,350,unscheduled,,
+    T1,3rd Ave,left,even,0,350,unscheduled,,
+    T1,3rd Ave,right,odd,0,350,unscheduled,,
+    O1,Oak Cir,left,odd,0,500,unscheduled,,
+    O1,Oak Cir,right,even,0,500,unscheduled,,
+    O2,Oak Cir,left,odd,0,800,unscheduled,,
+    O2,Oak Cir,right,even,0,800,unscheduled,,
+
+It writes this report to standard error, and exits with 1 because the list needs changes:
+
+    Ambiguous lines, not assigned (1)
+      line 7: Oak Circle, both sides, from First to Second, last Fridays
+        More than one path fits. Two of them are:
+          O1 (0-500 ft)
+          O2 (0-800 ft)
+
+    Overlaps (1)
+      Elm St segment E1 (1st Ave to 2nd Ave), right (even) side, 200-250 ft: the schedules conflict
+        line 4: Mondays, 08:00-10:00
+        line 5: Thursdays, 08:00-10:00
+
+    Unswept gaps (4)
+      Elm St segment E3 (3rd Ave to node 4), right (even) side, 0-300 ft
+      2nd Ave, the whole street
+      3rd Ave, the whole street
+      Oak Cir, the whole street
+
+    Assigned 5 of 6 lines. Curb: 2750 ft scheduled, 4300 ft unscheduled, 50 ft in conflict.
+
+Line 7 is refused because Oak Circle is a loop, so there are two ways from First to Second. Say
+which you mean by its house numbers. For the shorter way, O1, change the line to this:
+
+    Oak Circle, both sides, 1 to 50, last Fridays
+
+Lines 4 and 5 conflict because both cover numbers 140 to 148. If those are swept on Mondays, change
+line 5 to this:
+
+    Elm Street, even side, from 150 to Third, Thursdays 8-10am
+
+With both changes, all six lines are assigned and the command exits with 0.
+
+## Running it
+
+    tmp/main NETWORK LIST [--landmarks FILE] [--jog FEET] [--out FILE]
+
 The records go to standard output, or to the file that `--out` names. The report goes to standard
-error, so add `2> report.txt` to keep it. The example has one ambiguous line and one conflict.
-Add `--jog 60` to follow streets across [jogs](#jogs) of up to 60 feet.
+error, so add `2> report.txt` to keep it. Add `--jog 60` to follow streets across [jogs](#jogs) of
+up to 60 feet.
 
 | Exit code | Meaning |
 |-|-|
@@ -25,7 +101,8 @@ Add `--jog 60` to follow streets across [jogs](#jogs) of up to 60 feet.
 | 3 | The records or the report couldn't be written. |
 
 ## The network
-A CSV file with a row for each block, and these columns in any order. Others are ignored.
+The network is a CSV file with a row for each block, which is also called a segment. It needs these
+columns, in any order, and any others are ignored.
 
 | Column | Holds |
 |-|-|
@@ -44,17 +121,18 @@ Each line is `street, side, stretch, schedule`. Blank lines and those that start
 - **Street.** Case doesn't matter, nor do the usual abbreviations of street types and directions.
   `First` will do for `1st Ave`, unless it could be another street, such as `N 1st St`.
   Leave out any comma that's in a name.
-- **Side.** `odd side`, `even side` or `both sides`.
-- **Stretch.** `from A to B` or `between A and B`, where each end is a cross street, a landmark, a
-  house number, `the end` or `the dead end`. Or a range of numbers, as in `101 to 149`, `101-149` or
-  `the 100 block`. Or `whole street`. Or [`from A halfway to B`](#stopping-halfway).
-- **Schedule.** Days, then hours and months if you like: `second Tuesdays`, `1st & 3rd Fri`,
-  `Mon-Fri 8-10am`, `Wednesdays, 22:00-02:00, April to November`. Put a semicolon between days that
-  have different hours, and repeat any months on each side of it.
+- **Side.** Write `odd side`, `even side` or `both sides`.
+- **Stretch.** Write `from A to B` or `between A and B`, where each end is a cross street, a
+  landmark, a house number, `the end` or `the dead end`. You can also write `whole street`,
+  [`from A halfway to B`](#stopping-halfway), or a range of numbers such as `101 to 149`, `101-149`
+  or `the 100 block`.
+- **Schedule.** Give the days, and then hours and months if you like, as in `second Tuesdays`,
+  `1st & 3rd Fri`, `Mon-Fri 8-10am` or `Wednesdays, 22:00-02:00, April to November`. Put a semicolon
+  between days that have different hours, and repeat any months on each side of it.
 
 `The end` is any place where the street stops, other than a jog's corner. `The dead end` is one that
 no other street meets. A range of numbers covers only the curb in front of them, so a bridge or a
-park on the way is reported as a gap.
+park on the way is reported as a gap. `101-49` is refused, since it may end at 149.
 
 Two lines with different schedules on one curb don't add up. That curb is marked as a conflict, and
 gets neither. So if a curb is swept twice, put both schedules on one line. Lines that overlap with
@@ -64,6 +142,7 @@ it might cover is reported as a gap.
 If a line has more than one path, as on a loop or where a cross street jogs, write it as a range of
 house numbers, or add a landmark for the corner that you mean.
 
+## Wordings that are refused
 These wordings can mean two things, so they're refused. A *part* of a street is a set of its
 blocks that join up through its own blocks. A street that jogs, or is broken by a railway, has
 several.
@@ -158,12 +237,9 @@ Under "Jogs", the report lists every jog, crossed or not, with its length and th
 there. Neither this list nor that of carried sides affects the exit code.
 
 ## The records
-A row of CSV for each piece of each curb, such as these from the example:
-
-    segment,street,side,parity,from_ft,to_ft,status,schedule,lines
-    E1,Elm St,right,even,0,200,scheduled,"Mondays, 08:00-10:00",4
-    E1,Elm St,right,even,200,250,conflict,,4 5
-    E1,Elm St,right,even,250,500,scheduled,"Thursdays, 08:00-10:00",5
+The records are CSV, with a row for each piece of each curb, as in [the example](#an-example).
+`side` is `left` or `right`, and `parity` says whether that's the odd or the even side. It's blank if
+the block's sides are unsettled. The piece runs from `from_ft` to `to_ft`.
 
 `status` is `scheduled`, `unscheduled`, or `conflict` where lines give different schedules. `lines`
 has the numbers of the list's lines that cover any of the piece.
@@ -199,6 +275,20 @@ In each of these cases the program may do something that you didn't mean, and it
   overwrite. Put all of the landmarks in one file, and give the option once.
 
 ## What's proved, and what's tested
+Once the files have been read, these things are proved for every network and every list:
+- Each curb's pieces cover its length in whole feet, with no gaps or overlaps.
+- Each foot has the schedule that its lines agree on, or is marked as a conflict or as unscheduled.
+- A line is assigned only if the places that its names fit leave just one stretch. It then sweeps
+  that stretch, or its half of it, on the side that it asks for.
+- If a line is still assigned when blocks are drawn backward, it sweeps the same curb.
+
+The rest is only tested. That includes reading the files and the wording of each line, finding jogs,
+refusing the [wordings above](#wordings-that-are-refused), not refusing a line that's clear, and
+writing the records and the report.
+
+`stet prove --thorough` checks the proofs, and `stet test --thorough --scripts` runs the tests.
+
+### The proofs in detail
 The proofs cover every run that finishes. They start from the network, the jogs that were found in
 it and each line as it was read, and end at the pieces that the records and the report are written
 from. So they don't show that a line was read as its writer meant it, or which spellings are the
@@ -208,7 +298,6 @@ Below, a name *fits* the street that has it as its full name. If none does, it f
 has it before a usual type such as St or Ave. `The end` fits a node with just one of the street's
 block ends, other than a jog's corner, so it doesn't fit a turning circle.
 
-Proved:
 - **Cover.** Both curbs of every segment are cut into pieces that cover their length in whole feet,
   with no gaps or overlaps.
 - **Schedules.** Each foot has the schedule that the assigned lines covering it agree on. It's in
@@ -250,43 +339,72 @@ writes no records. That this never happens is only tested.
 - No jog or other start gives a shortcut into a stretch that's halved.
 - No block of a stretch that's halved is a loop by itself.
 
-src/meaning.stet says what a line means, src/road.stet what a path is, src/halves.stet where its
-middle is, and src/carrying.stet which side is odd. The longer arguments are in src/proofs/.
+### The tests in detail
+Thousands of generated towns are checked foot by foot against a slow model that tries every path.
+They have loops, breaks, dead ends, jogs, runs of blocks with no numbers, short names that fit two
+streets, and landmarks on other streets. None of the following is proved.
 
-Only tested:
-- That a clear line isn't refused for some other reason, that a refusal gives the right reason, and
-  that reversing a drawing doesn't change which lines are refused. Thousands of generated towns are
-  checked foot by foot against a slow model that tries every path. They have loops, breaks, dead
-  ends, jogs, runs of blocks with no numbers, short names that fit two streets, and landmarks on
-  other streets.
-- That halves meet when the two lines call an end by different names, such as `First` and `the end`.
-  The generated towns check that, and which halfway lines are refused. That they give their whole
-  stretch's reason is checked on examples.
-- Finding the jogs, whichever way blocks are drawn, and whether they join all of a street's parts.
-  The generated towns check both, and that the order of the rows changes neither what's swept nor
-  what's refused.
-- That a short name is refused when it only resembles another street's, as `Main` does `N Main St`,
-  and that a line is never counted twice on one foot, as an overlap with itself. The generated towns
-  check both.
-- That the wordings listed above are refused, and that lines like them aren't. The generated towns
-  check `the end`, loops, places beyond a break, numbered cross streets and parts that share a house
-  number, and generated schedules check the months, hours, weeks and dots. Finding the number in a
-  street's name is checked on examples.
-- Writing the records and the report. For the generated towns, the records' columns are compared
-  with the model's, and so is the report's list of refused lines, overlaps, carried sides, jogs and
-  gaps, and its totals. The explanation under each refused line is checked on examples.
-- Reading schedules. Generated ones, in varied wordings, have to keep their days, hours and months.
-  Those that repeat a weekly day, or lack a range's end, have to be refused. Other unclear wordings
-  are checked on examples.
-- Reading the files, splitting the list into lines, reading the rest of each line, and which
-  spellings count as the same name. The proofs take their answers as given. Line endings, ranges of
-  numbers and directions in names are checked on generated input, and the rest on examples.
-- That a run finishes without a panic, and its size. A network of 96,000 segments with a list of
-  96,000 lines takes about 4 seconds and 110 MB. Each line's time grows with its own street, to
-  about 12 ms where 20,000 segments share one name, or under a second for `the dead end` if they
-  never meet. A run of 96,000 blocks with no numbers takes about a second. A network of that size
-  that jogs at every corner, with a line for each curb of those streets, takes about 10 seconds. The
-  search is repeated for each corner that a name fits, so one line takes most of a minute if 48,000
-  parts of its street all jog along the cross street that it names. A halfway line takes up to about
-  twice as long as its whole stretch, unless that's a ring which is closed by a whole grid of jogs.
-  One such line took a minute with 7 by 7 corners, and a larger grid would take far longer.
+- **Refusals.** The generated towns check that a clear line isn't refused, and that reversing a
+  drawing doesn't change which lines are. Examples check that a refusal gives the right reason.
+- **Halves.** The generated towns check which halfway lines are refused, and that halves meet when
+  the two lines call an end by different names, such as `First` and `the end`. Examples check that
+  a refused half gives its whole stretch's reason.
+- **Jogs and the order of rows.** The generated towns check that the jogs are found, whichever way
+  blocks are drawn, and whether they join all of a street's parts. They also check that the order of
+  the rows changes neither what's swept nor what's refused.
+- **Similar names and overlaps.** The generated towns check that a short name is refused when it
+  only resembles another street's, as `Main` does `N Main St`. They also check that a line is never
+  counted twice on one foot, as an overlap with itself.
+- **Refused wordings.** Tests check that the wordings listed above are refused, and that lines like
+  them aren't. The generated towns cover `the end`, loops, places beyond a break, numbered cross
+  streets and parts that share a house number. Generated schedules cover the months, hours, weeks
+  and dots. Finding the number in a street's name is checked on examples.
+- **The records and the report.** For the generated towns, the records' columns are compared with
+  the model's, and so is the report's list of refused lines, overlaps, carried sides, jogs and gaps,
+  and its totals. The explanation under each refused line is checked on examples.
+- **Reading schedules.** Generated ones, in varied wordings, have to keep their days, hours and
+  months. Those that repeat a weekly day, or lack a range's end, have to be refused. Other unclear
+  wordings are checked on examples.
+- **Reading everything else.** The proofs take as given how the files are read, how the list is
+  split into lines, how the rest of each line is read, and which spellings are the same name. Line
+  endings, ranges of numbers and directions in names are checked on generated input, and the rest on
+  examples.
+- **Finishing.** Only tests show that a run finishes without a panic. The scripts in test/ try
+  networks of 96,000 blocks.
+
+## How long it takes
+- A network of 96,000 blocks with a list of 96,000 lines takes about 4 seconds and 110 MB.
+- Each line's time grows with its own street, to about 12 ms where 20,000 blocks share one name, or
+  under a second for `the dead end` if they never meet.
+- A street of 96,000 blocks with no numbers takes about a second. A network of that size that jogs
+  at every corner, with a line for each curb of those streets, takes about 10 seconds.
+- The search is repeated for each corner that a name fits, so one line takes most of a minute if
+  48,000 parts of its street all jog along the cross street that it names.
+- A halfway line takes up to about twice as long as its whole stretch, unless that's a ring which is
+  closed by a whole grid of jogs. One such line took a minute with 7 by 7 corners, and a larger grid
+  would take far longer.
+
+## Finding your way in the code
+NOTES.md has the rules that must always hold, and the smaller rules that this page leaves out. The
+modules in src/ do these jobs, and each one's tests are beside it.
+
+| Job | Modules |
+|-|-|
+| Running the command | `main` |
+| Reading the network | `tables`, `network`, `segment` and `names` |
+| Working out a street's parts, jogs and carried sides | `groups`, `parts`, `jogs` and `carrying` |
+| Reading a line | `description` and `schedule` |
+| Tracing a line, with its checks in order | `tracing` |
+| Refusing wordings that can mean two things | `refusals` and `breaks` |
+| Finding places, and the stretch between them | `places`, `searching` and `paths` |
+| Halving a stretch | `halfway`, `direction` and `halves` |
+| Choosing curb by its side or its house numbers | `curb_spans` and `ranges` |
+| Applying the list, and cutting the curbs | `plan` and `pieces` |
+| Writing the results | `records` and `report` |
+
+For the claims, `meaning` says what a line means, `road` what a path is, `halves` where its middle
+is, and `carrying` which side is odd. `reversal` has the claim on blocks that are drawn
+backward, and the longer arguments are in src/proofs/.
+
+The slow model is in src/model.tests and src/model_report.tests. src/drawing.tests generates the
+towns, and src/trials.tests compares the program with the model on them.

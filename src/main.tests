@@ -93,6 +93,28 @@ test "the spec's example" with scenarios {
   })
 }
 
+const readme: Str = embed "../README.md"
+const example_list: Str = embed "../example/list.txt"
+
+fn is_shown_in_readme(text: Str) -> Bool {
+  indented = text.lines().map(line => if line.is_empty() { "\n" } else { "    {line}\n" })
+  readme.contains("\n\n{indented.join("")}\n")
+}
+
+test "README.md's example runs as shown, and its two changes mend the list" with scenarios {
+  with_tool(() => {
+    write_file("list.txt", example_list)
+    ran = run_command(command)
+    expect ran.exit_code == 1 and is_shown_in_readme(example_list)
+    expect is_shown_in_readme(ran.stdout) and is_shown_in_readme(ran.stderr)
+
+    mended = example_list.replace("from First to Second", "1 to 50").replace("from 140", "from 150")
+    expect is_shown_in_readme(mended.lines()[4]) and is_shown_in_readme(mended.lines()[6])
+    write_file("list.txt", mended)
+    expect run_command(command).exit_code == 0
+  })
+}
+
 test "columns may come in any order, with quotes, extras and CR LF endings" with scenarios {
   with_tool(() => {
     columns =

@@ -17,7 +17,8 @@ pub data End { place: Place, sites: List<Site> }
 
 pub fn End.points(self) -> List<Point> { @sites.map(site => site.point) }
 
-// "The end" is anywhere that a street stops, and "the dead end" is where no other street meets it.
+// "The end" is anywhere that a street stops, other than a jog's corner. "The dead end" is one that
+// no other street meets.
 pub type StreetEnd = any_end | dead_end
 
 pub fn street_end_named(name: Str) -> StreetEnd? {
