@@ -11,7 +11,7 @@ finds that a line could mean more than one thing, it refuses that line and says 
 [known limits](#known-limits) to what it can notice.
 
 The tracing and the cutting are proved to follow their rules. Reading the files and writing the
-results are only tested. The section on [proofs and tests](#whats-proved-and-whats-tested) says more.
+results are only tested. [A later section](#whats-proved-and-whats-tested) says just what's proved.
 
 ## An example
 The folder example/ has a network of eight blocks, a landmark for the bridge, and this list:
@@ -238,8 +238,8 @@ there. Neither this list nor that of carried sides affects the exit code.
 
 ## The records
 The records are CSV, with a row for each piece of each curb, as in [the example](#an-example).
-`side` is `left` or `right`, and `parity` says whether that's the odd or the even side. It's blank if
-the block's sides are unsettled. The piece runs from `from_ft` to `to_ft`.
+`side` is `left` or `right`, and `parity` says whether that's the odd or the even side. It's blank
+if the block's sides are unsettled. The piece runs from `from_ft` to `to_ft`.
 
 `status` is `scheduled`, `unscheduled`, or `conflict` where lines give different schedules. `lines`
 has the numbers of the list's lines that cover any of the piece.
@@ -275,14 +275,16 @@ In each of these cases the program may do something that you didn't mean, and it
   overwrite. Put all of the landmarks in one file, and give the option once.
 
 ## What's proved, and what's tested
-Once the files have been read, these things are proved for every network and every list:
+Once the files have been read, these things are proved for every run that finishes:
 - Each curb's pieces cover its length in whole feet, with no gaps or overlaps.
 - Each foot has the schedule that its lines agree on, or is marked as a conflict or as unscheduled.
 - A line is assigned only if the places that its names fit leave just one stretch. It then sweeps
   that stretch, or its half of it, on the side that it asks for.
-- If a line is still assigned when blocks are drawn backward, it sweeps the same curb.
+- If blocks are drawn backward and the same jogs are found, a line that's still assigned sweeps the
+  same curb.
 
-The rest is only tested. That includes reading the files and the wording of each line, finding jogs,
+Part of the third rule is checked on every call, as the full list below explains. What isn't on that
+list is only tested. That includes reading the files and the wording of each line, finding jogs,
 refusing the [wordings above](#wordings-that-are-refused), not refusing a line that's clear, and
 writing the records and the report.
 
