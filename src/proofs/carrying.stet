@@ -38,8 +38,10 @@ proof fn only_way_in(
   }
 
   if exits.size >= 3 {
+    // At a fork every way in has two ways out, so none leads just here.
     prove exits[0] != exits[1] and exits[1] != exits[2] and exits[0] != exits[2]
   } else {
+    // Any way in is one of the node's exits, driven backward.
     prove every from: Heading {
       if leads_to(segments, from, at) { exits.has(from.turned()) }
     }

@@ -155,6 +155,8 @@ proof fn both_ways_are_open(
   unfold course.is_way_back(jogs, from, passed, rest)
   k = rest.find_where(step => step.to == course.far()).map(i => i + 1) else 0
   prove road.point_at(from, rest, k) == course.far() and k < rest.size
+
+  // This step is the course itself, and jogs make up the way before it and the way after.
   prove rest[k].to == course.near()
   jogs_are_followed(jogs, ahead, from, passed, [course.near()], rest[..k])
   jogs_are_followed(jogs, beyond, course.near(), passed, [from, course.far()], rest[k + 1..])
